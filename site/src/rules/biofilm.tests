@@ -1,0 +1,67 @@
+import shading { vec2 }
+import ./patch { saturated }
+
+// A flake's worth of ammonia in the first cell, and the bacteria and oxygen there.
+type Dish { biofilm: Biofilm, ledger: Ledger, oxygen: [Oxygen; cell_count], dice: Dice = Dice() }
+
+fn Dish.new(surface: Surface, percent: u8) -> Dish {
+  var ledger = Ledger()
+  ledger.add_flake(vec2(0.5, 0.5))
+  for index in 0..ledger.units.size {
+    if ledger.units[index].state == :flake { ledger.change(index, :ammonia) }
+  }
+
+  Dish { biofilm: Biofilm([surface; cell_count], percent), ledger, oxygen: [0; cell_count] }
+}
+
+// Keeps the oxygen at this level for so many steps.
+fn Dish.run(edit self, steps: Int, oxygen: Oxygen) {
+  for _ in 0..steps {
+    @oxygen[0] = oxygen
+    @biofilm.nitrify(edit @ledger, edit @oxygen, [0; cell_count], edit @dice)
+  }
+}
+
+fn Dish.population(self, kind: Kind) -> Int { @biofilm.patches[0].population(kind) }
+
+test "bacteria colonize a bare sponge, and turn all of its ammonia into nitrate" {
+  var dish = Dish(:sponge, 0)
+  dish.run(3000, saturated)
+  expect dish.ledger.units.all(unit => unit.form() == :nitrate)
+  expect dish.population(:ammonia_eaters) == 24 * 90
+  expect dish.population(:nitrite_eaters) == 24 * 70
+  expect dish.biofilm.patches[1].population(:ammonia_eaters) == 0
+}
+
+test "nothing happens in open water" {
+  var dish = Dish(:open_water, 50)
+  dish.run(3000, saturated)
+  expect dish.ledger.units.all(unit => unit.form() == :ammonia)
+  expect dish.population(:ammonia_eaters) == 0
+}
+
+test "nothing happens with too little oxygen" {
+  var dish = Dish(:sponge, 50)
+  dish.run(500, 1999)
+  expect dish.ledger.units.all(unit => unit.form() == :ammonia)
+  expect dish.population(:ammonia_eaters) == 1500
+
+  dish.run(500, 2000)
+  expect dish.ledger.units.all(unit => unit.form() == :nitrate)
+}
+
+test "gravel holds fewer bacteria than its food would raise" {
+  var dish = Dish(:gravel, 50)
+  dish.run(3000, saturated)
+  expect dish.population(:ammonia_eaters) == 500
+}
+
+test "a surface keeps its bacteria until it's replaced" {
+  var dish = Dish(:gravel, 50)
+  dish.biofilm.resurface([:gravel; cell_count])
+  expect dish.population(:nitrite_eaters) == 250
+
+  dish.biofilm.resurface([:leaf; cell_count])
+  expect dish.population(:nitrite_eaters) == 0
+  expect dish.biofilm.patches[cell_count].population(:nitrite_eaters) == 1500
+}
