@@ -1,0 +1,68 @@
+// The filter is an upright box. Its pump draws water in at the bottom and up through a sponge, and
+// sends it out of a spout at the top, toward the farther wall.
+import shading { Vec2, vec2 }
+import ../rules/biofilm { Contacts, PatchId }
+import ../rules/grid { cell_count, columns }
+import ./current { Pull }
+import ./gravel { Gravel }
+
+pub const width = 6
+pub const spout_height = 3
+pub const sponge_height = biofilm.sponge_patches / width
+pub const height = spout_height + sponge_height
+
+// How fast water rises through the sponge, in cells a second.
+const lift: F32 = 8
+
+pub data Filter {
+  left: Int where 0 <= it <= columns - width,
+  top: Int where 0 <= it <= grid.rows - height,
+  is_running: Bool = true,
+}
+
+pub fn Filter.corner(self) -> Vec2 { vec2(F32(@left), F32(@top)) }
+
+pub fn Filter.center(self) -> Vec2 { @corner() + vec2(width, height) / 2 }
+
+// This is 1.0 if the spout points right, and -1.0 if it points left.
+pub fn Filter.facing(self) -> F32 {
+  if @center().x < grid.width / 2 { 1 } else { -1 }
+}
+
+pub fn Filter.spout(self) -> Vec2 {
+  vec2(@center().x + @facing() * width / 2, F32(@top) + spout_height / 2.0)
+}
+
+pub fn Filter.contains(self, at: Vec2) -> Bool {
+  inside = at - @corner()
+  0 <= inside.x <= width and 0 <= inside.y <= height
+}
+
+// Centers it as near to a place as it can be, with its intake clear of the gravel.
+pub fn Filter.move_to(edit self, at: Vec2, bed: Gravel) {
+  @left = (at.x - width / 2.0 + 0.5).to_int_clamped(0, columns - width)
+  highest = bed.heights[@left..@left + width].max() else 0
+  @top = (at.y - height / 2.0 + 0.5).to_int_clamped(0, grid.rows - height - highest - 2)
+}
+
+// How the box steers the water at a place inside it. With the pump off, it holds the water still.
+pub fn Filter.pull_at(self, at: Vec2) -> Pull {
+  inside = at - @corner()
+  speed = if @is_running { lift } else { 0 }
+  if inside.y >= spout_height { return Pull { grip: 600, velocity: vec2(0, -speed) } }
+
+  // Above the sponge the water turns, and gathers speed toward the spout.
+  from_back = if @facing() > 0 { inside.x } else { inside.x - width }
+  Pull { grip: 600, velocity: vec2(from_back, -inside.y) * (speed / spout_height) }
+}
+
+// Water in the sponge touches the sponge's patches, and any other touches its own cell's.
+pub fn Filter.contacts(self) -> Contacts {
+  var contacts: Contacts = [0; cell_count]
+  for cell in 0..cell_count { contacts[cell] = cell }
+  for k in 0..biofilm.sponge_patches {
+    contacts[grid.cell(@left + k % width, @top + spout_height + k / width)] = cell_count + k
+  }
+
+  contacts
+}

@@ -1,0 +1,38 @@
+import ./current { Current }
+
+fn settled_current(filter: Filter) -> Current {
+  var water = Current()
+  for _ in 0..150 {
+    water.step(1.0 / 15.0, at => if filter.contains(at) {
+      filter.pull_at(at)
+    } else {
+      Pull { grip: 0.1 }
+    })
+  }
+
+  water
+}
+
+test "water rises through the sponge, and leaves toward the farther wall" {
+  filter = Filter { left: each(4, 50), top: 2 }
+  water = settled_current(filter)
+  expect water.velocity_at(filter.center()).y < -7
+  expect water.velocity_at(filter.spout()).x * (if filter.left == 4 { 1 } else { -1 }) > 13
+}
+
+test "with the pump off, the water stays still" {
+  filter = Filter { left: 4, top: 2, is_running: false }
+  expect settled_current(filter).velocity_at(filter.center()).length() == 0
+}
+
+test "wherever it's dragged, all of the sponge is in the water above the gravel" (x: i8, y: i8) {
+  bed = Gravel.banked()
+  var filter = Filter { left: 4, top: 2 }
+  filter.move_to(vec2(F32(x), F32(y)), bed)
+  contacts = filter.contacts()
+  sponge = List.filled_by(cell_count, cell => cell).filter(cell => contacts[cell] >= cell_count)
+  expect sponge.size == 84
+  expect sponge.all(
+    cell => filter.contains(grid.center_of(cell)) and not bed.covers(grid.center_of(cell))
+  )
+}
