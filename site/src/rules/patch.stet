@@ -26,10 +26,10 @@ pub const least_oxygen = 2000
 pub const oxygen_per_meal = 700
 
 // A few stray bacteria are always settling on any surface, so a bare one is colonized in the end.
-const strays = 14
+const strays = 3
 
 // In each step, a unit is eaten if a roll below this number is also below the number of bacteria.
-pub const odds = 40_000
+pub const odds = 9000
 
 pub type Patch {
   pub readonly surface: Surface = :open_water,

@@ -1,9 +1,9 @@
 // The filter is an upright box. Its pump draws water in at the bottom and up through a sponge, and
 // sends it out of a spout at the top, toward the farther wall.
-import shading { Vec2, vec2 }
+import shading { Vec2, sin, vec2 }
 import ../rules/biofilm { Contacts, PatchId }
 import ../rules/grid { cell_count, columns }
-import ./current { Pull }
+import ./current { Current, Pull }
 import ./gravel { Gravel }
 
 pub const width = 6
@@ -54,6 +54,14 @@ pub fn Filter.pull_at(self, at: Vec2) -> Pull {
   // Above the sponge the water turns, and gathers speed toward the spout.
   from_back = if @facing() > 0 { inside.x } else { inside.x - width }
   Pull { grip: 600, velocity: vec2(from_back, -inside.y) * (speed / spout_height) }
+}
+
+// A steady jet would leave a still core in the middle of the tank. This bends it up and down, so
+// that it sheds eddies, as a real one does.
+pub fn Filter.churn(self, edit water: Current, time: F32, seconds: F32) {
+  if not @is_running { return }
+  sway = sin(time * 0.7) + sin(time * 0.23) * 0.7
+  water.stir(@spout() + vec2(@facing() * 7, 2), vec2(0, 1 + sway * 13) * seconds, 4)
 }
 
 // Water in the sponge touches the sponge's patches, and any other touches its own cell's.

@@ -1,5 +1,3 @@
-import ./current { Current }
-
 fn settled_current(filter: Filter) -> Current {
   var water = Current()
   for _ in 0..150 {
