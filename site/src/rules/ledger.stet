@@ -76,6 +76,7 @@ pub fn Ledger.move_all(edit self, seconds: F32, destination: fn(Unit) -> Vec2) {
     unit.velocity = (at - unit.at) / seconds
     unit.at = at
     unit.cell = grid.cell_at(at)
+    unit.age += seconds
   }
 }
 
@@ -85,10 +86,11 @@ pub fn Ledger.change(edit self, index: Size, state: State) {
   proved require Unit { ..@units[index], state }.follows(@units[index])
   claim @keeps_all_of(old self)
   claim every i, unit in old @units {
-    identical(@units[i], if i == index { Unit { ..unit, state } } else { unit })
+    identical(@units[i], if i == index { Unit { ..unit, state, age: 0 } } else { unit })
   }
 
   @units[index].state = state
+  @units[index].age = 0
 }
 
 fn is_drained(unit: Unit, level: F32) -> Bool { unit.is_dissolved() and unit.at.y < level }

@@ -23,8 +23,9 @@ pub type State =
   | nitrate
   | leaf(plant: Size, rank: Size)
 
-// Units are numbered as they're fed. `cell` is the one that `at` lies in.
-pub data Unit { id: Size, state: State, cell: Cell, at: Vec2, velocity: Vec2 }
+// Units are numbered as they're fed. `cell` is the one that `at` lies in, and `age` is how many
+// seconds it has been in this state.
+pub data Unit { id: Size, state: State, cell: Cell, at: Vec2, velocity: Vec2, age: F32 = 0 }
 
 pub fn Unit.form(self) -> Form {
   match @state {

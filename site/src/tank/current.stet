@@ -1,14 +1,15 @@
 // How the water moves. It's kept as a stream function, which has a value at each corner of each
 // cell. The flow through a cell's side is the difference between the corners at its ends, so as
 // much water leaves a cell as enters it, and nothing that drifts can pile up.
-import shading { Vec2, exp, mix, vec2 }
+import shading { Vec2, exp, vec2 }
 import ../rules/grid { columns, rows }
 
 const stride = columns + 1
 const corner_count = stride * (rows + 1)
 
 // Each list has a value for each corner. For a side, it's the corner at its top or left end.
-type Values = [F32; corner_count]
+// They're F64s because a browser has to round after each sum on F32s, which is slower.
+type Values = [F64; corner_count]
 
 // Something that drags the water toward its own velocity. `grip` is how many times a second.
 pub data Pull { grip: F32, velocity: Vec2 = Vec2.zero() }
@@ -26,20 +27,17 @@ pub fn Current.new() -> Current { Current {} }
 
 // In cells a second.
 pub fn Current.velocity_at(self, at: Vec2) -> Vec2 {
-  vec2(
-    blend(@rightward, at.x, min(at.y - 0.5, grid.depth - 1)),
-    blend(@downward, min(at.x - 0.5, grid.width - 1), at.y),
-  )
+  vec2(F32(blend(@rightward, at.x, at.y - 0.5)), F32(blend(@downward, at.x - 0.5, at.y)))
 }
 
-// Blends the four values around a place.
-fn blend(values: Values, x: F32, y: F32) -> F32 {
-  (column, row) = (grid.column_at(x), grid.row_at(y))
-  (across, down) = (shading.saturate(x - F32(column)), shading.saturate(y - F32(row)))
+// Blends the four values around a place, which is measured from the first of them.
+fn blend(values: Values, x: F64, y: F64) -> F64 {
+  (column, row) = (x.to_int_clamped(0, columns - 1), y.to_int_clamped(0, rows - 1))
+  (across, down) = ((x - F64(column)).clamp(0, 1), (y - F64(row)).clamp(0, 1))
   corner = row * stride + column
-  above = mix(values[corner], values[corner + 1], across)
-  below = mix(values[corner + stride], values[corner + stride + 1], across)
-  mix(above, below, down)
+  above = values[corner] * (1 - across) + values[corner + 1] * across
+  below = values[corner + stride] * (1 - across) + values[corner + stride + 1] * across
+  above * (1 - down) + below * down
 }
 
 // The water keeps its momentum, except as `pull_at` drags it.
@@ -47,14 +45,15 @@ pub fn Current.step(edit self, seconds: F32, pull_at: fn(Vec2) -> Pull) {
   var rightward = Wishes {}, downward = Wishes {}
   for row in 0..rows {
     for column in 0..columns {
+      // The water that's here now has come from a little way upstream.
       corner = row * stride + column
-      left_side = vec2(F32(column), F32(row) + 0.5)
-      (velocity, weight) = @wish_at(left_side, seconds, pull_at(left_side))
-      (rightward.speeds[corner], rightward.weights[corner]) = (velocity.x, weight)
+      x = F64(column) - (@rightward[corner] + @rightward[corner + 1]) * seconds / 2
+      y = F64(row) - (@downward[corner] + @downward[corner + stride]) * seconds / 2
 
-      top_side = vec2(F32(column) + 0.5, F32(row))
-      (top_velocity, top_weight) = @wish_at(top_side, seconds, pull_at(top_side))
-      (downward.speeds[corner], downward.weights[corner]) = (top_velocity.y, top_weight)
+      on_left = pull_at(vec2(F32(column), F32(row) + 0.5))
+      rightward.set(corner, blend(@rightward, x, y), on_left.velocity.x, on_left.grip * seconds)
+      on_top = pull_at(vec2(F32(column) + 0.5, F32(row)))
+      downward.set(corner, blend(@downward, x, y), on_top.velocity.y, on_top.grip * seconds)
     }
   }
 
@@ -62,16 +61,15 @@ pub fn Current.step(edit self, seconds: F32, pull_at: fn(Vec2) -> Pull) {
   @update_speeds()
 }
 
-fn Current.wish_at(self, at: Vec2, seconds: F32, pull: Pull) -> (Vec2, F32) {
-  carried = @velocity_at(at - @velocity_at(at) * seconds)
-  drag = pull.grip * seconds
-  ((carried + pull.velocity * drag) / (1 + drag), 1 + drag)
+fn Wishes.set(edit self, side: Size, own_speed: F64, pulled_speed: F64, drag: F64) {
+  @speeds[side] = (own_speed + pulled_speed * drag) / (1 + drag)
+  @weights[side] = 1 + drag
 }
 
 // Each step goes on from the last one's answer, so a few sweeps are enough. Overshooting makes them
 // settle sooner.
-const sweeps = 12
-const overshoot: F32 = 1.8
+const sweeps = 8
+const overshoot = 1.8
 
 // Moves each corner to the value that best suits its four sides. The corners on the glass stay at
 // zero, so no water passes through it.
@@ -88,7 +86,7 @@ fn relax(edit stream: Values, rightward: Wishes, downward: Wishes) {
         + rightward.weights[here]
         + downward.weights[left]
         + downward.weights[here]
-      stream[here] = mix(stream[here], sum / weight, overshoot)
+      stream[here] = stream[here] * (1 - overshoot) + sum * (overshoot / weight)
     }
   }
 }

@@ -56,5 +56,5 @@ pub fn flake(unit: Unit, water: Current, layout: Layout, level: F32, step: u32) 
 
 // A flake stops on the bottom, or where the filter catches it.
 pub fn is_at_rest(unit: Unit, layout: Layout) -> Bool {
-  unit.at.y >= layout.gravel.floor_at(unit.at.x) - 0.35 or layout.filter.contains(unit.at)
+  unit.at.y >= layout.gravel.floor_at(unit.at.x) - 0.5 or layout.filter.contains(unit.at)
 }

@@ -15,7 +15,7 @@ test "a flake falls in one piece, and comes to rest on the gravel" {
 
   crumbs = tank.ledger.units.filter(unit => unit.form() == :food)
   expect crumbs.size > 1 and crumbs.all(crumb => crumb.at == crumbs[0].at)
-  expect (crumbs[0].at.y - tank.layout.gravel.floor_at(crumbs[0].at.x)).abs() < 0.4
+  expect 0.3 < tank.layout.gravel.floor_at(crumbs[0].at.x) - crumbs[0].at.y <= 0.5
 }
 
 test "in a new tank, ammonia peaks first, then nitrite, and then nitrate is left" {

@@ -1,0 +1,64 @@
+// What every shader needs to know: the part of the room that's shown, the light, and the colors.
+import shading { Camera2d, Rgb, Vec2, exp, noise, random, rgb, sin, smoothstep, vec2 }
+import ../rules/grid { depth, width }
+
+// The forms run through the rainbow, so their order can be read from their colors. style.css has
+// the same five.
+pub const food_color = rgb(1, 0.68, 0.2)
+pub const ammonia_color = rgb(1, 0.1, 0.09)
+pub const nitrite_color = rgb(0.56, 0.13, 1)
+pub const nitrate_color = rgb(0.03, 0.52, 1)
+pub const leaf_color = rgb(0.25, 1, 0.16)
+
+pub const lamp_color = rgb(0.72, 0.95, 1)
+
+// The glass stands this far above a full tank's surface.
+pub const rim: F32 = -1.6
+
+// `pixel` is the height of one pixel, in cells, and `level` is how far down the surface is.
+pub data Stage { camera: Camera2d, pixel: F32, time: F32, level: F32 }
+
+// Fits the tank and its lamp into a picture whose width is `aspect` times its height.
+pub fn camera_for(aspect: F32) -> Camera2d {
+  (center, least) = (vec2(32, 16.5), vec2(67, 45))
+  size = vec2(max(least.x, least.y * aspect), max(least.y, least.x / aspect))
+  Camera2d { top_left: center - size / 2, size }
+}
+
+// How much of a pixel a shape covers, given the distance to its edge, which is negative inside it.
+pub fn Stage.cover(self, distance: F32) -> F32 { smoothstep(@pixel, -@pixel, distance) }
+
+pub fn Stage.surface_at(self, x: F32) -> F32 {
+  @level + sin(x * 0.9 - @time * 2.3) * 0.06 + sin(x * 0.37 + @time * 1.4) * 0.08
+}
+
+// The lamp's light, which fades with depth and dances as the surface bends it.
+pub fn Stage.light_at(self, at: Vec2) -> Rgb {
+  drift = vec2(0.3, 0.18) * @time
+  ripple = (noise(at * 0.5 + drift) - noise(vec2(at.y, at.x) * 0.6 - drift)).abs()
+  dapple = (1 - ripple).powi(8)
+  lamp_color * (exp(-max(at.y, 0) * 0.022) * (0.8 + dapple * 0.7))
+}
+
+// Where a place is in a texture that covers the water.
+pub fn tank_uv(at: Vec2) -> Vec2 { at / vec2(width, depth) }
+
+// The distance to a box with rounded corners, which is negative inside it.
+pub fn box_distance(at: Vec2, top_left: Vec2, size: Vec2, rounding: F32) -> F32 {
+  beyond = (at - top_left - size / 2).abs() - size / 2 + rounding
+  beyond.max(Vec2.zero()).length() + min(max(beyond.x, beyond.y), 0) - rounding
+}
+
+// Two random numbers from 0.0 to 1.0, which are always the same for the same seed.
+pub fn random_pair(seed: u32) -> Vec2 { vec2(random(seed *% 2), random(seed *% 2 +% 1)) }
+
+// One dot in each square of a grid.
+pub data Dot { distance: F32, rank: F32 }
+
+// The dot in the square that a place is in. Its `rank` is random, from 0.0 to 1.0.
+pub fn dot_at(at: Vec2) -> Dot {
+  corner = at.map(shading.floor)
+  seed = u32.wrap((corner.x + corner.y * 509).to_int_clamped(-1_000_000, 1_000_000))
+  center = corner + random_pair(seed) * 0.5 + 0.25
+  Dot { distance: (at - center).length(), rank: random(seed +% 77_777_777) }
+}
