@@ -45,11 +45,12 @@ fn color_around(tab: BrowserTab, x: F64, y: F64, reach: F64) -> TestColor {
   }
 }
 
-test "the first picture has a lamp, dark water and a bank of gravel" {
+test "the first picture has a lamp, dark water, plants and a bank of gravel" {
   set_time_limit(120s)
   tab = open_tank()
   look_after(tab, 0s)
   expect color_at(tab, 32, -4.75).g > 120
-  expect color_around(tab, 62, 20, 1).r < 10 and color_around(tab, 62, 20, 1).b > 30
+  expect color_around(tab, 2, 24, 1).r < 10 and color_around(tab, 2, 24, 1).b > 30
+  expect color_around(tab, 55, 24, 1).g > color_around(tab, 55, 24, 1).b + 20
   expect color_around(tab, 62, 29, 1).r > 20
 }

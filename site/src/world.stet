@@ -1,22 +1,13 @@
 // The tank as the page sees it: something that's given time, and the pointer.
 import shading { Vec2 }
-import ./tank/drift { step_seconds, steps_per_second }
-import ./tank/layout { Layout }
+import ./tank/drift { step_seconds }
+import ./tank/established
 import ./tank/tank { Tank }
 
 // `unspent` is time that has passed, but doesn't yet make up a whole step.
 pub type World { pub readonly tank: Tank, unspent: F32 = 0 }
 
-// A tank that has been running for a while, so that there's something to see at once.
-pub fn World.established() -> World {
-  var tank = Tank(Layout.furnished(), 15)
-  for pinch in 0..4 {
-    tank.sprinkle(if pinch % 2 == 0 { 24 } else { 44 }, 18, 7)
-    for _ in 0..steps_per_second * 9 { tank.step() }
-  }
-
-  World { tank }
-}
+pub fn World.established() -> World { World { tank: established.tank() } }
 
 pub fn World.press(edit self, at: Vec2) { @tank.sprinkle(at.x, 14, 4) }
 

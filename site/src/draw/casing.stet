@@ -3,7 +3,7 @@ import shading { Quad, Rgb, Rgba, Vec2, fract, noise, rgb, sin, smoothstep, vec2
 import ../tank/filter { Filter, height, sponge_height, spout_height, width }
 import ./stage { Stage, box_distance, dot_at, rim }
 
-const plastic = rgb(0.05, 0.075, 0.095)
+const plastic = rgb(0.06, 0.09, 0.12)
 
 // A filter's place and state, as a shader needs them.
 pub data Casing { corner: Vec2, facing: F32, is_running: Bool }

@@ -6,6 +6,7 @@ import shading { Camera2d, Quad, Rgb, Vec2, black, exp, transparent, vec2 }
 import ../rules/grid { columns, depth, rows, width }
 import ../tank/tank { Tank }
 import ./casing { Casing }
+import ./foliage
 import ./room
 import ./specks { Speck }
 import ./stage { Stage, tank_uv }
@@ -31,13 +32,15 @@ pub fn draw(canvas: HTMLCanvasElement, tank: Tank, timing: Timing) {
   picture = frame.render_to_texture(frame.width, frame.height, transparent, (edit pass) => {
     pass.camera = camera
     pass.fill(pixel => room.backdrop(set, pixel.position_2d()))
-    draw_furniture(edit pass, tank, set, glow)
-    pass.fill_with_alpha(:add, pixel => {
-      at = pixel.position_2d()
-      nitrogen = glow_at(glow, at) * 0.5 + trails.sample(pixel.uv).rgb()
-      (nitrogen * set.cover(set.surface_at(at.x) - at.y) + room.surface_shine(set, at)).opaque()
-    })
+    draw_filter(edit pass, tank, set, glow)
 
+    // Most of the nitrogen's light goes behind the plants and stones, so that they aren't washed
+    // out.
+    add_nitrogen(edit pass, set, glow, trails, 0.75)
+    draw_plants(edit pass, tank, set, glow, timing.lag)
+    draw_gravel(edit pass, tank, set, glow)
+    add_nitrogen(edit pass, set, glow, trails, 0.3)
+    pass.fill_with_alpha(:add, pixel => room.surface_shine(set, pixel.position_2d()).opaque())
     pass.draw_quads(
       gpu.Buffer.of(specks.crumbs(tank.ledger.units, timing.lag)),
       :alpha,
@@ -88,13 +91,39 @@ fn draw_trails(
   })
 }
 
-fn draw_furniture(edit pass: RenderPass, tank: Tank, set: Stage, glow: Texture) {
+fn add_nitrogen(edit pass: RenderPass, set: Stage, glow: Texture, trails: Texture, share: F32) {
+  pass.fill_with_alpha(:add, pixel => {
+    at = pixel.position_2d()
+    light = glow_at(glow, at) * (share * 0.8) + trails.sample(pixel.uv).rgb()
+    light.with_alpha(share * set.cover(set.surface_at(at.x) - at.y))
+  })
+}
+
+fn draw_plants(edit pass: RenderPass, tank: Tank, set: Stage, glow: Texture, lag: F32) {
+  pass.draw_quads(
+    gpu.Buffer.of(foliage.pieces(tank.layout.garden)),
+    :alpha,
+    piece => piece.quad(),
+    (pixel, piece) => piece.color_at(pixel, set, glow_at(glow, piece.base)),
+  )
+  pass.draw_quads(
+    gpu.Buffer.of(foliage.sparks(tank.ledger.units, lag)),
+    :add,
+    spark => spark.quad(),
+    (pixel, spark) => spark.color_at(pixel),
+  )
+}
+
+fn draw_gravel(edit pass: RenderPass, tank: Tank, set: Stage, glow: Texture) {
   pass.draw_quads(
     gpu.Buffer.of(stones.of(tank.layout.gravel)),
     :alpha,
     stone => stone.quad(),
     (pixel, stone) => stone.color_at(pixel, set, glow_at(glow, stone.at)),
   )
+}
+
+fn draw_filter(edit pass: RenderPass, tank: Tank, set: Stage, glow: Texture) {
   pass.draw_quads(
     gpu.Buffer.of([Casing(tank.layout.filter)]),
     :alpha,

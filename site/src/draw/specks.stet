@@ -52,7 +52,7 @@ pub fn haze_color(amounts: Rgb) -> Rgb {
 // A speck flares up as it takes a new form.
 fn Speck.flare(self) -> F32 { exp(-@age * 3.5) }
 
-fn Speck.radius(self, stage: Stage) -> F32 { max(0.11, stage.pixel * 1.2) * (1 + @flare() * 1.3) }
+fn Speck.radius(self, stage: Stage) -> F32 { max(0.1, stage.pixel * 1.2) * (1 + @flare() * 1.3) }
 
 // A speck is drawn along the path that it took in the last `seconds`.
 pub fn Speck.quad(self, stage: Stage, seconds: F32) -> Quad {

@@ -54,6 +54,11 @@ pub fn flake(unit: Unit, water: Current, layout: Layout, level: F32, step: u32) 
   vec2(clamp(at.x, margin, grid.width - margin), max(at.y, level))
 }
 
+// A unit that has just been taken up glides to its place, and then keeps to it.
+pub fn toward(unit: Unit, place: Vec2) -> Vec2 {
+  unit.at.mix(place, min(0.02 + unit.age * unit.age * 0.05, 1))
+}
+
 // A flake stops on the bottom, or where the filter catches it.
 pub fn is_at_rest(unit: Unit, layout: Layout) -> Bool {
   unit.at.y >= layout.gravel.floor_at(unit.at.x) - 0.5 or layout.filter.contains(unit.at)

@@ -61,7 +61,7 @@ pub fn Filter.pull_at(self, at: Vec2) -> Pull {
 pub fn Filter.churn(self, edit water: Current, time: F32, seconds: F32) {
   if not @is_running { return }
   sway = sin(time * 0.7) + sin(time * 0.23) * 0.7
-  water.stir(@spout() + vec2(@facing() * 7, 2), vec2(0, 1 + sway * 13) * seconds, 4)
+  water.stir(@spout() + vec2(@facing() * 7, 2), vec2(0, sway * 11 - 2) * seconds, 4)
 }
 
 // Water in the sponge touches the sponge's patches, and any other touches its own cell's.

@@ -2,15 +2,14 @@
 import ../rules/grid { cell_count, columns, rows }
 import ../rules/patch { Surface }
 import ./filter { Filter }
+import ./garden { Garden }
 import ./gravel { Gravel }
 
-pub data Layout { gravel: Gravel, filter: Filter }
+pub data Layout { gravel: Gravel, filter: Filter, garden: Garden = Garden() }
 
 pub fn Layout.bare() -> Layout {
   Layout { gravel: Gravel.bare(), filter: Filter { left: 3, top: 2 } }
 }
-
-pub fn Layout.furnished() -> Layout { Layout { ..Layout.bare(), gravel: Gravel.banked() } }
 
 // The surface in each cell, leaving out the filter's sponge.
 pub fn Layout.surfaces(self) -> [Surface; cell_count] {
@@ -19,6 +18,8 @@ pub fn Layout.surfaces(self) -> [Surface; cell_count] {
     (column, row) = (cell % columns, cell / columns)
     if @gravel.covers(grid.center_of(cell)) {
       surfaces[cell] = :gravel
+    } else if @garden.covers(cell) {
+      surfaces[cell] = :leaf
     } else if column == 0 or column == columns - 1 or row == rows - 1 {
       surfaces[cell] = :glass
     }
@@ -29,9 +30,9 @@ pub fn Layout.surfaces(self) -> [Surface; cell_count] {
 
 // How many times a second each surface drags the water to a stop.
 pub table drag_of(surface: Surface) -> F32 {
-  :open_water => 0.06
+  :open_water => 0.03
   :glass      => 0.5
-  :leaf       => 0.45
+  :leaf       => 0.25
   :gravel     => 20
   :sponge     => 20
 }

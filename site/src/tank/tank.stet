@@ -17,16 +17,18 @@ pub type Tank {
   pub readonly layout: Layout,
   pub readonly biofilm: Biofilm,
   pub readonly contacts: Contacts,
-  pub readonly ledger: Ledger = Ledger(),
+  pub readonly ledger: Ledger,
   pub readonly oxygen: oxygen.Levels = [8000; cell_count],
   pub readonly current: Current = Current(),
   pub readonly steps: Size = 0,
   dice: Dice = Dice(),
 }
 
-// A tank with no nitrogen in it, whose surfaces are `percent` covered with bacteria.
-pub fn Tank.new(layout: Layout, percent: u8) -> Tank {
-  Tank { layout, biofilm: Biofilm(layout.surfaces(), percent), contacts: layout.filter.contacts() }
+// A tank whose surfaces are `percent` covered with bacteria.
+pub fn Tank.new(take layout: Layout, percent: u8 = 0, take nitrogen: Ledger = Ledger()) -> Tank {
+  layout.garden.survey()
+  (film, contacts) = (Biofilm(layout.surfaces(), percent), layout.filter.contacts())
+  Tank { layout, biofilm: film, contacts, ledger: nitrogen }
 }
 
 // The seconds since the tank was filled.
@@ -41,8 +43,10 @@ pub fn Tank.sprinkle(edit self, x: F32, flakes: Size, spread: F32) {
 }
 
 pub fn Tank.step(edit self) {
+  @layout.garden.take_up(edit @ledger, step_seconds, edit @dice)
   @biofilm.nitrify(edit @ledger, edit @oxygen, @contacts, edit @dice)
   rot(edit @ledger, @layout, edit @dice)
+  @layout.garden.sway(@current, @layout.gravel, 0, @time(), step_seconds)
   @move_units()
 
   // The rest changes slowly, so it's done less often.
@@ -52,7 +56,15 @@ pub fn Tank.step(edit self) {
   }
 
   if @steps % steps_per_second == 0 { @biofilm.thin(starving_percent) }
+  if @steps % steps_per_second == 3 { @survey() }
   @steps += 1
+}
+
+// Brings the surfaces up to date with the layout, as plants grow or things are moved.
+fn Tank.survey(edit self) {
+  @layout.garden.survey()
+  @biofilm.resurface(@layout.surfaces())
+  @contacts = @layout.filter.contacts()
 }
 
 // Turns some of the food into ammonia.
@@ -74,6 +86,7 @@ fn Tank.move_units(edit self) {
   step = u32.wrap(@steps)
   @ledger.move_all(step_seconds, unit => match unit.state {
     :flake => drift.flake(unit, @current, @layout, 0, step)
+    :leaf(plot, rank) => drift.toward(unit, @layout.garden.place_for(plot, rank))
     else => drift.dissolved(unit, @current, 0, step)
   })
 }

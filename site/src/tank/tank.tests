@@ -1,14 +1,18 @@
 import ../rules/tally { Tally }
 import ../rules/unit { Form }
+import ./gravel { Gravel }
 
 pub fn run_for(edit tank: Tank, seconds: Int) {
   for _ in 0..seconds * steps_per_second { tank.step() }
 }
 
+// A new tank with gravel and a filter, but no plants or bacteria.
+fn graveled() -> Tank { Tank(Layout { ..Layout.bare(), gravel: Gravel.banked() }) }
+
 fn count(tank: Tank, form: Form) -> Int { Tally(tank.ledger.units).of(form) }
 
 test "a flake falls in one piece, and comes to rest on the gravel" {
-  var tank = Tank(Layout.furnished(), 0)
+  var tank = graveled()
   tank.layout.filter.is_running = false
   tank.sprinkle(30, 1, 0)
   run_for(edit tank, 25)
@@ -20,7 +24,7 @@ test "a flake falls in one piece, and comes to rest on the gravel" {
 
 test "in a new tank, ammonia peaks first, then nitrite, and then nitrate is left" {
   set_time_limit(120s)
-  var tank = Tank(Layout.furnished(), 0), ammonia = List<Int>(), nitrite = List<Int>()
+  var tank = graveled(), ammonia = List<Int>(), nitrite = List<Int>()
   tank.sprinkle(30, 50, 10)
   for _ in 0..20 {
     run_for(edit tank, 10)

@@ -1,0 +1,101 @@
+// The plants' stems and leaves, and the units that glow in them.
+import graphics { Fragment }
+import shading {
+  Quad, Rgb, Rgba, Vec2, exp, fract, noise, random, rgb, saturate, sin, smoothstep, sqrt, vec2,
+}
+import ../rules/unit { Unit }
+import ../tank/garden { Garden }
+import ../tank/plant { Plant, Species }
+import ./stage { Stage, leaf_color }
+
+pub type Shape = stem | broad | feathery | round
+
+// One leaf, or one joint's length of stem. `youth` is 1.0 at the plant's tip, and fades below it.
+pub data Piece { base: Vec2, span: Vec2, shape: Shape, color: Rgb, youth: F32 }
+
+table look_of(species: Species) -> (Shape, Rgb) {
+  :broadleaf => (:broad, rgb(0.012, 0.15, 0.045))
+  :feather   => (:feathery, rgb(0.02, 0.22, 0.09))
+  :pennywort => (:round, rgb(0.075, 0.19, 0.02))
+}
+
+pub fn pieces(plants: Garden) -> List<Piece> {
+  var all = List<Piece>()
+  for plot in plants.plots {
+    if plot is some(stem) { add_pieces(edit all, stem) }
+  }
+
+  all
+}
+
+fn add_pieces(edit all: List<Piece>, stem: Plant) {
+  (shape, color) = look_of(stem.species)
+  for joint in 0..stem.leaves.size / 2 {
+    base = stem.joints[joint]
+    span = stem.point_at(min(F32(joint + 1), stem.length)) - base
+    all.push(Piece { base: base - span * 0.05, span: span * 1.1, shape: :stem, color, youth: 0 })
+  }
+
+  for index, leaf in stem.leaves {
+    youth = exp((F32(index / 2) - stem.length) * 0.3)
+    shade = 0.45 + random(index) * 0.8
+    all.push(Piece { base: leaf.base, span: leaf.span, shape, color: color * shade, youth })
+  }
+}
+
+pub fn Piece.quad(self) -> Quad {
+  half = @span / 2
+  down = match @shape {
+    :stem => half.perpendicular().normalize_or_zero() * 0.2
+    :broad => half.perpendicular() * 0.42
+    :feathery | :round => half.perpendicular() * 0.72
+  }
+
+  Quad { center: @base + half, across: half, down }
+}
+
+// `glow` is the light that reaches it from the nitrogen nearby.
+pub fn Piece.color_at(self, pixel: Fragment, stage: Stage, glow: Rgb) -> Rgba {
+  (at, along) = (pixel.position_2d(), pixel.uv.x)
+  across = pixel.uv.y * 2 - 1
+  veins = sin((along * 2 - across.abs()) * 14) * 0.08 + smoothstep(0.12, 0, across.abs()) * 0.3
+  fold = 0.8 + across * shading.sign(-@span.x) * 0.3 + noise(at * 1.5) * 0.3
+  color = @color.mix(rgb(0.25, 0.55, 0.06), @youth * 0.6) * (fold + veins)
+  edge = @outline(along, across.abs()) * @span.length() * 0.3
+  (color * (stage.light_at(at) + glow)).with_alpha(stage.cover(edge) * 0.96)
+}
+
+// About how far a point is from the piece's edge, which is negative inside it.
+fn Piece.outline(self, along: F32, across: F32) -> F32 {
+  match @shape {
+    :stem => across - 0.45
+    :broad => across - max(sin(sqrt(saturate(along * 1.1 - 0.1)).pow(1.5) * 3.14) * 0.9, 0.06)
+    :round =>
+      min(vec2((along - 0.62) * 2.8, across).length() - 0.92, max(across - 0.06, along - 0.5))
+    :feathery => {
+      needles = (fract(along * 6 - across * 1.7) - 0.5).abs() - 0.2
+      max(min(needles * 0.5, across - 0.05), across - sin(sqrt(saturate(along)) * 3.14) * 0.95)
+    }
+  }
+}
+
+// A unit that's built into a leaf.
+pub data Spark { at: Vec2, age: F32 }
+
+pub fn sparks(units: [Unit], lag: F32) -> List<Spark> {
+  units.filter_map(unit => if unit.state is :leaf(_, _) {
+    Spark { at: unit.at - unit.velocity * lag, age: unit.age }
+  } else {
+    none
+  })
+}
+
+// It's brightest on its way to the tip, and then twinkles where it has settled.
+fn Spark.flare(self) -> F32 { exp(-@age * 0.6) }
+
+pub fn Spark.quad(self) -> Quad { Quad.square(@at, 0.14 + @flare() * 0.25) }
+
+pub fn Spark.color_at(self, pixel: Fragment) -> Rgba {
+  core = smoothstep(0.5, 0, (pixel.uv - 0.5).length())
+  leaf_color.with_alpha(core * core * (0.6 + sin(@age * 1.5) * 0.25 + @flare() * 2.5))
+}

@@ -1,0 +1,107 @@
+// The tank's plants. Each has a plot, by whose number its units know it.
+import shading { Vec2, vec2 }
+import ../rules/dice { Dice }
+import ../rules/grid { Cell, cell_count }
+import ../rules/ledger { Ledger }
+import ./current { Current }
+import ./gravel { Gravel }
+import ./plant { Plant, Species }
+
+pub const plot_count = 24
+pub type Plot = Int where 0 <= it < plot_count
+
+// The share of the nitrate within a plant's reach that it takes up in a second.
+const thirst: F32 = 0.05
+
+// `reach` has the plant, if any, whose leaves or roots are in each cell.
+pub type Garden {
+  pub readonly plots: List<Plant?> = List.filled(plot_count, none),
+  reach: List<Plot?> = List.filled(cell_count, none),
+  planted: u32 = 0,
+}
+
+pub fn Garden.new() -> Garden { Garden {} }
+
+// Plants a cutting, unless every plot is taken or another stem is in the way. The species take
+// turns.
+pub fn Garden.plant(edit self, x: F32, bed: Gravel) -> Bool {
+  root = vec2(shading.clamp(x, 1.5, grid.width - 1.5), bed.floor_at(x))
+  if @plots.any(plot => plot is some(other) and (other.root().x - root.x).abs() < 1.2) {
+    return false
+  }
+
+  free = @plots.find_where(plot => plot is none) else return false
+  @plots[free] = Plant(Species.all[@planted % 3], root, @planted)
+  @planted = @planted +% 1
+  true
+}
+
+pub fn Garden.covers(self, cell: Cell) -> Bool { @reach[cell] is not none }
+
+// Works out which cells each plant reaches. It's taken to stand upright, so that a swaying leaf
+// keeps its bacteria. A plant that's still growing gets any cell that it shares with one that
+// isn't.
+pub fn Garden.survey(edit self) {
+  @reach.fill(none)
+  for plot in 0..plot_count {
+    stem = @plots[plot] else continue
+    (root, half_width) = (stem.root(), stem.species.leaf_length * 0.6)
+    for row in grid.row_at(root.y - stem.height())..grid.rows {
+      for column in grid.column_at(root.x - half_width)..=grid.column_at(root.x + half_width) {
+        cell = grid.cell(column, row)
+        if @reach[cell] is none or (stem.is_growing() and cell % 2 == 0) { @reach[cell] = plot }
+      }
+    }
+  }
+}
+
+pub fn Garden.sway(edit self, water: Current, bed: Gravel, level: F32, time: F32, seconds: F32) {
+  for edit plot in @plots {
+    if edit plot is some(stem) {
+      stem.sway(water, bed.floor_at(stem.root().x) + 0.4, level, time, seconds)
+    }
+  }
+}
+
+// Builds some of the nitrate that the plants can reach into new leaves.
+pub fn Garden.take_up(edit self, edit nitrogen: Ledger, seconds: F32, edit dice: Dice) {
+  for index in 0..nitrogen.units.size {
+    if nitrogen.units[index].state != :nitrate { continue }
+    plot = @reach[nitrogen.units[index].cell] else continue
+    if edit @plots[plot] is some(stem) and stem.is_growing() and dice.chance(thirst * seconds) {
+      nitrogen.change(index, :leaf(plot, stem.grow()))
+    }
+  }
+}
+
+// Gives one plant all the nitrate that it has room for, wherever that is.
+pub fn Garden.take_up_all(edit self, plot: Plot, edit nitrogen: Ledger) {
+  for index in 0..nitrogen.units.size {
+    if nitrogen.units[index].state != :nitrate { continue }
+    if edit @plots[plot] is some(stem) and stem.is_growing() {
+      nitrogen.change(index, :leaf(plot, stem.grow()))
+    }
+  }
+}
+
+// Where the unit of this rank belongs. A plant's units leave the tank with it, so it's still there.
+pub fn Garden.place_for(self, plot: Size, rank: Size) -> Vec2 {
+  (@plots[plot] else panic("a leaf has outlived its plant")).place_for(rank)
+}
+
+// Cuts each stem that passes near a place. One that's cut at its root is pulled up.
+pub fn Garden.prune_near(edit self, at: Vec2, reach: F32, edit nitrogen: Ledger) {
+  for plot in 0..plot_count {
+    joint = @plots[plot]?.joint_near(at, reach) else continue
+    @cut(plot, joint, edit nitrogen)
+  }
+}
+
+pub fn Garden.cut(edit self, plot: Plot, joint: Size, edit nitrogen: Ledger) {
+  if edit @plots[plot] is some(stem) {
+    stem.cut_at(joint)
+    nitrogen.prune(plot, stem.units)
+  }
+
+  if joint == 0 { @plots[plot] = none }
+}

@@ -1,0 +1,105 @@
+// A stem with pairs of leaves, which is built from the nitrate that it takes up.
+import shading { Vec2, direction, mix, random, saturate, sin, smoothstep, vec2 }
+import ./current { Current }
+
+// A stem has a joint, with two leaves, for each cell of its length.
+pub table Species | max_joints: Size | leaf_length: F32 {
+  broadleaf       | 17               | 3.3
+  feather         | 27               | 2.2
+  pennywort       | 21               | 1.7
+}
+
+const units_per_leaf = 6
+pub const units_per_joint = 2 * units_per_leaf
+
+// A plant starts as a cutting with this many joints, which hold none of the tank's nitrogen.
+pub const cutting_joints = 4
+
+pub data Leaf { base: Vec2, span: Vec2 }
+
+// `units` is how many it holds. `length` follows that smoothly, and is measured in joints.
+pub type Plant {
+  pub readonly species: Species,
+  pub readonly joints: List<Vec2>,
+  pub readonly leaves: List<Leaf> = [],
+  pub readonly units: Size = 0,
+  pub readonly length: F32 = 1,
+  seed: u32,
+}
+
+pub fn Plant.new(species: Species, root: Vec2, seed: u32) -> Plant {
+  Plant {
+    species,
+    joints: List.filled_by(species.max_joints + 2, k => root - vec2(0, F32(k))),
+    seed,
+  }
+}
+
+pub fn Plant.root(self) -> Vec2 { @joints[0] }
+
+pub fn Plant.height(self) -> F32 { cutting_joints + F32(@units) / units_per_joint }
+
+// It stops growing at its full size, or just under the surface.
+pub fn Plant.is_growing(self) -> Bool { @height() < min(F32(@species.max_joints), @root().y - 2) }
+
+// Makes room for one more unit, and returns its rank.
+pub fn Plant.grow(edit self) -> Size {
+  @units += 1
+  @units - 1
+}
+
+// Cuts it just above a joint, or just above the cutting if that's higher.
+pub fn Plant.cut_at(edit self, joint: Size) {
+  @units = min(@units, max(joint - cutting_joints, 0) * units_per_joint)
+  @length = min(@length, @height())
+}
+
+// The first joint of the grown stem that's within `reach` of a place.
+pub fn Plant.joint_near(self, at: Vec2, reach: F32) -> Size? {
+  joint = try @joints.find_where(joint => (joint - at).length() < reach)
+  if F32(joint) <= @length { joint } else { none }
+}
+
+// The place, on a leaf's midrib, for the unit of this rank.
+pub fn Plant.place_for(self, rank: Size) -> Vec2 {
+  leaf = @leaves.get(cutting_joints * 2 + rank / units_per_leaf) else return @tip()
+  leaf.base + leaf.span * (0.2 + F32(rank % units_per_leaf) * 0.12)
+}
+
+pub fn Plant.tip(self) -> Vec2 { @point_at(@length) }
+
+// The point that's this many joints up the stem.
+pub fn Plant.point_at(self, distance: F32) -> Vec2 {
+  below = distance.to_int_clamped(0, @species.max_joints)
+  @joints[below].mix(@joints[below + 1], distance - F32(below))
+}
+
+// Each joint floats up and leans with the water, and is then pulled back to a cell's length from
+// the one below. `floor` is the top of the gravel, and `level` is the surface.
+pub fn Plant.sway(edit self, water: Current, floor: F32, level: F32, time: F32, seconds: F32) {
+  @joints[0].y = floor
+  for k in 1..@joints.size {
+    (below, joint) = (@joints[k - 1], @joints[k])
+    lean = (random(@seed) - 0.5) * 3 + sin(time * 0.8 + F32(k) * 0.3 + F32(@seed % 50)) * 1.6
+    moved = joint + (vec2(lean, -11) + water.velocity_at(joint) * 0.8) * seconds
+    under = vec2(moved.x, max(moved.y, level + 0.6))
+    @joints[k] = below + (under - below).normalize_or_zero()
+  }
+
+  @length = mix(@length, @height(), seconds * 2)
+  @leaves = List.filled_by(@length.ceil().to_int_clamped(0, 99) * 2, index => @leaf(index, time))
+}
+
+// A young leaf is small and upright, and opens out as the stem grows past it.
+fn Plant.leaf(self, index: Size, time: F32) -> Leaf {
+  variation = random(@seed *% 101 +% u32.wrap(index))
+  distance = min(F32(index / 2) + 0.7 + variation * 0.5, @length)
+  maturity = smoothstep(-1.5, 4, @length - distance) * saturate((@length - F32(index / 2)) * 2)
+  side: F32 = if index % 2 == 0 { -1 } else { 1 }
+  angle =
+    side * (0.25 + maturity * (0.6 + variation * 0.5)) + sin(time * 1.3 + variation * 9) * 0.07
+  base = @point_at(distance)
+  upward = (base - @point_at(max(distance - 0.5, 0))).normalize_or_zero()
+  size = @species.leaf_length * (0.75 + variation * 0.4) * maturity.sqrt()
+  Leaf { base, span: upward.rotate(direction(angle)) * size }
+}
