@@ -34,23 +34,22 @@ fn color_at(tab: BrowserTab, x: F64, y: F64) -> TestColor {
   tab.color_at(css("canvas"), across, down)
 }
 
-// The mean color of a square that reaches `reach` cells to each side of a place.
-fn color_around(tab: BrowserTab, x: F64, y: F64, reach: F64) -> TestColor {
-  colors =
-    List.filled_by(9, k => color_at(tab, x + F64(k % 3 - 1) * reach, y + F64(k / 3 - 1) * reach))
-  TestColor {
-    r: colors.sum(c => c.r) / 9,
-    g: colors.sum(c => c.g) / 9,
-    b: colors.sum(c => c.b) / 9,
-  }
+// The colors at nine places, which reach `reach` cells to each side of the middle one. A fish or a
+// speck may be passing over a few of them.
+fn colors_around(tab: BrowserTab, x: F64, y: F64, reach: F64) -> List<TestColor> {
+  List.filled_by(9, k => color_at(tab, x + F64(k % 3 - 1) * reach, y + F64(k / 3 - 1) * reach))
 }
+
+fn is_clear_water(c: TestColor) -> Bool { c.r < 10 and c.b > 30 }
+fn is_green(c: TestColor) -> Bool { c.g > c.b + 20 and c.g > c.r + 20 }
+fn is_stone(c: TestColor) -> Bool { c.r > 20 and (c.r - c.b).abs() < 30 and c.r < 130 }
 
 test "the first picture has a lamp, dark water, plants and a bank of gravel" {
   set_time_limit(120s)
   tab = open_tank()
   look_after(tab, 0s)
   expect color_at(tab, 32, -4.75).g > 120
-  expect color_around(tab, 2, 24, 1).r < 10 and color_around(tab, 2, 24, 1).b > 30
-  expect color_around(tab, 55, 24, 1).g > color_around(tab, 55, 24, 1).b + 20
-  expect color_around(tab, 62, 29, 1).r > 20
+  expect colors_around(tab, 1.5, 28, 1).count(is_clear_water) >= 5
+  expect colors_around(tab, 55, 22, 1).count(is_green) >= 5
+  expect colors_around(tab, 62, 30, 1).count(is_stone) >= 5
 }

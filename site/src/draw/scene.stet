@@ -6,6 +6,7 @@ import shading { Camera2d, Quad, Rgb, Vec2, black, exp, transparent, vec2 }
 import ../rules/grid { columns, depth, rows, width }
 import ../tank/tank { Tank }
 import ./casing { Casing }
+import ./fishes { Figure }
 import ./foliage
 import ./room
 import ./specks { Speck }
@@ -23,7 +24,7 @@ pub fn draw(canvas: HTMLCanvasElement, tank: Tank, timing: Timing) {
     camera,
     pixel: camera.size.y / F32(frame.height),
     time: tank.time() - timing.lag,
-    level: 0,
+    level: tank.siphon.level,
   }
 
   dissolved = gpu.Buffer.of(specks.dissolved(tank.ledger.units, timing.lag))
@@ -40,6 +41,7 @@ pub fn draw(canvas: HTMLCanvasElement, tank: Tank, timing: Timing) {
     draw_plants(edit pass, tank, set, glow, timing.lag)
     draw_gravel(edit pass, tank, set, glow)
     add_nitrogen(edit pass, set, glow, trails, 0.3)
+    draw_fish(edit pass, tank, set, glow, timing.lag)
     pass.fill_with_alpha(:add, pixel => room.surface_shine(set, pixel.position_2d()).opaque())
     pass.draw_quads(
       gpu.Buffer.of(specks.crumbs(tank.ledger.units, timing.lag)),
@@ -114,6 +116,15 @@ fn draw_plants(edit pass: RenderPass, tank: Tank, set: Stage, glow: Texture, lag
   )
 }
 
+fn draw_fish(edit pass: RenderPass, tank: Tank, set: Stage, glow: Texture, lag: F32) {
+  pass.draw_quads(
+    gpu.Buffer.of(tank.school.members.map(member => Figure(member, lag))),
+    :alpha,
+    figure => figure.quad(),
+    (pixel, figure) => figure.color_at(pixel, set, glow_at(glow, figure.at)),
+  )
+}
+
 fn draw_gravel(edit pass: RenderPass, tank: Tank, set: Stage, glow: Texture) {
   pass.draw_quads(
     gpu.Buffer.of(stones.of(tank.layout.gravel)),
@@ -125,7 +136,7 @@ fn draw_gravel(edit pass: RenderPass, tank: Tank, set: Stage, glow: Texture) {
 
 fn draw_filter(edit pass: RenderPass, tank: Tank, set: Stage, glow: Texture) {
   pass.draw_quads(
-    gpu.Buffer.of([Casing(tank.layout.filter)]),
+    gpu.Buffer.of([Casing(tank.filter())]),
     :alpha,
     box => box.quad(),
     (pixel, box) => box.color_at(pixel.position_2d(), set, glow_at(glow, pixel.position_2d())),

@@ -72,11 +72,12 @@ pub fn Speck.color_at(self, at: Vec2, stage: Stage, seconds: F32) -> Rgba {
 }
 
 // A flake is drawn as a cluster of its units, so it crumbles away as they dissolve.
-pub data Crumb { at: Vec2, id: u32 }
+pub data Crumb { at: Vec2, id: u32, size: F32 }
 
 pub fn crumbs(units: [Unit], lag: F32) -> List<Crumb> {
-  units.filter_map(unit => if unit.state == :flake {
-    Crumb { at: unit.at - unit.velocity * lag, id: u32.wrap(unit.id) }
+  units.filter_map(unit => if unit.form() == :food {
+    size: F32 = if unit.state == :flake { 1 } else { 0.75 }
+    Crumb { at: unit.at - unit.velocity * lag, id: u32.wrap(unit.id), size }
   } else {
     none
   })
@@ -89,7 +90,11 @@ fn Crumb.tilt(self) -> F32 {
 
 pub fn Crumb.quad(self) -> Quad {
   offset = (random_pair(@id) - 0.5) * vec2(0.75, 0.42 - @tilt().abs() * 0.2)
-  Quad.rectangle(@at + offset.rotate(direction(@tilt() * 0.8)), vec2(0.42, 0.3), random(@id) * 3)
+  Quad.rectangle(
+    @at + offset.rotate(direction(@tilt() * 0.8)),
+    vec2(0.42, 0.3) * @size,
+    random(@id) * 3,
+  )
 }
 
 pub fn Crumb.color_at(self, pixel: Fragment) -> Rgba {

@@ -41,6 +41,12 @@ pub fn Biofilm.scrub(edit self, id: PatchId) {
 
 // Kills this share of the bacteria everywhere.
 pub fn Biofilm.thin(edit self, percent: u8) {
+  claim if percent >= 100 {
+    every colony in @patches {
+      every kind: Kind { colony.population(kind) == 0 }
+    }
+  }
+
   for id in 0..patch_count { @patches[id].thin(percent) }
 }
 
@@ -114,9 +120,10 @@ spec fn Conditions.accounts_for_growth(self, patches: [Patch; patch_count], unit
   }
 }
 
-// No unit changed its form in open water, or without oxygen.
+// Only ammonia and nitrite changed their form, and none did in open water or without oxygen.
 spec fn Conditions.accounts_for_changes(self, units: [Unit]) -> Bool {
   every i, unit in @units {
-    units[i].form() == unit.form() or @has_surface_and_oxygen(unit.cell)
+    units[i].form() == unit.form()
+      or (unit.form() is :ammonia | :nitrite and @has_surface_and_oxygen(unit.cell))
   }
 }

@@ -2,7 +2,7 @@
 // change a Ledger only through these methods, so the rules here hold whatever they do.
 import shading { Vec2 }
 import ./grid
-import ./unit { State, Unit }
+import ./unit { Form, State, Unit }
 
 // The most units that a tank holds, which keeps the page quick.
 pub const capacity = 14_000
@@ -42,6 +42,12 @@ pub spec fn Ledger.keeps_all_of(self, before: Ledger) -> Bool {
 // The same, and no unit has changed its form at all.
 pub spec fn Ledger.keeps_forms_of(self, before: Ledger) -> Bool {
   @keeps_all_of(before) and every i in 0..@units.size { @units[i].form() == before.units[i].form() }
+}
+
+// The same, except that units of this one form may have moved on to the next.
+pub spec fn Ledger.advances_only(self, form: Form, before: Ledger) -> Bool {
+  @keeps_all_of(before)
+    and every i, unit in before.units { unit.form() == form or @units[i].form() == unit.form() }
 }
 
 pub fn Ledger.new() -> Ledger { Ledger {} }

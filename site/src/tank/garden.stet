@@ -65,6 +65,8 @@ pub fn Garden.sway(edit self, water: Current, bed: Gravel, level: F32, time: F32
 
 // Builds some of the nitrate that the plants can reach into new leaves.
 pub fn Garden.take_up(edit self, edit nitrogen: Ledger, seconds: F32, edit dice: Dice) {
+  claim nitrogen.advances_only(:nitrate, old nitrogen)
+
   for index in 0..nitrogen.units.size {
     if nitrogen.units[index].state != :nitrate { continue }
     plot = @reach[nitrogen.units[index].cell] else continue

@@ -7,8 +7,15 @@ import ./current { Current }
 
 pub type Levels = [Oxygen; cell_count]
 
-// Carries the oxygen along for this long, and lets each cell gain or lose some.
-pub fn circulate(levels: Levels, water: Current, film: Biofilm, seconds: F32) -> Levels {
+// Carries the oxygen along for this long, and lets each cell gain or lose some. `surface` is how
+// far down the water's surface is.
+pub fn circulate(
+  levels: Levels,
+  water: Current,
+  film: Biofilm,
+  surface: F32,
+  seconds: F32,
+) -> Levels {
   var next: Levels = [0; cell_count]
   for cell in 0..cell_count {
     velocity = water.velocity_at(grid.center_of(cell))
@@ -16,7 +23,7 @@ pub fn circulate(levels: Levels, water: Current, film: Biofilm, seconds: F32) ->
     spread = mix(carried, share_around(levels, cell), seconds * 0.9)
 
     // A moving surface takes in far more than a still one.
-    breath = if cell < columns * 2 {
+    breath = if grid.center_of(cell).y < surface + 2 {
       saturate((0.1 + velocity.length() * 0.3) * seconds)
     } else {
       0

@@ -1,28 +1,43 @@
 // The whole aquarium, which moves on 30 steps a second. It knows nothing of how it's drawn.
 import shading { Vec2, clamp, vec2 }
-import ../rules/biofilm { Biofilm, Contacts }
+import ../rules/biofilm { Biofilm, Contacts, has_not_grown }
 import ../rules/dice { Dice }
 import ../rules/grid { cell_count }
 import ../rules/ledger { Ledger }
-import ../rules/unit { Unit }
+import ../rules/patch { Kind }
 import ./current { Current, Pull }
+import ./decay
 import ./drift { step_seconds, steps_per_second }
+import ./filter { Filter }
+import ./garden { Plot }
 import ./layout { Layout }
 import ./oxygen
+import ./school { School }
+import ./siphon { Siphon }
 
-// Without food, this share of the bacteria dies each second.
-const starving_percent = 2
+// This share of the bacteria dies each second, so a colony lasts only while it's fed.
+const dying_percent = 2
 
 pub type Tank {
   pub readonly layout: Layout,
   pub readonly biofilm: Biofilm,
   pub readonly contacts: Contacts,
   pub readonly ledger: Ledger,
+  pub readonly school: School = School(6),
   pub readonly oxygen: oxygen.Levels = [8000; cell_count],
   pub readonly current: Current = Current(),
+  pub readonly siphon: Siphon = Siphon(),
   pub readonly steps: Size = 0,
   dice: Dice = Dice(),
 }
+  // Nitrogen comes in only as food, and goes out only by pruning or during a water change.
+  claim every method except [sprinkle] { @ledger.fed == old @ledger.fed }
+  claim every method except [prune_near, cut] { @ledger.pruned == old @ledger.pruned }
+  claim every method {
+    @ledger.drained == old @ledger.drained or old @siphon.phase == :draining
+  }
+  // Nothing that the keeper does adds any bacteria.
+  claim every method except [step, react] { has_not_grown(old @biofilm, @biofilm) }
 
 // A tank whose surfaces are `percent` covered with bacteria.
 pub fn Tank.new(take layout: Layout, percent: u8 = 0, take nitrogen: Ledger = Ledger()) -> Tank {
@@ -34,30 +49,74 @@ pub fn Tank.new(take layout: Layout, percent: u8 = 0, take nitrogen: Ledger = Le
 // The seconds since the tank was filled.
 pub fn Tank.time(self) -> F32 { F32(@steps) * step_seconds }
 
-// Drops flakes from above the water, scattered up to `spread` cells to each side of x.
-pub fn Tank.sprinkle(edit self, x: F32, flakes: Size, spread: F32) {
-  for _ in 0..flakes {
-    offset = (@dice.between(-1, 1) + @dice.between(-1, 1)) * spread / 2
-    @ledger.add_flake(vec2(clamp(x + offset, 0.5, grid.width - 0.5), @dice.between(-3.5, -1)))
-  }
+// The pump is stopped for a water change, so that it doesn't run dry.
+pub fn Tank.filter(self) -> Filter {
+  Filter { ..@layout.filter, is_running: @layout.filter.is_running and @siphon.phase == :idle }
 }
 
-pub fn Tank.step(edit self) {
-  @layout.garden.take_up(edit @ledger, step_seconds, edit @dice)
-  @biofilm.nitrify(edit @ledger, edit @oxygen, @contacts, edit @dice)
-  rot(edit @ledger, @layout, edit @dice)
-  @layout.garden.sway(@current, @layout.gravel, 0, @time(), step_seconds)
-  @move_units()
+// ## What happens by itself
 
-  // The rest changes slowly, so it's done less often.
+pub fn Tank.step(edit self) {
+  @react()
+  @move_things()
+
+  // These change slowly, so they're done less often.
   if @steps % 2 == 0 { @move_water(2 * step_seconds) }
   if @steps % 4 == 1 {
-    @oxygen = oxygen.circulate(@oxygen, @current, @biofilm, 4 * step_seconds)
+    @oxygen = oxygen.circulate(@oxygen, @current, @biofilm, @siphon.level, 4 * step_seconds)
   }
 
-  if @steps % steps_per_second == 0 { @biofilm.thin(starving_percent) }
-  if @steps % steps_per_second == 3 { @survey() }
+  if @steps % steps_per_second == 3 {
+    @biofilm.thin(dying_percent)
+    @survey()
+  }
+
+  @move_surface()
   @steps += 1
+}
+
+// Every change of form happens here. The last form goes first, so no unit changes twice in a step.
+fn Tank.react(edit self) {
+  claim @ledger.keeps_all_of(old @ledger)
+
+  @layout.garden.take_up(edit @ledger, step_seconds, edit @dice)
+  @biofilm.nitrify(edit @ledger, edit @oxygen, @contacts, edit @dice)
+  decay.step(edit @ledger, @layout, @siphon.level, edit @dice)
+}
+
+fn Tank.move_things(edit self) {
+  claim @ledger.keeps_forms_of(old @ledger)
+
+  (step, level) = (u32.wrap(@steps), @siphon.level)
+  @school.bite(edit @ledger)
+  @school.swim(edit @current, @ledger, @layout, level, @steps, edit @dice)
+  @layout.garden.sway(@current, @layout.gravel, level, @time(), step_seconds)
+  @ledger.move_all(step_seconds, unit => match unit.state {
+    :flake => drift.flake(unit, @current, @layout, level, step)
+    :swallowed(fish) => unit.at.mix(@school.members[fish].belly(), min(0.5 + unit.age, 1))
+    :leaf(plot, rank) => drift.toward(unit, @layout.garden.place_for(plot, rank))
+    else => drift.dissolved(unit, @current, level, step)
+  })
+}
+
+fn Tank.move_water(edit self, seconds: F32) {
+  pump = @filter()
+  pump.churn(edit @current, @time(), seconds)
+  if @siphon.phase == :filling {
+    @current.stir(vec2(siphon.hose_x, @siphon.level + 4), vec2(0, 22) * seconds, 2.5)
+  }
+
+  @current.step(seconds, at => if pump.contains(at) {
+    pump.pull_at(at)
+  } else {
+    Pull { grip: layout.drag_of(@biofilm.patches[grid.cell_at(at)].surface) }
+  })
+}
+
+fn Tank.move_surface(edit self) {
+  is_draining = @siphon.phase == :draining
+  @siphon.step(step_seconds)
+  if is_draining { @ledger.drain(@siphon.level) }
 }
 
 // Brings the surfaces up to date with the layout, as plants grow or things are moved.
@@ -67,35 +126,59 @@ fn Tank.survey(edit self) {
   @contacts = @layout.filter.contacts()
 }
 
-// Turns some of the food into ammonia.
-fn rot(edit ledger: Ledger, layout: Layout, edit dice: Dice) {
-  for index in 0..ledger.units.size {
-    if ledger.units[index].form() != :food { continue }
-    if dice.chance(rot_rate(ledger.units[index], layout) * step_seconds) {
-      ledger.change(index, :ammonia)
-    }
+// ## What the keeper can do
+
+// Drops flakes from above the water, scattered up to `spread` cells to each side of x.
+pub fn Tank.sprinkle(edit self, x: F32, flakes: Size, spread: F32) {
+  for _ in 0..flakes {
+    offset = (@dice.between(-1, 1) + @dice.between(-1, 1)) * spread / 2
+    @ledger.add_flake(vec2(clamp(x + offset, 0.5, grid.width - 0.5), @dice.between(-3.5, -1)))
   }
 }
 
-// The share of this food that rots in a second.
-fn rot_rate(food: Unit, layout: Layout) -> F32 {
-  if food.at.y <= 0 { 0 } else if drift.is_at_rest(food, layout) { 0.11 } else { 0.035 }
+pub fn Tank.stir(edit self, at: Vec2, velocity: Vec2) { @current.stir(at, velocity, 3) }
+
+pub fn Tank.change_water(edit self) { @siphon.start() }
+
+pub fn Tank.run_pump(edit self, is_running: Bool) { @layout.filter.is_running = is_running }
+
+pub fn Tank.move_filter(edit self, to: Vec2) {
+  @layout.filter.move_to(to, @layout.gravel)
+  @survey()
 }
 
-fn Tank.move_units(edit self) {
-  step = u32.wrap(@steps)
-  @ledger.move_all(step_seconds, unit => match unit.state {
-    :flake => drift.flake(unit, @current, @layout, 0, step)
-    :leaf(plot, rank) => drift.toward(unit, @layout.garden.place_for(plot, rank))
-    else => drift.dissolved(unit, @current, 0, step)
-  })
+// A heap that reaches the filter lifts it out of the way.
+pub fn Tank.pour_gravel(edit self, x: F32) {
+  @layout.gravel.pour(grid.column_at(x))
+  @move_filter(@layout.filter.center())
 }
 
-fn Tank.move_water(edit self, seconds: F32) {
-  @layout.filter.churn(edit @current, @time(), seconds)
-  @current.step(seconds, at => if @layout.filter.contains(at) {
-    @layout.filter.pull_at(at)
-  } else {
-    Pull { grip: layout.drag_of(@biofilm.patches[grid.cell_at(at)].surface) }
-  })
+pub fn Tank.dig_gravel(edit self, x: F32) {
+  @layout.gravel.dig(grid.column_at(x))
+  @survey()
+}
+
+// Returns false if there's no room there.
+pub fn Tank.plant(edit self, x: F32) -> Bool { @layout.garden.plant(x, @layout.gravel) }
+
+pub fn Tank.prune_near(edit self, at: Vec2, reach: F32) {
+  @layout.garden.prune_near(at, reach, edit @ledger)
+}
+
+pub fn Tank.cut(edit self, plot: Plot, joint: Size) {
+  @layout.garden.cut(plot, joint, edit @ledger)
+}
+
+pub fn Tank.scrub_near(edit self, at: Vec2, reach: F32) {
+  for cell in 0..cell_count {
+    if (grid.center_of(cell) - at).length() <= reach { @biofilm.scrub(@contacts[cell]) }
+  }
+}
+
+pub fn Tank.scrub_everything(edit self) {
+  claim every colony in @biofilm.patches {
+    every kind: Kind { colony.population(kind) == 0 }
+  }
+
+  @biofilm.thin(100)
 }

@@ -1,5 +1,6 @@
 import ../rules/tally { Tally }
 import ../rules/unit { Form }
+import ./established
 import ./gravel { Gravel }
 
 pub fn run_for(edit tank: Tank, seconds: Int) {
@@ -14,6 +15,7 @@ fn count(tank: Tank, form: Form) -> Int { Tally(tank.ledger.units).of(form) }
 test "a flake falls in one piece, and comes to rest on the gravel" {
   var tank = graveled()
   tank.layout.filter.is_running = false
+  tank.school = School(0)
   tank.sprinkle(30, 1, 0)
   run_for(edit tank, 25)
 
@@ -39,4 +41,66 @@ test "in a new tank, ammonia peaks first, then nitrite, and then nitrate is left
 
 fn peak_of(counts: [Int]) -> Int {
   counts.find(counts.max() else 0) else panic("there are no counts")
+}
+
+test "the fish eat a small pinch, and turn it into ammonia" {
+  var tank = graveled()
+  tank.sprinkle(30, 3, 4)
+  run_for(edit tank, 8)
+  expect tank.ledger.units.all(unit => unit.state != :flake)
+  for unit in tank.ledger.units {
+    if unit.state is :swallowed(fish) {
+      expect (unit.at - tank.school.members[fish].at).length() < 2
+    }
+  }
+
+  expect count(tank, :food) > 20
+  run_for(edit tank, 20)
+  expect count(tank, :food) < 10 and tank.school.gasping() == 0
+}
+
+test "overfeeding sends the fish gasping to the surface" {
+  set_time_limit(120s)
+  var tank = graveled()
+  tank.sprinkle(32, 200, 30)
+  run_for(edit tank, 40)
+  expect tank.school.gasping() >= 4
+  expect tank.school.members.count(member => member.at.y < 3) >= 3
+}
+
+test "a water change takes about a third of what's dissolved, and fills the tank again" {
+  var tank = established.tank()
+  dissolved = tank.ledger.units.count(unit => unit.is_dissolved())
+  tank.change_water()
+  run_for(edit tank, 4)
+  expect tank.siphon.level > 11.9 and not tank.filter().is_running
+  expect tank.ledger.units.all(unit => not unit.is_dissolved() or unit.at.y >= tank.siphon.level)
+  expect dissolved / 4 < tank.ledger.drained < dissolved / 2
+
+  run_for(edit tank, 5)
+  expect tank.siphon.level == 0 and tank.filter().is_running
+}
+
+fn in_sponge(tank: Tank) -> Int {
+  tank.biofilm.patches[cell_count..].sum(colony => colony.population(:ammonia_eaters))
+}
+
+test "the filter keeps its bacteria when it's moved, and loses them where it's scrubbed" {
+  var tank = Tank(Layout.bare(), percent: 10)
+  tank.move_filter(vec2(40, 15))
+  tank.scrub_near(vec2(6, 12), 8)
+  expect in_sponge(tank) == 84 * 300
+
+  // This reaches the four cells around one corner.
+  tank.scrub_near(vec2(40, 15), 1)
+  expect in_sponge(tank) == 80 * 300
+}
+
+test "gravel is a surface from when it's poured until it's dug up" {
+  var tank = Tank(Layout.bare())
+  for _ in 0..4 { tank.pour_gravel(30) }
+  expect tank.biofilm.patches[grid.cell(30, 34)].surface == :gravel
+
+  tank.dig_gravel(30)
+  expect tank.biofilm.patches[grid.cell(30, 34)].surface == :open_water
 }

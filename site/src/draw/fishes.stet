@@ -1,0 +1,80 @@
+// The fish are nearly clear, so that a meal can be seen inside one, and silver, so that they aren't
+// mistaken for any form of nitrogen.
+import graphics { Fragment }
+import shading { Quad, Rgb, Rgba, Vec2, exp, noise, rgb, saturate, sin, smoothstep, sqrt, vec2 }
+import ../tank/fish { Fish }
+import ./stage { Stage }
+
+pub data Figure { at: Vec2, forward: Vec2, length: F32, stroke: F32, distress: F32 }
+
+pub fn Figure.new(swimmer: Fish, lag: F32) -> Figure {
+  Figure {
+    at: swimmer.at - swimmer.velocity * lag,
+    forward: swimmer.forward(),
+    length: swimmer.length,
+    stroke: swimmer.stroke,
+    distress: swimmer.distress,
+  }
+}
+
+// A fish looks shorter as it turns, and its back stays on top whichever way it swims.
+pub fn Figure.quad(self) -> Quad {
+  side: F32 = if @forward.x < 0 { -1 } else { 1 }
+  heading = (@forward + vec2(side * 0.01, 0)).normalize_or_zero()
+  across = heading * (max(@forward.length(), 0.2) * @length * 0.55)
+  Quad { center: @at, across, down: heading.perpendicular() * (side * @length * 0.33) }
+}
+
+// `glow` is the light that reaches it from the nitrogen nearby.
+pub fn Figure.color_at(self, pixel: Fragment, stage: Stage, glow: Rgb) -> Rgba {
+  // The fish is 1.0 long here, with its nose toward x = 0.5, and a wave runs down to its tail.
+  flat = (pixel.uv - 0.5) * vec2(1.1, 0.66)
+  tailward = saturate(0.3 - flat.x)
+  at = flat
+    + vec2(sin(@stroke * 2) * 0.02, sin(@stroke + flat.x * 5) * 0.06) * (tailward * tailward)
+
+  half_depth = body_half_depth(at.x)
+  body = stage.cover(max(at.y.abs() - half_depth, max(at.x - 0.45, -0.3 - at.x)) * @length)
+  fins = stage.cover(fin_distance(at) * @length)
+  rays = 0.75 + sin(at.y.atan2(-0.1501 - at.x) * 30) * 0.25
+  light = stage.light_at(pixel.position_2d()) + glow * 1.5
+  fin_color = rgb(1.5, 0.95, 0.75) * rays
+  lit = fin_color.mix(@flank(at, at.y / max(half_depth, 0.01)), body) * light
+  with_eye(lit, at, stage, @length).with_alpha(max(body * 0.9, fins * 0.38 * rays))
+}
+
+fn body_half_depth(x: F32) -> F32 {
+  along = saturate((0.45 - x) / 0.75)
+  sqrt(along) * (1 - along).pow(1.1) * 0.36 + along * 0.028
+}
+
+// The forked tail, and a swept fin above and below.
+fn fin_distance(at: Vec2) -> F32 {
+  tail = max(at.y.abs() - (-0.24 - at.x) * 0.75, 0.09 - (at - vec2(-0.53, 0)).length() * 0.8)
+  swept = vec2(at.x + at.y.abs() * 0.75, at.y)
+  dorsal = ((swept - vec2(0.13, -0.14)) * vec2(1.6, 1)).length() - 0.15
+  anal = ((swept - vec2(0.02, 0.09)) * vec2(1.1, 1)).length() - 0.125
+  min(max(tail, (at - vec2(-0.3, 0)).length() - 0.25), min(dorsal, anal) * 0.6)
+}
+
+// `down` runs from -1.0 on its back to 1.0 on its belly. Poison turns a fish dull.
+fn Figure.flank(self, at: Vec2, down: F32) -> Rgb {
+  scales = sin(at.x * 95) * sin(at.y * 95) * 0.06 + noise(at * 9 + @length) * 0.15
+  silver =
+    rgb(0.06, 0.16, 0.26).mix(rgb(1.25, 1, 0.85), smoothstep(-0.7, 0.9, down)) * (0.8 + scales)
+  stripe = exp(-(down + 0.2).powi(2) * 40) * smoothstep(0.3, 0.15, at.x)
+  gill =
+    smoothstep(0.014, 0, ((at - vec2(0.36, 0)).length() - 0.13).abs()) * smoothstep(0.3, 0.25, at.x)
+  window = smoothstep(0.17, 0.06, ((at - vec2(0.08, 0.03)) * vec2(1, 1.9)).length())
+  healthy = silver * (1 - gill * 0.5 - window * 0.6)
+    + rgb(0.9, 0.95, 1) * (stripe * 0.7)
+    + down.powi(8) * 0.3
+  healthy.mix(silver * rgb(0.55, 0.4, 0.4), @distress)
+}
+
+fn with_eye(skin: Rgb, at: Vec2, stage: Stage, length: F32) -> Rgb {
+  from_eye = (at - vec2(0.345, -0.022)).length()
+  skin
+    .mix(rgb(0.9, 0.9, 0.85), stage.cover((from_eye - 0.043) * length))
+    .mix(shading.black, stage.cover((from_eye - 0.029) * length))
+}

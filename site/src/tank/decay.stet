@@ -1,0 +1,24 @@
+// Food turns into ammonia, whether it rots or a fish digests it.
+import ../rules/dice { Dice }
+import ../rules/ledger { Ledger }
+import ../rules/unit { Unit }
+import ./drift { step_seconds }
+import ./layout { Layout }
+
+// `level` is how far down the surface is.
+pub fn step(edit nitrogen: Ledger, layout: Layout, level: F32, edit dice: Dice) {
+  claim nitrogen.advances_only(:food, old nitrogen)
+
+  for index in 0..nitrogen.units.size {
+    if nitrogen.units[index].form() != :food { continue }
+    if dice.chance(rate_of(nitrogen.units[index], layout, level) * step_seconds) {
+      nitrogen.change(index, :ammonia)
+    }
+  }
+}
+
+// The share of such food that goes in a second. A flake keeps for as long as it floats.
+fn rate_of(food: Unit, layout: Layout, level: F32) -> F32 {
+  if food.state != :flake { return 0.13 }
+  if food.at.y <= level { 0 } else if drift.is_at_rest(food, layout) { 0.11 } else { 0.035 }
+}

@@ -1,0 +1,106 @@
+// A fish chases flakes, and gives off their nitrogen as ammonia. It holds none of its own.
+import math
+import shading { Vec2, clamp, mix, sign, smoothstep, vec2 }
+import ../rules/dice { Dice }
+import ../rules/grid
+import ../rules/ledger { Ledger, units_per_flake }
+import ../rules/unit { Unit }
+import ./current { Current }
+import ./layout { Layout }
+
+// `facing` runs from -1.0 for left to 1.0 for right, and `stroke` is the angle that the tail has
+// reached in its beat. `distress` runs from 0.0 to 1.0. `prey` is the id of a unit in the flake
+// that it's after, and `rest` is the seconds until it will eat again.
+pub type Fish {
+  pub readonly at: Vec2,
+  pub readonly length: F32,
+  pub readonly velocity: Vec2 = Vec2.zero(),
+  pub readonly facing: F32 = 1,
+  pub readonly stroke: F32 = 0,
+  pub readonly distress: F32 = 0,
+  goal: Vec2,
+  prey: Size? = none,
+  rest: F32 = 0,
+}
+
+pub fn Fish.new(at: Vec2, length: F32) -> Fish { Fish { at, length, goal: at } }
+
+pub fn Fish.is_gasping(self) -> Bool { @distress > 0.5 }
+
+// The unit vector from its tail to its nose, which is shorter while it turns.
+pub fn Fish.forward(self) -> Vec2 {
+  climb = clamp(@velocity.y / (@velocity.x.abs() + 3), -0.7, 0.7) - @distress * 0.45
+  vec2(@facing, climb * @facing.abs()) / vec2(1, climb).length()
+}
+
+pub fn Fish.mouth(self) -> Vec2 { @at + @forward() * (@length * 0.4) }
+
+pub fn Fish.belly(self) -> Vec2 { @at + @forward() * (@length * 0.1) + vec2(0, @length * 0.03) }
+
+// Tastes the water, and looks for the nearest flake if it has an appetite.
+pub fn Fish.look_around(edit self, number: Size, units: [Unit], layout: Layout) {
+  poison =
+    units.count(unit => unit.state is :ammonia | :nitrite and (unit.at - @at).length_squared() < 64)
+  @distress = mix(@distress, smoothstep(120, 260, F32(poison)), 0.08)
+
+  is_full = units.count(unit => unit.state == :swallowed(number)) > units_per_flake / 2
+  @prey = none
+  if is_full or @rest > 0 or @is_gasping() { return }
+  var nearest: F32 = 30
+  for unit in units {
+    if is_edible(unit, layout) and (unit.at - @at).length() < nearest {
+      (@prey, nearest) = (unit.id, (unit.at - @at).length())
+    }
+  }
+}
+
+fn is_edible(unit: Unit, layout: Layout) -> Bool {
+  unit.state == :flake
+    and 0 <= unit.at.y <= layout.gravel.floor_at(unit.at.x)
+    and not layout.filter.contains(unit.at)
+}
+
+// Swallows the flake that it's after, if that's at its mouth.
+pub fn Fish.bite(edit self, number: Size, edit nitrogen: Ledger) {
+  claim nitrogen.keeps_forms_of(old nitrogen)
+
+  prey = nitrogen.find(@prey else return) else return
+  if (prey.at - @mouth()).length() > 1 { return }
+  for index in 0..nitrogen.units.size {
+    is_same_flake = nitrogen.units[index].id / units_per_flake == prey.id / units_per_flake
+    if is_same_flake and nitrogen.units[index].state == :flake {
+      nitrogen.change(index, :swallowed(number))
+    }
+  }
+
+  (@prey, @rest) = (none, 5)
+}
+
+// Heads for its prey, or else for somewhere to wander to. A poisoned fish gasps at the surface.
+pub fn Fish.choose_goal(edit self, nitrogen: Ledger, layout: Layout, edit dice: Dice) {
+  if @prey is some(id) and nitrogen.find(id) is some(prey) {
+    @goal = prey.at
+  } else if (@goal - @at).length() < 3 or dice.chance(0.004) {
+    x = dice.between(4, grid.width - 4)
+    @goal = vec2(x, dice.between(3, layout.gravel.floor_at(x) - 4))
+  } else if @is_gasping() {
+    @goal.y = 0
+  }
+}
+
+pub fn Fish.swim(edit self, water: Current, layout: Layout, level: F32, seconds: F32) {
+  speed = if @prey is none { @length * (0.8 - @distress * 0.4) } else { 9 }
+  toward = @goal - @mouth()
+  wanted = toward * min(speed / (toward.length() + 0.01), 3)
+  @velocity = @velocity.mix(wanted, seconds * 2.2)
+  if (@goal.x - @at.x).abs() > 0.7 or @facing.abs() < 1 {
+    @facing = clamp(@facing + sign(@goal.x - @at.x) * seconds * 6, -1, 1)
+  }
+
+  // It mostly holds its own against the current.
+  moved = @at + (@velocity + water.velocity_at(@at) * 0.12) * seconds
+  x = clamp(moved.x, 1.8, grid.width - 1.8)
+  @at = vec2(x, max(min(moved.y, layout.gravel.floor_at(x) - 1), level + 0.9))
+  @stroke = shading.modulo(@stroke + (5 + @velocity.length() * 1.8) * seconds, math.tau)
+  @rest -= seconds
+}
