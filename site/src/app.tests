@@ -1,13 +1,13 @@
 // These open the page in a browser and look at what it draws. That's done in software here, so
 // the window is small, and few frames are drawn.
-import test_tabs { BrowserTab, TestColor, css, open_blank_tab, wait }
+import test_tabs { BrowserTab, TestColor, css, open_blank_tab, open_tab, wait }
 
 with test_tabs
 
 fn open_tank() -> BrowserTab {
   tab = open_blank_tab()
   tab.add_gpu()
-  tab.resize(402, 270)
+  tab.resize(402, 900)
   tab.set_frame_rate(10)
   tab.set_gpu_drawing(false)
   tab.visit("/")
@@ -52,4 +52,52 @@ test "the first picture has a lamp, dark water, plants and a bank of gravel" {
   expect colors_around(tab, 1.5, 28, 1).count(is_clear_water) >= 5
   expect colors_around(tab, 55, 22, 1).count(is_green) >= 5
   expect colors_around(tab, 62, 30, 1).count(is_stone) >= 5
+}
+
+fn point_at(tab: BrowserTab, x: F64, y: F64) {
+  (across, down) = pixel_of(tab, x, y)
+  tab.point_at(css("canvas"), across, down)
+}
+
+// Uses a tool at a place for this long, and then takes the pointer off the tank.
+fn use_tool(tab: BrowserTab, tool: Str, x: F64, y: F64, time: Duration = 0s) {
+  tab.click(tool)
+  point_at(tab, x, y)
+  tab.pointer_down()
+  wait(time)
+  tab.pointer_up()
+  tab.hover(css("h1"))
+}
+
+fn open_empty_tank() -> BrowserTab {
+  tab = open_tank()
+  tab.click("Empty tank")
+  tab.click("Start again")
+  tab
+}
+
+fn is_sponge(c: TestColor) -> Bool { c.r >= 12 and c.b < 110 and c.b < c.r * 3 }
+
+test "gravel, plants and the filter are drawn where they're put" {
+  set_time_limit(120s)
+  tab = open_empty_tank()
+  look_after(tab, 0s)
+  expect colors_around(tab, 20, 34, 1).count(is_clear_water) >= 7
+  expect colors_around(tab, 6, 12, 2).count(is_sponge) >= 5
+
+  use_tool(tab, "Gravel", 20, 20, 3s)
+  use_tool(tab, "Plant", 35, 20)
+  use_tool(tab, "Filter", 55, 16)
+  look_after(tab, 3s)
+  expect colors_around(tab, 20, 34, 1).count(is_stone) >= 5
+  expect colors_around(tab, 35, 34, 0.6).count(is_green) >= 5
+  expect colors_around(tab, 55, 18, 2).count(is_sponge) >= 5
+  expect colors_around(tab, 6, 12, 2).count(is_clear_water) >= 5
+}
+
+test "a number key picks up a tool, and its hint is shown" {
+  tab = open_tab("/")
+  tab.press("4")
+  expect tab.texts(css(".tools [aria-pressed=true]")) == ["Dig"]
+  expect tab.texts(css(".hint")) == ["Hold to take gravel away."]
 }

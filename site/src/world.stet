@@ -1,19 +1,48 @@
-// The tank as the page sees it: something that's given time, and the pointer.
+// The tank and whoever looks after it. The page gives it orders and time, and then draws it.
 import shading { Vec2 }
+import ./keeper/hand { Hand, Tool }
 import ./tank/drift { step_seconds }
 import ./tank/established
+import ./tank/layout { Layout }
 import ./tank/tank { Tank }
 
+pub type Order =
+  | pick_up(Tool)
+  | press(Vec2)
+  | move_to(Vec2)
+  | release
+  | leave
+  | overfeed
+  | scrub_everything
+  | change_water
+  | run_pump(Bool)
+  | start_empty
+
 // `unspent` is time that has passed, but doesn't yet make up a whole step.
-pub type World { pub readonly tank: Tank, unspent: F32 = 0 }
+pub type World { pub readonly tank: Tank, pub readonly hand: Hand = Hand(), unspent: F32 = 0 }
 
 pub fn World.established() -> World { World { tank: established.tank() } }
 
-pub fn World.press(edit self, at: Vec2) { @tank.sprinkle(at.x, 14, 4) }
+pub fn World.obey(edit self, order: Order) {
+  match order {
+    :pick_up(tool) => @hand.pick_up(tool)
+    :press(at) => @hand.press(at, edit @tank)
+    :move_to(at) => @hand.move_to(at, edit @tank)
+    :release => @hand.release()
+    :leave => @hand.leave()
+    :overfeed => @tank.sprinkle(32, 140, 26)
+    :scrub_everything => @tank.scrub_everything()
+    :change_water => @tank.change_water()
+    :run_pump(is_running) => @tank.run_pump(is_running)
+    :start_empty => self = World { tank: Tank(Layout.bare()), hand: @hand }
+  }
+}
 
-// Steps are all the same length, however long a frame takes.
-pub fn World.advance(edit self, seconds: F32) {
-  @unspent += seconds
+// Lets this many seconds pass, in which the tank runs at `speed` times its usual rate. Steps are
+// all the same length, however long a frame takes.
+pub fn World.advance(edit self, seconds: F32, speed: F32) {
+  @hand.work(seconds, edit @tank)
+  @unspent += seconds * speed
   while @unspent >= step_seconds {
     @tank.step()
     @unspent -= step_seconds

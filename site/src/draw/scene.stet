@@ -5,7 +5,9 @@ import graphics { Frame, RenderPass, Texture }
 import shading { Camera2d, Quad, Rgb, Vec2, black, exp, transparent, vec2 }
 import ../rules/grid { columns, depth, rows, width }
 import ../tank/tank { Tank }
+import ../world { World }
 import ./casing { Casing }
+import ./cursor
 import ./fishes { Figure }
 import ./foliage
 import ./room
@@ -13,23 +15,21 @@ import ./specks { Speck }
 import ./stage { Stage, tank_uv }
 import ./stones
 
-// `lag` is how far the picture is behind the tank's last step, and `elapsed` is how much of the
-// tank's time has passed since the last frame. Both are in seconds.
-pub data Timing { lag: F32, elapsed: F32 }
-
-pub fn draw(canvas: HTMLCanvasElement, tank: Tank, timing: Timing) {
+// `elapsed` is how many seconds the tank has run since the last frame.
+pub fn draw(canvas: HTMLCanvasElement, world: World, elapsed: F32) {
+  (tank, lag) = (world.tank, world.lag())
   var frame = Frame.new(canvas)
   camera = stage.camera_for(F32(frame.width) / F32(frame.height))
   set = Stage {
     camera,
     pixel: camera.size.y / F32(frame.height),
-    time: tank.time() - timing.lag,
+    time: tank.time() - lag,
     level: tank.siphon.level,
   }
 
-  dissolved = gpu.Buffer.of(specks.dissolved(tank.ledger.units, timing.lag))
+  dissolved = gpu.Buffer.of(specks.dissolved(tank.ledger.units, lag))
   glow = draw_glow(edit frame, dissolved)
-  trails = draw_trails(edit frame, set, dissolved, timing.elapsed)
+  trails = draw_trails(edit frame, set, dissolved, elapsed)
   picture = frame.render_to_texture(frame.width, frame.height, transparent, (edit pass) => {
     pass.camera = camera
     pass.fill(pixel => room.backdrop(set, pixel.position_2d()))
@@ -38,16 +38,22 @@ pub fn draw(canvas: HTMLCanvasElement, tank: Tank, timing: Timing) {
     // Most of the nitrogen's light goes behind the plants and stones, so that they aren't washed
     // out.
     add_nitrogen(edit pass, set, glow, trails, 0.75)
-    draw_plants(edit pass, tank, set, glow, timing.lag)
-    draw_gravel(edit pass, tank, set, glow)
+    draw_plants(edit pass, tank, set, glow, lag)
+    draw_gravel(edit pass, world, set, glow)
     add_nitrogen(edit pass, set, glow, trails, 0.3)
-    draw_fish(edit pass, tank, set, glow, timing.lag)
+    draw_fish(edit pass, tank, set, glow, lag)
     pass.fill_with_alpha(:add, pixel => room.surface_shine(set, pixel.position_2d()).opaque())
     pass.draw_quads(
-      gpu.Buffer.of(specks.crumbs(tank.ledger.units, timing.lag)),
+      gpu.Buffer.of(specks.crumbs(tank.ledger.units, lag)),
       :alpha,
       crumb => crumb.quad(),
       (pixel, crumb) => crumb.color_at(pixel),
+    )
+    pass.draw_quads(
+      gpu.Buffer.of(cursor.rings(world.hand)),
+      :alpha,
+      ring => ring.quad(),
+      (pixel, ring) => ring.color_at(pixel.position_2d(), set),
     )
   })
 
@@ -125,9 +131,9 @@ fn draw_fish(edit pass: RenderPass, tank: Tank, set: Stage, glow: Texture, lag: 
   )
 }
 
-fn draw_gravel(edit pass: RenderPass, tank: Tank, set: Stage, glow: Texture) {
+fn draw_gravel(edit pass: RenderPass, world: World, set: Stage, glow: Texture) {
   pass.draw_quads(
-    gpu.Buffer.of(stones.of(tank.layout.gravel)),
+    gpu.Buffer.of(stones.of(world.tank.layout.gravel) + world.hand.falling.map(stones.falling)),
     :alpha,
     stone => stone.quad(),
     (pixel, stone) => stone.color_at(pixel, set, glow_at(glow, stone.at)),
@@ -152,7 +158,7 @@ fn show(take frame: Frame, set: Stage, picture: Texture) {
     pass.camera = set.camera
     pass.fill(pixel => {
       at = pixel.position_2d()
-      inside = picture.sample(pixel.uv).rgb() + halo.sample(pixel.uv).rgb() * 0.45
+      inside = picture.sample(pixel.uv).rgb() + halo.sample(pixel.uv).rgb() * stage.halo_share
       spill = halo.sample((mirrored(at) - set.camera.top_left) / set.camera.size).rgb()
       room.surround(set, at, inside, spill).map(film_curve)
     })

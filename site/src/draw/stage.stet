@@ -12,6 +12,9 @@ pub const leaf_color = rgb(0.25, 1, 0.16)
 
 pub const lamp_color = rgb(0.72, 0.95, 1)
 
+// How much of a blurred copy of the tank is added to it.
+pub const halo_share: F32 = 0.45
+
 // The glass stands this far above a full tank's surface.
 pub const rim: F32 = -1.6
 

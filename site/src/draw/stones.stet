@@ -1,6 +1,7 @@
 // The gravel, drawn as two stones to a cell.
 import graphics { Fragment }
 import shading { Quad, Rgb, Rgba, Vec2, noise, random, rgb, saturate, sqrt, vec2 }
+import ../keeper/hand { Pebble }
 import ../rules/grid { columns, rows }
 import ../tank/gravel { Gravel }
 import ./stage { Stage, random_pair }
@@ -24,6 +25,8 @@ pub fn of(bed: Gravel) -> List<Stone> {
 
   stones
 }
+
+pub fn falling(pebble: Pebble) -> Stone { Stone { at: pebble.at, seed: pebble.seed, buried: 0 } }
 
 pub fn Stone.quad(self) -> Quad {
   shape = random_pair(@seed +% 9000)

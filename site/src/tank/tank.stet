@@ -158,8 +158,8 @@ pub fn Tank.dig_gravel(edit self, x: F32) {
   @survey()
 }
 
-// Returns false if there's no room there.
-pub fn Tank.plant(edit self, x: F32) -> Bool { @layout.garden.plant(x, @layout.gravel) }
+// This does nothing if there's no room there.
+pub fn Tank.plant(edit self, x: F32) { _ = @layout.garden.plant(x, @layout.gravel) }
 
 pub fn Tank.prune_near(edit self, at: Vec2, reach: F32) {
   @layout.garden.prune_near(at, reach, edit @ledger)

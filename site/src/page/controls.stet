@@ -1,0 +1,90 @@
+// The tools under the tank, and the buttons beside it.
+import icons { Icon }
+import widgets/dialog
+import ../keeper/hand { Tool }
+import ./session { Speed }
+
+table icon_of(tool: Tool) -> icons.Drawing {
+  :feed   => icons.sparkles
+  :stir   => icons.waves
+  :gravel => icons.mountain
+  :dig    => icons.shovel
+  :plant  => icons.sprout
+  :filter => icons.fan
+  :scrub  => icons.brush_cleaning
+  :prune  => icons.scissors
+}
+
+table speed_icon(speed: Speed) -> icons.Drawing {
+  :paused => icons.pause
+  :normal => icons.play
+  :fast   => icons.fast_forward
+}
+
+pub fn key_of(tool: Tool) -> Text { "{Int(tool) + 1}" }
+
+pub view Tools() {
+  <div class="tools" role="group" aria-label="Tools">
+    for tool in Tool.all {
+      <button
+        class="ghost"
+        aria-pressed={session.tool == tool}
+        data-tip={tool.label}
+        data-tip-keys={key_of(tool)}
+        data-tip-side="top"
+        on.click={session.send(:pick_up(tool))}
+      >
+        <Icon name={icon_of(tool)}/>
+        {tool.label}
+      </button>
+    }
+  </div>
+  <p class="hint muted">{session.tool.hint}</p>
+}
+
+pub view Speeds() {
+  <div class="segmented" role="group" aria-label="Speed">
+    for speed in Speed.all {
+      <button
+        class="small"
+        aria-label={speed.label}
+        data-tip={speed.label}
+        aria-pressed={session.speed == speed}
+        on.click={session.set_speed(speed)}
+      >
+        <Icon name={speed_icon(speed)}/>
+      </button>
+    }
+  </div>
+}
+
+fn start_empty() {
+  detail = "You'll have the fish and a new filter, but no gravel, plants or bacteria."
+  if await dialog.confirm(
+    "Start again with an empty tank?",
+    detail: detail,
+    accept: "Start again",
+  ) {
+    session.send(:start_empty)
+  }
+}
+
+pub view Chores() {
+  <section aria-label="Chores">
+    <div class="chores">
+      <button class="small" on.click={session.send(:overfeed)}>"Overfeed"</button>
+      <button class="small" on.click={session.send(:scrub_everything)}>"Scrub everything"</button>
+      <button class="small" on.click={session.send(:change_water)}>"Change water"</button>
+      <button class="small" on.click={await start_empty()}>"Empty tank"</button>
+      <label>
+        <input
+          type="checkbox"
+          role="switch"
+          checked={session.is_pump_on}
+          on.change={session.send(:run_pump(checked))}
+        />
+        "Pump"
+      </label>
+    </div>
+  </section>
+}

@@ -1,0 +1,72 @@
+// The page's state, and the loop that runs the world and draws it.
+import browser
+import gpu
+import graphics
+import ../draw/scene
+import ../keeper/hand { Tool }
+import ../world { Order, World }
+
+pub table Speed | label: Str | rate: F32 {
+  paused        | "Pause"    | 0
+  normal        | "Play"     | 1
+  fast          | "Fast"     | 4
+}
+
+pub var has_gpu: Bool? = none
+pub var tool = Tool.feed
+pub var speed = Speed.normal
+pub var is_pump_on = true
+
+var screen: HTMLCanvasElement? = none
+
+// Orders wait here for the next frame, so that even the quickest tap is obeyed.
+var orders: List<Order> = []
+
+pub fn draw_on(canvas: HTMLCanvasElement) { @screen = canvas }
+
+pub fn set_speed(chosen: Speed) { @speed = chosen }
+
+// Doing anything to a paused tank starts it again, or nothing would seem to happen.
+pub fn send(order: Order) {
+  match order {
+    :pick_up(chosen) => @tool = chosen
+    :run_pump(is_running) => @is_pump_on = is_running
+    :start_empty => @is_pump_on = true
+    else => ()
+  }
+
+  is_idle = order is :pick_up(_) | :move_to(_) | :release | :leave
+  if @speed == :paused and not is_idle { @speed = :normal }
+  @orders.push(order)
+}
+
+// A browser may take its GPU away, as after a long sleep, and then have none for a while.
+task find_gpu {
+  loop {
+    @has_gpu = await gpu.start()
+    if @has_gpu == true {
+      await gpu.lost()
+      @has_gpu = none
+    }
+
+    await sleep(2s)
+  }
+}
+
+// The world keeps nothing on the GPU, so it outlasts the loss of one.
+task play {
+  var world = World.established(), last_frame = await Window.next_frame()
+  loop {
+    now = await Window.next_frame()
+
+    // A hidden tab gets no frames, so the gap is limited.
+    seconds = F32(min(now - last_frame, 100.0) / 1000.0)
+    last_frame = now
+    for order in replace(edit @orders, []) { world.obey(order) }
+    world.advance(seconds, @speed.rate)
+    if @has_gpu == true and @screen is some(canvas) {
+      graphics.resize_to_display(canvas, most_pixels: 2_500_000)
+      scene.draw(canvas, world, seconds * @speed.rate)
+    }
+  }
+}
