@@ -33,6 +33,31 @@ h1 { margin: 0 auto 0 0; font: italic 500 1.6rem/1.2 Georgia, "Times New Roman",
 .tools button[aria-pressed="true"] { color: #bfe9ff; background: #12304a; }
 .hint { margin: 0.35rem 1rem 0.7rem; text-align: center; }
 
+/* draw/stage.stet has the same five colors. */
+.form-food { --form: #ffd77c; }
+.form-ammonia { --form: #ff5955; }
+.form-nitrite { --form: #c565ff; }
+.form-nitrate { --form: #30bfff; }
+.form-leaf { --form: #89f06f; }
+
+h2 { margin: 0 0 0.4rem; font-size: 0.75rem; font-weight: 600; letter-spacing: 0.08em; text-transform: uppercase; color: var(--muted-foreground); }
+
+.count { display: block; margin: 0; }
+.count div { display: flex; align-items: center; gap: 0.5rem; line-height: 1.55; }
+.count dt { flex: none; min-width: 4.6rem; margin: 0; color: var(--form, inherit); font: inherit; }
+.count dd { order: 1; min-width: 3rem; margin: 0 0 0 auto; text-align: right; font-variant-numeric: tabular-nums; }
+.count [class^="form-"]::after { content: ""; flex: 1; height: 0.4rem; border-radius: 1rem; background: linear-gradient(to right, var(--form) var(--share), #ffffff10 0); }
+.count .total { margin-top: 0.2rem; padding-top: 0.2rem; border-top: 1px solid #24334e; font-weight: 600; }
+
+figure { margin: 0; }
+figure svg { display: block; width: 100%; border-radius: 6px; background: var(--night); }
+figure polygon { fill: var(--form); opacity: 0.14; }
+figure polyline { fill: none; stroke: var(--form); stroke-width: 1.6; stroke-linejoin: round; }
+figure text { fill: var(--muted-foreground); font-size: 9px; }
+figcaption { margin-top: 0.2rem; font-size: 0.8rem; }
+
+.advice { min-height: 3em; margin: 0; }
+
 .chores { display: grid; grid-template-columns: 1fr 1fr; gap: 0.5rem; }
 
 /* On a narrow screen the readings go under the tank, and the page scrolls. */

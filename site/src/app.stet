@@ -3,7 +3,9 @@ import widgets/dialog
 import widgets/shortcuts
 import widgets/tooltips
 import ./keeper/hand { Tool }
+import ./page/chart { Chart }
 import ./page/controls { Chores, Speeds, Tools }
+import ./page/count { Advice, Count }
 import ./page/glass { Glass }
 import ./page/session
 
@@ -31,6 +33,11 @@ view Page() {
       <Tools/>
     </main>
     <aside>
+      if session.latest is some(latest) {
+        <Count latest={latest}/>
+        <Chart history={session.history}/>
+        <Advice latest={latest}/>
+      }
       <Chores/>
     </aside>
     <dialog.ConfirmDialog/>

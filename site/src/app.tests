@@ -101,3 +101,44 @@ test "a number key picks up a tool, and its hint is shown" {
   expect tab.texts(css(".tools [aria-pressed=true]")) == ["Dig"]
   expect tab.texts(css(".hint")) == ["Hold to take gravel away."]
 }
+
+// Food, ammonia, nitrite, nitrate, leaves, drained, pruned and fed.
+fn figures(tab: BrowserTab) -> List<Int> {
+  tab.texts(css(".count dd")).map(text => text.replace(",", "").to_int() else panic("not a count"))
+}
+
+fn advice(tab: BrowserTab) -> Text { tab.texts(css(".advice")).join("") }
+
+test "the count follows a pinch through a new tank, and out with the water" {
+  set_time_limit(120s)
+  tab = open_empty_tank()
+  wait(300ms)
+  expect figures(tab) == [0, 0, 0, 0, 0, 0, 0, 0]
+  expect advice(tab).starts_with("There's no nitrogen here yet.")
+
+  use_tool(tab, "Feed", 30, 10)
+  wait(300ms)
+  expect tab.texts(css(".count dt"))[..5] == ["Food", "Ammonia", "Nitrite", "Nitrate", "Leaves"]
+  expect figures(tab) == [336, 0, 0, 0, 0, 0, 0, 336]
+
+  wait(20s)
+  [food, ammonia, nitrite, nitrate, 0, 0, 0, 336] = figures(tab) else panic("{figures(tab)}")
+  expect ammonia > food > nitrite >= nitrate and food + ammonia + nitrite + nitrate == 336
+
+  tab.click("Change water")
+  wait(5s)
+  expect advice(tab).starts_with("Changing the water.")
+  expect figures(tab)[5] > 20 and figures(tab)[6] == 0 and figures(tab)[..7].sum() == 336
+}
+
+test "pruning moves units from the leaves to the pruned" {
+  set_time_limit(120s)
+  tab = open_tank()
+  wait(300ms)
+  before = figures(tab)
+  use_tool(tab, "Prune", 51, 24)
+  wait(300ms)
+  after = figures(tab)
+  expect before[6] == 0 and after[6] > 100
+  expect (before[4] - after[4] - after[6]).abs() < 20 and after[..7].sum() == after[7]
+}

@@ -1,7 +1,8 @@
 // The tank and whoever looks after it. The page gives it orders and time, and then draws it.
 import shading { Vec2 }
 import ./keeper/hand { Hand, Tool }
-import ./tank/drift { step_seconds }
+import ./rules/tally { Tally }
+import ./tank/drift { step_seconds, steps_per_second }
 import ./tank/established
 import ./tank/layout { Layout }
 import ./tank/tank { Tank }
@@ -18,8 +19,16 @@ pub type Order =
   | run_pump(Bool)
   | start_empty
 
-// `unspent` is time that has passed, but doesn't yet make up a whole step.
-pub type World { pub readonly tank: Tank, pub readonly hand: Hand = Hand(), unspent: F32 = 0 }
+const history_seconds = 180
+
+// `history` has a tally for each of the last few minutes' seconds. `unspent` is time that has
+// passed, but doesn't yet make up a whole step.
+pub type World {
+  pub readonly tank: Tank,
+  pub readonly hand: Hand = Hand(),
+  pub readonly history: List<Tally> = [],
+  unspent: F32 = 0,
+}
 
 pub fn World.established() -> World { World { tank: established.tank() } }
 
@@ -44,9 +53,18 @@ pub fn World.advance(edit self, seconds: F32, speed: F32) {
   @hand.work(seconds, edit @tank)
   @unspent += seconds * speed
   while @unspent >= step_seconds {
-    @tank.step()
+    @step()
     @unspent -= step_seconds
   }
+}
+
+fn World.step(edit self) {
+  if @tank.steps % steps_per_second == 0 {
+    if @history.size > history_seconds { _ = @history.remove(0) }
+    @history.push(Tally(@tank.ledger.units))
+  }
+
+  @tank.step()
 }
 
 // Drawing things this many seconds behind the last step makes them move smoothly between steps.

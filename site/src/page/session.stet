@@ -4,6 +4,8 @@ import gpu
 import graphics
 import ../draw/scene
 import ../keeper/hand { Tool }
+import ../keeper/reading { Reading }
+import ../rules/tally { Tally }
 import ../world { Order, World }
 
 pub table Speed | label: Str | rate: F32 {
@@ -16,6 +18,8 @@ pub var has_gpu: Bool? = none
 pub var tool = Tool.feed
 pub var speed = Speed.normal
 pub var is_pump_on = true
+pub var latest: Reading? = none
+pub var history: List<Tally> = []
 
 var screen: HTMLCanvasElement? = none
 
@@ -53,9 +57,18 @@ task find_gpu {
   }
 }
 
+// Figures that changed at every frame would be hard to read. This is in milliseconds.
+const report_gap = 190.0
+
+fn report_on(world: World) {
+  @latest = Reading(world.tank)
+  @history = world.history
+}
+
 // The world keeps nothing on the GPU, so it outlasts the loss of one.
 task play {
   var world = World.established(), last_frame = await Window.next_frame()
+  var last_report = last_frame - report_gap
   loop {
     now = await Window.next_frame()
 
@@ -64,6 +77,11 @@ task play {
     last_frame = now
     for order in replace(edit @orders, []) { world.obey(order) }
     world.advance(seconds, @speed.rate)
+    if now - last_report >= report_gap {
+      report_on(world)
+      last_report = now
+    }
+
     if @has_gpu == true and @screen is some(canvas) {
       graphics.resize_to_display(canvas, most_pixels: 2_500_000)
       scene.draw(canvas, world, seconds * @speed.rate)

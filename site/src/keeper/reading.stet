@@ -1,0 +1,59 @@
+// What the keeper's test kit says of the tank.
+import ../rules/tally { Tally }
+import ../rules/unit { Form }
+import ../tank/tank { Tank }
+
+// Above these many units, the water is getting bad for the fish.
+pub const high_poison = 900
+pub const high_nitrate = 2600
+
+pub table Verdict | advice: Str {
+  changing_water  | "Changing the water. Whatever is dissolved in it goes too."
+  full            | "The tank can't take any more food. Change the water, or prune."
+  unfed           | "There's no nitrogen here yet. Add gravel and plants, and then some food."
+  ammonia_wave    | "Ammonia is high. There's more waste than the bacteria can eat."
+  nitrite_wave    | "Nitrite is high. The bacteria that eat it are the slower to catch up."
+  pump_off        | "The pump is off, so little food or oxygen reaches the sponge."
+  much_nitrate    | "Nitrate is building up. Change the water, or prune so the plants can grow."
+  healthy         | "The bacteria are keeping up."
+}
+
+pub type Reading {
+  pub readonly tally: Tally,
+  pub readonly fed: Size,
+  pub readonly drained: Size,
+  pub readonly pruned: Size,
+  pub readonly gasping: Size,
+  pub readonly verdict: Verdict,
+}
+  // The figures always add up.
+  claim @tally.total() + @drained + @pruned == @fed
+
+pub fn Reading.new(tank: Tank) -> Reading {
+  claim result.fed == tank.ledger.fed
+  claim result.drained == tank.ledger.drained and result.pruned == tank.ledger.pruned
+  claim every form: Form {
+    result.tally.of(form) == tank.ledger.units.count(unit => unit.form() == form)
+  }
+
+  tally = Tally(tank.ledger.units)
+  Reading {
+    tally,
+    fed: tank.ledger.fed,
+    drained: tank.ledger.drained,
+    pruned: tank.ledger.pruned,
+    gasping: tank.school.gasping(),
+    verdict: verdict_on(tank, tally),
+  }
+}
+
+fn verdict_on(tank: Tank, tally: Tally) -> Verdict {
+  (ammonia, nitrite) = (tally.of(:ammonia), tally.of(:nitrite))
+  if tank.siphon.phase != :idle { return :changing_water }
+  if not tank.ledger.has_room_for_flake() { return :full }
+  if tank.ledger.fed == 0 { return :unfed }
+  if nitrite > high_poison and nitrite > ammonia { return :nitrite_wave }
+  if ammonia > high_poison { return :ammonia_wave }
+  if not tank.layout.filter.is_running { return :pump_off }
+  if tally.of(:nitrate) > high_nitrate { :much_nitrate } else { :healthy }
+}
