@@ -1,6 +1,7 @@
 // The tank and whoever looks after it. The page gives it orders and time, and then draws it.
 import shading { Vec2 }
 import ./keeper/hand { Hand, Tool }
+import ./keeper/sitter { Sitter }
 import ./rules/tally { Tally }
 import ./tank/drift { step_seconds, steps_per_second }
 import ./tank/established
@@ -17,6 +18,7 @@ pub type Order =
   | scrub_everything
   | change_water
   | run_pump(Bool)
+  | hire_sitter(Bool)
   | start_empty
 
 const history_seconds = 180
@@ -27,24 +29,35 @@ pub type World {
   pub readonly tank: Tank,
   pub readonly hand: Hand = Hand(),
   pub readonly history: List<Tally> = [],
+  pub readonly sitter: Sitter,
   unspent: F32 = 0,
 }
 
-pub fn World.established() -> World { World { tank: established.tank() } }
+pub fn World.established() -> World {
+  World { tank: established.tank(), sitter: Sitter(is_on_duty: true) }
+}
 
 pub fn World.obey(edit self, order: Order) {
+  fed_before = @tank.ledger.fed
   match order {
     :pick_up(tool) => @hand.pick_up(tool)
     :press(at) => @hand.press(at, edit @tank)
     :move_to(at) => @hand.move_to(at, edit @tank)
     :release => @hand.release()
     :leave => @hand.leave()
-    :overfeed => @tank.sprinkle(32, 140, 26)
+    :overfeed => @tank.sprinkle(34, 170, 28)
     :scrub_everything => @tank.scrub_everything()
     :change_water => @tank.change_water()
     :run_pump(is_running) => @tank.run_pump(is_running)
-    :start_empty => self = World { tank: Tank(Layout.bare()), hand: @hand }
+    :hire_sitter(is_on_duty) => @sitter.is_on_duty = is_on_duty
+    :start_empty => self = World {
+      tank: Tank(Layout.bare()),
+      hand: @hand,
+      sitter: Sitter(is_on_duty: false),
+    }
   }
+
+  if @tank.ledger.fed > fed_before { @sitter.skip_meal() }
 }
 
 // Lets this many seconds pass, in which the tank runs at `speed` times its usual rate. Steps are
@@ -61,7 +74,9 @@ pub fn World.advance(edit self, seconds: F32, speed: F32) {
 fn World.step(edit self) {
   if @tank.steps % steps_per_second == 0 {
     if @history.size > history_seconds { _ = @history.remove(0) }
-    @history.push(Tally(@tank.ledger.units))
+    tally = Tally(@tank.ledger.units)
+    @history.push(tally)
+    @sitter.tend(edit @tank, tally)
   }
 
   @tank.step()

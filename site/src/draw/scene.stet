@@ -100,10 +100,14 @@ fn draw_trails(
 }
 
 fn add_nitrogen(edit pass: RenderPass, set: Stage, glow: Texture, trails: Texture, share: F32) {
-  pass.fill_with_alpha(:add, pixel => {
+  pass.fill_with_alpha(:premultiplied, pixel => {
     at = pixel.position_2d()
-    light = glow_at(glow, at) * (share * 0.8) + trails.sample(pixel.uv).rgb()
-    light.with_alpha(share * set.cover(set.surface_at(at.x) - at.y))
+    haze = glow_at(glow, at) * (share * 0.7)
+
+    // Thick haze hides the water's own blue, which would turn its red muddy.
+    hidden = min((haze.r + haze.g + haze.b) * 9 * share, 0.95)
+    light = (haze + trails.sample(pixel.uv).rgb()) * share
+    light.with_alpha(hidden) * set.cover(set.surface_at(at.x) - at.y)
   })
 }
 

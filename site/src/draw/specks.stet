@@ -28,25 +28,25 @@ pub fn dissolved(units: [Unit], lag: F32) -> List<Speck> {
 // The light of these amounts of each form. Nitrate is the most plentiful and does the least harm,
 // so it's the dimmest.
 pub fn color_of(amounts: Rgb) -> Rgb {
-  ammonia_color * amounts.r + nitrite_color * amounts.g + nitrate_color * (amounts.b * 0.55)
+  ammonia_color * amounts.r + nitrite_color * amounts.g + nitrate_color * (amounts.b * 0.45)
 }
 
-pub const haze_radius: F32 = 2.6
+pub const haze_radius: F32 = 3.2
 
 // A speck's share of the haze around it. These add up to about the number of units in a cell.
 pub fn Speck.haze_at(self, at: Vec2) -> Rgba {
   nearness = saturate(1 - (at - @at).length_squared() / (haze_radius * haze_radius))
-  @form.with_alpha(nearness.powi(3) * 0.19)
+  @form.with_alpha(nearness.powi(3) * 0.124)
 }
 
 // The glow of water that holds these amounts. Mixing all three colors would make gray, so the form
-// that there's most of is favored.
+// that there's most of is favored, and stray units give hardly any glow.
 pub fn haze_color(amounts: Rgb) -> Rgb {
-  weighted = amounts * rgb(1, 1, 0.45)
-  total = weighted.r + weighted.g + weighted.b
-  favored = weighted * weighted
-  hue = color_of(favored * rgb(1, 1, 1.8)) / (favored.r + favored.g + favored.b + 0.00001)
-  hue * (total / (total + 3.5) * 0.4)
+  weighted = amounts * rgb(1, 1.1, 0.4)
+  favored = weighted * weighted * weighted
+  hue = color_of(favored * rgb(1, 1, 1.5)) / (favored.r + favored.g + favored.b + 0.00001)
+  thickness = weighted.r * weighted.r + weighted.g * weighted.g + weighted.b * weighted.b
+  hue * (thickness / (thickness + 2.6) * 0.45)
 }
 
 // A speck flares up as it takes a new form.

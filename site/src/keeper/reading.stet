@@ -4,8 +4,8 @@ import ../rules/unit { Form }
 import ../tank/tank { Tank }
 
 // Above these many units, the water is getting bad for the fish.
-pub const high_poison = 900
-pub const high_nitrate = 2600
+pub const high_poison = 950
+pub const high_nitrate = 2200
 
 pub table Verdict | advice: Str {
   changing_water  | "Changing the water. Whatever is dissolved in it goes too."

@@ -85,6 +85,15 @@ pub view Chores() {
         />
         "Pump"
       </label>
+      <label data-tip="Feeds, prunes and changes the water for you" data-tip-side="top">
+        <input
+          type="checkbox"
+          role="switch"
+          checked={session.has_sitter}
+          on.change={session.send(:hire_sitter(checked))}
+        />
+        "Tank sitter"
+      </label>
     </div>
   </section>
 }

@@ -18,6 +18,7 @@ pub var has_gpu: Bool? = none
 pub var tool = Tool.feed
 pub var speed = Speed.normal
 pub var is_pump_on = true
+pub var has_sitter = true
 pub var latest: Reading? = none
 pub var history: List<Tally> = []
 
@@ -35,7 +36,8 @@ pub fn send(order: Order) {
   match order {
     :pick_up(chosen) => @tool = chosen
     :run_pump(is_running) => @is_pump_on = is_running
-    :start_empty => @is_pump_on = true
+    :hire_sitter(is_on_duty) => @has_sitter = is_on_duty
+    :start_empty => (@is_pump_on, @has_sitter) = (true, false)
     else => ()
   }
 

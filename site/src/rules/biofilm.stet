@@ -86,7 +86,7 @@ pub fn Biofilm.nitrify(
 
     (kind, waste) = eater_of(ledger.units[index].state) else continue
     cell = ledger.units[index].cell
-    if @patches[contacts[cell]].offer_meal(kind, edit oxygen[cell], dice.below(patch.odds)) {
+    if @patches[contacts[cell]].offer_meal(kind, edit oxygen[cell], dice.below(kind.odds)) {
       ledger.change(index, waste)
     }
   }

@@ -28,9 +28,17 @@ test "bacteria colonize a bare sponge, and turn all of its ammonia into nitrate"
   var dish = Dish(:sponge, 0)
   dish.run(3000, saturated)
   expect dish.ledger.units.all(unit => unit.form() == :nitrate)
-  expect dish.population(:ammonia_eaters) == 24 * 90
-  expect dish.population(:nitrite_eaters) == 24 * 70
+  expect dish.population(:ammonia_eaters) == 600
+  expect dish.population(:nitrite_eaters) == 600
   expect dish.biofilm.patches[1].population(:ammonia_eaters) == 0
+}
+
+test "a meal raises one brood, and takes oxygen" {
+  var colony = Patch(:sponge), oxygen: Oxygen = 5000
+  expect colony.offer_meal(:ammonia_eaters, edit oxygen, 0)
+  expect colony.offer_meal(:nitrite_eaters, edit oxygen, 0)
+  expect colony.population(:ammonia_eaters) == 40 and colony.population(:nitrite_eaters) == 30
+  expect oxygen == 2600
 }
 
 test "nothing happens in open water" {
@@ -44,7 +52,7 @@ test "nothing happens with too little oxygen" {
   var dish = Dish(:sponge, 50)
   dish.run(500, 1999)
   expect dish.ledger.units.all(unit => unit.form() == :ammonia)
-  expect dish.population(:ammonia_eaters) == 1500
+  expect dish.population(:ammonia_eaters) == 300
 
   dish.run(500, 2000)
   expect dish.ledger.units.all(unit => unit.form() == :nitrate)
@@ -53,15 +61,15 @@ test "nothing happens with too little oxygen" {
 test "gravel holds fewer bacteria than its food would raise" {
   var dish = Dish(:gravel, 50)
   dish.run(3000, saturated)
-  expect dish.population(:ammonia_eaters) == 500
+  expect dish.population(:ammonia_eaters) == 200
 }
 
 test "a surface keeps its bacteria until it's replaced" {
   var dish = Dish(:gravel, 50)
   dish.biofilm.resurface([:gravel; cell_count])
-  expect dish.population(:nitrite_eaters) == 250
+  expect dish.population(:nitrite_eaters) == 100
 
   dish.biofilm.resurface([:leaf; cell_count])
   expect dish.population(:nitrite_eaters) == 0
-  expect dish.biofilm.patches[cell_count].population(:nitrite_eaters) == 1500
+  expect dish.biofilm.patches[cell_count].population(:nitrite_eaters) == 300
 }

@@ -1,35 +1,30 @@
 // One cell's worth of surface, and the two kinds of bacteria that live on it.
 import ./unit { Form }
 
-pub type Population = Int where 0 <= it <= 3000
+pub type Population = Int where 0 <= it <= 600
 
-// `room` is how many bacteria of each kind fit on it.
-pub table Surface | room: Population {
-  open_water      | 0
-  glass           | 60
-  leaf            | 160
-  gravel          | 500
-  sponge          | 3000
+// `room` is how many bacteria of each kind fit on it. A few `strays` are always settling on any
+// surface, so a bare one is colonized in the end.
+pub table Surface | room: Population | strays: Population {
+  open_water      | 0                | 0
+  glass           | 25               | 1
+  leaf            | 35               | 1
+  gravel          | 200              | 1
+  sponge          | 600              | 3
 }
 
-// `brood` is how many are born of each meal. Nitrite eaters get less from theirs, so they're the
-// slower to recover.
-pub table Kind   | food: Form | waste: Form | brood: Population {
-  ammonia_eaters | :ammonia   | :nitrite    | 90
-  nitrite_eaters | :nitrite   | :nitrate    | 70
+// `brood` is how many are born of each meal. In each step, a unit is eaten if a roll below `odds`
+// is also below the number of bacteria. Nitrite eaters are the slower at both.
+pub table Kind   | food: Form | waste: Form | brood: Population | odds: u16 {
+  ammonia_eaters | :ammonia   | :nitrite    | 40                | 6000
+  nitrite_eaters | :nitrite   | :nitrate    | 30                | 10_000
 }
 
 // Oxygen is measured from none to all that water can hold.
 pub const saturated = 10_000
 pub type Oxygen = Int where 0 <= it <= saturated
 pub const least_oxygen = 2000
-pub const oxygen_per_meal = 700
-
-// A few stray bacteria are always settling on any surface, so a bare one is colonized in the end.
-const strays = 3
-
-// In each step, a unit is eaten if a roll below this number is also below the number of bacteria.
-pub const odds = 9000
+pub const oxygen_per_meal = 1200
 
 pub type Patch {
   pub readonly surface: Surface = :open_water,
@@ -62,7 +57,7 @@ pub spec fn Patch.has_not_grown_since(self, before: Patch) -> Bool {
 // them multiply.
 pub fn Patch.offer_meal(edit self, kind: Kind, edit oxygen: Oxygen, roll: Int) -> Bool {
   spec can_live = old @surface != :open_water and old oxygen >= least_oxygen
-  claim result == (can_live and roll < old @population(kind) + strays)
+  claim result == (can_live and roll < old @population(kind) + @surface.strays)
   claim if result {
     @population(kind) == min(old @population(kind) + kind.brood, @surface.room)
       and oxygen == old oxygen - oxygen_per_meal
@@ -76,7 +71,7 @@ pub fn Patch.offer_meal(edit self, kind: Kind, edit oxygen: Oxygen, roll: Int) -
   }
 
   if @surface == :open_water or oxygen < least_oxygen { return false }
-  if roll >= @population(kind) + strays { return false }
+  if roll >= @population(kind) + @surface.strays { return false }
   oxygen -= oxygen_per_meal
   grown = min(@population(kind) + kind.brood, @surface.room)
   match kind {

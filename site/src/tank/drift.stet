@@ -59,7 +59,8 @@ pub fn toward(unit: Unit, place: Vec2) -> Vec2 {
   unit.at.mix(place, min(0.02 + unit.age * unit.age * 0.05, 1))
 }
 
-// A flake stops on the bottom, or where the filter catches it.
+// A flake stops where the filter catches it, or on the bottom, where some lie higher than others.
 pub fn is_at_rest(unit: Unit, layout: Layout) -> Bool {
-  unit.at.y >= layout.gravel.floor_at(unit.at.x) - 0.5 or layout.filter.contains(unit.at)
+  clearance = 0.2 + random(u32.wrap(unit.id / units_per_flake) +% 2) * 0.7
+  unit.at.y >= layout.gravel.floor_at(unit.at.x) - clearance or layout.filter.contains(unit.at)
 }

@@ -13,7 +13,7 @@ import ./tank { Tank }
 const stems: [(F32, Size); _] = [
   (55, 4), (61, 7), (58, 3),
   (47, 3), (51, 8), (43, 2),
-  (15, 2), (11.5, 4), (18.5, 4),
+  (17, 2), (24, 4), (20.5, 4),
   (33, 1), (45, 5), (36, 3),
 ]
 
@@ -34,7 +34,7 @@ pub fn tank() -> Tank {
     add_nitrate(edit nitrogen, vec2(dice.between(2, 56), dice.between(2, 27)))
   }
 
-  var kept = Tank(layout, percent: 15, nitrogen: nitrogen)
+  var kept = Tank(layout, percent: 70, nitrogen: nitrogen)
   for x in [F32(50), 28] {
     kept.sprinkle(x, 16, 7)
     for _ in 0..steps_per_second * 11 { kept.step() }

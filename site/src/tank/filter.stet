@@ -6,13 +6,13 @@ import ../rules/grid { cell_count, columns }
 import ./current { Current, Pull }
 import ./gravel { Gravel }
 
-pub const width = 6
-pub const spout_height = 3
+pub const width = 7
+pub const spout_height = 4
 pub const sponge_height = biofilm.sponge_patches / width
 pub const height = spout_height + sponge_height
 
 // How fast water rises through the sponge, in cells a second.
-const lift: F32 = 8
+const lift: F32 = 11
 
 pub data Filter {
   left: Int where 0 <= it <= columns - width,
@@ -61,7 +61,7 @@ pub fn Filter.pull_at(self, at: Vec2) -> Pull {
 pub fn Filter.churn(self, edit water: Current, time: F32, seconds: F32) {
   if not @is_running { return }
   sway = sin(time * 0.7) + sin(time * 0.23) * 0.7
-  water.stir(@spout() + vec2(@facing() * 7, 2), vec2(0, sway * 11 - 2) * seconds, 4)
+  water.stir(@spout() + vec2(@facing() * 7, 2), vec2(0, sway * 9 - 4) * seconds, 4)
 }
 
 // Water in the sponge touches the sponge's patches, and any other touches its own cell's.

@@ -41,7 +41,8 @@ pub fn Fish.belly(self) -> Vec2 { @at + @forward() * (@length * 0.1) + vec2(0, @
 pub fn Fish.look_around(edit self, number: Size, units: [Unit], layout: Layout) {
   poison =
     units.count(unit => unit.state is :ammonia | :nitrite and (unit.at - @at).length_squared() < 64)
-  @distress = mix(@distress, smoothstep(120, 260, F32(poison)), 0.08)
+  harm = smoothstep(170, 330, F32(poison))
+  @distress = mix(@distress, harm, if harm > @distress { 0.08 } else { 0.015 })
 
   is_full = units.count(unit => unit.state == :swallowed(number)) > units_per_flake / 2
   @prey = none
@@ -86,6 +87,12 @@ pub fn Fish.choose_goal(edit self, nitrogen: Ledger, layout: Layout, edit dice: 
   } else if @is_gasping() {
     @goal.y = 0
   }
+}
+
+// Edges away from a neighbor that's too close.
+pub fn Fish.make_room(edit self, neighbor: Vec2, seconds: F32) {
+  away = @at - neighbor
+  @velocity += away.normalize_or_zero() * (smoothstep(3.5, 1, away.length()) * 16 * seconds)
 }
 
 pub fn Fish.swim(edit self, water: Current, layout: Layout, level: F32, seconds: F32) {

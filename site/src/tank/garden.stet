@@ -11,7 +11,7 @@ pub const plot_count = 24
 pub type Plot = Int where 0 <= it < plot_count
 
 // The share of the nitrate within a plant's reach that it takes up in a second.
-const thirst: F32 = 0.05
+const thirst: F32 = 0.06
 
 // `reach` has the plant, if any, whose leaves or roots are in each cell.
 pub type Garden {

@@ -32,7 +32,7 @@ pub fn Layout.surfaces(self) -> [Surface; cell_count] {
 pub table drag_of(surface: Surface) -> F32 {
   :open_water => 0.03
   :glass      => 0.5
-  :leaf       => 0.25
+  :leaf       => 0.15
   :gravel     => 20
   :sponge     => 20
 }

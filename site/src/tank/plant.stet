@@ -81,7 +81,7 @@ pub fn Plant.sway(edit self, water: Current, floor: F32, level: F32, time: F32, 
   for k in 1..@joints.size {
     (below, joint) = (@joints[k - 1], @joints[k])
     lean = (random(@seed) - 0.5) * 3 + sin(time * 0.8 + F32(k) * 0.3 + F32(@seed % 50)) * 1.6
-    moved = joint + (vec2(lean, -11) + water.velocity_at(joint) * 0.8) * seconds
+    moved = joint + (vec2(lean, -11) + water.velocity_at(joint) * 0.5) * seconds
     under = vec2(moved.x, max(moved.y, level + 0.6))
     @joints[k] = below + (under - below).normalize_or_zero()
   }

@@ -30,14 +30,16 @@ pub fn School.swim(
   step: Size,
   edit dice: Dice,
 ) {
+  places = @members.map(member => member.at)
   for number, edit member in @members {
     // Looking at every unit and stirring the water are slow, so the fish take turns.
     if step % 8 == number % 8 {
       member.look_around(number, nitrogen.units, layout)
-      water.stir(member.at, member.velocity * 0.13, 2.2)
+      water.stir(member.at, member.velocity * 0.22, 2.8)
     }
 
     member.choose_goal(nitrogen, layout, edit dice)
+    for place in places { member.make_room(place, step_seconds) }
     member.swim(water, layout, level, step_seconds)
   }
 }

@@ -16,7 +16,7 @@ import ./school { School }
 import ./siphon { Siphon }
 
 // This share of the bacteria dies each second, so a colony lasts only while it's fed.
-const dying_percent = 2
+const dying_percent = 1
 
 pub type Tank {
   pub readonly layout: Layout,

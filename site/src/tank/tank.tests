@@ -21,7 +21,8 @@ test "a flake falls in one piece, and comes to rest on the gravel" {
 
   crumbs = tank.ledger.units.filter(unit => unit.form() == :food)
   expect crumbs.size > 1 and crumbs.all(crumb => crumb.at == crumbs[0].at)
-  expect 0.3 < tank.layout.gravel.floor_at(crumbs[0].at.x) - crumbs[0].at.y <= 0.5
+  expect 0 < tank.layout.gravel.floor_at(crumbs[0].at.x) - crumbs[0].at.y <= 0.9
+  expect crumbs[0].velocity == Vec2.zero()
 }
 
 test "in a new tank, ammonia peaks first, then nitrite, and then nitrate is left" {
@@ -29,7 +30,7 @@ test "in a new tank, ammonia peaks first, then nitrite, and then nitrate is left
   var tank = graveled(), ammonia = List<Int>(), nitrite = List<Int>()
   tank.sprinkle(30, 50, 10)
   for _ in 0..20 {
-    run_for(edit tank, 10)
+    run_for(edit tank, 18)
     ammonia.push(count(tank, :ammonia))
     nitrite.push(count(tank, :nitrite))
   }
@@ -89,11 +90,11 @@ test "the filter keeps its bacteria when it's moved, and loses them where it's s
   var tank = Tank(Layout.bare(), percent: 10)
   tank.move_filter(vec2(40, 15))
   tank.scrub_near(vec2(6, 12), 8)
-  expect in_sponge(tank) == 84 * 300
+  expect in_sponge(tank) == 84 * 60
 
   // This reaches the four cells around one corner.
   tank.scrub_near(vec2(40, 15), 1)
-  expect in_sponge(tank) == 80 * 300
+  expect in_sponge(tank) == 80 * 60
 }
 
 test "gravel is a surface from when it's poured until it's dug up" {
