@@ -56,6 +56,11 @@ figure polyline { fill: none; stroke: var(--form); stroke-width: 1.6; stroke-lin
 figure text { fill: var(--muted-foreground); font-size: 9px; }
 figcaption { margin-top: 0.2rem; font-size: 0.8rem; }
 
+.story { margin: 0; padding: 0; list-style: none; }
+.story li { display: flex; align-items: center; gap: 0.5rem; margin: 0; line-height: 1.6; }
+.story li::before { content: ""; width: 0.55rem; height: 0.55rem; border-radius: 50%; background: var(--form, #667); box-shadow: 0 0 0.5rem var(--form); }
+.story time { margin-left: auto; font-variant-numeric: tabular-nums; }
+
 .advice { min-height: 3em; margin: 0; }
 
 .chores { display: grid; grid-template-columns: 1fr 1fr; gap: 0.5rem; }

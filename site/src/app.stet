@@ -8,6 +8,7 @@ import ./page/controls { Chores, Speeds, Tools }
 import ./page/count { Advice, Count }
 import ./page/glass { Glass }
 import ./page/session
+import ./page/story { Story }
 
 fn tool_keys() -> List<shortcuts.Command<Tool>> {
   Tool.all.map(tool => shortcuts.Command {
@@ -39,6 +40,7 @@ view Page() {
         <Advice latest={latest}/>
       }
       <Chores/>
+      <Story chapters={session.story}/>
     </aside>
     <dialog.ConfirmDialog/>
     <tooltips.Tooltips/>

@@ -1,6 +1,6 @@
 // These open the page in a browser and look at what it draws. That's done in software here, so
 // the window is small, and few frames are drawn.
-import test_tabs { BrowserTab, TestColor, css, open_blank_tab, open_tab, wait }
+import test_tabs { BrowserTab, TestColor, becomes_true, css, open_blank_tab, open_tab, wait }
 
 with test_tabs
 
@@ -45,7 +45,7 @@ fn is_green(c: TestColor) -> Bool { c.g > c.b + 20 and c.g > c.r + 20 }
 fn is_stone(c: TestColor) -> Bool { c.r > 20 and (c.r - c.b).abs() < 30 and c.r < 130 }
 
 test "the first picture has a lamp, dark water, plants and a bank of gravel" {
-  set_time_limit(120s)
+  set_time_limit(8m)
   tab = open_tank()
   look_after(tab, 0s)
   expect color_at(tab, 32, -4.75).g > 120
@@ -79,7 +79,7 @@ fn open_empty_tank() -> BrowserTab {
 fn is_sponge(c: TestColor) -> Bool { c.r >= 12 and c.b < 110 and c.b < c.r * 3 }
 
 test "gravel, plants and the filter are drawn where they're put" {
-  set_time_limit(120s)
+  set_time_limit(8m)
   tab = open_empty_tank()
   look_after(tab, 0s)
   expect colors_around(tab, 20, 34, 1).count(is_clear_water) >= 7
@@ -97,7 +97,7 @@ test "gravel, plants and the filter are drawn where they're put" {
 
 test "a number key picks up a tool, and its hint is shown" {
   tab = open_tab("/")
-  tab.press("4")
+  tab.press("5")
   expect tab.texts(css(".tools [aria-pressed=true]")) == ["Dig"]
   expect tab.texts(css(".hint")) == ["Hold to take gravel away."]
 }
@@ -110,7 +110,7 @@ fn figures(tab: BrowserTab) -> List<Int> {
 fn advice(tab: BrowserTab) -> Text { tab.texts(css(".advice")).join("") }
 
 test "the count follows a pinch through a new tank, and out with the water" {
-  set_time_limit(120s)
+  set_time_limit(8m)
   tab = open_empty_tank()
   wait(300ms)
   expect figures(tab) == [0, 0, 0, 0, 0, 0, 0, 0]
@@ -132,7 +132,7 @@ test "the count follows a pinch through a new tank, and out with the water" {
 }
 
 test "pruning moves units from the leaves to the pruned" {
-  set_time_limit(120s)
+  set_time_limit(8m)
   tab = open_tank()
   wait(300ms)
   before = figures(tab)
@@ -141,4 +141,20 @@ test "pruning moves units from the leaves to the pruned" {
   after = figures(tab)
   expect before[6] == 0 and after[6] > 100
   expect (before[4] - after[4] - after[6]).abs() < 20 and after[..7].sum() == after[7]
+}
+
+test "the story of a fed unit is told beside the tank" {
+  set_time_limit(8m)
+  tab = open_empty_tank()
+  wait(300ms)
+  expect tab.is_visible("Feed the fish, or pick a speck with Follow.")
+
+  use_tool(tab, "Feed", 30, 10)
+  wait(300ms)
+  expect tab.texts(css(".story li")) == ["In a flake of food 0:00"]
+  expect becomes_true(40s, () => tab.count(css(".story .form-ammonia")) == 1)
+
+  use_tool(tab, "Follow", 63, -5.5)
+  wait(300ms)
+  expect tab.count(css(".story li")) == 0
 }

@@ -1,5 +1,6 @@
 // The tank and whoever looks after it. The page gives it orders and time, and then draws it.
 import shading { Vec2 }
+import ./keeper/follower { Follower }
 import ./keeper/hand { Hand, Tool }
 import ./keeper/sitter { Sitter }
 import ./rules/tally { Tally }
@@ -30,6 +31,7 @@ pub type World {
   pub readonly hand: Hand = Hand(),
   pub readonly history: List<Tally> = [],
   pub readonly sitter: Sitter,
+  pub readonly follower: Follower? = none,
   unspent: F32 = 0,
 }
 
@@ -38,10 +40,9 @@ pub fn World.established() -> World {
 }
 
 pub fn World.obey(edit self, order: Order) {
-  fed_before = @tank.ledger.fed
   match order {
     :pick_up(tool) => @hand.pick_up(tool)
-    :press(at) => @hand.press(at, edit @tank)
+    :press(at) => @press(at)
     :move_to(at) => @hand.move_to(at, edit @tank)
     :release => @hand.release()
     :leave => @hand.leave()
@@ -56,8 +57,17 @@ pub fn World.obey(edit self, order: Order) {
       sitter: Sitter(is_on_duty: false),
     }
   }
+}
 
-  if @tank.ledger.fed > fed_before { @sitter.skip_meal() }
+// A pinch from the keeper's own hand is the one that gets followed.
+fn World.press(edit self, at: Vec2) {
+  fed_before = @tank.ledger.fed
+  @hand.press(at, edit @tank)
+  if @hand.tool == :follow { @follower = follower.nearest_to(at, @tank) }
+  if @tank.ledger.fed > fed_before {
+    @follower = follower.newest(@tank)
+    @sitter.skip_meal()
+  }
 }
 
 // Lets this many seconds pass, in which the tank runs at `speed` times its usual rate. Steps are
@@ -72,14 +82,20 @@ pub fn World.advance(edit self, seconds: F32, speed: F32) {
 }
 
 fn World.step(edit self) {
-  if @tank.steps % steps_per_second == 0 {
-    if @history.size > history_seconds { _ = @history.remove(0) }
-    tally = Tally(@tank.ledger.units)
-    @history.push(tally)
-    @sitter.tend(edit @tank, tally)
-  }
-
+  if @tank.steps % steps_per_second == 0 { @do_rounds() }
   @tank.step()
+  if edit @follower is some(followed) { followed.watch(@tank) }
+}
+
+// This is done once a second. When one unit's story is over, the sitter's next meal starts another.
+fn World.do_rounds(edit self) {
+  (tally, fed_before) = (Tally(@tank.ledger.units), @tank.ledger.fed)
+  if @history.size > history_seconds { _ = @history.remove(0) }
+  @history.push(tally)
+  @sitter.tend(edit @tank, tally)
+  if @tank.ledger.fed > fed_before and @follower?.is_finished(@tank) != false {
+    @follower = follower.newest(@tank)
+  }
 }
 
 // Drawing things this many seconds behind the last step makes them move smoothly between steps.

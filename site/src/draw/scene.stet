@@ -7,13 +7,14 @@ import ../rules/grid { columns, depth, rows, width }
 import ../tank/tank { Tank }
 import ../world { World }
 import ./casing { Casing }
-import ./cursor
 import ./fishes { Figure }
 import ./foliage
+import ./rings
 import ./room
 import ./specks { Speck }
 import ./stage { Stage, tank_uv }
 import ./stones
+import ./thread
 
 // `elapsed` is how many seconds the tank has run since the last frame.
 pub fn draw(canvas: HTMLCanvasElement, world: World, elapsed: F32) {
@@ -49,12 +50,7 @@ pub fn draw(canvas: HTMLCanvasElement, world: World, elapsed: F32) {
       crumb => crumb.quad(),
       (pixel, crumb) => crumb.color_at(pixel),
     )
-    pass.draw_quads(
-      gpu.Buffer.of(cursor.rings(world.hand)),
-      :alpha,
-      ring => ring.quad(),
-      (pixel, ring) => ring.color_at(pixel.position_2d(), set),
-    )
+    draw_marks(edit pass, world, set)
   })
 
   show(frame, set, picture)
@@ -150,6 +146,24 @@ fn draw_filter(edit pass: RenderPass, tank: Tank, set: Stage, glow: Texture) {
     :alpha,
     box => box.quad(),
     (pixel, box) => box.color_at(pixel.position_2d(), set, glow_at(glow, pixel.position_2d())),
+  )
+}
+
+fn draw_marks(edit pass: RenderPass, world: World, set: Stage) {
+  if world.follower is some(followed) {
+    pass.draw_quads(
+      gpu.Buffer.of(thread.stitches(followed)),
+      :max,
+      stitch => stitch.quad(set),
+      (pixel, stitch) => stitch.color_at(pixel.position_2d(), set),
+    )
+  }
+
+  pass.draw_quads(
+    gpu.Buffer.of(rings.of(world)),
+    :alpha,
+    ring => ring.quad(),
+    (pixel, ring) => ring.color_at(pixel.position_2d(), set),
   )
 }
 

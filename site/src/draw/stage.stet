@@ -1,6 +1,7 @@
 // What every shader needs to know: the part of the room that's shown, the light, and the colors.
 import shading { Camera2d, Rgb, Vec2, exp, noise, random, rgb, sin, smoothstep, vec2 }
 import ../rules/grid { depth, width }
+import ../rules/unit { Form }
 
 // The forms run through the rainbow, so their order can be read from their colors. style.css has
 // the same five.
@@ -9,6 +10,14 @@ pub const ammonia_color = rgb(1, 0.1, 0.09)
 pub const nitrite_color = rgb(0.56, 0.13, 1)
 pub const nitrate_color = rgb(0.03, 0.52, 1)
 pub const leaf_color = rgb(0.25, 1, 0.16)
+
+pub table color_of_form(form: Form) -> Rgb {
+  :food    => food_color
+  :ammonia => ammonia_color
+  :nitrite => nitrite_color
+  :nitrate => nitrate_color
+  :leaf    => leaf_color
+}
 
 pub const lamp_color = rgb(0.72, 0.95, 1)
 

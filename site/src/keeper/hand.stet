@@ -6,6 +6,7 @@ import ../tank/tank { Tank }
 // `reach` is in cells.
 pub table Tool | label: Str | reach: F32 | hint: Str {
   feed         | "Feed"     | 2          | "Tap the tank for a pinch of food, or hold to keep sprinkling."
+  follow       | "Follow"   | 1.5        | "Tap any speck, flake or leaf to follow one unit of its nitrogen."
   stir         | "Stir"     | 3          | "Drag through the water to flush out a still corner."
   gravel       | "Gravel"   | 1.5        | "Hold to pour gravel. Bacteria settle as deep as the oxygen goes."
   dig          | "Dig"      | 1.5        | "Hold to take gravel away."
@@ -68,7 +69,7 @@ fn Hand.sweep(self, at: Vec2, motion: Vec2, edit tank: Tank) {
     :filter => tank.move_filter(at)
     :scrub => tank.scrub_near(at, @tool.reach)
     :prune => tank.prune_near(at, @tool.reach)
-    :feed | :gravel | :dig => return
+    :feed | :follow | :gravel | :dig => return
   }
 }
 

@@ -6,6 +6,7 @@ import ./session { Speed }
 
 table icon_of(tool: Tool) -> icons.Drawing {
   :feed   => icons.sparkles
+  :follow => icons.locate_fixed
   :stir   => icons.waves
   :gravel => icons.mountain
   :dig    => icons.shovel

@@ -3,6 +3,7 @@ import browser
 import gpu
 import graphics
 import ../draw/scene
+import ../keeper/follower { Chapter }
 import ../keeper/hand { Tool }
 import ../keeper/reading { Reading }
 import ../rules/tally { Tally }
@@ -21,6 +22,7 @@ pub var is_pump_on = true
 pub var has_sitter = true
 pub var latest: Reading? = none
 pub var history: List<Tally> = []
+pub var story: List<Chapter> = []
 
 var screen: HTMLCanvasElement? = none
 
@@ -42,6 +44,7 @@ pub fn send(order: Order) {
   }
 
   is_idle = order is :pick_up(_) | :move_to(_) | :release | :leave
+    or (order is :press(_) and @tool == :follow)
   if @speed == :paused and not is_idle { @speed = :normal }
   @orders.push(order)
 }
@@ -65,6 +68,7 @@ const report_gap = 190.0
 fn report_on(world: World) {
   @latest = Reading(world.tank)
   @history = world.history
+  @story = world.follower?.story else []
 }
 
 // The world keeps nothing on the GPU, so it outlasts the loss of one.

@@ -1,0 +1,98 @@
+// Follows one unit of nitrogen, and keeps the story of where it has been.
+import shading { Vec2 }
+import ../rules/patch { Surface }
+import ../rules/unit { Form, State, Unit }
+import ../tank/drift
+import ../tank/tank { Tank }
+
+// The most steps of its path that are remembered.
+pub const trail_steps = 660
+
+// How near a tap has to be to pick a unit, in cells.
+const reach: F32 = 4
+
+// Something that happened to it, this many seconds after it was first followed. One that has left
+// the tank has no form.
+pub data Chapter { second: Size, form: Form?, text: Text }
+
+pub data Footstep { at: Vec2, form: Form }
+
+// `latest` is the unit as it was last seen, and `start` is the tank's step when it was picked.
+pub type Follower {
+  pub readonly latest: Unit,
+  pub readonly story: List<Chapter>,
+  pub readonly trail: List<Footstep> = [],
+  pub readonly has_left: Bool = false,
+  start: Size,
+}
+
+pub fn Follower.new(followed: Unit, tank: Tank) -> Follower {
+  opening = Chapter { second: 0, form: followed.form(), text: introduce(followed.state) }
+  Follower { latest: followed, story: [opening], start: tank.steps }
+}
+
+pub fn nearest_to(at: Vec2, tank: Tank) -> Follower? {
+  nearest = try tank.ledger.units.min_by(unit => (unit.at - at).length_squared())
+  if (nearest.at - at).length() < reach { Follower(nearest, tank) } else { none }
+}
+
+// Follows the unit that was fed last.
+pub fn newest(tank: Tank) -> Follower? { Follower(try tank.ledger.units.last(), tank) }
+
+// Whether it has settled in a leaf or left the tank, and there has been time to read about that.
+pub fn Follower.is_finished(self, tank: Tank) -> Bool {
+  last = @story.last() else return true
+  (@has_left or @latest.form() == :leaf) and @second(tank) > last.second + 12
+}
+
+fn Follower.second(self, tank: Tank) -> Size { (tank.steps - @start) / drift.steps_per_second }
+
+// Catches up with the unit. Call this after every step, so that no form is missed.
+pub fn Follower.watch(edit self, tank: Tank) {
+  if @has_left { return }
+  now = tank.ledger.find(@latest.id) else {
+    text = if @latest.form() == :leaf { "Pruned away" } else { "Gone with the old water" }
+    @story.push(Chapter { second: @second(tank), form: none, text })
+    @has_left = true
+    return
+  }
+
+  if now.state != @latest.state {
+    surface = tank.biofilm.patches[tank.contacts[@latest.cell]].surface
+    text = describe(@latest.state, now.state, surface)
+    @story.push(Chapter { second: @second(tank), form: now.form(), text })
+  }
+
+  if @trail.size == trail_steps { _ = @trail.remove(0) }
+  @trail.push(Footstep { at: now.at, form: now.form() })
+  @latest = now
+}
+
+table introduce(state: State) -> Str {
+  :flake        => "In a flake of food"
+  :swallowed(_) => "Inside a fish"
+  :ammonia      => "Drifting as ammonia"
+  :nitrite      => "Drifting as nitrite"
+  :nitrate      => "Drifting as nitrate"
+  :leaf(_, _)   => "In a leaf"
+}
+
+fn describe(before: State, after: State, surface: Surface) -> Text {
+  match after {
+    :flake => introduce(after)
+    :swallowed(_) => "Swallowed by a fish"
+    :ammonia => if before == :flake { "Rotted into ammonia" } else { "Given off as ammonia" }
+    :nitrite => "Made into nitrite {place_name(surface)}"
+    :nitrate => "Made into nitrate {place_name(surface)}"
+    :leaf(_, _) => "Built into a leaf"
+  }
+}
+
+// A surface may have been cleared away in the very step that its bacteria ate.
+table place_name(surface: Surface) -> Str {
+  :sponge     => "in the sponge"
+  :gravel     => "in the gravel"
+  :leaf       => "on a plant"
+  :glass      => "on the glass"
+  :open_water => "by bacteria"
+}

@@ -1,0 +1,49 @@
+import shading { vec2 }
+import ../tank/established
+import ../tank/layout { Layout }
+
+fn follow_for(edit follower: Follower, edit tank: Tank, seconds: Int) {
+  for _ in 0..seconds * drift.steps_per_second {
+    tank.step()
+    follower.watch(tank)
+  }
+}
+
+// The story's forms, with a swallowed flake's two chapters as one.
+fn forms_in(story: [Chapter]) -> List<Form> {
+  Set.of(story.filter_map(chapter => chapter.form)).keys()
+}
+
+test "a unit's story runs from a flake through each form in turn" {
+  set_time_limit(120s)
+  var tank = established.tank()
+  tank.sprinkle(30, 1, 0)
+  var follower = newest(tank) else panic("it has just been fed")
+  while follower.story.last()?.form != :nitrate and tank.time() < 400 {
+    follow_for(edit follower, edit tank, 1)
+  }
+
+  expect follower.story[0].text == "In a flake of food"
+  expect forms_in(follower.story)[..4] == [:food, :ammonia, :nitrite, :nitrate]
+  expect follower.story.any(chapter => chapter.text.starts_with("Made into nitrite "))
+  expect follower.trail.last()?.at == tank.ledger.find(follower.latest.id)?.at
+}
+
+test "the story says how a unit left the tank" {
+  var tank = established.tank()
+  var shallow = nearest_to(vec2(60, 3), tank) else panic("there's nitrogen near the surface")
+  var leaf = Follower(tank.ledger.units[0], tank)
+  tank.change_water()
+  tank.cut(0, 0)
+  follow_for(edit shallow, edit tank, 4)
+  leaf.watch(tank)
+  expect shallow.story.last()?.text == "Gone with the old water"
+  expect leaf.story.map(chapter => chapter.text) == ["In a leaf", "Pruned away"]
+}
+
+test "a tap picks nothing where there's no nitrogen near" {
+  var tank = Tank(Layout.bare())
+  expect nearest_to(vec2(30, 0), tank) is none
+  tank.sprinkle(30, 1, 0)
+  expect nearest_to(vec2(30, 0), tank) is not none and nearest_to(vec2(40, 0), tank) is none
+}
