@@ -1,19 +1,31 @@
 // The filter, drawn cut open to show its sponge.
+import gpu
+import graphics { RenderPass }
 import shading { Quad, Rgb, Rgba, Vec2, fract, noise, rgb, sin, smoothstep, vec2 }
 import ../tank/filter { Filter, height, sponge_height, spout_height, width }
+import ../tank/tank { Tank }
 import ./stage { Stage, box_distance, dot_at, rim }
 
 const plastic = rgb(0.06, 0.09, 0.12)
 
 // A filter's place and state, as a shader needs them.
-pub data Casing { corner: Vec2, facing: F32, is_running: Bool }
+data Casing { corner: Vec2, facing: F32, is_running: Bool }
 
-pub fn Casing.new(pump: Filter) -> Casing {
+pub fn draw(edit pass: RenderPass, stage: Stage, tank: Tank) {
+  pass.draw_quads(
+    gpu.Buffer.of([Casing(tank.filter())]),
+    :alpha,
+    box => box.quad(),
+    (pixel, box) => box.color_at(pixel.position_2d(), stage),
+  )
+}
+
+fn Casing.new(pump: Filter) -> Casing {
   Casing { corner: pump.corner(), facing: pump.facing(), is_running: pump.is_running }
 }
 
 // It reaches up to the rim, from which the filter hangs.
-pub fn Casing.quad(self) -> Quad {
+fn Casing.quad(self) -> Quad {
   (top, bottom) = (rim - 0.5, @corner.y + height + 1)
   Quad.rectangle(
     vec2(@corner.x + width / 2.0, (top + bottom) / 2),
@@ -22,10 +34,10 @@ pub fn Casing.quad(self) -> Quad {
   )
 }
 
-pub fn Casing.color_at(self, at: Vec2, stage: Stage, glow: Rgb) -> Rgba {
+fn Casing.color_at(self, at: Vec2, stage: Stage) -> Rgba {
   // In these coordinates, the spout is always on the right.
   inside = vec2((at.x - @corner.x - width / 2.0) * @facing + width / 2.0, at.y - @corner.y)
-  light = stage.light_at(at) + glow * 2
+  light = stage.light_at(at) + stage.glow_at(at) * 2
   body = stage.cover(box_distance(inside, Vec2.zero(), vec2(width, height), 0.7))
   in_sponge = stage.cover(
     box_distance(inside, vec2(0.1, spout_height), vec2(width - 0.2, sponge_height - 0.3), 0.4)

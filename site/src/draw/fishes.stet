@@ -1,13 +1,23 @@
 // The fish are nearly clear, so that a meal can be seen inside one, and silver, so that they aren't
 // mistaken for any form of nitrogen.
-import graphics { Fragment }
+import gpu
+import graphics { Fragment, RenderPass }
 import shading { Quad, Rgb, Rgba, Vec2, exp, noise, rgb, saturate, sin, smoothstep, sqrt, vec2 }
 import ../tank/fish { Fish }
 import ./stage { Stage }
 
-pub data Figure { at: Vec2, forward: Vec2, length: F32, stroke: F32, distress: F32 }
+data Figure { at: Vec2, forward: Vec2, length: F32, stroke: F32, distress: F32 }
 
-pub fn Figure.new(swimmer: Fish, lag: F32) -> Figure {
+pub fn draw(edit pass: RenderPass, stage: Stage, school: [Fish]) {
+  pass.draw_quads(
+    gpu.Buffer.of(school.map(member => Figure(member, stage.lag))),
+    :alpha,
+    figure => figure.quad(),
+    (pixel, figure) => figure.color_at(pixel, stage),
+  )
+}
+
+fn Figure.new(swimmer: Fish, lag: F32) -> Figure {
   Figure {
     at: swimmer.at - swimmer.velocity * lag,
     forward: swimmer.forward(),
@@ -18,15 +28,14 @@ pub fn Figure.new(swimmer: Fish, lag: F32) -> Figure {
 }
 
 // A fish looks shorter as it turns, and its back stays on top whichever way it swims.
-pub fn Figure.quad(self) -> Quad {
+fn Figure.quad(self) -> Quad {
   side: F32 = if @forward.x < 0 { -1 } else { 1 }
   heading = (@forward + vec2(side * 0.01, 0)).normalize_or_zero()
   across = heading * (max(@forward.length(), 0.2) * @length * 0.55)
   Quad { center: @at, across, down: heading.perpendicular() * (side * @length * 0.33) }
 }
 
-// `glow` is the light that reaches it from the nitrogen nearby.
-pub fn Figure.color_at(self, pixel: Fragment, stage: Stage, glow: Rgb) -> Rgba {
+fn Figure.color_at(self, pixel: Fragment, stage: Stage) -> Rgba {
   // The fish is 1.0 long here, with its nose toward x = 0.5, and a wave runs down to its tail.
   flat = (pixel.uv - 0.5) * vec2(1.1, 0.66)
   tailward = saturate(0.3 - flat.x)
@@ -37,7 +46,7 @@ pub fn Figure.color_at(self, pixel: Fragment, stage: Stage, glow: Rgb) -> Rgba {
   body = stage.cover(max(at.y.abs() - half_depth, max(at.x - 0.45, -0.3 - at.x)) * @length)
   fins = stage.cover(fin_distance(at) * @length)
   rays = 0.75 + sin(at.y.atan2(-0.1501 - at.x) * 30) * 0.25
-  light = stage.light_at(pixel.position_2d()) + glow * 1.5
+  light = stage.light_at(pixel.position_2d()) + stage.glow_at(@at) * 1.5
   fin_color = rgb(1.5, 0.95, 0.75) * rays
   lit = fin_color.mix(@flank(at, at.y / max(half_depth, 0.01)), body) * light
   with_eye(lit, at, stage, @length).with_alpha(max(body * 0.9, fins * 0.38 * rays))

@@ -1,17 +1,19 @@
 // The plants' stems and leaves, and the units that glow in them.
-import graphics { Fragment }
+import gpu
+import graphics { Fragment, RenderPass }
 import shading {
   Quad, Rgb, Rgba, Vec2, exp, fract, noise, random, rgb, saturate, sin, smoothstep, sqrt, vec2,
 }
 import ../rules/unit { Unit }
 import ../tank/garden { Garden }
 import ../tank/plant { Plant, Species }
+import ../tank/tank { Tank }
 import ./stage { Stage, leaf_color }
 
-pub type Shape = stem | broad | feathery | round
+type Shape = stem | broad | feathery | round
 
 // One leaf, or one joint's length of stem. `youth` is 1.0 at the plant's tip, and fades below it.
-pub data Piece { base: Vec2, span: Vec2, shape: Shape, color: Rgb, youth: F32 }
+data Piece { base: Vec2, span: Vec2, shape: Shape, color: Rgb, youth: F32 }
 
 table look_of(species: Species) -> (Shape, Rgb) {
   :broadleaf => (:broad, rgb(0.012, 0.15, 0.045))
@@ -19,7 +21,22 @@ table look_of(species: Species) -> (Shape, Rgb) {
   :pennywort => (:round, rgb(0.075, 0.19, 0.02))
 }
 
-pub fn pieces(plants: Garden) -> List<Piece> {
+pub fn draw(edit pass: RenderPass, stage: Stage, tank: Tank) {
+  pass.draw_quads(
+    gpu.Buffer.of(pieces(tank.layout.garden)),
+    :alpha,
+    piece => piece.quad(),
+    (pixel, piece) => piece.color_at(pixel, stage),
+  )
+  pass.draw_quads(
+    gpu.Buffer.of(sparks(tank.ledger.units, stage.lag)),
+    :add,
+    spark => spark.quad(),
+    (pixel, spark) => spark.color_at(pixel),
+  )
+}
+
+fn pieces(plants: Garden) -> List<Piece> {
   var all = List<Piece>()
   for plot in plants.plots {
     if plot is some(stem) { add_pieces(edit all, stem) }
@@ -43,7 +60,7 @@ fn add_pieces(edit all: List<Piece>, stem: Plant) {
   }
 }
 
-pub fn Piece.quad(self) -> Quad {
+fn Piece.quad(self) -> Quad {
   half = @span / 2
   down = match @shape {
     :stem => half.perpendicular().normalize_or_zero() * 0.2
@@ -54,15 +71,14 @@ pub fn Piece.quad(self) -> Quad {
   Quad { center: @base + half, across: half, down }
 }
 
-// `glow` is the light that reaches it from the nitrogen nearby.
-pub fn Piece.color_at(self, pixel: Fragment, stage: Stage, glow: Rgb) -> Rgba {
+fn Piece.color_at(self, pixel: Fragment, stage: Stage) -> Rgba {
   (at, along) = (pixel.position_2d(), pixel.uv.x)
   across = pixel.uv.y * 2 - 1
   veins = sin((along * 2 - across.abs()) * 14) * 0.08 + smoothstep(0.12, 0, across.abs()) * 0.3
   fold = 0.8 + across * shading.sign(-@span.x) * 0.3 + noise(at * 1.5) * 0.3
   color = @color.mix(rgb(0.25, 0.55, 0.06), @youth * 0.6) * (fold + veins)
   edge = @outline(along, across.abs()) * @span.length() * 0.3
-  (color * (stage.light_at(at) + glow)).with_alpha(stage.cover(edge) * 0.96)
+  (color * (stage.light_at(at) + stage.glow_at(at))).with_alpha(stage.cover(edge) * 0.96)
 }
 
 // About how far a point is from the piece's edge, which is negative inside it.
@@ -80,11 +96,11 @@ fn Piece.outline(self, along: F32, across: F32) -> F32 {
 }
 
 // A unit that's built into a leaf.
-pub data Spark { at: Vec2, age: F32 }
+data Spark { at: Vec2, age: F32 }
 
-pub fn sparks(units: [Unit], lag: F32) -> List<Spark> {
+fn sparks(units: [Unit], lag: F32) -> List<Spark> {
   units.filter_map(unit => if unit.state is :leaf(_, _) {
-    Spark { at: unit.at - unit.velocity * lag, age: unit.age }
+    Spark { at: unit.place_before(lag), age: unit.age }
   } else {
     none
   })
@@ -93,9 +109,9 @@ pub fn sparks(units: [Unit], lag: F32) -> List<Spark> {
 // It's brightest on its way to the tip, and then twinkles where it has settled.
 fn Spark.flare(self) -> F32 { exp(-@age * 0.6) }
 
-pub fn Spark.quad(self) -> Quad { Quad.square(@at, 0.14 + @flare() * 0.25) }
+fn Spark.quad(self) -> Quad { Quad.square(@at, 0.14 + @flare() * 0.25) }
 
-pub fn Spark.color_at(self, pixel: Fragment) -> Rgba {
+fn Spark.color_at(self, pixel: Fragment) -> Rgba {
   core = smoothstep(0.5, 0, (pixel.uv - 0.5).length())
   leaf_color.with_alpha(core * core * (0.6 + sin(@age * 1.5) * 0.25 + @flare() * 2.5))
 }

@@ -1,5 +1,6 @@
 // What every shader needs to know: the part of the room that's shown, the light, and the colors.
-import shading { Camera2d, Rgb, Vec2, exp, noise, random, rgb, sin, smoothstep, vec2 }
+import graphics { Texture }
+import shading { Camera2d, Rgb, Vec2, exp, noise, random, rgb, saturate, sin, smoothstep, vec2 }
 import ../rules/grid { depth, width }
 import ../rules/unit { Form }
 
@@ -27,8 +28,9 @@ pub const halo_share: F32 = 0.45
 // The glass stands this far above a full tank's surface.
 pub const rim: F32 = -1.6
 
-// `pixel` is the height of one pixel, in cells, and `level` is how far down the surface is.
-pub data Stage { camera: Camera2d, pixel: F32, time: F32, level: F32 }
+// `pixel` is the height of one pixel, in cells, and `level` is how far down the surface is. `lag`
+// is how many seconds the picture is behind the tank's last step.
+pub data Stage { camera: Camera2d, pixel: F32, time: F32, lag: F32, level: F32, glow: Texture }
 
 // Fits the tank and its lamp into a picture whose width is `aspect` times its height.
 pub fn camera_for(aspect: F32) -> Camera2d {
@@ -52,8 +54,14 @@ pub fn Stage.light_at(self, at: Vec2) -> Rgb {
   lamp_color * (exp(-max(at.y, 0) * 0.022) * (0.8 + dapple * 0.7))
 }
 
-// Where a place is in a texture that covers the water.
-pub fn tank_uv(at: Vec2) -> Vec2 { at / vec2(width, depth) }
+// The light that reaches a place from the nitrogen near it.
+pub fn Stage.glow_at(self, at: Vec2) -> Rgb { @glow.sample(at / vec2(width, depth)).rgb() }
+
+// The distance to the straight line between two places.
+pub fn stroke_distance(at: Vec2, from: Vec2, to: Vec2) -> F32 {
+  along = saturate((at - from).dot(to - from) / max((to - from).length_squared(), 0.0000001))
+  (at - from.mix(to, along)).length()
+}
 
 // The distance to a box with rounded corners, which is negative inside it.
 pub fn box_distance(at: Vec2, top_left: Vec2, size: Vec2, rounding: F32) -> F32 {

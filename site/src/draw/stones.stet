@@ -1,16 +1,27 @@
 // The gravel, drawn as two stones to a cell.
-import graphics { Fragment }
+import gpu
+import graphics { Fragment, RenderPass }
 import shading { Quad, Rgb, Rgba, Vec2, noise, random, rgb, saturate, sqrt, vec2 }
 import ../keeper/hand { Pebble }
 import ../rules/grid { columns, rows }
 import ../tank/gravel { Gravel }
+import ../tank/tank { Tank }
 import ./stage { Stage, random_pair }
 
 // `buried` is how many cells of gravel lie on top of it.
-pub data Stone { at: Vec2, seed: u32, buried: F32 }
+data Stone { at: Vec2, seed: u32, buried: F32 }
+
+pub fn draw(edit pass: RenderPass, stage: Stage, tank: Tank, poured: [Pebble]) {
+  pass.draw_quads(
+    gpu.Buffer.of(of(tank.layout.gravel) + poured.map(falling)),
+    :alpha,
+    stone => stone.quad(),
+    (pixel, stone) => stone.color_at(pixel, stage),
+  )
+}
 
 // Each stone's look depends only on its cell, so the bed holds still as it's added to.
-pub fn of(bed: Gravel) -> List<Stone> {
+fn of(bed: Gravel) -> List<Stone> {
   var stones = List<Stone>()
   for layer in 0..2 {
     for column in 0..columns {
@@ -26,15 +37,14 @@ pub fn of(bed: Gravel) -> List<Stone> {
   stones
 }
 
-pub fn falling(pebble: Pebble) -> Stone { Stone { at: pebble.at, seed: pebble.seed, buried: 0 } }
+fn falling(pebble: Pebble) -> Stone { Stone { at: pebble.at, seed: pebble.seed, buried: 0 } }
 
-pub fn Stone.quad(self) -> Quad {
+fn Stone.quad(self) -> Quad {
   shape = random_pair(@seed +% 9000)
   Quad.rectangle(@at, vec2(1.05 + shape.x * 0.6, 0.85 + shape.y * 0.3), shape.x * 50)
 }
 
-// `glow` is the light that reaches it from the nitrogen nearby.
-pub fn Stone.color_at(self, pixel: Fragment, stage: Stage, glow: Rgb) -> Rgba {
+fn Stone.color_at(self, pixel: Fragment, stage: Stage) -> Rgba {
   at = pixel.position_2d()
   outward = (pixel.uv * 2 - 1).length() + noise(at * 2.5 + F32(@seed % 97)) * 0.2
   bulge = sqrt(saturate(1 - outward * outward))
@@ -43,5 +53,7 @@ pub fn Stone.color_at(self, pixel: Fragment, stage: Stage, glow: Rgb) -> Rgba {
   color = rgb(0.2, 0.22, 0.28).mix(rgb(0.62, 0.42, 0.28), tint * tint)
     * (0.5 + random(@seed +% 7000) * 0.7)
   lit = stage.light_at(at) * ((0.1 + upward * upward * 1.3) / (1 + max(@buried, 0) * 0.45))
-  (color * (lit + glow * (bulge * 1.5))).with_alpha(stage.cover((outward - 0.95) * 0.5))
+  (color * (lit + stage.glow_at(@at) * (bulge * 1.5))).with_alpha(
+    stage.cover((outward - 0.95) * 0.5)
+  )
 }

@@ -1,12 +1,23 @@
 // The path of the unit that's being followed, in the color of the form that it had at each place.
+import gpu
+import graphics { RenderPass }
 import shading { Quad, Rgb, Rgba, Vec2, saturate, vec2, white }
 import ../keeper/follower { Follower, trail_steps }
-import ./stage { Stage, color_of_form }
+import ./stage { Stage, color_of_form, stroke_distance }
 
 // `freshness` is 1.0 at the unit, and 0.0 at the far end of a path that's as long as it can be.
-pub data Stitch { from: Vec2, to: Vec2, color: Rgb, freshness: F32 }
+data Stitch { from: Vec2, to: Vec2, color: Rgb, freshness: F32 }
 
-pub fn stitches(followed: Follower) -> List<Stitch> {
+pub fn draw(edit pass: RenderPass, stage: Stage, followed: Follower) {
+  pass.draw_quads(
+    gpu.Buffer.of(stitches(followed)),
+    :max,
+    stitch => stitch.quad(stage),
+    (pixel, stitch) => stitch.color_at(pixel.position_2d(), stage),
+  )
+}
+
+fn stitches(followed: Follower) -> List<Stitch> {
   trail = followed.trail
   List.filled_by(max(trail.size - 1, 0), k => Stitch {
     from: trail[k].at,
@@ -16,11 +27,9 @@ pub fn stitches(followed: Follower) -> List<Stitch> {
   })
 }
 
-pub fn Stitch.quad(self, stage: Stage) -> Quad { Quad.stroke(@from, @to, 0.15 + stage.pixel) }
+fn Stitch.quad(self, stage: Stage) -> Quad { Quad.stroke(@from, @to, 0.15 + stage.pixel) }
 
-pub fn Stitch.color_at(self, at: Vec2, stage: Stage) -> Rgba {
-  path = @to - @from
-  nearest = @from + path * saturate((at - @from).dot(path) / max(path.length_squared(), 0.0000001))
-  outside = (at - nearest).length() - (0.02 + @freshness * @freshness * 0.1)
+fn Stitch.color_at(self, at: Vec2, stage: Stage) -> Rgba {
+  outside = stroke_distance(at, @from, @to) - (0.02 + @freshness * @freshness * 0.1)
   (@color.mix(white, 0.1) * (stage.cover(outside) * @freshness * 1.6)).opaque()
 }

@@ -43,6 +43,9 @@ pub fn Unit.is_dissolved(self) -> Bool {
   @state is :ammonia | :nitrite | :nitrate
 }
 
+// Where it was this many seconds ago, during its last step.
+pub fn Unit.place_before(self, seconds: F32) -> Vec2 { @at - @velocity * seconds }
+
 // Whether this is the same unit as `earlier`, in the same form or the next.
 pub spec fn Unit.follows(self, earlier: Unit) -> Bool {
   @id == earlier.id and (@form() == earlier.form() or comes_next(earlier.form(), @form()))
