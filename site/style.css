@@ -21,7 +21,9 @@ body { margin: 0; background: var(--night); }
 .room > main { grid-area: main; display: flex; flex-direction: column; align-items: center; padding: 0; }
 .room > aside { grid-area: aside; display: flex; flex-direction: column; gap: 1.1rem; padding: 1rem 1.25rem; overflow-y: auto; background: #0a1322; border-left: 1px solid #17233a; }
 
-h1 { margin: 0 auto 0 0; font: italic 500 1.6rem/1.2 Georgia, "Times New Roman", serif; letter-spacing: 0; }
+hgroup { flex: 1 1 16rem; margin: 0; }
+.legend { margin: 0; font-size: 0.9rem; }
+h1 { margin: 0; font: italic 500 1.6rem/1.2 Georgia, "Times New Roman", serif; letter-spacing: 0; }
 
 .glass { position: relative; flex: 1; align-self: stretch; }
 .glass canvas { position: absolute; inset: 0; width: 100%; height: 100%; touch-action: none; cursor: crosshair; }

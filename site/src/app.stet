@@ -4,7 +4,7 @@ import widgets/shortcuts
 import widgets/tooltips
 import ./keeper/hand { Tool }
 import ./page/chart { Chart }
-import ./page/controls { Chores, Speeds, Tools }
+import ./page/controls { Chores, Lenses, Speeds, Tools }
 import ./page/count { Advice, Count }
 import ./page/glass { Glass }
 import ./page/session
@@ -26,7 +26,11 @@ view Page() {
     on.keydown={if @keys.press(event, tool_keys()) is some(tool) { session.send(:pick_up(tool)) }}
   >
     <header>
-      <h1>"A Pinch of Fish Food"</h1>
+      <hgroup>
+        <h1>"A Pinch of Fish Food"</h1>
+        <p class="legend muted">{session.lens.legend}</p>
+      </hgroup>
+      <Lenses/>
       <Speeds/>
     </header>
     <main>

@@ -158,3 +158,28 @@ test "the story of a fed unit is told beside the tank" {
   wait(300ms)
   expect tab.count(css(".story li")) == 0
 }
+
+fn is_colony(c: TestColor) -> Bool { c.r > 70 and c.r > c.g + 25 }
+fn is_orange(c: TestColor) -> Bool { c.r > c.g + 10 and c.g > c.b }
+fn is_teal(c: TestColor) -> Bool { c.g > 70 and c.g > c.r + 30 and (c.g - c.b).abs() < 25 }
+
+test "the bacteria's lens shows a crowded sponge, and a bare one where it's scrubbed" {
+  set_time_limit(8m)
+  tab = open_tank()
+  tab.click("Bacteria")
+  use_tool(tab, "Scrub", 6.5, 8.5)
+  look_after(tab, 0s)
+  expect tab.texts(css(".legend")) == ["Red dots eat ammonia, and violet dots eat nitrite."]
+  expect colors_around(tab, 6.5, 15, 1).count(is_colony) >= 7
+  expect colors_around(tab, 6.5, 8.5, 1).count(is_colony) <= 1
+}
+
+test "the oxygen lens shows plenty at the surface, and too little deep in the gravel" {
+  set_time_limit(8m)
+  tab = open_tank()
+  tab.click("Oxygen")
+  tab.click("Fast")
+  look_after(tab, 12s)
+  expect colors_around(tab, 30, 1.5, 0.7).count(is_teal) >= 5
+  expect colors_around(tab, 60, 34.5, 0.7).count(is_orange) >= 5
+}

@@ -47,7 +47,7 @@ test "without the sitter nothing is fed or removed, and the bacteria starve" {
   var world = World.established()
   (fed, before) = (world.tank.ledger.fed, ammonia_eaters(world))
   world.obey(:hire_sitter(false))
-  world.advance(120, 1)
+  world.advance(180, 1)
   expect world.tank.ledger.fed == fed and world.tank.ledger.units.size == fed
   expect ammonia_eaters(world) < before / 2
 }

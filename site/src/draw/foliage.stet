@@ -4,16 +4,17 @@ import graphics { Fragment, RenderPass }
 import shading {
   Quad, Rgb, Rgba, Vec2, exp, fract, noise, random, rgb, saturate, sin, smoothstep, sqrt, vec2,
 }
+import ../rules/grid
 import ../rules/unit { Unit }
-import ../tank/garden { Garden }
 import ../tank/plant { Plant, Species }
 import ../tank/tank { Tank }
+import ./colonies { Cover }
 import ./stage { Stage, leaf_color }
 
 type Shape = stem | broad | feathery | round
 
 // One leaf, or one joint's length of stem. `youth` is 1.0 at the plant's tip, and fades below it.
-data Piece { base: Vec2, span: Vec2, shape: Shape, color: Rgb, youth: F32 }
+data Piece { base: Vec2, span: Vec2, shape: Shape, color: Rgb, youth: F32, cover: Cover = Cover {} }
 
 table look_of(species: Species) -> (Shape, Rgb) {
   :broadleaf => (:broad, rgb(0.012, 0.15, 0.045))
@@ -23,7 +24,7 @@ table look_of(species: Species) -> (Shape, Rgb) {
 
 pub fn draw(edit pass: RenderPass, stage: Stage, tank: Tank) {
   pass.draw_quads(
-    gpu.Buffer.of(pieces(tank.layout.garden)),
+    gpu.Buffer.of(pieces(tank)),
     :alpha,
     piece => piece.quad(),
     (pixel, piece) => piece.color_at(pixel, stage),
@@ -32,20 +33,20 @@ pub fn draw(edit pass: RenderPass, stage: Stage, tank: Tank) {
     gpu.Buffer.of(sparks(tank.ledger.units, stage.lag)),
     :add,
     spark => spark.quad(),
-    (pixel, spark) => spark.color_at(pixel),
+    (pixel, spark) => spark.color_at(pixel) * stage.nitrogen_share(),
   )
 }
 
-fn pieces(plants: Garden) -> List<Piece> {
+fn pieces(tank: Tank) -> List<Piece> {
   var all = List<Piece>()
-  for plot in plants.plots {
-    if plot is some(stem) { add_pieces(edit all, stem) }
+  for plot in tank.layout.garden.plots {
+    if plot is some(stem) { add_pieces(edit all, stem, tank) }
   }
 
   all
 }
 
-fn add_pieces(edit all: List<Piece>, stem: Plant) {
+fn add_pieces(edit all: List<Piece>, stem: Plant, tank: Tank) {
   (shape, color) = look_of(stem.species)
   for joint in 0..stem.leaves.size / 2 {
     base = stem.joints[joint]
@@ -56,7 +57,11 @@ fn add_pieces(edit all: List<Piece>, stem: Plant) {
   for index, leaf in stem.leaves {
     youth = exp((F32(index / 2) - stem.length) * 0.3)
     shade = 0.45 + random(index) * 0.8
-    all.push(Piece { base: leaf.base, span: leaf.span, shape, color: color * shade, youth })
+
+    // A leaf's bacteria are kept in the cell where it would be if the stem stood upright.
+    upright = stem.root() + vec2(shading.sign(leaf.span.x) * 0.8, -F32(index / 2) - 0.7)
+    cover = colonies.cover_at(tank, grid.cell_at(upright))
+    all.push(Piece { base: leaf.base, span: leaf.span, shape, color: color * shade, youth, cover })
   }
 }
 
@@ -78,7 +83,8 @@ fn Piece.color_at(self, pixel: Fragment, stage: Stage) -> Rgba {
   fold = 0.8 + across * shading.sign(-@span.x) * 0.3 + noise(at * 1.5) * 0.3
   color = @color.mix(rgb(0.25, 0.55, 0.06), @youth * 0.6) * (fold + veins)
   edge = @outline(along, across.abs()) * @span.length() * 0.3
-  (color * (stage.light_at(at) + stage.glow_at(at))).with_alpha(stage.cover(edge) * 0.96)
+  lit = color * (stage.light_at(at) + stage.glow_at(at))
+  @cover.over(lit, at - @base + @color.g * 900, stage).with_alpha(stage.cover(edge) * 0.96)
 }
 
 // About how far a point is from the piece's edge, which is negative inside it.

@@ -49,7 +49,7 @@ pub fn draw(edit pass: RenderPass, stage: Stage, trails: Texture, share: F32) {
 
     // A thick glow hides the water's own blue, which would turn its red muddy.
     hidden = min((glow.r + glow.g + glow.b) * 9 * share, 0.95)
-    light = (glow + trails.sample(pixel.uv).rgb()) * share
+    light = (glow + trails.sample(pixel.uv).rgb() * stage.nitrogen_share()) * share
     light.with_alpha(hidden) * stage.cover(stage.surface_at(at.x) - at.y)
   })
 }

@@ -28,9 +28,24 @@ pub const halo_share: F32 = 0.45
 // The glass stands this far above a full tank's surface.
 pub const rim: F32 = -1.6
 
+// What the picture brings out.
+pub table Lens | label: Str | legend: Str {
+  nitrogen     | "Nitrogen" | "Each speck is one unit of nitrogen, in the color of its form."
+  bacteria     | "Bacteria" | "Red dots eat ammonia, and violet dots eat nitrite."
+  oxygen       | "Oxygen"   | "Bright water is rich in oxygen. Bacteria can't work where it's orange."
+}
+
 // `pixel` is the height of one pixel, in cells, and `level` is how far down the surface is. `lag`
 // is how many seconds the picture is behind the tank's last step.
-pub data Stage { camera: Camera2d, pixel: F32, time: F32, lag: F32, level: F32, glow: Texture }
+pub data Stage {
+  camera: Camera2d,
+  pixel: F32,
+  time: F32,
+  lag: F32,
+  level: F32,
+  lens: Lens,
+  glow: Texture,
+}
 
 // Fits the tank and its lamp into a picture whose width is `aspect` times its height.
 pub fn camera_for(aspect: F32) -> Camera2d {
@@ -55,7 +70,14 @@ pub fn Stage.light_at(self, at: Vec2) -> Rgb {
 }
 
 // The light that reaches a place from the nitrogen near it.
-pub fn Stage.glow_at(self, at: Vec2) -> Rgb { @glow.sample(at / vec2(width, depth)).rgb() }
+pub fn Stage.glow_at(self, at: Vec2) -> Rgb {
+  @glow.sample(at / vec2(width, depth)).rgb() * @nitrogen_share()
+}
+
+// The nitrogen is dimmed to let the other lenses be seen.
+pub fn Stage.nitrogen_share(self) -> F32 {
+  if @lens == :nitrogen { 1 } else { 0.1 }
+}
 
 // The distance to the straight line between two places.
 pub fn stroke_distance(at: Vec2, from: Vec2, to: Vec2) -> F32 {

@@ -4,16 +4,16 @@ import graphics { Fragment, RenderPass }
 import shading { Quad, Rgb, Rgba, Vec2, noise, random, rgb, saturate, sqrt, vec2 }
 import ../keeper/hand { Pebble }
 import ../rules/grid { columns, rows }
-import ../tank/gravel { Gravel }
 import ../tank/tank { Tank }
+import ./colonies { Cover }
 import ./stage { Stage, random_pair }
 
 // `buried` is how many cells of gravel lie on top of it.
-data Stone { at: Vec2, seed: u32, buried: F32 }
+data Stone { at: Vec2, seed: u32, buried: F32, cover: Cover }
 
 pub fn draw(edit pass: RenderPass, stage: Stage, tank: Tank, poured: [Pebble]) {
   pass.draw_quads(
-    gpu.Buffer.of(of(tank.layout.gravel) + poured.map(falling)),
+    gpu.Buffer.of(bed_of(tank) + poured.map(falling)),
     :alpha,
     stone => stone.quad(),
     (pixel, stone) => stone.color_at(pixel, stage),
@@ -21,7 +21,8 @@ pub fn draw(edit pass: RenderPass, stage: Stage, tank: Tank, poured: [Pebble]) {
 }
 
 // Each stone's look depends only on its cell, so the bed holds still as it's added to.
-fn of(bed: Gravel) -> List<Stone> {
+fn bed_of(tank: Tank) -> List<Stone> {
+  bed = tank.layout.gravel
   var stones = List<Stone>()
   for layer in 0..2 {
     for column in 0..columns {
@@ -29,7 +30,8 @@ fn of(bed: Gravel) -> List<Stone> {
         cell = grid.cell(column, row)
         seed = u32(cell * 2 + layer)
         at = grid.center_of(cell) + (random_pair(seed) - 0.5) * 0.75
-        stones.push(Stone { at, seed, buried: at.y - bed.top_of(column) + F32(1 - layer) * 1.5 })
+        buried = at.y - bed.top_of(column) + F32(1 - layer) * 1.5
+        stones.push(Stone { at, seed, buried, cover: colonies.cover_at(tank, cell) })
       }
     }
   }
@@ -37,7 +39,9 @@ fn of(bed: Gravel) -> List<Stone> {
   stones
 }
 
-fn falling(pebble: Pebble) -> Stone { Stone { at: pebble.at, seed: pebble.seed, buried: 0 } }
+fn falling(pebble: Pebble) -> Stone {
+  Stone { at: pebble.at, seed: pebble.seed, buried: 0, cover: Cover {} }
+}
 
 fn Stone.quad(self) -> Quad {
   shape = random_pair(@seed +% 9000)
@@ -53,7 +57,6 @@ fn Stone.color_at(self, pixel: Fragment, stage: Stage) -> Rgba {
   color = rgb(0.2, 0.22, 0.28).mix(rgb(0.62, 0.42, 0.28), tint * tint)
     * (0.5 + random(@seed +% 7000) * 0.7)
   lit = stage.light_at(at) * ((0.1 + upward * upward * 1.3) / (1 + max(@buried, 0) * 0.45))
-  (color * (lit + stage.glow_at(@at) * (bulge * 1.5))).with_alpha(
-    stage.cover((outward - 0.95) * 0.5)
-  )
+  bare = color * (lit + stage.glow_at(@at) * (bulge * 1.5))
+  @cover.over(bare, at, stage).with_alpha(stage.cover((outward - 0.95) * 0.5))
 }

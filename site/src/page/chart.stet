@@ -35,7 +35,7 @@ pub view Chart(history: [Tally]) {
       role="img"
       aria-label="Ammonia, nitrite and nitrate over time"
     >
-      for form in dissolved {
+      for form in dissolved if history.size > 1 {
         line = line_of(history, form, @scale)
         <g class="form-{form.name}">
           <polygon points="0,{height} {line} {width},{height}"/>

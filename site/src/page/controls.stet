@@ -1,6 +1,7 @@
 // The tools under the tank, and the buttons beside it.
 import icons { Icon }
 import widgets/dialog
+import ../draw/stage { Lens }
 import ../keeper/hand { Tool }
 import ./session { Speed }
 
@@ -41,6 +42,20 @@ pub view Tools() {
     }
   </div>
   <p class="hint muted">{session.tool.hint}</p>
+}
+
+pub view Lenses() {
+  <div class="segmented" role="group" aria-label="What to show">
+    for lens in Lens.all {
+      <button
+        class="small"
+        aria-pressed={session.lens == lens}
+        on.click={session.look_through(lens)}
+      >
+        {lens.label}
+      </button>
+    }
+  </div>
 }
 
 pub view Speeds() {

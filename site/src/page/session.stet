@@ -3,6 +3,7 @@ import browser
 import gpu
 import graphics
 import ../draw/scene
+import ../draw/stage { Lens }
 import ../keeper/follower { Chapter }
 import ../keeper/hand { Tool }
 import ../keeper/reading { Reading }
@@ -18,6 +19,7 @@ pub table Speed | label: Str | rate: F32 {
 pub var has_gpu: Bool? = none
 pub var tool = Tool.feed
 pub var speed = Speed.normal
+pub var lens = Lens.nitrogen
 pub var is_pump_on = true
 pub var has_sitter = true
 pub var latest: Reading? = none
@@ -32,6 +34,8 @@ var orders: List<Order> = []
 pub fn draw_on(canvas: HTMLCanvasElement) { @screen = canvas }
 
 pub fn set_speed(chosen: Speed) { @speed = chosen }
+
+pub fn look_through(chosen: Lens) { @lens = chosen }
 
 // Doing anything to a paused tank starts it again, or nothing would seem to happen.
 pub fn send(order: Order) {
@@ -90,7 +94,7 @@ task play {
 
     if @has_gpu == true and @screen is some(canvas) {
       graphics.resize_to_display(canvas, most_pixels: 2_500_000)
-      scene.draw(canvas, world, seconds * @speed.rate)
+      scene.draw(canvas, world, @lens, seconds * @speed.rate)
     }
   }
 }

@@ -22,9 +22,9 @@ pub spec fn has_not_grown(before: Biofilm, after: Biofilm) -> Bool {
   every id: PatchId { after.patches[id].has_not_grown_since(before.patches[id]) }
 }
 
-// A tank's surfaces, each `percent` covered with bacteria. Its sponge is too.
-pub fn Biofilm.new(surfaces: [Surface; cell_count], percent: u8) -> Biofilm {
-  var patches = [Patch(:sponge, percent); patch_count]
+// A tank's surfaces, each `percent` covered with bacteria, and its sponge.
+pub fn Biofilm.new(surfaces: [Surface; cell_count], percent: u8, sponge_percent: u8) -> Biofilm {
+  var patches = [Patch(:sponge, sponge_percent); patch_count]
   for cell in 0..cell_count { patches[cell] = Patch(surfaces[cell], percent) }
   Biofilm { patches }
 }

@@ -11,7 +11,11 @@ fn Dish.new(surface: Surface, percent: u8) -> Dish {
     if ledger.units[index].state == :flake { ledger.change(index, :ammonia) }
   }
 
-  Dish { biofilm: Biofilm([surface; cell_count], percent), ledger, oxygen: [0; cell_count] }
+  Dish {
+    biofilm: Biofilm([surface; cell_count], percent, percent),
+    ledger,
+    oxygen: [0; cell_count],
+  }
 }
 
 // Keeps the oxygen at this level for so many steps.
@@ -37,7 +41,7 @@ test "a meal raises one brood, and takes oxygen" {
   var colony = Patch(:sponge), oxygen: Oxygen = 5000
   expect colony.offer_meal(:ammonia_eaters, edit oxygen, 0)
   expect colony.offer_meal(:nitrite_eaters, edit oxygen, 0)
-  expect colony.population(:ammonia_eaters) == 40 and colony.population(:nitrite_eaters) == 30
+  expect colony.population(:ammonia_eaters) == 32 and colony.population(:nitrite_eaters) == 30
   expect oxygen == 2600
 }
 

@@ -10,13 +10,13 @@ pub table Surface | room: Population | strays: Population {
   glass           | 25               | 1
   leaf            | 35               | 1
   gravel          | 200              | 1
-  sponge          | 600              | 3
+  sponge          | 600              | 2
 }
 
 // `brood` is how many are born of each meal. In each step, a unit is eaten if a roll below `odds`
 // is also below the number of bacteria. Nitrite eaters are the slower at both.
 pub table Kind   | food: Form | waste: Form | brood: Population | odds: u16 {
-  ammonia_eaters | :ammonia   | :nitrite    | 40                | 6000
+  ammonia_eaters | :ammonia   | :nitrite    | 32                | 6000
   nitrite_eaters | :nitrite   | :nitrate    | 30                | 10_000
 }
 

@@ -2,7 +2,7 @@
 // sends it out of a spout at the top, toward the farther wall.
 import shading { Vec2, sin, vec2 }
 import ../rules/biofilm { Contacts, PatchId }
-import ../rules/grid { cell_count, columns }
+import ../rules/grid { Cell, cell_count, columns }
 import ./current { Current, Pull }
 import ./gravel { Gravel }
 
@@ -64,13 +64,16 @@ pub fn Filter.churn(self, edit water: Current, time: F32, seconds: F32) {
   water.stir(@spout() + vec2(@facing() * 7, 2), vec2(0, sway * 9 - 4) * seconds, 4)
 }
 
+// Where one of the sponge's patches is. They're numbered in rows from its top.
+pub fn Filter.sponge_cell(self, patch: Size) -> Cell {
+  grid.cell(@left + patch % width, @top + spout_height + patch / width)
+}
+
 // Water in the sponge touches the sponge's patches, and any other touches its own cell's.
 pub fn Filter.contacts(self) -> Contacts {
   var contacts: Contacts = [0; cell_count]
   for cell in 0..cell_count { contacts[cell] = cell }
-  for k in 0..biofilm.sponge_patches {
-    contacts[grid.cell(@left + k % width, @top + spout_height + k / width)] = cell_count + k
-  }
+  for k in 0..biofilm.sponge_patches { contacts[@sponge_cell(k)] = cell_count + k }
 
   contacts
 }

@@ -84,9 +84,9 @@ pub fn Fish.choose_goal(edit self, nitrogen: Ledger, layout: Layout, edit dice: 
   } else if (@goal - @at).length() < 3 or dice.chance(0.004) {
     x = dice.between(4, grid.width - 4)
     @goal = vec2(x, dice.between(3, layout.gravel.floor_at(x) - 4))
-  } else if @is_gasping() {
-    @goal.y = 0
   }
+
+  if @is_gasping() { @goal = vec2(clamp(@goal.x, @at.x - 6, @at.x + 6), 0) }
 }
 
 // Edges away from a neighbor that's too close.
@@ -96,7 +96,7 @@ pub fn Fish.make_room(edit self, neighbor: Vec2, seconds: F32) {
 }
 
 pub fn Fish.swim(edit self, water: Current, layout: Layout, level: F32, seconds: F32) {
-  speed = if @prey is none { @length * (0.8 - @distress * 0.4) } else { 9 }
+  speed = if @prey is none { @length * 0.8 } else { 9 }
   toward = @goal - @mouth()
   wanted = toward * min(speed / (toward.length() + 0.01), 3)
   @velocity = @velocity.mix(wanted, seconds * 2.2)

@@ -39,8 +39,8 @@ pub fn circulate(
 // The share of saturation that's gained in a second. Everything else that lives in the tank
 // breathes too, and most of that is down among the stones.
 table gain_on(surface: Surface) -> F32 {
-  :leaf   => 0.03
-  :gravel => -0.007
+  :leaf   => 0.014
+  :gravel => -0.012
   else    => -0.003
 }
 

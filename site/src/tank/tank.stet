@@ -15,8 +15,10 @@ import ./oxygen
 import ./school { School }
 import ./siphon { Siphon }
 
-// This share of the bacteria dies each second, so a colony lasts only while it's fed.
-const dying_percent = 1
+// This share of the bacteria dies every few seconds, so a colony lasts only while it's fed. Deaths
+// are rounded up, so doing it more often would wipe out every young colony.
+const dying_percent = 4
+const dying_steps = 5 * steps_per_second
 
 pub type Tank {
   pub readonly layout: Layout,
@@ -39,11 +41,11 @@ pub type Tank {
   // Nothing that the keeper does adds any bacteria.
   claim every method except [step, react] { has_not_grown(old @biofilm, @biofilm) }
 
-// A tank whose surfaces are `percent` covered with bacteria.
+// A tank whose sponge is `percent` covered with bacteria, and whose other surfaces have fewer.
 pub fn Tank.new(take layout: Layout, percent: u8 = 0, take nitrogen: Ledger = Ledger()) -> Tank {
   layout.garden.survey()
-  (film, contacts) = (Biofilm(layout.surfaces(), percent), layout.filter.contacts())
-  Tank { layout, biofilm: film, contacts, ledger: nitrogen }
+  film = Biofilm(layout.surfaces(), percent / 4, percent)
+  Tank { contacts: layout.filter.contacts(), layout, biofilm: film, ledger: nitrogen }
 }
 
 // The seconds since the tank was filled.
@@ -66,10 +68,8 @@ pub fn Tank.step(edit self) {
     @oxygen = oxygen.circulate(@oxygen, @current, @biofilm, @siphon.level, 4 * step_seconds)
   }
 
-  if @steps % steps_per_second == 3 {
-    @biofilm.thin(dying_percent)
-    @survey()
-  }
+  if @steps % steps_per_second == 3 { @survey() }
+  if @steps % dying_steps == 7 { @biofilm.thin(dying_percent) }
 
   @move_surface()
   @steps += 1
