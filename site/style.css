@@ -15,6 +15,8 @@ body { margin: 0; background: var(--night); }
   background: var(--night);
   --secondary: #17243a;
   --muted: #111c2f;
+  --accent: #20334f;
+  --background: var(--night);
 }
 
 .room > header { grid-area: header; display: flex; flex-wrap: wrap; align-items: center; gap: 0.5rem 0.75rem; padding: 0.75rem 1.25rem 0.25rem; }

@@ -183,3 +183,19 @@ test "the oxygen lens shows plenty at the surface, and too little deep in the gr
   expect colors_around(tab, 30, 1.5, 0.7).count(is_teal) >= 5
   expect colors_around(tab, 60, 34.5, 0.7).count(is_orange) >= 5
 }
+
+fn is_air(c: TestColor) -> Bool { c.r < 20 and c.g < 25 and c.b < 35 }
+fn is_hose(c: TestColor) -> Bool { c.g > 60 and c.b > 80 }
+
+test "a water change lowers the surface, with a hose in the tank" {
+  set_time_limit(8m)
+  tab = open_empty_tank()
+  tab.click("Change water")
+  look_after(tab, 3s)
+  expect colors_around(tab, 25, 5, 1).all(is_air)
+  expect is_hose(color_at(tab, 40.5, 3))
+
+  look_after(tab, 6s)
+  expect not colors_around(tab, 25, 5, 1).any(is_air)
+  expect not is_hose(color_at(tab, 40.5, -3))
+}

@@ -9,6 +9,7 @@ import ./crumbs
 import ./fishes
 import ./foliage
 import ./haze
+import ./hose
 import ./rings
 import ./room
 import ./screen
@@ -63,6 +64,7 @@ fn draw_contents(
 
   fishes.draw(edit pass, stage, tank.school.members)
   pass.fill_with_alpha(:add, pixel => room.surface_shine(stage, pixel.position_2d()).opaque())
+  hose.draw(edit pass, stage, tank.siphon)
   crumbs.draw(edit pass, stage, tank.ledger.units)
   if world.follower is some(followed) { thread.draw(edit pass, stage, followed) }
   rings.draw(edit pass, stage, world)

@@ -5,7 +5,7 @@ import ../rules/grid { Cell, cell_count }
 import ../rules/ledger { Ledger }
 import ./current { Current }
 import ./gravel { Gravel }
-import ./plant { Plant, Species }
+import ./plant { Leaf, Plant, Species }
 
 pub const plot_count = 24
 pub type Plot = Int where 0 <= it < plot_count
@@ -13,9 +13,14 @@ pub type Plot = Int where 0 <= it < plot_count
 // The share of the nitrate within a plant's reach that it takes up in a second.
 const thirst: F32 = 0.06
 
+// A leaf that has been cut off. Its nitrogen has already left the tank, and it's only shown being
+// lifted out, as `opacity` runs down from 1.0.
+pub data Clipping { leaf: Leaf, species: Species, opacity: F32 = 1 }
+
 // `reach` has the plant, if any, whose leaves or roots are in each cell.
 pub type Garden {
   pub readonly plots: List<Plant?> = List.filled(plot_count, none),
+  pub readonly clippings: List<Clipping> = [],
   reach: List<Plot?> = List.filled(cell_count, none),
   planted: u32 = 0,
 }
@@ -61,6 +66,13 @@ pub fn Garden.sway(edit self, water: Current, bed: Gravel, level: F32, time: F32
       stem.sway(water, bed.floor_at(stem.root().x) + 0.4, level, time, seconds)
     }
   }
+
+  for edit clipping in @clippings {
+    clipping.opacity -= seconds * 0.6
+    clipping.leaf.base += (vec2(0, -3) + clipping.leaf.span * 0.4) * seconds
+  }
+
+  @clippings.retain(clipping => clipping.opacity > 0)
 }
 
 // Builds some of the nitrate that the plants can reach into new leaves.
@@ -101,7 +113,11 @@ pub fn Garden.prune_near(edit self, at: Vec2, reach: F32, edit nitrogen: Ledger)
 
 pub fn Garden.cut(edit self, plot: Plot, joint: Size, edit nitrogen: Ledger) {
   if edit @plots[plot] is some(stem) {
-    stem.cut_at(joint)
+    cut_off = stem.cut_at(joint)
+    for leaf in (if joint == 0 { stem.leaves + cut_off } else { cut_off }) {
+      @clippings.push(Clipping { leaf, species: stem.species })
+    }
+
     nitrogen.prune(plot, stem.units)
   }
 

@@ -36,9 +36,14 @@ test "a cut takes what's above it, and a cut at the root takes the whole plant" 
 
   garden.prune_near(garden.plots[0]?.joints[10] else Vec2.zero(), 0.5, edit nitrogen)
   expect nitrogen.pruned == 7 * 12 and garden.plots[0]?.height() == 10
+  expect garden.clippings.size == 14
 
   garden.prune_near(vec2(20, 36), 1, edit nitrogen)
   expect nitrogen.pruned == 13 * 12 and garden.plots[0] is none
+  expect garden.clippings.size == 34
+
+  garden.sway(Current(), Gravel.bare(), 0, 0, 2)
+  expect garden.clippings.is_empty()
 }
 
 test "stems aren't planted on top of each other, or beyond the number of plots" {

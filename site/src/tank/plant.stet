@@ -48,10 +48,18 @@ pub fn Plant.grow(edit self) -> Size {
   @units - 1
 }
 
-// Cuts it just above a joint, or just above the cutting if that's higher.
-pub fn Plant.cut_at(edit self, joint: Size) {
+// Cuts it just above a joint, or just above the cutting if that's higher. Returns the leaves that
+// come off.
+pub fn Plant.cut_at(edit self, joint: Size) -> List<Leaf> {
   @units = min(@units, max(joint - cutting_joints, 0) * units_per_joint)
   @length = min(@length, @height())
+  kept = min(@leaf_count(), @leaves.size)
+  cut_off = @leaves[kept..].map(leaf => leaf)
+  @leaves.truncate(kept)
+  cut_off
+}
+
+fn Plant.leaf_count(self) -> Size { @length.ceil().to_int_clamped(0, 99) * 2 
 }
 
 // The first joint of the grown stem that's within `reach` of a place.
@@ -87,7 +95,7 @@ pub fn Plant.sway(edit self, water: Current, floor: F32, level: F32, time: F32, 
   }
 
   @length = mix(@length, @height(), seconds * 2)
-  @leaves = List.filled_by(@length.ceil().to_int_clamped(0, 99) * 2, index => @leaf(index, time))
+  @leaves = List.filled_by(@leaf_count(), index => @leaf(index, time))
 }
 
 // A young leaf is small and upright, and opens out as the stem grows past it.

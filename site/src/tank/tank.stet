@@ -108,6 +108,9 @@ fn Tank.move_water(edit self, seconds: F32) {
 
   @current.step(seconds, at => if pump.contains(at) {
     pump.pull_at(at)
+  } else if at.y < @siphon.level {
+    // Holding the air still keeps the current under a lowered surface.
+    Pull { grip: 200 }
   } else {
     Pull { grip: layout.drag_of(@biofilm.patches[grid.cell_at(at)].surface) }
   })
