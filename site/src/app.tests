@@ -1,48 +1,30 @@
-// These open the page in a browser and look at what it draws. That's done in software here, so
-// the window is small, and few frames are drawn.
-import test_tabs { BrowserTab, TestColor, becomes_true, css, open_blank_tab, open_tab, wait }
+// These open the page in a browser, look at what it draws, and read what it says.
+import test_tabs { TestColor, becomes_true, css, open_tab, wait }
+import ./tank/established
+import ./tank/layout { Layout }
+import ./tank/tank { Tank }
+import ./visitor {
+  advice, color_at, colors_around, figures, look_after, open_empty_tank, open_tank, use_tool,
+}
 
 with test_tabs
 
-fn open_tank() -> BrowserTab {
-  tab = open_blank_tab()
-  tab.add_gpu()
-  tab.resize(402, 900)
-  tab.set_frame_rate(10)
-  tab.set_gpu_drawing(false)
-  tab.visit("/")
-  tab
-}
-
-// Lets this much time pass, and then draws the tank.
-fn look_after(tab: BrowserTab, time: Duration) {
-  wait(time)
-  tab.set_gpu_drawing(true)
-  wait(200ms)
-  tab.set_gpu_drawing(false)
-}
-
-// The canvas shows 67 by 45 cells, with the water's corner 1.5 across and 6 down.
-fn pixel_of(tab: BrowserTab, x: F64, y: F64) -> (F64, F64) {
-  box = tab.bounding_box(css("canvas"))
-  scale = min(box.width / 67, box.height / 45)
-  (box.width / 2 + (x - 32) * scale, box.height / 2 + (y - 16.5) * scale)
-}
-
-fn color_at(tab: BrowserTab, x: F64, y: F64) -> TestColor {
-  (across, down) = pixel_of(tab, x, y)
-  tab.color_at(css("canvas"), across, down)
-}
-
-// The colors at nine places, which reach `reach` cells to each side of the middle one. A fish or a
-// speck may be passing over a few of them.
-fn colors_around(tab: BrowserTab, x: F64, y: F64, reach: F64) -> List<TestColor> {
-  List.filled_by(9, k => color_at(tab, x + F64(k % 3 - 1) * reach, y + F64(k / 3 - 1) * reach))
-}
+// ## The picture
 
 fn is_clear_water(c: TestColor) -> Bool { c.r < 10 and c.b > 30 }
 fn is_green(c: TestColor) -> Bool { c.g > c.b + 20 and c.g > c.r + 20 }
 fn is_stone(c: TestColor) -> Bool { c.r > 20 and (c.r - c.b).abs() < 30 and c.r < 130 }
+fn is_sponge(c: TestColor) -> Bool { c.r >= 12 and c.b < 110 and c.b < c.r * 3 }
+fn is_colony(c: TestColor) -> Bool { c.r > 70 and c.r > c.g + 25 }
+fn is_orange(c: TestColor) -> Bool { c.r > c.g + 10 and c.g > c.b }
+fn is_teal(c: TestColor) -> Bool { c.g > 70 and c.g > c.r + 30 and (c.g - c.b).abs() < 25 }
+fn is_air(c: TestColor) -> Bool { c.r < 20 and c.g < 25 and c.b < 35 }
+fn is_hose(c: TestColor) -> Bool { c.g > 60 and c.b > 80 }
+fn is_gold(c: TestColor) -> Bool { c.r > 170 and c.r > c.g and c.g > c.b + 20 and c.g > 130 }
+fn is_red(c: TestColor) -> Bool { c.r > 80 and c.r > c.b + 20 and c.r > c.g + 40 }
+fn is_violet(c: TestColor) -> Bool { c.b > c.r and c.r > 60 and c.r > c.g + 20 }
+fn is_blue(c: TestColor) -> Bool { c.b > 90 and c.b > c.g and c.g > c.r + 10 }
+fn is_silver(c: TestColor) -> Bool { c.r > 110 and c.g > 110 and c.b > 110 }
 
 test "the first picture has a lamp, dark water, plants and a bank of gravel" {
   set_time_limit(8m)
@@ -53,30 +35,6 @@ test "the first picture has a lamp, dark water, plants and a bank of gravel" {
   expect colors_around(tab, 55, 22, 1).count(is_green) >= 5
   expect colors_around(tab, 62, 30, 1).count(is_stone) >= 5
 }
-
-fn point_at(tab: BrowserTab, x: F64, y: F64) {
-  (across, down) = pixel_of(tab, x, y)
-  tab.point_at(css("canvas"), across, down)
-}
-
-// Uses a tool at a place for this long, and then takes the pointer off the tank.
-fn use_tool(tab: BrowserTab, tool: Str, x: F64, y: F64, time: Duration = 0s) {
-  tab.click(tool)
-  point_at(tab, x, y)
-  tab.pointer_down()
-  wait(time)
-  tab.pointer_up()
-  tab.hover(css("h1"))
-}
-
-fn open_empty_tank() -> BrowserTab {
-  tab = open_tank()
-  tab.click("Empty tank")
-  tab.click("Start again")
-  tab
-}
-
-fn is_sponge(c: TestColor) -> Bool { c.r >= 12 and c.b < 110 and c.b < c.r * 3 }
 
 test "gravel, plants and the filter are drawn where they're put" {
   set_time_limit(8m)
@@ -95,19 +53,116 @@ test "gravel, plants and the filter are drawn where they're put" {
   expect colors_around(tab, 6, 12, 2).count(is_clear_water) >= 5
 }
 
+test "the bacteria's lens shows a crowded sponge, and a bare one where it's scrubbed" {
+  set_time_limit(8m)
+  tab = open_tank()
+  tab.click("Bacteria")
+  use_tool(tab, "Scrub", 6.5, 8.5)
+  look_after(tab, 0s)
+  expect tab.texts(css(".legend")) == ["Red dots eat ammonia, and violet dots eat nitrite."]
+  expect colors_around(tab, 6.5, 15, 1).count(is_colony) >= 7
+  expect colors_around(tab, 6.5, 8.5, 1).count(is_colony) <= 1
+}
+
+test "the oxygen lens shows plenty at the surface, and too little deep in the gravel" {
+  set_time_limit(8m)
+  tab = open_tank()
+  tab.click("Oxygen")
+  tab.click("Fast")
+  look_after(tab, 12s)
+  expect colors_around(tab, 30, 1.5, 0.7).count(is_teal) >= 5
+  expect colors_around(tab, 60, 34.5, 0.7).count(is_orange) >= 5
+}
+
+test "a water change lowers the surface, with a hose in the tank" {
+  set_time_limit(8m)
+  tab = open_empty_tank()
+  tab.click("Change water")
+  look_after(tab, 3s)
+  expect colors_around(tab, 25, 5, 1).all(is_air)
+  expect is_hose(color_at(tab, 40.5, 3))
+
+  look_after(tab, 6s)
+  expect not colors_around(tab, 25, 5, 1).any(is_air)
+  expect not is_hose(color_at(tab, 40.5, -3))
+}
+
+test "the water glows red, then violet and then blue, as one large meal goes through its forms" {
+  set_time_limit(10m)
+  tab = open_empty_tank()
+  tab.click("Overfeed")
+  tab.click("Fast")
+  look_after(tab, 7s)
+  expect colors_around(tab, 28, 24, 5).count(is_red) >= 5
+  expect advice(tab)
+    == "Ammonia is high. There's more waste than the bacteria can eat. Fish are gasping."
+
+  expect becomes_true(60s, () => figures(tab)[2] > 2 * figures(tab)[1])
+  look_after(tab, 0s)
+  expect colors_around(tab, 22, 14, 5).count(is_violet) >= 5
+  expect advice(tab).starts_with("Nitrite is high.")
+
+  expect becomes_true(90s, () => figures(tab)[3] > 3200)
+  look_after(tab, 0s)
+  expect colors_around(tab, 22, 14, 5).count(is_blue) >= 5
+}
+
+// The tank is paused before its first step, so the same steps here say where everything is.
+test "fish and flakes are drawn where they are, and the newest unit has a ring and leaves a path" {
+  set_time_limit(8m)
+  tab = open_empty_tank()
+  use_tool(tab, "Feed", 50, 10)
+  tab.click("Pause")
+  look_after(tab, 0s)
+
+  var same = Tank(Layout.bare())
+  same.sprinkle(50, 14, 5)
+  for fish in same.school.members { expect is_silver(color_at(tab, fish.at.x, fish.at.y + 0.3)) }
+  for k in 0..4 {
+    expect is_gold(color_at(tab, same.ledger.units[k * 24].at.x, same.ledger.units[k * 24].at.y))
+  }
+
+  newest = same.ledger.units[14 * 24 - 1].at
+  expect color_at(tab, newest.x, newest.y + 3.5).r > 120
+  expect color_at(tab, newest.x, newest.y + 5).r < 40
+
+  tab.click("Play")
+  look_after(tab, 1500ms)
+  expect newest.y < -1.7 and color_at(tab, newest.x, newest.y + 0.2).r > 100
+}
+
+test "each unit in a leaf glows there" {
+  set_time_limit(8m)
+  tab = open_tank()
+  tab.resize(1100, 760)
+  tab.click("Pause")
+  look_after(tab, 0s)
+  settled =
+    established.tank().ledger.units.filter(unit => unit.state is :leaf(1, rank) and rank % 20 == 3)
+  expect settled.count(unit => color_at(tab, unit.at.x, unit.at.y).g > 170) >= settled.size - 2 >= 6
+}
+
+test "the tank carries on while the GPU is away, and is drawn again when it's back" {
+  set_time_limit(8m)
+  tab = open_empty_tank()
+  use_tool(tab, "Feed", 30, 10)
+  wait(300ms)
+  tab.lose_gpu(missing_for: 3s)
+  expect becomes_true(3s, () => tab.has_text(css(".glass"), "no WebGPU"))
+
+  look_after(tab, 6s)
+  expect not tab.has_text(css(".glass"), "no WebGPU")
+  expect color_at(tab, 32, -4.75).g > 120 and figures(tab)[7] == 336
+}
+
+// ## The words and the controls
+
 test "a number key picks up a tool, and its hint is shown" {
   tab = open_tab("/")
   tab.press("5")
   expect tab.texts(css(".tools [aria-pressed=true]")) == ["Dig"]
   expect tab.texts(css(".hint")) == ["Hold to take gravel away."]
 }
-
-// Food, ammonia, nitrite, nitrate, leaves, drained, pruned and fed.
-fn figures(tab: BrowserTab) -> List<Int> {
-  tab.texts(css(".count dd")).map(text => text.replace(",", "").to_int() else panic("not a count"))
-}
-
-fn advice(tab: BrowserTab) -> Text { tab.texts(css(".advice")).join("") }
 
 test "the count follows a pinch through a new tank, and out with the water" {
   set_time_limit(8m)
@@ -159,43 +214,24 @@ test "the story of a fed unit is told beside the tank" {
   expect tab.count(css(".story li")) == 0
 }
 
-fn is_colony(c: TestColor) -> Bool { c.r > 70 and c.r > c.g + 25 }
-fn is_orange(c: TestColor) -> Bool { c.r > c.g + 10 and c.g > c.b }
-fn is_teal(c: TestColor) -> Bool { c.g > 70 and c.g > c.r + 30 and (c.g - c.b).abs() < 25 }
-
-test "the bacteria's lens shows a crowded sponge, and a bare one where it's scrubbed" {
+test "the switches stop the pump and the sitter, and a chore starts a paused tank again" {
   set_time_limit(8m)
   tab = open_tank()
-  tab.click("Bacteria")
-  use_tool(tab, "Scrub", 6.5, 8.5)
-  look_after(tab, 0s)
-  expect tab.texts(css(".legend")) == ["Red dots eat ammonia, and violet dots eat nitrite."]
-  expect colors_around(tab, 6.5, 15, 1).count(is_colony) >= 7
-  expect colors_around(tab, 6.5, 8.5, 1).count(is_colony) <= 1
-}
+  tab.click("Tank sitter")
+  tab.click("Pump")
+  wait(300ms)
+  fed = figures(tab)[7]
+  wait(17s)
+  expect figures(tab)[7] == fed and advice(tab).starts_with("The pump is off")
 
-test "the oxygen lens shows plenty at the surface, and too little deep in the gravel" {
-  set_time_limit(8m)
-  tab = open_tank()
-  tab.click("Oxygen")
-  tab.click("Fast")
-  look_after(tab, 12s)
-  expect colors_around(tab, 30, 1.5, 0.7).count(is_teal) >= 5
-  expect colors_around(tab, 60, 34.5, 0.7).count(is_orange) >= 5
-}
+  tab.click("Pause")
+  wait(300ms)
+  paused = figures(tab)
+  wait(2s)
+  expect figures(tab) == paused
 
-fn is_air(c: TestColor) -> Bool { c.r < 20 and c.g < 25 and c.b < 35 }
-fn is_hose(c: TestColor) -> Bool { c.g > 60 and c.b > 80 }
-
-test "a water change lowers the surface, with a hose in the tank" {
-  set_time_limit(8m)
-  tab = open_empty_tank()
-  tab.click("Change water")
-  look_after(tab, 3s)
-  expect colors_around(tab, 25, 5, 1).all(is_air)
-  expect is_hose(color_at(tab, 40.5, 3))
-
-  look_after(tab, 6s)
-  expect not colors_around(tab, 25, 5, 1).any(is_air)
-  expect not is_hose(color_at(tab, 40.5, -3))
+  tab.click("Overfeed")
+  wait(300ms)
+  expect figures(tab)[7] == fed + 170 * 24 and tab.attribute("Play", "aria-pressed") == "true"
+  expect not tab.overflows_horizontally(css("html"))
 }

@@ -1,4 +1,7 @@
+import random
+import shading { vec2 }
 import ./keeper/reading { Reading, Verdict }
+import ./rules/grid
 import ./rules/unit { Form }
 
 // Runs the world, and lists the verdicts in the order that they first come up.
@@ -63,4 +66,55 @@ test "a paused tank stands still, and a fast one runs four times as far" {
   expect world.tank.steps == start
   world.advance(1.005, 4)
   expect world.tank.steps == start + 120
+}
+
+// The pointer can be anywhere on the page, so some places are well outside the tank.
+fn random_order(edit rng: random.Rng) -> Order {
+  at = vec2(F32(rng.between(-200, 840)), F32(rng.between(-150, 500))) / 10
+  match rng.below(60) {
+    0..=11 => :pick_up(Tool.all[rng.below(Tool.all.size)])
+    12..=29 => :press(at)
+    30..=48 => :move_to(at)
+    49..=52 => :release
+    53 => :leave
+    54 => :overfeed
+    55 => :change_water
+    56 => :scrub_everything
+    else => :run_pump(rng.chance(0.7))
+  }
+}
+
+fn expect_in_order(tank: Tank) {
+  for unit in tank.ledger.units {
+    expect unit.cell == grid.cell_at(unit.at)
+    if unit.is_dissolved() {
+      expect 0 <= unit.at.x <= grid.width and tank.siphon.level <= unit.at.y <= grid.depth
+    }
+  }
+
+  // Each plant is exactly as large as the units that it holds.
+  for plot, stem in tank.layout.garden.plots {
+    ranks = tank.ledger.units.filter_map(unit => match unit.state {
+      :leaf(holder, rank) if holder == plot => rank
+      else => none
+    })
+
+    expect ranks.sorted() == List.filled_by(stem?.units else 0, rank => rank)
+  }
+
+  for fish in tank.school.members {
+    expect 0 < fish.at.x < grid.width and 0 < fish.at.y < grid.depth
+  }
+
+  expect tank.current.velocity_at(vec2(32, 12)).length() < 100
+}
+
+test "whatever the keeper does, everything stays in the water, and each plant matches its units" {
+  set_time_limit(8m)
+  var world = World.established(), rng = random.new(each(0..4))
+  for _ in 0..300 {
+    world.obey(random_order(edit rng))
+    world.advance(0.1, F32(rng.between(1, 3)))
+    expect_in_order(world.tank)
+  }
 }

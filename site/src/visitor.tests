@@ -1,0 +1,64 @@
+// What app.tests does to the page, and how it reads the picture. That's drawn in software here, so
+// the window is small, and few frames are drawn.
+import test_tabs { BrowserTab, TestColor, css, open_blank_tab, wait }
+
+pub fn open_tank() -> BrowserTab {
+  tab = open_blank_tab()
+  tab.add_gpu()
+  tab.resize(402, 900)
+  tab.set_frame_rate(10)
+  tab.set_gpu_drawing(false)
+  tab.visit("/")
+  tab
+}
+
+pub fn open_empty_tank() -> BrowserTab {
+  tab = open_tank()
+  tab.click("Empty tank")
+  tab.click("Start again")
+  tab
+}
+
+// Lets this much time pass, and then draws the tank.
+pub fn look_after(tab: BrowserTab, time: Duration) {
+  wait(time)
+  tab.set_gpu_drawing(true)
+  wait(200ms)
+  tab.set_gpu_drawing(false)
+}
+
+// The canvas shows 67 by 45 cells, with the water's corner 1.5 across and 6 down.
+fn pixel_of(tab: BrowserTab, x: F64, y: F64) -> (F64, F64) {
+  box = tab.bounding_box(css("canvas"))
+  scale = min(box.width / 67, box.height / 45)
+  (box.width / 2 + (x - 32) * scale, box.height / 2 + (y - 16.5) * scale)
+}
+
+pub fn color_at(tab: BrowserTab, x: F64, y: F64) -> TestColor {
+  (across, down) = pixel_of(tab, x, y)
+  tab.color_at(css("canvas"), across, down)
+}
+
+// The colors at nine places, which reach `reach` cells to each side of the middle one. A fish or a
+// speck may be passing over a few of them.
+pub fn colors_around(tab: BrowserTab, x: F64, y: F64, reach: F64) -> List<TestColor> {
+  List.filled_by(9, k => color_at(tab, x + F64(k % 3 - 1) * reach, y + F64(k / 3 - 1) * reach))
+}
+
+// Uses a tool at a place for this long, and then takes the pointer off the tank.
+pub fn use_tool(tab: BrowserTab, tool: Str, x: F64, y: F64, time: Duration = 0s) {
+  (across, down) = pixel_of(tab, x, y)
+  tab.click(tool)
+  tab.point_at(css("canvas"), across, down)
+  tab.pointer_down()
+  wait(time)
+  tab.pointer_up()
+  tab.hover(css("h1"))
+}
+
+// Food, ammonia, nitrite, nitrate, leaves, drained, pruned and fed.
+pub fn figures(tab: BrowserTab) -> List<Int> {
+  tab.texts(css(".count dd")).map(text => text.replace(",", "").to_int() else panic("not a count"))
+}
+
+pub fn advice(tab: BrowserTab) -> Text { tab.texts(css(".advice")).join("") }
