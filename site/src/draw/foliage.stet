@@ -14,7 +14,15 @@ import ./stage { Stage, leaf_color }
 type Shape = stem | broad | feathery | round
 
 // One leaf, or one joint's length of stem. `youth` is 1.0 at the plant's tip, and fades below it.
-data Piece { base: Vec2, span: Vec2, shape: Shape, color: Rgb, youth: F32, cover: Cover = Cover {}, opacity: F32 = 1 }
+data Piece {
+  base: Vec2,
+  span: Vec2,
+  shape: Shape,
+  color: Rgb,
+  youth: F32,
+  cover: Cover = Cover {},
+  opacity: F32 = 1,
+}
 
 table look_of(species: Species) -> (Shape, Rgb) {
   :broadleaf => (:broad, rgb(0.012, 0.15, 0.045))
@@ -45,7 +53,14 @@ fn pieces(tank: Tank) -> List<Piece> {
 
   for clipping in tank.layout.garden.clippings {
     ((shape, color), leaf) = (look_of(clipping.species), clipping.leaf)
-    all.push(Piece { base: leaf.base, span: leaf.span, shape, color, youth: 0.5, opacity: clipping.opacity })
+    all.push(Piece {
+      base: leaf.base,
+      span: leaf.span,
+      shape,
+      color,
+      youth: 0.5,
+      opacity: clipping.opacity,
+    })
   }
 
   all
@@ -89,7 +104,8 @@ fn Piece.color_at(self, pixel: Fragment, stage: Stage) -> Rgba {
   color = @color.mix(rgb(0.25, 0.55, 0.06), @youth * 0.6) * (fold + veins)
   edge = @outline(along, across.abs()) * @span.length() * 0.3
   lit = color * (stage.light_at(at) + stage.glow_at(at))
-  @cover.over(lit, at - @base + @color.g * 900, stage).with_alpha(stage.cover(edge) * @opacity * 0.96)
+  @cover.over(lit, at - @base + @color.g * 900, stage)
+    .with_alpha(stage.cover(edge) * @opacity * 0.96)
 }
 
 // About how far a point is from the piece's edge, which is negative inside it.

@@ -37,5 +37,6 @@ fn Hose.color_at(self, at: Vec2, stage: Stage) -> Rgba {
   // Clean water falls from the mouth, and froths where it lands.
   stream = smoothstep(0.5, 0.2, across) * smoothstep(stage.level + 2.5, stage.level, at.y)
   froth = smoothstep(1.9, 0.3, ((at - vec2(hose_x, stage.level + 0.5)) * vec2(1, 1.5)).length())
-  rgb(0.35, 0.7, 0.9).with_alpha(max(stream * shading.step(@end, at.y), froth) * (0.15 + rush * 0.6))
+  rgb(0.35, 0.7, 0.9)
+    .with_alpha(max(stream * shading.step(@end, at.y), froth) * (0.15 + rush * 0.6))
 }

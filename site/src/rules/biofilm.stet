@@ -93,7 +93,7 @@ pub fn Biofilm.nitrify(
 }
 
 // The tank as it was before the bacteria ate.
-spec data Conditions {
+pub spec data Conditions {
   patches: [Patch; patch_count],
   units: List<Unit>,
   oxygen: [Oxygen; cell_count],
@@ -102,6 +102,21 @@ spec data Conditions {
 
 spec fn Conditions.has_surface_and_oxygen(self, cell: Cell) -> Bool {
   @patches[@contacts[cell]].surface != :open_water and @oxygen[cell] >= least_oxygen
+}
+
+// Wherever bacteria have multiplied since, they had a surface, oxygen and their own food.
+pub spec fn Conditions.allow_growth(self, patches: [Patch; patch_count]) -> Bool {
+  every id: PatchId {
+    every kind: Kind {
+      if patches[id].population(kind) > @patches[id].population(kind) {
+        any unit in @units {
+          @contacts[unit.cell] == id
+            and @has_surface_and_oxygen(unit.cell)
+            and unit.form() == kind.food
+        }
+      }
+    }
+  }
 }
 
 // Wherever bacteria multiplied, they had a surface and oxygen, and ate a unit of their own food.

@@ -47,7 +47,7 @@ pub spec fn Ledger.keeps_forms_of(self, before: Ledger) -> Bool {
 // The same, except that units of this one form may have moved on to the next.
 pub spec fn Ledger.advances_only(self, form: Form, before: Ledger) -> Bool {
   @keeps_all_of(before)
-    and every i, unit in before.units { unit.form() == form or @units[i].form() == unit.form() }
+    and every i, unit in before.units { unit.form() == form or identical(@units[i], unit) }
 }
 
 pub fn Ledger.new() -> Ledger { Ledger {} }

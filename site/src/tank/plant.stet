@@ -59,8 +59,7 @@ pub fn Plant.cut_at(edit self, joint: Size) -> List<Leaf> {
   cut_off
 }
 
-fn Plant.leaf_count(self) -> Size { @length.ceil().to_int_clamped(0, 99) * 2 
-}
+fn Plant.leaf_count(self) -> Size { @length.ceil().to_int_clamped(0, 99) * 2 }
 
 // The first joint of the grown stem that's within `reach` of a place.
 pub fn Plant.joint_near(self, at: Vec2, reach: F32) -> Size? {

@@ -1,6 +1,6 @@
 // The whole aquarium, which moves on 30 steps a second. It knows nothing of how it's drawn.
 import shading { Vec2, clamp, vec2 }
-import ../rules/biofilm { Biofilm, Contacts, has_not_grown }
+import ../rules/biofilm { Biofilm, Conditions, Contacts, has_not_grown }
 import ../rules/dice { Dice }
 import ../rules/grid { cell_count }
 import ../rules/ledger { Ledger }
@@ -38,8 +38,19 @@ pub type Tank {
   claim every method {
     @ledger.drained == old @ledger.drained or old @siphon.phase == :draining
   }
+  // Bacteria multiply only where they have a surface, food and oxygen.
+  claim every method { conditions_in(old self).allow_growth(@biofilm.patches) }
   // Nothing that the keeper does adds any bacteria.
   claim every method except [step, react] { has_not_grown(old @biofilm, @biofilm) }
+
+spec fn conditions_in(tank: Tank) -> Conditions {
+  Conditions {
+    patches: tank.biofilm.patches,
+    units: tank.ledger.units,
+    oxygen: tank.oxygen,
+    contacts: tank.contacts,
+  }
+}
 
 // A tank whose sponge is `percent` covered with bacteria, and whose other surfaces have fewer.
 pub fn Tank.new(take layout: Layout, percent: u8 = 0, take nitrogen: Ledger = Ledger()) -> Tank {
@@ -59,6 +70,8 @@ pub fn Tank.filter(self) -> Filter {
 // ## What happens by itself
 
 pub fn Tank.step(edit self) {
+  claim old @siphon.phase == :draining or @ledger.keeps_all_of(old @ledger)
+
   @react()
   @move_things()
 
