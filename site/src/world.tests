@@ -118,3 +118,12 @@ test "whatever the keeper does, everything stays in the water, and each plant ma
     expect_in_order(world.tank)
   }
 }
+
+test "the sitter's first meal is followed, until the keeper feeds a pinch by hand" {
+  var world = World.established()
+  world.advance(20, 1)
+  expect world.follower?.latest.id == world.tank.ledger.fed - 14 * 24 - 1
+
+  world.obey(:press(vec2(30, 5)))
+  expect world.follower?.latest.id == world.tank.ledger.fed - 1
+}

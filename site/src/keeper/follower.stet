@@ -39,10 +39,12 @@ pub fn nearest_to(at: Vec2, tank: Tank) -> Follower? {
 // Follows the unit that was fed last.
 pub fn newest(tank: Tank) -> Follower? { Follower(try tank.ledger.units.last(), tank) }
 
-// Whether it has settled in a leaf or left the tank, and there has been time to read about that.
+// Whether it has settled in a leaf or left the tank, and there has been time to read about that. A
+// unit that has had no news for two minutes is given up on too.
 pub fn Follower.is_finished(self, tank: Tank) -> Bool {
   last = @story.last() else return true
-  (@has_left or @latest.form() == :leaf) and @second(tank) > last.second + 12
+  patience = if @has_left or @latest.form() == :leaf { 12 } else { 120 }
+  @second(tank) > last.second + patience
 }
 
 fn Follower.second(self, tank: Tank) -> Size { (tank.steps - @start) / drift.steps_per_second }

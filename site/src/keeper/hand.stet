@@ -10,7 +10,7 @@ pub table Tool | label: Str | reach: F32 | hint: Str {
   stir         | "Stir"     | 3          | "Drag through the water to flush out a still corner."
   gravel       | "Gravel"   | 1.5        | "Hold to pour gravel. Bacteria settle as deep as the oxygen goes."
   dig          | "Dig"      | 1.5        | "Hold to take gravel away."
-  plant        | "Plant"    | 1.2        | "Tap to plant a cutting. It grows only on the nitrate that reaches it."
+  plant        | "Plant"    | 1.2        | "Tap to plant up to 24 cuttings. They grow on the nitrate that reaches them."
   filter       | "Filter"   | 1          | "Drag the filter to a new place. Its spout faces the farther wall."
   scrub        | "Scrub"    | 3          | "Drag over the sponge, gravel or leaves to wipe off their bacteria."
   prune        | "Prune"    | 1.2        | "Drag across a stem to cut it, or across its root to pull it up."

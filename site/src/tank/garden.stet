@@ -44,8 +44,7 @@ pub fn Garden.plant(edit self, x: F32, bed: Gravel) -> Bool {
 pub fn Garden.covers(self, cell: Cell) -> Bool { @reach[cell] is not none }
 
 // Works out which cells each plant reaches. It's taken to stand upright, so that a swaying leaf
-// keeps its bacteria. A plant that's still growing gets any cell that it shares with one that
-// isn't.
+// keeps its bacteria.
 pub fn Garden.survey(edit self) {
   @reach.fill(none)
   for plot in 0..plot_count {
@@ -54,10 +53,16 @@ pub fn Garden.survey(edit self) {
     for row in grid.row_at(root.y - stem.height())..grid.rows {
       for column in grid.column_at(root.x - half_width)..=grid.column_at(root.x + half_width) {
         cell = grid.cell(column, row)
-        if @reach[cell] is none or (stem.is_growing() and cell % 2 == 0) { @reach[cell] = plot }
+        if @can_claim(cell, stem) { @reach[cell] = plot }
       }
     }
   }
+}
+
+// A plant that's growing takes a cell from one that isn't, and two that both are take turns by row.
+fn Garden.can_claim(self, cell: Cell, stem: Plant) -> Bool {
+  holder = @plots[@reach[cell] else return true] else return true
+  stem.is_growing() and (not holder.is_growing() or cell / grid.columns % 2 == 0)
 }
 
 pub fn Garden.sway(edit self, water: Current, bed: Gravel, level: F32, time: F32, seconds: F32) {

@@ -52,3 +52,14 @@ test "stems aren't planted on top of each other, or beyond the number of plots" 
   for k in 2..=24 { expect garden.plant(F32(k * 2), Gravel.bare()) }
   expect not garden.plant(60, Gravel.bare())
 }
+
+test "a cutting beside a fully grown plant gets all the cells that they share" {
+  var (garden, _) = planted_beside(vec2(21, 34))
+  expect garden.plant(21.5, Gravel.bare())
+  garden.survey()
+  expect every row in 32..36 {
+    garden.reach[grid.cell(20, row)] == 1 and garden.reach[grid.cell(21, row)] == 1
+  }
+
+  expect garden.reach[grid.cell(21, 25)] == 0
+}

@@ -175,7 +175,9 @@ pub fn Tank.dig_gravel(edit self, x: F32) {
 }
 
 // This does nothing if there's no room there.
-pub fn Tank.plant(edit self, x: F32) { _ = @layout.garden.plant(x, @layout.gravel) }
+pub fn Tank.plant(edit self, x: F32) {
+  if @layout.garden.plant(x, @layout.gravel) { @survey() }
+}
 
 pub fn Tank.prune_near(edit self, at: Vec2, reach: F32) {
   @layout.garden.prune_near(at, reach, edit @ledger)
