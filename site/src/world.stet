@@ -24,6 +24,9 @@ pub type Order =
 
 const history_seconds = 180
 
+// How many flakes come out when the lid falls off the tub.
+const flakes_per_spill = 170
+
 // `history` has a tally for each of the last few minutes' seconds. `unspent` is time that has
 // passed, but doesn't yet make up a whole step.
 pub type World {
@@ -46,7 +49,7 @@ pub fn World.obey(edit self, order: Order) {
     :move_to(at) => @hand.move_to(at, edit @tank)
     :release => @hand.release()
     :leave => @hand.leave()
-    :overfeed => @tank.sprinkle(34, 170, 28)
+    :overfeed => @tank.sprinkle(34, flakes_per_spill, 28)
     :scrub_everything => @tank.scrub_everything()
     :change_water => @tank.change_water()
     :run_pump(is_running) => @tank.run_pump(is_running)

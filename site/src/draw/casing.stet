@@ -5,33 +5,35 @@ import shading { Quad, Rgb, Rgba, Vec2, fract, noise, rgb, sin, smoothstep, vec2
 import ../rules/biofilm { sponge_patches }
 import ../tank/filter { Filter, height, sponge_height, spout_height, width }
 import ../tank/tank { Tank }
-import ./colonies { Cover }
-import ./stage { Stage, box_distance, dot_at, rim }
+import ./colonies { Density }
+import ./shapes { box_distance, dot_at }
+import ./stage { Stage, rim }
 
 const plastic = rgb(0.07, 0.11, 0.15)
 
 // The sponge goes behind the nitrogen that's passing through it.
 pub fn draw_sponge(edit pass: RenderPass, stage: Stage, tank: Tank) {
   pump = tank.filter()
-  covers =
-    gpu.Buffer.of(List.filled_by(sponge_patches, k => colonies.cover_at(tank, pump.sponge_cell(k))))
+  bacteria = gpu.Buffer.of(
+    List.filled_by(sponge_patches, k => colonies.density_at(tank, pump.sponge_cell(k)))
+  )
   pass.draw_quads(
     gpu.Buffer.of([pump.corner()]),
     :alpha,
     corner => Quad.rectangle(corner + vec2(width, height) / 2, vec2(width, height), 0),
-    (pixel, _) => sponge_at(pixel.uv * vec2(width, height), covers, stage),
+    (pixel, _) => sponge_at(pixel.uv * vec2(width, height), bacteria, stage),
   )
 }
 
 // `inside` is measured from the filter's top left corner.
-fn sponge_at(inside: Vec2, covers: gpu.Buffer<Cover>, stage: Stage) -> Rgba {
+fn sponge_at(inside: Vec2, bacteria: gpu.Buffer<Density>, stage: Stage) -> Rgba {
   large = smoothstep(0.14, 0.26, dot_at(inside * 1.1).distance)
   small = smoothstep(0.12, 0.26, dot_at(inside * 2.3 + 30).distance)
   foam = rgb(0.04, 0.05, 0.062) * (0.15 + large * small * (0.5 + noise(inside * 2) * 0.7))
 
   column = inside.x.to_int_clamped(0, width - 1)
   row = (inside.y - spout_height).to_int_clamped(0, sponge_height - 1)
-  alive = covers.items()[row * width + column].over(foam, inside, stage)
+  alive = bacteria.items()[row * width + column].over(foam, inside, stage)
   color = rgb(0.004, 0.012, 0.02).mix(alive, stage.cover(spout_height - inside.y))
   color.with_alpha(stage.cover(box_distance(inside, Vec2.zero(), vec2(width, height), 0.7)) * 0.95)
 }

@@ -3,15 +3,16 @@ import shading { Rgb, Vec2, rgb, sin, smoothstep, sqrt, vec2 }
 import ../rules/grid { Cell }
 import ../rules/patch { Kind, Surface }
 import ../tank/tank { Tank }
-import ./stage { Stage, ammonia_color, dot_at, nitrite_color }
+import ./shapes { dot_at }
+import ./stage { Stage, ammonia_color, nitrite_color }
 
 // How thickly each kind covers a surface, from 0.0 to 1.0.
-pub data Cover { ammonia_eaters: F32 = 0, nitrite_eaters: F32 = 0 }
+pub data Density { ammonia_eaters: F32 = 0, nitrite_eaters: F32 = 0 }
 
 // The root makes a thin film visible beside a crowded sponge.
-pub fn cover_at(tank: Tank, cell: Cell) -> Cover {
+pub fn density_at(tank: Tank, cell: Cell) -> Density {
   colony = tank.biofilm.patches[tank.contacts[cell]]
-  Cover {
+  Density {
     ammonia_eaters: sqrt(F32(colony.population(:ammonia_eaters)) / F32(Surface.sponge.room)),
     nitrite_eaters: sqrt(F32(colony.population(:nitrite_eaters)) / F32(Surface.sponge.room)),
   }
@@ -19,7 +20,7 @@ pub fn cover_at(tank: Tank, cell: Cell) -> Cover {
 
 // Lays the bacteria over a surface's color. `at` is a place on that surface, in cells. They're
 // pale, except through their own lens, where each kind has the color of its food.
-pub fn Cover.over(self, surface: Rgb, at: Vec2, stage: Stage) -> Rgb {
+pub fn Density.over(self, surface: Rgb, at: Vec2, stage: Stage) -> Rgb {
   first = dots(at, @ammonia_eaters, stage.time)
   second = dots(vec2(at.y, at.x), @nitrite_eaters, stage.time)
   if stage.lens != :bacteria { return surface + rgb(0.17, 0.15, 0.1) * (first + second) }
@@ -29,9 +30,9 @@ pub fn Cover.over(self, surface: Rgb, at: Vec2, stage: Stage) -> Rgb {
     + nitrite_color * (second * 2.5 + @nitrite_eaters * 0.06)
 }
 
-fn dots(at: Vec2, cover: F32, time: F32) -> F32 {
+fn dots(at: Vec2, density: F32, time: F32) -> F32 {
   // Turning the grid hides its rows.
   dot = dot_at(at.rotate(vec2(2.1, 1.3)))
   shimmer = 0.75 + sin(time * 2 + dot.rank * 90) * 0.25
-  if dot.rank < cover * 0.8 { smoothstep(0.26, 0.06, dot.distance) * shimmer } else { 0 }
+  if dot.rank < density * 0.8 { smoothstep(0.26, 0.06, dot.distance) * shimmer } else { 0 }
 }

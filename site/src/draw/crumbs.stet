@@ -4,7 +4,8 @@ import graphics { RenderPass }
 import shading { Quad, Rgba, Vec2, direction, random, sin, smoothstep, vec2 }
 import ../rules/ledger { units_per_flake }
 import ../rules/unit { Unit }
-import ./stage { Stage, food_color, random_pair }
+import ./shapes { random_pair }
+import ./stage { Stage, food_color }
 
 data Crumb { at: Vec2, id: u32, flake: u32, size: F32 }
 

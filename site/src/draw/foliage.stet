@@ -8,7 +8,7 @@ import ../rules/grid
 import ../rules/unit { Unit }
 import ../tank/plant { Plant, Species }
 import ../tank/tank { Tank }
-import ./colonies { Cover }
+import ./colonies { Density }
 import ./stage { Stage, leaf_color }
 
 type Shape = stem | broad | feathery | round
@@ -20,7 +20,7 @@ data Piece {
   shape: Shape,
   color: Rgb,
   youth: F32,
-  cover: Cover = Cover {},
+  bacteria: Density = Density {},
   opacity: F32 = 1,
 }
 
@@ -80,8 +80,15 @@ fn add_pieces(edit all: List<Piece>, stem: Plant, tank: Tank) {
 
     // A leaf's bacteria are kept in the cell where it would be if the stem stood upright.
     upright = stem.root() + vec2(shading.sign(leaf.span.x) * 0.8, -F32(index / 2) - 0.7)
-    cover = colonies.cover_at(tank, grid.cell_at(upright))
-    all.push(Piece { base: leaf.base, span: leaf.span, shape, color: color * shade, youth, cover })
+    bacteria = colonies.density_at(tank, grid.cell_at(upright))
+    all.push(Piece {
+      base: leaf.base,
+      span: leaf.span,
+      shape,
+      color: color * shade,
+      youth,
+      bacteria,
+    })
   }
 }
 
@@ -104,7 +111,9 @@ fn Piece.color_at(self, pixel: Fragment, stage: Stage) -> Rgba {
   color = @color.mix(rgb(0.25, 0.55, 0.06), @youth * 0.6) * (fold + veins)
   edge = @outline(along, across.abs()) * @span.length() * 0.3
   lit = color * (stage.light_at(at) + stage.glow_at(at))
-  @cover.over(lit, at - @base + @color.g * 900, stage)
+
+  // Each leaf has its own shade, which gives it its own pattern of dots too.
+  @bacteria.over(lit, at - @base + @color.g * 900, stage)
     .with_alpha(stage.cover(edge) * @opacity * 0.96)
 }
 

@@ -3,7 +3,8 @@ import gpu
 import graphics { RenderPass }
 import shading { Quad, Rgba, Vec2, noise, rgb, smoothstep, vec2 }
 import ../tank/siphon { Siphon, hose_x }
-import ./stage { Stage, box_distance }
+import ./shapes { box_distance }
+import ./stage { Stage }
 
 // It comes over the rim from behind the lamp.
 const top: F32 = -4.6

@@ -1,7 +1,8 @@
 // The dark room, the lamp, the glass and the empty water.
 import shading { Rgb, Vec2, exp, noise, rgb, smoothstep, vec2 }
 import ../rules/grid { depth, width }
-import ./stage { Stage, box_distance, halo_share, lamp_color, rim }
+import ./shapes { box_distance }
+import ./stage { Stage, halo_share, lamp_color, rim }
 
 const wall_color = rgb(0.004, 0.007, 0.014)
 
@@ -31,12 +32,11 @@ pub fn surface_shine(stage: Stage, at: Vec2) -> Rgb {
 // Puts the room around a picture of the tank. `spill` is the light that the tank throws here.
 pub fn surround(stage: Stage, at: Vec2, picture: Rgb, spill: Rgb) -> Rgb {
   outside = box_distance(at, vec2(0, -9), vec2(width, depth + 9), 0.25)
-  is_over_rim = smoothstep(rim + 0.1, rim - 0.1, at.y)
+  under_rim = smoothstep(rim - 0.1, rim + 0.1, at.y)
   on_table = smoothstep(depth + 0.7, depth + 0.8, at.y)
   fade = smoothstep(3.2, 0, outside)
-  wall =
-    wall_color * (1 + halo_share) + spill * (fade * (0.1 + on_table * 0.25) * (1 - is_over_rim))
-  glass = stage.cover((outside - 0.14).abs() - 0.14) * (1 - is_over_rim)
+  wall = wall_color * (1 + halo_share) + spill * (fade * (0.1 + on_table * 0.25) * under_rim)
+  glass = stage.cover((outside - 0.14).abs() - 0.14) * under_rim
   lip = stage.cover(box_distance(at, vec2(-0.28, rim - 0.04), vec2(width + 0.56, 0.08), 0.04))
   base = stage.cover(box_distance(at, vec2(-0.5, depth + 0.15), vec2(width + 1, 0.65), 0.15))
   edge = rgb(0.03, 0.11, 0.12) * exp(-max(at.y, 0) * 0.04) + spill * 0.6

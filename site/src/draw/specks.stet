@@ -3,7 +3,8 @@ import gpu
 import graphics { Frame, Texture }
 import shading { Quad, Rgb, Rgba, Vec2, exp, rgb, smoothstep, vec2, white }
 import ../rules/unit { Unit }
-import ./stage { Stage, ammonia_color, nitrate_color, nitrite_color, stroke_distance }
+import ./shapes { stroke_distance }
+import ./stage { Stage, ammonia_color, nitrate_color, nitrite_color }
 
 // `form` has a 1.0 in red for ammonia, in green for nitrite or in blue for nitrate, so that a
 // texture can add up each form by itself. `age` is how long it has had that form.

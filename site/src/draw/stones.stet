@@ -5,11 +5,12 @@ import shading { Quad, Rgb, Rgba, Vec2, noise, random, rgb, saturate, sqrt, vec2
 import ../keeper/hand { Pebble }
 import ../rules/grid { columns, rows }
 import ../tank/tank { Tank }
-import ./colonies { Cover }
-import ./stage { Stage, random_pair }
+import ./colonies { Density }
+import ./shapes { random_pair }
+import ./stage { Stage }
 
 // `buried` is how many cells of gravel lie on top of it.
-data Stone { at: Vec2, seed: u32, buried: F32, cover: Cover }
+data Stone { at: Vec2, seed: u32, buried: F32, bacteria: Density }
 
 pub fn draw(edit pass: RenderPass, stage: Stage, tank: Tank, poured: [Pebble]) {
   pass.draw_quads(
@@ -31,7 +32,7 @@ fn bed_of(tank: Tank) -> List<Stone> {
         seed = u32(cell * 2 + layer)
         at = grid.center_of(cell) + (random_pair(seed) - 0.5) * 0.75
         buried = at.y - bed.top_of(column) + F32(1 - layer) * 1.5
-        stones.push(Stone { at, seed, buried, cover: colonies.cover_at(tank, cell) })
+        stones.push(Stone { at, seed, buried, bacteria: colonies.density_at(tank, cell) })
       }
     }
   }
@@ -40,7 +41,7 @@ fn bed_of(tank: Tank) -> List<Stone> {
 }
 
 fn falling(pebble: Pebble) -> Stone {
-  Stone { at: pebble.at, seed: pebble.seed, buried: 0, cover: Cover {} }
+  Stone { at: pebble.at, seed: pebble.seed, buried: 0, bacteria: Density {} }
 }
 
 fn Stone.quad(self) -> Quad {
@@ -58,5 +59,5 @@ fn Stone.color_at(self, pixel: Fragment, stage: Stage) -> Rgba {
     * (0.5 + random(@seed +% 7000) * 0.7)
   lit = stage.light_at(at) * ((0.1 + upward * upward * 1.3) / (1 + max(@buried, 0) * 0.45))
   bare = color * (lit + stage.glow_at(@at) * (bulge * 1.5))
-  @cover.over(bare, at, stage).with_alpha(stage.cover((outward - 0.95) * 0.5))
+  @bacteria.over(bare, at, stage).with_alpha(stage.cover((outward - 0.95) * 0.5))
 }

@@ -3,7 +3,8 @@ import gpu
 import graphics { RenderPass }
 import shading { Quad, Rgb, Rgba, Vec2, saturate, vec2, white }
 import ../keeper/follower { Follower, trail_steps }
-import ./stage { Stage, color_of_form, stroke_distance }
+import ./shapes { stroke_distance }
+import ./stage { Stage, color_of_form }
 
 // `freshness` is 1.0 at the unit, and 0.0 at the far end of a path that's as long as it can be.
 data Stitch { from: Vec2, to: Vec2, color: Rgb, freshness: F32 }

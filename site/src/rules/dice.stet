@@ -1,13 +1,13 @@
 // Random numbers that are the same on every run. std's generator works in 64 bits, which is slow in
-// a browser, and the tank rolls several times for each unit in each step.
-import shading { Vec2, random, vec2 }
+// a browser, and the tank rolls for most units in each step.
+import shading { random }
 
 pub type Dice { rolls: u32 = 0 }
 
 pub fn Dice.new() -> Dice { Dice {} }
 
 // A number from 0.0 up to 1.0.
-pub fn Dice.roll(edit self) -> F32 {
+fn Dice.roll(edit self) -> F32 {
   @rolls = @rolls +% 1
   random(@rolls)
 }
@@ -17,9 +17,6 @@ pub fn Dice.below(edit self, limit: u16) -> Int { (@roll() * F32(limit)).to_int_
 pub fn Dice.chance(edit self, probability: F32) -> Bool { @roll() < probability }
 
 pub fn Dice.between(edit self, low: F32, high: F32) -> F32 { low + @roll() * (high - low) }
-
-// A step of up to 1.0 along each axis.
-pub fn Dice.jitter(edit self) -> Vec2 { vec2(@between(-1, 1), @between(-1, 1)) }
 
 test "a chance comes up about as often as it should" {
   var dice = Dice(), wins = 0

@@ -30,9 +30,8 @@ pub fn Layout.surfaces(self) -> [Surface; cell_count] {
 
 // How many times a second each surface drags the water to a stop.
 pub table drag_of(surface: Surface) -> F32 {
-  :open_water => 0.03
-  :glass      => 0.5
-  :leaf       => 0.15
-  :gravel     => 20
-  :sponge     => 20
+  :open_water        => 0.03
+  :glass             => 0.5
+  :leaf              => 0.15
+  :gravel or :sponge => 20
 }

@@ -45,7 +45,7 @@ table gain_on(surface: Surface) -> F32 {
 }
 
 // How near to saturated the water is at a place, from 0.0 to 1.0.
-pub fn share_at(levels: Levels, at: Vec2) -> F32 {
+fn share_at(levels: Levels, at: Vec2) -> F32 {
   (left, right) = (grid.column_at(at.x - 0.5), grid.column_at(at.x + 0.5))
   (top, bottom) = (grid.row_at(at.y - 0.5), grid.row_at(at.y + 0.5))
   (across, down) = (saturate(at.x - 0.5 - F32(left)), saturate(at.y - 0.5 - F32(top)))

@@ -10,10 +10,10 @@ pub table Species | max_joints: Size | leaf_length: F32 {
 }
 
 const units_per_leaf = 6
-pub const units_per_joint = 2 * units_per_leaf
+const units_per_joint = 2 * units_per_leaf
 
 // A plant starts as a cutting with this many joints, which hold none of the tank's nitrogen.
-pub const cutting_joints = 4
+const cutting_joints = 4
 
 pub data Leaf { base: Vec2, span: Vec2 }
 
@@ -54,7 +54,7 @@ pub fn Plant.cut_at(edit self, joint: Size) -> List<Leaf> {
   @units = min(@units, max(joint - cutting_joints, 0) * units_per_joint)
   @length = min(@length, @height())
   kept = min(@leaf_count(), @leaves.size)
-  cut_off = @leaves[kept..].map(leaf => leaf)
+  cut_off: List<Leaf> = @leaves[kept..]
   @leaves.truncate(kept)
   cut_off
 }
