@@ -34,6 +34,7 @@ test "the first picture has a lamp, dark water, plants and a bank of gravel" {
   expect colors_around(tab, 1.5, 28, 1).count(is_clear_water) >= 5
   expect colors_around(tab, 55, 22, 1).count(is_green) >= 5
   expect colors_around(tab, 62, 30, 1).count(is_stone) >= 5
+  expect tab.browser_messages().is_empty()
 }
 
 test "gravel, plants and the filter are drawn where they're put" {

@@ -1,6 +1,8 @@
 // Bacteria, drawn as dots on whatever they live on. The more there are, the more dots show.
-import shading { Rgb, Vec2, rgb, sin, smoothstep, sqrt, vec2 }
-import ../rules/grid { Cell }
+import gpu
+import graphics { RenderPass }
+import shading { Quad, Rgb, Vec2, black, rgb, sin, smoothstep, sqrt, vec2 }
+import ../rules/grid { Cell, cell_count }
 import ../rules/patch { Kind, Surface }
 import ../tank/tank { Tank }
 import ./shapes { dot_at }
@@ -29,6 +31,25 @@ pub fn Density.over(self, surface: Rgb, at: Vec2, stage: Stage) -> Rgb {
     + ammonia_color * (first * 2.5 + @ammonia_eaters * 0.06)
     + nitrite_color * (second * 2.5 + @nitrite_eaters * 0.06)
 }
+
+// The film on the side walls and on a bare bottom, which has nothing else to be drawn on.
+pub fn draw_on_glass(edit pass: RenderPass, stage: Stage, tank: Tank) {
+  var panes = List<Pane>()
+  for cell in 0..cell_count {
+    if tank.biofilm.patches[tank.contacts[cell]].surface == :glass {
+      panes.push(Pane { at: grid.center_of(cell), bacteria: density_at(tank, cell) })
+    }
+  }
+
+  pass.draw_quads(
+    gpu.Buffer.of(panes),
+    :add,
+    pane => Quad.square(pane.at, 0.5),
+    (pixel, pane) => pane.bacteria.over(black, pixel.position_2d(), stage).opaque(),
+  )
+}
+
+data Pane { at: Vec2, bacteria: Density }
 
 fn dots(at: Vec2, density: F32, time: F32) -> F32 {
   // Turning the grid hides its rows.

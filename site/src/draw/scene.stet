@@ -5,6 +5,7 @@ import shading { transparent }
 import ../world { World }
 import ./breath
 import ./casing
+import ./colonies
 import ./crumbs
 import ./fishes
 import ./foliage
@@ -52,6 +53,7 @@ fn draw_contents(
   tank = world.tank
   pass.camera = stage.camera
   pass.fill(pixel => room.backdrop(stage, pixel.position_2d()))
+  colonies.draw_on_glass(edit pass, stage, tank)
   casing.draw_sponge(edit pass, stage, tank)
 
   // Most of the nitrogen's light goes behind the plants and stones, so that they aren't washed out.
