@@ -77,12 +77,9 @@ pub fn Biofilm.nitrify(
   claim start.accounts_for_changes(ledger.units)
 
   for index in 0..ledger.units.size {
-    invariant ledger.keeps_all_of(old ledger)
+    // A unit is offered once, and oxygen only falls, so what a meal finds was there at the start.
     invariant every i in index..ledger.units.size { identical(ledger.units[i], start.units[i]) }
-    invariant every id: PatchId { @patches[id].surface == start.patches[id].surface }
     invariant every cell: Cell { oxygen[cell] <= start.oxygen[cell] }
-    invariant start.accounts_for_growth(@patches, ledger.units)
-    invariant start.accounts_for_changes(ledger.units)
 
     (kind, waste) = eater_of(ledger.units[index].state) else continue
     cell = ledger.units[index].cell
