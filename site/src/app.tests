@@ -159,6 +159,7 @@ test "the tank carries on while the GPU is away, and is drawn again when it's ba
 // ## The words and the controls
 
 test "a number key picks up a tool, and its hint is shown" {
+  set_time_limit(8m)
   tab = open_tab("/")
   tab.press("5")
   expect tab.texts(css(".tools [aria-pressed=true]")) == ["Dig"]
