@@ -188,6 +188,17 @@ test "the count follows a pinch through a new tank, and out with the water" {
   expect figures(tab)[5] > 20 and figures(tab)[6] == 0 and figures(tab)[..7].sum() == 336
 }
 
+test "scrubbing everything changes the advice at once" {
+  set_time_limit(8m)
+  tab = open_tank()
+  wait(300ms)
+  expect advice(tab) == "The bacteria are keeping up."
+
+  tab.click("Scrub everything")
+  wait(300ms)
+  expect advice(tab) == "There are too few bacteria. Feed lightly while they grow."
+}
+
 test "pruning moves units from the leaves to the pruned" {
   set_time_limit(8m)
   tab = open_tank()

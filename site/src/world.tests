@@ -2,13 +2,14 @@ import random
 import shading { vec2 }
 import ./keeper/reading { Reading, Verdict }
 import ./rules/grid
+import ./rules/patch { Kind }
 import ./rules/unit { Form }
 
-// Runs the world, and lists the verdicts in the order that they first come up.
+// Runs the world, reads it at every step, and lists the verdicts in the order that they come up.
 fn verdicts_over(edit world: World, seconds: Int) -> List<Verdict> {
   var seen = List<Verdict>()
-  for _ in 0..seconds {
-    world.advance(1, 1)
+  for _ in 0..seconds * steps_per_second {
+    world.step()
     verdict = Reading(world.tank).verdict
     if not seen.has(verdict) { seen.push(verdict) }
   }
@@ -48,15 +49,15 @@ test "overfeeding or scrubbing sends a wave of ammonia through the tank, and the
 test "without the sitter nothing is fed or removed, and the bacteria starve" {
   set_time_limit(120s)
   var world = World.established()
-  (fed, before) = (world.tank.ledger.fed, ammonia_eaters(world))
+  (fed, before) = (world.tank.ledger.fed, bacteria(world, :ammonia_eaters))
   world.obey(:hire_sitter(false))
   world.advance(180, 1)
   expect world.tank.ledger.fed == fed and world.tank.ledger.units.size == fed
-  expect ammonia_eaters(world) < before / 2
+  expect bacteria(world, :ammonia_eaters) < before / 2
 }
 
-fn ammonia_eaters(world: World) -> Int {
-  world.tank.biofilm.patches.sum(colony => colony.population(:ammonia_eaters))
+fn bacteria(world: World, kind: Kind) -> Int {
+  world.tank.biofilm.patches.sum(colony => colony.population(kind))
 }
 
 test "a paused tank stands still, and a fast one runs four times as far" {
@@ -126,4 +127,70 @@ test "the sitter's first meal is followed, until the keeper feeds a pinch by han
 
   world.obey(:press(vec2(30, 5)))
   expect world.follower?.latest.id == world.tank.ledger.fed - 1
+}
+
+// ## The advice
+
+const too_few = "There are too few bacteria. Feed lightly while they grow."
+const keeping_up = "The bacteria are keeping up."
+
+fn advice(world: World) -> Text { Reading(world.tank).verdict.advice }
+
+fn feed_pinch(edit world: World, column: F32 = 30) {
+  world.obey(:press(vec2(column, 10)))
+  world.obey(:release)
+}
+
+test "a scrubbed tank has too few bacteria, until its ammonia is high" {
+  set_time_limit(120s)
+  var world = World.established()
+  world.obey(:scrub_everything)
+  expect advice(world) == too_few
+  world.advance(15, 1)
+  expect advice(world) == too_few
+  world.advance(15, 1)
+  expect advice(world).starts_with("Ammonia is high.")
+}
+
+test "a scrubbed tank that isn't fed still has too few bacteria when one kind has recovered" {
+  set_time_limit(240s)
+  var world = World.established()
+  world.obey(:hire_sitter(false))
+  world.obey(:scrub_everything)
+  expect verdicts_over(edit world, 60).map(verdict => verdict.advice) == [too_few]
+  expect bacteria(world, :ammonia_eaters) > 5000 and bacteria(world, :nitrite_eaters) < 1000
+  expect verdicts_over(edit world, 240).map(verdict => verdict.advice) == [too_few]
+}
+
+test "an empty tank has too few bacteria from its first pinch" {
+  set_time_limit(120s)
+  var world = World.established()
+  world.obey(:start_empty)
+  expect advice(world).starts_with("There's no nitrogen here yet.")
+  feed_pinch(edit world)
+  expect advice(world) == too_few
+  world.advance(40, 1)
+  expect advice(world) == too_few
+}
+
+test "an empty tank that's fed once a minute grows enough bacteria, after a wave of nitrite" {
+  set_time_limit(240s)
+  var world = World.established(), said = Map<Int, Text>()
+  world.obey(:start_empty)
+  for second in 0..330 by 10 {
+    if second % 60 == 0 { feed_pinch(edit world) }
+    world.advance(10, 1)
+    said[second + 10] = advice(world)
+  }
+
+  expect said.get(200) == too_few
+  expect said.get(260) == "Nitrite is high. The bacteria that eat it are the slower to catch up."
+  expect said.get(330) == keeping_up
+}
+
+test "a stopped pump is mentioned before too few bacteria are" {
+  var world = World.established()
+  world.obey(:scrub_everything)
+  world.obey(:run_pump(false))
+  expect advice(world).starts_with("The pump is off")
 }
