@@ -1,4 +1,5 @@
 // What the keeper's test kit says of the tank.
+import ../rules/patch { Kind }
 import ../rules/tally { Tally }
 import ../rules/unit { Form }
 import ../tank/tank { Tank }
@@ -35,6 +36,13 @@ pub fn Reading.new(tank: Tank) -> Reading {
   claim every form: Form {
     result.tally.of(form) == tank.ledger.units.count(unit => unit.form() == form)
   }
+
+  // The keeper is never reassured while either kind of bacteria is scarce.
+  spec has_enough = every kind: Kind {
+    tank.biofilm.patches.sum(colony => colony.population(kind)) >= 5000
+  }
+
+  claim if result.verdict == :healthy { has_enough }
 
   tally = Tally(tank.ledger.units)
   Reading {
