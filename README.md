@@ -13,6 +13,23 @@ An aquarium in which every unit of nitrogen is a speck of light. It arrives gold
 - Look through the lenses for **bacteria** and **oxygen**, stop the pump, or run the tank four times as fast.
 - Start with an **empty tank**, which has to grow its own bacteria. Until then, a **tank sitter** feeds, prunes and changes the water, unless you switch that off.
 
+## The advice
+The line under the chart is the first of these that applies. "Fish are gasping." follows any of them while a fish gasps.
+
+| It says | When |
+|-|-|
+| Changing the water… | Water is being drained or refilled. |
+| The tank can't take any more food… | There's no room for another flake. |
+| There's no nitrogen here yet… | Nothing has been fed. |
+| Nitrite is high… | There are over 950 units of nitrite, and more of it than of ammonia. |
+| Ammonia is high… | There are over 950 units of ammonia. |
+| The pump is off… | You've stopped the pump. |
+| Nitrate is building up… | There are over 2,200 units of nitrate. |
+| There are too few bacteria… | Either kind numbers fewer than 5,000 in the whole tank, sponge included. Strays don't count. |
+| The bacteria are keeping up. | Otherwise. |
+
+The 5,000 is a rule of thumb. It doesn't depend on how much waste there is, and the bacteria behave the same on either side of it.
+
 ## The rules
 These are proved, for everything that can be done to a tank:
 - **Every unit stays counted.** All that was ever fed equals what's in the tank, plus what was drained, plus what was pruned, and no unit is there twice. Units leave only by pruning or while the water is being drained. Pruning takes nothing but leaves, and draining nothing but what's dissolved. The figures that are worked out for the panel are the tank's own, and add up.

@@ -8,6 +8,9 @@ import ../tank/tank { Tank }
 pub const high_poison = 950
 pub const high_nitrate = 2200
 
+// As a rule of thumb, a tank needs this many of each kind of bacteria.
+const enough_bacteria = 5000
+
 pub table Verdict | advice: Str {
   changing_water  | "Changing the water. Whatever is dissolved in it goes too."
   full            | "The tank can't take any more food. Change the water, or prune."
@@ -16,6 +19,7 @@ pub table Verdict | advice: Str {
   nitrite_wave    | "Nitrite is high. The bacteria that eat it are the slower to catch up."
   pump_off        | "The pump is off, so little food or oxygen reaches the sponge."
   much_nitrate    | "Nitrate is building up. Change the water, or prune so the plants can grow."
+  few_bacteria    | "There are too few bacteria. Feed lightly while they grow."
   healthy         | "The bacteria are keeping up."
 }
 
@@ -63,5 +67,7 @@ fn verdict_on(tank: Tank, tally: Tally) -> Verdict {
   if nitrite > high_poison and nitrite > ammonia { return :nitrite_wave }
   if ammonia > high_poison { return :ammonia_wave }
   if not tank.layout.filter.is_running { return :pump_off }
-  if tally.of(:nitrate) > high_nitrate { :much_nitrate } else { :healthy }
+  if tally.of(:nitrate) > high_nitrate { return :much_nitrate }
+  if Kind.all.any(kind => tank.biofilm.population(kind) < enough_bacteria) { return :few_bacteria }
+  :healthy
 }

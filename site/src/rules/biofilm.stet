@@ -29,6 +29,11 @@ pub fn Biofilm.new(surfaces: [Surface; cell_count], percent: u8, sponge_percent:
   Biofilm { patches }
 }
 
+// How many of one kind there are in the whole tank, sponge included.
+pub fn Biofilm.population(self, kind: Kind) -> Int {
+  @patches.sum(colony => colony.population(kind))
+}
+
 pub fn Biofilm.resurface(edit self, surfaces: [Surface; cell_count]) {
   for cell in 0..cell_count { @patches[cell].resurface(surfaces[cell]) }
 }

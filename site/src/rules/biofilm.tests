@@ -77,3 +77,20 @@ test "a surface keeps its bacteria until it's replaced" {
   expect dish.population(:nitrite_eaters) == 0
   expect dish.biofilm.patches[cell_count].population(:nitrite_eaters) == 300
 }
+
+// The same surfaces with exactly this many bacteria, shared out by how much room each has.
+pub fn restocked(film: Biofilm, ammonia_eaters: Int, nitrite_eaters: Int) -> Biofilm {
+  all_room = film.patches.sum(colony => colony.surface.room)
+  var patches = film.patches, before = 0
+  for edit colony in patches {
+    after = before + colony.surface.room
+    colony = patch.settled(
+      colony.surface,
+      ammonia_eaters * after / all_room - ammonia_eaters * before / all_room,
+      nitrite_eaters * after / all_room - nitrite_eaters * before / all_room,
+    )
+    before = after
+  }
+
+  Biofilm { patches }
+}

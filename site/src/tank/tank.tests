@@ -105,3 +105,7 @@ test "gravel is a surface from when it's poured until it's dug up" {
   tank.dig_gravel(30)
   expect tank.biofilm.patches[grid.cell(30, 34)].surface == :open_water
 }
+
+pub fn with_bacteria(tank: Tank, ammonia_eaters: Int, nitrite_eaters: Int) -> Tank {
+  Tank { ..tank, biofilm: biofilm.restocked(tank.biofilm, ammonia_eaters, nitrite_eaters) }
+}
