@@ -199,6 +199,19 @@ test "scrubbing everything changes the advice at once" {
   expect advice(tab) == "There are too few bacteria. Feed lightly while they grow."
 }
 
+test "when fish gasp by the right wall, the advice says why and what to do" {
+  set_time_limit(8m)
+  tab = open_tank()
+  tab.click("Tank sitter")
+  for _ in 0..2 { use_tool(tab, "Feed", 58, 10) }
+  wait(40s)
+  expect advice(tab)
+    == "Waste has gathered in one place. Stir it, or change the water. Fish are gasping."
+
+  wait(50s)
+  expect advice(tab) == "The bacteria are keeping up."
+}
+
 test "pruning moves units from the leaves to the pruned" {
   set_time_limit(8m)
   tab = open_tank()

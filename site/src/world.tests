@@ -132,6 +132,7 @@ test "the sitter's first meal is followed, until the keeper feeds a pinch by han
 // ## The advice
 
 const too_few = "There are too few bacteria. Feed lightly while they grow."
+const gathered = "Waste has gathered in one place. Stir it, or change the water."
 const keeping_up = "The bacteria are keeping up."
 
 fn advice(world: World) -> Text { Reading(world.tank).verdict.advice }
@@ -193,4 +194,30 @@ test "a stopped pump is mentioned before too few bacteria are" {
   world.obey(:scrub_everything)
   world.obey(:run_pump(false))
   expect advice(world).starts_with("The pump is off")
+}
+
+// Two pinches by the right wall, and 40 seconds for them to rot there.
+fn with_a_foul_corner() -> World {
+  var world = World.established()
+  world.obey(:hire_sitter(false))
+  for _ in 0..2 { feed_pinch(edit world, column: 58) }
+  world.advance(40, 1)
+  world
+}
+
+test "waste is said to have gathered while fish gasp in it, and no longer" {
+  set_time_limit(120s)
+  var world = with_a_foul_corner()
+  expect Reading(world.tank).gasping > 0 and advice(world) == gathered
+  world.advance(50, 1)
+  expect Reading(world.tank).gasping == 0 and advice(world) == keeping_up
+}
+
+test "too few bacteria, or a stopped pump, are mentioned before gathered waste is" {
+  set_time_limit(120s)
+  var world = with_a_foul_corner()
+  (order, line) =
+    each((Order.scrub_everything, too_few), (Order.run_pump(false), "The pump is off"))
+  world.obey(order)
+  expect Reading(world.tank).gasping > 0 and advice(world).starts_with(line)
 }
