@@ -33,10 +33,13 @@ pub type Reading {
 }
   // The figures always add up.
   claim @tally.total() + @drained + @pruned == @fed
+  // The keeper is never reassured while a fish gasps.
+  claim if @verdict == :healthy { @gasping == 0 }
 
 pub fn Reading.new(tank: Tank) -> Reading {
   claim result.fed == tank.ledger.fed
   claim result.drained == tank.ledger.drained and result.pruned == tank.ledger.pruned
+  claim result.gasping == tank.school.members.count(member => member.is_gasping())
   claim every form: Form {
     result.tally.of(form) == tank.ledger.units.count(unit => unit.form() == form)
   }
