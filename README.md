@@ -26,6 +26,7 @@ The line under the chart is the first of these that applies. "Fish are gasping."
 | The pump is off… | You've stopped the pump. |
 | Nitrate is building up… | There are over 2,200 units of nitrate. |
 | There are too few bacteria… | Either kind numbers fewer than 5,000 in the whole tank, sponge included. Strays don't count. |
+| Waste has gathered in one place… | A fish is gasping. |
 | The bacteria are keeping up. | Otherwise. |
 
 The 5,000 is a rule of thumb. It doesn't depend on how much waste there is, and the bacteria behave the same on either side of it.

@@ -20,6 +20,7 @@ pub table Verdict | advice: Str {
   pump_off        | "The pump is off, so little food or oxygen reaches the sponge."
   much_nitrate    | "Nitrate is building up. Change the water, or prune so the plants can grow."
   few_bacteria    | "There are too few bacteria. Feed lightly while they grow."
+  gathered_waste  | "Waste has gathered in one place. Stir it, or change the water."
   healthy         | "The bacteria are keeping up."
 }
 
@@ -72,5 +73,5 @@ fn verdict_on(tank: Tank, tally: Tally) -> Verdict {
   if not tank.layout.filter.is_running { return :pump_off }
   if tally.of(:nitrate) > high_nitrate { return :much_nitrate }
   if Kind.all.any(kind => tank.biofilm.population(kind) < enough_bacteria) { return :few_bacteria }
-  :healthy
+  if tank.school.gasping() > 0 { :gathered_waste } else { :healthy }
 }
