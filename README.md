@@ -36,12 +36,14 @@ These are proved, for everything that can be done to a tank:
 - **Every unit stays counted.** All that was ever fed equals what's in the tank, plus what was drained, plus what was pruned, and no unit is there twice. Units leave only by pruning or while the water is being drained. Pruning takes nothing but leaves, and draining nothing but what's dissolved. The figures that are worked out for the panel are the tank's own, and add up.
 - **The forms follow in order.** A unit arrives as food, and can only move on to the next of ammonia, nitrite, nitrate and leaf. It never goes back or skips one.
 - **Bacteria multiply only where they have a surface, food and oxygen.** A colony grows in a step only if it's on a surface, and a cell that touches it held a unit of that kind's food and at least a fifth of the oxygen that water can hold. A colony never outgrows its surface, nothing that the keeper does adds to one, and scrubbing everything leaves none.
+- **The advice never says that the bacteria are keeping up while either kind numbers fewer than 5,000, or a fish is gasping.** Each of the last three lines of advice is chosen just when the table says, from the same tank at the same moment as the panel's figures.
 
 The proofs say what can't happen. That the cycle does run is only tested, as are:
 - the waves after overfeeding or scrubbing, and that the sitter keeps the tank healthy for five minutes;
 - which cell a unit is in, which surface a cell touches, and how water and oxygen move;
 - that each plant is as large as the units that it holds, and which units a cut or a water change takes;
-- the fish, the tools, what the page says, and what's drawn. The picture tests use a software GPU, so the frame rate on a real one hasn't been measured.
+- which of the first seven lines of advice is chosen;
+- the fish, including when they gasp, the tools, the words that the page shows, and what's drawn. The picture tests use a software GPU, so the frame rate on a real one hasn't been measured.
 
 ## What's simplified
 - Fish, bacteria and a cutting's first four joints hold none of the counted nitrogen, and leaves never rot.

@@ -45,12 +45,14 @@ pub fn Reading.new(tank: Tank) -> Reading {
     result.tally.of(form) == tank.ledger.units.count(unit => unit.form() == form)
   }
 
-  // The keeper is never reassured while either kind of bacteria is scarce.
-  spec has_enough = every kind: Kind {
-    tank.biofilm.patches.sum(colony => colony.population(kind)) >= 5000
-  }
+  // The keeper is never reassured while either kind of bacteria is scarce, nor given a false alarm.
+  claim if result.verdict is :healthy | :gathered_waste { has_enough_bacteria(tank) }
+  claim if result.verdict == :few_bacteria { not has_enough_bacteria(tank) }
+  claim if result.verdict == :gathered_waste { result.gasping > 0 }
 
-  claim if result.verdict == :healthy { has_enough }
+  // One of those three lines is shown just when there's nothing else to say.
+  claim (result.verdict is :few_bacteria | :gathered_waste | :healthy)
+    == is_otherwise_well(tank, result.tally)
 
   tally = Tally(tank.ledger.units)
   Reading {
@@ -61,6 +63,21 @@ pub fn Reading.new(tank: Tank) -> Reading {
     gasping: tank.school.gasping(),
     verdict: verdict_on(tank, tally),
   }
+}
+
+spec fn has_enough_bacteria(tank: Tank) -> Bool {
+  every kind: Kind {
+    tank.biofilm.patches.sum(colony => colony.population(kind)) >= 5000
+  }
+}
+
+spec fn is_otherwise_well(tank: Tank, tally: Tally) -> Bool {
+  tank.siphon.phase == :idle
+    and tank.layout.filter.is_running
+    and tank.ledger.fed > 0
+    and tank.ledger.has_room_for_flake()
+    and max(tally.of(:ammonia), tally.of(:nitrite)) <= 950
+    and tally.of(:nitrate) <= 2200
 }
 
 fn verdict_on(tank: Tank, tally: Tally) -> Verdict {
