@@ -24,10 +24,31 @@ pub type Ledger {
   // Whatever is done, a unit has just arrived as food, or has kept its form, or has the next one.
   claim every method { follows_in_order(old self, self) }
 
-spec fn follows_in_order(before: Ledger, after: Ledger) -> Bool {
+pub spec fn follows_in_order(before: Ledger, after: Ledger) -> Bool {
   every unit in after.units {
     (unit.id >= before.fed and unit.form() == :food)
       or any earlier in before.units { unit.follows(earlier) }
+  }
+}
+
+// Units may have been fed or taken out, but each is new food or has the form that it had.
+pub spec fn changes_no_form(before: Ledger, after: Ledger) -> Bool {
+  after.fed >= before.fed and every unit in after.units {
+    (unit.id >= before.fed and unit.form() == :food)
+      or any earlier in before.units { earlier.id == unit.id and earlier.form() == unit.form() }
+  }
+}
+
+// Whatever has left the tank was a leaf.
+pub spec fn loses_only_leaves(before: Ledger, after: Ledger) -> Bool {
+  every unit in before.units {
+    unit.form() == :leaf or any kept in after.units { kept.id == unit.id }
+  }
+}
+
+pub spec fn loses_no_leaves(before: Ledger, after: Ledger) -> Bool {
+  every unit in before.units {
+    unit.form() != :leaf or any kept in after.units { kept.id == unit.id }
   }
 }
 
@@ -126,9 +147,7 @@ pub fn Ledger.prune(edit self, plant: Size, keep: Size) {
   claim @fed == old @fed and @drained == old @drained
 
   // Pruning never takes anything but leaves.
-  claim every unit in old @units {
-    unit.form() == :leaf or any kept in @units { kept.id == unit.id }
-  }
+  claim loses_only_leaves(old self, self)
 
   before = @units.size
   @units.retain(unit => not is_pruned(unit, plant, keep))

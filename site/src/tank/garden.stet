@@ -2,7 +2,7 @@
 import shading { Vec2, vec2 }
 import ../rules/dice { Dice }
 import ../rules/grid { Cell, cell_count }
-import ../rules/ledger { Ledger }
+import ../rules/ledger { Ledger, changes_no_form, loses_only_leaves }
 import ./current { Current }
 import ./gravel { Gravel }
 import ./plant { Leaf, Plant, Species }
@@ -110,13 +110,19 @@ pub fn Garden.place_for(self, plot: Size, rank: Size) -> Vec2 {
 
 // Cuts each stem that passes near a place. One that's cut at its root is pulled up.
 pub fn Garden.prune_near(edit self, at: Vec2, reach: F32, edit nitrogen: Ledger) {
+  claim loses_only_leaves(old nitrogen, nitrogen) and changes_no_form(old nitrogen, nitrogen)
+
   for plot in 0..plot_count {
+    invariant loses_only_leaves(old nitrogen, nitrogen) and changes_no_form(old nitrogen, nitrogen)
+
     joint = @plots[plot]?.joint_near(at, reach) else continue
     @cut(plot, joint, edit nitrogen)
   }
 }
 
 pub fn Garden.cut(edit self, plot: Plot, joint: Size, edit nitrogen: Ledger) {
+  claim loses_only_leaves(old nitrogen, nitrogen) and changes_no_form(old nitrogen, nitrogen)
+
   if edit @plots[plot] is some(stem) {
     cut_off = stem.cut_at(joint)
     for leaf in (if joint == 0 { stem.leaves + cut_off } else { cut_off }) {

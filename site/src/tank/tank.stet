@@ -3,7 +3,9 @@ import shading { Vec2, clamp, vec2 }
 import ../rules/biofilm { Biofilm, Conditions, Contacts, has_not_grown }
 import ../rules/dice { Dice }
 import ../rules/grid { cell_count }
-import ../rules/ledger { Ledger }
+import ../rules/ledger {
+  Ledger, changes_no_form, follows_in_order, loses_no_leaves, loses_only_leaves,
+}
 import ../rules/patch { Kind }
 import ./current { Current, Pull }
 import ./decay
@@ -38,6 +40,13 @@ pub type Tank {
   claim every method {
     @ledger.drained == old @ledger.drained or old @siphon.phase == :draining
   }
+  // Pruning takes nothing but leaves, and nothing else takes a leaf.
+  claim every method except [step, move_surface] { loses_only_leaves(old @ledger, @ledger) }
+  claim every method except [prune_near, cut] { loses_no_leaves(old @ledger, @ledger) }
+  // A step moves a unit on by one form at most, even while water drains.
+  claim every method { follows_in_order(old @ledger, @ledger) }
+  // Nothing that the keeper does changes a unit's form.
+  claim every method except [step, react] { changes_no_form(old @ledger, @ledger) }
   // Bacteria multiply only where they have a surface, food and oxygen.
   claim every method { conditions_in(old self).allow_growth(@biofilm.patches) }
   // Nothing that the keeper does adds any bacteria.
