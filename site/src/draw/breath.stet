@@ -11,7 +11,9 @@ import ./stage { Stage }
 pub fn render(edit frame: Frame, levels: Levels) -> Texture {
   shares = gpu.Buffer.of(levels.map(level => F32(level) / saturated))
   frame.render_to_texture(columns, rows, transparent, (edit pass) => pass.fill(pixel => {
-    rgb(shares.items()[grid.cell_at(vec2(pixel.x, pixel.y))], 0, 0)
+    // This doesn't use cell_at, whose claims about floats wouldn't count if a shader called it.
+    (column, row) = (pixel.x.to_int_clamped(0, columns - 1), pixel.y.to_int_clamped(0, rows - 1))
+    rgb(shares.items()[grid.cell(column, row)], 0, 0)
   }))
 }
 

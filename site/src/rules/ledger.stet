@@ -21,6 +21,8 @@ pub type Ledger {
   claim every later in 0..@units.size {
     @units[later].id < @fed and every earlier in 0..later { @units[earlier].id < @units[later].id }
   }
+  // The bacteria and the plants find a unit in the cell where it is.
+  claim every unit in @units { grid.holds(unit.cell, unit.at) }
   // Whatever is done, a unit has just arrived as food, or has kept its form, or has the next one.
   claim every method { follows_in_order(old self, self) }
 
@@ -156,6 +158,11 @@ pub fn Ledger.prune(edit self, plant: Size, keep: Size) {
 
 // The unit with this id, unless it has left the tank.
 pub fn Ledger.find(self, id: Size) -> Unit? {
+  claim every unit in @units { unit.id != id or identical(result, some(unit)) }
+  claim if result is some(unit) {
+    unit.id == id and any kept in @units { kept.id == id }
+  }
+
   found = try @units.get(@units.partition_point(unit => unit.id < id))
   if found.id == id { found } else { none }
 }

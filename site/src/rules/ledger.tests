@@ -29,6 +29,15 @@ test "a unit that moves is counted in its new cell" {
   expect ledger.units.all(unit => unit.cell == grid.cell(4, 3) and unit.velocity == vec2(2, 4))
 }
 
+test "between two steps, a unit is drawn on the line from where it was to where it is" {
+  var ledger = Ledger()
+  ledger.add_flake(vec2(3.5, 1.5))
+  ledger.move_all(0.5, unit => unit.at + vec2(1, 2))
+  expect ledger.units[0].place_before(0.5) == vec2(3.5, 1.5)
+  expect ledger.units[0].place_before(0.125) == vec2(4.25, 3)
+  expect ledger.units[0].place_before(0) == vec2(4.5, 3.5)
+}
+
 test "draining takes what's dissolved above the level, and nothing else" {
   var ledger = Ledger()
   ledger.add_flake(vec2(3, 20))
