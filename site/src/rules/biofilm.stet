@@ -77,7 +77,7 @@ pub fn Biofilm.nitrify(
     contacts,
   }
 
-  claim ledger.keeps_all_of(old ledger)
+  claim ledger.keeps_all_of(old ledger) and ledger.keeps_leaves_of(old ledger)
   claim start.accounts_for_growth(@patches, ledger.units)
   claim start.accounts_for_changes(ledger.units)
 

@@ -25,6 +25,7 @@ pub type Ledger {
   claim every unit in @units { grid.holds(unit.cell, unit.at) }
   // Whatever is done, a unit has just arrived as food, or has kept its form, or has the next one.
   claim every method { follows_in_order(old self, self) }
+  claim every method except [change, prune] { @keeps_leaves_of(old self) }
 
 pub spec fn follows_in_order(before: Ledger, after: Ledger) -> Bool {
   every unit in after.units {
@@ -73,6 +74,18 @@ pub spec fn Ledger.advances_only(self, form: Form, before: Ledger) -> Bool {
     and every i, unit in before.units { unit.form() == form or identical(@units[i], unit) }
 }
 
+// How many units hold this place in a plant.
+pub spec fn Ledger.leaves_at(self, plant: Size, rank: Size) -> Int {
+  @units.count(unit => unit.state == :leaf(plant, rank))
+}
+
+// No plant has gained or lost a unit.
+pub spec fn Ledger.keeps_leaves_of(self, before: Ledger) -> Bool {
+  every plant: Size {
+    every rank: Size { @leaves_at(plant, rank) == before.leaves_at(plant, rank) }
+  }
+}
+
 pub fn Ledger.new() -> Ledger { Ledger {} }
 
 pub fn Ledger.has_room_for_flake(self) -> Bool { @units.size + units_per_flake <= capacity }
@@ -118,6 +131,15 @@ pub fn Ledger.change(edit self, index: Size, state: State) {
     identical(@units[i], if i == index { Unit { ..unit, state, age: 0 } } else { unit })
   }
 
+  claim every plant: Size {
+    every rank: Size {
+      @leaves_at(plant, rank)
+        == (old self).leaves_at(plant, rank)
+          + (if state == :leaf(plant, rank) { 1 } else { 0 })
+          - (if old @units[index].state == :leaf(plant, rank) { 1 } else { 0 })
+    }
+  }
+
   @units[index].state = state
   @units[index].age = 0
 }
@@ -150,6 +172,12 @@ pub fn Ledger.prune(edit self, plant: Size, keep: Size) {
 
   // Pruning never takes anything but leaves.
   claim loses_only_leaves(old self, self)
+  claim every holder: Size {
+    every rank: Size {
+      @leaves_at(holder, rank)
+        == if holder == plant and rank >= keep { 0 } else { (old self).leaves_at(holder, rank) }
+    }
+  }
 
   before = @units.size
   @units.retain(unit => not is_pruned(unit, plant, keep))

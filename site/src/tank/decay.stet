@@ -7,7 +7,7 @@ import ./layout { Layout }
 
 // `level` is how far down the surface is.
 pub fn step(edit nitrogen: Ledger, layout: Layout, level: F32, edit dice: Dice) {
-  claim nitrogen.advances_only(:food, old nitrogen)
+  claim nitrogen.advances_only(:food, old nitrogen) and nitrogen.keeps_leaves_of(old nitrogen)
 
   for index in 0..nitrogen.units.size {
     if nitrogen.units[index].form() != :food { continue }

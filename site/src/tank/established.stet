@@ -45,6 +45,8 @@ pub fn tank() -> Tank {
 
 // Adds a flake, and takes each of its units through to nitrate.
 pub fn add_nitrate(edit nitrogen: Ledger, at: Vec2) {
+  claim nitrogen.keeps_leaves_of(old nitrogen)
+
   first = nitrogen.units.size
   nitrogen.add_flake(at)
   for index in first..nitrogen.units.size {

@@ -63,7 +63,7 @@ fn is_edible(unit: Unit, layout: Layout) -> Bool {
 
 // Swallows the flake that it's after, if that's at its mouth.
 pub fn Fish.bite(edit self, number: Size, edit nitrogen: Ledger) {
-  claim nitrogen.keeps_forms_of(old nitrogen)
+  claim nitrogen.keeps_forms_of(old nitrogen) and nitrogen.keeps_leaves_of(old nitrogen)
 
   prey = nitrogen.find(@prey else return) else return
   if (prey.at - @mouth()).length() > 1 { return }

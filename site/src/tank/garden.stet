@@ -24,6 +24,25 @@ pub type Garden {
   reach: List<Plot?> = List.filled(cell_count, none),
   planted: u32 = 0,
 }
+  claim @plots.size == plot_count and @reach.size == cell_count
+  // Only growing and cutting change how large a plant is.
+  claim every method except [take_up, take_up_all, prune_near, cut] {
+    every plot: Plot { @size_of(plot) == (old self).size_of(plot) }
+  }
+
+// How many units the plant in a plot is built from.
+pub spec fn Garden.size_of(self, plot: Size) -> Int {
+  if plot < @plots.size and @plots[plot] is some(stem) { stem.units } else { 0 }
+}
+
+// Each plant has exactly one unit at each rank from its root to its tip, and there's no other leaf.
+pub spec fn Garden.is_built_from(self, nitrogen: Ledger) -> Bool {
+  every plot: Size {
+    every rank: Size {
+      nitrogen.leaves_at(plot, rank) == if rank < @size_of(plot) { 1 } else { 0 }
+    }
+  }
+}
 
 pub fn Garden.new() -> Garden { Garden {} }
 
@@ -82,6 +101,8 @@ pub fn Garden.sway(edit self, water: Current, bed: Gravel, level: F32, time: F32
 
 // Builds some of the nitrate that the plants can reach into new leaves.
 pub fn Garden.take_up(edit self, edit nitrogen: Ledger, seconds: F32, edit dice: Dice) {
+  proved require @is_built_from(nitrogen)
+  claim @is_built_from(nitrogen)
   claim nitrogen.advances_only(:nitrate, old nitrogen)
 
   for index in 0..nitrogen.units.size {
@@ -95,6 +116,9 @@ pub fn Garden.take_up(edit self, edit nitrogen: Ledger, seconds: F32, edit dice:
 
 // Gives one plant all the nitrate that it has room for, wherever that is.
 pub fn Garden.take_up_all(edit self, plot: Plot, edit nitrogen: Ledger) {
+  proved require @is_built_from(nitrogen)
+  claim @is_built_from(nitrogen)
+
   for index in 0..nitrogen.units.size {
     if nitrogen.units[index].state != :nitrate { continue }
     if edit @plots[plot] is some(stem) and stem.is_growing() {
@@ -110,6 +134,8 @@ pub fn Garden.place_for(self, plot: Size, rank: Size) -> Vec2 {
 
 // Cuts each stem that passes near a place. One that's cut at its root is pulled up.
 pub fn Garden.prune_near(edit self, at: Vec2, reach: F32, edit nitrogen: Ledger) {
+  proved require @is_built_from(nitrogen)
+  claim @is_built_from(nitrogen)
   claim loses_only_leaves(old nitrogen, nitrogen) and changes_no_form(old nitrogen, nitrogen)
 
   for plot in 0..plot_count {
@@ -121,7 +147,14 @@ pub fn Garden.prune_near(edit self, at: Vec2, reach: F32, edit nitrogen: Ledger)
 }
 
 pub fn Garden.cut(edit self, plot: Plot, joint: Size, edit nitrogen: Ledger) {
+  proved require @is_built_from(nitrogen)
+  claim @is_built_from(nitrogen)
   claim loses_only_leaves(old nitrogen, nitrogen) and changes_no_form(old nitrogen, nitrogen)
+
+  // A cut takes what's above it, and nothing of any other plant. Only one at the root pulls it up.
+  claim @size_of(plot) == min((old self).size_of(plot), max(joint - 4, 0) * 12)
+  claim (@plots[plot] is none) == (joint == 0 or old @plots[plot] is none)
+  claim every other: Plot { other == plot or identical(@plots[other], old @plots[other]) }
 
   if edit @plots[plot] is some(stem) {
     cut_off = stem.cut_at(joint)

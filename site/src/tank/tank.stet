@@ -47,6 +47,8 @@ pub type Tank {
   claim every method { follows_in_order(old @ledger, @ledger) }
   // Nothing that the keeper does changes a unit's form.
   claim every method except [step, react] { changes_no_form(old @ledger, @ledger) }
+  // Each plant is exactly as large as the units that it holds.
+  claim @layout.garden.is_built_from(@ledger)
   // Bacteria multiply only where they have a surface, food and oxygen.
   claim every method { conditions_in(old self).allow_growth(@biofilm.patches) }
   // Nothing that the keeper does adds any bacteria.
@@ -63,6 +65,8 @@ spec fn conditions_in(tank: Tank) -> Conditions {
 
 // A tank whose sponge is `percent` covered with bacteria, and whose other surfaces have fewer.
 pub fn Tank.new(take layout: Layout, percent: u8 = 0, take nitrogen: Ledger = Ledger()) -> Tank {
+  proved require layout.garden.is_built_from(nitrogen)
+
   layout.garden.survey()
   film = Biofilm(layout.surfaces(), percent / 4, percent)
   Tank { contacts: layout.filter.contacts(), layout, biofilm: film, ledger: nitrogen }
