@@ -4,6 +4,7 @@ import ./keeper/reading { Reading, Verdict }
 import ./rules/grid
 import ./rules/patch { Kind }
 import ./rules/unit { Form }
+import ./tank/tank { expect_real_surfaces }
 
 // Runs the world, reads it at every step, and lists the verdicts in the order that they come up.
 fn verdicts_over(edit world: World, seconds: Int) -> List<Verdict> {
@@ -103,6 +104,7 @@ fn expect_in_order(tank: Tank) {
     expect ranks.sorted() == List.filled_by(stem?.units else 0, rank => rank)
   }
 
+  expect_real_surfaces(tank)
   for fish in tank.school.members {
     expect 0 < fish.at.x < grid.width and 0 < fish.at.y < grid.depth
   }

@@ -84,11 +84,16 @@ fn Garden.can_claim(self, cell: Cell, stem: Plant) -> Bool {
   stem.is_growing() and (not holder.is_growing() or cell / grid.columns % 2 == 0)
 }
 
-pub fn Garden.sway(edit self, water: Current, bed: Gravel, level: F32, time: F32, seconds: F32) {
+// The plants rise or sink with the gravel that they stand in.
+pub fn Garden.settle(edit self, bed: Gravel) {
   for edit plot in @plots {
-    if edit plot is some(stem) {
-      stem.sway(water, bed.floor_at(stem.root().x) + 0.4, level, time, seconds)
-    }
+    if edit plot is some(stem) { stem.settle(bed.floor_at(stem.root().x)) }
+  }
+}
+
+pub fn Garden.sway(edit self, water: Current, level: F32, time: F32, seconds: F32) {
+  for edit plot in @plots {
+    if edit plot is some(stem) { stem.sway(water, level, time, seconds) }
   }
 
   for edit clipping in @clippings {

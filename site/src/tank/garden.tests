@@ -7,10 +7,11 @@ fn planted_beside(nitrate_at: Vec2) -> (Garden, Ledger) {
   expect garden.plant(20, Gravel.bare())
   for _ in 0..10 { established.add_nitrate(edit nitrogen, nitrate_at) }
 
+  garden.settle(Gravel.bare())
   for second in 0..100 {
     garden.survey()
     garden.take_up(edit nitrogen, 1, edit dice)
-    for _ in 0..10 { garden.sway(Current(), Gravel.bare(), 0, F32(second), 0.1) }
+    for _ in 0..10 { garden.sway(Current(), 0, F32(second), 0.1) }
   }
 
   (garden, nitrogen)
@@ -42,7 +43,7 @@ test "a cut takes what's above it, and a cut at the root takes the whole plant" 
   expect nitrogen.pruned == 13 * 12 and garden.plots[0] is none
   expect garden.clippings.size == 34
 
-  garden.sway(Current(), Gravel.bare(), 0, 0, 2)
+  garden.sway(Current(), 0, 0, 2)
   expect garden.clippings.is_empty()
 }
 

@@ -81,10 +81,12 @@ pub fn Plant.point_at(self, distance: F32) -> Vec2 {
   @joints[below].mix(@joints[below + 1], distance - F32(below))
 }
 
+// Sets its root just under the top of the gravel, which is at `floor`.
+pub fn Plant.settle(edit self, floor: F32) { @joints[0].y = floor + 0.4 }
+
 // Each joint floats up and leans with the water, and is then pulled back to a cell's length from
-// the one below. `floor` is the top of the gravel, and `level` is the surface.
-pub fn Plant.sway(edit self, water: Current, floor: F32, level: F32, time: F32, seconds: F32) {
-  @joints[0].y = floor
+// the one below. `level` is the surface.
+pub fn Plant.sway(edit self, water: Current, level: F32, time: F32, seconds: F32) {
   for k in 1..@joints.size {
     (below, joint) = (@joints[k - 1], @joints[k])
     lean = (random(@seed) - 0.5) * 3 + sin(time * 0.8 + F32(k) * 0.3 + F32(@seed % 50)) * 1.6

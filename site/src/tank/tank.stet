@@ -94,7 +94,7 @@ pub fn Tank.step(edit self) {
     @oxygen = oxygen.circulate(@oxygen, @current, @biofilm, @siphon.level, 4 * step_seconds)
   }
 
-  if @steps % steps_per_second == 3 { @survey() }
+  if @steps % steps_per_second == 3 { survey(edit @layout, edit @biofilm) }
   if @steps % dying_steps == 7 { @biofilm.thin(dying_percent) }
 
   @move_surface()
@@ -116,7 +116,7 @@ fn Tank.move_things(edit self) {
   (step, level) = (u32.wrap(@steps), @siphon.level)
   @school.bite(edit @ledger)
   @school.swim(edit @current, @ledger, @layout, level, @steps, edit @dice)
-  @layout.garden.sway(@current, @layout.gravel, level, @time(), step_seconds)
+  @layout.garden.sway(@current, level, @time(), step_seconds)
   @ledger.move_all(step_seconds, unit => match unit.state {
     :flake => drift.flake(unit, @current, @layout, level, step)
     :swallowed(fish) => unit.at.mix(@school.members[fish].belly(), min(0.5 + unit.age, 1))
@@ -148,11 +148,12 @@ fn Tank.move_surface(edit self) {
   if is_draining { @ledger.drain(@siphon.level) }
 }
 
-// Brings the surfaces up to date with the layout, as plants grow or things are moved.
-fn Tank.survey(edit self) {
-  @layout.garden.survey()
-  @biofilm.resurface(@layout.surfaces())
-  @contacts = @layout.filter.contacts()
+// Brings the surfaces up to date with the gravel and the plants. New growth can wait for the next
+// survey, but whatever takes a surface away has to make one at once.
+fn survey(edit layout: Layout, edit film: Biofilm) {
+  layout.garden.settle(layout.gravel)
+  layout.garden.survey()
+  film.resurface(layout.surfaces())
 }
 
 // ## What the keeper can do
@@ -173,31 +174,34 @@ pub fn Tank.run_pump(edit self, is_running: Bool) { @layout.filter.is_running = 
 
 pub fn Tank.move_filter(edit self, to: Vec2) {
   @layout.filter.move_to(to, @layout.gravel)
-  @survey()
+  @contacts = @layout.filter.contacts()
 }
 
 // A heap that reaches the filter lifts it out of the way.
 pub fn Tank.pour_gravel(edit self, x: F32) {
   @layout.gravel.pour(grid.column_at(x))
+  survey(edit @layout, edit @biofilm)
   @move_filter(@layout.filter.center())
 }
 
 pub fn Tank.dig_gravel(edit self, x: F32) {
   @layout.gravel.dig(grid.column_at(x))
-  @survey()
+  survey(edit @layout, edit @biofilm)
 }
 
 // This does nothing if there's no room there.
 pub fn Tank.plant(edit self, x: F32) {
-  if @layout.garden.plant(x, @layout.gravel) { @survey() }
+  if @layout.garden.plant(x, @layout.gravel) { survey(edit @layout, edit @biofilm) }
 }
 
 pub fn Tank.prune_near(edit self, at: Vec2, reach: F32) {
   @layout.garden.prune_near(at, reach, edit @ledger)
+  survey(edit @layout, edit @biofilm)
 }
 
 pub fn Tank.cut(edit self, plot: Plot, joint: Size) {
   @layout.garden.cut(plot, joint, edit @ledger)
+  survey(edit @layout, edit @biofilm)
 }
 
 pub fn Tank.scrub_near(edit self, at: Vec2, reach: F32) {

@@ -1,3 +1,4 @@
+import ../rules/patch { Surface }
 import ../rules/tally { Tally }
 import ../rules/unit { Form }
 import ./established
@@ -104,6 +105,78 @@ test "gravel is a surface from when it's poured until it's dug up" {
 
   tank.dig_gravel(30)
   expect tank.biofilm.patches[grid.cell(30, 34)].surface == :open_water
+}
+
+// What the water in a cell touches, worked out afresh from where everything stands.
+fn touched_in(layout: Layout, column: Int, row: Int) -> Surface {
+  (across, down) = (column - layout.filter.left, row - layout.filter.top)
+  if 0 <= across < 7 and 4 <= down < 16 { return :sponge }
+  if row + layout.gravel.heights[column] >= 36 { return :gravel }
+  for plot in layout.garden.plots {
+    stem = plot else continue
+    (root, half_width) = (stem.root(), stem.species.leaf_length * 0.6)
+    is_beside = F32(column + 1) > root.x - half_width and F32(column) <= root.x + half_width
+    if is_beside and F32(row + 1) > root.y - stem.height() { return :leaf }
+  }
+
+  if column is 0 | 63 or row == 35 { :glass } else { :open_water }
+}
+
+fn recorded_in(tank: Tank, cell: Int) -> Surface {
+  tank.biofilm.patches[tank.contacts[cell]].surface
+}
+
+// The cells in which the bacteria's record of the surfaces differs from what's there.
+fn stale_cells(tank: Tank) -> List<Int> {
+  List.filled_by(cell_count, cell => cell).filter(cell => {
+    recorded_in(tank, cell) != touched_in(tank.layout, cell % 64, cell / 64)
+  })
+}
+
+// The record may lack a plant's newest growth, and nothing else.
+pub fn expect_real_surfaces(tank: Tank) {
+  for cell in stale_cells(tank) {
+    expect touched_in(tank.layout, cell % 64, cell / 64) == :leaf
+    expect recorded_in(tank, cell) == if cell % 64 is 0 | 63 { :glass } else { :open_water }
+  }
+}
+
+test "pruning takes away a plant's surface and its bacteria at once" {
+  grown = established.tank()
+  var tank = Tank(grown.layout, percent: 100, nitrogen: grown.ledger)
+  (cell, stem) = (grid.cell(24, 24), tank.layout.garden.plots[7] else panic("it's planted"))
+  expect tank.biofilm.patches[cell].population(:ammonia_eaters) > 0
+
+  if each(true, false) { tank.cut(7, 1) } else { tank.prune_near(stem.root(), 1.2) }
+  expect tank.biofilm.patches[cell].surface == :open_water
+  expect tank.biofilm.patches[cell].population(:ammonia_eaters) == 0
+  expect stale_cells(tank).is_empty()
+}
+
+test "a plant's surface sinks with it when the gravel under it is dug away" {
+  var tank = graveled()
+  tank.plant(58)
+  run_for(edit tank, 1)
+  for _ in 0..30 { tank.dig_gravel(58) }
+  tank.step()
+  expect (tank.layout.garden.plots[0]?.root().y else 0) > 31
+  expect stale_cells(tank).is_empty()
+}
+
+test "a plant's new growth becomes a surface within a second" {
+  var tank = established.tank(), waiting = List<Int>(), grown = Set<Int>()
+  for _ in 0..5 {
+    for _ in 0..steps_per_second {
+      tank.step()
+      expect_real_surfaces(tank)
+    }
+
+    expect waiting.all(cell => recorded_in(tank, cell) == :leaf)
+    waiting = stale_cells(tank)
+    for cell in waiting { _ = grown.add(cell) }
+  }
+
+  expect grown.size > 0
 }
 
 pub fn with_bacteria(tank: Tank, ammonia_eaters: Int, nitrite_eaters: Int) -> Tank {
