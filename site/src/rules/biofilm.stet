@@ -2,7 +2,7 @@
 import ./dice { Dice }
 import ./grid { Cell, cell_count }
 import ./ledger { Ledger }
-import ./patch { Kind, Oxygen, Patch, Surface, least_oxygen }
+import ./patch { Kind, Oxygen, Patch, Surface, saturated }
 import ./unit { State, Unit }
 
 // Each cell has a patch. The sponge has patches of its own after those, so that its bacteria go
@@ -15,6 +15,10 @@ pub type PatchId = Int where 0 <= it < patch_count
 pub type Contacts = [PatchId; cell_count]
 
 pub type Biofilm { pub readonly patches: [Patch; patch_count] }
+  claim every id in cell_count..patch_count { @patches[id].surface == :sponge }
+  claim every method except [resurface] {
+    every id: PatchId { @patches[id].surface == old @patches[id].surface }
+  }
   // Bacteria multiply in no other way.
   claim every method except [nitrify] { has_not_grown(old self, self) }
 
@@ -24,6 +28,8 @@ pub spec fn has_not_grown(before: Biofilm, after: Biofilm) -> Bool {
 
 // A tank's surfaces, each `percent` covered with bacteria, and its sponge.
 pub fn Biofilm.new(surfaces: [Surface; cell_count], percent: u8, sponge_percent: u8) -> Biofilm {
+  claim every cell: Cell { result.patches[cell].surface == surfaces[cell] }
+
   var patches = [Patch(:sponge, sponge_percent); patch_count]
   for cell in 0..cell_count { patches[cell] = Patch(surfaces[cell], percent) }
   Biofilm { patches }
@@ -35,6 +41,8 @@ pub fn Biofilm.population(self, kind: Kind) -> Int {
 }
 
 pub fn Biofilm.resurface(edit self, surfaces: [Surface; cell_count]) {
+  claim every cell: Cell { @patches[cell].surface == surfaces[cell] }
+
   for cell in 0..cell_count { @patches[cell].resurface(surfaces[cell]) }
 }
 
@@ -103,7 +111,7 @@ pub spec data Conditions {
 }
 
 spec fn Conditions.has_surface_and_oxygen(self, cell: Cell) -> Bool {
-  @patches[@contacts[cell]].surface != :open_water and @oxygen[cell] >= least_oxygen
+  @patches[@contacts[cell]].surface != :open_water and @oxygen[cell] * 5 >= saturated
 }
 
 // Wherever bacteria have multiplied since, they had a surface, oxygen and their own food.

@@ -1,5 +1,4 @@
 import shading { vec2 }
-import ./patch { saturated }
 
 // A flake's worth of ammonia in the first cell, and the bacteria and oxygen there.
 type Dish { biofilm: Biofilm, ledger: Ledger, oxygen: [Oxygen; cell_count], dice: Dice = Dice() }

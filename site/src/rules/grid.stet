@@ -29,6 +29,10 @@ pub fn row_at(y: F32) -> Row {
   y.to_int_clamped(0, rows - 1)
 }
 
+pub proof fn rows_run_down(upper: F32, lower: F32) {
+  claim if upper <= lower or upper.is_nan() { row_at(upper) <= row_at(lower) }
+}
+
 pub fn cell_at(at: Vec2) -> Cell {
   claim holds(result, at)
 

@@ -66,14 +66,46 @@ pub fn Filter.churn(self, edit water: Current, time: F32, seconds: F32) {
 
 // Where one of the sponge's patches is. They're numbered in rows from its top.
 pub fn Filter.sponge_cell(self, patch: Size) -> Cell {
+  require patch < biofilm.sponge_patches
+  claim every cell: Cell {
+    (cell == result) == (@has_sponge_in(cell) and @patch_in(cell) == patch)
+  }
+
   grid.cell(@left + patch % width, @top + spout_height + patch / width)
 }
 
+pub spec fn Filter.has_sponge_in(self, cell: Cell) -> Bool {
+  @left <= cell % columns < @left + width and @top + spout_height <= cell / columns < @top + height
+}
+
+spec fn Filter.patch_in(self, cell: Cell) -> Int {
+  (cell / columns - @top - spout_height) * width + cell % columns - @left
+}
+
 // Water in the sponge touches the sponge's patches, and any other touches its own cell's.
+pub spec fn Filter.is_touched_as(self, contacts: Contacts) -> Bool {
+  every cell: Cell {
+    contacts[cell] == if @has_sponge_in(cell) { cell_count + @patch_in(cell) } else { cell }
+  }
+}
+
 pub fn Filter.contacts(self) -> Contacts {
+  claim @is_touched_as(result)
+
   var contacts: Contacts = [0; cell_count]
   for cell in 0..cell_count { contacts[cell] = cell }
-  for k in 0..biofilm.sponge_patches { contacts[@sponge_cell(k)] = cell_count + k }
+  for k in 0..biofilm.sponge_patches {
+    invariant every cell: Cell {
+      contacts[cell]
+        == if @has_sponge_in(cell) and @patch_in(cell) < k {
+          cell_count + @patch_in(cell)
+        } else {
+          cell
+        }
+    }
+
+    contacts[@sponge_cell(k)] = cell_count + k
+  }
 
   contacts
 }

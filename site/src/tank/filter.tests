@@ -30,7 +30,5 @@ test "wherever it's dragged, all of the sponge is in the water above the gravel"
   contacts = filter.contacts()
   sponge = List.filled_by(cell_count, cell => cell).filter(cell => contacts[cell] >= cell_count)
   expect sponge.size == 84
-  expect sponge.all(
-    cell => filter.contains(grid.center_of(cell)) and not bed.covers(grid.center_of(cell))
-  )
+  expect sponge.all(cell => filter.contains(grid.center_of(cell)) and not bed.covers(cell))
 }

@@ -29,6 +29,21 @@ pub type Garden {
   claim every method except [take_up, take_up_all, prune_near, cut] {
     every plot: Plot { @size_of(plot) == (old self).size_of(plot) }
   }
+  // Only the keeper takes a plant out of a cell, by cutting it or by moving the gravel under it.
+  claim every method except [settle, prune_near, cut] { @covers_all_of(old self) }
+
+// Whether some plant is in a cell right now, whatever the last survey found.
+pub spec fn Garden.has_plant_in(self, cell: Cell) -> Bool {
+  any plot in 0..@plots.size { @plots[plot] is some(stem) and stem.reaches(cell) }
+}
+
+spec fn Garden.covers_all_of(self, before: Garden) -> Bool {
+  every plot in 0..before.plots.size {
+    if before.plots[plot] is some(earlier) {
+      @plots[plot] is some(stem) and stem.covers_all_of(earlier)
+    }
+  }
+}
 
 // How many units the plant in a plot is built from.
 pub spec fn Garden.size_of(self, plot: Size) -> Int {
@@ -62,15 +77,21 @@ pub fn Garden.plant(edit self, x: F32, bed: Gravel) -> Bool {
 
 pub fn Garden.covers(self, cell: Cell) -> Bool { @reach[cell] is not none }
 
-// Works out which cells each plant reaches. It's taken to stand upright, so that a swaying leaf
-// keeps its bacteria.
+// Works out which cells each plant reaches.
 pub fn Garden.survey(edit self) {
+  claim every cell: Cell { @covers(cell) == @has_plant_in(cell) }
+  claim identical(@plots, old @plots)
+
   @reach.fill(none)
   for plot in 0..plot_count {
+    invariant every cell: Cell {
+      @covers(cell) == any done in 0..plot { @plots[done] is some(stem) and stem.reaches(cell) }
+    }
+
     stem = @plots[plot] else continue
-    (root, half_width) = (stem.root(), stem.species.leaf_length * 0.6)
-    for row in grid.row_at(root.y - stem.height())..grid.rows {
-      for column in grid.column_at(root.x - half_width)..=grid.column_at(root.x + half_width) {
+    (left, right) = (stem.left_column(), stem.right_column())
+    for row in stem.top_row()..grid.rows {
+      for column in left..right + 1 {
         cell = grid.cell(column, row)
         if @can_claim(cell, stem) { @reach[cell] = plot }
       }

@@ -1,6 +1,6 @@
 // The bed of gravel, as a pile of cells in each column.
-import shading { Vec2, mix, saturate, sin }
-import ../rules/grid { Column, columns }
+import shading { mix, saturate, sin }
+import ../rules/grid { Cell, Column, columns, rows }
 
 pub const max_height = 14
 pub type Height = Int where 0 <= it <= max_height
@@ -21,7 +21,7 @@ pub fn Gravel.banked() -> Gravel {
   gravel
 }
 
-pub fn Gravel.covers(self, at: Vec2) -> Bool { at.y > @top_of(grid.column_at(at.x)) }
+pub fn Gravel.covers(self, cell: Cell) -> Bool { cell / columns >= rows - @heights[cell % columns] }
 
 pub fn Gravel.top_of(self, column: Column) -> F32 { grid.depth - F32(@heights[column]) }
 

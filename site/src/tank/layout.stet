@@ -1,5 +1,5 @@
 // What the keeper has put in the tank, and what that means for the water and the bacteria.
-import ../rules/grid { cell_count, columns, rows }
+import ../rules/grid { Cell, cell_count, columns, rows }
 import ../rules/patch { Surface }
 import ./filter { Filter }
 import ./garden { Garden }
@@ -11,12 +11,32 @@ pub fn Layout.bare() -> Layout {
   Layout { gravel: Gravel.bare(), filter: Filter { left: 3, top: 2 } }
 }
 
+// What's really in a cell, leaving out the filter's sponge.
+pub spec fn Layout.surface_in(self, cell: Cell) -> Surface {
+  if cell / columns + @gravel.heights[cell % columns] >= rows { return :gravel }
+  if @garden.has_plant_in(cell) { :leaf } else { surface_when_bare(cell) }
+}
+
+pub spec fn surface_when_bare(cell: Cell) -> Surface {
+  if cell % columns == 0 or cell % columns == columns - 1 or cell / columns == rows - 1 {
+    :glass
+  } else {
+    :open_water
+  }
+}
+
 // The surface in each cell, leaving out the filter's sponge.
 pub fn Layout.surfaces(self) -> [Surface; cell_count] {
+  proved require every cell: Cell { @garden.covers(cell) == @garden.has_plant_in(cell) }
+  claim every cell: Cell { result[cell] == @surface_in(cell) }
+
   var surfaces = [Surface.open_water; cell_count]
   for cell in 0..cell_count {
+    invariant every done in 0..cell { surfaces[done] == @surface_in(done) }
+    invariant every rest in cell..cell_count { surfaces[rest] == :open_water }
+
     (column, row) = (cell % columns, cell / columns)
-    if @gravel.covers(grid.center_of(cell)) {
+    if @gravel.covers(cell) {
       surfaces[cell] = :gravel
     } else if @garden.covers(cell) {
       surfaces[cell] = :leaf

@@ -1,5 +1,6 @@
 // A stem with pairs of leaves, which is built from the nitrate that it takes up.
 import shading { Vec2, direction, mix, random, saturate, sin, smoothstep, vec2 }
+import ../rules/grid { Cell, Column, Row, columns }
 import ./current { Current }
 
 // A stem has a joint, with two leaves, for each cell of its length.
@@ -26,6 +27,7 @@ pub type Plant {
   pub readonly length: F32 = 1,
   seed: u32,
 }
+  claim @joints.size == @species.max_joints + 2
 
 pub fn Plant.new(species: Species, root: Vec2, seed: u32) -> Plant {
   Plant {
@@ -39,13 +41,42 @@ pub fn Plant.root(self) -> Vec2 { @joints[0] }
 
 pub fn Plant.height(self) -> F32 { cutting_joints + F32(@units) / units_per_joint }
 
+// The plant is taken to stand upright, so that a swaying leaf keeps its bacteria.
+pub fn Plant.top_row(self) -> Row { grid.row_at(@root().y - @height()) }
+pub fn Plant.left_column(self) -> Column { grid.column_at(@root().x - @species.leaf_length * 0.6) }
+pub fn Plant.right_column(self) -> Column { grid.column_at(@root().x + @species.leaf_length * 0.6) }
+
+// Whether its leaves or roots are in a cell.
+pub spec fn Plant.reaches(self, cell: Cell) -> Bool {
+  cell / columns >= @top_row() and @left_column() <= cell % columns <= @right_column()
+}
+
+pub spec fn Plant.covers_all_of(self, before: Plant) -> Bool {
+  @top_row() <= before.top_row()
+    and @left_column() == before.left_column()
+    and @right_column() == before.right_column()
+}
+
 // It stops growing at its full size, or just under the surface.
 pub fn Plant.is_growing(self) -> Bool { @height() < min(F32(@species.max_joints), @root().y - 2) }
 
 // Makes room for one more unit, and returns its rank.
 pub fn Plant.grow(edit self) -> Size {
+  claim @covers_all_of(old self) and @units == old @units + 1 and result == old @units
+
   @units += 1
+  prove (old self).height() <= @height()
+  proof taller_reaches_higher(@root().y, (old self).height(), @height())
   @units - 1
+}
+
+proof fn taller_reaches_higher(root: F32, shorter: F32, taller: F32) {
+  require 0 <= shorter <= taller <= 1e20
+  claim grid.row_at(root - taller) <= grid.row_at(root - shorter)
+
+  prove root.is_nan() or root - taller <= root - shorter
+  prove if root.is_nan() { (root - taller).is_nan() }
+  proof grid.rows_run_down(root - taller, root - shorter)
 }
 
 // Cuts it just above a joint, or just above the cutting if that's higher. Returns the leaves that
@@ -87,6 +118,8 @@ pub fn Plant.settle(edit self, floor: F32) { @joints[0].y = floor + 0.4 }
 // Each joint floats up and leans with the water, and is then pulled back to a cell's length from
 // the one below. `level` is the surface.
 pub fn Plant.sway(edit self, water: Current, level: F32, time: F32, seconds: F32) {
+  claim @covers_all_of(old self) and @units == old @units
+
   for k in 1..@joints.size {
     (below, joint) = (@joints[k - 1], @joints[k])
     lean = (random(@seed) - 0.5) * 3 + sin(time * 0.8 + F32(k) * 0.3 + F32(@seed % 50)) * 1.6

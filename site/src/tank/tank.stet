@@ -2,7 +2,7 @@
 import shading { Vec2, clamp, vec2 }
 import ../rules/biofilm { Biofilm, Conditions, Contacts, has_not_grown }
 import ../rules/dice { Dice }
-import ../rules/grid { cell_count }
+import ../rules/grid { Cell, cell_count }
 import ../rules/ledger {
   Ledger, changes_no_form, follows_in_order, loses_no_leaves, loses_only_leaves,
 }
@@ -12,7 +12,7 @@ import ./decay
 import ./drift { step_seconds, steps_per_second }
 import ./filter { Filter }
 import ./garden { Plot }
-import ./layout { Layout }
+import ./layout { Layout, surface_when_bare }
 import ./oxygen
 import ./school { School }
 import ./siphon { Siphon }
@@ -49,6 +49,20 @@ pub type Tank {
   claim every method except [step, react] { changes_no_form(old @ledger, @ledger) }
   // Each plant is exactly as large as the units that it holds.
   claim @layout.garden.is_built_from(@ledger)
+  // The bacteria's record of the surfaces has what's really there, short of a plant's newest
+  // growth.
+  claim @layout.filter.is_touched_as(@contacts)
+  claim every cell: Cell {
+    recorded = @biofilm.patches[cell].surface
+    recorded == @layout.surface_in(cell)
+      or (@layout.surface_in(cell) == :leaf and recorded == surface_when_bare(cell))
+  }
+  // So water that has no sponge, gravel, plant or glass in it never touches any bacteria.
+  claim every cell: Cell {
+    if not @layout.filter.has_sponge_in(cell) and @layout.surface_in(cell) == :open_water {
+      every kind: Kind { @biofilm.patches[@contacts[cell]].population(kind) == 0 }
+    }
+  }
   // Bacteria multiply only where they have a surface, food and oxygen.
   claim every method { conditions_in(old self).allow_growth(@biofilm.patches) }
   // Nothing that the keeper does adds any bacteria.
@@ -61,6 +75,10 @@ spec fn conditions_in(tank: Tank) -> Conditions {
     oxygen: tank.oxygen,
     contacts: tank.contacts,
   }
+}
+
+spec fn is_up_to_date(film: Biofilm, layout: Layout) -> Bool {
+  every cell: Cell { film.patches[cell].surface == layout.surface_in(cell) }
 }
 
 // A tank whose sponge is `percent` covered with bacteria, and whose other surfaces have fewer.
@@ -85,8 +103,13 @@ pub fn Tank.filter(self) -> Filter {
 pub fn Tank.step(edit self) {
   claim old @siphon.phase == :draining or @ledger.keeps_all_of(old @ledger)
 
+  // New growth is a surface within a second.
+  claim if @steps % steps_per_second == 4 { is_up_to_date(@biofilm, @layout) }
+  claim @steps == old @steps + 1
+
   @react()
   @move_things()
+  prove @ledger.keeps_all_of(old @ledger)
 
   // These change slowly, so they're done less often.
   if @steps % 2 == 0 { @move_water(2 * step_seconds) }
@@ -126,6 +149,8 @@ fn Tank.move_things(edit self) {
 }
 
 fn Tank.move_water(edit self, seconds: F32) {
+  claim identical(self, Tank { ..old self, current: @current })
+
   pump = @filter()
   pump.churn(edit @current, @time(), seconds)
   if @siphon.phase == :filling {
@@ -143,6 +168,8 @@ fn Tank.move_water(edit self, seconds: F32) {
 }
 
 fn Tank.move_surface(edit self) {
+  claim old @siphon.phase == :draining or identical(@ledger, old @ledger)
+
   is_draining = @siphon.phase == :draining
   @siphon.step(step_seconds)
   if is_draining { @ledger.drain(@siphon.level) }
@@ -151,6 +178,12 @@ fn Tank.move_surface(edit self) {
 // Brings the surfaces up to date with the gravel and the plants. New growth can wait for the next
 // survey, but whatever takes a surface away has to make one at once.
 fn survey(edit layout: Layout, edit film: Biofilm) {
+  claim is_up_to_date(film, layout) and has_not_grown(old film, film)
+  claim identical(layout.filter, old layout.filter)
+  claim every plot: Size {
+    layout.garden.size_of(plot) == (old layout).garden.size_of(plot)
+  }
+
   layout.garden.settle(layout.gravel)
   layout.garden.survey()
   film.resurface(layout.surfaces())
