@@ -31,14 +31,29 @@ pub type Hand {
   due: F32 = 0,
   poured: u32 = 0,
 }
+  claim every method except [pick_up] { @tool == old @tool }
 
 pub data Pebble { at: Vec2, seed: u32 }
+
+// No time has passed in the tank. Only the Feed tool adds nitrogen, and only Prune takes any out.
+spec fn is_use_of(tool: Tool, before: Tank, after: Tank) -> Bool {
+  after.continues(before)
+    and after.steps == before.steps
+    and identical(after.siphon, before.siphon)
+    and (tool == :feed or after.ledger.fed == before.ledger.fed)
+    and (tool == :prune or after.ledger.pruned == before.ledger.pruned)
+}
 
 pub fn Hand.new() -> Hand { Hand {} }
 
 pub fn Hand.pick_up(edit self, tool: Tool) { (@tool, @is_pressed) = (tool, false) }
 
 pub fn Hand.press(edit self, at: Vec2, edit tank: Tank) {
+  claim is_use_of(old @tool, old tank, tank)
+  claim if @tool == :feed and old tank.ledger.has_room_for_flake() {
+    tank.ledger.fed > old tank.ledger.fed
+  }
+
   (@at, @is_pressed, @due) = (at, true, 0.3)
   match @tool {
     :feed => tank.sprinkle(at.x, flakes_per_pinch, 5)
@@ -49,6 +64,9 @@ pub fn Hand.press(edit self, at: Vec2, edit tank: Tank) {
 
 // A quick drag arrives as one long jump, so the tool is used all along the way.
 pub fn Hand.move_to(edit self, to: Vec2, edit tank: Tank) {
+  claim is_use_of(old @tool, old tank, tank)
+  claim old @is_pressed or identical(tank, old tank)
+
   from = replace(edit @at, to) else return
   if not @is_pressed { return }
   count = (to - from).length().ceil().to_int_clamped(1, 100)
@@ -63,6 +81,8 @@ pub fn Hand.leave(edit self) { (@at, @is_pressed) = (none, false) }
 
 // Uses the tool at a place that it has reached by this `motion`.
 fn Hand.sweep(self, at: Vec2, motion: Vec2, edit tank: Tank) {
+  claim is_use_of(@tool, old tank, tank)
+
   match @tool {
     :stir => tank.stir(at, motion * 2)
     :plant => tank.plant(at.x)
@@ -74,6 +94,8 @@ fn Hand.sweep(self, at: Vec2, motion: Vec2, edit tank: Tank) {
 }
 
 fn Hand.repeat(edit self, at: Vec2, edit tank: Tank) {
+  claim is_use_of(old @tool, old tank, tank)
+
   match @tool {
     :feed => tank.sprinkle(at.x, 1, 4)
     :dig => tank.dig_gravel(at.x)
@@ -89,6 +111,10 @@ fn Hand.repeat(edit self, at: Vec2, edit tank: Tank) {
 
 // The hand works in real time, however fast the tank is running.
 pub fn Hand.work(edit self, seconds: F32, edit tank: Tank) {
+  claim is_use_of(old @tool, old tank, tank)
+  claim old @is_pressed
+    or (tank.ledger.fed == old tank.ledger.fed and tank.ledger.pruned == old tank.ledger.pruned)
+
   if @is_pressed and @at is some(at) {
     @due -= seconds
     while @due <= 0 {

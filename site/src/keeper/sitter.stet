@@ -21,6 +21,14 @@ pub fn Sitter.skip_meal(edit self) { @next_meal = @clock + feeding_gap }
 
 // Does one second's work.
 pub fn Sitter.tend(edit self, edit tank: Tank, tally: Tally) {
+  claim tank.continues(old tank) and tank.steps == old tank.steps
+  claim @is_on_duty == old @is_on_duty
+  claim @is_on_duty or identical(tank, old tank)
+
+  // The sitter never pulls up a plant, nor feeds more than a pinch at a time.
+  claim tank.layout.garden.has_plants_of(old tank.layout.garden)
+  claim tank.ledger.fed <= old tank.ledger.fed + 14 * 24
+
   if not @is_on_duty { return }
   @clock += 1
   if @clock >= @next_meal {
@@ -33,9 +41,16 @@ pub fn Sitter.tend(edit self, edit tank: Tank, tally: Tally) {
   if @clock % water_gap == 0 and tally.of(:nitrate) > high_nitrate { tank.change_water() }
 }
 
+// A cut at the root, which is joint 0, would pull the plant up.
+type Joint = Size where it >= 1
+
 // Once several plants have stopped growing, this cuts one of them back by half.
 fn prune_one(edit tank: Tank, choice: F32) {
-  var grown = List<(garden.Plot, Size)>()
+  claim tank.continues(old tank) and tank.steps == old tank.steps
+  claim tank.layout.garden.has_plants_of(old tank.layout.garden)
+    and tank.ledger.fed == old tank.ledger.fed
+
+  var grown = List<(garden.Plot, Joint)>()
   for plot in 0..garden.plot_count {
     stem = tank.layout.garden.plots[plot] else continue
     if not stem.is_growing() {

@@ -25,6 +25,9 @@ pub type Ledger {
   claim every unit in @units { grid.holds(unit.cell, unit.at) }
   // Whatever is done, a unit has just arrived as food, or has kept its form, or has the next one.
   claim every method { follows_in_order(old self, self) }
+  claim every method {
+    @fed >= old @fed and @drained >= old @drained and @pruned >= old @pruned
+  }
   claim every method except [change, prune] { @keeps_leaves_of(old self) }
 
 pub spec fn follows_in_order(before: Ledger, after: Ledger) -> Bool {
@@ -40,6 +43,18 @@ pub spec fn changes_no_form(before: Ledger, after: Ledger) -> Bool {
     (unit.id >= before.fed and unit.form() == :food)
       or any earlier in before.units { earlier.id == unit.id and earlier.form() == unit.form() }
   }
+}
+
+// The same count has gone on, and no unit has gone back, or on by more forms than `steps`.
+pub spec fn Ledger.continues(self, before: Ledger, steps: Int) -> Bool {
+  @fed >= before.fed
+    and @drained >= before.drained
+    and @pruned >= before.pruned
+    and every unit in @units {
+      (unit.id >= before.fed and Int(unit.form()) <= steps) or any earlier in before.units {
+        earlier.id == unit.id and 0 <= Int(unit.form()) - Int(earlier.form()) <= steps
+      }
+    }
 }
 
 // Whatever has left the tank was a leaf.

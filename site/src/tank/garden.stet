@@ -31,6 +31,12 @@ pub type Garden {
   }
   // Only the keeper takes a plant out of a cell, by cutting it or by moving the gravel under it.
   claim every method except [settle, prune_near, cut] { @covers_all_of(old self) }
+  claim every method except [plant, prune_near, cut] { @has_plants_of(old self) }
+
+// No plant has been planted or pulled up.
+pub spec fn Garden.has_plants_of(self, before: Garden) -> Bool {
+  every plot: Plot { (@plots[plot] is none) == (before.plots[plot] is none) }
+}
 
 // Whether some plant is in a cell right now, whatever the last survey found.
 pub spec fn Garden.has_plant_in(self, cell: Cell) -> Bool {
@@ -163,9 +169,11 @@ pub fn Garden.prune_near(edit self, at: Vec2, reach: F32, edit nitrogen: Ledger)
   proved require @is_built_from(nitrogen)
   claim @is_built_from(nitrogen)
   claim loses_only_leaves(old nitrogen, nitrogen) and changes_no_form(old nitrogen, nitrogen)
+  claim nitrogen.pruned >= old nitrogen.pruned
 
   for plot in 0..plot_count {
     invariant loses_only_leaves(old nitrogen, nitrogen) and changes_no_form(old nitrogen, nitrogen)
+    invariant nitrogen.pruned >= old nitrogen.pruned
 
     joint = @plots[plot]?.joint_near(at, reach) else continue
     @cut(plot, joint, edit nitrogen)
@@ -176,6 +184,7 @@ pub fn Garden.cut(edit self, plot: Plot, joint: Size, edit nitrogen: Ledger) {
   proved require @is_built_from(nitrogen)
   claim @is_built_from(nitrogen)
   claim loses_only_leaves(old nitrogen, nitrogen) and changes_no_form(old nitrogen, nitrogen)
+  claim nitrogen.pruned >= old nitrogen.pruned
 
   // A cut takes what's above it, and nothing of any other plant. Only one at the root pulls it up.
   claim @size_of(plot) == min((old self).size_of(plot), max(joint - 4, 0) * 12)

@@ -47,6 +47,12 @@ pub type Tank {
   claim every method { follows_in_order(old @ledger, @ledger) }
   // Nothing that the keeper does changes a unit's form.
   claim every method except [step, react] { changes_no_form(old @ledger, @ledger) }
+  claim every pub method { @continues(old self) }
+  claim every method except [step] { @steps == old @steps }
+  // Water drains only once someone has begun a water change.
+  claim every method except [change_water] {
+    old @siphon.phase == :draining or @siphon.phase != :draining
+  }
   // Each plant is exactly as large as the units that it holds.
   claim @layout.garden.is_built_from(@ledger)
   // The bacteria's record of the surfaces has what's really there, short of a plant's newest
@@ -67,6 +73,15 @@ pub type Tank {
   claim every method { conditions_in(old self).allow_growth(@biofilm.patches) }
   // Nothing that the keeper does adds any bacteria.
   claim every method except [step, react] { has_not_grown(old @biofilm, @biofilm) }
+
+// This is the same tank, then or later. It takes a step for a unit to move on by a form, for
+// bacteria to multiply or for water to drain.
+pub spec fn Tank.continues(self, before: Tank) -> Bool {
+  @steps >= before.steps
+    and @ledger.continues(before.ledger, @steps - before.steps)
+    and (@steps > before.steps
+      or (has_not_grown(before.biofilm, @biofilm) and @ledger.drained == before.ledger.drained))
+}
 
 spec fn conditions_in(tank: Tank) -> Conditions {
   Conditions {
@@ -180,6 +195,7 @@ fn Tank.move_surface(edit self) {
 fn survey(edit layout: Layout, edit film: Biofilm) {
   claim is_up_to_date(film, layout) and has_not_grown(old film, film)
   claim identical(layout.filter, old layout.filter)
+    and layout.garden.has_plants_of(old layout.garden)
   claim every plot: Size {
     layout.garden.size_of(plot) == (old layout).garden.size_of(plot)
   }
@@ -193,6 +209,9 @@ fn survey(edit layout: Layout, edit film: Biofilm) {
 
 // Drops flakes from above the water, scattered up to `spread` cells to each side of x.
 pub fn Tank.sprinkle(edit self, x: F32, flakes: Size, spread: F32) {
+  // Every flake that there's room for is counted.
+  claim @ledger.fed == old @ledger.fed + 24 * min(flakes, (14_000 - old @ledger.units.size) / 24)
+
   for _ in 0..flakes {
     offset = (@dice.between(-1, 1) + @dice.between(-1, 1)) * spread / 2
     @ledger.add_flake(vec2(clamp(x + offset, 0.5, grid.width - 0.5), @dice.between(-3.5, -1)))
@@ -233,6 +252,8 @@ pub fn Tank.prune_near(edit self, at: Vec2, reach: F32) {
 }
 
 pub fn Tank.cut(edit self, plot: Plot, joint: Size) {
+  claim joint == 0 or @layout.garden.has_plants_of(old @layout.garden)
+
   @layout.garden.cut(plot, joint, edit @ledger)
   survey(edit @layout, edit @biofilm)
 }

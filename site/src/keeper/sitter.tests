@@ -1,0 +1,56 @@
+import shading { vec2 }
+import ../rules/ledger { Ledger }
+import ../rules/tally { tally_of }
+import ../tank/established
+import ../tank/layout { Layout }
+
+const pinch = 14 * 24
+
+fn tend_for(edit sitter: Sitter, seconds: Int, edit tank: Tank, tally: Tally = tally_of(0, 0, 0)) {
+  for _ in 0..seconds { sitter.tend(edit tank, tally) }
+}
+
+test "the sitter feeds a pinch every 16 seconds, counting from the keeper's own" {
+  var sitter = Sitter(true), tank = Tank(Layout.bare())
+  tend_for(edit sitter, 16, edit tank)
+  expect tank.ledger.fed == pinch
+  tend_for(edit sitter, 1, edit tank)
+  expect tank.ledger.fed == 2 * pinch
+
+  tend_for(edit sitter, 10, edit tank)
+  sitter.skip_meal()
+  tend_for(edit sitter, 15, edit tank)
+  expect tank.ledger.fed == 2 * pinch
+  tend_for(edit sitter, 1, edit tank)
+  expect tank.ledger.fed == 3 * pinch
+}
+
+test "the sitter doesn't feed a tank that's thick with ammonia and nitrite" {
+  var sitter = Sitter(true), tank = Tank(Layout.bare())
+  tend_for(edit sitter, 16, edit tank, tally: tally_of(1400, 1450, 0))
+  expect tank.ledger.fed == 0
+  tend_for(edit sitter, 16, edit tank, tally: tally_of(1400, 1449, 2000))
+  expect tank.ledger.fed == pinch
+}
+
+test "the sitter changes the water only when nitrate has built up" {
+  var sitter = Sitter(true), tank = Tank(Layout.bare())
+  tend_for(edit sitter, 45, edit tank, tally: tally_of(0, 0, 2200))
+  tend_for(edit sitter, 44, edit tank, tally: tally_of(0, 0, 2201))
+  expect tank.siphon.phase == :idle
+  tend_for(edit sitter, 1, edit tank, tally: tally_of(0, 0, 2201))
+  expect tank.siphon.phase == :draining
+}
+
+test "the sitter leaves a cutting to grow, and cuts a fully grown plant back by half" {
+  var layout = Layout.bare(), nitrogen = Ledger(), sitter = Sitter(true)
+  expect layout.garden.plant(30, layout.gravel)
+  (flakes, height) = each((1, F32(6)), (7, F32(8)))
+  for _ in 0..flakes { established.add_nitrate(edit nitrogen, vec2(30, 30)) }
+  layout.garden.take_up_all(0, edit nitrogen)
+
+  var tank = Tank(layout, nitrogen: nitrogen)
+  tend_for(edit sitter, 14, edit tank)
+  expect tank.layout.garden.plots[0]?.height() == height
+  expect tank.ledger.pruned == if flakes == 1 { 0 } else { (17 - 8) * 12 }
+}
