@@ -10,6 +10,9 @@ import ./page/glass { Glass }
 import ./page/session
 import ./page/story { Story }
 
+// The count is restarted only once the keeper has agreed to it.
+claim before session.send(order) { order != :start_empty or dialog.confirm returned true }
+
 fn tool_keys() -> List<shortcuts.Command<Tool>> {
   Tool.all.map(tool => shortcuts.Command {
     id: tool,

@@ -188,6 +188,23 @@ test "the count follows a pinch through a new tank, and out with the water" {
   expect figures(tab)[5] > 20 and figures(tab)[6] == 0 and figures(tab)[..7].sum() == 336
 }
 
+test "the count goes on if the keeper thinks better of emptying the tank" {
+  set_time_limit(8m)
+  tab = open_tank()
+  tab.click("Tank sitter")
+  wait(300ms)
+  fed = figures(tab)[7]
+  tab.click("Empty tank")
+  tab.click("Cancel")
+  wait(300ms)
+  expect fed > 0 and figures(tab)[7] == fed
+
+  tab.click("Empty tank")
+  tab.click("Start again")
+  wait(300ms)
+  expect figures(tab) == [0, 0, 0, 0, 0, 0, 0, 0]
+}
+
 test "scrubbing everything changes the advice at once" {
   set_time_limit(8m)
   tab = open_tank()

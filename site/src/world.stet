@@ -37,12 +37,31 @@ pub type World {
   pub readonly follower: Follower? = none,
   unspent: F32 = 0,
 }
+  // The count goes on, however much time passes. `obey` has the one exception, for an empty tank.
+  claim every method except [obey] { @tank.continues(old @tank) }
+
+spec fn World.is_left_alone(self) -> Bool {
+  not @sitter.is_on_duty and not @hand.is_pressed and @tank.siphon.phase != :draining
+}
+
+spec fn World.has_same_count_as(self, before: World) -> Bool {
+  @tank.ledger.fed == before.tank.ledger.fed
+    and @tank.ledger.units.size == before.tank.ledger.units.size
+}
 
 pub fn World.established() -> World {
   World { tank: established.tank(), sitter: Sitter(is_on_duty: true) }
 }
 
 pub fn World.obey(edit self, order: Order) {
+  // Only Empty tank restarts the count. No other order changes a unit's form or adds bacteria.
+  claim if order != :start_empty {
+    @tank.continues(old @tank) and @tank.steps == old @tank.steps
+  }
+
+  claim if order == :start_empty { @tank.ledger.fed == 0 }
+  claim if order is :start_empty | :scrub_everything { @tank.biofilm.is_bare() }
+
   match order {
     :pick_up(tool) => @hand.pick_up(tool)
     :press(at) => @press(at)
@@ -64,6 +83,8 @@ pub fn World.obey(edit self, order: Order) {
 
 // A pinch from the keeper's own hand is the one that gets followed.
 fn World.press(edit self, at: Vec2) {
+  claim @tank.steps == old @tank.steps
+
   fed_before = @tank.ledger.fed
   @hand.press(at, edit @tank)
   if @hand.tool == :follow { @follower = follower.nearest_to(at, @tank) }
@@ -76,15 +97,23 @@ fn World.press(edit self, at: Vec2) {
 // Lets this many seconds pass, in which the tank runs at `speed` times its usual rate. Steps are
 // all the same length, however long a frame takes.
 pub fn World.advance(edit self, seconds: F32, speed: F32) {
+  // No nitrogen comes or goes while nobody tends the tank.
+  claim if (old self).is_left_alone() { @has_same_count_as(old self) }
+
   @hand.work(seconds, edit @tank)
   @unspent += seconds * speed
   while @unspent >= step_seconds {
+    invariant if (old self).is_left_alone() { @is_left_alone() and @has_same_count_as(old self) }
+
     @step()
     @unspent -= step_seconds
   }
 }
 
 fn World.step(edit self) {
+  claim @tank.steps == old @tank.steps + 1
+  claim if (old self).is_left_alone() { @is_left_alone() and @has_same_count_as(old self) }
+
   if @tank.steps % steps_per_second == 0 { @do_rounds() }
   @tank.step()
   if edit @follower is some(followed) { followed.watch(@tank) }

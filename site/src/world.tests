@@ -2,8 +2,10 @@ import random
 import shading { vec2 }
 import ./keeper/reading { Reading, Verdict }
 import ./rules/grid
+import ./rules/ledger { Ledger }
 import ./rules/patch { Kind }
 import ./rules/unit { Form }
+import ./tank/gravel { Gravel }
 import ./tank/tank { expect_real_surfaces }
 
 // Runs the world, reads it at every step, and lists the verdicts in the order that they come up.
@@ -118,6 +120,53 @@ test "whatever the keeper does, everything stays in the water, and each plant ma
   for _ in 0..300 {
     world.obey(random_order(edit rng))
     world.advance(0.1, F32(rng.between(1, 3)))
+    expect_in_order(world.tank)
+  }
+}
+
+// One use of a tool, between two places that are given in 256ths of the picture, or a button.
+type Move = drag(Tool, (u8, u8), (u8, u8)) | overfeed | change_water | start_empty | hire_sitter
+type Moves = List<Move> where it.size <= 12
+
+fn place(given: (u8, u8)) -> Vec2 {
+  vec2(F32(given.0) * 67 / 255 - 1.5, F32(given.1) * 45 / 255 - 6)
+}
+
+fn orders_for(move: Move) -> List<Order> {
+  match move {
+    :drag(tool, from, to) => [:release, :pick_up(tool), :press(place(from)), :move_to(place(to))]
+    :overfeed => [:overfeed]
+    :change_water => [:change_water]
+    :start_empty => [:start_empty]
+    :hire_sitter => [:hire_sitter(true)]
+  }
+}
+
+// This is much quicker to make than the opening tank. It has gravel, grown plants and nitrate.
+fn small_world() -> World {
+  var layout = Layout { ..Layout.bare(), gravel: Gravel.banked() }, nitrogen = Ledger()
+  for plot, x in [F32(1), 30, 32, 63] {
+    expect layout.garden.plant(x, layout.gravel)
+    for _ in 0..6 { established.add_nitrate(edit nitrogen, vec2(x, 20)) }
+    layout.garden.take_up_all(plot, edit nitrogen)
+  }
+
+  for k in 0..16 {
+    established.add_nitrate(edit nitrogen, vec2(F32(k * 4), F32(k * 2)))
+  }
+
+  World { tank: Tank(layout, percent: 100, nitrogen: nitrogen), sitter: Sitter(is_on_duty: false) }
+}
+
+test "everything is in order after any drag or button, and in the time that follows" (
+  moves: Moves,
+) {
+  set_time_limit(8m)
+  var world = small_world()
+  for move in moves {
+    for order in orders_for(move) { world.obey(order) }
+    expect_in_order(world.tank)
+    world.advance(0.3, 1)
     expect_in_order(world.tank)
   }
 }

@@ -77,6 +77,9 @@ fn report_on(world: World) {
 
 // The world keeps nothing on the GPU, so it outlasts the loss of one.
 task play {
+  // There's one world for as long as the page is open.
+  claim before World.established() { not World.established called }
+
   var world = World.established(), last_frame = await Window.next_frame()
   var last_report = last_frame - report_gap
   loop {

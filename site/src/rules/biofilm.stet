@@ -26,9 +26,16 @@ pub spec fn has_not_grown(before: Biofilm, after: Biofilm) -> Bool {
   every id: PatchId { after.patches[id].has_not_grown_since(before.patches[id]) }
 }
 
+pub spec fn Biofilm.is_bare(self) -> Bool {
+  every colony in @patches {
+    every kind: Kind { colony.population(kind) == 0 }
+  }
+}
+
 // A tank's surfaces, each `percent` covered with bacteria, and its sponge.
 pub fn Biofilm.new(surfaces: [Surface; cell_count], percent: u8, sponge_percent: u8) -> Biofilm {
   claim every cell: Cell { result.patches[cell].surface == surfaces[cell] }
+  claim if percent == 0 and sponge_percent == 0 { result.is_bare() }
 
   var patches = [Patch(:sponge, sponge_percent); patch_count]
   for cell in 0..cell_count { patches[cell] = Patch(surfaces[cell], percent) }
@@ -54,11 +61,7 @@ pub fn Biofilm.scrub(edit self, id: PatchId) {
 
 // Kills this share of the bacteria everywhere.
 pub fn Biofilm.thin(edit self, percent: u8) {
-  claim if percent >= 100 {
-    every colony in @patches {
-      every kind: Kind { colony.population(kind) == 0 }
-    }
-  }
+  claim if percent >= 100 { @is_bare() }
 
   for id in 0..patch_count { @patches[id].thin(percent) }
 }

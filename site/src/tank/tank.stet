@@ -99,6 +99,8 @@ spec fn is_up_to_date(film: Biofilm, layout: Layout) -> Bool {
 // A tank whose sponge is `percent` covered with bacteria, and whose other surfaces have fewer.
 pub fn Tank.new(take layout: Layout, percent: u8 = 0, take nitrogen: Ledger = Ledger()) -> Tank {
   proved require layout.garden.is_built_from(nitrogen)
+  claim identical(result.ledger, nitrogen)
+  claim if percent == 0 { result.biofilm.is_bare() }
 
   layout.garden.survey()
   film = Biofilm(layout.surfaces(), percent / 4, percent)
@@ -265,9 +267,7 @@ pub fn Tank.scrub_near(edit self, at: Vec2, reach: F32) {
 }
 
 pub fn Tank.scrub_everything(edit self) {
-  claim every colony in @biofilm.patches {
-    every kind: Kind { colony.population(kind) == 0 }
-  }
+  claim @biofilm.is_bare()
 
   @biofilm.thin(100)
 }
