@@ -54,6 +54,16 @@ pub fn Reading.new(tank: Tank) -> Reading {
   claim (result.verdict is :few_bacteria | :gathered_waste | :healthy)
     == is_otherwise_well(tank, result.tally)
 
+  // The keeper is never told of a wave that isn't there, nor that a tank with nitrogen has none.
+  claim if result.verdict == :ammonia_wave {
+    result.tally.of(:ammonia) >= max(result.tally.of(:nitrite), 1)
+  }
+
+  claim if result.verdict == :unfed { tank.ledger.units.is_empty() }
+
+  // Each of the other lines is shown just when it's the first that applies.
+  claim if first_warning(tank, result.tally) is some(line) { result.verdict == line }
+
   tally = Tally(tank.ledger.units)
   Reading {
     tally,
@@ -78,6 +88,17 @@ spec fn is_otherwise_well(tank: Tank, tally: Tally) -> Bool {
     and tank.ledger.has_room_for_flake()
     and max(tally.of(:ammonia), tally.of(:nitrite)) <= 950
     and tally.of(:nitrate) <= 2200
+}
+
+// The first seven rows of README.md's table.
+spec fn first_warning(tank: Tank, tally: Tally) -> Verdict? {
+  if tank.siphon.phase is :draining | :filling { return :changing_water }
+  if tank.ledger.units.size + 24 > 14_000 { return :full }
+  if tank.ledger.fed == 0 { return :unfed }
+  if tally.of(:nitrite) > max(tally.of(:ammonia), 950) { return :nitrite_wave }
+  if tally.of(:ammonia) > 950 { return :ammonia_wave }
+  if not tank.layout.filter.is_running { return :pump_off }
+  if tally.of(:nitrate) > 2200 { :much_nitrate } else { none }
 }
 
 fn verdict_on(tank: Tank, tally: Tally) -> Verdict {
