@@ -11,6 +11,8 @@ pub type Phase = idle | draining | filling
 
 // `level` is how far down the surface is.
 pub type Siphon { pub readonly phase: Phase = :idle, pub readonly level: F32 = 0 }
+  // The surface never goes lower than a third of the way down.
+  claim 0 <= @level <= 12
 
 pub fn Siphon.new() -> Siphon { Siphon {} }
 
@@ -19,6 +21,8 @@ pub fn Siphon.start(edit self) {
 }
 
 pub fn Siphon.step(edit self, seconds: F32) {
+  proved require 0 <= seconds <= 1
+
   match @phase {
     :idle => return
     :draining => @level = min(@level + speed * seconds, lowest_level)

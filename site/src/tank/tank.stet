@@ -187,6 +187,16 @@ fn Tank.move_water(edit self, seconds: F32) {
 fn Tank.move_surface(edit self) {
   claim old @siphon.phase == :draining or identical(@ledger, old @ledger)
 
+  // A water change takes all that's dissolved above the surface, and nothing else.
+  claim if old @siphon.phase == :draining {
+    every unit in @ledger.units { not (unit.is_dissolved() and unit.at.y < @siphon.level) }
+  }
+
+  claim every unit in old @ledger.units {
+    (unit.is_dissolved() and unit.at.y < @siphon.level)
+      or any kept in @ledger.units { kept.id == unit.id }
+  }
+
   is_draining = @siphon.phase == :draining
   @siphon.step(step_seconds)
   if is_draining { @ledger.drain(@siphon.level) }
