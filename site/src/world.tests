@@ -180,6 +180,18 @@ test "the sitter's first meal is followed, until the keeper feeds a pinch by han
   expect world.follower?.latest.id == world.tank.ledger.fed - 1
 }
 
+test "the sitter doesn't feed on top of the keeper's own pinch" {
+  var world = small_world()
+  world.obey(:hire_sitter(true))
+  world.advance(10, 1)
+  feed_pinch(edit world)
+  fed = world.tank.ledger.fed
+  world.advance(14, 1)
+  expect world.tank.ledger.fed == fed
+  world.advance(3, 1)
+  expect world.tank.ledger.fed == fed + 14 * 24
+}
+
 // ## The advice
 
 const too_few = "There are too few bacteria. Feed lightly while they grow."

@@ -1,5 +1,7 @@
 import shading { vec2 }
+import ../rules/ledger { Ledger }
 import ../tank/established
+import ../tank/gravel { Gravel }
 import ../tank/layout { Layout }
 
 fn follow_for(edit follower: Follower, edit tank: Tank, seconds: Int) {
@@ -39,6 +41,22 @@ test "the story says how a unit left the tank" {
   leaf.watch(tank)
   expect shallow.story.last()?.text == "Gone with the old water"
   expect leaf.story.map(chapter => chapter.text) == ["In a leaf", "Pruned away"]
+}
+
+test "the story says where the bacteria ate" {
+  (at, where_eaten) = each((vec2(6.5, 12), "in the sponge"), (vec2(60, 33), "in the gravel"))
+  var nitrogen = Ledger()
+  nitrogen.add_flake(at)
+  for index in 0..nitrogen.units.size {
+    if nitrogen.units[index].state == :flake { nitrogen.change(index, :ammonia) }
+  }
+
+  var tank =
+    Tank(Layout { ..Layout.bare(), gravel: Gravel.banked() }, percent: 100, nitrogen: nitrogen)
+  tank.run_pump(false)
+  var follower = newest(tank) else panic("it has just been fed")
+  while follower.story.size == 1 and tank.time() < 20 { follow_for(edit follower, edit tank, 1) }
+  expect follower.story[1].text == "Made into nitrite {where_eaten}"
 }
 
 test "a tap picks nothing where there's no nitrogen near" {

@@ -2,6 +2,7 @@ import ../rules/patch { Surface }
 import ../rules/tally { Tally }
 import ../rules/unit { Form }
 import ./established
+import ./fish { Fish }
 import ./gravel { Gravel }
 
 pub fn run_for(edit tank: Tank, seconds: Int) {
@@ -81,6 +82,71 @@ test "a water change takes about a third of what's dissolved, and fills the tank
 
   run_for(edit tank, 5)
   expect tank.siphon.level == 0 and tank.filter().is_running
+}
+
+test "waste spreads from cell to cell in still water, and none of it jumps" {
+  var nitrogen = Ledger()
+  for _ in 0..4 { established.add_nitrate(edit nitrogen, vec2(30.5, 18.5)) }
+  var tank = Tank(Layout.bare(), nitrogen: nitrogen)
+  tank.school = School(0)
+  tank.run_pump(false)
+  run_for(edit tank, 10)
+  expect Set.of(tank.ledger.units.map(unit => unit.cell)).size > 30
+  expect tank.ledger.units.all(unit => (unit.velocity * step_seconds).length() < 0.1)
+}
+
+test "ammonia and nitrite make a fish gasp, and nitrate doesn't" {
+  (form, gasps) = each((Form.ammonia, true), (Form.nitrite, true), (Form.nitrate, false))
+  var nitrogen = Ledger(), fish = Fish(vec2(30, 18), 5)
+  for _ in 0..14 { nitrogen.add_flake(vec2(33, 18)) }
+  for index in 0..nitrogen.units.size {
+    if nitrogen.units[index].state == :flake { nitrogen.change(index, :ammonia) }
+    if nitrogen.units[index].state == :ammonia and form != :ammonia {
+      nitrogen.change(index, :nitrite)
+    }
+
+    if nitrogen.units[index].state == :nitrite and form != :nitrite {
+      nitrogen.change(index, :nitrate)
+    }
+  }
+
+  for _ in 0..10 { fish.look_around(0, nitrogen.units, Layout.bare()) }
+  expect fish.is_gasping() == gasps
+}
+
+test "each unit in a plant settles at a place of its own, in the lowest leaves first" {
+  tank = established.tank()
+  var places = Map<Int, Vec2>()
+  for unit in tank.ledger.units {
+    if unit.state is :leaf(1, rank) and unit.age > 10 { places[rank] = unit.at }
+  }
+
+  stem = tank.layout.garden.plots[1] else panic("it's planted")
+  expect places.size >= 7 * 24
+  for rank, at in places {
+    leaf = stem.leaves[8 + rank / 6]
+    expect (at - leaf.base).length() < leaf.span.length()
+    expect places.count((_, other) => other == at) == 1
+  }
+}
+
+test "a heap of gravel lifts the filter and the plants that it reaches" {
+  var tank = Tank(Layout.bare())
+  tank.move_filter(vec2(30, 36))
+  tank.plant(30)
+  for _ in 0..36 { tank.pour_gravel(30) }
+  expect tank.layout.gravel.heights[30] == 6
+  expect tank.layout.filter.top + 16 == 36 - 6 - 2
+  expect ((tank.layout.garden.plots[0]?.root().y else 0) - 30.9).abs() < 0.01
+  expect stale_cells(tank).is_empty()
+}
+
+test "scrubbing the gravel clears it there, and nowhere else" {
+  var tank = Tank(Layout { ..Layout.bare(), gravel: Gravel.banked() }, percent: 100)
+  before = tank.biofilm.population(:nitrite_eaters)
+  tank.scrub_near(vec2(60, 33), 1)
+  expect tank.biofilm.patches[grid.cell(59, 32)].population(:nitrite_eaters) == 0
+  expect tank.biofilm.population(:nitrite_eaters) == before - 4 * 50
 }
 
 fn in_sponge(tank: Tank) -> Int {
