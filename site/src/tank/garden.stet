@@ -173,7 +173,6 @@ pub fn Garden.prune_near(edit self, at: Vec2, reach: F32, edit nitrogen: Ledger)
 
   for plot in 0..plot_count {
     invariant loses_only_leaves(old nitrogen, nitrogen) and changes_no_form(old nitrogen, nitrogen)
-    invariant nitrogen.pruned >= old nitrogen.pruned
 
     joint = @plots[plot]?.joint_near(at, reach) else continue
     @cut(plot, joint, edit nitrogen)

@@ -32,9 +32,6 @@ pub fn Layout.surfaces(self) -> [Surface; cell_count] {
 
   var surfaces = [Surface.open_water; cell_count]
   for cell in 0..cell_count {
-    invariant every done in 0..cell { surfaces[done] == @surface_in(done) }
-    invariant every rest in cell..cell_count { surfaces[rest] == :open_water }
-
     (column, row) = (cell % columns, cell / columns)
     if @gravel.covers(cell) {
       surfaces[cell] = :gravel

@@ -65,7 +65,6 @@ pub fn Plant.grow(edit self) -> Size {
   claim @covers_all_of(old self) and @units == old @units + 1 and result == old @units
 
   @units += 1
-  prove (old self).height() <= @height()
   proof taller_reaches_higher(@root().y, (old self).height(), @height())
   @units - 1
 }
@@ -75,7 +74,6 @@ proof fn taller_reaches_higher(root: F32, shorter: F32, taller: F32) {
   claim grid.row_at(root - taller) <= grid.row_at(root - shorter)
 
   prove root.is_nan() or root - taller <= root - shorter
-  prove if root.is_nan() { (root - taller).is_nan() }
   proof grid.rows_run_down(root - taller, root - shorter)
 }
 

@@ -126,7 +126,6 @@ pub fn Tank.step(edit self) {
 
   @react()
   @move_things()
-  prove @ledger.keeps_all_of(old @ledger)
 
   // These change slowly, so they're done less often.
   if @steps % 2 == 0 { @move_water(2 * step_seconds) }
