@@ -33,20 +33,30 @@ The 5,000 is a rule of thumb. It doesn't depend on how much waste there is, and 
 
 ## The rules
 These are proved, for everything that can be done to a tank:
-- **Every unit stays counted.** All that was ever fed equals what's in the tank, plus what was drained, plus what was pruned, and no unit is there twice. Units leave only by pruning or while the water is being drained. Pruning takes nothing but leaves, and draining nothing but what's dissolved. The figures that are worked out for the panel are the tank's own, and add up.
-- **The forms follow in order.** A unit arrives as food, and can only move on to the next of ammonia, nitrite, nitrate and leaf. It never goes back or skips one.
+- **Every unit stays counted.** All that was ever fed equals what's in the tank, plus what was drained, plus what was pruned, and no unit is there twice. Every flake that there's room for is counted. The figures that are worked out for the panel are the tank's own, and add up.
+- **Units leave only by pruning or a water change.** Pruning takes nothing but leaves. A water change takes no leaf or food, only what's dissolved above the falling surface, which never goes below a third of the way down.
+- **Only Empty tank restarts the count.** No other order does, nor any amount of time. The page makes one world, and sends that order only after you've said yes.
+- **The forms follow in order.** A unit arrives as food, and can only move on to the next of ammonia, nitrite, nitrate and leaf. It never goes back, and moves on by one form at most in a step, even while water drains. Nothing that the keeper or the sitter does changes a form.
 - **Bacteria multiply only where they have a surface, food and oxygen.** A colony grows in a step only if it's on a surface, and a cell that touches it held a unit of that kind's food and at least a fifth of the oxygen that water can hold. A colony never outgrows its surface, nothing that the keeper does adds to one, and scrubbing everything leaves none.
-- **The advice never says that the bacteria are keeping up while either kind numbers fewer than 5,000, or a fish is gasping.** Each of the last three lines of advice is chosen just when the table says, from the same tank at the same moment as the panel's figures.
+- **Those surfaces and cells are the real ones.** The bacteria's surfaces match the gravel, glass, sponge and plants as they stand, so pruning or digging takes one away at once. Only a plant's new growth lags, by up to a second. A unit is always counted in the cell that its place lies in, or the nearest if it's outside the water.
+- **Each plant is exactly as large as the units that it holds,** with one at each rank from its root to its tip, and every leaf unit is in a plant. A cut at a joint takes what's above it, and nothing of another plant.
+- **The hand and the sitter keep to their jobs.** Of the tools, only Feed adds nitrogen and only Prune takes any out. The sitter never pulls up a plant, and does nothing when switched off. With the sitter off, no tool pressed and no water draining, no nitrogen comes or goes.
+- **The advice never says that the bacteria are keeping up while either kind numbers fewer than 5,000, or a fish is gasping.** Each line of advice is chosen just when the table says, from the same tank at the same moment as the panel's figures.
 
-The proofs say what can't happen. That the cycle does run is only tested, as are:
-- the waves after overfeeding or scrubbing, and that the sitter keeps the tank healthy for five minutes;
-- which cell a unit is in, which surface a cell touches, and how water and oxygen move;
-- that each plant is as large as the units that it holds, and which units a cut or a water change takes;
-- which of the first seven lines of advice is chosen;
-- the fish, including when they gasp, the tools, the words that the page shows, and what's drawn. The picture tests use a software GPU, so the frame rate on a real one hasn't been measured.
+The proofs mostly say what can't happen, and they stop at the world's own values. These are only tested:
+- that the cycle does run, the waves after overfeeding or scrubbing, and that the sitter keeps the tank healthy for five minutes;
+- how water, oxygen and units move, and that they stay in the tank;
+- which cells a plant of a given size covers, that its root follows the gravel, and which nitrate it takes up;
+- where a tool acts, such as which joint a drag cuts, and when the sitter does each job;
+- the fish, including when they gasp, and the followed unit's story;
+- that the page passes the world just the orders that were sent, and the words that it shows;
+- what's drawn, including that a unit is drawn at its place, up to one step behind. The picture tests use a software GPU, so the frame rate on a real one hasn't been measured.
+
+No rule rests on a check at run time. But it isn't proved that the page never panics: some indexes and counts are still checked as it runs.
 
 ## What's simplified
 - Fish, bacteria and a cutting's first four joints hold none of the counted nitrogen, and leaves never rot.
+- As a surface, a plant is an upright box of cells, however it sways.
 - A bare surface is colonized by strays, which aren't counted as bacteria until they've had a meal.
 - A tank holds at most 14,000 units, and takes no more food when it's full.
 - The first tank comes with bacteria, grown plants and some nitrate. That nitrogen was hurried through its forms in order, and is counted as fed. An empty tank starts a new count.
@@ -58,7 +68,7 @@ It's all in site/src. The simulation runs on the CPU, and the GPU draws it.
 |-|-|
 | rules/ | The ledger of units and the bacteria, with most of the claims. Start with ledger.stet and biofilm.stet. |
 | tank/ | The current, gravel, filter, plants and fish. tank.stet steps them, and has the claims about the whole tank. |
-| keeper/ | The tools, the sitter, the test kit and the followed unit. world.stet joins them to the tank. |
+| keeper/ | The tools, the sitter, the test kit and the followed unit. world.stet joins them to the tank, and claims that the count goes on. |
 | draw/ | The shaders. scene.stet has the order in which they're drawn. |
 | page/ | The page's state and controls, which app.stet lays out. |
 

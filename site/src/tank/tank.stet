@@ -47,6 +47,7 @@ pub type Tank {
   claim every method { follows_in_order(old @ledger, @ledger) }
   // Nothing that the keeper does changes a unit's form.
   claim every method except [step, react] { changes_no_form(old @ledger, @ledger) }
+  // The count goes on, and time passes only in a step.
   claim every pub method { @continues(old self) }
   claim every method except [step] { @steps == old @steps }
   // Water drains only once someone has begun a water change.
