@@ -27,6 +27,14 @@ test "a flake falls in one piece, and comes to rest on the gravel" {
   expect crumbs[0].velocity == Vec2.zero()
 }
 
+test "a flake that lands on a filter at the surface rots there" {
+  var tank = Tank(Layout.bare())
+  tank.move_filter(vec2(30, 0))
+  tank.sprinkle(30, 1, 0)
+  run_for(edit tank, 60)
+  expect tank.layout.filter.top == 0 and count(tank, :food) == 0
+}
+
 test "in a new tank, ammonia peaks first, then nitrite, and then nitrate is left" {
   set_time_limit(120s)
   var tank = graveled(), ammonia = List<Int>(), nitrite = List<Int>()
