@@ -35,6 +35,29 @@ test "a flake that lands on a filter at the surface rots there" {
   expect tank.layout.filter.top == 0 and count(tank, :food) == 0
 }
 
+// `heap` is where gravel is piled as high as it goes.
+type Arrangement { filter: Filter, heap: grid.Column?, has_fish: Bool, is_changing_water: Bool }
+
+test "every flake starts to rot, wherever it falls and however the tank is arranged" (
+  given: Arrangement,
+) {
+  set_time_limit(8m)
+  var layout = Layout { ..Layout.bare(), filter: given.filter }
+  if given.heap is some(column) {
+    for _ in 0..200 { layout.gravel.pour(column) }
+  }
+
+  var tank = Tank(layout)
+  tank.move_filter(given.filter.center())
+  if not given.has_fish { tank.school = School(0) }
+  if given.is_changing_water { tank.change_water() }
+  for k in 0..=16 { tank.sprinkle(F32(k * 4), 1, 0) }
+  run_for(edit tank, 30)
+  for flake in 0..=16 {
+    expect tank.ledger.units.count(unit => unit.id / 24 == flake and unit.form() == :food) < 24
+  }
+}
+
 test "in a new tank, ammonia peaks first, then nitrite, and then nitrate is left" {
   set_time_limit(120s)
   var tank = graveled(), ammonia = List<Int>(), nitrite = List<Int>()
