@@ -17,8 +17,11 @@ pub fn step(edit nitrogen: Ledger, layout: Layout, level: F32, edit dice: Dice) 
   }
 }
 
-// The share of such food that goes in a second. A flake keeps for as long as it floats.
+// The share of such food that goes in a second. A flake keeps while it's in the air or floats free,
+// since it soon sinks. One that has come to rest rots there, even at the surface.
 fn rate_of(food: Unit, layout: Layout, level: F32) -> F32 {
   if food.state != :flake { return 0.13 }
-  if food.at.y <= level { 0 } else if drift.is_at_rest(food, layout) { 0.11 } else { 0.035 }
+  if food.at.y < level { return 0 }
+  if drift.is_at_rest(food, layout) { return 0.11 }
+  if food.at.y == level { 0 } else { 0.035 }
 }
