@@ -161,6 +161,24 @@ test "each unit in a plant settles at a place of its own, in the lowest leaves f
   }
 }
 
+// A fully grown plant at each of these places. The species take turns.
+pub fn planted_at(places: [F32], filter: Filter) -> Tank {
+  var layout = Layout { gravel: Gravel.banked(), filter }, nitrogen = Ledger()
+  for plot, x in places {
+    expect layout.garden.plant(x, layout.gravel)
+    for _ in 0..12 { established.add_nitrate(edit nitrogen, vec2(x, 20)) }
+    layout.garden.take_up_all(plot, edit nitrogen)
+  }
+
+  Tank(layout, percent: 100, nitrogen: nitrogen)
+}
+
+test "a plant by the wall keeps its leaves inside the glass" {
+  var tank = planted_at([0, 64], Filter { left: 3, top: 2 })
+  run_for(edit tank, 10)
+  expect tank.ledger.units.count(unit => not (0 <= unit.at.x <= 64)) == 0
+}
+
 test "a heap of gravel lifts the filter and the plants that it reaches" {
   var tank = Tank(Layout.bare())
   tank.move_filter(vec2(30, 36))
