@@ -88,12 +88,19 @@ fn random_order(edit rng: random.Rng) -> Order {
   }
 }
 
+// The tank has no lid.
+fn is_within_glass(at: Vec2) -> Bool { 0 <= at.x <= grid.width and at.y <= grid.depth }
+
 fn expect_in_order(tank: Tank) {
   for unit in tank.ledger.units {
-    expect unit.cell == grid.cell_at(unit.at)
-    if unit.is_dissolved() {
-      expect 0 <= unit.at.x <= grid.width and tank.siphon.level <= unit.at.y <= grid.depth
-    }
+    expect unit.cell == grid.cell_at(unit.at) and is_within_glass(unit.at)
+    if unit.is_dissolved() { expect unit.at.y >= tank.siphon.level }
+  }
+
+  for plot in tank.layout.garden.plots {
+    stem = plot else continue
+    expect stem.joints[1..].all(is_within_glass)
+    expect stem.leaves.all(leaf => is_within_glass(leaf.base + leaf.span))
   }
 
   // Each plant is exactly as large as the units that it holds.
