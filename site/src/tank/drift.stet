@@ -10,7 +10,7 @@ pub const steps_per_second = 30
 pub const step_seconds: F32 = 1.0 / 30.0
 
 // How near to the glass anything can come.
-const margin: F32 = 0.15
+pub const margin: F32 = 0.15
 
 // A dissolved unit goes with the current, and wanders a little, so it spreads from cell to cell
 // even where the water is still. `level` is how far down the surface is.

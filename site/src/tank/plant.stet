@@ -2,6 +2,7 @@
 import shading { Vec2, direction, mix, random, saturate, sin, smoothstep, vec2 }
 import ../rules/grid { Cell, Column, Row, columns }
 import ./current { Current }
+import ./drift { margin }
 
 // A stem has a joint, with two leaves, for each cell of its length.
 pub table Species | max_joints: Size | leaf_length: F32 {
@@ -123,7 +124,7 @@ pub fn Plant.sway(edit self, water: Current, level: F32, time: F32, seconds: F32
     lean = (random(@seed) - 0.5) * 3 + sin(time * 0.8 + F32(k) * 0.3 + F32(@seed % 50)) * 1.6
     moved = joint + (vec2(lean, -11) + water.velocity_at(joint) * 0.5) * seconds
     under = vec2(moved.x, max(moved.y, level + 0.6))
-    @joints[k] = below + (under - below).normalize_or_zero()
+    @joints[k] = within_glass(below + (under - below).normalize_or_zero())
   }
 
   @length = mix(@length, @height(), seconds * 2)
@@ -141,5 +142,10 @@ fn Plant.leaf(self, index: Size, time: F32) -> Leaf {
   base = @point_at(distance)
   upward = (base - @point_at(max(distance - 0.5, 0))).normalize_or_zero()
   size = @species.leaf_length * (0.75 + variation * 0.4) * maturity.sqrt()
-  Leaf { base, span: upward.rotate(direction(angle)) * size }
+  Leaf { base, span: within_glass(base + upward.rotate(direction(angle)) * size) - base }
+}
+
+// A stem or a leaf that meets the glass bends along it.
+fn within_glass(at: Vec2) -> Vec2 {
+  vec2(shading.clamp(at.x, margin, grid.width - margin), min(at.y, grid.depth - margin))
 }
