@@ -198,6 +198,23 @@ test "scrubbing the gravel clears it there, and nowhere else" {
   expect tank.biofilm.population(:nitrite_eaters) == before - 4 * 50
 }
 
+fn on_leaves(tank: Tank) -> Int {
+  tank.biofilm.patches
+    .filter(colony => colony.surface == :leaf)
+    .sum(colony => colony.population(:ammonia_eaters))
+}
+
+test "scrubbing along a plant that leans in the current wipes off its bacteria" {
+  var tank = planted_at([55, 22], Filter { left: 3, top: 2 })
+  tank.cut(0, 0)
+  run_for(edit tank, 10)
+  stem = tank.layout.garden.plots[1] else panic("it's planted")
+  expect on_leaves(tank) > 500 and (stem.tip().x - stem.root().x).abs() > 4
+
+  for joint in copy stem.joints { tank.scrub_near(joint, 3) }
+  expect on_leaves(tank) == 0
+}
+
 fn in_sponge(tank: Tank) -> Int {
   tank.biofilm.patches[cell_count..].sum(colony => colony.population(:ammonia_eaters))
 }
