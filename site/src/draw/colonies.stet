@@ -3,7 +3,7 @@ import gpu
 import graphics { RenderPass }
 import shading { Quad, Rgb, Vec2, black, rgb, sin, smoothstep, sqrt, vec2 }
 import ../rules/grid { Cell, cell_count }
-import ../rules/patch { Kind, Surface }
+import ../rules/patch { Kind, Patch, Surface }
 import ../tank/tank { Tank }
 import ./shapes { dot_at }
 import ./stage { Stage, ammonia_color, nitrite_color }
@@ -11,9 +11,13 @@ import ./stage { Stage, ammonia_color, nitrite_color }
 // How thickly each kind covers a surface, from 0.0 to 1.0.
 pub data Density { ammonia_eaters: F32 = 0, nitrite_eaters: F32 = 0 }
 
-// The root makes a thin film visible beside a crowded sponge.
+// The bacteria that the water in a cell touches.
 pub fn density_at(tank: Tank, cell: Cell) -> Density {
-  colony = tank.biofilm.patches[tank.contacts[cell]]
+  density_of(tank.biofilm.patches[tank.contacts[cell]])
+}
+
+// The root makes a thin film visible beside a crowded sponge.
+pub fn density_of(colony: Patch) -> Density {
   Density {
     ammonia_eaters: sqrt(F32(colony.population(:ammonia_eaters)) / F32(Surface.sponge.room)),
     nitrite_eaters: sqrt(F32(colony.population(:nitrite_eaters)) / F32(Surface.sponge.room)),

@@ -78,9 +78,10 @@ fn add_pieces(edit all: List<Piece>, stem: Plant, tank: Tank) {
     youth = exp((F32(index / 2) - stem.length) * 0.3)
     shade = 0.45 + random(index) * 0.8
 
-    // A leaf's bacteria are kept in the cell where it would be if the stem stood upright.
+    // A leaf's bacteria are kept in the cell where it would be if the stem stood upright. A sponge
+    // in that cell has its own.
     upright = stem.root() + vec2(shading.sign(leaf.span.x) * 0.8, -F32(index / 2) - 0.7)
-    bacteria = colonies.density_at(tank, grid.cell_at(upright))
+    bacteria = colonies.density_of(tank.biofilm.patches[grid.cell_at(upright)])
     all.push(Piece {
       base: leaf.base,
       span: leaf.span,

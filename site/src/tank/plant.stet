@@ -97,6 +97,21 @@ pub fn Plant.joint_near(self, at: Vec2, reach: F32) -> Size? {
   if F32(joint) <= @length { joint } else { none }
 }
 
+// The cells that it covers when upright, and whose part of it is now within `reach` of a place.
+pub fn Plant.cells_near(self, at: Vec2, reach: F32) -> List<Cell> {
+  var near = List<Cell>()
+  for row in @top_row()..grid.rows {
+    for column in @left_column()..=@right_column() {
+      cell = grid.cell(column, row)
+      from_root = grid.center_of(cell) - @root()
+      swayed = @point_at(shading.clamp(-from_root.y, 0, @length)) + vec2(from_root.x, 0)
+      if (swayed - at).length() <= reach { near.push(cell) }
+    }
+  }
+
+  near
+}
+
 // The place, on a leaf's midrib, for the unit of this rank.
 pub fn Plant.place_for(self, rank: Size) -> Vec2 {
   leaf = @leaves.get(cutting_joints * 2 + rank / units_per_leaf) else return @tip()

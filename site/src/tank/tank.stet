@@ -274,6 +274,14 @@ pub fn Tank.scrub_near(edit self, at: Vec2, reach: F32) {
   for cell in 0..cell_count {
     if (grid.center_of(cell) - at).length() <= reach { @biofilm.scrub(@contacts[cell]) }
   }
+
+  // A plant's bacteria are kept where it would stand upright, which may be far from its leaves.
+  for plot in @layout.garden.plots {
+    stem = plot else continue
+    for cell in stem.cells_near(at, reach) {
+      if @biofilm.patches[cell].surface == :leaf { @biofilm.scrub(cell) }
+    }
+  }
 }
 
 pub fn Tank.scrub_everything(edit self) {

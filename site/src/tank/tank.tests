@@ -211,6 +211,10 @@ test "scrubbing along a plant that leans in the current wipes off its bacteria" 
   stem = tank.layout.garden.plots[1] else panic("it's planted")
   expect on_leaves(tank) > 500 and (stem.tip().x - stem.root().x).abs() > 4
 
+  before = on_leaves(tank)
+  tank.scrub_near(stem.tip(), 3)
+  expect before * 3 / 4 < on_leaves(tank) < before
+
   for joint in copy stem.joints { tank.scrub_near(joint, 3) }
   expect on_leaves(tank) == 0
 }
