@@ -25,6 +25,10 @@ pub type Follower {
   pub readonly has_left: Bool = false,
   start: Size,
 }
+  // The story is up to date, and never has a unit leave the tank as food.
+  claim @story.size > 0
+    and @story[@story.size - 1].form == if @has_left { none } else { some(@latest.form()) }
+  claim every k in 1..@story.size { @story[k].form is not none or @story[k - 1].form != :food }
 
 pub fn Follower.new(followed: Unit, tank: Tank) -> Follower {
   opening = Chapter { second: 0, form: followed.form(), text: introduce(followed.state) }
