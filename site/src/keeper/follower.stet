@@ -57,21 +57,28 @@ fn Follower.second(self, tank: Tank) -> Size { (tank.steps - @start) / drift.ste
 pub fn Follower.watch(edit self, tank: Tank) {
   if @has_left { return }
   now = tank.ledger.find(@latest.id) else {
+    // Food can't leave, so it turned into ammonia in the same step that drained it.
+    if @latest.form() == :food { @tell_of_change(:ammonia, tank) }
+
     text = if @latest.form() == :leaf { "Pruned away" } else { "Gone with the old water" }
     @story.push(Chapter { second: @second(tank), form: none, text })
     @has_left = true
     return
   }
 
-  if now.state != @latest.state {
-    surface = tank.biofilm.patches[tank.contacts[@latest.cell]].surface
-    text = describe(@latest.state, now.state, surface)
-    @story.push(Chapter { second: @second(tank), form: now.form(), text })
-  }
-
+  if now.state != @latest.state { @tell_of_change(now.state, tank) }
   if @trail.size == trail_steps { _ = @trail.remove(0) }
   @trail.push(Footstep { at: now.at, form: now.form() })
   @latest = now
+}
+
+fn Follower.tell_of_change(edit self, state: State, tank: Tank) {
+  proved require not @has_left
+
+  surface = tank.biofilm.patches[tank.contacts[@latest.cell]].surface
+  (second, text) = (@second(tank), describe(@latest.state, state, surface))
+  @latest.state = state
+  @story.push(Chapter { second, form: @latest.form(), text })
 }
 
 table introduce(state: State) -> Str {

@@ -43,11 +43,10 @@ test "the story says how a unit left the tank" {
   expect leaf.story.map(chapter => chapter.text) == ["In a leaf", "Pruned away"]
 }
 
-// Spills food, changes the water after this many steps, and follows every unit of the spill.
-fn stories_of_a_spill(delay: Int) -> List<List<Chapter>> {
+test "no story says that a flake went with the old water" {
   var tank = Tank(Layout.bare(), percent: 100)
   tank.sprinkle(34, 170, 28)
-  for _ in 0..delay { tank.step() }
+  for _ in 0..90 { tank.step() }
   var followers = tank.ledger.units.map(unit => Follower(unit, tank))
   tank.change_water()
   while tank.siphon.phase == :draining {
@@ -55,11 +54,7 @@ fn stories_of_a_spill(delay: Int) -> List<List<Chapter>> {
     for edit follower in followers { follower.watch(tank) }
   }
 
-  followers.map(follower => follower.story)
-}
-
-test "no story says that a flake went with the old water" {
-  told = stories_of_a_spill(90).map(story => story.map(chapter => chapter.text))
+  told = followers.map(follower => follower.story.map(chapter => chapter.text))
   expect told.has(["In a flake of food", "Rotted into ammonia", "Gone with the old water"])
   expect told.count(texts => texts == ["In a flake of food", "Gone with the old water"]) == 0
 }
