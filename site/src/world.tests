@@ -199,6 +199,15 @@ test "the sitter doesn't feed on top of the keeper's own pinch" {
   expect world.tank.ledger.fed == fed + 14 * 24
 }
 
+test "gravel that's still falling doesn't land in the empty tank" {
+  var world = small_world()
+  for order in [Order.pick_up(:gravel), :press(vec2(30, -3)), :release] { world.obey(order) }
+  world.advance(1, 1)
+  world.obey(:start_empty)
+  world.advance(1, 1)
+  expect world.tank.layout.gravel.heights.sum() == 0 and world.hand.tool == :gravel
+}
+
 // ## The advice
 
 const too_few = "There are too few bacteria. Feed lightly while they grow."
