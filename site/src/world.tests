@@ -208,6 +208,19 @@ test "gravel that's still falling doesn't land in the empty tank" {
   expect world.tank.layout.gravel.heights.sum() == 0 and world.hand.tool == :gravel
 }
 
+test "nothing that was done to the old tank shows in an empty one" (moves: Moves) {
+  set_time_limit(8m)
+  var world = small_world()
+  for order in moves.flat_map(orders_for) { world.obey(order) }
+  world.obey(:start_empty)
+  world.advance(2, 1)
+
+  var fresh = World { tank: Tank(Layout.bare()), sitter: Sitter(is_on_duty: false) }
+  fresh.advance(2, 1)
+  is_fresh = World { ..world, hand: Hand() } == fresh
+  expect is_fresh
+}
+
 // ## The advice
 
 const too_few = "There are too few bacteria. Feed lightly while they grow."
