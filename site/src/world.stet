@@ -75,7 +75,7 @@ pub fn World.obey(edit self, order: Order) {
     :hire_sitter(is_on_duty) => @sitter.is_on_duty = is_on_duty
     :start_empty => self = World {
       tank: Tank(Layout.bare()),
-      hand: @hand,
+      hand: Hand(@hand.tool),
       sitter: Sitter(is_on_duty: false),
     }
   }

@@ -16,8 +16,7 @@ test "once Scrub has been dragged up a stem, none of its leaves shows any bacter
 
   for plot in 0..3 {
     stem = tank.layout.garden.plots[plot] else panic("it's planted")
-    var scrubbed = copy tank, hand = Hand(), drawn = List<Piece>()
-    hand.pick_up(:scrub)
+    var scrubbed = copy tank, hand = Hand(:scrub), drawn = List<Piece>()
     hand.press(stem.root(), edit scrubbed)
     for joint in stem.joints[..=stem.leaves.size / 2] { hand.move_to(joint, edit scrubbed) }
     add_pieces(edit drawn, stem, scrubbed)

@@ -24,7 +24,7 @@ const repeat_time: F32 = 0.06
 // `at` is none when the pointer is away. `due` is the seconds until a held tool repeats. `falling`
 // has the stones that have been poured and haven't landed.
 pub type Hand {
-  pub readonly tool: Tool = :feed,
+  pub readonly tool: Tool,
   pub readonly at: Vec2? = none,
   pub readonly is_pressed: Bool = false,
   pub readonly falling: List<Pebble> = [],
@@ -44,7 +44,7 @@ spec fn is_use_of(tool: Tool, before: Tank, after: Tank) -> Bool {
     and (tool == :prune or after.ledger.pruned == before.ledger.pruned)
 }
 
-pub fn Hand.new() -> Hand { Hand {} }
+pub fn Hand.new(tool: Tool = :feed) -> Hand { Hand { tool } }
 
 pub fn Hand.pick_up(edit self, tool: Tool) { (@tool, @is_pressed) = (tool, false) }
 

@@ -1,18 +1,12 @@
 import ../tank/established
 import ../tank/layout { Layout }
 
-fn holding(tool: Tool) -> Hand {
-  var hand = Hand()
-  hand.pick_up(tool)
-  hand
-}
-
 fn work_for(edit hand: Hand, tenths: Int, edit tank: Tank) {
   for _ in 0..tenths { hand.work(0.1, edit tank) }
 }
 
 test "a tap feeds one pinch there, and holding keeps sprinkling" {
-  var hand = holding(:feed), tank = Tank(Layout.bare())
+  var hand = Hand(:feed), tank = Tank(Layout.bare())
   hand.press(vec2(50, 20), edit tank)
   work_for(edit hand, 2, edit tank)
   expect tank.ledger.fed == 14 * 24
@@ -25,7 +19,7 @@ test "a tap feeds one pinch there, and holding keeps sprinkling" {
 }
 
 test "poured gravel falls and heaps up under the hand, and can be dug out again" {
-  var hand = holding(:gravel), tank = Tank(Layout.bare())
+  var hand = Hand(:gravel), tank = Tank(Layout.bare())
   hand.press(vec2(30, 5), edit tank)
   hand.release()
   expect tank.layout.gravel.heights.sum() == 0
@@ -39,7 +33,7 @@ test "poured gravel falls and heaps up under the hand, and can be dug out again"
 }
 
 test "one quick drag cuts every stem that it crosses, and moving without pressing cuts none" {
-  var hand = holding(:prune), tank = established.tank()
+  var hand = Hand(:prune), tank = established.tank()
   hand.move_to(vec2(1, 19), edit tank)
   hand.move_to(vec2(63, 19), edit tank)
   expect tank.ledger.pruned == 0
@@ -51,7 +45,7 @@ test "one quick drag cuts every stem that it crosses, and moving without pressin
 }
 
 test "a drag stirs the water along with it" {
-  var hand = holding(:stir), tank = Tank(Layout.bare())
+  var hand = Hand(:stir), tank = Tank(Layout.bare())
   hand.move_to(vec2(40, 20), edit tank)
   hand.press(vec2(40, 20), edit tank)
   hand.move_to(vec2(28, 20), edit tank)
