@@ -156,6 +156,15 @@ test "the tank carries on while the GPU is away, and is drawn again when it's ba
   expect color_at(tab, 32, -4.75).g > 120 and figures(tab)[7] == 336
 }
 
+// ## The layout
+
+test "the tank is large enough to use on a phone that's held sideways" {
+  set_time_limit(8m)
+  tab = open_tank()
+  tab.resize(844, 340)
+  expect tab.bounding_box(css("canvas")).height > 240
+}
+
 // ## The words and the controls
 
 test "a number key picks up a tool, and its hint is shown" {
