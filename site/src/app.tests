@@ -165,6 +165,21 @@ test "the tank is large enough to use on a phone that's held sideways" {
   expect tab.bounding_box(css("canvas")).height > 240
 }
 
+// A finger on the canvas uses a tool, so the page can only be scrolled from beside it.
+test "in any window, a cell is at least four pixels, and there's room to scroll past the tank" {
+  set_time_limit(8m)
+  tab = open_tank()
+  for height in [280, 340, 375, 430, 500, 560, 561, 700, 1200] {
+    for width in [320, 568, 667, 820, 821, 932, 1100, 1920] {
+      tab.resize(width, height)
+      box = tab.bounding_box(css("canvas"))
+      expect box.height <= F64(height) - 60
+      expect min(box.width / 67, box.height / 45) >= 4
+      expect not tab.overflows_horizontally(css("html"))
+    }
+  }
+}
+
 // ## The words and the controls
 
 test "a number key picks up a tool, and its hint is shown" {
