@@ -69,9 +69,11 @@ figcaption { margin-top: 0.2rem; font-size: 0.8rem; }
 
 .chores { display: grid; grid-template-columns: 1fr 1fr; gap: 0.5rem; }
 
-/* On a narrow screen the readings go under the tank, and the page scrolls. */
-@media (max-width: 820px) {
+/* On a narrow or short screen the readings go under the tank, and the page scrolls. A finger on the
+   tank can't scroll it, so the tank never fills the screen. */
+@media (max-width: 820px), (max-height: 500px) {
   .room { display: block; height: auto; }
   .room > aside { border-left: none; }
-  .glass { flex: none; aspect-ratio: 67 / 45; }
+  .glass { flex: none; width: 100%; max-height: 75vh; aspect-ratio: 67 / 45; }
+  figure svg { max-height: 75vh; }
 }

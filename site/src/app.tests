@@ -169,7 +169,7 @@ test "the tank is large enough to use on a phone that's held sideways" {
 test "in any window, a cell is at least four pixels, and there's room to scroll past the tank" {
   set_time_limit(8m)
   tab = open_tank()
-  for height in [280, 340, 375, 430, 500, 560, 561, 700, 1200] {
+  for height in [280, 340, 375, 430, 500, 501, 560, 700, 1200] {
     for width in [320, 568, 667, 820, 821, 932, 1100, 1920] {
       tab.resize(width, height)
       box = tab.bounding_box(css("canvas"))
