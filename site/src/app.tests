@@ -4,7 +4,8 @@ import ./tank/established
 import ./tank/layout { Layout }
 import ./tank/tank { Tank }
 import ./visitor {
-  advice, color_at, colors_around, figures, look_after, open_empty_tank, open_tank, use_tool,
+  advice, color_at, colors_around, figures, look_after, open_empty_tank, open_tank, tab_to,
+  use_tool,
 }
 
 with test_tabs
@@ -301,4 +302,15 @@ test "the switches stop the pump and the sitter, and a chore starts a paused tan
   wait(300ms)
   expect figures(tab)[7] == fed + 170 * 24 and tab.attribute("Play", "aria-pressed") == "true"
   expect not tab.overflows_horizontally(css("html"))
+}
+
+// ## The keyboard
+
+test "the fish can be fed with the keyboard alone" {
+  set_time_limit(8m)
+  tab = open_empty_tank()
+  tab_to(tab, css("canvas"))
+  tab.press("space")
+  wait(300ms)
+  expect figures(tab)[7] == 336
 }

@@ -56,6 +56,15 @@ pub fn use_tool(tab: BrowserTab, tool: Str, x: F64, y: F64, time: Duration = 0s)
   tab.hover(css("h1"))
 }
 
+// Presses Tab until the focus is on the target.
+pub fn tab_to(tab: BrowserTab, target: Str) {
+  for _ in 0..60 {
+    if not tab.is_focused(target) { tab.press("tab") }
+  }
+
+  expect tab.is_focused(target)
+}
+
 // Food, ammonia, nitrite, nitrate, leaves, drained, pruned and fed.
 pub fn figures(tab: BrowserTab) -> List<Int> {
   tab.texts(css(".count dd")).map(text => text.replace(",", "").to_int() else panic("not a count"))
