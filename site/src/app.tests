@@ -1,5 +1,5 @@
 // These open the page in a browser, look at what it draws, and read what it says.
-import test_tabs { TestColor, becomes_true, css, open_tab, wait }
+import test_tabs { BrowserTab, TestColor, becomes_true, css, open_tab, role, wait }
 import ./tank/established
 import ./tank/layout { Layout }
 import ./tank/tank { Tank }
@@ -313,4 +313,69 @@ test "the fish can be fed with the keyboard alone" {
   tab.press("space")
   wait(300ms)
   expect figures(tab)[7] == 336
+}
+
+fn press_times(tab: BrowserTab, key: Str, count: Int) {
+  for _ in 0..count { tab.press(key) }
+}
+
+// The hand starts at (32, 16), and an arrow moves it by a cell.
+test "the keys aim, tap, hold and drag a tool, as the pointer does" {
+  set_time_limit(8m)
+  tab = open_empty_tank()
+  tab_to(tab, css("canvas"))
+  tab.press("4")
+  press_times(tab, "left", 12)
+  tab.key_down("space")
+  wait(3s)
+  tab.key_up("space")
+
+  tab.press("6")
+  press_times(tab, "right", 15)
+  tab.press("space")
+
+  tab.press("7")
+  press_times(tab, "up", 6)
+  tab.key_down("space")
+  press_times(tab, "right", 20)
+  press_times(tab, "down", 14)
+  tab.key_up("space")
+  press_times(tab, "left", 10)
+
+  look_after(tab, 3s)
+  expect colors_around(tab, 20, 34, 1).count(is_stone) >= 5
+  expect colors_around(tab, 35, 34, 0.6).count(is_green) >= 5
+  expect colors_around(tab, 55, 28, 2).count(is_sponge) >= 5
+  expect colors_around(tab, 55, 10, 2).count(is_clear_water) >= 5
+}
+
+test "a held key feeds one pinch and then sprinkles, until the focus leaves the tank" {
+  set_time_limit(8m)
+  tab = open_empty_tank()
+  tab_to(tab, css("canvas"))
+  tab.key_down("space")
+  for _ in 0..5 { tab.key_repeat("space") }
+  wait(1s)
+  tab.press("tab")
+  wait(300ms)
+  fed = figures(tab)[7]
+  wait(1s)
+  expect 336 < fed < 2 * 336 and figures(tab)[7] == fed
+}
+
+test "Tab reaches every control, and shows every tip that the pointer can" {
+  set_time_limit(8m)
+  tab = open_tank()
+  var tips = Set<Text>(), stops = 0
+  tab_to(tab, "Nitrogen")
+  while stops < 60 {
+    stops += 1
+    wait(500ms)
+    for tip in tab.texts(role(:tooltip)) { _ = tips.add(tip) }
+    if tab.is_focused("Tank sitter") { break }
+    tab.press("tab")
+  }
+
+  expect stops == tab.count(css(".room :is(button, input, canvas)"))
+  expect tips.size == tab.count(css(":is(button, label)[data-tip]"))
 }
