@@ -29,6 +29,9 @@ h1 { margin: 0; font: italic 500 1.6rem/1.2 Georgia, "Times New Roman", serif; l
 
 .glass { position: relative; flex: 1; align-self: stretch; }
 .glass canvas { position: absolute; inset: 0; width: 100%; height: 100%; touch-action: none; cursor: crosshair; }
+.glass canvas:focus-visible { outline-offset: -2px; }
+.glass .keys { display: none; position: absolute; inset: auto 0 0.25rem; margin: 0; text-align: center; pointer-events: none; }
+.glass canvas:focus-visible + .keys { display: block; }
 .glass .alert { position: absolute; inset: 40% 2rem auto; }
 
 .tools { display: flex; flex-wrap: wrap; justify-content: center; gap: 0.25rem; }

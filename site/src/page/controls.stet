@@ -85,6 +85,8 @@ fn start_empty() {
   }
 }
 
+const sitter_tip = "Feeds, prunes and changes the water for you"
+
 pub view Chores() {
   <section aria-label="Chores">
     <div class="chores">
@@ -101,10 +103,13 @@ pub view Chores() {
         />
         "Pump"
       </label>
-      <label data-tip="Feeds, prunes and changes the water for you" data-tip-side="top">
+      // The pointer rests on the label, but the focus goes to the switch.
+      <label data-tip={sitter_tip} data-tip-side="top">
         <input
           type="checkbox"
           role="switch"
+          data-tip={sitter_tip}
+          data-tip-side="top"
           checked={session.has_sitter}
           on.change={session.send(:hire_sitter(checked))}
         />

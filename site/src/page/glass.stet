@@ -1,7 +1,8 @@
-// The canvas, which turns the pointer into orders for the hand.
+// The canvas, which turns the pointer and the keys into orders for the hand.
 import browser
 import shading { Vec2, vec2 }
 import ../draw/stage
+import ../rules/grid
 import ./session
 
 fn place_of(event: PointerEvent) -> Vec2 {
@@ -10,35 +11,70 @@ fn place_of(event: PointerEvent) -> Vec2 {
   camera.top_left + vec2(F32(event.x), F32(event.y)) / size * camera.size
 }
 
+// How many cells a key moves the hand.
+table step_of(key: Str) -> Vec2? {
+  "ArrowLeft"  => vec2(-1, 0)
+  "ArrowRight" => vec2(1, 0)
+  "ArrowUp"    => vec2(0, -1)
+  "ArrowDown"  => vec2(0, 1)
+  else         => none
+}
+
+type Input = pointer(id: Int) | keyboard
+
 pub view Glass() {
-  // The keeper has one hand, so a second finger is ignored.
-  var pressing: Int? = none
+  // The keeper has one hand, so while one input presses, any other is ignored.
+  var pressing: Input? = none
+  var aim: Vec2 = vec2(32, 16)
 
-  fn is_the_hand(event: PointerEvent) -> Bool { @pressing is none or @pressing == event.id }
+  fn is_the_hand(input: Input) -> Bool { @pressing is none or @pressing == input }
 
-  fn press(event: PointerEvent) {
-    if event.button != 0 or not is_the_hand(event) { return }
-    @pressing = event.id
-    session.send(:press(place_of(event)))
+  fn press(input: Input, at: Vec2) {
+    if not is_the_hand(input) { return }
+    (@pressing, @aim) = (input, at)
+    session.send(:press(at))
   }
 
-  fn release(event: PointerEvent) {
-    if not is_the_hand(event) { return }
+  fn move(input: Input, to: Vec2) {
+    if not is_the_hand(input) { return }
+    @aim = to
+    session.send(:move_to(to))
+  }
+
+  fn release(input: Input, is_leaving: Bool) {
+    if not is_the_hand(input) { return }
     @pressing = none
-    session.send(if event.touch { :leave } else { :release })
+    session.send(if is_leaving { :leave } else { :release })
+  }
+
+  fn press_key(event: KeyEvent) {
+    if event.ctrl or event.alt or event.meta { return }
+    if step_of(event.key) is some(step) {
+      event.prevent_default()
+      move(:keyboard, (@aim + step).max(Vec2.zero()).min(vec2(grid.width, grid.depth)))
+    } else if event.key == " " {
+      event.prevent_default()
+      if not event.repeat { press(:keyboard, @aim) }
+    }
   }
 
   <div class="glass">
     <canvas
-      role="img"
+      role="application"
+      tabindex="0"
       aria-label="An aquarium, in which each form of nitrogen glows in its own color."
+      aria-describedby="keys"
       on.mount={session.draw_on(element)}
-      on.pointerdown={press(event)}
-      on.pointermove={if is_the_hand(event) { session.send(:move_to(place_of(event))) }}
-      on.pointerup={release(event)}
-      on.pointercancel={release(event)}
+      on.pointerdown={if event.button == 0 { press(:pointer(event.id), place_of(event)) }}
+      on.pointermove={move(:pointer(event.id), place_of(event))}
+      on.pointerup={release(:pointer(event.id), event.touch)}
+      on.pointercancel={release(:pointer(event.id), event.touch)}
       on.pointerleave={if @pressing is none { session.send(:leave) }}
+      on.keydown={press_key(event)}
+      on.keyup={if event.key == " " { release(:keyboard, false) }}
+      on.blur={release(:keyboard, true)}
     ></canvas>
+    <p id="keys" class="keys muted">"The arrow keys move your hand, and Space uses the tool."</p>
     if session.has_gpu == false {
       <p class="alert warning">"This browser has no WebGPU, so the tank can't be drawn."</p>
     }
