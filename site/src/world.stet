@@ -39,6 +39,8 @@ pub type World {
 }
   // The count goes on, however much time passes. `obey` has the one exception, for an empty tank.
   claim every method except [obey] { @tank.continues(old @tank) }
+  // The sitter comes and goes only by an order.
+  claim every method except [obey] { @sitter.is_on_duty == old @sitter.is_on_duty }
 
 spec fn World.is_left_alone(self) -> Bool {
   not @sitter.is_on_duty and not @hand.is_pressed and @tank.siphon.phase != :draining
@@ -61,6 +63,20 @@ pub fn World.obey(edit self, order: Order) {
 
   claim if order == :start_empty { @tank.ledger.fed == 0 }
   claim if order is :start_empty | :scrub_everything { @tank.biofilm.is_bare() }
+
+  // No order does another's job.
+  spec tool = if order is :press(_) | :move_to(_) { some(old @hand.tool) } else { none }
+  claim if order != :start_empty {
+    (@tank.ledger.fed == old @tank.ledger.fed or tool == :feed or order == :overfeed)
+      and (@tank.ledger.pruned == old @tank.ledger.pruned or tool == :prune)
+      and (identical(@tank.siphon, old @tank.siphon) or order == :change_water)
+  }
+
+  claim @sitter.is_on_duty == match order {
+    :hire_sitter(is_on_duty) => is_on_duty
+    :start_empty => false
+    else => old @sitter.is_on_duty
+  }
 
   match order {
     :pick_up(tool) => @hand.pick_up(tool)
