@@ -6,11 +6,19 @@ An aquarium in which every unit of nitrogen is a speck of light. It arrives gold
     stet prove   # proves the rules
     stet test    # runs the tests, some of which need Chromium
 
+## Open questions for the owner
+The spec doesn't settle these.
+1. **Should the tank outlast a reload?** Nothing is saved, so a reload loses the arrangement and the count, with no warning.
+2. **Should a plant's surface lean with it?** It's an upright box, so bacteria can multiply in what looks like open water. In the opening tank, about 8% of the plants' cells are over two cells from any leaf. If the box leaned, its bacteria would have to move with it.
+3. **Should the ring stay on a unit that you chose?** After two minutes with no news, the sitter's next meal takes it, and the story is cleared. That would cut short about three stories in ten. If it stayed, it could rest on one speck of nitrate for many minutes.
+4. **Should "The bacteria are keeping up" need the waste to be steady?** It goes by the limits below. If you scrub just the sponge, it's still shown while the ammonia doubles.
+5. **Should the sitter stop feeding while fish gasp?** It only stops at 2,850 units of ammonia and nitrite. So with the pump off, it keeps the fish gasping for most of the time.
+
 ## What you can do
 - **Feed** the fish. One unit of your pinch gets a ring and a colored path, and its story is told beside the tank. **Follow** picks any other.
-- Pour or dig **gravel**, **plant** and **prune** stems, drag the **filter** about, **stir** the water and **scrub** a surface. The keys 1 to 9 pick these tools.
+- Pour or dig **gravel**, **plant** and **prune** stems, drag the **filter** about, **stir** the water and **scrub** a surface. The keys 1 to 9 pick these tools. Once the tank has the focus, the arrow keys move your hand, and Space taps, holds or drags.
 - **Overfeed**, or **scrub everything**, and a red wave goes through the tank, followed by a violet one. The fish gasp, but never die. A **water change** takes out the top third of the water.
-- Look through the lenses for **bacteria** and **oxygen**, stop the pump, or run the tank four times as fast.
+- Look through the lenses for **bacteria** and **oxygen**, stop the pump, or run the tank four times as fast. Anything that changes a paused tank starts it again.
 - Start with an **empty tank**, which has to grow its own bacteria. Until then, a **tank sitter** feeds, prunes and changes the water, unless you switch that off.
 
 ## The advice
@@ -38,25 +46,27 @@ These are proved, for everything that can be done to a tank:
 - **Only Empty tank restarts the count.** No other order does, nor any amount of time. The page makes one world, and sends that order only after you've said yes.
 - **The forms follow in order.** A unit arrives as food, and can only move on to the next of ammonia, nitrite, nitrate and leaf. It never goes back, and moves on by one form at most in a step, even while water drains. Nothing that the keeper or the sitter does changes a form.
 - **Bacteria multiply only where they have a surface, food and oxygen.** A colony grows in a step only if it's on a surface, and a cell that touches it held a unit of that kind's food and at least a fifth of the oxygen that water can hold. A colony never outgrows its surface, nothing that the keeper does adds to one, and scrubbing everything leaves none.
-- **Those surfaces and cells are the real ones.** The bacteria's surfaces match the gravel, glass, sponge and plants as they stand, so pruning or digging takes one away at once. Only a plant's new growth lags, by up to a second. A unit is always counted in the cell that its place lies in, or the nearest if it's outside the water.
-- **Each plant is exactly as large as the units that it holds,** with one at each rank from its root to its tip, and every leaf unit is in a plant. A cut at a joint takes what's above it, and nothing of another plant.
-- **The hand and the sitter keep to their jobs.** Of the tools, only Feed adds nitrogen and only Prune takes any out. The sitter never pulls up a plant, and does nothing when switched off. With the sitter off, no tool pressed and no water draining, no nitrogen comes or goes.
+- **Those surfaces and cells are up to date.** The bacteria's surfaces match the gravel, glass and sponge, and the box that each plant would fill if it stood upright, so pruning or digging takes one away at once. Only a plant's new growth lags, by up to a second. A unit is always counted in the cell that its place lies in, or the nearest if it's outside the water.
+- **Each plant is exactly as large as the units that it holds,** with one at each rank from its root to its tip, and every leaf unit is in a plant. A cut at a joint takes the units above it, and nothing of another plant.
+- **The hand and the sitter keep to their jobs.** Of the tools and buttons, only Feed and Overfeed add nitrogen, only Prune cuts, and only Change water starts a water change. The sitter never pulls up a plant, and does nothing when switched off. With the sitter off, no tool pressed and no water draining, no nitrogen comes or goes.
+- **A story never has a unit leave the tank as food.**
 - **The advice never says that the bacteria are keeping up while either kind numbers fewer than 5,000, or a fish is gasping.** Each line of advice is chosen just when the table says, from the same tank at the same moment as the panel's figures.
 
 The proofs mostly say what can't happen, and they stop at the world's own values. These are only tested:
-- that the cycle does run, the waves after overfeeding or scrubbing, and that the sitter keeps the tank healthy for five minutes;
-- how water, oxygen and units move, and that they stay in the tank;
+- that the cycle does run, that a flake rots wherever it lands, the waves after overfeeding or scrubbing, and that the sitter keeps the tank healthy for five minutes;
+- how water, oxygen and units move, and that units, stems and leaves stay within the glass;
 - which cells a plant of a given size covers, that its root follows the gravel, and which nitrate it takes up;
-- where a tool acts, such as which joint a drag cuts, and when the sitter does each job;
-- the fish, including when they gasp, and the followed unit's story;
-- that the page passes the world just the orders that were sent, and the words that it shows;
+- where a tool acts, such as which joint a drag cuts or which bacteria it scrubs off, and when the sitter does each job;
+- the fish, including when they gasp, and the rest of the followed unit's story;
+- that the page passes the world just the orders that were sent, the words that it shows, the keys, and that it fits the window;
 - what's drawn, including that a unit is drawn at its place, up to one step behind. The picture tests use a software GPU, so the frame rate on a real one hasn't been measured.
 
 No rule rests on a check at run time. But it isn't proved that the page never panics: some indexes and counts are still checked as it runs.
 
 ## What's simplified
 - Fish, bacteria and a cutting's first four joints hold none of the counted nitrogen, and leaves never rot.
-- As a surface, a plant is an upright box of cells, however it sways.
+- As a surface, a plant is an upright box of cells, however it sways. Scrub works both there and where its leaves are.
+- A stem that's cut keeps those first four joints, unless it's pulled up by the root.
 - A bare surface is colonized by strays, which aren't counted as bacteria until they've had a meal.
 - A tank holds at most 14,000 units, and takes no more food when it's full.
 - The first tank comes with bacteria, grown plants and some nitrate. That nitrogen was hurried through its forms in order, and is counted as fed. An empty tank starts a new count.
