@@ -6,20 +6,24 @@ An aquarium in which every unit of nitrogen is a speck of light. It arrives gold
     stet prove   # proves the rules
     stet test    # runs the tests, some of which need Chromium
 
-## Open questions for the owner
-The spec doesn't settle these.
-1. **Should the tank outlast a reload?** Nothing is saved, so a reload loses the arrangement and the count, with no warning.
-2. **Should a plant's surface lean with it?** It's an upright box, so bacteria can multiply in what looks like open water. In the opening tank, about 8% of the plants' cells are over two cells from any leaf. If the box leaned, its bacteria would have to move with it.
-3. **Should the ring stay on a unit that you chose?** After two minutes with no news, the sitter's next meal takes it, and the story is cleared. That would cut short about three stories in ten. If it stayed, it could rest on one speck of nitrate for many minutes.
-4. **Should "The bacteria are keeping up" need the waste to be steady?** It goes by the limits below. If you scrub just the sponge, it's still shown while the ammonia doubles.
-5. **Should the sitter stop feeding while fish gasp?** It only stops at 2,850 units of ammonia and nitrite. So with the pump off, it keeps the fish gasping for most of the time.
-
 ## What you can do
 - **Feed** the fish. One unit of your pinch gets a ring and a colored path, and its story is told beside the tank. **Follow** picks any other.
 - Pour or dig **gravel**, **plant** and **prune** stems, drag the **filter** about, **stir** the water and **scrub** a surface. The keys 1 to 9 pick these tools. Once the tank has the focus, the arrow keys move your hand, and Space taps, holds or drags.
 - **Overfeed**, or **scrub everything**, and a red wave goes through the tank, followed by a violet one. The fish gasp, but never die. A **water change** takes out the top third of the water.
 - Look through the lenses for **bacteria** and **oxygen**, stop the pump, or run the tank four times as fast. Anything that changes a paused tank starts it again.
 - Start with an **empty tank**, which has to grow its own bacteria. Until then, a **tank sitter** feeds, prunes and changes the water, unless you switch that off.
+
+## The ring
+You've chosen a unit if you picked it with Follow, or if your own tap of Feed ringed it. Follow and your next pinch move the ring at once, and Empty tank clears it. Otherwise it moves only to one of the sitter's meals, which starts a new story.
+
+| The unit in the ring | The sitter's next meal takes the ring |
+|-|-|
+| One that you chose, while it's food, ammonia, nitrite or nitrate | Never. It may rest on one speck of nitrate for many minutes. |
+| One that the sitter's meal ringed, in any of those forms | After two minutes with no news. |
+| Any that's in a leaf or has left the tank | Once you've had 12 seconds to read that. |
+
+## The sitter's meals
+A meal is due every 16 seconds, counting from your own last pinch. The sitter skips it if any fish is gasping, or if there are 2,850 units or more of ammonia and nitrite. A skipped meal isn't made up, and the next is due 16 seconds later. The sitter still prunes and changes the water while fish gasp, and your own Feed and Overfeed still work.
 
 ## The advice
 The line under the chart is the first of these that applies. "Fish are gasping." follows any of them while a fish gasps.
@@ -37,7 +41,10 @@ The line under the chart is the first of these that applies. "Fish are gasping."
 | Waste has gathered in one place… | A fish is gasping. |
 | The bacteria are keeping up. | Otherwise. |
 
-The 5,000 is a rule of thumb. It doesn't depend on how much waste there is, and the bacteria behave the same on either side of it.
+The 5,000 is a rule of thumb. It doesn't depend on how much waste there is, and the bacteria behave the same on either side of it. The advice has other limits too:
+- It goes by the table's limits, and not by whether waste is rising. So after just the sponge is scrubbed, it may reassure for a minute or more before the wave comes.
+- It's of the same moment as the figures, so it may flicker near a limit.
+- A tank that's no longer fed comes to have too few bacteria, and says so, even though its water is clean.
 
 ## The rules
 These are proved, for everything that can be done to a tank:
@@ -65,11 +72,12 @@ No rule rests on a check at run time. But it isn't proved that the page never pa
 
 ## What's simplified
 - Fish, bacteria and a cutting's first four joints hold none of the counted nitrogen, and leaves never rot.
-- As a surface, a plant is an upright box of cells, however it sways. Scrub works both there and where its leaves are.
+- As a surface, a plant is an upright box of cells, however it sways, so its bacteria may eat a little way from its leaves. Scrub works both in the box and where the leaves are.
 - A stem that's cut keeps those first four joints, unless it's pulled up by the root.
 - A bare surface is colonized by strays, which aren't counted as bacteria until they've had a meal.
 - A tank holds at most 14,000 units, and takes no more food when it's full.
 - The first tank comes with bacteria, grown plants and some nitrate. That nitrogen was hurried through its forms in order, and is counted as fed. An empty tank starts a new count.
+- Nothing is saved, so a reload starts again from the opening tank.
 
 ## The code
 It's all in site/src. The simulation runs on the CPU, and the GPU draws it.
