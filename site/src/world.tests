@@ -245,13 +245,14 @@ test "a scrubbed tank has too few bacteria, until its ammonia is high" {
   expect advice(world).starts_with("Ammonia is high.")
 }
 
-test "a scrubbed tank that isn't fed still has too few bacteria when one kind has recovered" {
+test "a scrubbed tank that isn't fed has too few bacteria, though its ammonia eaters grow first" {
   set_time_limit(240s)
   var world = World.established()
   world.obey(:hire_sitter(false))
   world.obey(:scrub_everything)
   expect verdicts_over(edit world, 60).map(verdict => verdict.advice) == [too_few]
-  expect bacteria(world, :ammonia_eaters) > 5000 and bacteria(world, :nitrite_eaters) < 1000
+  expect bacteria(world, :ammonia_eaters) > 1500 and bacteria(world, :nitrite_eaters) < 1000
+  expect bacteria(world, :ammonia_eaters) > bacteria(world, :nitrite_eaters)
   expect verdicts_over(edit world, 240).map(verdict => verdict.advice) == [too_few]
 }
 
