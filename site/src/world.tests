@@ -314,3 +314,47 @@ test "too few bacteria, or a stopped pump, are mentioned before gathered waste i
   world.obey(order)
   expect Reading(world.tank).gasping > 0 and advice(world).starts_with(line)
 }
+
+// ## The sitter's meals
+
+fn is_any_gasping(world: World) -> Bool { world.tank.school.gasping() > 0 }
+
+test "after overfeeding, the sitter feeds nothing while fish gasp, and feeds again once they stop" {
+  set_time_limit(240s)
+  var world = World.established(), has_gasped = false, later_meals = 0
+  world.obey(:overfeed)
+  for _ in 0..180 * steps_per_second {
+    (fed, was_gasping) = (world.tank.ledger.fed, is_any_gasping(world))
+    world.step()
+    if was_gasping or is_any_gasping(world) {
+      expect world.tank.ledger.fed == fed
+      (has_gasped, later_meals) = (true, 0)
+    }
+
+    if world.tank.ledger.fed > fed { later_meals += 1 }
+  }
+
+  expect has_gasped and later_meals > 0
+}
+
+test "the keeper can feed and overfeed while fish gasp" {
+  set_time_limit(120s)
+  var world = World.established()
+  world.obey(:overfeed)
+  while not is_any_gasping(world) and world.tank.time() < 120 { world.step() }
+  expect is_any_gasping(world)
+
+  fed = world.tank.ledger.fed
+  feed_pinch(edit world)
+  expect world.tank.ledger.fed == fed + 336 and world.follower?.latest.id == fed + 335
+  world.obey(:overfeed)
+  expect world.tank.ledger.fed == fed + 336 + 170 * 24
+}
+
+test "under the sitter, a scrubbed tank is still said to have high ammonia, and later high nitrite" {
+  set_time_limit(240s)
+  var world = World.established()
+  world.obey(:scrub_everything)
+  waves = verdicts_over(edit world, 300).filter(seen => seen is :ammonia_wave | :nitrite_wave)
+  expect waves == [:ammonia_wave, :nitrite_wave]
+}

@@ -33,7 +33,8 @@ pub fn Sitter.tend(edit self, edit tank: Tank, tally: Tally) {
   @clock += 1
   if @clock >= @next_meal {
     @skip_meal()
-    is_safe = tally.of(:ammonia) + tally.of(:nitrite) < high_poison * 3
+    is_safe =
+      tally.of(:ammonia) + tally.of(:nitrite) < high_poison * 3 and tank.school.gasping() == 0
     if is_safe { tank.sprinkle(14 + random(@clock) * 38, flakes_per_pinch, 6) }
   }
 

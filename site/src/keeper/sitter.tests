@@ -3,6 +3,7 @@ import ../rules/ledger { Ledger }
 import ../rules/tally { tally_of }
 import ../tank/established
 import ../tank/layout { Layout }
+import ../tank/tank { with_gasping }
 
 const pinch = 14 * 24
 
@@ -31,6 +32,40 @@ test "the sitter doesn't feed a tank that's thick with ammonia and nitrite" {
   expect tank.ledger.fed == 0
   tend_for(edit sitter, 16, edit tank, tally: tally_of(1400, 1449, 2000))
   expect tank.ledger.fed == pinch
+}
+
+test "a meal is skipped if even one fish gasps, and the next is due 16 seconds later" {
+  var sitter = Sitter(true), tank = with_gasping(Tank(Layout.bare()), [each(0..6)])
+  tend_for(edit sitter, 1, edit tank)
+  expect tank.ledger.fed == 0
+
+  tank = with_gasping(tank, [])
+  tend_for(edit sitter, 15, edit tank)
+  expect tank.ledger.fed == 0
+  tend_for(edit sitter, 1, edit tank)
+  expect tank.ledger.fed == pinch
+}
+
+test "a fish that gasps only between meals doesn't put the next one off" {
+  var sitter = Sitter(true), tank = Tank(Layout.bare())
+  tend_for(edit sitter, 1, edit tank)
+  tank = with_gasping(tank, [0])
+  tend_for(edit sitter, 15, edit tank)
+  tank = with_gasping(tank, [])
+  tend_for(edit sitter, 1, edit tank)
+  expect tank.ledger.fed == 2 * pinch
+}
+
+test "the sitter still prunes and changes the water while fish gasp" {
+  var layout = Layout.bare(), nitrogen = Ledger(), sitter = Sitter(true)
+  expect layout.garden.plant(30, layout.gravel)
+  for _ in 0..7 { established.add_nitrate(edit nitrogen, vec2(30, 30)) }
+  layout.garden.take_up_all(0, edit nitrogen)
+
+  var tank = with_gasping(Tank(layout, nitrogen: nitrogen), [0, 1, 2, 3, 4, 5])
+  tend_for(edit sitter, 45, edit tank, tally: tally_of(0, 0, 2201))
+  expect tank.ledger.fed == 7 * 24 and tank.ledger.pruned == (17 - 8) * 12
+  expect tank.siphon.phase == :draining
 }
 
 test "the sitter changes the water only when nitrate has built up" {

@@ -318,3 +318,7 @@ test "a plant's new growth becomes a surface within a second" {
 pub fn with_bacteria(tank: Tank, ammonia_eaters: Int, nitrite_eaters: Int) -> Tank {
   Tank { ..tank, biofilm: biofilm.restocked(tank.biofilm, ammonia_eaters, nitrite_eaters) }
 }
+
+pub fn with_gasping(tank: Tank, numbers: [Int]) -> Tank {
+  Tank { ..tank, school: school.gasping_only(tank.school, numbers) }
+}

@@ -1,0 +1,1 @@
+pub fn with_distress(fish: Fish, distress: F32) -> Fish { Fish { ..fish, distress } }
