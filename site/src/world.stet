@@ -105,7 +105,7 @@ fn World.press(edit self, at: Vec2) {
   @hand.press(at, edit @tank)
   if @hand.tool == :follow { @follower = follower.nearest_to(at, @tank) }
   if @tank.ledger.fed > fed_before {
-    @follower = follower.newest(@tank)
+    @follower = follower.newest(@tank, is_chosen: true)
     @sitter.skip_meal()
   }
 }

@@ -358,3 +358,151 @@ test "under the sitter, a scrubbed tank is still said to have high ammonia, and 
   waves = verdicts_over(edit world, 300).filter(seen => seen is :ammonia_wave | :nitrite_wave)
   expect waves == [:ammonia_wave, :nitrite_wave]
 }
+
+// ## The ring
+
+fn tap(edit world: World, tool: Tool, at: Vec2) {
+  for order in [Order.pick_up(tool), :press(at), :release] { world.obey(order) }
+}
+
+fn ringed(world: World) -> Follower { world.follower else panic("nothing has the ring") }
+
+fn story(world: World) -> List<Text> { ringed(world).story.map(chapter => chapter.text) }
+
+fn without_plants() -> World {
+  var world = World.established()
+  for plot in copy world.tank.layout.garden.plots {
+    stem = plot else continue
+    tap(edit world, :prune, stem.joints[0])
+  }
+
+  expect world.tank.layout.garden.plots.all(plot => plot is none)
+  world
+}
+
+// Taps the deepest unit of this form with Follow.
+fn pick(edit world: World, form: Form) {
+  deepest = world.tank.ledger.units.filter(unit => unit.form() == form).max_by(unit => unit.at.y)
+  tap(edit world, :follow, deepest?.at else panic("there's none in the tank"))
+  expect ringed(world).latest.form() == form
+}
+
+// Runs until the ringed unit's story ends or the time is up, and expects the ring and all of the
+// story to stay. Returns the most seconds that the unit went without news.
+fn expect_ring_to_stay(edit world: World, seconds: Int) -> Int {
+  var quiet_steps = 0, longest = 0
+  id = ringed(world).latest.id
+  for _ in 0..seconds * steps_per_second {
+    told = story(world)
+    if told.last() is "Built into a leaf" | "Gone with the old water" { break }
+    world.step()
+    expect ringed(world).latest.id == id and story(world)[..told.size] == told
+    quiet_steps = if story(world) == told { quiet_steps + 1 } else { 0 }
+    longest = max(longest, quiet_steps)
+  }
+
+  longest / steps_per_second
+}
+
+// Runs up to the step in which the sitter feeds, and returns the world as it was just before that.
+fn run_through_meal(edit world: World) -> World {
+  for _ in 0..120 * steps_per_second {
+    before = copy world
+    world.step()
+    if world.tank.ledger.fed > before.tank.ledger.fed { return before }
+  }
+
+  panic("the sitter has stopped feeding")
+}
+
+fn is_on_newest_meal(world: World) -> Bool {
+  ringed(world).latest.id == world.tank.ledger.fed - 1 and story(world) == ["In a flake of food"]
+}
+
+test "the ring stays on a speck of nitrate that was picked with Follow, however long it rests" {
+  set_time_limit(240s)
+  var world = without_plants()
+  pick(edit world, :nitrate)
+
+  // The sitter would give up a unit of its own within a meal of two minutes.
+  expect expect_ring_to_stay(edit world, 300) > 120 + 16
+}
+
+test "the ring stays on the keeper's own pinch until its story ends, wherever it's fed" {
+  set_time_limit(8m)
+  var world = World.established()
+  feed_pinch(edit world, column: each(F32(1), 13, 26, 38, 51, 63))
+  expect is_on_newest_meal(world)
+  _ = expect_ring_to_stay(edit world, 300)
+}
+
+test "a chosen leaf is said to be pruned away for 12 seconds, and then a meal starts a new story" {
+  set_time_limit(120s)
+  var world = World.established()
+  pick(edit world, :leaf)
+  tap(edit world, :prune, ringed(world).latest.at)
+  for _ in 0..12 * steps_per_second + 1 {
+    world.step()
+    expect story(world) == ["In a leaf", "Pruned away"]
+  }
+
+  expect story(run_through_meal(edit world)) == ["In a leaf", "Pruned away"]
+  expect is_on_newest_meal(world)
+}
+
+test "a chosen unit that stays in a leaf keeps the ring for 12 seconds, and then until a meal" {
+  set_time_limit(120s)
+  var world = World.established()
+  pick(edit world, :leaf)
+  _ = run_through_meal(edit world)
+  expect story(world) == ["In a leaf"]
+  expect story(run_through_meal(edit world)) == ["In a leaf"] and is_on_newest_meal(world)
+}
+
+test "a unit that the sitter ringed is given up after two minutes with no news, and not before" {
+  set_time_limit(8m)
+  var world = without_plants(), quiet_steps = 0, given_up = 0
+
+  // The unit before it may have been the keeper's.
+  if each(false, true) {
+    pick(edit world, :nitrate)
+    while not ringed(world).has_left and world.tank.time() < 600 {
+      world.obey(:change_water)
+      world.step()
+    }
+
+    world.advance(13, 1)
+  }
+
+  _ = run_through_meal(edit world)
+  expect is_on_newest_meal(world)
+  for _ in 0..600 * steps_per_second {
+    (fed, before) = (world.tank.ledger.fed, ringed(world))
+    world.step()
+
+    // A story keeps time in whole seconds.
+    if world.tank.ledger.fed > fed and quiet_steps >= 121 * steps_per_second {
+      expect is_on_newest_meal(world)
+      given_up += 1
+    } else if not before.has_left and quiet_steps < 120 * steps_per_second {
+      expect ringed(world).latest.id == before.latest.id
+    }
+
+    quiet_steps = if ringed(world).story == before.story { quiet_steps + 1 } else { 0 }
+  }
+
+  expect given_up > 0
+}
+
+test "Follow and the keeper's next pinch move a chosen ring at once, and Empty tank clears it" {
+  var world = World.established()
+  pick(edit world, :nitrate)
+  tap(edit world, :feed, vec2(30, 10))
+  expect is_on_newest_meal(world)
+  tap(edit world, :feed, vec2(50, 10))
+  expect is_on_newest_meal(world)
+  pick(edit world, :leaf)
+  expect story(world) == ["In a leaf"]
+  world.obey(:start_empty)
+  expect world.follower is none
+}

@@ -18,11 +18,13 @@ pub data Chapter { second: Size, form: Form?, text: Text }
 pub data Footstep { at: Vec2, form: Form }
 
 // `latest` is the unit as it was last seen, and `start` is the tank's step when it was picked.
+// `is_chosen` says that the keeper ringed it, and not the sitter.
 pub type Follower {
   pub readonly latest: Unit,
   pub readonly story: List<Chapter>,
   pub readonly trail: List<Footstep> = [],
   pub readonly has_left: Bool = false,
+  pub readonly is_chosen: Bool,
   start: Size,
 }
   // The story is up to date, and never has a unit leave the tank as food.
@@ -30,24 +32,28 @@ pub type Follower {
     and @story[@story.size - 1].form == if @has_left { none } else { some(@latest.form()) }
   claim every k in 1..@story.size { @story[k].form is not none or @story[k - 1].form != :food }
 
-pub fn Follower.new(followed: Unit, tank: Tank) -> Follower {
+pub fn Follower.new(followed: Unit, tank: Tank, is_chosen: Bool = false) -> Follower {
   opening = Chapter { second: 0, form: followed.form(), text: introduce(followed.state) }
-  Follower { latest: followed, story: [opening], start: tank.steps }
+  Follower { latest: followed, story: [opening], is_chosen, start: tank.steps }
 }
 
 pub fn nearest_to(at: Vec2, tank: Tank) -> Follower? {
   nearest = try tank.ledger.units.min_by(unit => (unit.at - at).length_squared())
-  if (nearest.at - at).length() < reach { Follower(nearest, tank) } else { none }
+  if (nearest.at - at).length() < reach { Follower(nearest, tank, is_chosen: true) } else { none }
 }
 
 // Follows the unit that was fed last.
-pub fn newest(tank: Tank) -> Follower? { Follower(try tank.ledger.units.last(), tank) }
+pub fn newest(tank: Tank, is_chosen: Bool = false) -> Follower? {
+  Follower(try tank.ledger.units.last(), tank, is_chosen: is_chosen)
+}
 
 // Whether it has settled in a leaf or left the tank, and there has been time to read about that. A
-// unit that has had no news for two minutes is given up on too.
+// unit that has had no news for two minutes is given up on too, unless the keeper chose it.
 pub fn Follower.is_finished(self, tank: Tank) -> Bool {
   last = @story.last() else return true
-  patience = if @has_left or @latest.form() == :leaf { 12 } else { 120 }
+  has_ended = @has_left or @latest.form() == :leaf
+  if @is_chosen and not has_ended { return false }
+  patience = if has_ended { 12 } else { 120 }
   @second(tank) > last.second + patience
 }
 
