@@ -450,6 +450,21 @@ test "a chosen leaf is said to be pruned away for 12 seconds, and then a meal st
   expect is_on_newest_meal(world)
 }
 
+test "a chosen leaf gets those 12 seconds even if it's pruned just as a meal would take its ring" {
+  set_time_limit(120s)
+  var ahead = World.established()
+  pick(edit ahead, :leaf)
+  ahead.advance(13, 1)
+  var world = run_through_meal(edit ahead)
+  expect is_on_newest_meal(ahead)
+
+  tap(edit world, :prune, ringed(world).latest.at)
+  for _ in 0..12 * steps_per_second + 1 {
+    world.step()
+    expect story(world) == ["In a leaf", "Pruned away"]
+  }
+}
+
 test "a chosen unit that stays in a leaf keeps the ring for 12 seconds, and then until a meal" {
   set_time_limit(120s)
   var world = World.established()

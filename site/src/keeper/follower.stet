@@ -52,7 +52,10 @@ pub fn newest(tank: Tank, is_chosen: Bool = false) -> Follower? {
 pub fn Follower.is_finished(self, tank: Tank) -> Bool {
   last = @story.last() else return true
   has_ended = @has_left or @latest.form() == :leaf
-  if @is_chosen and not has_ended { return false }
+
+  // A leaf may have been pruned since it was last watched, and that has yet to be told.
+  has_news = not @has_left and tank.ledger.find(@latest.id) is none
+  if @is_chosen and (not has_ended or has_news) { return false }
   patience = if has_ended { 12 } else { 120 }
   @second(tank) > last.second + patience
 }
