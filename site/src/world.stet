@@ -72,6 +72,11 @@ pub fn World.obey(edit self, order: Order) {
       and (identical(@tank.siphon, old @tank.siphon) or order == :change_water)
   }
 
+  // The keeper can feed whenever there's room, whether or not fish gasp.
+  claim if order == :overfeed or (order is :press(_) and tool == :feed) {
+    @tank.ledger.fed > old @tank.ledger.fed or not old @tank.ledger.has_room_for_flake()
+  }
+
   claim @sitter.is_on_duty == match order {
     :hire_sitter(is_on_duty) => is_on_duty
     :start_empty => false
@@ -129,6 +134,9 @@ pub fn World.advance(edit self, seconds: F32, speed: F32) {
 fn World.step(edit self) {
   claim @tank.steps == old @tank.steps + 1
   claim if (old self).is_left_alone() { @is_left_alone() and @has_same_count_as(old self) }
+
+  // No food is added in a step that begins with a fish gasping.
+  claim if old @tank.school.gasping() > 0 { @tank.ledger.fed == old @tank.ledger.fed }
 
   if @tank.steps % steps_per_second == 0 { @do_rounds() }
   @tank.step()

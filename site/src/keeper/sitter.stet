@@ -29,6 +29,21 @@ pub fn Sitter.tend(edit self, edit tank: Tank, tally: Tally) {
   claim tank.layout.garden.has_plants_of(old tank.layout.garden)
   claim tank.ledger.fed <= old tank.ledger.fed + 14 * 24
 
+  // The sitter never feeds while a fish gasps.
+  spec is_any_gasping = any fish in old tank.school.members { fish.is_gasping() }
+  claim if is_any_gasping { tank.ledger.fed == old tank.ledger.fed }
+
+  // Otherwise a meal is given just when it's due, unless the water is foul or the tank is full. One
+  // that's skipped isn't made up.
+  spec is_due = old @is_on_duty and old @clock + 1 >= old @next_meal
+  claim (tank.ledger.fed > old tank.ledger.fed)
+    == (is_due
+      and not is_any_gasping
+      and tally.of(:ammonia) + tally.of(:nitrite) < 2850
+      and old tank.ledger.has_room_for_flake())
+  claim @clock == old @clock + if @is_on_duty { 1 } else { 0 }
+  claim @next_meal == if is_due { @clock + 16 } else { old @next_meal }
+
   if not @is_on_duty { return }
   @clock += 1
   if @clock >= @next_meal {
