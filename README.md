@@ -56,6 +56,7 @@ These are proved, for everything that can be done to a tank:
 - **Those surfaces and cells are up to date.** The bacteria's surfaces match the gravel, glass and sponge, and the box that each plant would fill if it stood upright, so pruning or digging takes one away at once. Only a plant's new growth lags, by up to a second. A unit is always counted in the cell that its place lies in, or the nearest if it's outside the water.
 - **Each plant is exactly as large as the units that it holds,** with one at each rank from its root to its tip, and every leaf unit is in a plant. A cut at a joint takes the units above it, and nothing of another plant.
 - **The hand and the sitter keep to their jobs.** Of the tools and buttons, only Feed and Overfeed add nitrogen, only Prune cuts, and only Change water starts a water change. The sitter never pulls up a plant, and does nothing when switched off. With the sitter off, no tool pressed and no water draining, no nitrogen comes or goes.
+- **The sitter never takes the ring from a unit that you chose until that unit is in a leaf or has left the tank.** Until then the story keeps all its lines, however much time passes. Whatever Follow or your own pinch rings counts as chosen, and no other order moves the ring, except that Empty tank clears it.
 - **The sitter never feeds while a fish gasps.** A meal is given just when it's due, no fish gasps, the ammonia and nitrite that the sitter is told of are under 2,850, and there's room. The next is due 16 seconds later, whether or not it was skipped. Your own Feed and Overfeed add food whenever there's room.
 - **A story never has a unit leave the tank as food.**
 - **The advice never says that the bacteria are keeping up while either kind numbers fewer than 5,000, or a fish is gasping.** Each line of advice is chosen just when the table says, from the same tank at the same moment as the panel's figures.
@@ -65,7 +66,8 @@ The proofs mostly say what can't happen, and they stop at the world's own values
 - how water, oxygen and units move, and that units, stems and leaves stay within the glass;
 - which cells a plant of a given size covers, that its root follows the gravel, and which nitrate it takes up;
 - where a tool acts, such as which joint a drag cuts or which bacteria it scrubs off, when the sitter prunes or changes the water, and that your pinch puts off its meal;
-- the fish, including when they gasp, and the rest of the followed unit's story;
+- the fish, including when they gasp;
+- which unit a tap rings, the 12 seconds and the two minutes after which the sitter's meal takes the ring, and the rest of the followed unit's story;
 - that the page passes the world just the orders that were sent, the words that it shows, the keys, and that it fits the window;
 - what's drawn, including that a unit is drawn at its place, up to one step behind. The picture tests use a software GPU, so the frame rate on a real one hasn't been measured.
 

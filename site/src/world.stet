@@ -41,6 +41,18 @@ pub type World {
   claim every method except [obey] { @tank.continues(old @tank) }
   // The sitter comes and goes only by an order.
   claim every method except [obey] { @sitter.is_on_duty == old @sitter.is_on_duty }
+  // The sitter never takes the ring from a unit that the keeper chose, until that unit is in a leaf
+  // or has left the tank.
+  claim every method except [obey, press] { @keeps_choice_of(old self) }
+  claim if @follower is some(followed) { followed.is_true_of(@tank) }
+
+spec fn World.keeps_choice_of(self, before: World) -> Bool {
+  if before.follower is some(earlier)
+      and earlier.is_chosen
+      and follower.is_on_its_way(earlier.latest.id, @tank) {
+    @follower is some(followed) and followed.continues(earlier)
+  }
+}
 
 spec fn World.is_left_alone(self) -> Bool {
   not @sitter.is_on_duty and not @hand.is_pressed and @tank.siphon.phase != :draining
@@ -73,8 +85,20 @@ pub fn World.obey(edit self, order: Order) {
   }
 
   // The keeper can feed whenever there's room, whether or not fish gasp.
-  claim if order == :overfeed or (order is :press(_) and tool == :feed) {
+  spec is_pinch = order is :press(_) and tool == :feed
+  claim if order == :overfeed or is_pinch {
     @tank.ledger.fed > old @tank.ledger.fed or not old @tank.ledger.has_room_for_flake()
+  }
+
+  // Only Follow, a pinch or Empty tank moves the ring, and whatever they ring is chosen.
+  claim if order == :start_empty {
+    @follower is none
+  } else if order is :press(_) and tool == :follow {
+    @follower?.is_chosen != false
+  } else if is_pinch and @tank.ledger.fed > old @tank.ledger.fed {
+    @follower?.is_chosen == true
+  } else {
+    identical(@follower, old @follower)
   }
 
   claim @sitter.is_on_duty == match order {

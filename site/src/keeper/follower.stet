@@ -31,6 +31,27 @@ pub type Follower {
   claim @story.size > 0
     and @story[@story.size - 1].form == if @has_left { none } else { some(@latest.form()) }
   claim every k in 1..@story.size { @story[k].form is not none or @story[k - 1].form != :food }
+  // It stays with one unit, and no line of the story is lost.
+  claim every method { @continues(old self) }
+
+// This is the same story, then or later.
+pub spec fn Follower.continues(self, before: Follower) -> Bool {
+  @latest.id == before.latest.id
+    and @is_chosen == before.is_chosen
+    and @story.size >= before.story.size
+    and every k in 0..before.story.size { @story[k] == before.story[k] }
+}
+
+// Whether the tank holds this unit as food, ammonia, nitrite or nitrate.
+pub spec fn is_on_its_way(id: Size, tank: Tank) -> Bool {
+  any unit in tank.ledger.units { unit.id == id and unit.form() != :leaf }
+}
+
+// The unit was fed to this tank, and its story doesn't end before it's in a leaf or has left.
+pub spec fn Follower.is_true_of(self, tank: Tank) -> Bool {
+  @latest.id < tank.ledger.fed
+    and if @has_left or @latest.form() == :leaf { not is_on_its_way(@latest.id, tank) }
+}
 
 pub fn Follower.new(followed: Unit, tank: Tank, is_chosen: Bool = false) -> Follower {
   opening = Chapter { second: 0, form: followed.form(), text: introduce(followed.state) }
@@ -50,6 +71,8 @@ pub fn newest(tank: Tank, is_chosen: Bool = false) -> Follower? {
 // Whether it has settled in a leaf or left the tank, and there has been time to read about that. A
 // unit that has had no news for two minutes is given up on too, unless the keeper chose it.
 pub fn Follower.is_finished(self, tank: Tank) -> Bool {
+  claim if @is_chosen and @is_true_of(tank) and is_on_its_way(@latest.id, tank) { not result }
+
   last = @story.last() else return true
   has_ended = @has_left or @latest.form() == :leaf
 
