@@ -282,6 +282,44 @@ test "the story of a fed unit is told beside the tank" {
   expect tab.count(css(".story li")) == 0
 }
 
+test "the story of the keeper's pinch stays beside the tank while the sitter feeds" {
+  set_time_limit(8m)
+  tab = open_empty_tank()
+  use_tool(tab, "Feed", 30, 10)
+  tab.click("Tank sitter")
+  tab.click("Fast")
+
+  // There are no plants, so the story can only end with a water change. A second is four of the
+  // tank's, and the sitter would give up a unit of its own within 136 of those.
+  var told = List<Text>(), quiet = 0, longest = 0
+  for _ in 0..120 {
+    wait(1s)
+    lines = tab.texts(css(".story li"))
+    expect lines.size >= told.size and lines[..told.size] == told
+    quiet = if lines == told { quiet + 4 } else { 0 }
+    (told, longest) = (lines, max(longest, quiet))
+    if tab.count(css(".story .form-gone")) == 1 { break }
+  }
+
+  expect longest > 136 and figures(tab)[7] > 336
+}
+
+test "while the page says that fish are gasping, only the keeper's pinch adds to what was fed" {
+  set_time_limit(8m)
+  tab = open_tank()
+  tab.click("Overfeed")
+  tab.click("Fast")
+  expect becomes_true(15s, () => advice(tab).ends_with("Fish are gasping."))
+  fed = figures(tab)[7]
+  wait(9s)
+  expect advice(tab).ends_with("Fish are gasping.") and figures(tab)[7] == fed
+
+  use_tool(tab, "Feed", 30, 10)
+  wait(300ms)
+  expect figures(tab)[7] == fed + 336
+  expect tab.texts(css(".story li"))[0] == "In a flake of food 0:00"
+}
+
 test "the switches stop the pump and the sitter, and a chore starts a paused tank again" {
   set_time_limit(8m)
   tab = open_tank()
