@@ -8,10 +8,28 @@ An aquarium in which every unit of nitrogen is a speck of light. It arrives gold
 
 ## What you can do
 - **Feed** the fish. One unit of your pinch gets a ring and a colored path, and its story is told beside the tank. **Follow** picks any other.
-- Pour or dig **gravel**, **plant** and **prune** stems, drag the **filter** about, **stir** the water and **scrub** a surface. The keys 1 to 9 pick these tools. Once the tank has the focus, the arrow keys move your hand, and Space taps, holds or drags.
-- **Overfeed**, or **scrub everything**, and a red wave goes through the tank, followed by a violet one. The fish gasp, but never die. A **water change** takes out the top third of the water.
+- **Add a fish**, or take one out with the **net**.
+- Pour or dig **gravel**, **plant** and **prune** stems, drag the **filter** about, **stir** the water and **scrub** a surface. The keys 1 to 9 pick the tools, and 0 picks the net. Once the tank has the focus, the arrow keys move your hand, and Space taps, holds or drags.
+- **Overfeed**, or **scrub everything**, and a red wave goes through the tank, followed by a violet one. The fish gasp, and die if that goes on for too long. A **water change** takes out the top third of the water.
 - Look through the lenses for **bacteria** and **oxygen**, stop the pump, or run the tank four times as fast. Anything that changes a paused tank starts it again.
-- Start with an **empty tank**, which has to grow its own bacteria. Until then, a **tank sitter** feeds, prunes and changes the water, unless you switch that off.
+- Start with an **empty tank**, which has no fish, and has to grow its own bacteria. Until then, a **tank sitter** feeds, prunes, changes the water and nets dead fish, unless you switch that off.
+
+## The fish
+The opening tank has six. A tank holds 18, living or dead, and then Add a fish is disabled. A press of the Net takes the nearest fish whose middle is within four cells, living or dead, and holding or dragging takes no more. A press that misses changes nothing, so a paused tank stays paused.
+
+Health goes by the tank's own time. A fish arrives with 100, which is the most there is.
+
+| A fish | When | Its health |
+|-|-|-|
+| Gasps | There's too much ammonia and nitrite near it. | Falls by 1 a second. |
+| Is hungry | It's two minutes since it last swallowed food, or arrived. | Doesn't rise. Hunger never kills. |
+| Is neither | | Rises by 1 every two seconds. |
+| Is weak, and looks it | It's living, with under 50. | Goes by the rows above. |
+| Is dead, and floats belly up until it's netted | It has reached 0. | Stays at 0. It never eats, gasps or hungers, and adds no nitrogen. |
+
+Food inside a fish that dies or is netted stays where it was, and is a flake again. If the ring is on it, its story adds "Dropped by a fish".
+
+The panel counts the living fish, those of them that are weak or hungry, and all that have died since the tank was started, netted or not. It also shows each kind of bacteria against the 5,000 that a tank needs.
 
 ## The ring
 You've chosen a unit if you picked it with Follow, or if your own tap of Feed ringed it. Follow and your next pinch move the ring at once, and Empty tank clears it. Otherwise it moves only to one of the sitter's meals, which starts a new story.
@@ -22,8 +40,12 @@ You've chosen a unit if you picked it with Follow, or if your own tap of Feed ri
 | One that the sitter's meal ringed, in any of those forms | After two minutes with no news. |
 | Any that's in a leaf or has left the tank | Once you've had 12 seconds to read that. |
 
-## The sitter's meals
+## The sitter
+Its meal is 7 flakes for every 3 living fish, rounded up, or 5 flakes for the bacteria if no fish is living. Your own pinch is always 14.
+
 A meal is due every 16 seconds, counting from your own last pinch. The sitter skips it if any fish is gasping, or if there are 2,850 units or more of ammonia and nitrite. A skipped meal isn't made up, and the next is due 16 seconds later. The sitter still prunes and changes the water while fish gasp, and your own Feed and Overfeed still work.
+
+Once a second, it nets every fish that has been dead for ten seconds. It never nets a living fish, and never adds one.
 
 ## The advice
 The line under the chart is the first of these that applies. "Fish are gasping." follows any of them while a fish gasps.
@@ -33,12 +55,14 @@ The line under the chart is the first of these that applies. "Fish are gasping."
 | Changing the water… | Water is being drained or refilled. |
 | The tank can't take any more food… | There's no room for another flake. |
 | There's no nitrogen here yet… | Nothing has been fed. |
+| The pump is off… | You've stopped the pump. |
 | Nitrite is high… | There are over 950 units of nitrite, and more of it than of ammonia. |
 | Ammonia is high… | There are over 950 units of ammonia. |
-| The pump is off… | You've stopped the pump. |
 | Nitrate is building up… | There are over 2,200 units of nitrate. |
 | There are too few bacteria… | Either kind numbers fewer than 5,000 in the whole tank, sponge included. Strays don't count. |
 | Waste has gathered in one place… | A fish is gasping. |
+| The tank is ready for fish… | No fish is living. |
+| The fish are hungry… | Any fish is hungry. |
 | The bacteria are keeping up. | Otherwise. |
 
 The 5,000 is a rule of thumb. It doesn't depend on how much waste there is, and the bacteria behave the same on either side of it. The advice has other limits too:
