@@ -15,9 +15,9 @@ pub table Verdict | advice: Str {
   changing_water  | "Changing the water. Whatever is dissolved in it goes too."
   full            | "The tank can't take any more food. Change the water, or prune."
   unfed           | "There's no nitrogen here yet. Add gravel and plants, and then some food."
+  pump_off        | "The pump is off, so little food or oxygen reaches the sponge."
   ammonia_wave    | "Ammonia is high. There's more waste than the bacteria can eat."
   nitrite_wave    | "Nitrite is high. The bacteria that eat it are the slower to catch up."
-  pump_off        | "The pump is off, so little food or oxygen reaches the sponge."
   much_nitrate    | "Nitrate is building up. Change the water, or prune so the plants can grow."
   few_bacteria    | "There are too few bacteria. Feed lightly while they grow."
   gathered_waste  | "Waste has gathered in one place. Stir it, or change the water."
@@ -95,9 +95,9 @@ spec fn first_warning(tank: Tank, tally: Tally) -> Verdict? {
   if tank.siphon.phase is :draining | :filling { return :changing_water }
   if tank.ledger.units.size + 24 > 14_000 { return :full }
   if tank.ledger.fed == 0 { return :unfed }
+  if not tank.layout.filter.is_running { return :pump_off }
   if tally.of(:nitrite) > max(tally.of(:ammonia), 950) { return :nitrite_wave }
   if tally.of(:ammonia) > 950 { return :ammonia_wave }
-  if not tank.layout.filter.is_running { return :pump_off }
   if tally.of(:nitrate) > 2200 { :much_nitrate } else { none }
 }
 
@@ -106,9 +106,9 @@ fn verdict_on(tank: Tank, tally: Tally) -> Verdict {
   if tank.siphon.phase != :idle { return :changing_water }
   if not tank.ledger.has_room_for_flake() { return :full }
   if tank.ledger.fed == 0 { return :unfed }
+  if not tank.layout.filter.is_running { return :pump_off }
   if nitrite > high_poison and nitrite > ammonia { return :nitrite_wave }
   if ammonia > high_poison { return :ammonia_wave }
-  if not tank.layout.filter.is_running { return :pump_off }
   if tally.of(:nitrate) > high_nitrate { return :much_nitrate }
   if Kind.all.any(kind => tank.biofilm.population(kind) < enough_bacteria) { return :few_bacteria }
   if tank.school.gasping() > 0 { :gathered_waste } else { :healthy }

@@ -25,11 +25,13 @@ test "as more goes wrong in a scrubbed tank, each line of advice gives way to th
   scrubbed.scrub_everything()
   expect verdict_with(scrubbed, 950, 950, 2200) == :few_bacteria
   expect verdict_with(scrubbed, 950, 950, 2201) == :much_nitrate
+  expect verdict_with(scrubbed, 951, 951, 2201) == :ammonia_wave
+  expect verdict_with(scrubbed, 951, 952, 2201) == :nitrite_wave
 
   scrubbed.run_pump(false)
   expect verdict_with(scrubbed, 950, 950, 2201) == :pump_off
-  expect verdict_with(scrubbed, 951, 951, 2201) == :ammonia_wave
-  expect verdict_with(scrubbed, 951, 952, 2201) == :nitrite_wave
+  expect verdict_with(scrubbed, 951, 951, 2201) == :pump_off
+  expect verdict_with(scrubbed, 951, 952, 2201) == :pump_off
 
   scrubbed.sprinkle(30, 600, 20)
   expect verdict_with(scrubbed, 951, 952, 2201) == :full
