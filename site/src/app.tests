@@ -91,7 +91,7 @@ test "a water change lowers the surface, with a hose in the tank" {
 
 test "the water glows red, then violet and then blue, as one large meal goes through its forms" {
   set_time_limit(10m)
-  tab = open_empty_tank()
+  tab = open_empty_tank(fish: 6)
   tab.click("Overfeed")
   tab.click("Fast")
   look_after(tab, 7s)
@@ -112,12 +112,13 @@ test "the water glows red, then violet and then blue, as one large meal goes thr
 // The tank is paused before its first step, so the same steps here say where everything is.
 test "fish and flakes are drawn where they are, and the newest unit has a ring and leaves a path" {
   set_time_limit(8m)
-  tab = open_empty_tank()
+  tab = open_empty_tank(fish: 6)
   use_tool(tab, "Feed", 50, 10)
   tab.click("Pause")
   look_after(tab, 0s)
 
-  var same = Tank(Layout.bare())
+  var same = Tank(Layout.bare(), fish: 0)
+  for _ in 0..6 { same.add_fish() }
   same.sprinkle(50, 14, 5)
   for fish in same.school.members { expect is_silver(color_at(tab, fish.at.x, fish.at.y + 0.3)) }
   for k in 0..4 {
@@ -342,11 +343,31 @@ test "the switches stop the pump and the sitter, and a chore starts a paused tan
   expect not tab.overflows_horizontally(css("html"))
 }
 
+// ## The fish
+
+test "Add a fish is disabled once there are 18, until the tank is emptied of them" {
+  set_time_limit(8m)
+  tab = open_tank()
+  for _ in 0..12 {
+    wait(300ms)
+    tab.click("Add a fish")
+  }
+
+  wait(300ms)
+  expect tab.is_disabled("Add a fish")
+
+  tab.click("Empty tank")
+  expect tab.is_visible("You'll have a new filter, but no fish, gravel, plants or bacteria.")
+  tab.click("Start again")
+  wait(300ms)
+  expect not tab.is_disabled("Add a fish")
+}
+
 // ## The keyboard
 
 test "the fish can be fed with the keyboard alone" {
   set_time_limit(8m)
-  tab = open_empty_tank()
+  tab = open_empty_tank(fish: 6)
   tab_to(tab, css("canvas"))
   tab.press("space")
   wait(300ms)

@@ -12,10 +12,11 @@ pub fn open_tank() -> BrowserTab {
   tab
 }
 
-pub fn open_empty_tank() -> BrowserTab {
+pub fn open_empty_tank(fish: Int = 0) -> BrowserTab {
   tab = open_tank()
   tab.click("Empty tank")
   tab.click("Start again")
+  for _ in 0..fish { tab.click("Add a fish") }
   tab
 }
 

@@ -15,6 +15,7 @@ pub type Order =
   | move_to(Vec2)
   | release
   | leave
+  | add_fish
   | overfeed
   | scrub_everything
   | change_water
@@ -113,13 +114,14 @@ pub fn World.obey(edit self, order: Order) {
     :move_to(at) => @hand.move_to(at, edit @tank)
     :release => @hand.release()
     :leave => @hand.leave()
+    :add_fish => @tank.add_fish()
     :overfeed => @tank.sprinkle(34, flakes_per_spill, 28)
     :scrub_everything => @tank.scrub_everything()
     :change_water => @tank.change_water()
     :run_pump(is_running) => @tank.run_pump(is_running)
     :hire_sitter(is_on_duty) => @sitter.is_on_duty = is_on_duty
     :start_empty => self = World {
-      tank: Tank(Layout.bare()),
+      tank: Tank(Layout.bare(), fish: 0),
       hand: Hand(@hand.tool),
       sitter: Sitter(is_on_duty: false),
     }

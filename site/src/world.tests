@@ -75,7 +75,7 @@ test "a paused tank stands still, and a fast one runs four times as far" {
 // The pointer can be anywhere on the page, so some places are well outside the tank.
 fn random_order(edit rng: random.Rng) -> Order {
   at = vec2(F32(rng.between(-200, 840)), F32(rng.between(-150, 500))) / 10
-  match rng.below(60) {
+  match rng.below(64) {
     0..=11 => :pick_up(Tool.all[rng.below(Tool.all.size)])
     12..=29 => :press(at)
     30..=48 => :move_to(at)
@@ -84,6 +84,7 @@ fn random_order(edit rng: random.Rng) -> Order {
     54 => :overfeed
     55 => :change_water
     56 => :scrub_everything
+    57..=60 => :add_fish
     else => :run_pump(rng.chance(0.7))
   }
 }
@@ -132,7 +133,14 @@ test "whatever the keeper does, everything stays in the water, and each plant ma
 }
 
 // One use of a tool, between two places that are given in 256ths of the picture, or a button.
-type Move = drag(Tool, (u8, u8), (u8, u8)) | overfeed | change_water | start_empty | hire_sitter
+type Move =
+  | drag(Tool, (u8, u8), (u8, u8))
+  | add_fish
+  | overfeed
+  | change_water
+  | start_empty
+  | hire_sitter
+
 type Moves = List<Move> where it.size <= 12
 
 fn place(given: (u8, u8)) -> Vec2 {
@@ -142,6 +150,7 @@ fn place(given: (u8, u8)) -> Vec2 {
 fn orders_for(move: Move) -> List<Order> {
   match move {
     :drag(tool, from, to) => [:release, :pick_up(tool), :press(place(from)), :move_to(place(to))]
+    :add_fish => [:add_fish]
     :overfeed => [:overfeed]
     :change_water => [:change_water]
     :start_empty => [:start_empty]
@@ -215,7 +224,7 @@ test "nothing that was done to the old tank shows in an empty one" (moves: Moves
   world.obey(:start_empty)
   world.advance(2, 1)
 
-  var fresh = World { tank: Tank(Layout.bare()), sitter: Sitter(is_on_duty: false) }
+  var fresh = World { tank: Tank(Layout.bare(), fish: 0), sitter: Sitter(is_on_duty: false) }
   fresh.advance(2, 1)
   is_fresh = World { ..world, hand: Hand() } == fresh
   expect is_fresh
@@ -267,10 +276,11 @@ test "an empty tank has too few bacteria from its first pinch" {
   expect advice(world) == too_few
 }
 
+// The wave only just passes 950, and whether it does depends on where the six fish start.
 test "an empty tank that's fed once a minute grows enough bacteria, after a wave of nitrite" {
   set_time_limit(240s)
-  var world = World.established(), said = Map<Int, Text>()
-  world.obey(:start_empty)
+  var world = World { tank: Tank(Layout.bare(), fish: 6), sitter: Sitter(is_on_duty: false) }
+  var said = Map<Int, Text>()
   for second in 0..330 by 10 {
     if second % 60 == 0 { feed_pinch(edit world) }
     world.advance(10, 1)
@@ -520,4 +530,35 @@ test "Follow and the keeper's next pinch move a chosen ring at once, and Empty t
   expect story(world) == ["In a leaf"]
   world.obey(:start_empty)
   expect world.follower is none
+}
+
+// ## Stocking
+
+fn emptied(fish: Int) -> World {
+  var world = World.established()
+  world.obey(:start_empty)
+  for _ in 0..fish { world.obey(:add_fish) }
+  world
+}
+
+test "the opening tank has six fish and an empty one has none, and neither takes more than 18" {
+  (start, count) = each((World.established(), 6), (emptied(0), 0))
+  var world = copy start
+  for added in 0..20 {
+    expect world.tank.school.members.size == min(count + added, 18)
+    world.obey(:add_fish)
+  }
+
+  expect world.tank.ledger == start.tank.ledger
+}
+
+test "a new fish drops in at the surface, even while that's lowered, and swims down" {
+  var world = emptied(0)
+  if each(false, true) { world.obey(:change_water) }
+  world.advance(3, 1)
+  world.obey(:add_fish)
+  start = world.tank.school.members[0].at
+  expect 0 < start.y - world.tank.siphon.level < 1
+  world.advance(0.5, 1)
+  expect world.tank.school.members[0].at.y > start.y + 2
 }

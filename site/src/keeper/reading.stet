@@ -30,6 +30,7 @@ pub type Reading {
   pub readonly drained: Size,
   pub readonly pruned: Size,
   pub readonly gasping: Size,
+  pub readonly has_room_for_fish: Bool,
   pub readonly verdict: Verdict,
 }
   // The figures always add up.
@@ -71,6 +72,7 @@ pub fn Reading.new(tank: Tank) -> Reading {
     drained: tank.ledger.drained,
     pruned: tank.ledger.pruned,
     gasping: tank.school.gasping(),
+    has_room_for_fish: tank.school.has_room(),
     verdict: verdict_on(tank, tally),
   }
 }

@@ -75,7 +75,7 @@ pub view Speeds() {
 }
 
 fn start_empty() {
-  detail = "You'll have the fish and a new filter, but no gravel, plants or bacteria."
+  detail = "You'll have a new filter, but no fish, gravel, plants or bacteria."
   if await dialog.confirm(
     "Start again with an empty tank?",
     detail: detail,

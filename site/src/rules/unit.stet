@@ -14,7 +14,8 @@ pub table comes_next(before: Form, after: Form) -> Bool {
   _        | _        => false
 }
 
-// A unit's form, and what holds it. A plant's units are ranked from its root to its tip.
+// A unit's form, and what holds it. A fish is known by its id, and a plant's units are ranked from
+// its root to its tip.
 pub type State =
   | flake
   | swallowed(fish: Size)

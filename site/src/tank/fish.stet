@@ -8,10 +8,11 @@ import ../rules/unit { Unit }
 import ./current { Current }
 import ./layout { Layout }
 
-// `facing` runs from -1.0 for left to 1.0 for right, and `stroke` is the angle that the tail has
-// reached in its beat. `distress` runs from 0.0 to 1.0. `prey` is the id of a unit in the flake
-// that it's after, and `rest` is the seconds until it will eat again.
+// Fish are numbered as they arrive. `facing` runs from -1.0 for left to 1.0 for right, and `stroke`
+// is the angle that the tail has reached in its beat. `distress` runs from 0.0 to 1.0. `prey` is
+// the id of a unit in the flake that it's after, and `rest` is the seconds until it will eat again.
 pub type Fish {
+  pub readonly id: Size,
   pub readonly at: Vec2,
   pub readonly length: F32,
   pub readonly velocity: Vec2 = Vec2.zero(),
@@ -23,7 +24,10 @@ pub type Fish {
   rest: F32 = 0,
 }
 
-pub fn Fish.new(at: Vec2, length: F32) -> Fish { Fish { at, length, goal: at } }
+pub fn Fish.new(id: Size, at: Vec2, length: F32) -> Fish { Fish { id, at, length, goal: at } }
+
+// Starts it at the surface, diving for the place where it was.
+pub fn Fish.drop_in(edit self, level: F32) { (@at.y, @velocity) = (level + 0.9, vec2(0, 12)) }
 
 pub fn Fish.is_gasping(self) -> Bool { @distress > 0.5 }
 
@@ -38,13 +42,13 @@ pub fn Fish.mouth(self) -> Vec2 { @at + @forward() * (@length * 0.4) }
 pub fn Fish.belly(self) -> Vec2 { @at + @forward() * (@length * 0.1) + vec2(0, @length * 0.03) }
 
 // Tastes the water, and looks for the nearest flake if it has an appetite.
-pub fn Fish.look_around(edit self, number: Size, units: [Unit], layout: Layout) {
+pub fn Fish.look_around(edit self, units: [Unit], layout: Layout) {
   poison =
     units.count(unit => unit.state is :ammonia | :nitrite and (unit.at - @at).length_squared() < 64)
   harm = smoothstep(170, 330, F32(poison))
   @distress = mix(@distress, harm, if harm > @distress { 0.08 } else { 0.015 })
 
-  is_full = units.count(unit => unit.state == :swallowed(number)) > units_per_flake / 2
+  is_full = units.count(unit => unit.state == :swallowed(@id)) > units_per_flake / 2
   @prey = none
   if is_full or @rest > 0 or @is_gasping() { return }
   var nearest: F32 = 30
@@ -62,7 +66,7 @@ fn is_edible(unit: Unit, layout: Layout) -> Bool {
 }
 
 // Swallows the flake that it's after, if that's at its mouth.
-pub fn Fish.bite(edit self, number: Size, edit nitrogen: Ledger) {
+pub fn Fish.bite(edit self, edit nitrogen: Ledger) {
   claim nitrogen.keeps_forms_of(old nitrogen) and nitrogen.keeps_leaves_of(old nitrogen)
 
   prey = nitrogen.find(@prey else return) else return
@@ -70,7 +74,7 @@ pub fn Fish.bite(edit self, number: Size, edit nitrogen: Ledger) {
   for index in 0..nitrogen.units.size {
     is_same_flake = nitrogen.units[index].id / units_per_flake == prey.id / units_per_flake
     if is_same_flake and nitrogen.units[index].state == :flake {
-      nitrogen.change(index, :swallowed(number))
+      nitrogen.change(index, :swallowed(@id))
     }
   }
 

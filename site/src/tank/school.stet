@@ -1,4 +1,4 @@
-// The tank's fish. A swallowed unit knows its fish by that one's place in the list.
+// The tank's fish. A swallowed unit knows its fish by that one's id, which is never used again.
 import shading { Vec2, random, vec2 }
 import ../rules/dice { Dice }
 import ../rules/ledger { Ledger }
@@ -7,18 +7,40 @@ import ./drift { step_seconds }
 import ./fish { Fish }
 import ./layout { Layout }
 
-pub type School { pub readonly members: List<Fish> }
+// The most fish that a tank holds.
+pub const capacity = 18
+pub type Stock = Int where 0 <= it <= capacity
 
-pub fn School.new(count: u8) -> School {
-  School {
-    members: List.filled_by(count, k => {
-      Fish(vec2(16 + random(k) * 40, 5 + random(k + 50) * 12), 4.2 + random(k + 90) * 1.5)
-    }),
-  }
+// `members` are in the order that they came, and `arrived` counts all that ever have.
+pub type School { pub readonly members: List<Fish>, pub readonly arrived: Size }
+
+pub fn School.new(count: Stock) -> School {
+  School { members: List.filled_by(count, id => newcomer(id)), arrived: count }
+}
+
+fn newcomer(id: Size) -> Fish {
+  Fish(id, vec2(16 + random(id) * 40, 5 + random(id + 50) * 12), 4.2 + random(id + 90) * 1.5)
+}
+
+pub fn School.has_room(self) -> Bool { @members.size < capacity }
+
+// Drops a fish in, unless the tank is full. `level` is how far down the surface is.
+pub fn School.add(edit self, level: F32) {
+  if not @has_room() { return }
+  var added = newcomer(@arrived)
+  added.drop_in(level)
+  @members.push(added)
+  @arrived += 1
+}
+
+// Where the food inside a fish belongs.
+pub fn School.belly_of(self, id: Size) -> Vec2 {
+  (@members.first_where(member => member.id == id)
+    else panic("a meal has outlived its fish")).belly()
 }
 
 pub fn School.bite(edit self, edit nitrogen: Ledger) {
-  for number in 0..@members.size { @members[number].bite(number, edit nitrogen) }
+  for number in 0..@members.size { @members[number].bite(edit nitrogen) }
 }
 
 pub fn School.swim(
@@ -34,7 +56,7 @@ pub fn School.swim(
   for number, edit member in @members {
     // Looking at every unit and stirring the water are slow, so the fish take turns.
     if step % 8 == number % 8 {
-      member.look_around(number, nitrogen.units, layout)
+      member.look_around(nitrogen.units, layout)
       water.stir(member.at, member.velocity * 0.22, 2.8)
     }
 

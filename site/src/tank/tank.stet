@@ -14,7 +14,7 @@ import ./filter { Filter }
 import ./garden { Plot }
 import ./layout { Layout, surface_when_bare }
 import ./oxygen
-import ./school { School }
+import ./school { School, Stock }
 import ./siphon { Siphon }
 
 // This share of the bacteria dies every few seconds, so a colony lasts only while it's fed. Deaths
@@ -27,7 +27,7 @@ pub type Tank {
   pub readonly biofilm: Biofilm,
   pub readonly contacts: Contacts,
   pub readonly ledger: Ledger,
-  pub readonly school: School = School(6),
+  pub readonly school: School,
   pub readonly oxygen: oxygen.Levels = [8000; cell_count],
   pub readonly current: Current = Current(),
   pub readonly siphon: Siphon = Siphon(),
@@ -98,14 +98,25 @@ spec fn is_up_to_date(film: Biofilm, layout: Layout) -> Bool {
 }
 
 // A tank whose sponge is `percent` covered with bacteria, and whose other surfaces have fewer.
-pub fn Tank.new(take layout: Layout, percent: u8 = 0, take nitrogen: Ledger = Ledger()) -> Tank {
+pub fn Tank.new(
+  take layout: Layout,
+  percent: u8 = 0,
+  take nitrogen: Ledger = Ledger(),
+  fish: Stock = 6,
+) -> Tank {
   proved require layout.garden.is_built_from(nitrogen)
   claim identical(result.ledger, nitrogen)
   claim if percent == 0 { result.biofilm.is_bare() }
 
   layout.garden.survey()
   film = Biofilm(layout.surfaces(), percent / 4, percent)
-  Tank { contacts: layout.filter.contacts(), layout, biofilm: film, ledger: nitrogen }
+  Tank {
+    contacts: layout.filter.contacts(),
+    layout,
+    biofilm: film,
+    ledger: nitrogen,
+    school: School(fish),
+  }
 }
 
 // The seconds since the tank was filled.
@@ -159,7 +170,7 @@ fn Tank.move_things(edit self) {
   @layout.garden.sway(@current, level, @time(), step_seconds)
   @ledger.move_all(step_seconds, unit => match unit.state {
     :flake => drift.flake(unit, @current, @layout, level, step)
-    :swallowed(fish) => unit.at.mix(@school.members[fish].belly(), min(0.5 + unit.age, 1))
+    :swallowed(fish) => unit.at.mix(@school.belly_of(fish), min(0.5 + unit.age, 1))
     :leaf(plot, rank) => drift.toward(unit, @layout.garden.place_for(plot, rank))
     else => drift.dissolved(unit, @current, level, step)
   })
@@ -229,6 +240,9 @@ pub fn Tank.sprinkle(edit self, x: F32, flakes: Size, spread: F32) {
     @ledger.add_flake(vec2(clamp(x + offset, 0.5, grid.width - 0.5), @dice.between(-3.5, -1)))
   }
 }
+
+// This does nothing if the tank has all the fish that it holds.
+pub fn Tank.add_fish(edit self) { @school.add(@siphon.level) }
 
 pub fn Tank.stir(edit self, at: Vec2, velocity: Vec2) { @current.stir(at, velocity, 3) }
 

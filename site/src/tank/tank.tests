@@ -128,7 +128,7 @@ test "waste spreads from cell to cell in still water, and none of it jumps" {
 
 test "ammonia and nitrite make a fish gasp, and nitrate doesn't" {
   (form, gasps) = each((Form.ammonia, true), (Form.nitrite, true), (Form.nitrate, false))
-  var nitrogen = Ledger(), fish = Fish(vec2(30, 18), 5)
+  var nitrogen = Ledger(), fish = Fish(0, vec2(30, 18), 5)
   for _ in 0..14 { nitrogen.add_flake(vec2(33, 18)) }
   for index in 0..nitrogen.units.size {
     if nitrogen.units[index].state == :flake { nitrogen.change(index, :ammonia) }
@@ -141,7 +141,7 @@ test "ammonia and nitrite make a fish gasp, and nitrate doesn't" {
     }
   }
 
-  for _ in 0..10 { fish.look_around(0, nitrogen.units, Layout.bare()) }
+  for _ in 0..10 { fish.look_around(nitrogen.units, Layout.bare()) }
   expect fish.is_gasping() == gasps
 }
 
