@@ -1,4 +1,5 @@
 // These open the page in a browser, look at what it draws, and read what it says.
+import shading { Vec2 }
 import test_tabs { BrowserTab, TestColor, becomes_true, css, open_tab, role, wait }
 import ./tank/established
 import ./tank/layout { Layout }
@@ -345,6 +346,13 @@ test "the switches stop the pump and the sitter, and a chore starts a paused tan
 
 // ## The fish
 
+// Where the first fish drops into an empty tank.
+fn first_fish_at() -> Vec2 {
+  var same = Tank(Layout.bare(), fish: 0)
+  same.add_fish()
+  same.school.members[0].at
+}
+
 test "Add a fish is disabled once there are 18, until the tank is emptied of them" {
   set_time_limit(8m)
   tab = open_tank()
@@ -361,6 +369,20 @@ test "Add a fish is disabled once there are 18, until the tank is emptied of the
   tab.click("Start again")
   wait(300ms)
   expect not tab.is_disabled("Add a fish")
+}
+
+test "the net starts a paused tank again only if it catches a fish" {
+  set_time_limit(8m)
+  tab = open_empty_tank(fish: 1)
+  tab.click("Pause")
+  use_tool(tab, "Net", 5, 30)
+  wait(300ms)
+  expect tab.attribute("Pause", "aria-pressed") == "true"
+
+  at = first_fish_at()
+  use_tool(tab, "Net", at.x, at.y)
+  wait(300ms)
+  expect tab.attribute("Play", "aria-pressed") == "true"
 }
 
 // ## The keyboard

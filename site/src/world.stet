@@ -98,6 +98,9 @@ pub fn World.obey(edit self, order: Order) {
     @follower?.is_chosen != false
   } else if is_pinch and @tank.ledger.fed > old @tank.ledger.fed {
     @follower?.is_chosen == true
+  } else if @tank.school.members.size < old @tank.school.members.size
+      and old @follower is some(earlier) {
+    @follower is some(followed) and followed.continues(earlier)
   } else {
     identical(@follower, old @follower)
   }
@@ -132,8 +135,14 @@ pub fn World.obey(edit self, order: Order) {
 fn World.press(edit self, at: Vec2) {
   claim @tank.steps == old @tank.steps
 
-  fed_before = @tank.ledger.fed
+  (fed_before, fish_before) = (@tank.ledger.fed, @tank.school.members.size)
   @hand.press(at, edit @tank)
+
+  // What a netted fish drops may rot or be swallowed again in the very next step.
+  if @tank.school.members.size < fish_before and edit @follower is some(followed) {
+    followed.watch(@tank)
+  }
+
   if @hand.tool == :follow { @follower = follower.nearest_to(at, @tank) }
   if @tank.ledger.fed > fed_before {
     @follower = follower.newest(@tank, is_chosen: true)

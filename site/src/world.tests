@@ -4,7 +4,8 @@ import ./keeper/reading { Reading, Verdict }
 import ./rules/grid
 import ./rules/ledger { Ledger }
 import ./rules/patch { Kind }
-import ./rules/unit { Form }
+import ./rules/unit { Form, Unit }
+import ./tank/fish { Fish }
 import ./tank/gravel { Gravel }
 import ./tank/tank { expect_real_surfaces }
 
@@ -96,6 +97,9 @@ fn expect_in_order(tank: Tank) {
   for unit in tank.ledger.units {
     expect unit.cell == grid.cell_at(unit.at) and is_within_glass(unit.at)
     if unit.is_dissolved() { expect unit.at.y >= tank.siphon.level }
+    if unit.state is :swallowed(id) {
+      expect tank.school.members.any(fish => fish.id == id and (unit.at - fish.at).length() < 3)
+    }
   }
 
   for plot in tank.layout.garden.plots {
@@ -561,4 +565,80 @@ test "a new fish drops in at the surface, even while that's lowered, and swims d
   expect 0 < start.y - world.tank.siphon.level < 1
   world.advance(0.5, 1)
   expect world.tank.school.members[0].at.y > start.y + 2
+}
+
+fn meal_of(world: World, fish: Fish) -> List<Unit> {
+  world.tank.ledger.units.filter(unit => unit.state == :swallowed(fish.id))
+}
+
+// Runs until three fish hold food, and rings a unit in the one that came first, which it returns.
+fn ring_a_meal(edit world: World) -> Fish {
+  for _ in 0..60 * steps_per_second {
+    world.step()
+    holders = world.tank.school.members.filter(fish => meal_of(world, fish).size > 5)
+    if holders.size < 3 { continue }
+    tap(edit world, :follow, meal_of(world, holders[0])[0].at)
+    expect ringed(world).latest.state == :swallowed(holders[0].id)
+    return holders[0]
+  }
+
+  panic("the fish aren't eating")
+}
+
+test "a netted fish leaves its meal where it was, with the ring, and the others keep theirs" {
+  set_time_limit(120s)
+  var world = World.established()
+  caught = ring_a_meal(edit world)
+  before = copy world
+  tap(edit world, :net, caught.at)
+  expect world.tank.school.members.size == 5
+  expect Reading(world.tank).tally == Reading(before.tank).tally
+  expect ringed(world).latest.id == ringed(before).latest.id
+  expect story(world) == ["Inside a fish", "Dropped by a fish"]
+  for i, unit in before.tank.ledger.units {
+    is_dropped = unit.state == :swallowed(caught.id)
+    expect world.tank.ledger.units[i]
+      == if is_dropped { Unit { ..unit, state: :flake, age: 0 } } else { unit }
+  }
+
+  // A newcomer doesn't take over anyone's meal.
+  world.obey(:add_fish)
+  world.advance(1, 1)
+  expect_in_order(world.tank)
+
+  for fish in copy world.tank.school.members { tap(edit world, :net, fish.at) }
+  expect world.tank.school.members.is_empty()
+  world.advance(60, 1)
+  expect_in_order(world.tank)
+}
+
+test "a dropped meal sinks and rots, unless another fish eats it" {
+  var world = emptied(fish: 1)
+  world.tank.sprinkle(world.tank.school.members[0].at.x, 1, 0)
+  world.follower = follower.newest(world.tank)
+  while story(world).size == 1 and world.tank.time() < 20 { world.step() }
+  world.obey(:run_pump(false))
+  dropped_at = world.tank.school.members[0].at
+  tap(edit world, :net, dropped_at)
+  expect story(world) == ["In a flake of food", "Swallowed by a fish", "Dropped by a fish"]
+
+  has_eater = each(false, true)
+  if has_eater { world.obey(:add_fish) }
+  world.advance(8, 1)
+  food = world.tank.ledger.units.filter(unit => unit.form() == :food)
+  expect 0 < food.size < 24
+  expect food.all(unit => if has_eater {
+    unit.state == :swallowed(1)
+  } else {
+    unit.at.y > dropped_at.y + 8
+  })
+}
+
+test "a press of the net with no fish in reach changes nothing" {
+  var world = World.established()
+  _ = ring_a_meal(edit world)
+  before = copy world
+  tap(edit world, :net, vec2(1, 35))
+  is_same = World { ..world, hand: before.hand } == before
+  expect is_same
 }

@@ -85,7 +85,7 @@ pub fn Follower.is_finished(self, tank: Tank) -> Bool {
 
 fn Follower.second(self, tank: Tank) -> Size { (tank.steps - @start) / drift.steps_per_second }
 
-// Catches up with the unit. Call this after every step, so that no form is missed.
+// Catches up with the unit. Call this after every step, and after a fish is netted, so that nothing is missed.
 pub fn Follower.watch(edit self, tank: Tank) {
   if @has_left { return }
   now = tank.ledger.find(@latest.id) else {
@@ -124,7 +124,7 @@ table introduce(state: State) -> Str {
 
 fn describe(before: State, after: State, surface: Surface) -> Text {
   match after {
-    :flake => introduce(after)
+    :flake => "Dropped by a fish"
     :swallowed(_) => "Swallowed by a fish"
     :ammonia => if before == :flake { "Rotted into ammonia" } else { "Given off as ammonia" }
     :nitrite => "Made into nitrite {place_name(surface)}"

@@ -14,6 +14,7 @@ pub table Tool | label: Str | reach: F32 | hint: Str {
   filter       | "Filter"   | 1          | "Drag the filter to a new place. Its spout faces the farther wall."
   scrub        | "Scrub"    | 3          | "Drag over the sponge, gravel or leaves to wipe off their bacteria."
   prune        | "Prune"    | 1.2        | "Drag across a stem to cut it, or across its root to pull it up."
+  net          | "Net"      | 4          | "Tap a fish to take it out, living or dead."
 }
 
 pub const flakes_per_pinch = 14
@@ -57,6 +58,7 @@ pub fn Hand.press(edit self, at: Vec2, edit tank: Tank) {
   (@at, @is_pressed, @due) = (at, true, 0.3)
   match @tool {
     :feed => tank.sprinkle(at.x, flakes_per_pinch, 5)
+    :net => tank.net_near(at, @tool.reach)
     :gravel | :dig => for _ in 0..4 { @repeat(at, edit tank) }
     else => @sweep(at, vec2(0, 3), edit tank)
   }
@@ -89,7 +91,7 @@ fn Hand.sweep(self, at: Vec2, motion: Vec2, edit tank: Tank) {
     :filter => tank.move_filter(at)
     :scrub => tank.scrub_near(at, @tool.reach)
     :prune => tank.prune_near(at, @tool.reach)
-    :feed | :follow | :gravel | :dig => return
+    :feed | :follow | :gravel | :dig | :net => return
   }
 }
 

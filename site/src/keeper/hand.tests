@@ -51,3 +51,24 @@ test "a drag stirs the water along with it" {
   hand.move_to(vec2(28, 20), edit tank)
   expect tank.current.velocity_at(vec2(32, 20)).x < -5
 }
+
+test "the net takes the nearest fish within four cells, and none that's farther" {
+  var hand = Hand(:net), tank = Tank(Layout.bare(), fish: 1)
+  at = tank.school.members[0].at
+  hand.press(at + vec2(2.9, 2.9), edit tank)
+  expect tank.school.members.size == 1
+  hand.press(at + vec2(2.8, 2.8), edit tank)
+  expect tank.school.members.is_empty()
+}
+
+test "a press of the net takes one fish out of a crowd, however it's held or dragged" {
+  var hand = Hand(:net), tank = Tank(Layout.bare(), fish: 18)
+  (target, before) = (each(0..18), copy tank.school.members)
+  hand.press(before[target].at + vec2(0.1, 0), edit tank)
+  for fish in before {
+    hand.move_to(fish.at, edit tank)
+    work_for(edit hand, 5, edit tank)
+  }
+
+  expect tank.school.members == before[..target] + before[target + 1..]
+}

@@ -15,6 +15,7 @@ table icon_of(tool: Tool) -> icons.Drawing {
   :filter => icons.fan
   :scrub  => icons.brush_cleaning
   :prune  => icons.scissors
+  :net    => icons.fish_off
 }
 
 table speed_icon(speed: Speed) -> icons.Drawing {
@@ -23,7 +24,7 @@ table speed_icon(speed: Speed) -> icons.Drawing {
   :fast   => icons.fast_forward
 }
 
-pub fn key_of(tool: Tool) -> Text { "{Int(tool) + 1}" }
+pub fn key_of(tool: Tool) -> Text { "{(Int(tool) + 1) % 10}" }
 
 pub view Tools() {
   <div class="tools" role="group" aria-label="Tools">

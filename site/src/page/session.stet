@@ -48,9 +48,17 @@ pub fn send(order: Order) {
   }
 
   is_idle = order is :pick_up(_) | :move_to(_) | :release | :leave
-    or (order is :press(_) and @tool == :follow)
+    or (order is :press(_) and @tool is :follow | :net)
   if @speed == :paused and not is_idle { @speed = :normal }
   @orders.push(order)
+}
+
+// A press of the Net may miss, so it starts a paused tank only once it has caught something.
+fn carry_out(order: Order, edit world: World) {
+  fish_before = world.tank.school.members.size
+  world.obey(order)
+  has_caught = order is :press(_) and world.tank.school.members.size < fish_before
+  if @speed == :paused and has_caught { @speed = :normal }
 }
 
 // A browser may take its GPU away, as after a long sleep, and then have none for a while.
@@ -88,7 +96,7 @@ task play {
     // A hidden tab gets no frames, so the gap is limited.
     seconds = F32(min(now - last_frame, 100.0) / 1000.0)
     last_frame = now
-    for order in replace(edit @orders, []) { world.obey(order) }
+    for order in replace(edit @orders, []) { carry_out(order, edit world) }
     world.advance(seconds, @speed.rate)
     if now - last_report >= report_gap {
       report_on(world)

@@ -81,6 +81,13 @@ pub fn Fish.bite(edit self, edit nitrogen: Ledger) {
   (@prey, @rest) = (none, 5)
 }
 
+// The food inside it stays where it is, and is a flake again.
+pub fn Fish.drop_meal(self, edit nitrogen: Ledger) {
+  for index in 0..nitrogen.units.size {
+    if nitrogen.units[index].state == :swallowed(@id) { nitrogen.change(index, :flake) }
+  }
+}
+
 // Heads for its prey, or else for somewhere to wander to. A poisoned fish gasps at the surface.
 pub fn Fish.choose_goal(edit self, nitrogen: Ledger, layout: Layout, edit dice: Dice) {
   if @prey is some(id) and nitrogen.find(id) is some(prey) {

@@ -33,6 +33,16 @@ pub fn School.add(edit self, level: F32) {
   @arrived += 1
 }
 
+// Takes out the fish that's nearest to a place, if it's within reach.
+pub fn School.net_near(edit self, at: Vec2, reach: F32, edit nitrogen: Ledger) {
+  nearest = @members.min_by(member => (member.at - at).length()) else return
+  if (nearest.at - at).length() <= reach {
+    id = nearest.id
+    nearest.drop_meal(edit nitrogen)
+    @members.retain(member => member.id != id)
+  }
+}
+
 // Where the food inside a fish belongs.
 pub fn School.belly_of(self, id: Size) -> Vec2 {
   (@members.first_where(member => member.id == id)

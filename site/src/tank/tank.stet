@@ -244,6 +244,8 @@ pub fn Tank.sprinkle(edit self, x: F32, flakes: Size, spread: F32) {
 // This does nothing if the tank has all the fish that it holds.
 pub fn Tank.add_fish(edit self) { @school.add(@siphon.level) }
 
+pub fn Tank.net_near(edit self, at: Vec2, reach: F32) { @school.net_near(at, reach, edit @ledger) }
+
 pub fn Tank.stir(edit self, at: Vec2, velocity: Vec2) { @current.stir(at, velocity, 3) }
 
 pub fn Tank.change_water(edit self) { @siphon.start() }
