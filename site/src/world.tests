@@ -7,7 +7,7 @@ import ./rules/patch { Kind }
 import ./rules/unit { Form, Unit }
 import ./tank/fish { Fish }
 import ./tank/gravel { Gravel }
-import ./tank/tank { expect_real_surfaces }
+import ./tank/tank { expect_real_surfaces, with_ailing }
 
 // Runs the world, reads it at every step, and lists the verdicts in the order that they come up.
 fn verdicts_over(edit world: World, seconds: Int) -> List<Verdict> {
@@ -98,7 +98,9 @@ fn expect_in_order(tank: Tank) {
     expect unit.cell == grid.cell_at(unit.at) and is_within_glass(unit.at)
     if unit.is_dissolved() { expect unit.at.y >= tank.siphon.level }
     if unit.state is :swallowed(id) {
-      expect tank.school.members.any(fish => fish.id == id and (unit.at - fish.at).length() < 3)
+      expect tank.school.members.any(
+        fish => fish.id == id and fish.is_living() and (unit.at - fish.at).length() < 3
+      )
     }
   }
 
@@ -641,4 +643,145 @@ test "a press of the net with no fish in reach changes nothing" {
   tap(edit world, :net, vec2(1, 35))
   is_same = World { ..world, hand: before.hand } == before
   expect is_same
+}
+
+// ## Health
+
+// The living fish, the weak, the hungry, and all that have died.
+fn census(world: World) -> List<Int> {
+  school = world.tank.school
+  [school.living(), school.weak(), school.hungry(), school.died]
+}
+
+// Runs the world, and returns the least health that any fish had, out of 100.
+fn least_health_over(edit world: World, seconds: Int) -> Int {
+  var least = 100
+  for _ in 0..seconds * steps_per_second {
+    world.step()
+    for fish in world.tank.school.members { least = min(least, fish.health.points / 60) }
+  }
+
+  least
+}
+
+test "a fish that dies drops its meal, floats up, and never eats, gasps or hungers again" {
+  set_time_limit(120s)
+  var world = World.established()
+  doomed = ring_a_meal(edit world)
+  world.obey(:hire_sitter(false))
+  world.tank = with_ailing(world.tank, doomed.id, 1)
+  world.advance(1.05, 1)
+  expect census(world) == [5, 0, 0, 1] and meal_of(world, doomed).is_empty()
+  expect story(world) == ["Inside a fish", "Dropped by a fish"]
+  expect (ringed(world).latest.at - world.tank.school.members[doomed.id].at).length() < 1
+
+  world.obey(:overfeed)
+  for _ in 0..130 {
+    world.advance(1, 1)
+    body = world.tank.school.members[doomed.id]
+    expect not body.is_living() and not body.is_gasping() and not body.health.is_hungry()
+    expect meal_of(world, doomed).is_empty()
+  }
+
+  // It stays at the surface as that falls and rises.
+  world.obey(:change_water)
+  for seconds in [F32(4), 6] {
+    world.advance(seconds, 1)
+    expect 0 < world.tank.school.members[doomed.id].at.y - world.tank.siphon.level < 1.5
+  }
+}
+
+test "a dead fish takes up room until it's netted, and is still counted as having died" {
+  var world = emptied(fish: 18)
+  world.tank = with_ailing(world.tank, 4, 1)
+  world.advance(2, 1)
+  world.obey(:add_fish)
+  expect census(world) == [17, 0, 0, 1] and not Reading(world.tank).has_room_for_fish
+
+  tap(edit world, :net, world.tank.school.members[4].at)
+  world.obey(:add_fish)
+  expect census(world) == [18, 0, 0, 1]
+}
+
+test "18 fish that are fed heavily in a new tank last 99 seconds, but not all last five minutes" {
+  set_time_limit(240s)
+  var world = emptied(fish: 18)
+  for second in 0..300 {
+    if second % 16 == 0 {
+      for _ in 0..3 { feed_pinch(edit world) }
+    }
+
+    world.advance(1, 1)
+    if second < 99 { expect world.tank.school.died == 0 }
+  }
+
+  expect world.tank.school.died > 0
+  expect_in_order(world.tank)
+}
+
+test "six fish in a new tank with no pump and three spills are weak, and then die" {
+  set_time_limit(240s)
+  var world = emptied(fish: 6)
+  world.obey(:run_pump(false))
+  for _ in 0..3 { world.obey(:overfeed) }
+  world.advance(90, 1)
+  expect census(world) == [6, 6, 0, 0]
+  expect advice(world).starts_with("The pump is off") and is_any_gasping(world)
+
+  world.advance(90, 1)
+  expect census(world) == [0, 0, 0, 6] and not is_any_gasping(world)
+  expect world.tank.school.members.count(fish => fish.at.y < 1) == 6
+  expect world.tank.ledger.units.size == 12_240
+
+  world.obey(:start_empty)
+  expect census(world) == [0, 0, 0, 0]
+}
+
+test "one spill or one scrubbing costs the opening tank's fish health, but kills none" {
+  set_time_limit(240s)
+  var world = World.established()
+  world.obey(each(Order.overfeed, Order.scrub_everything))
+  expect 0 < least_health_over(edit world, 300) < 100
+  expect census(world) == [6, 0, 0, 0]
+}
+
+test "left to the sitter for ten minutes, no fish is ever weak or hungry" {
+  set_time_limit(240s)
+  var world = World.established()
+  for _ in 0..600 * steps_per_second {
+    world.step()
+    expect census(world) == [6, 0, 0, 0]
+  }
+}
+
+test "unfed fish grow hungry but keep their health, and each is hungry until it swallows" {
+  set_time_limit(240s)
+  var world = World.established()
+  world.obey(:hire_sitter(false))
+  world.advance(90, 1)
+  expect census(world) == [6, 0, 0, 0]
+  world.advance(90, 1)
+  expect census(world) == [6, 0, 6, 0]
+  expect least_health_over(edit world, 420) == 100 and census(world) == [6, 0, 6, 0]
+
+  feed_pinch(edit world)
+  var eaters = Set<Int>()
+  for _ in 0..30 * steps_per_second {
+    world.step()
+    for fish in world.tank.school.members {
+      if not meal_of(world, fish).is_empty() { _ = eaters.add(fish.id) }
+      expect fish.health.is_hungry() == not eaters.has(fish.id)
+    }
+  }
+
+  expect eaters.size == 6
+}
+
+test "health goes by the tank's time, so it stands still while that's paused" {
+  var world = emptied(fish: 1)
+  world.tank = with_ailing(world.tank, 0, 80)
+  world.advance(30, 0)
+  expect is_any_gasping(world) and world.tank.school.members[0].health.points == 80 * 60
+  world.advance(1.005, 4)
+  expect world.tank.school.members[0].health.points == 76 * 60
 }

@@ -85,7 +85,8 @@ pub fn Follower.is_finished(self, tank: Tank) -> Bool {
 
 fn Follower.second(self, tank: Tank) -> Size { (tank.steps - @start) / drift.steps_per_second }
 
-// Catches up with the unit. Call this after every step, and after a fish is netted, so that nothing is missed.
+// Catches up with the unit. Call this after every step, and after a fish is netted, so that nothing
+// is missed.
 pub fn Follower.watch(edit self, tank: Tank) {
   if @has_left { return }
   now = tank.ledger.find(@latest.id) else {

@@ -6,6 +6,7 @@ import ../rules/grid
 import ../rules/ledger { Ledger, units_per_flake }
 import ../rules/unit { Unit }
 import ./current { Current }
+import ./health { Health }
 import ./layout { Layout }
 
 // Fish are numbered as they arrive. `facing` runs from -1.0 for left to 1.0 for right, and `stroke`
@@ -19,6 +20,7 @@ pub type Fish {
   pub readonly facing: F32 = 1,
   pub readonly stroke: F32 = 0,
   pub readonly distress: F32 = 0,
+  pub readonly health: Health = Health(),
   goal: Vec2,
   prey: Size? = none,
   rest: F32 = 0,
@@ -29,7 +31,9 @@ pub fn Fish.new(id: Size, at: Vec2, length: F32) -> Fish { Fish { id, at, length
 // Starts it at the surface, diving for the place where it was.
 pub fn Fish.drop_in(edit self, level: F32) { (@at.y, @velocity) = (level + 0.9, vec2(0, 12)) }
 
-pub fn Fish.is_gasping(self) -> Bool { @distress > 0.5 }
+pub fn Fish.is_living(self) -> Bool { @health.is_living() }
+
+pub fn Fish.is_gasping(self) -> Bool { @is_living() and @distress > 0.5 }
 
 // The unit vector from its tail to its nose, which is shorter while it turns.
 pub fn Fish.forward(self) -> Vec2 {
@@ -69,16 +73,25 @@ fn is_edible(unit: Unit, layout: Layout) -> Bool {
 pub fn Fish.bite(edit self, edit nitrogen: Ledger) {
   claim nitrogen.keeps_forms_of(old nitrogen) and nitrogen.keeps_leaves_of(old nitrogen)
 
+  if not @is_living() { return }
   prey = nitrogen.find(@prey else return) else return
   if (prey.at - @mouth()).length() > 1 { return }
   for index in 0..nitrogen.units.size {
     is_same_flake = nitrogen.units[index].id / units_per_flake == prey.id / units_per_flake
     if is_same_flake and nitrogen.units[index].state == :flake {
       nitrogen.change(index, :swallowed(@id))
+      @health.eat()
     }
   }
 
   (@prey, @rest) = (none, 5)
+}
+
+// Gains or loses a step's worth of health. A fish that dies drops its meal.
+pub fn Fish.fare(edit self, edit nitrogen: Ledger) {
+  was_living = @is_living()
+  @health.step(@is_gasping())
+  if was_living and not @is_living() { @drop_meal(edit nitrogen) }
 }
 
 // The food inside it stays where it is, and is a flake again.
@@ -116,9 +129,22 @@ pub fn Fish.swim(edit self, water: Current, layout: Layout, level: F32, seconds:
   }
 
   // It mostly holds its own against the current.
-  moved = @at + (@velocity + water.velocity_at(@at) * 0.12) * seconds
-  x = clamp(moved.x, 1.8, grid.width - 1.8)
-  @at = vec2(x, max(min(moved.y, layout.gravel.floor_at(x) - 1), level + 0.9))
+  @at = in_water(@at + (@velocity + water.velocity_at(@at) * 0.12) * seconds, layout, level)
   @stroke = shading.modulo(@stroke + (5 + @velocity.length() * 1.8) * seconds, math.tau)
   @rest -= seconds
+}
+
+// A dead fish rises to the surface, and drifts along it.
+pub fn Fish.float(edit self, water: Current, layout: Layout, level: F32, seconds: F32) {
+  rise = clamp(level + 0.9 - @at.y, -3, 0)
+  @velocity = @velocity.mix(vec2(water.velocity_at(@at).x * 0.12, rise), seconds * 2.2)
+  @facing = clamp(@facing + (if @facing < 0 { -seconds } else { seconds }), -1, 1)
+  @distress = max(@distress - seconds, 0)
+  @at = in_water(@at + @velocity * seconds, layout, level)
+}
+
+// The nearest place to this one where there's room for a fish.
+fn in_water(at: Vec2, layout: Layout, level: F32) -> Vec2 {
+  x = clamp(at.x, 1.8, grid.width - 1.8)
+  vec2(x, max(min(at.y, layout.gravel.floor_at(x) - 1), level + 0.9))
 }

@@ -11,8 +11,13 @@ import ./layout { Layout }
 pub const capacity = 18
 pub type Stock = Int where 0 <= it <= capacity
 
-// `members` are in the order that they came, and `arrived` counts all that ever have.
-pub type School { pub readonly members: List<Fish>, pub readonly arrived: Size }
+// `members` are in the order that they came, living or dead. `arrived` and `died` count all that
+// ever have.
+pub type School {
+  pub readonly members: List<Fish>,
+  pub readonly arrived: Size,
+  pub readonly died: Size = 0,
+}
 
 pub fn School.new(count: Stock) -> School {
   School { members: List.filled_by(count, id => newcomer(id)), arrived: count }
@@ -53,6 +58,12 @@ pub fn School.bite(edit self, edit nitrogen: Ledger) {
   for number in 0..@members.size { @members[number].bite(edit nitrogen) }
 }
 
+pub fn School.fare(edit self, edit nitrogen: Ledger) {
+  living_before = @living()
+  for number in 0..@members.size { @members[number].fare(edit nitrogen) }
+  @died += living_before - @living()
+}
+
 pub fn School.swim(
   edit self,
   edit water: Current,
@@ -64,6 +75,12 @@ pub fn School.swim(
 ) {
   places = @members.map(member => member.at)
   for number, edit member in @members {
+    if not member.is_living() {
+      for place in places { member.make_room(place, step_seconds) }
+      member.float(water, layout, level, step_seconds)
+      continue
+    }
+
     // Looking at every unit and stirring the water are slow, so the fish take turns.
     if step % 8 == number % 8 {
       member.look_around(nitrogen.units, layout)
@@ -77,3 +94,9 @@ pub fn School.swim(
 }
 
 pub fn School.gasping(self) -> Size { @members.count(member => member.is_gasping()) }
+
+pub fn School.living(self) -> Size { @members.count(member => member.is_living()) }
+
+pub fn School.weak(self) -> Size { @members.count(member => member.health.is_weak()) }
+
+pub fn School.hungry(self) -> Size { @members.count(member => member.health.is_hungry()) }

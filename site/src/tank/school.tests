@@ -1,4 +1,4 @@
-import ./fish { with_distress }
+import ./fish { with_distress, with_health }
 
 // The same fish, of which just those with these numbers are gasping.
 pub fn gasping_only(school: School, numbers: [Int]) -> School {
@@ -8,4 +8,11 @@ pub fn gasping_only(school: School, numbers: [Int]) -> School {
       with_distress(school.members[number], if numbers.has(number) { 1 } else { 0 })
     }),
   }
+}
+
+// The same fish, of which one is gasping with this much health left.
+pub fn ailing(school: School, number: Size, health: Int) -> School {
+  var changed = school
+  changed.members[number] = with_distress(with_health(school.members[number], health), 1)
+  changed
 }

@@ -166,6 +166,7 @@ fn Tank.move_things(edit self) {
 
   (step, level) = (u32.wrap(@steps), @siphon.level)
   @school.bite(edit @ledger)
+  @school.fare(edit @ledger)
   @school.swim(edit @current, @ledger, @layout, level, @steps, edit @dice)
   @layout.garden.sway(@current, level, @time(), step_seconds)
   @ledger.move_all(step_seconds, unit => match unit.state {

@@ -322,3 +322,8 @@ pub fn with_bacteria(tank: Tank, ammonia_eaters: Int, nitrite_eaters: Int) -> Ta
 pub fn with_gasping(tank: Tank, numbers: [Int]) -> Tank {
   Tank { ..tank, school: school.gasping_only(tank.school, numbers) }
 }
+
+// In clean water, a fish goes on gasping for some ten seconds, so one with 1 health left dies.
+pub fn with_ailing(tank: Tank, number: Size, health: Int) -> Tank {
+  Tank { ..tank, school: school.ailing(tank.school, number, health) }
+}

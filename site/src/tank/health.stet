@@ -1,0 +1,42 @@
+// How well a fish is, which changes a step at a time.
+import ./drift { steps_per_second }
+
+// Health is kept in points, so that a step's gain or loss is a whole number of them.
+const points_per_health = 2 * steps_per_second
+const full = 100 * points_per_health
+const weak_below = 50 * points_per_health
+
+const hungry_after = 120 * steps_per_second
+
+// `unfed_steps` have passed since the fish last swallowed food or arrived, and `dead_steps` since
+// it died.
+pub type Health {
+  pub readonly points: Int where 0 <= it <= full = full,
+  pub readonly unfed_steps: Size = 0,
+  pub readonly dead_steps: Size = 0,
+}
+
+pub fn Health.new() -> Health { Health {} }
+
+pub fn Health.is_living(self) -> Bool { @points > 0 }
+
+pub fn Health.is_weak(self) -> Bool { @is_living() and @points < weak_below }
+
+pub fn Health.is_hungry(self) -> Bool { @is_living() and @unfed_steps >= hungry_after }
+
+pub fn Health.eat(edit self) { @unfed_steps = 0 }
+
+pub fn Health.step(edit self, is_gasping: Bool) {
+  if not @is_living() {
+    @dead_steps += 1
+    return
+  }
+
+  if is_gasping {
+    @points = max(@points - 2, 0)
+  } else if not @is_hungry() {
+    @points = min(@points + 1, full)
+  }
+
+  @unfed_steps += 1
+}
