@@ -569,6 +569,16 @@ test "a new fish drops in at the surface, even while that's lowered, and swims d
   expect world.tank.school.members[0].at.y > start.y + 2
 }
 
+test "the sitter's next meal goes by the fish that were added, and the keeper's pinch doesn't" {
+  (added, units) = each((12, 1008), (1, 408), (0, 336))
+  var world = World.established()
+  for _ in 0..added { world.obey(:add_fish) }
+  fed = run_through_meal(edit world).tank.ledger.fed
+  expect world.tank.ledger.fed == fed + units
+  feed_pinch(edit world)
+  expect world.tank.ledger.fed == fed + units + 336
+}
+
 fn meal_of(world: World, fish: Fish) -> List<Unit> {
   world.tank.ledger.units.filter(unit => unit.state == :swallowed(fish.id))
 }
@@ -732,6 +742,10 @@ test "six fish in a new tank with no pump and three spills are weak, and then di
   expect census(world) == [0, 0, 0, 6] and not is_any_gasping(world)
   expect world.tank.school.members.count(fish => fish.at.y < 1) == 6
   expect world.tank.ledger.units.size == 12_240
+
+  world.obey(:hire_sitter(true))
+  world.advance(20, 1)
+  expect world.tank.school.members.is_empty() and census(world) == [0, 0, 0, 6]
 
   world.obey(:start_empty)
   expect census(world) == [0, 0, 0, 0]

@@ -17,7 +17,7 @@ pub table Tool | label: Str | reach: F32 | hint: Str {
   net          | "Net"      | 4          | "Tap a fish to take it out, living or dead."
 }
 
-pub const flakes_per_pinch = 14
+const flakes_per_pinch = 14
 
 // A tool that's held down repeats this often, in seconds.
 const repeat_time: F32 = 0.06

@@ -3,13 +3,15 @@ import shading { random }
 import ../rules/tally { Tally }
 import ../tank/garden
 import ../tank/tank { Tank }
-import ./hand { flakes_per_pinch }
 import ./reading { high_nitrate, high_poison }
 
 // The seconds between one turn at each job and the next.
 const feeding_gap = 16
 const pruning_gap = 7
 const water_gap = 45
+
+// A dead fish is left for this many seconds, so that the keeper sees it.
+const netting_delay = 10
 
 // `clock` counts the seconds that it has been at work, and `next_meal` is a time on that clock.
 pub type Sitter { pub is_on_duty: Bool, clock: Size = 0, next_meal: Size = 1 }
@@ -25,9 +27,15 @@ pub fn Sitter.tend(edit self, edit tank: Tank, tally: Tally) {
   claim @is_on_duty == old @is_on_duty
   claim @is_on_duty or identical(tank, old tank)
 
-  // The sitter never pulls up a plant, nor feeds more than a pinch at a time.
+  // The sitter never pulls up a plant.
   claim tank.layout.garden.has_plants_of(old tank.layout.garden)
-  claim tank.ledger.fed <= old tank.ledger.fed + 14 * 24
+
+  // A meal is 7 flakes for every 3 living fish, rounded up, or 5 for none, as far as there's room.
+  spec living = old tank.school.members.count(fish => fish.is_living())
+  spec flakes = if living == 0 { 5 } else { (7 * living + 2) / 3 }
+  claim tank.ledger.fed == old tank.ledger.fed
+    or tank.ledger.fed
+      == old tank.ledger.fed + 24 * min(flakes, (14_000 - old tank.ledger.units.size) / 24)
 
   // The sitter never feeds while a fish gasps.
   spec is_any_gasping = any fish in old tank.school.members { fish.is_gasping() }
@@ -50,11 +58,19 @@ pub fn Sitter.tend(edit self, edit tank: Tank, tally: Tally) {
     @skip_meal()
     is_safe =
       tally.of(:ammonia) + tally.of(:nitrite) < high_poison * 3 and tank.school.gasping() == 0
-    if is_safe { tank.sprinkle(14 + random(@clock) * 38, flakes_per_pinch, 6) }
+    if is_safe {
+      tank.sprinkle(14 + random(@clock) * 38, meal_for(tank.school.living()), 6)
+    }
   }
 
+  tank.net_dead(netting_delay)
   if @clock % pruning_gap == 0 { prune_one(edit tank, random(@clock)) }
   if @clock % water_gap == 0 and tally.of(:nitrate) > high_nitrate { tank.change_water() }
+}
+
+// How many flakes this many living fish get. A tank that has none still has bacteria to feed.
+fn meal_for(fish: Size) -> Size {
+  if fish == 0 { 5 } else { (fish * 7).ceil_div(3) }
 }
 
 // A cut at the root, which is joint 0, would pull the plant up.

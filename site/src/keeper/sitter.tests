@@ -3,7 +3,7 @@ import ../rules/ledger { Ledger }
 import ../rules/tally { tally_of }
 import ../tank/established
 import ../tank/layout { Layout }
-import ../tank/tank { with_gasping }
+import ../tank/tank { with_ailing, with_gasping }
 
 const pinch = 14 * 24
 
@@ -88,4 +88,38 @@ test "the sitter leaves a cutting to grow, and cuts a fully grown plant back by 
   tend_for(edit sitter, 14, edit tank)
   expect tank.layout.garden.plots[0]?.height() == height
   expect tank.ledger.pruned == if flakes == 1 { 0 } else { (17 - 8) * 12 }
+}
+
+// Runs the tank until this fish has died.
+fn lose(edit tank: Tank, number: Size) {
+  tank = with_ailing(tank, number, 1)
+  for _ in 0..30 { tank.step() }
+  expect not tank.school.members[number].is_living()
+}
+
+test "a meal is 7 flakes for every 3 living fish, rounded up, or 5 if none is living" {
+  (living, units) = each((18, 1008), (7, 408), (6, 336), (2, 120), (1, 72), (0, 120))
+  dead = if living < 18 { each(0, 1) } else { 0 }
+  var sitter = Sitter(true), tank = Tank(Layout.bare(), fish: living + dead)
+  if dead == 1 { lose(edit tank, 0) }
+  tend_for(edit sitter, 1, edit tank)
+  expect tank.ledger.fed == units
+}
+
+test "the sitter nets each fish once it has been dead for ten seconds, and leaves a weak one" {
+  var sitter = Sitter(true), tank = Tank(Layout.bare(), fish: 3)
+  lose(edit tank, 2)
+  lose(edit tank, 0)
+  for _ in 0..9 * 30 - 1 { tank.step() }
+  tank = with_ailing(tank, 1, 5)
+  tend_for(edit sitter, 1, edit tank)
+  expect tank.school.members.map(fish => fish.id) == [0, 1, 2]
+
+  tank.step()
+  tend_for(edit sitter, 1, edit tank)
+  expect tank.school.members.map(fish => fish.id) == [0, 1]
+
+  for _ in 0..30 { tank.step() }
+  tend_for(edit sitter, 1, edit tank)
+  expect tank.school.members.map(fish => fish.id) == [1] and tank.school.died == 2
 }

@@ -86,7 +86,7 @@ fn start_empty() {
   }
 }
 
-const sitter_tip = "Feeds, prunes and changes the water for you"
+const sitter_tip = "Feeds, prunes, changes the water and nets dead fish for you"
 
 pub view Chores() {
   <section aria-label="Chores">

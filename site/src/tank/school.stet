@@ -48,6 +48,11 @@ pub fn School.net_near(edit self, at: Vec2, reach: F32, edit nitrogen: Ledger) {
   }
 }
 
+// Takes out each fish that has been dead for this many steps. A dead fish has no meal to drop.
+pub fn School.net_dead(edit self, steps: Size) {
+  @members.retain(member => member.is_living() or member.health.dead_steps < steps)
+}
+
 // Where the food inside a fish belongs.
 pub fn School.belly_of(self, id: Size) -> Vec2 {
   (@members.first_where(member => member.id == id)

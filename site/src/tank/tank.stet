@@ -247,6 +247,9 @@ pub fn Tank.add_fish(edit self) { @school.add(@siphon.level) }
 
 pub fn Tank.net_near(edit self, at: Vec2, reach: F32) { @school.net_near(at, reach, edit @ledger) }
 
+// Takes out each fish that has been dead for this long.
+pub fn Tank.net_dead(edit self, seconds: u8) { @school.net_dead(Int(seconds) * steps_per_second) }
+
 pub fn Tank.stir(edit self, at: Vec2, velocity: Vec2) { @current.stir(at, velocity, 3) }
 
 pub fn Tank.change_water(edit self) { @siphon.start() }
