@@ -655,6 +655,33 @@ test "a press of the net with no fish in reach changes nothing" {
   expect is_same
 }
 
+const ready = "The tank is ready for fish. Add a few at a time."
+
+test "the sitter gets an empty tank ready within ten minutes, and three fish then live in it" {
+  set_time_limit(240s)
+  var world = emptied(fish: 0)
+  world.obey(:hire_sitter(true))
+  expect Kind.all.all(kind => bacteria(world, kind) == 0)
+  expect not verdicts_over(edit world, 60).has(:ready_for_fish) and advice(world) == too_few
+  while advice(world) != ready and world.tank.time() < 600 { world.step() }
+  expect 120 < world.tank.time() < 600 and world.tank.school.arrived == 0
+
+  for _ in 0..3 { world.obey(:add_fish) }
+  expect advice(world) == keeping_up
+  world.advance(240, 1)
+  expect world.tank.school.living() == 3 and world.tank.school.died == 0
+}
+
+test "a sound tank whose only fish is dead is ready for more" {
+  var world = World.established()
+  for fish in copy world.tank.school.members[1..] { tap(edit world, :net, fish.at) }
+  expect advice(world) == keeping_up
+  world.tank = with_ailing(world.tank, 0, 1)
+  expect advice(world) == gathered
+  world.advance(2, 1)
+  expect world.tank.school.members.size == 1 and advice(world) == ready
+}
+
 // ## Health
 
 // The living fish, the weak, the hungry, and all that have died.
@@ -776,6 +803,7 @@ test "unfed fish grow hungry but keep their health, and each is hungry until it 
   expect census(world) == [6, 0, 0, 0]
   world.advance(90, 1)
   expect census(world) == [6, 0, 6, 0]
+  expect advice(world) == "The fish are hungry. Give them a pinch."
   expect least_health_over(edit world, 420) == 100 and census(world) == [6, 0, 6, 0]
 
   feed_pinch(edit world)

@@ -21,6 +21,8 @@ pub table Verdict | advice: Str {
   much_nitrate    | "Nitrate is building up. Change the water, or prune so the plants can grow."
   few_bacteria    | "There are too few bacteria. Feed lightly while they grow."
   gathered_waste  | "Waste has gathered in one place. Stir it, or change the water."
+  ready_for_fish  | "The tank is ready for fish. Add a few at a time."
+  hungry_fish     | "The fish are hungry. Give them a pinch."
   healthy         | "The bacteria are keeping up."
 }
 
@@ -36,7 +38,7 @@ pub type Reading {
   // The figures always add up.
   claim @tally.total() + @drained + @pruned == @fed
   // The keeper is never reassured while a fish gasps.
-  claim if @verdict == :healthy { @gasping == 0 }
+  claim if @verdict is :ready_for_fish | :hungry_fish | :healthy { @gasping == 0 }
 
 pub fn Reading.new(tank: Tank) -> Reading {
   claim result.fed == tank.ledger.fed
@@ -47,12 +49,19 @@ pub fn Reading.new(tank: Tank) -> Reading {
   }
 
   // The keeper is never reassured while either kind of bacteria is scarce, nor given a false alarm.
-  claim if result.verdict is :healthy | :gathered_waste { has_enough_bacteria(tank) }
+  claim if result.verdict is :gathered_waste | :ready_for_fish | :hungry_fish | :healthy { has_enough_bacteria(tank) }
   claim if result.verdict == :few_bacteria { not has_enough_bacteria(tank) }
   claim if result.verdict == :gathered_waste { result.gasping > 0 }
 
-  // One of those three lines is shown just when there's nothing else to say.
-  claim (result.verdict is :few_bacteria | :gathered_waste | :healthy)
+  // Where all is well, the line goes by whether any fish is living, and whether any is hungry.
+  spec is_stocked = any fish in tank.school.members { fish.is_living() }
+  spec is_any_hungry = any fish in tank.school.members { fish.health.is_hungry() }
+  claim if result.verdict == :ready_for_fish { not is_stocked }
+  claim if result.verdict == :hungry_fish { is_stocked and is_any_hungry }
+  claim if result.verdict == :healthy { is_stocked and not is_any_hungry }
+
+  // One of those five lines is shown just when there's nothing else to say.
+  claim (result.verdict is :few_bacteria | :gathered_waste | :ready_for_fish | :hungry_fish | :healthy)
     == is_otherwise_well(tank, result.tally)
 
   // The keeper is never told of a wave that isn't there, nor that a tank with nitrogen has none.
@@ -113,5 +122,7 @@ fn verdict_on(tank: Tank, tally: Tally) -> Verdict {
   if ammonia > high_poison { return :ammonia_wave }
   if tally.of(:nitrate) > high_nitrate { return :much_nitrate }
   if Kind.all.any(kind => tank.biofilm.population(kind) < enough_bacteria) { return :few_bacteria }
-  if tank.school.gasping() > 0 { :gathered_waste } else { :healthy }
+  if tank.school.gasping() > 0 { return :gathered_waste }
+  if tank.school.living() == 0 { return :ready_for_fish }
+  if tank.school.hungry() > 0 { :hungry_fish } else { :healthy }
 }
