@@ -21,7 +21,7 @@ body { margin: 0; background: var(--night); }
 
 .room > header { grid-area: header; display: flex; flex-wrap: wrap; align-items: center; gap: 0.5rem 0.75rem; padding: 0.75rem 1.25rem 0.25rem; }
 .room > main { grid-area: main; display: flex; flex-direction: column; align-items: center; padding: 0; }
-.room > aside { grid-area: aside; display: flex; flex-direction: column; gap: 1.1rem; padding: 1rem 1.25rem; overflow-y: auto; background: #0a1322; border-left: 1px solid #17233a; }
+.room > aside { grid-area: aside; display: flex; flex-direction: column; gap: 0.65rem; padding: 0.75rem 1.25rem; overflow-y: auto; background: #0a1322; border-left: 1px solid #17233a; }
 
 hgroup { flex: 1 1 16rem; margin: 0; }
 .legend { margin: 0; font-size: 0.9rem; }
@@ -47,14 +47,28 @@ h1 { margin: 0; font: italic 500 1.6rem/1.2 Georgia, "Times New Roman", serif; l
 .form-nitrate { --form: #30bfff; }
 .form-leaf { --form: #89f06f; }
 
-h2 { margin: 0 0 0.4rem; font-size: 0.75rem; font-weight: 600; letter-spacing: 0.08em; text-transform: uppercase; color: var(--muted-foreground); }
+h2 { margin: 0 0 0.2rem; font-size: 0.75rem; font-weight: 600; letter-spacing: 0.08em; text-transform: uppercase; color: var(--muted-foreground); }
+h2 span { float: right; font-weight: 400; }
 
-.count { display: block; margin: 0; }
-.count div { display: flex; align-items: center; gap: 0.5rem; line-height: 1.55; }
-.count dt { flex: none; min-width: 4.6rem; margin: 0; color: var(--form, inherit); font: inherit; }
-.count dd { order: 1; min-width: 3rem; margin: 0 0 0 auto; text-align: right; font-variant-numeric: tabular-nums; }
-.count [class^="form-"]::after { content: ""; flex: 1; height: 0.4rem; border-radius: 1rem; background: linear-gradient(to right, var(--form) var(--share), #ffffff10 0); }
+.count, .bacteria { display: block; margin: 0; }
+.count div, .bacteria div { display: flex; align-items: center; gap: 0.5rem; line-height: 1.4; }
+.count dt, .bacteria dt { flex: none; min-width: 4.6rem; margin: 0; color: var(--form, inherit); font: inherit; }
+.count dd, .bacteria dd { order: 1; min-width: 3rem; margin: 0 0 0 auto; text-align: right; font-variant-numeric: tabular-nums; }
+.count [class^="form-"]::after, .bacteria div::after { content: ""; flex: 1; height: 0.4rem; border-radius: 1rem; background: linear-gradient(to right, var(--form) var(--share), #ffffff10 0); }
 .count .total { margin-top: 0.2rem; padding-top: 0.2rem; border-top: 1px solid #24334e; font-weight: 600; }
+
+.kind-ammonia_eaters { --form: #ff5955; }
+.kind-nitrite_eaters { --form: #c565ff; }
+.bacteria dt { min-width: 6.9rem; }
+.bacteria dd { min-width: 6.3rem; }
+
+.fishes { display: grid; grid-template-columns: 1fr 1fr; gap: 0.2rem 0.5rem; align-items: center; }
+.fishes h2 { margin: 0; }
+.fishes dl { grid-column: 1 / -1; display: flex; justify-content: space-between; gap: 0; margin: 0; }
+.fishes dl div { display: flex; gap: 0.35rem; }
+.fishes dt { margin: 0; color: var(--muted-foreground); font: inherit; }
+.fishes dd { min-width: 2ch; margin: 0; font-weight: 600; font-variant-numeric: tabular-nums; }
+.fishes .worrying > * { color: #ffb454; }
 
 figure { margin: 0; }
 figure svg { display: block; width: 100%; border-radius: 6px; background: var(--night); }
@@ -64,7 +78,7 @@ figure text { fill: var(--muted-foreground); font-size: 9px; }
 figcaption { margin-top: 0.2rem; font-size: 0.8rem; }
 
 .story { margin: 0; padding: 0; list-style: none; }
-.story li { display: flex; align-items: center; gap: 0.5rem; margin: 0; line-height: 1.6; }
+.story li { display: flex; align-items: center; gap: 0.5rem; margin: 0; line-height: 1.45; }
 .story li::before { content: ""; width: 0.55rem; height: 0.55rem; border-radius: 50%; background: var(--form, #667); box-shadow: 0 0 0.5rem var(--form); }
 .story time { margin-left: auto; font-variant-numeric: tabular-nums; }
 

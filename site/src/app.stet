@@ -8,7 +8,7 @@ import ./page/controls { Chores, Lenses, Speeds, Tools }
 import ./page/count { Advice, Count }
 import ./page/glass { Glass }
 import ./page/session
-import ./page/stock { Fishes }
+import ./page/stock { Bacteria, Fishes }
 import ./page/story { Story }
 
 // The count is restarted only once the keeper has agreed to it.
@@ -45,6 +45,7 @@ view Page() {
       if session.latest is some(latest) {
         <Count latest={latest}/>
         <Chart history={session.history}/>
+        <Bacteria latest={latest}/>
         <Fishes latest={latest}/>
         <Advice latest={latest}/>
       }

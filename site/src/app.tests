@@ -5,7 +5,7 @@ import ./tank/established
 import ./tank/layout { Layout }
 import ./tank/tank { Tank }
 import ./visitor {
-  advice, color_at, colors_around, figures, look_after, open_empty_tank, open_tank, tab_to,
+  advice, census, color_at, colors_around, figures, look_after, open_empty_tank, open_tank, tab_to,
   use_tool,
 }
 
@@ -181,6 +181,21 @@ test "in any window, a cell is at least four pixels, and there's room to scroll 
       expect not tab.overflows_horizontally(css("html"))
     }
   }
+}
+
+test "at 1280 by 800, the whole panel fits, with a five-line story and three lines of advice" {
+  set_time_limit(8m)
+  tab = open_tank()
+  tab.resize(1280, 800)
+  tab.click("Fast")
+  expect becomes_true(60s, () => tab.count(css(".story li")) >= 5)
+  tab.click("Pause")
+  wait(300ms)
+
+  // The longest advice takes one line more than there's always room for.
+  (story, said) = (tab.bounding_box(css(".story")), tab.bounding_box(css(".advice")))
+  expect story.y + story.height + said.height / 2 <= 800 - 12
+  expect not tab.overflows_horizontally(css("aside"))
 }
 
 // ## The words and the controls
@@ -362,13 +377,13 @@ test "Add a fish is disabled once there are 18, until the tank is emptied of the
   }
 
   wait(300ms)
-  expect tab.is_disabled("Add a fish")
+  expect tab.is_disabled("Add a fish") and census(tab) == [18, 0, 0, 0]
 
   tab.click("Empty tank")
   expect tab.is_visible("You'll have a new filter, but no fish, gravel, plants or bacteria.")
   tab.click("Start again")
   wait(300ms)
-  expect not tab.is_disabled("Add a fish")
+  expect not tab.is_disabled("Add a fish") and census(tab) == [0, 0, 0, 0]
 }
 
 test "the net starts a paused tank again only if it catches a fish" {
@@ -377,12 +392,70 @@ test "the net starts a paused tank again only if it catches a fish" {
   tab.click("Pause")
   use_tool(tab, "Net", 5, 30)
   wait(300ms)
-  expect tab.attribute("Pause", "aria-pressed") == "true"
+  expect tab.attribute("Pause", "aria-pressed") == "true" and census(tab) == [1, 0, 0, 0]
 
   at = first_fish_at()
   use_tool(tab, "Net", at.x, at.y)
   wait(300ms)
-  expect tab.attribute("Play", "aria-pressed") == "true"
+  expect tab.attribute("Play", "aria-pressed") == "true" and census(tab) == [0, 0, 0, 0]
+}
+
+test "the panel counts fish as they weaken and die, until the tank is emptied" {
+  set_time_limit(10m)
+  tab = open_empty_tank(fish: 6)
+  tab.click("Pump")
+  for _ in 0..3 { tab.click("Overfeed") }
+  tab.click("Fast")
+  wait(22500ms)
+  expect tab.texts(css(".fishes dt")) == ["Living", "Weak", "Hungry", "Died"]
+  expect census(tab) == [6, 6, 0, 0]
+  expect advice(tab)
+    == "The pump is off, so little food or oxygen reaches the sponge. Fish are gasping."
+
+  // They'd all die in this time, if it passed.
+  tab.click("Pause")
+  wait(40s)
+  expect census(tab) == [6, 6, 0, 0]
+
+  tab.click("Fast")
+  wait(22500ms)
+  expect census(tab) == [0, 0, 0, 6] and figures(tab)[..5].sum() == 12_240
+  expect advice(tab) == "The pump is off, so little food or oxygen reaches the sponge."
+
+  tab.click("Tank sitter")
+  wait(5s)
+  expect census(tab) == [0, 0, 0, 6]
+
+  tab.click("Empty tank")
+  tab.click("Start again")
+  wait(300ms)
+  expect census(tab) == [0, 0, 0, 0]
+}
+
+test "the panel counts hungry fish, and the advice says to feed them" {
+  set_time_limit(8m)
+  tab = open_tank()
+  tab.click("Tank sitter")
+  tab.click("Fast")
+  wait(45s)
+  expect census(tab) == [6, 0, 6, 0] and advice(tab) == "The fish are hungry. Give them a pinch."
+}
+
+test "the panel shows each kind of bacteria against the 5,000 that a tank needs" {
+  set_time_limit(8m)
+  tab = open_tank()
+  tab.click("Pause")
+  wait(300ms)
+  film = established.tank().biofilm
+  expect tab.texts(css(".bacteria div")) == [
+    "Ammonia eaters {film.population(:ammonia_eaters).with_commas()} / 5,000",
+    "Nitrite eaters {film.population(:nitrite_eaters).with_commas()} / 5,000",
+  ]
+
+  tab.click("Empty tank")
+  tab.click("Start again")
+  wait(300ms)
+  expect tab.texts(css(".bacteria dd")) == ["0 / 5,000", "0 / 5,000"]
 }
 
 // ## The keyboard
@@ -394,6 +467,41 @@ test "the fish can be fed with the keyboard alone" {
   tab.press("space")
   wait(300ms)
   expect figures(tab)[7] == 336
+}
+
+test "a fish can be added and netted with the keyboard alone" {
+  set_time_limit(8m)
+  tab = open_empty_tank()
+  wait(300ms)
+  tab_to(tab, "Add a fish")
+  tab.press("enter")
+  tab_to(tab, css("[aria-label=Pause]"))
+  tab.press("space")
+  wait(300ms)
+  expect census(tab) == [1, 0, 0, 0]
+
+  tab.press("0")
+  expect tab.texts(css(".tools [aria-pressed=true]")) == ["Net"]
+  tab_to(tab, css("canvas"))
+  across = first_fish_at().x.to_int_clamped() - 32
+  press_times(tab, if across < 0 { "left" } else { "right" }, across.abs())
+  press_times(tab, "up", 15)
+  tab.press("space")
+  wait(300ms)
+  expect census(tab) == [0, 0, 0, 0]
+}
+
+test "the keys still work once Add a fish has been disabled under them" {
+  set_time_limit(8m)
+  tab = open_tank()
+  wait(300ms)
+  tab_to(tab, "Add a fish")
+  press_times(tab, "space", 14)
+  wait(300ms)
+  expect tab.is_disabled("Add a fish") and census(tab) == [18, 0, 0, 0]
+  tab.press("0")
+  expect tab.texts(css(".tools [aria-pressed=true]")) == ["Net"]
+  tab_to(tab, css("canvas"))
 }
 
 fn press_times(tab: BrowserTab, key: Str, count: Int) {

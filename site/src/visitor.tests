@@ -68,7 +68,12 @@ pub fn tab_to(tab: BrowserTab, target: Str) {
 
 // Food, ammonia, nitrite, nitrate, leaves, drained, pruned and fed.
 pub fn figures(tab: BrowserTab) -> List<Int> {
-  tab.texts(css(".count dd")).map(text => text.replace(",", "").to_int() else panic("not a count"))
+  tab.texts(css(".count dd")).map(number_in)
 }
+
+// The living fish, the weak, the hungry, and all that have died.
+pub fn census(tab: BrowserTab) -> List<Int> { tab.texts(css(".fishes dd")).map(number_in) }
+
+fn number_in(text: Text) -> Int { text.replace(",", "").to_int() else panic("not a count") }
 
 pub fn advice(tab: BrowserTab) -> Text { tab.texts(css(".advice")).join("") }

@@ -9,7 +9,7 @@ pub const high_poison = 950
 pub const high_nitrate = 2200
 
 // As a rule of thumb, a tank needs this many of each kind of bacteria.
-const enough_bacteria = 5000
+pub const enough_bacteria = 5000
 
 pub table Verdict | advice: Str {
   changing_water  | "Changing the water. Whatever is dissolved in it goes too."
@@ -31,6 +31,12 @@ pub type Reading {
   pub readonly fed: Size,
   pub readonly drained: Size,
   pub readonly pruned: Size,
+  pub readonly ammonia_eaters: Int,
+  pub readonly nitrite_eaters: Int,
+  pub readonly living: Size,
+  pub readonly weak: Size,
+  pub readonly hungry: Size,
+  pub readonly died: Size,
   pub readonly gasping: Size,
   pub readonly has_room_for_fish: Bool,
   pub readonly verdict: Verdict,
@@ -80,6 +86,12 @@ pub fn Reading.new(tank: Tank) -> Reading {
     fed: tank.ledger.fed,
     drained: tank.ledger.drained,
     pruned: tank.ledger.pruned,
+    ammonia_eaters: tank.biofilm.population(:ammonia_eaters),
+    nitrite_eaters: tank.biofilm.population(:nitrite_eaters),
+    living: tank.school.living(),
+    weak: tank.school.weak(),
+    hungry: tank.school.hungry(),
+    died: tank.school.died,
     gasping: tank.school.gasping(),
     has_room_for_fish: tank.school.has_room(),
     verdict: verdict_on(tank, tally),
