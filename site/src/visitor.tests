@@ -67,9 +67,7 @@ pub fn tab_to(tab: BrowserTab, target: Str) {
 }
 
 // Food, ammonia, nitrite, nitrate, leaves, drained, pruned and fed.
-pub fn figures(tab: BrowserTab) -> List<Int> {
-  tab.texts(css(".count dd")).map(number_in)
-}
+pub fn figures(tab: BrowserTab) -> List<Int> { tab.texts(css(".count dd")).map(number_in) }
 
 // The living fish, the weak, the hungry, and all that have died.
 pub fn census(tab: BrowserTab) -> List<Int> { tab.texts(css(".fishes dd")).map(number_in) }

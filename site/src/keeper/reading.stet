@@ -55,7 +55,10 @@ pub fn Reading.new(tank: Tank) -> Reading {
   }
 
   // The keeper is never reassured while either kind of bacteria is scarce, nor given a false alarm.
-  claim if result.verdict is :gathered_waste | :ready_for_fish | :hungry_fish | :healthy { has_enough_bacteria(tank) }
+  claim if result.verdict is :gathered_waste | :ready_for_fish | :hungry_fish | :healthy {
+    has_enough_bacteria(tank)
+  }
+
   claim if result.verdict == :few_bacteria { not has_enough_bacteria(tank) }
   claim if result.verdict == :gathered_waste { result.gasping > 0 }
 
@@ -67,7 +70,8 @@ pub fn Reading.new(tank: Tank) -> Reading {
   claim if result.verdict == :healthy { is_stocked and not is_any_hungry }
 
   // One of those five lines is shown just when there's nothing else to say.
-  claim (result.verdict is :few_bacteria | :gathered_waste | :ready_for_fish | :hungry_fish | :healthy)
+  claim (result.verdict is :few_bacteria | :gathered_waste | :ready_for_fish | :hungry_fish
+      | :healthy)
     == is_otherwise_well(tank, result.tally)
 
   // The keeper is never told of a wave that isn't there, nor that a tank with nitrogen has none.

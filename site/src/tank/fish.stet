@@ -113,10 +113,11 @@ pub fn Fish.choose_goal(edit self, nitrogen: Ledger, layout: Layout, edit dice: 
   if @is_gasping() { @goal = vec2(clamp(@goal.x, @at.x - 6, @at.x + 6), 0) }
 }
 
-// Edges away from a neighbor that's too close.
+// Edges away from a neighbor that's too close. Dead fish all lie in one line, so they need more room.
 pub fn Fish.make_room(edit self, neighbor: Vec2, seconds: F32) {
   away = @at - neighbor
-  @velocity += away.normalize_or_zero() * (smoothstep(3.5, 1, away.length()) * 16 * seconds)
+  room: F32 = if @is_living() { 3.5 } else { 6.5 }
+  @velocity += away.normalize_or_zero() * (smoothstep(room, 1, away.length()) * 16 * seconds)
 }
 
 pub fn Fish.swim(edit self, water: Current, layout: Layout, level: F32, seconds: F32) {
@@ -136,8 +137,8 @@ pub fn Fish.swim(edit self, water: Current, layout: Layout, level: F32, seconds:
 
 // A dead fish rises to the surface, and drifts along it.
 pub fn Fish.float(edit self, water: Current, layout: Layout, level: F32, seconds: F32) {
-  rise = clamp(level + 0.9 - @at.y, -3, 0)
-  @velocity = @velocity.mix(vec2(water.velocity_at(@at).x * 0.12, rise), seconds * 2.2)
+  @velocity.x = mix(@velocity.x, water.velocity_at(@at).x * 0.12, seconds * 2.2)
+  @velocity.y = clamp(level + 0.9 - @at.y, -3, 0)
   @facing = clamp(@facing + (if @facing < 0 { -seconds } else { seconds }), -1, 1)
   @distress = max(@distress - seconds, 0)
   @at = in_water(@at + @velocity * seconds, layout, level)
