@@ -57,8 +57,9 @@ h2 span { float: right; font-weight: 400; }
 .count [class^="form-"]::after, .bacteria div::after { content: ""; flex: 1; height: 0.4rem; border-radius: 1rem; background: linear-gradient(to right, var(--form) var(--share), #ffffff10 0); }
 .count .total { margin-top: 0.2rem; padding-top: 0.2rem; border-top: 1px solid #24334e; font-weight: 600; }
 
+/* The bacteria's lens has the same two colors. */
 .kind-ammonia_eaters { --form: #ff5955; }
-.kind-nitrite_eaters { --form: #c565ff; }
+.kind-nitrite_eaters { --form: #4df0dc; }
 .bacteria dt { min-width: 6.9rem; }
 .bacteria dd { min-width: 6.3rem; }
 

@@ -17,7 +17,9 @@ fn is_clear_water(c: TestColor) -> Bool { c.r < 10 and c.b > 30 }
 fn is_green(c: TestColor) -> Bool { c.g > c.b + 20 and c.g > c.r + 20 }
 fn is_stone(c: TestColor) -> Bool { c.r > 20 and (c.r - c.b).abs() < 30 and c.r < 130 }
 fn is_sponge(c: TestColor) -> Bool { c.r >= 12 and c.b < 110 and c.b < c.r * 3 }
-fn is_colony(c: TestColor) -> Bool { c.r > 70 and c.r > c.g + 25 }
+fn is_ammonia_eaters(c: TestColor) -> Bool { c.r > 60 and c.r > c.g + 25 and c.r > c.b + 25 }
+fn is_nitrite_eaters(c: TestColor) -> Bool { c.g > 60 and c.g > c.r + 25 and c.g > c.b - 10 }
+fn is_colony(c: TestColor) -> Bool { is_ammonia_eaters(c) or is_nitrite_eaters(c) }
 fn is_orange(c: TestColor) -> Bool { c.r > c.g + 10 and c.g > c.b }
 fn is_teal(c: TestColor) -> Bool { c.g > 70 and c.g > c.r + 30 and (c.g - c.b).abs() < 25 }
 fn is_air(c: TestColor) -> Bool { c.r < 20 and c.g < 25 and c.b < 35 }
@@ -62,9 +64,20 @@ test "the bacteria's lens shows a crowded sponge, and a bare one where it's scru
   tab.click("Bacteria")
   use_tool(tab, "Scrub", 6.5, 8.5)
   look_after(tab, 0s)
-  expect tab.texts(css(".legend")) == ["Red dots eat ammonia, and violet dots eat nitrite."]
+  expect tab.texts(css(".legend")) == ["Red dots eat ammonia, and aqua dots eat nitrite."]
   expect colors_around(tab, 6.5, 15, 1).count(is_colony) >= 7
   expect colors_around(tab, 6.5, 8.5, 1).count(is_colony) <= 1
+}
+
+test "in a crowded sponge, most places are plainly one kind's color, and each kind has its share" {
+  set_time_limit(8m)
+  tab = open_tank()
+  tab.resize(1280, 800)
+  tab.click("Bacteria")
+  look_after(tab, 0s)
+  colors = List.filled_by(60, k => color_at(tab, 4 + F64(k % 6), 7 + F64(k / 6)))
+  expect colors.count(is_colony) >= 54
+  expect colors.count(is_ammonia_eaters) >= 20 and colors.count(is_nitrite_eaters) >= 20
 }
 
 test "the oxygen lens shows plenty at the surface, and too little deep in the gravel" {

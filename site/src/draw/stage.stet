@@ -31,7 +31,7 @@ pub const rim: F32 = -1.6
 // What the picture brings out.
 pub table Lens | label: Str | legend: Str {
   nitrogen     | "Nitrogen" | "Each speck is one unit of nitrogen, in the color of its form."
-  bacteria     | "Bacteria" | "Red dots eat ammonia, and violet dots eat nitrite."
+  bacteria     | "Bacteria" | "Red dots eat ammonia, and aqua dots eat nitrite."
   oxygen       | "Oxygen"   | "Bright water is rich in oxygen. Bacteria can't work where it's orange."
 }
 

@@ -113,7 +113,8 @@ pub fn Fish.choose_goal(edit self, nitrogen: Ledger, layout: Layout, edit dice: 
   if @is_gasping() { @goal = vec2(clamp(@goal.x, @at.x - 6, @at.x + 6), 0) }
 }
 
-// Edges away from a neighbor that's too close. Dead fish all lie in one line, so they need more room.
+// Edges away from a neighbor that's too close. Dead fish all lie in one line, so they need more
+// room.
 pub fn Fish.make_room(edit self, neighbor: Vec2, seconds: F32) {
   away = @at - neighbor
   room: F32 = if @is_living() { 3.5 } else { 6.5 }
