@@ -27,6 +27,11 @@ hgroup { flex: 1 1 16rem; margin: 0; }
 .legend { margin: 0; font-size: 0.9rem; }
 h1 { margin: 0; font: italic 500 1.6rem/1.2 Georgia, "Times New Roman", serif; letter-spacing: 0; }
 
+.scale { flex: none; width: 200px; height: 42px; }
+.scale line { stroke: var(--foreground); stroke-width: 1.5; }
+.scale text { fill: var(--muted-foreground); font-size: 11px; }
+.scale .mark { fill: var(--foreground); font-size: 12px; }
+
 .glass { position: relative; flex: 1; align-self: stretch; }
 .glass canvas { position: absolute; inset: 0; width: 100%; height: 100%; touch-action: none; cursor: crosshair; }
 .glass canvas:focus-visible { outline-offset: -2px; }
@@ -92,6 +97,7 @@ figcaption { margin-top: 0.2rem; font-size: 0.8rem; }
 @media (max-width: 820px), (max-height: 500px) {
   .room { display: block; height: auto; }
   .room > aside { border-left: none; }
+  .scale { order: 1; }
   .glass { flex: none; width: 100%; max-height: 75vh; aspect-ratio: 67 / 45; }
   figure svg { max-height: 75vh; }
 }

@@ -7,6 +7,7 @@ import ./page/chart { Chart }
 import ./page/controls { Chores, Lenses, Speeds, Tools }
 import ./page/count { Advice, Count }
 import ./page/glass { Glass }
+import ./page/scale { OxygenScale }
 import ./page/session
 import ./page/stock { Bacteria, Fishes }
 import ./page/story { Story }
@@ -34,6 +35,7 @@ view Page() {
         <h1>"A Pinch of Fish Food"</h1>
         <p class="legend muted">{session.lens.legend}</p>
       </hgroup>
+      if session.lens == :oxygen { <OxygenScale/> }
       <Lenses/>
       <Speeds/>
     </header>

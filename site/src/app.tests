@@ -21,7 +21,7 @@ fn is_ammonia_eaters(c: TestColor) -> Bool { c.r > 60 and c.r > c.g + 25 and c.r
 fn is_nitrite_eaters(c: TestColor) -> Bool { c.g > 60 and c.g > c.r + 25 and c.g > c.b - 10 }
 fn is_colony(c: TestColor) -> Bool { is_ammonia_eaters(c) or is_nitrite_eaters(c) }
 fn is_orange(c: TestColor) -> Bool { c.r > c.g + 10 and c.g > c.b }
-fn is_teal(c: TestColor) -> Bool { c.g > 70 and c.g > c.r + 30 and (c.g - c.b).abs() < 25 }
+fn is_light_green(c: TestColor) -> Bool { c.g > 180 and c.g > c.r + 30 and c.g > c.b + 50 }
 fn is_air(c: TestColor) -> Bool { c.r < 20 and c.g < 25 and c.b < 35 }
 fn is_hose(c: TestColor) -> Bool { c.g > 60 and c.b > 80 }
 fn is_gold(c: TestColor) -> Bool { c.r > 170 and c.r > c.g and c.g > c.b + 20 and c.g > 130 }
@@ -86,8 +86,61 @@ test "the oxygen lens shows plenty at the surface, and too little deep in the gr
   tab.click("Oxygen")
   tab.click("Fast")
   look_after(tab, 12s)
-  expect colors_around(tab, 30, 1.5, 0.7).count(is_teal) >= 5
+  expect colors_around(tab, 30, 1.5, 0.7).count(is_light_green) >= 5
   expect colors_around(tab, 60, 34.5, 0.7).count(is_orange) >= 5
+}
+
+// The color that the scale gives for a percent. It's 200 wide, and its bands begin at multiples of
+// 5 percent.
+fn color_on_scale(tab: BrowserTab, percent: Int) -> TestColor {
+  for from in reverse 0..=percent / 5 {
+    band = css(".scale rect[x='{from * 10}']")
+    if tab.count(band) == 0 { continue }
+    fill = tab.attribute(band, "fill") else panic("it has no color")
+    [r, g, b] = fill
+        .replace("rgb(", "")
+        .replace(")", "")
+        .words()
+        .list()
+        .filter_map(word => word.to_int())
+      else panic("{fill}")
+    return TestColor { r, g, b, a: 255 }
+  }
+
+  panic("the scale doesn't start at 0")
+}
+
+fn is_like(a: TestColor, b: TestColor) -> Bool {
+  (a.r - b.r).abs() + (a.g - b.g).abs() + (a.b - b.b).abs() < 45
+}
+
+test "the oxygen lens has a scale that marks where bacteria stop, and the water has its colors" {
+  set_time_limit(8m)
+  tab = open_tank()
+  tab.resize(1280, 800)
+  tab.click("Pause")
+  expect not tab.is_visible("Bacteria stop below 20%")
+  tab.click("Oxygen")
+  look_after(tab, 0s)
+  expect tab.is_visible("Bacteria stop below 20%")
+  expect (tab.bounding_box(css(".scale line")).x - tab.bounding_box(css(".scale")).x - 40).abs() < 1
+  expect is_orange(color_on_scale(tab, 18)) and not is_orange(color_on_scale(tab, 22))
+
+  // The tank is paused before its first step. These places are in open water, well inside a band.
+  levels = established.tank().oxygen
+  for percent in [82, 87, 92, 97] {
+    cells = List
+      .filled_by(64 * 12, k => 64 + k)
+      .filter(cell => 12 < cell % 64 < 48 and levels[cell] / 100 == percent)
+    alike = cells.count(
+      cell => is_like(
+        color_at(tab, F64(cell % 64) + 0.5, F64(cell / 64) + 0.5),
+        color_on_scale(tab, percent),
+      )
+    )
+    expect alike * 4 > cells.size * 3
+    expect not is_like(color_on_scale(tab, percent), color_on_scale(tab, percent - 5))
+  }
 }
 
 test "a water change lowers the surface, with a hose in the tank" {
@@ -185,6 +238,8 @@ test "the tank is large enough to use on a phone that's held sideways" {
 test "in any window, a cell is at least four pixels, and there's room to scroll past the tank" {
   set_time_limit(8m)
   tab = open_tank()
+  tab.click(each("Nitrogen", "Oxygen"))
+  tab.hover(css("h1"))
   for height in [280, 340, 375, 430, 500, 501, 560, 700, 1200] {
     for width in [320, 568, 667, 820, 821, 932, 1100, 1920] {
       tab.resize(width, height)

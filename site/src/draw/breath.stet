@@ -1,11 +1,31 @@
 // The lens that shows oxygen: bright where there's plenty, and orange where bacteria can't work.
 import gpu
 import graphics { Frame, RenderPass, Texture }
-import shading { Rgba, Vec2, fract, rgb, smoothstep, transparent, vec2 }
+import shading { Rgb, Vec2, fract, rgb, smoothstep, srgb, transparent, vec2 }
 import ../rules/grid { columns, depth, rows, width }
 import ../rules/patch { least_oxygen, saturated }
 import ../tank/oxygen { Levels }
+import ./screen
 import ./stage { Stage }
+
+// Water has this color on the screen if it's at least `from` percent saturated.
+pub data Band { from: Int, color: u32 }
+
+// Below this percent, bacteria stop.
+pub const least_percent = least_oxygen * 100 / saturated
+
+// Most water is over 70 percent, so the bands are narrowest there. The page's scale shows them too.
+pub const bands: [Band; _] = [
+  Band { from: 0, color: 0xd9701a },
+  Band { from: least_percent, color: 0x150a2e },
+  Band { from: 40, color: 0x2e1259 },
+  Band { from: 60, color: 0x35298a },
+  Band { from: 70, color: 0x2549a3 },
+  Band { from: 80, color: 0x176fab },
+  Band { from: 85, color: 0x1394a1 },
+  Band { from: 90, color: 0x3db58c },
+  Band { from: 95, color: 0x99d17a },
+]
 
 // A texture with a pixel for each cell, whose red is the share of saturation there.
 pub fn render(edit frame: Frame, levels: Levels) -> Texture {
@@ -17,20 +37,22 @@ pub fn render(edit frame: Frame, levels: Levels) -> Texture {
   }))
 }
 
-pub fn draw(edit pass: RenderPass, stage: Stage, shares: Texture) {
+pub fn draw(edit pass: RenderPass, stage: Stage, shares: Texture, opacity: F32) {
   pass.fill_with_alpha(:alpha, pixel => {
     at = pixel.position_2d()
     color = color_of(shares.sample(at / vec2(width, depth)).r, at)
-    color.rgb().with_alpha(color.a * stage.cover(stage.surface_at(at.x) - at.y))
+    screen.light_for(color).with_alpha(opacity * stage.cover(stage.surface_at(at.x) - at.y))
   })
 }
 
-// Bands, like a map's, make small differences easier to see.
-fn color_of(share: F32, at: Vec2) -> Rgba {
-  band = smoothstep(0.12, 0, (fract(share * 14) - 0.5).abs()) * 0.4
-  breathable = rgb(0.002, 0.006, 0.04).mix(rgb(0.025, 0.2, 0.22), share.powi(5)) * (1 + band)
-  hatched =
-    rgb(0.45, 0.13, 0.01) * (0.25 + smoothstep(0.2, 0.1, (fract((at.x + at.y) * 0.9) - 0.5).abs()))
-  least = F32(least_oxygen) / saturated
-  hatched.mix(breathable, smoothstep(least - 0.01, least + 0.01, share)).with_alpha(0.62)
+// Bands, like a map's, make small differences easier to see. The lowest is hatched.
+fn color_of(share: F32, at: Vec2) -> Rgb {
+  hatching = smoothstep(0.3, 0.2, (fract((at.x + at.y) * 0.9) - 0.5).abs())
+  var color = srgb(bands[0].color) * (0.3 + hatching * 0.7)
+  for k in 1..bands.size {
+    above = share * 100 - F32(bands[k].from)
+    color = color.mix(srgb(bands[k].color), smoothstep(-0.3, 0.3, above))
+  }
+
+  color
 }

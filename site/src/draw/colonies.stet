@@ -37,7 +37,8 @@ pub fn Density.over(self, surface: Rgb, at: Vec2, stage: Stage) -> Rgb {
   surface + rgb(0.17, 0.15, 0.1) * (first + second)
 }
 
-// The kinds take turns, in clumps two cells wide, so their colors don't mix even in a small picture.
+// The kinds take turns, in clumps two cells wide, so their colors don't mix even in a small
+// picture.
 fn Density.clumps(self, at: Vec2, time: F32) -> Rgb {
   square = at.rotate(turn).map(floor)
   clump = ((square + vec2(sin(square.y * 0.8), sin(square.x * 0.7)) * 1.1) / 5).map(floor)

@@ -53,6 +53,9 @@ fn draw_contents(
   tank = world.tank
   pass.camera = stage.camera
   pass.fill(pixel => room.backdrop(stage, pixel.position_2d()))
+
+  // Open water has just the colors of the oxygen's scale, and what stands in it is tinted later.
+  if oxygen is some(shares) { breath.draw(edit pass, stage, shares, 1) }
   colonies.draw_on_glass(edit pass, stage, tank)
   casing.draw_sponge(edit pass, stage, tank)
 
@@ -61,7 +64,7 @@ fn draw_contents(
   casing.draw_frame(edit pass, stage, tank.filter())
   foliage.draw(edit pass, stage, tank)
   stones.draw(edit pass, stage, tank, world.hand.falling)
-  if oxygen is some(shares) { breath.draw(edit pass, stage, shares) }
+  if oxygen is some(shares) { breath.draw(edit pass, stage, shares, 0.5) }
   haze.draw(edit pass, stage, trails, 0.3)
 
   fishes.draw(edit pass, stage, tank.school.members)

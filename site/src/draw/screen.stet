@@ -1,6 +1,6 @@
 // The last passes, which give the tank's picture a halo and put the room around it.
 import graphics { Frame, Texture }
-import shading { Vec2, black, exp, transparent, vec2 }
+import shading { Rgb, Vec2, black, exp, ln, transparent, vec2 }
 import ../rules/grid { depth, width }
 import ./room
 import ./stage { Stage, halo_share }
@@ -42,3 +42,9 @@ fn mirrored(at: Vec2) -> Vec2 {
 
 // Deepens the shadows, and lets bright colors fade gently to white.
 fn film_curve(amount: F32) -> F32 { (1 - exp(max(amount, 0) * -1.6)).pow(1.35) }
+
+// The light that a wide area of the tank needs, to come out as this color after its halo and that
+// curve.
+pub fn light_for(shown: Rgb) -> Rgb {
+  shown.map(amount => ln(1 - max(amount, 0).pow(1 / 1.35)) / (-1.6 * (1 + halo_share)))
+}

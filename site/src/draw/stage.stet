@@ -32,7 +32,7 @@ pub const rim: F32 = -1.6
 pub table Lens | label: Str | legend: Str {
   nitrogen     | "Nitrogen" | "Each speck is one unit of nitrogen, in the color of its form."
   bacteria     | "Bacteria" | "Red dots eat ammonia, and aqua dots eat nitrite."
-  oxygen       | "Oxygen"   | "Bright water is rich in oxygen. Bacteria can't work where it's orange."
+  oxygen       | "Oxygen"   | "The water's color shows how much oxygen it holds."
 }
 
 // `pixel` is the height of one pixel, in cells, and `level` is how far down the surface is. `lag`
