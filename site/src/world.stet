@@ -40,6 +40,8 @@ pub type World {
 }
   // The count goes on, however much time passes. `obey` has the one exception, for an empty tank.
   claim every method except [obey] { @tank.continues(old @tank) }
+  // Only the keeper adds a fish or takes out a living one.
+  claim every method except [obey, press] { @tank.school.has_stock_of(old @tank.school) }
   // The sitter comes and goes only by an order.
   claim every method except [obey] { @sitter.is_on_duty == old @sitter.is_on_duty }
   // The sitter never takes the ring from a unit that the keeper chose, until that unit is in a leaf
@@ -85,13 +87,31 @@ pub fn World.obey(edit self, order: Order) {
       and (identical(@tank.siphon, old @tank.siphon) or order == :change_water)
   }
 
+  // Add a fish adds one if there's room, and a press of the Net takes one at most. Neither adds,
+  // removes or changes any nitrogen, and no other order but Empty tank touches a fish.
+  spec stock = old @tank.school.members.size
+  claim if order == :add_fish {
+    @tank.school.members.size == min(stock + 1, 18)
+      and @tank.school.living() == old @tank.school.living() + @tank.school.members.size - stock
+      and identical(@tank.ledger, old @tank.ledger)
+  } else if order is :press(_) and tool == :net {
+    @tank.school.arrived == old @tank.school.arrived
+      and @tank.school.members.size >= stock - 1
+      and @tank.ledger.keeps_forms_of(old @tank.ledger)
+  } else if order == :start_empty {
+    @tank.school.members.is_empty() and @tank.school.died == 0
+  } else {
+    identical(@tank.school, old @tank.school)
+  }
+
   // The keeper can feed whenever there's room, whether or not fish gasp.
   spec is_pinch = order is :press(_) and tool == :feed
   claim if order == :overfeed or is_pinch {
     @tank.ledger.fed > old @tank.ledger.fed or not old @tank.ledger.has_room_for_flake()
   }
 
-  // Only Follow, a pinch or Empty tank moves the ring, and whatever they ring is chosen.
+  // Only Follow, a pinch or Empty tank moves the ring, and whatever they ring is chosen. A catch
+  // may add to the story.
   claim if order == :start_empty {
     @follower is none
   } else if order is :press(_) and tool == :follow {

@@ -51,6 +51,13 @@ pub fn Hand.pick_up(edit self, tool: Tool) { (@tool, @is_pressed) = (tool, false
 
 pub fn Hand.press(edit self, at: Vec2, edit tank: Tank) {
   claim is_use_of(old @tool, old tank, tank)
+  claim if @tool == :net {
+    tank.school.arrived == old tank.school.arrived
+      and tank.school.members.size >= old tank.school.members.size - 1
+  } else {
+    identical(tank.school, old tank.school)
+  }
+
   claim if @tool == :feed and old tank.ledger.has_room_for_flake() {
     tank.ledger.fed > old tank.ledger.fed
   }
@@ -67,6 +74,7 @@ pub fn Hand.press(edit self, at: Vec2, edit tank: Tank) {
 // A quick drag arrives as one long jump, so the tool is used all along the way.
 pub fn Hand.move_to(edit self, to: Vec2, edit tank: Tank) {
   claim is_use_of(old @tool, old tank, tank)
+  claim identical(tank.school, old tank.school)
   claim old @is_pressed or identical(tank, old tank)
 
   from = replace(edit @at, to) else return
@@ -83,7 +91,7 @@ pub fn Hand.leave(edit self) { (@at, @is_pressed) = (none, false) }
 
 // Uses the tool at a place that it has reached by this `motion`.
 fn Hand.sweep(self, at: Vec2, motion: Vec2, edit tank: Tank) {
-  claim is_use_of(@tool, old tank, tank)
+  claim is_use_of(@tool, old tank, tank) and identical(tank.school, old tank.school)
 
   match @tool {
     :stir => tank.stir(at, motion * 2)
@@ -96,7 +104,7 @@ fn Hand.sweep(self, at: Vec2, motion: Vec2, edit tank: Tank) {
 }
 
 fn Hand.repeat(edit self, at: Vec2, edit tank: Tank) {
-  claim is_use_of(old @tool, old tank, tank)
+  claim is_use_of(old @tool, old tank, tank) and identical(tank.school, old tank.school)
 
   match @tool {
     :feed => tank.sprinkle(at.x, 1, 4)
@@ -114,6 +122,7 @@ fn Hand.repeat(edit self, at: Vec2, edit tank: Tank) {
 // The hand works in real time, however fast the tank is running.
 pub fn Hand.work(edit self, seconds: F32, edit tank: Tank) {
   claim is_use_of(old @tool, old tank, tank)
+  claim identical(tank.school, old tank.school)
   claim old @is_pressed
     or (tank.ledger.fed == old tank.ledger.fed and tank.ledger.pruned == old tank.ledger.pruned)
 

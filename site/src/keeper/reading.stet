@@ -50,6 +50,15 @@ pub fn Reading.new(tank: Tank) -> Reading {
   claim result.fed == tank.ledger.fed
   claim result.drained == tank.ledger.drained and result.pruned == tank.ledger.pruned
   claim result.gasping == tank.school.members.count(member => member.is_gasping())
+  claim result.living == tank.school.members.count(fish => fish.health.points > 0)
+  claim result.weak == tank.school.members.count(fish => fish.health.is_weak())
+  claim result.hungry == tank.school.members.count(fish => fish.health.is_hungry())
+  claim result.died == tank.school.died
+  claim result.has_room_for_fish == (tank.school.members.size < 18)
+  claim result.ammonia_eaters
+    == tank.biofilm.patches.sum(colony => colony.population(:ammonia_eaters))
+  claim result.nitrite_eaters
+    == tank.biofilm.patches.sum(colony => colony.population(:nitrite_eaters))
   claim every form: Form {
     result.tally.of(form) == tank.ledger.units.count(unit => unit.form() == form)
   }

@@ -37,6 +37,17 @@ pub fn Sitter.tend(edit self, edit tank: Tank, tally: Tally) {
     or tank.ledger.fed
       == old tank.ledger.fed + 24 * min(flakes, (14_000 - old tank.ledger.units.size) / 24)
 
+  // The sitter nets just the fish that have been dead for ten seconds, and adds none.
+  claim tank.school.has_stock_of(old tank.school)
+  claim if @is_on_duty {
+    identical(
+      tank.school.members,
+      (old tank.school.members).filter(
+        fish => fish.is_living() or fish.health.dead_steps < 10 * 30
+      ),
+    )
+  }
+
   // The sitter never feeds while a fish gasps.
   spec is_any_gasping = any fish in old tank.school.members { fish.is_gasping() }
   claim if is_any_gasping { tank.ledger.fed == old tank.ledger.fed }
@@ -81,6 +92,7 @@ fn prune_one(edit tank: Tank, choice: F32) {
   claim tank.continues(old tank) and tank.steps == old tank.steps
   claim tank.layout.garden.has_plants_of(old tank.layout.garden)
     and tank.ledger.fed == old tank.ledger.fed
+  claim identical(tank.school, old tank.school)
 
   var grown = List<(garden.Plot, Joint)>()
   for plot in 0..garden.plot_count {

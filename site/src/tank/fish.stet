@@ -25,13 +25,27 @@ pub type Fish {
   prey: Size? = none,
   rest: F32 = 0,
 }
+  claim every method { @id == old @id }
+  claim every method except [fare] { @health.points == old @health.points }
+
+// It's the same fish. It has lost health only if it was gasping, and hasn't come back to life.
+pub spec fn Fish.is_a_step_after(self, earlier: Fish) -> Bool {
+  @id == earlier.id
+    and (@health.points >= earlier.health.points or earlier.is_gasping())
+    and earlier.health.points - 2 <= @health.points <= earlier.health.points + 1
+    and (earlier.is_living() or not @is_living())
+}
 
 pub fn Fish.new(id: Size, at: Vec2, length: F32) -> Fish { Fish { id, at, length, goal: at } }
 
 // Starts it at the surface, diving for the place where it was.
 pub fn Fish.drop_in(edit self, level: F32) { (@at.y, @velocity) = (level + 0.9, vec2(0, 12)) }
 
-pub fn Fish.is_living(self) -> Bool { @health.is_living() }
+pub fn Fish.is_living(self) -> Bool {
+  claim result == (@health.points != 0)
+
+  @health.is_living()
+}
 
 pub fn Fish.is_gasping(self) -> Bool { @is_living() and @distress > 0.5 }
 
@@ -72,6 +86,7 @@ fn is_edible(unit: Unit, layout: Layout) -> Bool {
 // Swallows the flake that it's after, if that's at its mouth.
 pub fn Fish.bite(edit self, edit nitrogen: Ledger) {
   claim nitrogen.keeps_forms_of(old nitrogen) and nitrogen.keeps_leaves_of(old nitrogen)
+  claim @is_gasping() == old @is_gasping()
 
   if not @is_living() { return }
   prey = nitrogen.find(@prey else return) else return
@@ -89,6 +104,9 @@ pub fn Fish.bite(edit self, edit nitrogen: Ledger) {
 
 // Gains or loses a step's worth of health. A fish that dies drops its meal.
 pub fn Fish.fare(edit self, edit nitrogen: Ledger) {
+  claim @is_a_step_after(old self)
+  claim nitrogen.keeps_forms_of(old nitrogen) and nitrogen.keeps_leaves_of(old nitrogen)
+
   was_living = @is_living()
   @health.step(@is_gasping())
   if was_living and not @is_living() { @drop_meal(edit nitrogen) }
@@ -96,6 +114,8 @@ pub fn Fish.fare(edit self, edit nitrogen: Ledger) {
 
 // The food inside it stays where it is, and is a flake again.
 pub fn Fish.drop_meal(self, edit nitrogen: Ledger) {
+  claim nitrogen.keeps_forms_of(old nitrogen) and nitrogen.keeps_leaves_of(old nitrogen)
+
   for index in 0..nitrogen.units.size {
     if nitrogen.units[index].state == :swallowed(@id) { nitrogen.change(index, :flake) }
   }

@@ -20,13 +20,35 @@ pub fn Health.new() -> Health { Health {} }
 
 pub fn Health.is_living(self) -> Bool { @points > 0 }
 
-pub fn Health.is_weak(self) -> Bool { @is_living() and @points < weak_below }
+pub fn Health.is_weak(self) -> Bool {
+  claim result == (0 < @points < 50 * 60)
 
-pub fn Health.is_hungry(self) -> Bool { @is_living() and @unfed_steps >= hungry_after }
+  @is_living() and @points < weak_below
+}
+
+pub fn Health.is_hungry(self) -> Bool {
+  claim result == (@points > 0 and @unfed_steps >= 2 * 60 * 30)
+
+  @is_living() and @unfed_steps >= hungry_after
+}
 
 pub fn Health.eat(edit self) { @unfed_steps = 0 }
 
 pub fn Health.step(edit self, is_gasping: Bool) {
+  // A second is 30 steps, and 1 health is 60 points.
+  claim @points
+    == if old @points == 0 {
+      0
+    } else if is_gasping {
+      max(old @points - 2, 0)
+    } else if old @is_hungry() {
+      old @points
+    } else {
+      min(old @points + 1, 6000)
+    }
+
+  claim @dead_steps == old @dead_steps + if old @points == 0 { 1 } else { 0 }
+
   if not @is_living() {
     @dead_steps += 1
     return

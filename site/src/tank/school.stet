@@ -18,6 +18,49 @@ pub type School {
   pub readonly arrived: Size,
   pub readonly died: Size = 0,
 }
+  claim @members.size <= 18
+  // No two fish share an id.
+  claim every later in 0..@members.size {
+    @members[later].id < @arrived
+      and every earlier in 0..later { @members[earlier].id < @members[later].id }
+  }
+
+// These are the same fish, and none has gained or lost any health.
+spec fn School.is_as_well_as(self, before: School) -> Bool {
+  @arrived == before.arrived
+    and @died == before.died
+    and @members.size == before.members.size
+    and every i, earlier in before.members {
+      @members[i].id == earlier.id and @members[i].health.points == earlier.health.points
+    }
+}
+
+// No fish has been added, and each that was living still is, or has been counted as having died.
+pub spec fn School.has_stock_of(self, before: School) -> Bool {
+  @arrived == before.arrived and @living() + @died == before.living() + before.died
+}
+
+// These are the same fish, a step later.
+pub spec fn School.is_a_step_after(self, before: School) -> Bool {
+  @has_stock_of(before)
+    and @died >= before.died
+    and @members.size == before.members.size
+    and every i, earlier in before.members { @members[i].is_a_step_after(earlier) }
+}
+
+// Fish may have come and gone, but none has come back to life, and health and deaths take time.
+pub spec fn School.continues(self, before: School, steps: Int) -> Bool {
+  @arrived >= before.arrived
+    and @died >= before.died
+    and (steps > 0 or @died == before.died)
+    and every fish in @members {
+      fish.id >= before.arrived or any earlier in before.members {
+        earlier.id == fish.id
+          and (earlier.is_living() or not fish.is_living())
+          and -2 * steps <= fish.health.points - earlier.health.points <= steps
+      }
+    }
+}
 
 pub fn School.new(count: Stock) -> School {
   School { members: List.filled_by(count, id => newcomer(id)), arrived: count }
@@ -31,6 +74,10 @@ pub fn School.has_room(self) -> Bool { @members.size < capacity }
 
 // Drops a fish in, unless the tank is full. `level` is how far down the surface is.
 pub fn School.add(edit self, level: F32) {
+  claim @members.size == min(old @members.size + 1, 18)
+  claim every i, earlier in old @members { identical(@members[i], earlier) }
+  claim if old @members.size < 18 { @members[@members.size - 1].health.points == 100 * 60 }
+
   if not @has_room() { return }
   var added = newcomer(@arrived)
   added.drop_in(level)
@@ -40,16 +87,20 @@ pub fn School.add(edit self, level: F32) {
 
 // Takes out the fish that's nearest to a place, if it's within reach.
 pub fn School.net_near(edit self, at: Vec2, reach: F32, edit nitrogen: Ledger) {
-  nearest = @members.min_by(member => (member.at - at).length()) else return
-  if (nearest.at - at).length() <= reach {
-    id = nearest.id
-    nearest.drop_meal(edit nitrogen)
-    @members.retain(member => member.id != id)
-  }
+  claim nitrogen.keeps_forms_of(old nitrogen) and nitrogen.keeps_leaves_of(old nitrogen)
+  claim @continues(old self, 0)
+    and @arrived == old @arrived
+    and @members.size >= old @members.size - 1
+
+  distances = @members.map(member => (member.at - at).length())
+  nearest = distances.find(distances.min() else return) else return
+  if distances[nearest] <= reach { @members.remove(nearest).drop_meal(edit nitrogen) }
 }
 
 // Takes out each fish that has been dead for this many steps. A dead fish has no meal to drop.
 pub fn School.net_dead(edit self, steps: Size) {
+  claim @continues(old self, 0) and @has_stock_of(old self)
+
   @members.retain(member => member.is_living() or member.health.dead_steps < steps)
 }
 
@@ -60,10 +111,17 @@ pub fn School.belly_of(self, id: Size) -> Vec2 {
 }
 
 pub fn School.bite(edit self, edit nitrogen: Ledger) {
+  claim nitrogen.keeps_forms_of(old nitrogen) and nitrogen.keeps_leaves_of(old nitrogen)
+  claim @is_as_well_as(old self)
+  claim every i, earlier in old @members { @members[i].is_gasping() == earlier.is_gasping() }
+
   for number in 0..@members.size { @members[number].bite(edit nitrogen) }
 }
 
 pub fn School.fare(edit self, edit nitrogen: Ledger) {
+  claim nitrogen.keeps_forms_of(old nitrogen) and nitrogen.keeps_leaves_of(old nitrogen)
+  claim @is_a_step_after(old self)
+
   living_before = @living()
   for number in 0..@members.size { @members[number].fare(edit nitrogen) }
   @died += living_before - @living()
@@ -78,6 +136,8 @@ pub fn School.swim(
   step: Size,
   edit dice: Dice,
 ) {
+  claim @is_as_well_as(old self)
+
   places = @members.map(member => member.at)
   for number, edit member in @members {
     if not member.is_living() {

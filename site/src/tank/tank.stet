@@ -54,6 +54,11 @@ pub type Tank {
   claim every method except [change_water] {
     old @siphon.phase == :draining or @siphon.phase != :draining
   }
+  // Fish come and go only by these methods, and otherwise only a step changes them.
+  claim every method except [add_fish, net_near] { @school.has_stock_of(old @school) }
+  claim every method except [add_fish, net_near, net_dead, step, move_things] {
+    identical(@school, old @school)
+  }
   // Each plant is exactly as large as the units that it holds.
   claim @layout.garden.is_built_from(@ledger)
   // The bacteria's record of the surfaces has what's really there, short of a plant's newest
@@ -76,10 +81,11 @@ pub type Tank {
   claim every method except [step, react] { has_not_grown(old @biofilm, @biofilm) }
 
 // This is the same tank, then or later. It takes a step for a unit to move on by a form, for
-// bacteria to multiply or for water to drain.
+// bacteria to multiply, for water to drain or for a fish's health to change.
 pub spec fn Tank.continues(self, before: Tank) -> Bool {
   @steps >= before.steps
     and @ledger.continues(before.ledger, @steps - before.steps)
+    and @school.continues(before.school, @steps - before.steps)
     and (@steps > before.steps
       or (has_not_grown(before.biofilm, @biofilm) and @ledger.drained == before.ledger.drained))
 }
@@ -136,6 +142,9 @@ pub fn Tank.step(edit self) {
   claim if @steps % steps_per_second == 4 { is_up_to_date(@biofilm, @layout) }
   claim @steps == old @steps + 1
 
+  // A fish loses health only while it gasps, and never comes back to life.
+  claim @school.is_a_step_after(old @school)
+
   @react()
   @move_things()
 
@@ -163,6 +172,7 @@ fn Tank.react(edit self) {
 
 fn Tank.move_things(edit self) {
   claim @ledger.keeps_forms_of(old @ledger)
+  claim @school.is_a_step_after(old @school)
 
   (step, level) = (u32.wrap(@steps), @siphon.level)
   @school.bite(edit @ledger)
@@ -245,7 +255,11 @@ pub fn Tank.sprinkle(edit self, x: F32, flakes: Size, spread: F32) {
 // This does nothing if the tank has all the fish that it holds.
 pub fn Tank.add_fish(edit self) { @school.add(@siphon.level) }
 
-pub fn Tank.net_near(edit self, at: Vec2, reach: F32) { @school.net_near(at, reach, edit @ledger) }
+pub fn Tank.net_near(edit self, at: Vec2, reach: F32) {
+  claim @ledger.keeps_forms_of(old @ledger)
+
+  @school.net_near(at, reach, edit @ledger)
+}
 
 // Takes out each fish that has been dead for this long.
 pub fn Tank.net_dead(edit self, seconds: u8) { @school.net_dead(Int(seconds) * steps_per_second) }
