@@ -195,6 +195,7 @@ fn World.step(edit self) {
 
   if @tank.steps % steps_per_second == 0 { @do_rounds() }
   @tank.step()
+  prove if @follower is some(followed) { followed.is_true_of(@tank) }
   if edit @follower is some(followed) { followed.watch(@tank) }
 }
 

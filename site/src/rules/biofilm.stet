@@ -89,6 +89,7 @@ pub fn Biofilm.nitrify(
   }
 
   claim ledger.keeps_all_of(old ledger) and ledger.keeps_leaves_of(old ledger)
+  claim ledger.feeds_no_fish_since(old ledger)
   claim start.accounts_for_growth(@patches, ledger.units)
   claim start.accounts_for_changes(ledger.units)
 

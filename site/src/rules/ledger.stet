@@ -29,6 +29,7 @@ pub type Ledger {
     @fed >= old @fed and @drained >= old @drained and @pruned >= old @pruned
   }
   claim every method except [change, prune] { @keeps_leaves_of(old self) }
+  claim every method except [change] { @feeds_no_fish_since(old self) }
 
 pub spec fn follows_in_order(before: Ledger, after: Ledger) -> Bool {
   every unit in after.units {
@@ -101,6 +102,15 @@ pub spec fn Ledger.keeps_leaves_of(self, before: Ledger) -> Bool {
   }
 }
 
+pub spec fn Ledger.has_meal_in(self, fish: Size) -> Bool {
+  any unit in @units { unit.state == :swallowed(fish) }
+}
+
+// No fish holds food that held none before.
+pub spec fn Ledger.feeds_no_fish_since(self, before: Ledger) -> Bool {
+  every fish: Size { before.has_meal_in(fish) or not @has_meal_in(fish) }
+}
+
 pub fn Ledger.new() -> Ledger { Ledger {} }
 
 pub fn Ledger.has_room_for_flake(self) -> Bool { @units.size + units_per_flake <= capacity }
@@ -141,6 +151,10 @@ pub fn Ledger.move_all(edit self, seconds: F32, destination: fn(Unit) -> Vec2) {
 pub fn Ledger.change(edit self, index: Size, state: State) {
   proved require index < @units.size
   proved require Unit { ..@units[index], state }.follows(@units[index])
+
+  // Only a flake can be swallowed, so no meal passes from one fish to another.
+  proved require state is not :swallowed(_) or @units[index].state == :flake
+  claim state is :swallowed(_) or @feeds_no_fish_since(old self)
   claim @keeps_all_of(old self)
   claim every i, unit in old @units {
     identical(@units[i], if i == index { Unit { ..unit, state, age: 0 } } else { unit })

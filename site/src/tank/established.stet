@@ -45,7 +45,7 @@ pub fn tank() -> Tank {
 
 // Adds a flake, and takes each of its units through to nitrate.
 pub fn add_nitrate(edit nitrogen: Ledger, at: Vec2) {
-  claim nitrogen.keeps_leaves_of(old nitrogen)
+  claim nitrogen.keeps_leaves_of(old nitrogen) and nitrogen.feeds_no_fish_since(old nitrogen)
 
   first = nitrogen.units.size
   nitrogen.add_flake(at)

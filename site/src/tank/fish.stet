@@ -28,12 +28,15 @@ pub type Fish {
   claim every method { @id == old @id }
   claim every method except [fare] { @health.points == old @health.points }
 
-// It's the same fish. It has lost health only if it was gasping, and hasn't come back to life.
+// It's the same fish. It has lost health just if it was gasping, and hasn't come back to life.
 pub spec fn Fish.is_a_step_after(self, earlier: Fish) -> Bool {
   @id == earlier.id
-    and (@health.points >= earlier.health.points or earlier.is_gasping())
-    and earlier.health.points - 2 <= @health.points <= earlier.health.points + 1
     and (earlier.is_living() or not @is_living())
+    and if earlier.is_gasping() {
+      @health.points == max(earlier.health.points - 2, 0)
+    } else {
+      0 <= @health.points - earlier.health.points <= 1
+    }
 }
 
 pub fn Fish.new(id: Size, at: Vec2, length: F32) -> Fish { Fish { id, at, length, goal: at } }
@@ -88,6 +91,16 @@ pub fn Fish.bite(edit self, edit nitrogen: Ledger) {
   claim nitrogen.keeps_forms_of(old nitrogen) and nitrogen.keeps_leaves_of(old nitrogen)
   claim @is_gasping() == old @is_gasping()
 
+  // Only a living fish eats, and what it swallows goes into no other.
+  claim every i, unit in old nitrogen.units {
+    identical(nitrogen.units[i], unit)
+      or (@is_living() and unit.state == :flake and nitrogen.units[i].state == :swallowed(@id))
+  }
+
+  // Its hunger ends just when it swallows something.
+  claim @health.unfed_steps
+    == if identical(nitrogen, old nitrogen) { old @health.unfed_steps } else { 0 }
+
   if not @is_living() { return }
   prey = nitrogen.find(@prey else return) else return
   if (prey.at - @mouth()).length() > 1 { return }
@@ -105,6 +118,12 @@ pub fn Fish.bite(edit self, edit nitrogen: Ledger) {
 // Gains or loses a step's worth of health. A fish that dies drops its meal.
 pub fn Fish.fare(edit self, edit nitrogen: Ledger) {
   claim @is_a_step_after(old self)
+  claim if old @is_living() and not @is_living() {
+    @has_dropped_meal(old nitrogen, nitrogen)
+  } else {
+    identical(nitrogen, old nitrogen)
+  }
+
   claim nitrogen.keeps_forms_of(old nitrogen) and nitrogen.keeps_leaves_of(old nitrogen)
 
   was_living = @is_living()
@@ -112,8 +131,18 @@ pub fn Fish.fare(edit self, edit nitrogen: Ledger) {
   if was_living and not @is_living() { @drop_meal(edit nitrogen) }
 }
 
+spec fn Fish.has_dropped_meal(self, before: Ledger, after: Ledger) -> Bool {
+  after.units.size == before.units.size and every i, unit in before.units {
+    identical(
+      after.units[i],
+      if unit.state == :swallowed(@id) { Unit { ..unit, state: :flake, age: 0 } } else { unit },
+    )
+  }
+}
+
 // The food inside it stays where it is, and is a flake again.
 pub fn Fish.drop_meal(self, edit nitrogen: Ledger) {
+  claim @has_dropped_meal(old nitrogen, nitrogen)
   claim nitrogen.keeps_forms_of(old nitrogen) and nitrogen.keeps_leaves_of(old nitrogen)
 
   for index in 0..nitrogen.units.size {

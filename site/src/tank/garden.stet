@@ -134,7 +134,7 @@ pub fn Garden.sway(edit self, water: Current, level: F32, time: F32, seconds: F3
 // Builds some of the nitrate that the plants can reach into new leaves.
 pub fn Garden.take_up(edit self, edit nitrogen: Ledger, seconds: F32, edit dice: Dice) {
   proved require @is_built_from(nitrogen)
-  claim @is_built_from(nitrogen)
+  claim @is_built_from(nitrogen) and nitrogen.feeds_no_fish_since(old nitrogen)
   claim nitrogen.advances_only(:nitrate, old nitrogen)
 
   for index in 0..nitrogen.units.size {
@@ -149,7 +149,7 @@ pub fn Garden.take_up(edit self, edit nitrogen: Ledger, seconds: F32, edit dice:
 // Gives one plant all the nitrate that it has room for, wherever that is.
 pub fn Garden.take_up_all(edit self, plot: Plot, edit nitrogen: Ledger) {
   proved require @is_built_from(nitrogen)
-  claim @is_built_from(nitrogen)
+  claim @is_built_from(nitrogen) and nitrogen.feeds_no_fish_since(old nitrogen)
 
   for index in 0..nitrogen.units.size {
     if nitrogen.units[index].state != :nitrate { continue }
@@ -167,7 +167,7 @@ pub fn Garden.place_for(self, plot: Size, rank: Size) -> Vec2 {
 // Cuts each stem that passes near a place. One that's cut at its root is pulled up.
 pub fn Garden.prune_near(edit self, at: Vec2, reach: F32, edit nitrogen: Ledger) {
   proved require @is_built_from(nitrogen)
-  claim @is_built_from(nitrogen)
+  claim @is_built_from(nitrogen) and nitrogen.feeds_no_fish_since(old nitrogen)
   claim loses_only_leaves(old nitrogen, nitrogen) and changes_no_form(old nitrogen, nitrogen)
   claim nitrogen.pruned >= old nitrogen.pruned
 
@@ -181,7 +181,7 @@ pub fn Garden.prune_near(edit self, at: Vec2, reach: F32, edit nitrogen: Ledger)
 
 pub fn Garden.cut(edit self, plot: Plot, joint: Size, edit nitrogen: Ledger) {
   proved require @is_built_from(nitrogen)
-  claim @is_built_from(nitrogen)
+  claim @is_built_from(nitrogen) and nitrogen.feeds_no_fish_since(old nitrogen)
   claim loses_only_leaves(old nitrogen, nitrogen) and changes_no_form(old nitrogen, nitrogen)
   claim nitrogen.pruned >= old nitrogen.pruned
 

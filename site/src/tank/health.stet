@@ -47,6 +47,7 @@ pub fn Health.step(edit self, is_gasping: Bool) {
       min(old @points + 1, 6000)
     }
 
+  claim old @points == 0 or @unfed_steps == old @unfed_steps + 1
   claim @dead_steps == old @dead_steps + if old @points == 0 { 1 } else { 0 }
 
   if not @is_living() {

@@ -2,6 +2,7 @@
 import shading { Vec2, random, vec2 }
 import ../rules/dice { Dice }
 import ../rules/ledger { Ledger }
+import ../rules/unit { Unit }
 import ./current { Current }
 import ./drift { step_seconds }
 import ./fish { Fish }
@@ -62,6 +63,30 @@ pub spec fn School.continues(self, before: School, steps: Int) -> Bool {
     }
 }
 
+spec fn School.has_living(self, id: Size) -> Bool {
+  any fish in @members { fish.id == id and fish.is_living() }
+}
+
+// All swallowed food is in a fish that's here and living.
+pub spec fn School.holds_meals_in(self, nitrogen: Ledger) -> Bool {
+  every id: Size { @has_living(id) or not nitrogen.has_meal_in(id) }
+}
+
+// The food of each fish that has died or gone is a flake where it was, and no other unit has
+// changed.
+pub spec fn School.has_dropped_meals(self, before: Ledger, after: Ledger) -> Bool {
+  after.units.size == before.units.size and every i, unit in before.units {
+    identical(
+      after.units[i],
+      if unit.state is :swallowed(id) and not @has_living(id) {
+        Unit { ..unit, state: :flake, age: 0 }
+      } else {
+        unit
+      },
+    )
+  }
+}
+
 pub fn School.new(count: Stock) -> School {
   School { members: List.filled_by(count, id => newcomer(id)), arrived: count }
 }
@@ -87,6 +112,8 @@ pub fn School.add(edit self, level: F32) {
 
 // Takes out the fish that's nearest to a place, if it's within reach.
 pub fn School.net_near(edit self, at: Vec2, reach: F32, edit nitrogen: Ledger) {
+  proved require @holds_meals_in(nitrogen)
+  claim @holds_meals_in(nitrogen) and @has_dropped_meals(old nitrogen, nitrogen)
   claim nitrogen.keeps_forms_of(old nitrogen) and nitrogen.keeps_leaves_of(old nitrogen)
   claim @continues(old self, 0)
     and @arrived == old @arrived
@@ -106,11 +133,13 @@ pub fn School.net_dead(edit self, steps: Size) {
 
 // Where the food inside a fish belongs.
 pub fn School.belly_of(self, id: Size) -> Vec2 {
-  (@members.first_where(member => member.id == id)
-    else panic("a meal has outlived its fish")).belly()
+  holder = @members.first_where(member => member.id == id) else panic("a meal has lost its fish")
+  holder.belly()
 }
 
 pub fn School.bite(edit self, edit nitrogen: Ledger) {
+  proved require @holds_meals_in(nitrogen)
+  claim @holds_meals_in(nitrogen)
   claim nitrogen.keeps_forms_of(old nitrogen) and nitrogen.keeps_leaves_of(old nitrogen)
   claim @is_as_well_as(old self)
   claim every i, earlier in old @members { @members[i].is_gasping() == earlier.is_gasping() }
@@ -119,6 +148,8 @@ pub fn School.bite(edit self, edit nitrogen: Ledger) {
 }
 
 pub fn School.fare(edit self, edit nitrogen: Ledger) {
+  proved require @holds_meals_in(nitrogen)
+  claim @holds_meals_in(nitrogen) and @has_dropped_meals(old nitrogen, nitrogen)
   claim nitrogen.keeps_forms_of(old nitrogen) and nitrogen.keeps_leaves_of(old nitrogen)
   claim @is_a_step_after(old self)
 

@@ -59,6 +59,8 @@ pub type Tank {
   claim every method except [add_fish, net_near, net_dead, step, move_things] {
     identical(@school, old @school)
   }
+  // Swallowed food is always in a living fish.
+  claim @school.holds_meals_in(@ledger)
   // Each plant is exactly as large as the units that it holds.
   claim @layout.garden.is_built_from(@ledger)
   // The bacteria's record of the surfaces has what's really there, short of a plant's newest
@@ -111,6 +113,7 @@ pub fn Tank.new(
   fish: Stock = 6,
 ) -> Tank {
   proved require layout.garden.is_built_from(nitrogen)
+  proved require every id: Size { id < fish or not nitrogen.has_meal_in(id) }
   claim identical(result.ledger, nitrogen)
   claim if percent == 0 { result.biofilm.is_bare() }
 
@@ -256,7 +259,7 @@ pub fn Tank.sprinkle(edit self, x: F32, flakes: Size, spread: F32) {
 pub fn Tank.add_fish(edit self) { @school.add(@siphon.level) }
 
 pub fn Tank.net_near(edit self, at: Vec2, reach: F32) {
-  claim @ledger.keeps_forms_of(old @ledger)
+  claim @ledger.keeps_forms_of(old @ledger) and @school.has_dropped_meals(old @ledger, @ledger)
 
   @school.net_near(at, reach, edit @ledger)
 }
