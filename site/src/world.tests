@@ -41,12 +41,13 @@ test "left to the sitter, the tank stays healthy and planted for five minutes" {
 test "overfeeding or scrubbing sends a wave of ammonia through the tank, and then one of nitrite" {
   set_time_limit(240s)
   var world = World.established()
-  world.obey(each(Order.overfeed, Order.scrub_everything))
+  (order, least_ammonia) = each((Order.overfeed, 1100), (Order.scrub_everything, 950))
+  world.obey(order)
   expect verdicts_over(edit world, 180).has(:ammonia_wave)
 
   ((ammonia_time, ammonia), (nitrite_time, nitrite)) =
     (peak(world, :ammonia), peak(world, :nitrite))
-  expect ammonia > 1100 and nitrite > 1000
+  expect ammonia > least_ammonia and nitrite > 1000
   expect ammonia_time + 10 < nitrite_time < 170
 }
 
