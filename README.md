@@ -11,7 +11,7 @@ An aquarium in which every unit of nitrogen is a speck of light. It arrives gold
 - **Add a fish**, or take one out with the **net**.
 - Pour or dig **gravel**, **plant** and **prune** stems, drag the **filter** about, **stir** the water and **scrub** a surface. The keys 1 to 9 pick the tools, and 0 picks the net. Once the tank has the focus, the arrow keys move your hand, and Space taps, holds or drags.
 - **Overfeed**, or **scrub everything**, and a red wave goes through the tank, followed by a violet one. The fish gasp, and die if that goes on for too long. A **water change** takes out the top third of the water.
-- Look through the lenses for **bacteria** and **oxygen**, stop the pump, or run the tank four times as fast. Anything that changes a paused tank starts it again.
+- Look through the lenses for **bacteria** and **oxygen**, stop the pump, or run the tank four times as fast. Anything that changes a paused tank starts it again. Ammonia eaters show as red and nitrite eaters as aqua, and the oxygen's scale marks the 20% below which both stop.
 - Start with an **empty tank**, which has no fish, and has to grow its own bacteria. Until then, a **tank sitter** feeds, prunes, changes the water and nets dead fish, unless you switch that off.
 
 ## The fish
@@ -68,7 +68,7 @@ The line under the chart is the first of these that applies. "Fish are gasping."
 The 5,000 is a rule of thumb. It doesn't depend on how much waste there is, and the bacteria behave the same on either side of it. The advice has other limits too:
 - It goes by the table's limits, and not by whether waste is rising. So after just the sponge is scrubbed, it may reassure for a minute or more before the wave comes.
 - It's of the same moment as the figures, so it may flicker near a limit.
-- A tank that's no longer fed comes to have too few bacteria, and says so, even though its water is clean.
+- A tank that's no longer fed comes to have too few bacteria, and says so, even though its water is clean. That line comes before the one about hungry fish, whom the panel still counts.
 
 ## The rules
 These are proved, for everything that can be done to a tank:
@@ -82,15 +82,20 @@ These are proved, for everything that can be done to a tank:
 - **The hand and the sitter keep to their jobs.** Of the tools and buttons, only Feed and Overfeed add nitrogen, only Prune cuts, and only Change water starts a water change. The sitter never pulls up a plant, and does nothing when switched off. With the sitter off, no tool pressed and no water draining, no nitrogen comes or goes.
 - **The sitter never takes the ring from a unit that you chose until that unit is in a leaf or has left the tank.** Until then the story keeps all its lines, however much time passes. Whatever Follow or your own pinch rings counts as chosen, and no other order moves the ring, except that Empty tank clears it.
 - **The sitter never feeds while a fish gasps.** A meal is given just when it's due, no fish gasps, the ammonia and nitrite that the sitter is told of are under 2,850, and there's room. The next is due 16 seconds later, whether or not it was skipped. Your own Feed and Overfeed add food whenever there's room.
+- **A fish loses health only while it gasps, dies only at 0, and never comes back to life.** It loses 1 a second then, never has more than 100, and gains no faster than 1 every two seconds. Health changes only in a step of the tank, so no tool or button changes it. The count of deaths goes up just when a fish dies.
+- **Adding, netting or losing a fish adds no nitrogen, removes none and changes no unit's form.** That fish's meal becomes flakes in the same place, and no other unit is touched.
+- **Swallowed food is always in the living fish that swallowed it.** Only a flake can be swallowed, so no meal passes from one fish to another. That it also moves along with its fish is only tested.
+- **Only you add a fish or take out a living one, and there are never more than 18.** Add a fish adds one whenever there's room, a press of the Net takes one at most, and no other order but Empty tank touches a fish. On its rounds, the sitter nets just those that have been dead for ten seconds.
+- **The sitter's meal is the size given above,** as far as there's room, and the panel's counts of fish and bacteria are the tank's own.
 - **A story never has a unit leave the tank as food.**
-- **The advice never says that the bacteria are keeping up while either kind numbers fewer than 5,000, or a fish is gasping.** Each line of advice is chosen just when the table says, from the same tank at the same moment as the panel's figures.
+- **The advice never says that the bacteria are keeping up, or that the tank is ready for fish, while either kind numbers fewer than 5,000, or a fish is gasping.** Each line of advice is chosen just when the table says, from the same tank at the same moment as the panel's figures.
 
 The proofs mostly say what can't happen, and they stop at the world's own values. These are only tested:
-- that the cycle does run, that a flake rots wherever it lands, the waves after overfeeding or scrubbing, and that the sitter keeps the tank healthy for five minutes;
+- that the cycle does run, that a flake rots wherever it lands, the waves after overfeeding or scrubbing, and that the sitter keeps the tank healthy for five minutes, keeps its fish well for ten, and gets an empty tank ready;
 - how water, oxygen and units move, and that units, stems and leaves stay within the glass;
 - which cells a plant of a given size covers, that its root follows the gravel, and which nitrate it takes up;
-- where a tool acts, such as which joint a drag cuts or which bacteria it scrubs off, when the sitter prunes or changes the water, and that your pinch puts off its meal;
-- the fish, including when they gasp;
+- where a tool acts, such as which joint a drag cuts, which fish the Net takes or which bacteria it scrubs off, when the sitter prunes or changes the water, and that your pinch puts off its meal;
+- how the fish swim, eat and float, when they gasp, and that those in a tank do heal and grow hungry on time;
 - which unit a tap rings, the 12 seconds and the two minutes after which the sitter's meal takes the ring, and the rest of the followed unit's story;
 - that the page passes the world just the orders that were sent, the words that it shows, the keys, and that it fits the window;
 - what's drawn, including that a unit is drawn at its place, up to one step behind. The picture tests use a software GPU, so the frame rate on a real one hasn't been measured.
@@ -100,10 +105,12 @@ No rule rests on a check at run time. But it isn't proved that the page never pa
 ## What's simplified
 - Fish, bacteria and a cutting's first four joints hold none of the counted nitrogen, and leaves never rot.
 - As a surface, a plant is an upright box of cells, however it sways, so its bacteria may eat a little way from its leaves. Scrub works both in the box and where the leaves are.
+- Only ammonia and nitrite harm a fish. Low oxygen, nitrate and crowding don't, and a dead fish doesn't rot.
+- In their lens, the two kinds of bacteria are drawn in separate clumps so that they can be told apart, though they share every surface.
 - A stem that's cut keeps those first four joints, unless it's pulled up by the root.
 - A bare surface is colonized by strays, which aren't counted as bacteria until they've had a meal.
 - A tank holds at most 14,000 units, and takes no more food when it's full.
-- The first tank comes with bacteria, grown plants and some nitrate. That nitrogen was hurried through its forms in order, and is counted as fed. An empty tank starts a new count.
+- The first tank comes with bacteria, grown plants, some nitrate, and six fish that have just been fed. That nitrogen was hurried through its forms in order, and is counted as fed. An empty tank starts a new count.
 - Nothing is saved, so a reload starts again from the opening tank.
 
 ## The code
@@ -117,4 +124,4 @@ It's all in site/src. The simulation runs on the CPU, and the GPU draws it.
 | draw/ | The shaders. scene.stet has the order in which they're drawn. |
 | page/ | The page's state and controls, which app.stet lays out. |
 
-The page uses Stet's look, icons, dialog, tooltips and shortcuts. It doesn't use extra/data_table for the count, which is a legend whose order is that of the forms and so mustn't be sorted or filtered. Nor does it use tabs for the lenses, which change how one canvas is drawn and have no panels.
+The page uses Stet's look, icons, dialog, tooltips and shortcuts. It doesn't use extra/data_table for the count, which is a legend whose order is that of the forms and so mustn't be sorted or filtered, or for the few figures of fish and bacteria. Nor does it use tabs for the lenses, which change how one canvas is drawn and have no panels.
