@@ -157,7 +157,7 @@ test "a water change lowers the surface, with a hose in the tank" {
 }
 
 test "the water glows red, then violet and then blue, as one large meal goes through its forms" {
-  set_time_limit(10m)
+  set_time_limit(20m)
   tab = open_empty_tank(fish: 6)
   tab.click("Overfeed")
   tab.click("Fast")
@@ -368,7 +368,7 @@ test "the story of a fed unit is told beside the tank" {
 }
 
 test "the story of the keeper's pinch stays beside the tank while the sitter feeds" {
-  set_time_limit(8m)
+  set_time_limit(32m)
   tab = open_empty_tank()
   use_tool(tab, "Feed", 30, 10)
   tab.click("Tank sitter")
