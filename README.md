@@ -6,11 +6,15 @@ An aquarium in which every unit of nitrogen is a speck of light. It arrives gold
     stet prove   # proves the rules
     stet test    # runs the tests, some of which need Chromium
 
+## Open question for the owner
+**Should the food in an old sponge leave the tank with it?** You asked for the sponge to be thrown away "muck and all". But that food is counted nitrogen, and SPEC.md lets a unit leave only by a water change or pruning. So the filter is left spotless, but its food falls back into the tank. To throw it away, SPEC.md would need a third way out, and the count a line for it.
+
 ## What you can do
 - **Feed** the fish. One unit of your pinch gets a ring and a colored path, and its story is told beside the tank. **Follow** picks any other.
 - **Add a fish**, or take one out with the **net**.
 - Pour or dig **gravel**, **plant** and **prune** stems, drag the **filter** about, **stir** the water and **scrub** a surface. The keys 1 to 9 pick the tools, and 0 picks the net. Once the tank has the focus, the arrow keys move your hand, and Space taps, holds or drags.
 - **Overfeed**, or **scrub everything**, and a red wave goes through the tank, followed by a violet one. The fish gasp, and die if that goes on for too long. A **water change** takes out the top third of the water.
+- Swap the filter's sponge for a **new sponge**, and lose most of the tank's bacteria with the old one.
 - Look through the lenses for **bacteria** and **oxygen**, stop the pump, or run the tank four times as fast. Anything that changes a paused tank starts it again. Ammonia eaters show as red and nitrite eaters as aqua, and the oxygen's scale marks the 20% below which both stop.
 - Start with an **empty tank**, which has no fish, and has to grow its own bacteria. Until then, a **tank sitter** feeds, prunes, changes the water and nets dead fish, unless you switch that off.
 
@@ -30,6 +34,13 @@ Health goes by the tank's own time. A fish arrives with 100, which is the most t
 Food inside a fish that dies or is netted stays where it was, and is a flake again. If the ring is on it, its story adds "Dropped by a fish".
 
 The panel counts the living fish, those of them that are weak or hungry, and all that have died since the tank was started, netted or not. It also shows each kind of bacteria against the 5,000 that a tank needs.
+
+## A new sponge
+New sponge acts at once and asks nothing, wherever the filter is, with the pump on or off, and during a water change. The filter stays where it is, and the pump as you set it. The sitter never swaps the sponge.
+
+The new sponge has no bacteria, and is settled just as a scrubbed one is. The colonies on the gravel, glass and plants are untouched, even those behind the filter.
+
+Food that was stuck in the filter or on its lid is shaken out into the tank, on the spout's side. It's still counted, and sinks, rots or is eaten like any other flake. Whatever is dissolved in the filter's water stays there.
 
 ## The ring
 You've chosen a unit if you picked it with Follow, or if your own tap of Feed ringed it. Follow and your next pinch move the ring at once, and Empty tank clears it. Otherwise it moves only to one of the sitter's meals, which starts a new story.
@@ -66,7 +77,7 @@ The line under the chart is the first of these that applies. "Fish are gasping."
 | The bacteria are keeping up. | Otherwise. |
 
 The 5,000 is a rule of thumb. It doesn't depend on how much waste there is, and the bacteria behave the same on either side of it. The advice has other limits too:
-- It goes by the table's limits, and not by whether waste is rising. So after just the sponge is scrubbed, it may reassure for a minute or more before the wave comes.
+- It goes by the table's limits, and not by whether waste is rising. So after just the sponge is scrubbed or swapped, it may reassure for a minute or more before the wave comes.
 - It's of the same moment as the figures, so it may flicker near a limit.
 - A tank that's no longer fed comes to have too few bacteria, and says so, even though its water is clean. That line comes before the one about hungry fish, whom the panel still counts.
 
