@@ -18,6 +18,7 @@ pub type Order =
   | add_fish
   | overfeed
   | scrub_everything
+  | swap_sponge
   | change_water
   | run_pump(Bool)
   | hire_sitter(Bool)
@@ -78,6 +79,7 @@ pub fn World.obey(edit self, order: Order) {
 
   claim if order == :start_empty { @tank.ledger.fed == 0 }
   claim if order is :start_empty | :scrub_everything { @tank.biofilm.is_bare() }
+  claim if order == :swap_sponge { @tank.biofilm.has_new_sponge_since(old @tank.biofilm) }
 
   // No order does another's job.
   spec tool = if order is :press(_) | :move_to(_) { some(old @hand.tool) } else { none }
@@ -140,6 +142,7 @@ pub fn World.obey(edit self, order: Order) {
     :add_fish => @tank.add_fish()
     :overfeed => @tank.sprinkle(34, flakes_per_spill, 28)
     :scrub_everything => @tank.scrub_everything()
+    :swap_sponge => @tank.swap_sponge()
     :change_water => @tank.change_water()
     :run_pump(is_running) => @tank.run_pump(is_running)
     :hire_sitter(is_on_duty) => @sitter.is_on_duty = is_on_duty

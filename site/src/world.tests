@@ -3,7 +3,7 @@ import shading { vec2 }
 import ./keeper/reading { Reading, Verdict }
 import ./rules/grid
 import ./rules/ledger { Ledger }
-import ./rules/patch { Kind }
+import ./rules/patch { Kind, Surface }
 import ./rules/unit { Form, Unit }
 import ./tank/fish { Fish }
 import ./tank/gravel { Gravel }
@@ -77,7 +77,7 @@ test "a paused tank stands still, and a fast one runs four times as far" {
 // The pointer can be anywhere on the page, so some places are well outside the tank.
 fn random_order(edit rng: random.Rng) -> Order {
   at = vec2(F32(rng.between(-200, 840)), F32(rng.between(-150, 500))) / 10
-  match rng.below(64) {
+  match rng.below(65) {
     0..=11 => :pick_up(Tool.all[rng.below(Tool.all.size)])
     12..=29 => :press(at)
     30..=48 => :move_to(at)
@@ -87,6 +87,7 @@ fn random_order(edit rng: random.Rng) -> Order {
     55 => :change_water
     56 => :scrub_everything
     57..=60 => :add_fish
+    64 => :swap_sponge
     else => :run_pump(rng.chance(0.7))
   }
 }
@@ -144,6 +145,7 @@ type Move =
   | drag(Tool, (u8, u8), (u8, u8))
   | add_fish
   | overfeed
+  | swap_sponge
   | change_water
   | start_empty
   | hire_sitter
@@ -159,6 +161,7 @@ fn orders_for(move: Move) -> List<Order> {
     :drag(tool, from, to) => [:release, :pick_up(tool), :press(place(from)), :move_to(place(to))]
     :add_fish => [:add_fish]
     :overfeed => [:overfeed]
+    :swap_sponge => [:swap_sponge]
     :change_water => [:change_water]
     :start_empty => [:start_empty]
     :hire_sitter => [:hire_sitter(true)]
@@ -826,4 +829,111 @@ test "health goes by the tank's time, so it stands still while that's paused" {
   expect is_any_gasping(world) and world.tank.school.members[0].health.points == 80 * 60
   world.advance(1.005, 4)
   expect world.tank.school.members[0].health.points == 76 * 60
+}
+
+// ## A new sponge
+
+// The ammonia eaters and the nitrite eaters in the sponge alone.
+fn in_sponge(world: World) -> List<Int> {
+  sponge = world.tank.biofilm.patches.filter(colony => colony.surface == :sponge)
+  Kind.all.map(kind => sponge.sum(colony => colony.population(kind)))
+}
+
+fn in_tank(world: World) -> List<Int> { Kind.all.map(kind => bacteria(world, kind)) }
+
+fn unattended_for(seconds: F32) -> World {
+  var world = World.established()
+  world.obey(:hire_sitter(false))
+  world.advance(seconds, 1)
+  world
+}
+
+test "a new sponge costs the opening tank most of its bacteria, and its fish nothing as yet" {
+  var world = World.established()
+  school = copy world.tank.school
+  expect in_tank(world) == [37_323, 36_448]
+  world.obey(:swap_sponge)
+  expect in_tank(world) == [7854, 7444] and in_sponge(world) == [0, 0]
+  expect world.tank.school == school and school.living() == 6
+}
+
+test "a new sponge brings a wave of ammonia that kills no fish, and is settled in five minutes" {
+  set_time_limit(240s)
+  var world = World.established()
+  world.obey(:swap_sponge)
+  world.advance(120, 1)
+  expect peak(world, :ammonia).1 > 700
+  world.advance(180, 1)
+  expect world.tank.school.died == 0 and in_sponge(world).all(count => count > 5000)
+}
+
+test "a swap by the wall spares the glass, plants and gravel, and a second one changes nothing" {
+  set_time_limit(120s)
+  var world = unattended_for(90)
+  (height, hidden) = each((F32(0), Surface.glass), (F32(36), Surface.leaf))
+  tap(edit world, :filter, vec2(64, height))
+  before = copy world.tank
+  expect before.layout.filter.left == 57 and in_sponge(world).all(count => count > 0)
+
+  // There's something to lose behind the sponge.
+  behind = List.filled_by(84, k => before.biofilm.patches[before.layout.filter.sponge_cell(k)])
+  expect behind.any(colony => colony.surface == hidden and colony.population(:ammonia_eaters) > 0)
+
+  world.obey(:swap_sponge)
+  expect in_sponge(world) == [0, 0] and world.tank.layout == before.layout
+  is_spared =
+    world.tank.biofilm.patches[..grid.cell_count] == before.biofilm.patches[..grid.cell_count]
+  expect is_spared
+
+  once = copy world
+  world.obey(:swap_sponge)
+  is_same = world == once
+  expect is_same
+}
+
+test "a swap during a water change lets that run to its end, and leaves the pump off" {
+  set_time_limit(120s)
+  var world = unattended_for(90)
+  world.obey(:run_pump(false))
+  world.obey(:change_water)
+  world.advance(1, 1)
+  world.obey(:swap_sponge)
+  expect in_sponge(world) == [0, 0] and advice(world).starts_with("Changing the water.")
+  world.advance(3, 1)
+  expect world.tank.siphon.level > 11.5
+  world.advance(4.5, 1)
+  expect world.tank.siphon.level == 0 and advice(world).starts_with("The pump is off")
+}
+
+test "a tank that was ready for fish has too few bacteria after a swap, until they grow back" {
+  set_time_limit(240s)
+  var world = emptied(fish: 0)
+  world.obey(:swap_sponge)
+  expect advice(world).starts_with("There's no nitrogen here yet.")
+
+  world.obey(:hire_sitter(true))
+  while advice(world) != ready and world.tank.time() < 600 { world.step() }
+  expect advice(world) == ready
+  world.obey(:swap_sponge)
+  expect advice(world) == too_few
+
+  deadline = world.tank.time() + 7 * 60
+  while in_tank(world).any(count => count <= 5000) and world.tank.time() < deadline { world.step() }
+  expect in_tank(world).all(count => count > 5000)
+}
+
+test "bacteria settle on a new sponge just as they do on a scrubbed one" {
+  set_time_limit(120s)
+  var swapped = small_world()
+  swapped.obey(:hire_sitter(true))
+  var scrubbed = copy swapped
+  swapped.obey(:swap_sponge)
+  for k in 0..84 {
+    scrubbed.tank.scrub_near(grid.center_of(scrubbed.tank.layout.filter.sponge_cell(k)), 0.1)
+  }
+
+  swapped.advance(60, 1)
+  scrubbed.advance(60, 1)
+  is_same = swapped == scrubbed
+  expect is_same and in_sponge(swapped).all(count => count > 0)
 }

@@ -32,6 +32,17 @@ pub spec fn Biofilm.is_bare(self) -> Bool {
   }
 }
 
+// The sponge has no bacteria, and every colony on the gravel, glass and plants is just as it was.
+pub spec fn Biofilm.has_new_sponge_since(self, before: Biofilm) -> Bool {
+  every id: PatchId {
+    if id < cell_count {
+      identical(@patches[id], before.patches[id])
+    } else {
+      every kind: Kind { @patches[id].population(kind) == 0 }
+    }
+  }
+}
+
 // A tank's surfaces, each `percent` covered with bacteria, and its sponge.
 pub fn Biofilm.new(surfaces: [Surface; cell_count], percent: u8, sponge_percent: u8) -> Biofilm {
   claim every cell: Cell { result.patches[cell].surface == surfaces[cell] }
@@ -57,6 +68,12 @@ pub fn Biofilm.scrub(edit self, id: PatchId) {
   claim every kind: Kind { @patches[id].population(kind) == 0 }
 
   @patches[id].thin(100)
+}
+
+pub fn Biofilm.swap_sponge(edit self) {
+  claim @has_new_sponge_since(old self)
+
+  for id in cell_count..patch_count { @patches[id] = Patch(:sponge) }
 }
 
 // Kills this share of the bacteria everywhere.

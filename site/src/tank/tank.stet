@@ -326,3 +326,9 @@ pub fn Tank.scrub_everything(edit self) {
 
   @biofilm.thin(100)
 }
+
+pub fn Tank.swap_sponge(edit self) {
+  claim @biofilm.has_new_sponge_since(old @biofilm)
+
+  @biofilm.swap_sponge()
+}
