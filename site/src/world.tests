@@ -937,3 +937,69 @@ test "bacteria settle on a new sponge just as they do on a scrubbed one" {
   is_same = swapped == scrubbed
   expect is_same and in_sponge(swapped).all(count => count > 0)
 }
+
+fn is_stuck(unit: Unit, world: World) -> Bool {
+  unit.state == :flake and world.tank.layout.filter.contains(unit.at)
+}
+
+// Food has landed on the filter's lid, and the filter has then been dragged up over more of it.
+fn with_a_dirty_filter(column: F32, row: F32) -> World {
+  var world = emptied(fish: 0)
+  tap(edit world, :filter, vec2(column, row + 2))
+  world.obey(:run_pump(false))
+  world.tank.sprinkle(column, 40, 6)
+  world.advance(6, 1)
+  tap(edit world, :filter, vec2(column, row))
+  world.tank.sprinkle(column, 40, 6)
+  world.advance(6, 1)
+  world
+}
+
+test "a swap shakes the food out of the filter and off its lid, and loses or changes no nitrogen" {
+  set_time_limit(240s)
+  var world = with_a_dirty_filter(each(F32(3), 31, 33, 61), each(F32(8), 12))
+  if each(false, true) { world.obey(:change_water) }
+  world.obey(:run_pump(each(false, true)))
+  world.advance(0.5, 1)
+  before = copy world
+  stuck = before.tank.ledger.units.filter(unit => is_stuck(unit, before))
+  lid = before.tank.layout.filter.corner().y
+  expect stuck.any(unit => unit.at.y < lid + 0.2) or before.tank.siphon.level > lid
+  expect stuck.any(unit => unit.at.y > lid + 1)
+
+  world.obey(:swap_sponge)
+  expect not world.tank.ledger.units.any(unit => is_stuck(unit, world))
+  expect Reading(world.tank).tally == Reading(before.tank).tally
+  for i, unit in before.tank.ledger.units {
+    now = world.tank.ledger.units[i]
+    expect now
+      == if is_stuck(unit, before) { Unit { ..unit, at: now.at, cell: now.cell } } else { unit }
+  }
+
+  expect_in_order(world.tank)
+  once = copy world
+  world.obey(:swap_sponge)
+  is_same = world == once
+  expect is_same
+
+  // The pump doesn't draw it straight back in.
+  world.advance(3, 1)
+  expect not stuck
+    .filter_map(unit => world.tank.ledger.find(unit.id))
+    .any(unit => is_stuck(unit, world))
+  expect_in_order(world.tank)
+}
+
+test "the ring stays on a flake that's shaken out of the filter, and its story goes on" {
+  var world = with_a_dirty_filter(20, 12)
+  flake =
+    world.tank.ledger.units.first_where(unit => is_stuck(unit, world)) else panic("it's clean")
+  tap(edit world, :follow, flake.at)
+  world.obey(:swap_sponge)
+  world.step()
+  expect ringed(world).latest.id == flake.id and story(world) == ["In a flake of food"]
+  expect not is_stuck(ringed(world).latest, world)
+
+  world.advance(90, 1)
+  expect story(world)[1] == "Rotted into ammonia"
+}

@@ -147,6 +147,15 @@ pub fn Ledger.move_all(edit self, seconds: F32, destination: fn(Unit) -> Vec2) {
   }
 }
 
+// Puts one unit somewhere else, in no time.
+pub fn Ledger.put(edit self, index: Size, at: Vec2) {
+  proved require index < @units.size
+  claim @keeps_forms_of(old self)
+
+  @units[index].at = at
+  @units[index].cell = grid.cell_at(at)
+}
+
 // Gives a unit a new state. Each caller has to prove that it keeps the forms in order.
 pub fn Ledger.change(edit self, index: Size, state: State) {
   proved require index < @units.size

@@ -38,6 +38,10 @@ pub fn Filter.contains(self, at: Vec2) -> Bool {
   0 <= inside.x <= width and 0 <= inside.y <= height
 }
 
+// Where food that was caught at a place is shaken out. It's in front of the spout, where there's
+// never a wall or gravel, and too far from the intake to be drawn straight back in.
+pub fn Filter.shake_out(self, at: Vec2) -> Vec2 { vec2(at.x + @facing() * (width + 2), @spout().y) }
+
 // Centers it as near to a place as it can be, with its intake clear of the gravel.
 pub fn Filter.move_to(edit self, at: Vec2, bed: Gravel) {
   @left = (at.x - width / 2.0 + 0.5).to_int_clamped(0, columns - width)

@@ -32,3 +32,14 @@ test "wherever it's dragged, all of the sponge is in the water above the gravel"
   expect sponge.size == 84
   expect sponge.all(cell => filter.contains(grid.center_of(cell)) and not bed.covers(cell))
 }
+
+test "food is shaken out clear of the filter, the walls and the highest gravel" (
+  filter: Filter,
+  across: u8,
+  down: u8,
+) {
+  var placed = copy filter
+  placed.move_to(filter.center(), Gravel.bare())
+  at = placed.shake_out(placed.corner() + vec2(F32(across) * width, F32(down) * height) / 255)
+  expect not placed.contains(at) and 0 < at.x < grid.width and 0 < at.y < grid.depth - 14
+}

@@ -327,8 +327,16 @@ pub fn Tank.scrub_everything(edit self) {
   @biofilm.thin(100)
 }
 
+// The old sponge takes its bacteria with it. The filter's food is counted nitrogen, which leaves
+// only by a water change or pruning, so that falls back into the tank.
 pub fn Tank.swap_sponge(edit self) {
   claim @biofilm.has_new_sponge_since(old @biofilm)
 
   @biofilm.swap_sponge()
+  for index in 0..@ledger.units.size {
+    unit = @ledger.units[index]
+    if unit.state == :flake and @layout.filter.contains(unit.at) {
+      @ledger.put(index, @layout.filter.shake_out(unit.at))
+    }
+  }
 }
