@@ -91,6 +91,8 @@ figcaption { margin-top: 0.2rem; font-size: 0.8rem; }
 .advice { min-height: 3em; margin: 0; }
 
 .chores { display: grid; grid-template-columns: 1fr 1fr; gap: 0.5rem; }
+.chores .three { grid-column: 1 / -1; display: flex; flex-wrap: wrap; gap: inherit; }
+.chores .three button { flex: auto; padding-inline: 0.3rem; }
 
 /* On a narrow or short screen the readings go under the tank, and the page scrolls. A finger on the
    tank can't scroll it, so the tank never fills the screen. */

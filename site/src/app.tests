@@ -5,8 +5,8 @@ import ./tank/established
 import ./tank/layout { Layout }
 import ./tank/tank { Tank }
 import ./visitor {
-  advice, census, color_at, colors_around, figures, look_after, open_empty_tank, open_tank, tab_to,
-  use_tool,
+  advice, bacteria, census, color_at, colors_around, figures, look_after, open_empty_tank,
+  open_tank, tab_to, use_tool,
 }
 
 with test_tabs
@@ -20,6 +20,7 @@ fn is_sponge(c: TestColor) -> Bool { c.r >= 12 and c.b < 110 and c.b < c.r * 3 }
 fn is_ammonia_eaters(c: TestColor) -> Bool { c.r > 60 and c.r > c.g + 25 and c.r > c.b + 25 }
 fn is_nitrite_eaters(c: TestColor) -> Bool { c.g > 60 and c.g > c.r + 25 and c.g > c.b - 10 }
 fn is_colony(c: TestColor) -> Bool { is_ammonia_eaters(c) or is_nitrite_eaters(c) }
+fn is_settled_stone(c: TestColor) -> Bool { (c.r - c.g).abs() > 15 }
 fn is_orange(c: TestColor) -> Bool { c.r > c.g + 10 and c.g > c.b }
 fn is_light_green(c: TestColor) -> Bool { c.g > 180 and c.g > c.r + 30 and c.g > c.b + 50 }
 fn is_air(c: TestColor) -> Bool { c.r < 20 and c.g < 25 and c.b < 35 }
@@ -67,6 +68,29 @@ test "the bacteria's lens shows a crowded sponge, and a bare one where it's scru
   expect tab.texts(css(".legend")) == ["Red dots eat ammonia, and aqua dots eat nitrite."]
   expect colors_around(tab, 6.5, 15, 1).count(is_colony) >= 7
   expect colors_around(tab, 6.5, 8.5, 1).count(is_colony) <= 1
+}
+
+// The tank is paused before its first step, and again before the swap can set it going.
+test "after New sponge, the lens shows a bare sponge, and gravel that's as settled as before" {
+  set_time_limit(8m)
+  tab = open_tank()
+  tab.click("Pause")
+  tab.click("Bacteria")
+  look_after(tab, 0s)
+  gravel = colors_around(tab, 58, 32, 2)
+  expect bacteria(tab) == [37_323, 36_448] and gravel.count(is_settled_stone) >= 5
+  expect [9, 15].all(y => colors_around(tab, 6.5, F64(y), 2).count(is_colony) >= 7)
+
+  tab.click("New sponge")
+  tab.click("Pause")
+  look_after(tab, 0s)
+  expect bacteria(tab) == [7854, 7444] and census(tab) == [6, 0, 0, 0]
+  expect [9, 15].all(y => colors_around(tab, 6.5, F64(y), 2).count(is_colony) <= 1)
+  expect colors_around(tab, 58, 32, 2) == gravel
+
+  tab.click("Scrub everything")
+  look_after(tab, 0s)
+  expect colors_around(tab, 58, 32, 2).count(is_settled_stone) <= 1
 }
 
 test "in a crowded sponge, most places are plainly one kind's color, and each kind has its share" {
@@ -264,6 +288,17 @@ test "at 1280 by 800, the whole panel fits, with a five-line story and three lin
   (story, said) = (tab.bounding_box(css(".story")), tab.bounding_box(css(".advice")))
   expect story.y + story.height + said.height / 2 <= 800 - 12
   expect not tab.overflows_horizontally(css("aside"))
+}
+
+test "New sponge is beside Scrub everything, and no chore's label is cut off" {
+  set_time_limit(8m)
+  tab = open_tank()
+  tab.resize(each(320, 1280), 800)
+  (scrub, swap) = (tab.bounding_box("Scrub everything"), tab.bounding_box("New sponge"))
+  expect swap.y == scrub.y and 0 < swap.x - (scrub.x + scrub.width) < 10
+  for chore in ["Scrub everything", "New sponge", "Overfeed", "Change water", "Empty tank"] {
+    expect not tab.overflows_horizontally(chore)
+  }
 }
 
 // ## The words and the controls
@@ -557,6 +592,25 @@ test "a fish can be added and netted with the keyboard alone" {
   tab.press("space")
   wait(300ms)
   expect census(tab) == [0, 0, 0, 0]
+}
+
+test "the sponge can be swapped with the keyboard alone, which starts a paused tank" {
+  set_time_limit(8m)
+  tab = open_tank()
+  tab.click("Tank sitter")
+  tab.click("Fast")
+  wait(22500ms)
+  tab.click("Pause")
+  wait(300ms)
+  before = bacteria(tab)
+
+  tab_to(tab, "New sponge")
+  tab.press(each("enter", "space"))
+  wait(300ms)
+  expect tab.count(css("dialog[open]")) == 0 and tab.is_focused("New sponge")
+  expect bacteria(tab)[0] * 2 < before[0] and bacteria(tab)[1] * 2 < before[1]
+  expect tab.attribute("Play", "aria-pressed") == "true"
+  expect tab.is_checked("Pump") and not tab.is_checked("Tank sitter")
 }
 
 test "the keys still work once Add a fish has been disabled under them" {

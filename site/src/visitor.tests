@@ -72,6 +72,11 @@ pub fn figures(tab: BrowserTab) -> List<Int> { tab.texts(css(".count dd")).map(n
 // The living fish, the weak, the hungry, and all that have died.
 pub fn census(tab: BrowserTab) -> List<Int> { tab.texts(css(".fishes dd")).map(number_in) }
 
+// The ammonia eaters and the nitrite eaters.
+pub fn bacteria(tab: BrowserTab) -> List<Int> {
+  tab.texts(css(".bacteria dd")).map(text => number_in(text.replace(" / 5,000", "")))
+}
+
 fn number_in(text: Text) -> Int { text.replace(",", "").to_int() else panic("not a count") }
 
 pub fn advice(tab: BrowserTab) -> Text { tab.texts(css(".advice")).join("") }

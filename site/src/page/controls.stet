@@ -91,10 +91,13 @@ const sitter_tip = "Feeds, prunes, changes the water and nets dead fish for you"
 pub view Chores() {
   <section aria-label="Chores">
     <div class="chores">
-      <button class="small" on.click={session.send(:overfeed)}>"Overfeed"</button>
       <button class="small" on.click={session.send(:scrub_everything)}>"Scrub everything"</button>
-      <button class="small" on.click={session.send(:change_water)}>"Change water"</button>
-      <button class="small" on.click={await start_empty()}>"Empty tank"</button>
+      <button class="small" on.click={session.send(:swap_sponge)}>"New sponge"</button>
+      <div class="three">
+        <button class="small" on.click={session.send(:overfeed)}>"Overfeed"</button>
+        <button class="small" on.click={session.send(:change_water)}>"Change water"</button>
+        <button class="small" on.click={await start_empty()}>"Empty tank"</button>
+      </div>
       <label>
         <input
           type="checkbox"
