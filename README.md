@@ -89,6 +89,8 @@ These are proved, for everything that can be done to a tank:
 - **The forms follow in order.** A unit arrives as food, and can only move on to the next of ammonia, nitrite, nitrate and leaf. It never goes back, and moves on by one form at most in a step, even while water drains. Nothing that the keeper or the sitter does changes a form.
 - **Bacteria multiply only where they have a surface, food and oxygen.** A colony grows in a step only if it's on a surface, and a cell that touches it held a unit of that kind's food and at least a fifth of the oxygen that water can hold. A colony never outgrows its surface, nothing that the keeper does adds to one, and scrubbing everything leaves none.
 - **Those surfaces and cells are up to date.** The bacteria's surfaces match the gravel, glass and sponge, and the box that each plant would fill if it stood upright, so pruning or digging takes one away at once. Only a plant's new growth lags, by up to a second. A unit is always counted in the cell that its place lies in, or the nearest if it's outside the water.
+- **Just after a swap, the sponge has no bacteria, and every colony on the gravel, glass and plants is exactly as it was.** No flake is left in the filter or on its lid. Those that were there stay in the count as food, and nothing else in the tank changes: no other unit, no fish, and not the filter, the pump or a water change.
+- **Only you swap the sponge.** No order but New sponge does, nor any amount of time. The sitter's rounds leave the sponge's bacteria exactly as they were.
 - **Each plant is exactly as large as the units that it holds,** with one at each rank from its root to its tip, and every leaf unit is in a plant. A cut at a joint takes the units above it, and nothing of another plant.
 - **The hand and the sitter keep to their jobs.** Of the tools and buttons, only Feed and Overfeed add nitrogen, only Prune cuts, and only Change water starts a water change. The sitter never pulls up a plant, and does nothing when switched off. With the sitter off, no tool pressed and no water draining, no nitrogen comes or goes.
 - **The sitter never takes the ring from a unit that you chose until that unit is in a leaf or has left the tank.** Until then the story keeps all its lines, however much time passes. Whatever Follow or your own pinch rings counts as chosen, and no other order moves the ring, except that Empty tank clears it.
@@ -102,13 +104,13 @@ These are proved, for everything that can be done to a tank:
 - **The advice never says that the bacteria are keeping up, or that the tank is ready for fish, while either kind numbers fewer than 5,000, or a fish is gasping.** Each line of advice is chosen just when the table says, from the same tank at the same moment as the panel's figures.
 
 The proofs mostly say what can't happen, and they stop at the world's own values. These are only tested:
-- that the cycle does run, that a flake rots wherever it lands, the waves after overfeeding or scrubbing, and that the sitter keeps the tank healthy for five minutes, keeps its fish well for ten, and gets an empty tank ready;
-- how water, oxygen and units move, and that units, stems and leaves stay within the glass;
+- that the cycle does run, that a flake rots wherever it lands, the waves after overfeeding, scrubbing or a swap, that a new sponge is settled as a scrubbed one is, and that the sitter keeps the tank healthy for five minutes, keeps its fish well for ten, and gets an empty tank ready;
+- how water, oxygen and units move, where a swap drops the filter's food, and that units, stems and leaves stay within the glass;
 - which cells a plant of a given size covers, that its root follows the gravel, and which nitrate it takes up;
 - where a tool acts, such as which joint a drag cuts, which fish the Net takes or which bacteria it scrubs off, when the sitter prunes or changes the water, and that your pinch puts off its meal;
 - how the fish swim, eat and float, when they gasp, and that those in a tank do heal and grow hungry on time;
 - which unit a tap rings, the 12 seconds and the two minutes after which the sitter's meal takes the ring, and the rest of the followed unit's story;
-- that the page passes the world just the orders that were sent, the words that it shows, the keys, and that it fits the window;
+- which order each button sends, that the page passes the world just the orders that were sent, the words that it shows, the keys, and that it fits the window;
 - what's drawn, including that a unit is drawn at its place, up to one step behind. The picture tests use a software GPU, so the frame rate on a real one hasn't been measured.
 
 No rule rests on a check at run time. But it isn't proved that the page never panics: some indexes and counts are still checked as it runs.

@@ -3,6 +3,7 @@ import shading { Vec2 }
 import ./keeper/follower { Follower }
 import ./keeper/hand { Hand, Tool }
 import ./keeper/sitter { Sitter }
+import ./rules/biofilm { Biofilm }
 import ./rules/tally { Tally }
 import ./tank/drift { step_seconds, steps_per_second }
 import ./tank/established
@@ -79,7 +80,13 @@ pub fn World.obey(edit self, order: Order) {
 
   claim if order == :start_empty { @tank.ledger.fed == 0 }
   claim if order is :start_empty | :scrub_everything { @tank.biofilm.is_bare() }
-  claim if order == :swap_sponge { @tank.biofilm.has_new_sponge_since(old @tank.biofilm) }
+
+  // New sponge always swaps the sponge, and no other order does.
+  claim if order == :swap_sponge {
+    @tank.is_swapped_from(old @tank)
+  } else {
+    Biofilm.swap_sponge never called
+  }
 
   // No order does another's job.
   spec tool = if order is :press(_) | :move_to(_) { some(old @hand.tool) } else { none }
@@ -178,6 +185,9 @@ fn World.press(edit self, at: Vec2) {
 pub fn World.advance(edit self, seconds: F32, speed: F32) {
   // No nitrogen comes or goes while nobody tends the tank.
   claim if (old self).is_left_alone() { @has_same_count_as(old self) }
+
+  // Only the keeper swaps the sponge.
+  claim Biofilm.swap_sponge never called
 
   @hand.work(seconds, edit @tank)
   @unspent += seconds * speed

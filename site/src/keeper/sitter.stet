@@ -30,6 +30,9 @@ pub fn Sitter.tend(edit self, edit tank: Tank, tally: Tally) {
   // The sitter never pulls up a plant.
   claim tank.layout.garden.has_plants_of(old tank.layout.garden)
 
+  // The sitter never harms the sponge's bacteria.
+  claim tank.biofilm.has_sponge_of(old tank.biofilm)
+
   // A meal is 7 flakes for every 3 living fish, rounded up, or 5 for none, as far as there's room.
   spec living = old tank.school.members.count(fish => fish.is_living())
   spec flakes = if living == 0 { 5 } else { (7 * living + 2) / 3 }
@@ -92,7 +95,7 @@ fn prune_one(edit tank: Tank, choice: F32) {
   claim tank.continues(old tank) and tank.steps == old tank.steps
   claim tank.layout.garden.has_plants_of(old tank.layout.garden)
     and tank.ledger.fed == old tank.ledger.fed
-  claim identical(tank.school, old tank.school)
+  claim identical(tank.school, old tank.school) and tank.biofilm.has_sponge_of(old tank.biofilm)
 
   var grown = List<(garden.Plot, Joint)>()
   for plot in 0..garden.plot_count {

@@ -32,6 +32,10 @@ pub spec fn Biofilm.is_bare(self) -> Bool {
   }
 }
 
+pub spec fn Biofilm.has_sponge_of(self, before: Biofilm) -> Bool {
+  every id in cell_count..patch_count { identical(@patches[id], before.patches[id]) }
+}
+
 // The sponge has no bacteria, and every colony on the gravel, glass and plants is just as it was.
 pub spec fn Biofilm.has_new_sponge_since(self, before: Biofilm) -> Bool {
   every id: PatchId {
@@ -60,6 +64,7 @@ pub fn Biofilm.population(self, kind: Kind) -> Int {
 
 pub fn Biofilm.resurface(edit self, surfaces: [Surface; cell_count]) {
   claim every cell: Cell { @patches[cell].surface == surfaces[cell] }
+  claim @has_sponge_of(old self)
 
   for cell in 0..cell_count { @patches[cell].resurface(surfaces[cell]) }
 }

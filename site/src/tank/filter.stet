@@ -3,6 +3,7 @@
 import shading { Vec2, sin, vec2 }
 import ../rules/biofilm { Contacts, PatchId }
 import ../rules/grid { Cell, cell_count, columns }
+import ../rules/unit { Unit }
 import ./current { Current, Pull }
 import ./gravel { Gravel }
 
@@ -38,9 +39,16 @@ pub fn Filter.contains(self, at: Vec2) -> Bool {
   0 <= inside.x <= width and 0 <= inside.y <= height
 }
 
+// A flake that lands on the lid comes to rest just inside the box.
+pub fn Filter.has_caught(self, unit: Unit) -> Bool { unit.state == :flake and @contains(unit.at) }
+
 // Where food that was caught at a place is shaken out. It's in front of the spout, where there's
 // never a wall or gravel, and too far from the intake to be drawn straight back in.
-pub fn Filter.shake_out(self, at: Vec2) -> Vec2 { vec2(at.x + @facing() * (width + 2), @spout().y) }
+pub fn Filter.shake_out(self, at: Vec2) -> Vec2 {
+  claim if @contains(at) { not @contains(result) }
+
+  vec2(at.x + @facing() * (width + 2), @spout().y)
+}
 
 // Centers it as near to a place as it can be, with its intake clear of the gravel.
 pub fn Filter.move_to(edit self, at: Vec2, bed: Gravel) {

@@ -231,6 +231,7 @@ fn Tank.move_surface(edit self) {
 // survey, but whatever takes a surface away has to make one at once.
 fn survey(edit layout: Layout, edit film: Biofilm) {
   claim is_up_to_date(film, layout) and has_not_grown(old film, film)
+  claim film.has_sponge_of(old film)
   claim identical(layout.filter, old layout.filter)
     and layout.garden.has_plants_of(old layout.garden)
   claim every plot: Size {
@@ -330,13 +331,28 @@ pub fn Tank.scrub_everything(edit self) {
 // The old sponge takes its bacteria with it. The filter's food is counted nitrogen, which leaves
 // only by a water change or pruning, so that falls back into the tank.
 pub fn Tank.swap_sponge(edit self) {
-  claim @biofilm.has_new_sponge_since(old @biofilm)
+  claim @is_swapped_from(old self)
 
   @biofilm.swap_sponge()
   for index in 0..@ledger.units.size {
-    unit = @ledger.units[index]
-    if unit.state == :flake and @layout.filter.contains(unit.at) {
-      @ledger.put(index, @layout.filter.shake_out(unit.at))
+    invariant every i in 0..index { not @layout.filter.has_caught(@ledger.units[i]) }
+    invariant every i, earlier in old @ledger.units {
+      (i < index and @layout.filter.has_caught(earlier)) or identical(@ledger.units[i], earlier)
     }
+
+    unit = @ledger.units[index]
+    if @layout.filter.has_caught(unit) { @ledger.put(index, @layout.filter.shake_out(unit.at)) }
   }
+}
+
+// The sponge is bare, and no flake is in the filter or on its lid. Those that were have only been
+// moved, and nothing else has changed.
+pub spec fn Tank.is_swapped_from(self, before: Tank) -> Bool {
+  @biofilm.has_new_sponge_since(before.biofilm)
+    and identical(self, Tank { ..before, biofilm: @biofilm, ledger: @ledger })
+    and @ledger.keeps_forms_of(before.ledger)
+    and every i, unit in before.ledger.units {
+      not @layout.filter.has_caught(@ledger.units[i])
+        and (@layout.filter.has_caught(unit) or identical(@ledger.units[i], unit))
+    }
 }
