@@ -43,7 +43,7 @@ The new sponge has no bacteria, and is settled just as a scrubbed one is. The co
 Food that was stuck in the filter or on its lid is shaken out into the tank, on the spout's side. It's still counted, and sinks, rots or is eaten like any other flake. Whatever is dissolved in the filter's water stays there.
 
 ## The ring
-You've chosen a unit if you picked it with Follow, or if your own tap of Feed ringed it. Follow and your next pinch move the ring at once, and Empty tank clears it. Otherwise it moves only to one of the sitter's meals, which starts a new story.
+You've chosen a unit if you picked it with Follow, or if your own tap of Feed ringed it. Follow and your next pinch move the ring at once, and Empty tank clears it. Otherwise it moves only to one of the sitter's meals, which starts a new story. A tap of Follow starts a new story even on the same unit, and clears the ring if it misses.
 
 | The unit in the ring | The sitter's next meal takes the ring |
 |-|-|
@@ -82,36 +82,50 @@ The 5,000 is a rule of thumb. It doesn't depend on how much waste there is, and 
 - A tank that's no longer fed comes to have too few bacteria, and says so, even though its water is clean. That line comes before the one about hungry fish, whom the panel still counts.
 
 ## The rules
-These are proved, for everything that can be done to a tank:
-- **Every unit stays counted.** All that was ever fed equals what's in the tank, plus what was drained, plus what was pruned, and no unit is there twice. Every flake that there's room for is counted. The figures that are worked out for the panel are the tank's own, and add up.
-- **Units leave only by pruning or a water change.** Pruning takes nothing but leaves. A water change takes no leaf or food, only what's dissolved above the falling surface, which never goes below a third of the way down.
-- **Only Empty tank restarts the count.** No other order does, nor any amount of time. The page makes one world, and sends that order only after you've said yes.
-- **The forms follow in order.** A unit arrives as food, and can only move on to the next of ammonia, nitrite, nitrate and leaf. It never goes back, and moves on by one form at most in a step, even while water drains. Nothing that the keeper or the sitter does changes a form.
-- **Bacteria multiply only where they have a surface, food and oxygen.** A colony grows in a step only if it's on a surface, and a cell that touches it held a unit of that kind's food and at least a fifth of the oxygen that water can hold. A colony never outgrows its surface, nothing that the keeper does adds to one, and scrubbing everything leaves none.
-- **Those surfaces and cells are up to date.** The bacteria's surfaces match the gravel, glass and sponge, and the box that each plant would fill if it stood upright, so pruning or digging takes one away at once. Only a plant's new growth lags, by up to a second. A unit is always counted in the cell that its place lies in, or the nearest if it's outside the water.
-- **Just after a swap, the sponge has no bacteria, and every colony on the gravel, glass and plants is exactly as it was.** No flake is left in the filter or on its lid. Those that were there stay in the count as food, and nothing else in the tank changes: no other unit, no fish, and not the filter, the pump or a water change.
-- **Only you swap the sponge.** No order but New sponge does, nor any amount of time. The sitter's rounds leave the sponge's bacteria exactly as they were.
-- **Each plant is exactly as large as the units that it holds,** with one at each rank from its root to its tip, and every leaf unit is in a plant. A cut at a joint takes the units above it, and nothing of another plant.
-- **The hand and the sitter keep to their jobs.** Of the tools and buttons, only Feed and Overfeed add nitrogen, only Prune cuts, and only Change water starts a water change. The sitter never pulls up a plant, and does nothing when switched off. With the sitter off, no tool pressed and no water draining, no nitrogen comes or goes.
-- **The sitter never takes the ring from a unit that you chose until that unit is in a leaf or has left the tank.** Until then the story keeps all its lines, however much time passes. Whatever Follow or your own pinch rings counts as chosen, and no other order moves the ring, except that Empty tank clears it.
-- **The sitter never feeds while a fish gasps.** A meal is given just when it's due, no fish gasps, the ammonia and nitrite that the sitter is told of are under 2,850, and there's room. The next is due 16 seconds later, whether or not it was skipped. Your own Feed and Overfeed add food whenever there's room.
-- **A fish loses health only while it gasps, dies only at 0, and never comes back to life.** It loses 1 a second then, never has more than 100, and gains no faster than 1 every two seconds. Health changes only in a step of the tank, so no tool or button changes it. The count of deaths goes up just when a fish dies.
-- **Adding, netting or losing a fish adds no nitrogen, removes none and changes no unit's form.** That fish's meal becomes flakes in the same place, and no other unit is touched.
-- **Swallowed food is always in the living fish that swallowed it.** Only a flake can be swallowed, so no meal passes from one fish to another. That it also moves along with its fish is only tested.
-- **Only you add a fish or take out a living one, and there are never more than 18.** Add a fish adds one whenever there's room, a press of the Net takes one at most, and no other order but Empty tank touches a fish. On its rounds, the sitter nets just those that have been dead for ten seconds.
-- **The sitter's meal is the size given above,** as far as there's room, and the panel's counts of fish and bacteria are the tank's own.
-- **A story never has a unit leave the tank as food.**
-- **The advice never says that the bacteria are keeping up, or that the tank is ready for fish, while either kind numbers fewer than 5,000, or a fish is gasping.** Each line of advice is chosen just when the table says, from the same tank at the same moment as the panel's figures.
+The rules under the next four headings are proved, for everything that can be done to a tank. A step is a thirtieth of a second, and times are the tank's own, so they pass four times as quickly at Fast.
 
-The proofs mostly say what can't happen, and they stop at the world's own values. These are only tested:
-- that the cycle does run, that a flake rots wherever it lands, the waves after overfeeding, scrubbing or a swap, that a new sponge is settled as a scrubbed one is, and that the sitter keeps the tank healthy for five minutes, keeps its fish well for ten, and gets an empty tank ready;
-- how water, oxygen and units move, where a swap drops the filter's food, and that units, stems and leaves stay within the glass;
-- which cells a plant of a given size covers, that its root follows the gravel, and which nitrate it takes up;
-- where a tool acts, such as which joint a drag cuts, which fish the Net takes or which bacteria it scrubs off, when the sitter prunes or changes the water, and that your pinch puts off its meal;
-- how the fish swim, eat and float, when they gasp, and that those in a tank do heal and grow hungry on time;
-- which unit a tap rings, the 12 seconds and the two minutes after which the sitter's meal takes the ring, and the rest of the followed unit's story;
-- which order each button sends, that the page passes the world just the orders that were sent, the words that it shows, the keys, and that it fits the window;
-- what's drawn, including that a unit is drawn at its place, up to one step behind. The picture tests use a software GPU, so the frame rate on a real one hasn't been measured.
+### Nitrogen
+- **Every unit stays counted.** All that was ever fed equals what's in the tank, plus what was drained, plus what was pruned, and no unit is there twice. Every flake that there's room for is counted.
+- **Units leave only by pruning or a water change.** Pruning takes nothing but leaves. A water change takes only what's dissolved above the falling surface, which drops a third of the way at most.
+- **The forms follow in order.** A unit arrives as food, and can only move on to the next of ammonia, nitrite, nitrate and leaf, by one form at most in a step. Nothing that you or the sitter do changes a form.
+- **A unit is counted in the cell where it is,** or in the nearest if it's outside the water.
+- **Each plant is exactly as large as the units that it holds,** and every leaf unit has its own place in a plant. A cut takes the units above it, and nothing of another plant.
+- **Each tool and button keeps to its job.** Only Feed and Overfeed add nitrogen, and they do whenever there's room. Only Prune takes leaves, and only Change water starts a water change. With the sitter off, no tool pressed and no water draining, no nitrogen comes or goes.
+- **Until you reload the page, only Empty tank restarts the count,** and only after you've said yes.
+
+### Bacteria
+- **Bacteria multiply only where they have a surface, food and oxygen.** A colony grows only if the water that it touches holds a unit of its food, and at least 20% oxygen. It never outgrows its surface. Nothing that you do adds bacteria, and Scrub everything leaves none.
+- **Their surfaces are up to date.** These are the gravel, the glass, the sponge, and the box that each plant would fill if it stood upright. Pruning or digging takes one away at once, and a plant's new growth counts within a second.
+- **Just after a swap, the sponge has no bacteria, and every colony on the gravel, glass and plants is exactly as it was.** The flakes that are found in the filter or on its lid are moved out, and stay in the count as food. Nothing else in the tank changes. Finding those flakes is only tested.
+- **Only your press of New sponge swaps the sponge.** The sitter leaves the sponge's bacteria exactly as they were.
+
+### Fish
+- **A fish loses health only while it gasps, dies only at 0, and never comes back to life.** It loses 1 a second while gasping, gains 1 every two seconds at most, and never has more than 100. No tool or button changes its health. The count of deaths goes up just when a fish dies.
+- **Only you add a fish or take out a living one, and there are never more than 18.** Add a fish adds one whenever there's room, and a press of the Net takes one at most. No other tool or button but Empty tank touches a fish.
+- **Adding, netting or losing a fish adds no nitrogen, removes none and changes no unit's form.** The meal inside a netted or dead fish becomes flakes in the same place, and no other unit is touched.
+- **Swallowed food always belongs to the living fish that swallowed it.** Another fish can eat it only after it has been dropped.
+
+### The sitter, the ring and the panel
+- **The sitter never feeds while a fish gasps.** It gives a meal just when one is due, no fish gasps, its reading of ammonia and nitrite is under 2,850, and there's room. The meal is the size given above, as far as there's room. The next is due 16 seconds later, even if this one was skipped.
+- **The sitter never pulls up a plant, and does nothing when switched off.** It nets just the fish that have been dead for ten seconds.
+- **The sitter never takes the ring from a unit that you chose until that unit is in a leaf or has left the tank.** Until then its story keeps every line, unless you tap Follow, feed a pinch or empty the tank.
+- **A story never has a unit leave the tank as food.**
+- **The figures that are worked out for the panel are the tank's own,** for nitrogen, fish and bacteria, and those for nitrogen add up.
+- **The advice never says that the bacteria are keeping up, or that the tank is ready for fish, while either kind numbers fewer than 5,000, or a fish is gasping.** Each line is chosen just when the table says, at the same moment as the panel's figures.
+
+### What's only tested
+The proofs mostly say what can't happen, and they're about the simulation, not the page that shows it. These are only tested:
+- **The cycle:** that it does run, that a flake rots wherever it lands, and the waves after overfeeding, scrubbing or a swap.
+- **Time:** that the tank keeps pace with the clock, and stands still when paused. REVIEWS.md has a case where a held tool still changes a paused tank.
+- **Movement:** how water, oxygen and units move, where a swap drops the filter's food, and that units, stems and leaves stay within the glass.
+- **Bacteria:** that they die off without food, that they survive a move of the filter, and that a new sponge is settled as a scrubbed one is.
+- **Plants:** which cells one covers, that its root follows the gravel, and which nitrate it takes up.
+- **Tools:** where each acts, such as which joint a drag cuts, which fish the Net takes or which bacteria are scrubbed off.
+- **Fish:** how they swim, eat and float, that a meal moves along with its fish, when they gasp, and that they heal and grow hungry on time.
+- **The sitter:** that it comes once a second with a true reading of the water, when it prunes or changes the water, and that your pinch puts off its meal. Also that it keeps the tank healthy for five minutes and the fish well for ten, and gets an empty tank ready.
+- **The ring:** which unit a tap rings, the 12 seconds and the two minutes after which the sitter's meal takes it, and the rest of the story.
+- **The page:** that each button and key does what it says, the words that are shown, and that it fits the window.
+- **The picture:** what's drawn, including that a unit is drawn at its place, up to one step behind. These tests use a software GPU, so the frame rate on a real one hasn't been measured.
 
 No rule rests on a check at run time. But it isn't proved that the page never panics: some indexes and counts are still checked as it runs.
 
