@@ -5,8 +5,8 @@ import ./tank/established
 import ./tank/layout { Layout }
 import ./tank/tank { Tank }
 import ./visitor {
-  advice, bacteria, census, color_at, colors_around, figures, look_after, open_empty_tank,
-  open_tank, tab_to, use_tool,
+  advice, bacteria, census, color_at, colors_around, controls, figures, look_after, open_empty_tank,
+  open_tank, open_unattended, tab_to, use_tool,
 }
 
 with test_tabs
@@ -299,6 +299,35 @@ test "New sponge is beside Scrub everything, and no chore's label is cut off" {
   for chore in ["Scrub everything", "New sponge", "Overfeed", "Change water", "Empty tank"] {
     expect not tab.overflows_horizontally(chore)
   }
+}
+
+test "no button or switch moves in the 100 seconds after an Overfeed, though fish gasp" {
+  set_time_limit(8m)
+  (width, height, has_touch) = each((1180, 820, true), (1280, 800, false))
+  tab = open_unattended(width, height, has_touch: has_touch)
+  start = controls(tab)
+  tab.click("Overfeed")
+  tab.click("Fast")
+  var has_gasped = false
+  for _ in 0..100 {
+    wait(250ms)
+    expect controls(tab) == start
+    if advice(tab).ends_with("Fish are gasping.") { has_gasped = true }
+  }
+
+  expect has_gasped
+}
+
+test "a finger that was aimed at Change water before fish gasped still changes the water" {
+  set_time_limit(8m)
+  tab = open_unattended(1180, 820, has_touch: true)
+  aim = tab.bounding_box("Change water")
+  tab.click("Overfeed")
+  expect becomes_true(20s, () => advice(tab).ends_with("Fish are gasping."))
+  tab.finger_down(css("html"), aim.x + 6, aim.y + 4)
+  tab.finger_up()
+  wait(300ms)
+  expect bacteria(tab)[0] > 30_000 and advice(tab).starts_with("Changing the water.")
 }
 
 // ## The words and the controls

@@ -1,6 +1,6 @@
 // What app.tests does to the page, and how it reads the picture. That's drawn in software here, so
 // the window is small, and few frames are drawn.
-import test_tabs { BrowserTab, TestColor, css, open_blank_tab, wait }
+import test_tabs { BoundingBox, BrowserTab, TestColor, css, open_blank_tab, wait }
 
 pub fn open_tank() -> BrowserTab {
   tab = open_blank_tab()
@@ -9,6 +9,17 @@ pub fn open_tank() -> BrowserTab {
   tab.set_frame_rate(10)
   tab.set_gpu_drawing(false)
   tab.visit("/")
+  tab
+}
+
+// The opening tank with the sitter off, for a test that doesn't look at the picture.
+pub fn open_unattended(width: Int, height: Int, has_touch: Bool = false) -> BrowserTab {
+  tab = open_blank_tab()
+  if has_touch { tab.add_touch_screen() }
+  tab.resize(width, height)
+  tab.set_frame_rate(10)
+  tab.visit("/")
+  tab.click("Tank sitter")
   tab
 }
 
@@ -64,6 +75,11 @@ pub fn tab_to(tab: BrowserTab, target: Str) {
   }
 
   expect tab.is_focused(target)
+}
+
+// Where every button and switch is.
+pub fn controls(tab: BrowserTab) -> List<BoundingBox> {
+  tab.bounding_boxes(css(".room :is(button, input)"))
 }
 
 // Food, ammonia, nitrite, nitrate, leaves, drained, pruned and fed.
