@@ -4,7 +4,7 @@ An aquarium in which every unit of nitrogen is a speck of light. It arrives gold
 
     stet run     # serves it at http://127.0.0.1:8080, for a browser that has WebGPU
     stet prove   # proves the rules
-    stet test    # runs the tests, some of which need Chromium
+    stet test    # runs the tests, some of which need Chromium; --scripts adds those in test/
 
 ## Open question for the owner
 **Should the food in an old sponge leave the tank with it?** You asked for the sponge to be thrown away "muck and all". But that food is counted nitrogen, and SPEC.md lets a unit leave only by a water change or pruning. So the filter is left spotless, but its food falls back into the tank. To throw it away, SPEC.md would need a third way out, and the count a line for it.
@@ -81,6 +81,9 @@ The 5,000 is a rule of thumb. It doesn't depend on how much waste there is, and 
 - It's of the same moment as the figures, so it may flicker near a limit.
 - A tank that's no longer fed comes to have too few bacteria, and says so, even though its water is clean. That line comes before the one about hungry fish, whom the panel still counts.
 
+## The layout
+While the window keeps its size, no button or switch moves by itself. The advice always has room for its longest line. The story has room for at least seven lines, and a longer one scrolls in its own box. Your own choice of a tool or a lens can still shift things in a narrow window, where its hint or legend takes another line.
+
 ## The rules
 The rules under the next four headings are proved, for everything that can be done to a tank. A step is a thirtieth of a second, and times are the tank's own, so they pass four times as quickly at Fast.
 
@@ -124,7 +127,7 @@ The proofs mostly say what can't happen, and they're about the simulation, not t
 - **Fish:** how they swim, eat and float, that a meal moves along with its fish, when they gasp, and that they heal and grow hungry on time.
 - **The sitter:** that it comes once a second with a true reading of the water, when it prunes or changes the water, and that your pinch puts off its meal. Also that it keeps the tank healthy for five minutes and the fish well for ten, and gets an empty tank ready.
 - **The ring:** which unit a tap rings, the 12 seconds and the two minutes after which the sitter's meal takes it, and the rest of the story.
-- **The page:** that each button and key does what it says, the words that are shown, and that it fits the window.
+- **The page:** that each button and key does what it says, the words that are shown, that it fits the window, and that no button moves by itself.
 - **The picture:** what's drawn, including that a unit is drawn at its place, up to one step behind. These tests use a software GPU, so the frame rate on a real one hasn't been measured.
 
 No rule rests on a check at run time. But it isn't proved that the page never panics: some indexes and counts are still checked as it runs.

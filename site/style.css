@@ -66,7 +66,7 @@ h2 span { float: right; font-weight: 400; }
 .kind-ammonia_eaters { --form: #ff5955; }
 .kind-nitrite_eaters { --form: #4df0dc; }
 .bacteria dt { min-width: 6.9rem; }
-.bacteria dd { min-width: 6.3rem; }
+.bacteria dd { min-width: 6.3rem; white-space: nowrap; }
 
 .fishes { display: grid; grid-template-columns: 1fr 1fr; gap: 0.2rem 0.5rem; align-items: center; }
 .fishes h2 { margin: 0; }
@@ -81,14 +81,21 @@ figure svg { display: block; width: 100%; border-radius: 6px; background: var(--
 figure polygon { fill: var(--form); opacity: 0.14; }
 figure polyline { fill: none; stroke: var(--form); stroke-width: 1.6; stroke-linejoin: round; }
 figure text { fill: var(--muted-foreground); font-size: 9px; }
-figcaption { margin-top: 0.2rem; font-size: 0.8rem; }
+figcaption { margin-top: 0.2rem; font-size: 0.8rem; white-space: nowrap; }
 
+/* The story has room for seven lines or more, and then scrolls by itself. If it set the panel's
+   length, it would bring a scroll bar, or pull a scrolled page down as it began again. */
+.ringed { flex: 1 0 auto; display: flex; flex-direction: column; }
+.story-box { flex: auto; height: 9.85em; line-height: 1.4; margin-inline: -0.5rem; padding-inline: 0.5rem; overflow-y: auto; }
 .story { margin: 0; padding: 0; list-style: none; }
-.story li { display: flex; align-items: center; gap: 0.5rem; margin: 0; line-height: 1.45; }
+.story li { display: flex; align-items: center; gap: 0.5rem; margin: 0; }
 .story li::before { content: ""; width: 0.55rem; height: 0.55rem; border-radius: 50%; background: var(--form, #667); box-shadow: 0 0 0.5rem var(--form); }
 .story time { margin-left: auto; font-variant-numeric: tabular-nums; }
 
-.advice { min-height: 3em; margin: 0; }
+.advice-box { display: grid; }
+.advice-box p { grid-area: 1 / 1; margin: 0; }
+.advice-box [data-unseen] { visibility: hidden; }
+.advice-box [data-unseen]::before { content: attr(data-unseen); }
 
 .chores { display: grid; grid-template-columns: 1fr 1fr; gap: 0.5rem; }
 .chores .three { grid-column: 1 / -1; display: flex; flex-wrap: wrap; gap: inherit; }

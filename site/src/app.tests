@@ -284,9 +284,8 @@ test "at 1280 by 800, the whole panel fits, with a five-line story and three lin
   tab.click("Pause")
   wait(300ms)
 
-  // The longest advice takes one line more than there's always room for.
   (story, said) = (tab.bounding_box(css(".story")), tab.bounding_box(css(".advice")))
-  expect story.y + story.height + said.height / 2 <= 800 - 12
+  expect story.y + story.height <= 800 - 12 and said.height >= 3 * 20
   expect not tab.overflows_horizontally(css("aside"))
 }
 

@@ -1,5 +1,5 @@
 // Where all the nitrogen is, and what that means for the fish.
-import ../keeper/reading { Reading }
+import ../keeper/reading { Reading, Verdict }
 import ../rules/unit { Form }
 
 table label_of(form: Form) -> Str {
@@ -30,9 +30,16 @@ pub view Count(latest: Reading) {
   </section>
 }
 
+const gasping = " Fish are gasping."
+
+// All that might be said lies unseen behind the advice, so the box is always as tall as the longest
+// line is in this font and window, and the buttons below it never move.
 pub view Advice(latest: Reading) {
-  <p class="advice" role="status">
-    {latest.verdict.advice}
-    if latest.gasping > 0 { <span class="danger">" Fish are gasping."</span> }
-  </p>
+  <div class="advice-box">
+    for verdict in Verdict.all { <p data-unseen={verdict.advice + gasping}></p> }
+    <p class="advice" role="status">
+      {latest.verdict.advice}
+      if latest.gasping > 0 { <span class="danger">{gasping}</span> }
+    </p>
+  </div>
 }

@@ -88,7 +88,10 @@ task play {
   // There's one world for as long as the page is open.
   claim before World.established() { not World.established called }
 
-  var world = World.established(), last_frame = await Window.next_frame()
+  // The figures are there from the first frame, or they'd push the buttons down as they came.
+  var world = World.established()
+  report_on(world)
+  var last_frame = await Window.next_frame()
   var last_report = last_frame - report_gap
   loop {
     now = await Window.next_frame()
