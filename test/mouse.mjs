@@ -16,6 +16,7 @@ async function visit(open) {
     down: (button) => ((buttons |= bits[button]), send("mousePressed", button)),
     up: (button) => ((buttons &= ~bits[button]), send("mouseReleased", button)),
     loseRelease: () => (buttons &= ~bits.left),
+    loseCapture: () => tab.run(() => document.querySelector("canvas").releasePointerCapture(1)),
     click: () => Promise.all([visitor.down("left"), visitor.up("left")]),
 
     // A move of no distance wouldn't be heard.
@@ -55,12 +56,12 @@ async function tryFeed(visitor, hold, letGo, milliseconds) {
   await letGo(visitor);
   const stopped = await visitor.count();
   const more = (await visitor.count(milliseconds)).fed - stopped.fed;
-  if (more > 0) return `it fed ${more} more units`;
 
   await visitor.up("right");
   await visitor.moveTo(tank);
   await visitor.click();
   const pinch = (await visitor.count()).fed - stopped.fed;
+  if (more > 0) return `it fed ${more} more units`;
   if (pinch !== 336) return `the next click fed ${pinch} units`;
 }
 
@@ -70,14 +71,55 @@ const cases = {
   "dragged off the tank and back": [async (it) => (await it.moveTo(panel), it.moveTo(tank)), (it) => it.up("left")],
 };
 
+// A context menu can take the pointer from the tank, which then hears nothing of it from elsewhere.
+const grips = {
+  "the left alone": () => {},
+  "the right too": (it) => it.down("right"),
+  "the pointer taken away": (it) => it.loseCapture(),
+};
+
+const endings = {
+  "let go": (it) => it.up("left"),
+  "lost, and moved over the tank": (it) => (it.loseRelease(), it.moveTo(tank)),
+  "lost, and moved over the panel": (it) => (it.loseRelease(), it.moveTo(panel)),
+};
+
+// The move that shows the button to be up is no part of the drag.
+async function tryPrune(visitor) {
+  await visitor.choose("Prune");
+  await visitor.moveTo({ x: 40, y: 500 });
+  await visitor.down("left");
+  visitor.loseRelease();
+  await visitor.moveTo({ x: 920, y: 500 });
+  const { pruned } = await visitor.count();
+  if (pruned > 0) return `it cut ${pruned} units`;
+
+  await visitor.down("left");
+  await visitor.moveTo({ x: 40, y: 500 });
+  if ((await visitor.count()).pruned === 0) return "the next drag cut nothing";
+}
+
 await inChromium(async (open) => {
   const faults = [];
+  const note = (name, fault) => fault && faults.push(`${name}: ${fault}`);
   for (const [name, [hold, letGo]] of Object.entries(cases)) {
     const visitor = await visit(open);
-    const fault = await tryFeed(visitor, hold, letGo, 2000);
-    if (fault) faults.push(`${name}: ${fault}`);
+    note(name, await tryFeed(visitor, hold, letGo, 2000));
     await visitor.close();
   }
 
+  for (const [gripped, grip] of Object.entries(grips)) {
+    const visitor = await visit(open);
+    for (const [dragged, place] of Object.entries({ tank, panel })) {
+      for (const [ended, letGo] of Object.entries(endings)) {
+        const hold = async (it) => (await grip(it), it.moveTo(place));
+        note(`${gripped}, dragged to the ${dragged}, ${ended}`, await tryFeed(visitor, hold, letGo, 250));
+      }
+    }
+
+    await visitor.close();
+  }
+
+  note("Prune", await tryPrune(await visit(open)));
   return faults;
 });
