@@ -18,6 +18,9 @@ An aquarium in which every unit of nitrogen is a speck of light. It arrives gold
 - Look through the lenses for **bacteria** and **oxygen**, stop the pump, or run the tank four times as fast. Anything that changes a paused tank starts it again. Ammonia eaters show as red and nitrite eaters as aqua, and the oxygen's scale marks the 20% below which both stop.
 - Start with an **empty tank**, which has no fish, and has to grow its own bacteria. Until then, a **tank sitter** feeds, prunes, changes the water and nets dead fish, unless you switch that off.
 
+## Holding a tool
+A tool stops when the left button comes up, even if another is still down. If the page never hears that, it stops as soon as the mouse moves with the left button up, over the tank or off it. A drag may leave the tank and come back.
+
 ## The fish
 The opening tank has six. A tank holds 18, living or dead, and then Add a fish is disabled. A press of the Net takes the nearest fish whose middle is within four cells, living or dead, and holding or dragging takes no more. A press that misses changes nothing, so a paused tank stays paused.
 
@@ -123,7 +126,7 @@ The proofs mostly say what can't happen, and they're about the simulation, not t
 - **Movement:** how water, oxygen and units move, where a swap drops the filter's food, and that units, stems and leaves stay within the glass.
 - **Bacteria:** that they die off without food, that they survive a move of the filter, and that a new sponge is settled as a scrubbed one is.
 - **Plants:** which cells one covers, that its root follows the gravel, and which nitrate it takes up.
-- **Tools:** where each acts, such as which joint a drag cuts, which fish the Net takes or which bacteria are scrubbed off.
+- **Tools:** where each acts, such as which joint a drag cuts, which fish the Net takes or which bacteria are scrubbed off. Also that each stops when it's let go.
 - **Fish:** how they swim, eat and float, that a meal moves along with its fish, when they gasp, and that they heal and grow hungry on time.
 - **The sitter:** that it comes once a second with a true reading of the water, when it prunes or changes the water, and that your pinch puts off its meal. Also that it keeps the tank healthy for five minutes and the fish well for ten, and gets an empty tank ready.
 - **The ring:** which unit a tap rings, the 12 seconds and the two minutes after which the sitter's meal takes it, and the rest of the story.

@@ -402,6 +402,21 @@ test "when fish gasp by the right wall, the advice says why and what to do" {
   expect advice(tab) == "The bacteria are keeping up."
 }
 
+test "a finger goes on sprinkling as it slides, until it's lifted" {
+  set_time_limit(8m)
+  tab = open_unattended(1180, 820, has_touch: true)
+  tab.finger_down(css("canvas"), 300, 150)
+  tab.finger_move(css("canvas"), 500, 150)
+  wait(500ms)
+  held = figures(tab)[7]
+  wait(500ms)
+  tab.finger_up()
+  wait(300ms)
+  lifted = figures(tab)[7]
+  wait(1s)
+  expect held < lifted and figures(tab)[7] == lifted
+}
+
 test "pruning moves units from the leaves to the pruned" {
   set_time_limit(8m)
   tab = open_tank()

@@ -20,6 +20,9 @@ table step_of(key: Str) -> Vec2? {
   else         => none
 }
 
+// Its bit among the buttons that are down. A finger or a pen's tip counts as this one too.
+const left_button = 1
+
 type Input = pointer(id: Int) | keyboard
 
 pub view Glass() {
@@ -47,6 +50,20 @@ pub view Glass() {
     session.send(if is_leaving { :leave } else { :release })
   }
 
+  // The browser sends no pointerup while another button is down, and may lose one or send it
+  // elsewhere. So the left button is checked wherever the pointer goes, before a move can use the
+  // tool.
+  fn watch_left_button(canvas: HTMLCanvasElement) {
+    window.on_pointermove(event => leave_if_up(event), capture: true)
+    window.on_pointerup(event => leave_if_up(event))
+    canvas.on_pointerleave(event => leave_if_up(event))
+  }
+
+  fn leave_if_up(event: browser.PointerEvent) {
+    input = Input.pointer(event.pointer_id)
+    if @pressing == input and event.buttons & left_button == 0 { release(input, true) }
+  }
+
   fn press_key(event: KeyEvent) {
     if event.ctrl or event.alt or event.meta { return }
     if step_of(event.key) is some(step) {
@@ -64,7 +81,10 @@ pub view Glass() {
       tabindex="0"
       aria-label="An aquarium, in which each form of nitrogen glows in its own color."
       aria-describedby="keys"
-      on.mount={session.draw_on(element)}
+      on.mount={
+        session.draw_on(element)
+        watch_left_button(element)
+      }
       on.pointerdown={if event.button == 0 { press(:pointer(event.id), place_of(event)) }}
       on.pointermove={move(:pointer(event.id), place_of(event))}
       on.pointerup={release(:pointer(event.id), event.touch)}
