@@ -57,9 +57,9 @@ async function tryFeed(visitor, hold, letGo, milliseconds) {
   const stopped = await visitor.count();
   const more = (await visitor.count(milliseconds)).fed - stopped.fed;
 
-  await visitor.up("right");
   await visitor.moveTo(tank);
   await visitor.click();
+  await visitor.up("right");
   const pinch = (await visitor.count()).fed - stopped.fed;
   if (more > 0) return `it fed ${more} more units`;
   if (pinch !== 336) return `the next click fed ${pinch} units`;
