@@ -23,6 +23,11 @@ table step_of(key: Str) -> Vec2? {
 // Its bit among the buttons that are down. A finger or a pen's tip counts as this one too.
 const left_button = 1
 
+fn is_left_down(event: PointerEvent) -> Bool {
+  browser.event_of(event.handle)?.as<MouseEvent>() is some(mouse)
+    and mouse.buttons & left_button != 0
+}
+
 type Input = pointer(id: Int) | keyboard
 
 pub view Glass() {
@@ -64,6 +69,16 @@ pub view Glass() {
     if @pressing == input and event.buttons & left_button == 0 { release(input, true) }
   }
 
+  // While another button is down, a press of the left one comes as a move.
+  fn move_pointer(event: PointerEvent) {
+    (input, at) = (Input.pointer(event.id), place_of(event))
+    if @pressing is none and event.button == 0 and is_left_down(event) {
+      press(input, at)
+    } else {
+      move(input, at)
+    }
+  }
+
   fn press_key(event: KeyEvent) {
     if event.ctrl or event.alt or event.meta { return }
     if step_of(event.key) is some(step) {
@@ -86,7 +101,7 @@ pub view Glass() {
         watch_left_button(element)
       }
       on.pointerdown={if event.button == 0 { press(:pointer(event.id), place_of(event)) }}
-      on.pointermove={move(:pointer(event.id), place_of(event))}
+      on.pointermove={move_pointer(event)}
       on.pointerup={release(:pointer(event.id), event.touch)}
       on.pointercancel={release(:pointer(event.id), event.touch)}
       on.pointerleave={if @pressing is none { session.send(:leave) }}
