@@ -541,6 +541,21 @@ test "Follow and the keeper's next pinch move a chosen ring at once, and Empty t
   expect world.follower is none
 }
 
+test "in a paused tank, a tap in the middle of a speck rings it, whenever in a step the pause came" {
+  set_time_limit(120s)
+  var world = unattended_for(20)
+  world.advance(world.lag() + step_seconds * each(F32(0.1), 0.5, 0.9), 1)
+  specks = world.tank.ledger.units.filter(unit => unit.is_dissolved())
+  var wrong = 0
+  for speck in specks {
+    middle = speck.place_before(world.lag())
+    tap(edit world, :follow, middle)
+    if ringed(world).latest.place_before(world.lag()) != middle { wrong += 1 }
+  }
+
+  expect specks.size > 1000 and wrong == 0
+}
+
 // ## Stocking
 
 fn emptied(fish: Int) -> World {
