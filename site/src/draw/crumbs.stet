@@ -9,19 +9,20 @@ import ./stage { Stage, food_color }
 
 data Crumb { at: Vec2, id: u32, flake: u32, size: F32 }
 
-pub fn draw(edit pass: RenderPass, stage: Stage, units: [Unit]) {
-  all = units.filter_map(unit => {
-    if unit.form() != :food { return none }
-    Crumb {
-      at: unit.place_before(stage.lag),
-      id: u32.wrap(unit.id),
-      flake: u32.wrap(unit.id / units_per_flake),
-      size: if unit.state == :flake { 1 } else { 0.75 },
-    }
-  })
+// Only food is drawn as a crumb.
+fn crumb_of(unit: Unit, lag: F32) -> Crumb? {
+  if unit.form() != :food { return none }
+  Crumb {
+    at: unit.place_before(lag),
+    id: u32.wrap(unit.id),
+    flake: u32.wrap(unit.id / units_per_flake),
+    size: if unit.state == :flake { 1 } else { 0.75 },
+  }
+}
 
+pub fn draw(edit pass: RenderPass, stage: Stage, units: [Unit]) {
   pass.draw_quads(
-    gpu.Buffer.of(all),
+    gpu.Buffer.of(units.filter_map(unit => crumb_of(unit, stage.lag))),
     :alpha,
     crumb => crumb.quad(),
     (pixel, crumb) => crumb.color_at(pixel.uv),

@@ -2,6 +2,11 @@ import ../keeper/hand { Hand }
 import ../tank/filter { Filter }
 import ../tank/tank { planted_at, run_for }
 
+// The middle of each quad that's drawn for these units.
+pub fn spark_middles(units: [Unit], lag: F32) -> List<Vec2> {
+  sparks(units, lag).map(spark => spark.quad().center)
+}
+
 // The filter's current bends the plants, and so does a falling surface. Its sponge may hide them.
 test "once Scrub has been dragged up a stem, none of its leaves shows any bacteria" (
   filter: Filter,
