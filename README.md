@@ -46,7 +46,9 @@ The new sponge has no bacteria, and is settled just as a scrubbed one is. The co
 Food that was stuck in the filter or on its lid is shaken out into the tank, on the spout's side. It's still counted, and sinks, rots or is eaten like any other flake. Whatever is dissolved in the filter's water stays there.
 
 ## The ring
-You've chosen a unit if you picked it with Follow, or if your own tap of Feed ringed it. Follow and your next pinch move the ring at once, and Empty tank clears it. Otherwise it moves only to one of the sitter's meals, which starts a new story. A tap of Follow starts a new story even on the same unit, and clears the ring if it misses.
+You've chosen a unit if you picked it with Follow, or if your own tap of Feed ringed it. Follow and your next pinch move the ring at once, and Empty tank clears it. Otherwise it moves only to one of the sitter's meals, which starts a new story.
+
+Follow rings the unit that's drawn nearest to your tap, paused or running, if that's within four cells. It starts a new story even on the same unit, and clears the ring if it misses. A cutting's lowest leaves hold no nitrogen, so a tap on one rings the nearest unit in reach, whatever its form.
 
 | The unit in the ring | The sitter's next meal takes the ring |
 |-|-|

@@ -173,7 +173,7 @@ fn World.press(edit self, at: Vec2) {
     followed.watch(@tank)
   }
 
-  if @hand.tool == :follow { @follower = follower.nearest_to(at, @tank) }
+  if @hand.tool == :follow { @follower = follower.nearest_to(at, @tank, @lag()) }
   if @tank.ledger.fed > fed_before {
     @follower = follower.newest(@tank, is_chosen: true)
     @sitter.skip_meal()

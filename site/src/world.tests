@@ -384,6 +384,10 @@ fn tap(edit world: World, tool: Tool, at: Vec2) {
   for order in [Order.pick_up(tool), :press(at), :release] { world.obey(order) }
 }
 
+fn tap_unit(edit world: World, unit: Unit) {
+  tap(edit world, :follow, follower.drawn_at(unit, world.lag()))
+}
+
 fn ringed(world: World) -> Follower { world.follower else panic("nothing has the ring") }
 
 fn story(world: World) -> List<Text> { ringed(world).story.map(chapter => chapter.text) }
@@ -402,7 +406,7 @@ fn without_plants() -> World {
 // Taps the deepest unit of this form with Follow.
 fn pick(edit world: World, form: Form) {
   deepest = world.tank.ledger.units.filter(unit => unit.form() == form).max_by(unit => unit.at.y)
-  tap(edit world, :follow, deepest?.at else panic("there's none in the tank"))
+  tap_unit(edit world, deepest else panic("there's none in the tank"))
   expect ringed(world).latest.form() == form
 }
 
@@ -607,7 +611,7 @@ fn ring_a_meal(edit world: World) -> Fish {
     world.step()
     holders = world.tank.school.members.filter(fish => meal_of(world, fish).size > 5)
     if holders.size < 3 { continue }
-    tap(edit world, :follow, meal_of(world, holders[0])[0].at)
+    tap_unit(edit world, meal_of(world, holders[0])[0])
     expect ringed(world).latest.state == :swallowed(holders[0].id)
     return holders[0]
   }
@@ -1009,7 +1013,7 @@ test "the ring stays on a flake that's shaken out of the filter, and its story g
   var world = with_a_dirty_filter(20, 12)
   flake =
     world.tank.ledger.units.first_where(unit => is_stuck(unit, world)) else panic("it's clean")
-  tap(edit world, :follow, flake.at)
+  tap_unit(edit world, flake)
   world.obey(:swap_sponge)
   world.step()
   expect ringed(world).latest.id == flake.id and story(world) == ["In a flake of food"]

@@ -7,10 +7,10 @@ import ../rules/unit { Unit }
 import ./shapes { random_pair }
 import ./stage { Stage, food_color }
 
-data Crumb { at: Vec2, id: u32, flake: u32, size: F32 }
+pub data Crumb { at: Vec2, id: u32, flake: u32, size: F32 }
 
 // Only food is drawn as a crumb.
-fn crumb_of(unit: Unit, lag: F32) -> Crumb? {
+pub fn crumb_of(unit: Unit, lag: F32) -> Crumb? {
   if unit.form() != :food { return none }
   Crumb {
     at: unit.place_before(lag),
@@ -32,11 +32,13 @@ pub fn draw(edit pass: RenderPass, stage: Stage, units: [Unit]) {
 // The tilt comes from the flake's place, so it tumbles as it moves and lies still when it lands.
 fn Crumb.tilt(self) -> F32 { sin(@at.x * 1.1 + @at.y * 0.8 + random(@flake) * 9) }
 
-fn Crumb.quad(self) -> Quad {
+// A flake's units share one place, and their crumbs are scattered around it.
+pub fn Crumb.center(self) -> Vec2 {
   offset = (random_pair(@id) - 0.5) * vec2(0.75, 0.42 - @tilt().abs() * 0.2)
-  center = @at + offset.rotate(direction(@tilt() * 0.8))
-  Quad.rectangle(center, vec2(0.42, 0.3) * @size, random(@id) * 3)
+  @at + offset.rotate(direction(@tilt() * 0.8))
 }
+
+fn Crumb.quad(self) -> Quad { Quad.rectangle(@center(), vec2(0.42, 0.3) * @size, random(@id) * 3) }
 
 fn Crumb.color_at(self, uv: Vec2) -> Rgba {
   corner = (uv * 2 - 1).abs()

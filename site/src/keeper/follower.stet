@@ -1,5 +1,6 @@
 // Follows one unit of nitrogen, and keeps the story of where it has been.
 import shading { Vec2 }
+import ../draw/crumbs { crumb_of }
 import ../rules/patch { Surface }
 import ../rules/unit { Form, State, Unit }
 import ../tank/drift
@@ -58,9 +59,16 @@ pub fn Follower.new(followed: Unit, tank: Tank, is_chosen: Bool = false) -> Foll
   Follower { latest: followed, story: [opening], is_chosen, start: tank.steps }
 }
 
-pub fn nearest_to(at: Vec2, tank: Tank) -> Follower? {
-  nearest = try tank.ledger.units.min_by(unit => (unit.at - at).length_squared())
-  if (nearest.at - at).length() < reach { Follower(nearest, tank, is_chosen: true) } else { none }
+// Where the keeper sees a unit, in a picture that's `lag` seconds behind the tank's last step.
+pub fn drawn_at(unit: Unit, lag: F32) -> Vec2 {
+  crumb_of(unit, lag)?.center() else unit.place_before(lag)
+}
+
+// Follows the unit that's drawn nearest to a tap.
+pub fn nearest_to(at: Vec2, tank: Tank, lag: F32) -> Follower? {
+  nearest = try tank.ledger.units.min_by(unit => (drawn_at(unit, lag) - at).length_squared())
+  distance = (drawn_at(nearest, lag) - at).length()
+  if distance < reach { Follower(nearest, tank, is_chosen: true) } else { none }
 }
 
 // Follows the unit that was fed last.

@@ -33,7 +33,7 @@ test "a unit's story runs from a flake through each form in turn" {
 
 test "the story says how a unit left the tank" {
   var tank = established.tank()
-  var shallow = nearest_to(vec2(60, 3), tank) else panic("there's nitrogen near the surface")
+  var shallow = nearest_to(vec2(60, 3), tank, 0) else panic("there's nitrogen near the surface")
   var leaf = Follower(tank.ledger.units[0], tank)
   tank.change_water()
   tank.cut(0, 0)
@@ -77,7 +77,7 @@ test "the story says where the bacteria ate" {
 
 test "a tap picks nothing where there's no nitrogen near" {
   var tank = Tank(Layout.bare())
-  expect nearest_to(vec2(30, 0), tank) is none
+  expect nearest_to(vec2(30, 0), tank, 0) is none
   tank.sprinkle(30, 1, 0)
-  expect nearest_to(vec2(30, 0), tank) is not none and nearest_to(vec2(40, 0), tank) is none
+  expect nearest_to(vec2(30, 0), tank, 0) is not none and nearest_to(vec2(40, 0), tank, 0) is none
 }
