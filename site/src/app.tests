@@ -5,8 +5,8 @@ import ./tank/established
 import ./tank/layout { Layout }
 import ./tank/tank { Tank }
 import ./visitor {
-  advice, bacteria, census, color_at, colors_around, controls, figures, look_after, open_empty_tank,
-  open_tank, open_unattended, tab_to, use_tool,
+  advice, bacteria, census, color_at, colors_around, controls, figures, hold_tool, look_after,
+  open_empty_tank, open_tank, open_unattended, point_at, tab_to, use_tool,
 }
 
 with test_tabs
@@ -503,6 +503,28 @@ test "the switches stop the pump and the sitter, and a chore starts a paused tan
   wait(300ms)
   expect figures(tab)[7] == fed + 170 * 24 and tab.attribute("Play", "aria-pressed") == "true"
   expect not tab.overflows_horizontally(css("html"))
+}
+
+// ## Pausing
+
+test "pausing ends a hold on Feed, even once the tank runs, and the next tap feeds a pinch" {
+  set_time_limit(8m)
+  tab = open_unattended(1280, 800)
+  tab.set_frame_rate(60)
+  hold_tool(tab, "Feed", 30, 5)
+  wait(1s)
+  tab.press_in("Pause", "space")
+  wait(20ms)
+  paused = figures(tab)
+  wait(5s)
+  expect figures(tab) == paused and tab.attribute("Pause", "aria-pressed") == "true"
+
+  if each(false, true) { tab.press_in("Play", "space") }
+  wait(1s)
+  tab.pointer_up()
+  use_tool(tab, "Feed", 30, 5)
+  wait(300ms)
+  expect figures(tab)[7] == paused[7] + 336 and tab.attribute("Play", "aria-pressed") == "true"
 }
 
 // ## The fish

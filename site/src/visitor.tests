@@ -57,12 +57,20 @@ pub fn colors_around(tab: BrowserTab, x: F64, y: F64, reach: F64) -> List<TestCo
   List.filled_by(9, k => color_at(tab, x + F64(k % 3 - 1) * reach, y + F64(k / 3 - 1) * reach))
 }
 
+pub fn point_at(tab: BrowserTab, x: F64, y: F64) {
+  (across, down) = pixel_of(tab, x, y)
+  tab.point_at(css("canvas"), across, down)
+}
+
+pub fn hold_tool(tab: BrowserTab, tool: Str, x: F64, y: F64) {
+  tab.click(tool)
+  point_at(tab, x, y)
+  tab.pointer_down()
+}
+
 // Uses a tool at a place for this long, and then takes the pointer off the tank.
 pub fn use_tool(tab: BrowserTab, tool: Str, x: F64, y: F64, time: Duration = 0s) {
-  (across, down) = pixel_of(tab, x, y)
-  tab.click(tool)
-  tab.point_at(css("canvas"), across, down)
-  tab.pointer_down()
+  hold_tool(tab, tool, x, y)
   wait(time)
   tab.pointer_up()
   tab.hover(css("h1"))

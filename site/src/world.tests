@@ -74,6 +74,25 @@ test "a paused tank stands still, and a fast one runs four times as far" {
   expect world.tank.steps == start + 120
 }
 
+test "poured stones hang in a paused tank, and then add as much to the bed as they would have" {
+  var world = unattended_for(0)
+  for order in [Order.pick_up(:gravel), :press(vec2(30, 1))] { world.obey(order) }
+  for _ in 0..10 { world.advance(0.1, 1) }
+  world.obey(:release)
+  var unpaused = copy world
+  for _ in 0..30 { world.advance(0.1, 0) }
+  expect world.hand.falling == unpaused.hand.falling and world.hand.falling.size > 10
+  expect world.tank.layout.gravel == unpaused.tank.layout.gravel
+
+  for _ in 0..30 {
+    world.advance(0.1, 1)
+    unpaused.advance(0.1, 1)
+  }
+
+  expect world.hand.falling.is_empty() and world.tank.layout.gravel == unpaused.tank.layout.gravel
+  expect world.tank.layout.gravel.heights.sum() == Gravel.banked().heights.sum() + 16
+}
+
 // The pointer can be anywhere on the page, so some places are well outside the tank.
 fn random_order(edit rng: random.Rng) -> Order {
   at = vec2(F32(rng.between(-200, 840)), F32(rng.between(-150, 500))) / 10
