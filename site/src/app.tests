@@ -1,6 +1,7 @@
 // These open the page in a browser, look at what it draws, and read what it says.
 import shading { Vec2 }
 import test_tabs { BrowserTab, TestColor, becomes_true, css, open_tab, role, wait }
+import ./keeper/hand { Tool }
 import ./tank/established
 import ./tank/layout { Layout }
 import ./tank/tank { Tank }
@@ -525,6 +526,26 @@ test "pausing ends a hold on Feed, even once the tank runs, and the next tap fee
   use_tool(tab, "Feed", 30, 5)
   wait(300ms)
   expect figures(tab)[7] == paused[7] + 336 and tab.attribute("Play", "aria-pressed") == "true"
+}
+
+// Lets this much time pass, and then reads the colors all over the tank.
+fn picture_after(tab: BrowserTab, time: Duration) -> List<TestColor> {
+  look_after(tab, time)
+  List.filled_by(14 * 5, k => color_at(tab, F64(k % 14 * 4 + 6), F64(k / 14 * 6 + 8)))
+}
+
+// The hand's own ring is drawn too, so the pointer is outside the glass for each picture.
+test "whatever tool is held as the tank is paused, waiting or dragging it changes nothing" {
+  set_time_limit(8m)
+  tab = open_tank()
+  hold_tool(tab, Tool.all[each(0..Tool.all.size)].label, 6, 4)
+  wait(500ms)
+  tab.press_in("Pause", "space")
+  point_at(tab, -1, 24)
+  before = (picture_after(tab, 100ms), figures(tab), bacteria(tab), census(tab))
+  point_at(tab, 65, 24)
+  expect (picture_after(tab, 1s), figures(tab), bacteria(tab), census(tab)) == before
+  expect tab.attribute("Pause", "aria-pressed") == "true"
 }
 
 // ## The fish

@@ -25,6 +25,13 @@ pub type Order =
   | hire_sitter(Bool)
   | start_empty
 
+// Whether a paused tank stays paused for this order, with this tool in hand. The Net is among them
+// because it may miss.
+pub fn Order.is_idle(self, tool: Tool) -> Bool {
+  self is :pick_up(_) | :move_to(_) | :release | :leave
+    or (self is :press(_) and tool is :follow | :net)
+}
+
 const history_seconds = 180
 
 // How many flakes come out when the lid falls off the tub.
@@ -113,6 +120,15 @@ pub fn World.obey(edit self, order: Order) {
     identical(@tank.school, old @tank.school)
   }
 
+  // Once the hand has let go, no order that leaves a tank paused changes it or sets a tool to work.
+  // The exception is a catch, which starts the tank.
+  claim if order is :release | :leave { not @hand.is_at_work() }
+  claim if order.is_idle(old @hand.tool) and not old @hand.is_at_work() {
+    not @hand.is_at_work()
+      and identical(@hand.falling, old @hand.falling)
+      and (identical(@tank, old @tank) or @tank.school.members.size < stock)
+  }
+
   // The keeper can feed whenever there's room, whether or not fish gasp.
   spec is_pinch = order is :press(_) and tool == :feed
   claim if order == :overfeed or is_pinch {
@@ -183,6 +199,9 @@ fn World.press(edit self, at: Vec2) {
 // Lets this many seconds pass, in which the tank runs at `speed` times its usual rate. Steps are
 // all the same length, however long a frame takes.
 pub fn World.advance(edit self, seconds: F32, speed: F32) {
+  // Nothing at all changes while the tank is paused.
+  claim if speed == 0 { identical(self, old self) }
+
   // No nitrogen comes or goes while nobody tends the tank.
   claim if (old self).is_left_alone() { @has_same_count_as(old self) }
 

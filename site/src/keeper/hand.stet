@@ -45,6 +45,9 @@ spec fn is_use_of(tool: Tool, before: Tank, after: Tank) -> Bool {
     and (tool == :prune or after.ledger.pruned == before.ledger.pruned)
 }
 
+// Holding or dragging Follow or the Net does nothing.
+pub spec fn Hand.is_at_work(self) -> Bool { @is_pressed and @tool is not :follow | :net }
+
 pub fn Hand.new(tool: Tool = :feed) -> Hand { Hand { tool } }
 
 pub fn Hand.pick_up(edit self, tool: Tool) { (@tool, @is_pressed) = (tool, false) }

@@ -47,9 +47,7 @@ pub fn send(order: Order) {
     else => ()
   }
 
-  is_idle = order is :pick_up(_) | :move_to(_) | :release | :leave
-    or (order is :press(_) and @tool is :follow | :net)
-  if @speed == :paused and not is_idle { @speed = :normal }
+  if @speed == :paused and not order.is_idle(@tool) { @speed = :normal }
   @orders.push(order)
 }
 
