@@ -21,6 +21,11 @@ An aquarium in which every unit of nitrogen is a speck of light. It arrives gold
 ## Holding a tool
 A tool stops when the left button comes up, even if another is still down. If the page never hears that, it stops as soon as the mouse moves with the left button up, over the tank or off it. A drag may leave the tank and come back.
 
+## Pausing
+While Pause is on, nothing in the tank changes, and poured stones hang where they are. Pausing ends your hold on any tool, which does nothing until you press again, even if the tank runs meanwhile.
+
+A chore, a switch, Add a fish or a press of a tool starts the tank again. Follow doesn't, and the Net does only if it catches a fish.
+
 ## The fish
 The opening tank has six. A tank holds 18, living or dead, and then Add a fish is disabled. A press of the Net takes the nearest fish whose middle is within four cells, living or dead, and holding or dragging takes no more. A press that misses changes nothing, so a paused tank stays paused.
 
@@ -90,7 +95,7 @@ The 5,000 is a rule of thumb. It doesn't depend on how much waste there is, and 
 While the window keeps its size, no button or switch moves by itself. The advice always has room for its longest line. The story has room for at least seven lines, and a longer one scrolls in its own box. Your own choice of a tool or a lens can still shift things in a narrow window, where its hint or legend takes another line.
 
 ## The rules
-The rules under the next four headings are proved, for everything that can be done to a tank. A step is a thirtieth of a second, and times are the tank's own, so they pass four times as quickly at Fast.
+The rules under the next five headings are proved, for everything that can be done to a tank. A step is a thirtieth of a second, and times are the tank's own, so they pass four times as quickly at Fast.
 
 ### Nitrogen
 - **Every unit stays counted.** All that was ever fed equals what's in the tank, plus what was drained, plus what was pruned, and no unit is there twice. Every flake that there's room for is counted.
@@ -121,10 +126,14 @@ The rules under the next four headings are proved, for everything that can be do
 - **The figures that are worked out for the panel are the tank's own,** for nitrogen, fish and bacteria, and those for nitrogen add up.
 - **The advice never says that the bacteria are keeping up, or that the tank is ready for fish, while either kind numbers fewer than 5,000, or a fish is gasping.** Each line is chosen just when the table says, at the same moment as the panel's figures.
 
+### A paused tank
+- **Nothing changes in it, however long you wait.** That includes falling stones and a tool that's held.
+- **Once your hold has ended, nothing that leaves it paused changes it.** You can move the hand, pick another tool, use Follow or miss with the Net, and only the ring may move.
+
 ### What's only tested
 The proofs mostly say what can't happen, and they're about the simulation, not the page that shows it. These are only tested:
 - **The cycle:** that it does run, that a flake rots wherever it lands, and the waves after overfeeding, scrubbing or a swap.
-- **Time:** that the tank keeps pace with the clock, and stands still when paused. REVIEWS.md has a case where a held tool still changes a paused tank.
+- **Time:** that the tank keeps pace with the clock, that Pause stops its time and ends your hold on a tool, and that a catch starts it again.
 - **Movement:** how water, oxygen and units move, where a swap drops the filter's food, and that units, stems and leaves stay within the glass.
 - **Bacteria:** that they die off without food, that they survive a move of the filter, and that a new sponge is settled as a scrubbed one is.
 - **Plants:** which cells one covers, that its root follows the gravel, and which nitrate it takes up.

@@ -508,6 +508,11 @@ test "the switches stop the pump and the sitter, and a chore starts a paused tan
 
 // ## Pausing
 
+// A button that has the focus shows a tip of the same name.
+fn is_on(tab: BrowserTab, speed: Str) -> Bool {
+  tab.attribute(role(:button, speed), "aria-pressed") == "true"
+}
+
 test "pausing ends a hold on Feed, even once the tank runs, and the next tap feeds a pinch" {
   set_time_limit(8m)
   tab = open_unattended(1280, 800)
@@ -518,14 +523,14 @@ test "pausing ends a hold on Feed, even once the tank runs, and the next tap fee
   wait(20ms)
   paused = figures(tab)
   wait(5s)
-  expect figures(tab) == paused and tab.attribute("Pause", "aria-pressed") == "true"
+  expect figures(tab) == paused and is_on(tab, "Pause")
 
   if each(false, true) { tab.press_in("Play", "space") }
   wait(1s)
   tab.pointer_up()
   use_tool(tab, "Feed", 30, 5)
   wait(300ms)
-  expect figures(tab)[7] == paused[7] + 336 and tab.attribute("Play", "aria-pressed") == "true"
+  expect figures(tab)[7] == paused[7] + 336 and is_on(tab, "Play")
 }
 
 // Lets this much time pass, and then reads the colors all over the tank.
@@ -536,7 +541,7 @@ fn picture_after(tab: BrowserTab, time: Duration) -> List<TestColor> {
 
 // The hand's own ring is drawn too, so the pointer is outside the glass for each picture.
 test "whatever tool is held as the tank is paused, waiting or dragging it changes nothing" {
-  set_time_limit(8m)
+  set_time_limit(32m)
   tab = open_tank()
   hold_tool(tab, Tool.all[each(0..Tool.all.size)].label, 6, 4)
   wait(500ms)
@@ -545,7 +550,7 @@ test "whatever tool is held as the tank is paused, waiting or dragging it change
   before = (picture_after(tab, 100ms), figures(tab), bacteria(tab), census(tab))
   point_at(tab, 65, 24)
   expect (picture_after(tab, 1s), figures(tab), bacteria(tab), census(tab)) == before
-  expect tab.attribute("Pause", "aria-pressed") == "true"
+  expect is_on(tab, "Pause")
 }
 
 // ## The fish

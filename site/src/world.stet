@@ -197,7 +197,7 @@ fn World.press(edit self, at: Vec2) {
 }
 
 // Lets this many seconds pass, in which the tank runs at `speed` times its usual rate. Steps are
-// all the same length, however long a frame takes.
+// all the same length, however long a frame takes. A speed of 0 stops the hand's work too.
 pub fn World.advance(edit self, seconds: F32, speed: F32) {
   // Nothing at all changes while the tank is paused.
   claim if speed == 0 { identical(self, old self) }
@@ -208,6 +208,7 @@ pub fn World.advance(edit self, seconds: F32, speed: F32) {
   // Only the keeper swaps the sponge.
   claim Biofilm.swap_sponge never called
 
+  if speed == 0 { return }
   @hand.work(seconds, edit @tank)
   @unspent += seconds * speed
   while @unspent >= step_seconds {

@@ -33,7 +33,11 @@ var orders: List<Order> = []
 
 pub fn draw_on(canvas: HTMLCanvasElement) { @screen = canvas }
 
-pub fn set_speed(chosen: Speed) { @speed = chosen }
+// Pausing ends the keeper's hold on a tool, which does nothing more until it's pressed again.
+pub fn set_speed(chosen: Speed) {
+  @speed = chosen
+  if chosen == :paused { send(:release) }
+}
 
 pub fn look_through(chosen: Lens) { @lens = chosen }
 
@@ -90,7 +94,7 @@ task play {
   var world = World.established()
   report_on(world)
   var last_frame = await Window.next_frame()
-  var last_report = last_frame - report_gap
+  var last_report = last_frame - report_gap, reported_speed = @speed
   loop {
     now = await Window.next_frame()
 
@@ -99,9 +103,11 @@ task play {
     last_frame = now
     for order in replace(edit @orders, []) { carry_out(order, edit world) }
     world.advance(seconds, @speed.rate)
-    if now - last_report >= report_gap {
+
+    // The figures catch up as the tank is paused, and not a moment later.
+    if now - last_report >= report_gap or @speed != reported_speed {
       report_on(world)
-      last_report = now
+      (last_report, reported_speed) = (now, @speed)
     }
 
     if @has_gpu == true and @screen is some(canvas) {
