@@ -375,6 +375,35 @@ test "after overfeeding, the sitter feeds nothing while fish gasp, and feeds aga
   expect has_gasped and later_meals > 0
 }
 
+// Runs at Fast for this many of the keeper's seconds. Returns each of the sitter's meals, as its
+// units and the tank's seconds that had passed. A frame of sprinkling is one flake at most.
+fn meals_over(edit world: World, seconds: F32) -> List<(Int, F32)> {
+  var meals = List<(Int, F32)>()
+  for frame in 0..(seconds * 60).to_int_clamped() {
+    fed = world.tank.ledger.fed
+    world.advance(1.0 / 60.0, 4)
+    units = world.tank.ledger.fed - fed
+    if units > 24 { meals.push((units, F32(frame + 1) / 15)) }
+  }
+
+  meals
+}
+
+test "the sitter gives no meal while Feed is held for five seconds at Fast" {
+  var world = World.established()
+  world.obey(:press(vec2(30, 10)))
+  expect meals_over(edit world, 5) == []
+}
+
+test "after Feed is held for two seconds at Fast, the sitter waits 14 seconds, and feeds within 35" {
+  var world = World.established()
+  world.obey(:press(vec2(30, 10)))
+  expect meals_over(edit world, 2) == []
+  world.obey(:release)
+  (units, second) = meals_over(edit world, 35.0 / 4.0).first() else panic("it never feeds")
+  expect units == 336 and second > 14
+}
+
 test "the keeper can feed and overfeed while fish gasp" {
   set_time_limit(120s)
   var world = World.established()
