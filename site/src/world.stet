@@ -53,6 +53,8 @@ pub type World {
   claim every method except [obey, press] { @tank.school.has_stock_of(old @tank.school) }
   // The sitter comes and goes only by an order.
   claim every method except [obey] { @sitter.is_on_duty == old @sitter.is_on_duty }
+  // Its next meal is never brought forward.
+  claim every method except [obey] { @sitter.next_meal >= old @sitter.next_meal }
   // The sitter never takes the ring from a unit that the keeper chose, until that unit is in a leaf
   // or has left the tank.
   claim every method except [obey, press] { @keeps_choice_of(old self) }
@@ -135,6 +137,18 @@ pub fn World.obey(edit self, order: Order) {
     @tank.ledger.fed > old @tank.ledger.fed or not old @tank.ledger.has_room_for_flake()
   }
 
+  // Any food that the keeper gives but Overfeed's puts the sitter's meal off for 16 seconds, and
+  // nothing else does.
+  claim if order != :start_empty {
+    @sitter.clock == old @sitter.clock
+      and @sitter.next_meal
+        == if @tank.ledger.fed > old @tank.ledger.fed and order != :overfeed {
+          @sitter.clock + 16
+        } else {
+          old @sitter.next_meal
+        }
+  }
+
   // Only Follow, a pinch or Empty tank moves the ring, and whatever they ring is chosen. A catch
   // may add to the story.
   claim if order == :start_empty {
@@ -205,6 +219,13 @@ pub fn World.advance(edit self, seconds: F32, speed: F32) {
   // No nitrogen comes or goes while nobody tends the tank.
   claim if (old self).is_left_alone() { @has_same_count_as(old self) }
 
+  // Each flake that's sprinkled puts the sitter's meal off for 16 seconds.
+  claim if old @hand.is_pressed
+      and old @hand.tool == :feed
+      and @tank.ledger.fed > old @tank.ledger.fed {
+    @sitter.next_meal >= old @sitter.clock + 16
+  }
+
   // Only the keeper swaps the sponge.
   claim Biofilm.swap_sponge never called
 
@@ -225,6 +246,12 @@ fn World.step(edit self) {
 
   // No food is added in a step that begins with a fish gasping.
   claim if old @tank.school.gasping() > 0 { @tank.ledger.fed == old @tank.ledger.fed }
+
+  // Nor while Feed is held, nor before the sitter's meal is due.
+  claim if (old @hand.is_pressed and old @hand.tool == :feed)
+      or old @sitter.clock + 1 < old @sitter.next_meal {
+    @tank.ledger.fed == old @tank.ledger.fed
+  }
 
   if @tank.steps % steps_per_second == 0 { @do_rounds() }
   @tank.step()

@@ -404,6 +404,45 @@ test "after Feed is held for two seconds at Fast, the sitter waits 14 seconds, a
   expect units == 336 and second > 14
 }
 
+// The sitter counts whole seconds, so its meal may be up to one early.
+test "however long Feed is held, the sitter's meal comes in the 16th second after the last flake" (
+  start: u8,
+  frames: u8,
+) {
+  set_time_limit(8m)
+  var world = small_world()
+  world.obey(:hire_sitter(true))
+  world.advance(F32(start) / 16, 1)
+  world.obey(:press(vec2(30, 10)))
+  var last_flake = world.tank.steps
+  for _ in 0..frames {
+    (fed, steps) = (world.tank.ledger.fed, world.tank.steps)
+    world.advance(0.025, 4)
+    expect world.tank.ledger.fed <= fed + 24
+    if world.tank.ledger.fed > fed { last_flake = steps }
+  }
+
+  // With no fish to gasp, the meal isn't skipped.
+  for fish in copy world.tank.school.members { tap(edit world, :net, fish.at) }
+  waited = run_through_meal(edit world).tank.steps - last_flake
+  expect 15 * steps_per_second <= waited < 16 * steps_per_second
+}
+
+// No flake fits, so none puts the meal off, and there may be room before the next is sprinkled.
+test "the sitter gives no meal while Feed is held over a full tank, even once there's room" {
+  var world = small_world()
+  for _ in 0..4 { world.obey(:overfeed) }
+  for fish in copy world.tank.school.members { tap(edit world, :net, fish.at) }
+  for order in [Order.hire_sitter(true), :pick_up(:feed), :press(vec2(30, 10))] {
+    world.obey(order)
+  }
+
+  fed = world.tank.ledger.fed
+  world.tank.cut(0, 0)
+  world.advance(0.1, 1)
+  expect world.tank.ledger.has_room_for_flake() and world.tank.ledger.fed == fed
+}
+
 test "the keeper can feed and overfeed while fish gasp" {
   set_time_limit(120s)
   var world = World.established()

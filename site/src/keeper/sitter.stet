@@ -14,7 +14,12 @@ const water_gap = 45
 const netting_delay = 10
 
 // `clock` counts the seconds that it has been at work, and `next_meal` is a time on that clock.
-pub type Sitter { pub is_on_duty: Bool, clock: Size = 0, next_meal: Size = 1 }
+pub type Sitter {
+  pub is_on_duty: Bool,
+  pub readonly clock: Size = 0,
+  pub readonly next_meal: Size = 1,
+}
+  claim @next_meal <= @clock + 16
 
 pub fn Sitter.new(is_on_duty: Bool) -> Sitter { Sitter { is_on_duty } }
 
