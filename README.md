@@ -64,7 +64,9 @@ Follow rings the unit that's drawn nearest to your tap, paused or running, if th
 ## The sitter
 Its meal is 7 flakes for every 3 living fish, rounded up, or 5 flakes for the bacteria if no fish is living. Your own pinch is always 14.
 
-A meal is due every 16 seconds, counting from your own last pinch. The sitter skips it if any fish is gasping, or if there are 2,850 units or more of ammonia and nitrite. A skipped meal isn't made up, and the next is due 16 seconds later. The sitter still prunes and changes the water while fish gasp, and your own Feed and Overfeed still work.
+A meal is due every 16 seconds, counting from the last flake that you gave with Feed, tapped or held. Overfeed doesn't put it off. The sitter counts whole seconds, so its first meal after yours comes in the course of the 16th.
+
+The sitter skips a meal if you're holding Feed, even over a full tank, if any fish is gasping, or if there are 2,850 units or more of ammonia and nitrite. A skipped meal isn't made up, and the next is due 16 seconds later. The sitter still prunes and changes the water while fish gasp, and your own Feed and Overfeed still work.
 
 Once a second, it nets every fish that has been dead for ten seconds. It never nets a living fish, and never adds one.
 
@@ -119,7 +121,8 @@ The rules under the next five headings are proved, for everything that can be do
 - **Swallowed food always belongs to the living fish that swallowed it.** Another fish can eat it only after it has been dropped.
 
 ### The sitter, the ring and the panel
-- **The sitter never feeds while a fish gasps.** It gives a meal just when one is due, no fish gasps, its reading of ammonia and nitrite is under 2,850, and there's room. The meal is the size given above, as far as there's room. The next is due 16 seconds later, even if this one was skipped.
+- **The sitter never feeds while you hold Feed, or until its next meal is due after that.** Each flake that you give with Feed puts that meal off to 16 seconds ahead on the sitter's clock, and nothing brings it forward. No other order moves it, apart from Empty tank, which starts afresh.
+- **The sitter never feeds while a fish gasps.** It gives a meal just when one is due, you aren't holding Feed, no fish gasps, its reading of ammonia and nitrite is under 2,850, and there's room. The meal is the size given above, as far as there's room. The next is due 16 seconds later, even if this one was skipped.
 - **The sitter never pulls up a plant, and does nothing when switched off.** It nets just the fish that have been dead for ten seconds.
 - **The sitter never takes the ring from a unit that you chose until that unit is in a leaf or has left the tank.** Until then its story keeps every line, unless you tap Follow, feed a pinch or empty the tank.
 - **A story never has a unit leave the tank as food.**
@@ -139,7 +142,7 @@ The proofs mostly say what can't happen, and they're about the simulation, not t
 - **Plants:** which cells one covers, that its root follows the gravel, and which nitrate it takes up.
 - **Tools:** where each acts, such as which joint a drag cuts, which fish the Net takes or which bacteria are scrubbed off. Also that each stops when it's let go.
 - **Fish:** how they swim, eat and float, that a meal moves along with its fish, when they gasp, and that they heal and grow hungry on time.
-- **The sitter:** that it comes once a second with a true reading of the water, when it prunes or changes the water, and that your pinch puts off its meal. Also that it keeps the tank healthy for five minutes and the fish well for ten, and gets an empty tank ready.
+- **The sitter:** that it comes once a second with a true reading of the water, and when it prunes or changes the water. Also that it keeps the tank healthy for five minutes and the fish well for ten, and gets an empty tank ready.
 - **The ring:** which unit a tap rings, the 12 seconds and the two minutes after which the sitter's meal takes it, and the rest of the story.
 - **The page:** that each button and key does what it says, the words that are shown, that it fits the window, and that no button moves by itself.
 - **The picture:** what's drawn, including that a unit is drawn at its place, up to one step behind. These tests use a software GPU, so the frame rate on a real one hasn't been measured.

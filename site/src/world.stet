@@ -230,7 +230,9 @@ pub fn World.advance(edit self, seconds: F32, speed: F32) {
   claim Biofilm.swap_sponge never called
 
   if speed == 0 { return }
+  fed_before = @tank.ledger.fed
   @hand.work(seconds, edit @tank)
+  if @tank.ledger.fed > fed_before { @sitter.skip_meal() }
   @unspent += seconds * speed
   while @unspent >= step_seconds {
     invariant if (old self).is_left_alone() { @is_left_alone() and @has_same_count_as(old self) }
@@ -264,7 +266,7 @@ fn World.do_rounds(edit self) {
   (tally, fed_before) = (Tally(@tank.ledger.units), @tank.ledger.fed)
   if @history.size > history_seconds { _ = @history.remove(0) }
   @history.push(tally)
-  @sitter.tend(edit @tank, tally)
+  @sitter.tend(edit @tank, tally, @hand.is_sprinkling())
   if @tank.ledger.fed > fed_before and @follower?.is_finished(@tank) != false {
     @follower = follower.newest(@tank)
   }

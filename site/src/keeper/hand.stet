@@ -45,6 +45,8 @@ spec fn is_use_of(tool: Tool, before: Tank, after: Tank) -> Bool {
     and (tool == :prune or after.ledger.pruned == before.ledger.pruned)
 }
 
+pub fn Hand.is_sprinkling(self) -> Bool { @is_pressed and @tool == :feed }
+
 // Holding or dragging Follow or the Net does nothing.
 pub spec fn Hand.is_at_work(self) -> Bool { @is_pressed and @tool is not :follow | :net }
 

@@ -27,7 +27,7 @@ pub fn Sitter.new(is_on_duty: Bool) -> Sitter { Sitter { is_on_duty } }
 pub fn Sitter.skip_meal(edit self) { @next_meal = @clock + feeding_gap }
 
 // Does one second's work.
-pub fn Sitter.tend(edit self, edit tank: Tank, tally: Tally) {
+pub fn Sitter.tend(edit self, edit tank: Tank, tally: Tally, is_keeper_feeding: Bool) {
   claim tank.continues(old tank) and tank.steps == old tank.steps
   claim @is_on_duty == old @is_on_duty
   claim @is_on_duty or identical(tank, old tank)
@@ -60,12 +60,13 @@ pub fn Sitter.tend(edit self, edit tank: Tank, tally: Tally) {
   spec is_any_gasping = any fish in old tank.school.members { fish.is_gasping() }
   claim if is_any_gasping { tank.ledger.fed == old tank.ledger.fed }
 
-  // Otherwise a meal is given just when it's due, unless the water is foul or the tank is full. One
-  // that's skipped isn't made up.
+  // Otherwise a meal is given just when it's due, unless the keeper is feeding, the water is foul
+  // or the tank is full. One that's skipped isn't made up.
   spec is_due = old @is_on_duty and old @clock + 1 >= old @next_meal
   claim (tank.ledger.fed > old tank.ledger.fed)
     == (is_due
       and not is_any_gasping
+      and not is_keeper_feeding
       and tally.of(:ammonia) + tally.of(:nitrite) < 2850
       and old tank.ledger.has_room_for_flake())
   claim @clock == old @clock + if @is_on_duty { 1 } else { 0 }
@@ -77,7 +78,7 @@ pub fn Sitter.tend(edit self, edit tank: Tank, tally: Tally) {
     @skip_meal()
     is_safe =
       tally.of(:ammonia) + tally.of(:nitrite) < high_poison * 3 and tank.school.gasping() == 0
-    if is_safe {
+    if is_safe and not is_keeper_feeding {
       tank.sprinkle(14 + random(@clock) * 38, meal_for(tank.school.living()), 6)
     }
   }

@@ -8,7 +8,7 @@ import ../tank/tank { with_ailing, with_gasping }
 const pinch = 14 * 24
 
 fn tend_for(edit sitter: Sitter, seconds: Int, edit tank: Tank, tally: Tally = tally_of(0, 0, 0)) {
-  for _ in 0..seconds { sitter.tend(edit tank, tally) }
+  for _ in 0..seconds { sitter.tend(edit tank, tally, false) }
 }
 
 test "the sitter feeds a pinch every 16 seconds, counting from the keeper's own" {
