@@ -6,9 +6,6 @@ An aquarium in which every unit of nitrogen is a speck of light. It arrives gold
     stet prove   # proves the rules
     stet test    # runs the tests, some of which need Chromium; --scripts adds those in test/
 
-## Open question for the owner
-**Should the food in an old sponge leave the tank with it?** You asked for the sponge to be thrown away "muck and all". But that food is counted nitrogen, and SPEC.md lets a unit leave only by a water change or pruning. So the filter is left spotless, but its food falls back into the tank. To throw it away, SPEC.md would need a third way out, and the count a line for it.
-
 ## What you can do
 - **Feed** the fish. One unit of your pinch gets a ring and a colored path, and its story is told beside the tank. **Follow** picks any other.
 - **Add a fish**, or take one out with the **net**.
@@ -48,7 +45,7 @@ New sponge acts at once and asks nothing, wherever the filter is, with the pump 
 
 The new sponge has no bacteria, and is settled just as a scrubbed one is. The colonies on the gravel, glass and plants are untouched, even those behind the filter.
 
-Food that was stuck in the filter or on its lid is shaken out into the tank, on the spout's side. It's still counted, and sinks, rots or is eaten like any other flake. Whatever is dissolved in the filter's water stays there.
+Food that was stuck in the filter or on its lid is shaken out into the tank, on the spout's side. It doesn't leave with the old sponge. It's still counted, and like any other flake it sinks, rots, is eaten or drifts into the new one. Whatever is dissolved in the filter's water stays there.
 
 ## The ring
 You've chosen a unit if you picked it with Follow, or if your own tap of Feed ringed it. Follow and your next pinch move the ring at once, and Empty tank clears it. Otherwise it moves only to one of the sitter's meals, which starts a new story.
@@ -90,6 +87,7 @@ The line under the chart is the first of these that applies. "Fish are gasping."
 
 The 5,000 is a rule of thumb. It doesn't depend on how much waste there is, and the bacteria behave the same on either side of it. The advice has other limits too:
 - It goes by the table's limits, and not by whether waste is rising. So after just the sponge is scrubbed or swapped, it may reassure for a minute or more before the wave comes.
+- It may say that the tank is ready for fish when dead ones fill it, and have to be netted first.
 - It's of the same moment as the figures, so it may flicker near a limit.
 - A tank that's no longer fed comes to have too few bacteria, and says so, even though its water is clean. That line comes before the one about hungry fish, whom the panel still counts.
 
@@ -158,7 +156,7 @@ No rule rests on a check at run time. But it isn't proved that the page never pa
 - A bare surface is colonized by strays, which aren't counted as bacteria until they've had a meal.
 - A tank holds at most 14,000 units, and takes no more food when it's full.
 - The first tank comes with bacteria, grown plants, some nitrate, and six fish that have just been fed. That nitrogen was hurried through its forms in order, and is counted as fed. An empty tank starts a new count.
-- Nothing is saved, so a reload starts again from the opening tank.
+- Nothing is saved, so a reload starts again from the opening tank, and asks nothing.
 
 ## The code
 It's all in site/src. The simulation runs on the CPU, and the GPU draws it.
@@ -170,5 +168,7 @@ It's all in site/src. The simulation runs on the CPU, and the GPU draws it.
 | keeper/ | The tools, the sitter, the test kit and the followed unit. world.stet joins them to the tank, and claims that the count goes on. |
 | draw/ | The shaders. scene.stet has the order in which they're drawn. |
 | page/ | The page's state and controls, which app.stet lays out. |
+
+The scripts in test/ drive the built site in Chromium, for what a page test can't do: write every line of advice into the panel, hold two mouse buttons, or lose a release.
 
 The page uses Stet's look, icons, dialog, tooltips and shortcuts. It doesn't use extra/data_table for the count, which is a legend whose order is that of the forms and so mustn't be sorted or filtered, or for the few figures of fish and bacteria. Nor does it use tabs for the lenses, which change how one canvas is drawn and have no panels.
