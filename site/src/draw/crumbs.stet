@@ -38,7 +38,9 @@ pub fn Crumb.center(self) -> Vec2 {
   @at + offset.rotate(direction(@tilt() * 0.8))
 }
 
-fn Crumb.quad(self) -> Quad { Quad.rectangle(@center(), vec2(0.42, 0.3) * @size, random(@id) * 3) }
+fn Crumb.quad(self) -> Quad {
+  Quad.rectangle(@center(), vec2(0.42, 0.3) * @size, random(@id) * 3)
+}
 
 fn Crumb.color_at(self, uv: Vec2) -> Rgba {
   corner = (uv * 2 - 1).abs()
