@@ -2,12 +2,15 @@
 import shading { Vec2 }
 import test_tabs { BrowserTab, TestColor, becomes_true, css, open_tab, role, wait }
 import ./keeper/hand { Tool }
+import ./rules/biofilm { Eaters }
 import ./tank/established
 import ./tank/layout { Layout }
+import ./tank/school { Census }
 import ./tank/tank { Tank }
 import ./visitor {
-  advice, bacteria, census, color_at, colors_around, controls, figures, hold_tool, look_after,
-  open_empty_tank, open_tank, open_unattended, point_at, tab_to, use_tool,
+  Figures, advice, bacteria, census, chosen_tools, color_at, colors_around, controls, figures,
+  hold_tool, is_on, laptop, look_after, open_empty_tank, open_tank, point_at, press_times,
+  start_again, tab_to, tablet, use_tool,
 }
 
 with test_tabs
@@ -79,13 +82,15 @@ test "after New sponge, the lens shows a bare sponge, and gravel that's as settl
   tab.click("Bacteria")
   look_after(tab, 0s)
   gravel = colors_around(tab, 58, 32, 2)
-  expect bacteria(tab) == [37_323, 36_448] and gravel.count(is_settled_stone) >= 5
+  expect bacteria(tab) == Eaters { ammonia: 37_323, nitrite: 36_448 }
+    and gravel.count(is_settled_stone) >= 5
   expect [9, 15].all(y => colors_around(tab, 6.5, F64(y), 2).count(is_colony) >= 7)
 
   tab.click("New sponge")
   tab.click("Pause")
   look_after(tab, 0s)
-  expect bacteria(tab) == [7854, 7444] and census(tab) == [6, 0, 0, 0]
+  expect bacteria(tab) == Eaters { ammonia: 7854, nitrite: 7444 }
+    and census(tab) == Census { living: 6 }
   expect [9, 15].all(y => colors_around(tab, 6.5, F64(y), 2).count(is_colony) <= 1)
   expect colors_around(tab, 58, 32, 2) == gravel
 
@@ -191,12 +196,12 @@ test "the water glows red, then violet and then blue, as one large meal goes thr
   expect advice(tab)
     == "Ammonia is high. There's more waste than the bacteria can eat. Fish are gasping."
 
-  expect becomes_true(60s, () => figures(tab)[2] > 2 * figures(tab)[1])
+  expect becomes_true(60s, () => figures(tab).nitrite > 2 * figures(tab).ammonia)
   look_after(tab, 0s)
   expect colors_around(tab, 22, 14, 5).count(is_violet) >= 5
   expect advice(tab).starts_with("Nitrite is high.")
 
-  expect becomes_true(90s, () => figures(tab)[3] > 3200)
+  expect becomes_true(90s, () => figures(tab).nitrate > 3200)
   look_after(tab, 0s)
   expect colors_around(tab, 22, 14, 5).count(is_blue) >= 5
 }
@@ -247,7 +252,7 @@ test "the tank carries on while the GPU is away, and is drawn again when it's ba
 
   look_after(tab, 6s)
   expect not tab.has_text(css(".glass"), "no WebGPU")
-  expect color_at(tab, 32, -4.75).g > 120 and figures(tab)[7] == 336
+  expect color_at(tab, 32, -4.75).g > 120 and figures(tab).fed == 336
 }
 
 // ## The layout
@@ -303,8 +308,7 @@ test "New sponge is beside Scrub everything, and no chore's label is cut off" {
 
 test "no button or switch moves in the 100 seconds after an Overfeed, though fish gasp" {
   set_time_limit(8m)
-  (width, height, has_touch) = each((1180, 820, true), (1280, 800, false))
-  tab = open_unattended(width, height, has_touch: has_touch)
+  tab = open_tank(device: each(tablet, laptop), has_sitter: false)
   start = controls(tab)
   tab.click("Overfeed")
   tab.click("Fast")
@@ -320,14 +324,14 @@ test "no button or switch moves in the 100 seconds after an Overfeed, though fis
 
 test "a finger that was aimed at Change water before fish gasped still changes the water" {
   set_time_limit(8m)
-  tab = open_unattended(1180, 820, has_touch: true)
+  tab = open_tank(device: tablet, has_sitter: false)
   aim = tab.bounding_box("Change water")
   tab.click("Overfeed")
   expect becomes_true(20s, () => advice(tab).ends_with("Fish are gasping."))
   tab.finger_down(css("html"), aim.x + 6, aim.y + 4)
   tab.finger_up()
   wait(300ms)
-  expect bacteria(tab)[0] > 30_000 and advice(tab).starts_with("Changing the water.")
+  expect bacteria(tab).ammonia > 30_000 and advice(tab).starts_with("Changing the water.")
 }
 
 // ## The words and the controls
@@ -336,7 +340,7 @@ test "a number key picks up a tool, and its hint is shown" {
   set_time_limit(8m)
   tab = open_tab("/")
   tab.press("5")
-  expect tab.texts(css(".tools [aria-pressed=true]")) == ["Dig"]
+  expect chosen_tools(tab) == ["Dig"]
   expect tab.texts(css(".hint")) == ["Hold to take gravel away."]
 }
 
@@ -344,39 +348,40 @@ test "the count follows a pinch through a new tank, and out with the water" {
   set_time_limit(8m)
   tab = open_empty_tank()
   wait(300ms)
-  expect figures(tab) == [0, 0, 0, 0, 0, 0, 0, 0]
+  expect figures(tab) == Figures {}
   expect advice(tab).starts_with("There's no nitrogen here yet.")
 
   use_tool(tab, "Feed", 30, 10)
   wait(300ms)
   expect tab.texts(css(".count dt"))[..5] == ["Food", "Ammonia", "Nitrite", "Nitrate", "Leaves"]
-  expect figures(tab) == [336, 0, 0, 0, 0, 0, 0, 336]
+  expect figures(tab) == Figures { food: 336, fed: 336 }
 
   wait(20s)
-  [food, ammonia, nitrite, nitrate, 0, 0, 0, 336] = figures(tab) else panic("{figures(tab)}")
-  expect ammonia > food > nitrite >= nitrate and food + ammonia + nitrite + nitrate == 336
+  rotted = figures(tab)
+  expect rotted.ammonia > rotted.food > rotted.nitrite >= rotted.nitrate and rotted.leaves == 0
+  expect rotted.in_tank() == 336 and rotted.drained == 0 and rotted.pruned == 0
+  expect rotted.fed == 336
 
   tab.click("Change water")
   wait(5s)
   expect advice(tab).starts_with("Changing the water.")
-  expect figures(tab)[5] > 20 and figures(tab)[6] == 0 and figures(tab)[..7].sum() == 336
+  changed = figures(tab)
+  expect changed.drained > 20 and changed.pruned == 0 and changed.accounted_for() == 336
 }
 
 test "the count goes on if the keeper thinks better of emptying the tank" {
   set_time_limit(8m)
-  tab = open_tank()
-  tab.click("Tank sitter")
+  tab = open_tank(has_sitter: false)
   wait(300ms)
-  fed = figures(tab)[7]
+  fed = figures(tab).fed
   tab.click("Empty tank")
   tab.click("Cancel")
   wait(300ms)
-  expect fed > 0 and figures(tab)[7] == fed
+  expect fed > 0 and figures(tab).fed == fed
 
-  tab.click("Empty tank")
-  tab.click("Start again")
+  start_again(tab)
   wait(300ms)
-  expect figures(tab) == [0, 0, 0, 0, 0, 0, 0, 0]
+  expect figures(tab) == Figures {}
 }
 
 test "scrubbing everything changes the advice at once" {
@@ -392,8 +397,7 @@ test "scrubbing everything changes the advice at once" {
 
 test "when fish gasp by the right wall, the advice says why and what to do" {
   set_time_limit(8m)
-  tab = open_tank()
-  tab.click("Tank sitter")
+  tab = open_tank(has_sitter: false)
   for _ in 0..2 { use_tool(tab, "Feed", 58, 10) }
   wait(40s)
   expect advice(tab)
@@ -405,17 +409,17 @@ test "when fish gasp by the right wall, the advice says why and what to do" {
 
 test "a finger goes on sprinkling as it slides, until it's lifted" {
   set_time_limit(8m)
-  tab = open_unattended(1180, 820, has_touch: true)
+  tab = open_tank(device: tablet, has_sitter: false)
   tab.finger_down(css("canvas"), 300, 150)
   tab.finger_move(css("canvas"), 500, 150)
   wait(500ms)
-  held = figures(tab)[7]
+  held = figures(tab).fed
   wait(500ms)
   tab.finger_up()
   wait(300ms)
-  lifted = figures(tab)[7]
+  lifted = figures(tab).fed
   wait(1s)
-  expect held < lifted and figures(tab)[7] == lifted
+  expect held < lifted and figures(tab).fed == lifted
 }
 
 test "pruning moves units from the leaves to the pruned" {
@@ -426,8 +430,9 @@ test "pruning moves units from the leaves to the pruned" {
   use_tool(tab, "Prune", 51, 24)
   wait(300ms)
   after = figures(tab)
-  expect before[6] == 0 and after[6] > 100
-  expect (before[4] - after[4] - after[6]).abs() < 20 and after[..7].sum() == after[7]
+  expect before.pruned == 0 and after.pruned > 100
+  expect (before.leaves - after.leaves - after.pruned).abs() < 20
+    and after.accounted_for() == after.fed
 }
 
 test "the story of a fed unit is told beside the tank" {
@@ -465,7 +470,7 @@ test "the story of the keeper's pinch stays beside the tank while the sitter fee
     if tab.count(css(".story .form-gone")) == 1 { break }
   }
 
-  expect longest > 136 and figures(tab)[7] > 336
+  expect longest > 136 and figures(tab).fed > 336
 }
 
 test "while the page says that fish are gasping, only the keeper's pinch adds to what was fed" {
@@ -474,25 +479,24 @@ test "while the page says that fish are gasping, only the keeper's pinch adds to
   tab.click("Overfeed")
   tab.click("Fast")
   expect becomes_true(15s, () => advice(tab).ends_with("Fish are gasping."))
-  fed = figures(tab)[7]
+  fed = figures(tab).fed
   wait(9s)
-  expect advice(tab).ends_with("Fish are gasping.") and figures(tab)[7] == fed
+  expect advice(tab).ends_with("Fish are gasping.") and figures(tab).fed == fed
 
   use_tool(tab, "Feed", 30, 10)
   wait(300ms)
-  expect figures(tab)[7] == fed + 336
+  expect figures(tab).fed == fed + 336
   expect tab.texts(css(".story li"))[0] == "In a flake of food 0:00"
 }
 
 test "the switches stop the pump and the sitter, and a chore starts a paused tank again" {
   set_time_limit(8m)
-  tab = open_tank()
-  tab.click("Tank sitter")
+  tab = open_tank(has_sitter: false)
   tab.click("Pump")
   wait(300ms)
-  fed = figures(tab)[7]
+  fed = figures(tab).fed
   wait(17s)
-  expect figures(tab)[7] == fed and advice(tab).starts_with("The pump is off")
+  expect figures(tab).fed == fed and advice(tab).starts_with("The pump is off")
 
   tab.click("Pause")
   wait(300ms)
@@ -502,20 +506,15 @@ test "the switches stop the pump and the sitter, and a chore starts a paused tan
 
   tab.click("Overfeed")
   wait(300ms)
-  expect figures(tab)[7] == fed + 170 * 24 and tab.attribute("Play", "aria-pressed") == "true"
+  expect figures(tab).fed == fed + 170 * 24 and is_on(tab, "Play")
   expect not tab.overflows_horizontally(css("html"))
 }
 
 // ## Pausing
 
-// A button that has the focus shows a tip of the same name.
-fn is_on(tab: BrowserTab, speed: Str) -> Bool {
-  tab.attribute(role(:button, speed), "aria-pressed") == "true"
-}
-
 test "pausing ends a hold on Feed, even once the tank runs, and the next tap feeds a pinch" {
   set_time_limit(8m)
-  tab = open_unattended(1280, 800)
+  tab = open_tank(device: laptop, has_sitter: false)
   tab.set_frame_rate(60)
   hold_tool(tab, "Feed", 30, 5)
   wait(1s)
@@ -530,7 +529,7 @@ test "pausing ends a hold on Feed, even once the tank runs, and the next tap fee
   tab.pointer_up()
   use_tool(tab, "Feed", 30, 5)
   wait(300ms)
-  expect figures(tab)[7] == paused[7] + 336 and is_on(tab, "Play")
+  expect figures(tab).fed == paused.fed + 336 and is_on(tab, "Play")
 }
 
 // Lets this much time pass, and then reads the colors all over the tank.
@@ -571,13 +570,13 @@ test "Add a fish is disabled once there are 18, until the tank is emptied of the
   }
 
   wait(300ms)
-  expect tab.is_disabled("Add a fish") and census(tab) == [18, 0, 0, 0]
+  expect tab.is_disabled("Add a fish") and census(tab) == Census { living: 18 }
 
   tab.click("Empty tank")
   expect tab.is_visible("You'll have a new filter, but no fish, gravel, plants or bacteria.")
   tab.click("Start again")
   wait(300ms)
-  expect not tab.is_disabled("Add a fish") and census(tab) == [0, 0, 0, 0]
+  expect not tab.is_disabled("Add a fish") and census(tab) == Census { living: 0 }
 }
 
 test "the net starts a paused tank again only if it catches a fish" {
@@ -586,12 +585,12 @@ test "the net starts a paused tank again only if it catches a fish" {
   tab.click("Pause")
   use_tool(tab, "Net", 5, 30)
   wait(300ms)
-  expect tab.attribute("Pause", "aria-pressed") == "true" and census(tab) == [1, 0, 0, 0]
+  expect is_on(tab, "Pause") and census(tab) == Census { living: 1 }
 
   at = first_fish_at()
   use_tool(tab, "Net", at.x, at.y)
   wait(300ms)
-  expect tab.attribute("Play", "aria-pressed") == "true" and census(tab) == [0, 0, 0, 0]
+  expect is_on(tab, "Play") and census(tab) == Census { living: 0 }
 }
 
 test "the panel counts fish as they weaken and die, until the tank is emptied" {
@@ -602,37 +601,36 @@ test "the panel counts fish as they weaken and die, until the tank is emptied" {
   tab.click("Fast")
   wait(22500ms)
   expect tab.texts(css(".fishes dt")) == ["Living", "Weak", "Hungry", "Died"]
-  expect census(tab) == [6, 6, 0, 0]
+  expect census(tab) == Census { living: 6, weak: 6 }
   expect advice(tab)
     == "The pump is off, so little food or oxygen reaches the sponge. Fish are gasping."
 
   // They'd all die in this time, if it passed.
   tab.click("Pause")
   wait(40s)
-  expect census(tab) == [6, 6, 0, 0]
+  expect census(tab) == Census { living: 6, weak: 6 }
 
   tab.click("Fast")
   wait(22500ms)
-  expect census(tab) == [0, 0, 0, 6] and figures(tab)[..5].sum() == 12_240
+  expect census(tab) == Census { living: 0, died: 6 } and figures(tab).in_tank() == 12_240
   expect advice(tab) == "The pump is off, so little food or oxygen reaches the sponge."
 
   tab.click("Tank sitter")
   wait(5s)
-  expect census(tab) == [0, 0, 0, 6]
+  expect census(tab) == Census { living: 0, died: 6 }
 
-  tab.click("Empty tank")
-  tab.click("Start again")
+  start_again(tab)
   wait(300ms)
-  expect census(tab) == [0, 0, 0, 0]
+  expect census(tab) == Census { living: 0 }
 }
 
 test "the panel counts hungry fish, and the advice says to feed them" {
   set_time_limit(8m)
-  tab = open_tank()
-  tab.click("Tank sitter")
+  tab = open_tank(has_sitter: false)
   tab.click("Fast")
   wait(45s)
-  expect census(tab) == [6, 0, 6, 0] and advice(tab) == "The fish are hungry. Give them a pinch."
+  expect census(tab) == Census { living: 6, hungry: 6 }
+    and advice(tab) == "The fish are hungry. Give them a pinch."
 }
 
 test "the panel shows each kind of bacteria against the 5,000 that a tank needs" {
@@ -646,8 +644,7 @@ test "the panel shows each kind of bacteria against the 5,000 that a tank needs"
     "Nitrite eaters {film.population(:nitrite_eaters).with_commas()} / 5,000",
   ]
 
-  tab.click("Empty tank")
-  tab.click("Start again")
+  start_again(tab)
   wait(300ms)
   expect tab.texts(css(".bacteria dd")) == ["0 / 5,000", "0 / 5,000"]
 }
@@ -660,7 +657,7 @@ test "the fish can be fed with the keyboard alone" {
   tab_to(tab, css("canvas"))
   tab.press("space")
   wait(300ms)
-  expect figures(tab)[7] == 336
+  expect figures(tab).fed == 336
 }
 
 test "a fish can be added and netted with the keyboard alone" {
@@ -672,23 +669,22 @@ test "a fish can be added and netted with the keyboard alone" {
   tab_to(tab, css("[aria-label=Pause]"))
   tab.press("space")
   wait(300ms)
-  expect census(tab) == [1, 0, 0, 0]
+  expect census(tab) == Census { living: 1 }
 
   tab.press("0")
-  expect tab.texts(css(".tools [aria-pressed=true]")) == ["Net"]
+  expect chosen_tools(tab) == ["Net"]
   tab_to(tab, css("canvas"))
   across = first_fish_at().x.to_int_clamped() - 32
   press_times(tab, if across < 0 { "left" } else { "right" }, across.abs())
   press_times(tab, "up", 15)
   tab.press("space")
   wait(300ms)
-  expect census(tab) == [0, 0, 0, 0]
+  expect census(tab) == Census { living: 0 }
 }
 
 test "the sponge can be swapped with the keyboard alone, which starts a paused tank" {
   set_time_limit(8m)
-  tab = open_tank()
-  tab.click("Tank sitter")
+  tab = open_tank(has_sitter: false)
   tab.click("Fast")
   wait(22500ms)
   tab.click("Pause")
@@ -699,8 +695,8 @@ test "the sponge can be swapped with the keyboard alone, which starts a paused t
   tab.press(each("enter", "space"))
   wait(300ms)
   expect tab.count(css("dialog[open]")) == 0 and tab.is_focused("New sponge")
-  expect bacteria(tab)[0] * 2 < before[0] and bacteria(tab)[1] * 2 < before[1]
-  expect tab.attribute("Play", "aria-pressed") == "true"
+  expect bacteria(tab).ammonia * 2 < before.ammonia and bacteria(tab).nitrite * 2 < before.nitrite
+  expect is_on(tab, "Play")
   expect tab.is_checked("Pump") and not tab.is_checked("Tank sitter")
 }
 
@@ -711,14 +707,10 @@ test "the keys still work once Add a fish has been disabled under them" {
   tab_to(tab, "Add a fish")
   press_times(tab, "space", 14)
   wait(300ms)
-  expect tab.is_disabled("Add a fish") and census(tab) == [18, 0, 0, 0]
+  expect tab.is_disabled("Add a fish") and census(tab) == Census { living: 18 }
   tab.press("0")
-  expect tab.texts(css(".tools [aria-pressed=true]")) == ["Net"]
+  expect chosen_tools(tab) == ["Net"]
   tab_to(tab, css("canvas"))
-}
-
-fn press_times(tab: BrowserTab, key: Str, count: Int) {
-  for _ in 0..count { tab.press(key) }
 }
 
 // The hand starts at (32, 16), and an arrow moves it by a cell.
@@ -760,9 +752,9 @@ test "a held key feeds one pinch and then sprinkles, until the focus leaves the 
   wait(1s)
   tab.press("tab")
   wait(300ms)
-  fed = figures(tab)[7]
+  fed = figures(tab).fed
   wait(1s)
-  expect 336 < fed < 2 * 336 and figures(tab)[7] == fed
+  expect 336 < fed < 2 * 336 and figures(tab).fed == fed
 }
 
 test "Tab reaches every control, and shows every tip that the pointer can" {

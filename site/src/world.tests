@@ -7,6 +7,7 @@ import ./rules/patch { Kind, Surface }
 import ./rules/unit { Form, Unit }
 import ./tank/fish { Fish }
 import ./tank/gravel { Gravel }
+import ./tank/school { Census }
 import ./tank/tank { expect_real_surfaces, with_ailing }
 
 // Runs the world, reads it at every step, and lists the verdicts in the order that they come up.
@@ -793,10 +794,9 @@ test "a sound tank whose only fish is dead is ready for more" {
 
 // ## Health
 
-// The living fish, the weak, the hungry, and all that have died.
-fn census(world: World) -> List<Int> {
-  school = world.tank.school
-  [school.living(), school.weak(), school.hungry(), school.died]
+fn census(world: World) -> Census {
+  fish = world.tank.school
+  Census { living: fish.living(), weak: fish.weak(), hungry: fish.hungry(), died: fish.died }
 }
 
 // Runs the world, and returns the least health that any fish had, out of 100.
@@ -817,7 +817,7 @@ test "a fish that dies drops its meal, floats up, and never eats, gasps or hunge
   world.obey(:hire_sitter(false))
   world.tank = with_ailing(world.tank, doomed.id, 1)
   world.advance(1.05, 1)
-  expect census(world) == [5, 0, 0, 1] and meal_of(world, doomed).is_empty()
+  expect census(world) == Census { living: 5, died: 1 } and meal_of(world, doomed).is_empty()
   expect story(world) == ["Inside a fish", "Dropped by a fish"]
   expect (ringed(world).latest.at - world.tank.school.members[doomed.id].at).length() < 1
 
@@ -842,11 +842,12 @@ test "a dead fish takes up room until it's netted, and is still counted as havin
   world.tank = with_ailing(world.tank, 4, 1)
   world.advance(2, 1)
   world.obey(:add_fish)
-  expect census(world) == [17, 0, 0, 1] and not Reading(world.tank).has_room_for_fish
+  expect census(world) == Census { living: 17, died: 1 }
+    and not Reading(world.tank).has_room_for_fish
 
   tap(edit world, :net, world.tank.school.members[4].at)
   world.obey(:add_fish)
-  expect census(world) == [18, 0, 0, 1]
+  expect census(world) == Census { living: 18, died: 1 }
 }
 
 test "18 fish that are fed heavily in a new tank last 99 seconds, but not all last five minutes" {
@@ -871,20 +872,20 @@ test "six fish in a new tank with no pump and three spills are weak, and then di
   world.obey(:run_pump(false))
   for _ in 0..3 { world.obey(:overfeed) }
   world.advance(90, 1)
-  expect census(world) == [6, 6, 0, 0]
+  expect census(world) == Census { living: 6, weak: 6 }
   expect advice(world).starts_with("The pump is off") and is_any_gasping(world)
 
   world.advance(90, 1)
-  expect census(world) == [0, 0, 0, 6] and not is_any_gasping(world)
+  expect census(world) == Census { living: 0, died: 6 } and not is_any_gasping(world)
   expect world.tank.school.members.count(fish => fish.at.y < 1) == 6
   expect world.tank.ledger.units.size == 12_240
 
   world.obey(:hire_sitter(true))
   world.advance(20, 1)
-  expect world.tank.school.members.is_empty() and census(world) == [0, 0, 0, 6]
+  expect world.tank.school.members.is_empty() and census(world) == Census { living: 0, died: 6 }
 
   world.obey(:start_empty)
-  expect census(world) == [0, 0, 0, 0]
+  expect census(world) == Census { living: 0 }
 }
 
 test "one spill or one scrubbing costs the opening tank's fish health, but kills none" {
@@ -892,7 +893,7 @@ test "one spill or one scrubbing costs the opening tank's fish health, but kills
   var world = World.established()
   world.obey(each(Order.overfeed, Order.scrub_everything))
   expect 0 < least_health_over(edit world, 300) < 100
-  expect census(world) == [6, 0, 0, 0]
+  expect census(world) == Census { living: 6 }
 }
 
 test "left to the sitter for ten minutes, no fish is ever weak or hungry" {
@@ -900,7 +901,7 @@ test "left to the sitter for ten minutes, no fish is ever weak or hungry" {
   var world = World.established()
   for _ in 0..600 * steps_per_second {
     world.step()
-    expect census(world) == [6, 0, 0, 0]
+    expect census(world) == Census { living: 6 }
   }
 }
 
@@ -909,11 +910,12 @@ test "unfed fish grow hungry but keep their health, and each is hungry until it 
   var world = World.established()
   world.obey(:hire_sitter(false))
   world.advance(90, 1)
-  expect census(world) == [6, 0, 0, 0]
+  expect census(world) == Census { living: 6 }
   world.advance(90, 1)
-  expect census(world) == [6, 0, 6, 0]
+  expect census(world) == Census { living: 6, hungry: 6 }
   expect advice(world) == "The fish are hungry. Give them a pinch."
-  expect least_health_over(edit world, 420) == 100 and census(world) == [6, 0, 6, 0]
+  expect least_health_over(edit world, 420) == 100
+    and census(world) == Census { living: 6, hungry: 6 }
 
   feed_pinch(edit world)
   var eaters = Set<Int>()

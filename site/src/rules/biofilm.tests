@@ -1,5 +1,25 @@
 import shading { vec2 }
 
+// How many bacteria there are that eat each form.
+pub data Eaters { ammonia: Int, nitrite: Int }
+
+// The same surfaces with exactly this many bacteria, shared out by how much room each has.
+pub fn restocked(film: Biofilm, ammonia_eaters: Int, nitrite_eaters: Int) -> Biofilm {
+  all_room = film.patches.sum(colony => colony.surface.room)
+  var patches = film.patches, before = 0
+  for edit colony in patches {
+    after = before + colony.surface.room
+    colony = patch.settled(
+      colony.surface,
+      ammonia_eaters * after / all_room - ammonia_eaters * before / all_room,
+      nitrite_eaters * after / all_room - nitrite_eaters * before / all_room,
+    )
+    before = after
+  }
+
+  Biofilm { patches }
+}
+
 // A flake's worth of ammonia in the first cell, and the bacteria and oxygen there.
 type Dish { biofilm: Biofilm, ledger: Ledger, oxygen: [Oxygen; cell_count], dice: Dice = Dice() }
 
@@ -75,21 +95,4 @@ test "a surface keeps its bacteria until it's replaced" {
   dish.biofilm.resurface([:leaf; cell_count])
   expect dish.population(:nitrite_eaters) == 0
   expect dish.biofilm.patches[cell_count].population(:nitrite_eaters) == 300
-}
-
-// The same surfaces with exactly this many bacteria, shared out by how much room each has.
-pub fn restocked(film: Biofilm, ammonia_eaters: Int, nitrite_eaters: Int) -> Biofilm {
-  all_room = film.patches.sum(colony => colony.surface.room)
-  var patches = film.patches, before = 0
-  for edit colony in patches {
-    after = before + colony.surface.room
-    colony = patch.settled(
-      colony.surface,
-      ammonia_eaters * after / all_room - ammonia_eaters * before / all_room,
-      nitrite_eaters * after / all_room - nitrite_eaters * before / all_room,
-    )
-    before = after
-  }
-
-  Biofilm { patches }
 }

@@ -1,5 +1,8 @@
 import ./fish { with_distress, with_health }
 
+// `weak` and `hungry` are among the living, and `died` counts all that ever have.
+pub data Census { living: Int, weak: Int = 0, hungry: Int = 0, died: Int = 0 }
+
 // The same fish, of which just those with these numbers are gasping.
 pub fn gasping_only(school: School, numbers: [Int]) -> School {
   School {
