@@ -8,12 +8,19 @@ import ./tank/layout { Layout }
 import ./tank/school { Census }
 import ./tank/tank { Tank }
 import ./visitor {
-  Figures, advice, bacteria, census, chosen_tools, color_at, colors_around, controls, figures,
-  hold_tool, is_on, laptop, look_after, open_empty_tank, open_tank, point_at, press_times,
+  Figures, advice, bacteria, census, chosen_tools, color_at, colors_around, controls, fed_after,
+  figures, hold_tool, is_on, laptop, look_after, open_empty_tank, open_tank, point_at, press_times,
   start_again, tab_to, tablet, use_tool,
 }
 
 with test_tabs
+
+// Where the first fish drops into an empty tank.
+fn first_fish_at() -> Vec2 {
+  var same = Tank(Layout.bare(), fish: 0)
+  same.add_fish()
+  same.school.members[0].at
+}
 
 // ## The picture
 
@@ -384,6 +391,39 @@ test "the count goes on if the keeper thinks better of emptying the tank" {
   expect figures(tab) == Figures {}
 }
 
+test "Empty tank resets the two switches, and keeps the tool, the lens and the speed" {
+  set_time_limit(8m)
+  tab = open_tank(device: laptop)
+  for control in ["Pump", "Dig", "Oxygen", "Fast"] { tab.click(control) }
+  expect not tab.is_checked("Pump") and tab.is_checked("Tank sitter")
+
+  start_again(tab)
+  expect tab.is_checked("Pump") and not tab.is_checked("Tank sitter")
+  expect chosen_tools(tab) == ["Dig"] and is_on(tab, "Oxygen") and is_on(tab, "Fast")
+  expect fed_after(tab, 20s) == 0
+
+  use_tool(tab, "Feed", 30, 10)
+  expect fed_after(tab, 300ms) == 336
+  expect advice(tab) == "There are too few bacteria. Feed lightly while they grow."
+}
+
+test "a full tank takes the flakes that fit, and then a tap changes neither the count nor the story" {
+  set_time_limit(8m)
+  tab = open_empty_tank(device: laptop)
+  for _ in 0..3 { tab.click("Overfeed") }
+  for _ in 0..5 { use_tool(tab, "Feed", 30, 10) }
+  expect fed_after(tab, 300ms) == 13_920
+  use_tool(tab, "Feed", 30, 10)
+  expect fed_after(tab, 300ms) == 13_992
+
+  wait(30s)
+  told = tab.texts(css(".story li"))
+  use_tool(tab, "Feed", 30, 10)
+  expect fed_after(tab, 300ms) == 13_992
+  expect told.size > 1 and tab.texts(css(".story li"))[..told.size] == told
+  expect advice(tab) == "The tank can't take any more food. Change the water, or prune."
+}
+
 test "scrubbing everything changes the advice at once" {
   set_time_limit(8m)
   tab = open_tank()
@@ -405,21 +445,6 @@ test "when fish gasp by the right wall, the advice says why and what to do" {
 
   wait(50s)
   expect advice(tab) == "The bacteria are keeping up."
-}
-
-test "a finger goes on sprinkling as it slides, until it's lifted" {
-  set_time_limit(8m)
-  tab = open_tank(device: tablet, has_sitter: false)
-  tab.finger_down(css("canvas"), 300, 150)
-  tab.finger_move(css("canvas"), 500, 150)
-  wait(500ms)
-  held = figures(tab).fed
-  wait(500ms)
-  tab.finger_up()
-  wait(300ms)
-  lifted = figures(tab).fed
-  wait(1s)
-  expect held < lifted and figures(tab).fed == lifted
 }
 
 test "pruning moves units from the leaves to the pruned" {
@@ -510,6 +535,81 @@ test "the switches stop the pump and the sitter, and a chore starts a paused tan
   expect not tab.overflows_horizontally(css("html"))
 }
 
+// ## Holding a tool
+
+test "a finger goes on sprinkling as it slides, until it's lifted" {
+  set_time_limit(8m)
+  tab = open_tank(device: tablet, has_sitter: false)
+  tab.finger_down(css("canvas"), 300, 150)
+  tab.finger_move(css("canvas"), 500, 150)
+  wait(500ms)
+  held = figures(tab).fed
+  wait(500ms)
+  tab.finger_up()
+  wait(300ms)
+  lifted = figures(tab).fed
+  wait(1s)
+  expect held < lifted and figures(tab).fed == lifted
+}
+
+test "a second finger does nothing, even once the first is lifted" {
+  set_time_limit(8m)
+  tab = open_empty_tank(device: tablet)
+  tab.finger_down(css("canvas"), 300, 150)
+  tab.finger_down(css("canvas"), 400, 150, finger: 2)
+  tab.finger_up()
+  expect fed_after(tab, 2s) == 336
+
+  tab.finger_move(css("canvas"), 600, 150, finger: 2)
+  expect fed_after(tab, 2s) == 336
+}
+
+test "a second finger's tap doesn't end the first one's hold, and a canceled touch does" {
+  set_time_limit(8m)
+  tab = open_empty_tank(device: tablet)
+  tab.finger_down(css("canvas"), 300, 150)
+  tab.finger_down(css("canvas"), 400, 150, finger: 2)
+  tab.finger_up(finger: 2)
+  held = fed_after(tab, 1s)
+  expect fed_after(tab, 500ms) > held
+
+  tab.cancel_touch()
+  canceled = fed_after(tab, 300ms)
+  expect fed_after(tab, 2s) == canceled
+
+  tab.tap(css("canvas"))
+  expect fed_after(tab, 300ms) == canceled + 336
+}
+
+test "picking another tool ends a hold, and picking Feed again doesn't bring it back" {
+  set_time_limit(8m)
+  tab = open_empty_tank(device: laptop)
+  hold_tool(tab, "Feed", 30, 5)
+  wait(1s)
+  tab.press("2")
+  tab.press("1")
+  stopped = fed_after(tab, 300ms)
+  expect stopped > 336 and fed_after(tab, 2s) == stopped
+
+  tab.pointer_up()
+  tab.click(css("canvas"))
+  expect fed_after(tab, 300ms) == stopped + 336
+}
+
+test "a held key feeds one pinch and then sprinkles, until the focus leaves the tank" {
+  set_time_limit(8m)
+  tab = open_empty_tank()
+  tab_to(tab, css("canvas"))
+  tab.key_down("space")
+  for _ in 0..5 { tab.key_repeat("space") }
+  wait(1s)
+  tab.press("tab")
+  wait(300ms)
+  fed = figures(tab).fed
+  wait(1s)
+  expect 336 < fed < 2 * 336 and figures(tab).fed == fed
+}
+
 // ## Pausing
 
 test "pausing ends a hold on Feed, even once the tank runs, and the next tap feeds a pinch" {
@@ -552,14 +652,42 @@ test "whatever tool is held as the tank is paused, waiting or dragging it change
   expect is_on(tab, "Pause")
 }
 
-// ## The fish
+test "a lens or Follow leaves a fast tank paused, and a switch or a fish starts it at Play" {
+  set_time_limit(8m)
+  tab = open_tank(device: laptop)
+  for button in ["Fast", "Pause", "Oxygen"] { tab.click(button) }
+  use_tool(tab, "Follow", 30, 10)
+  wait(300ms)
+  expect is_on(tab, "Pause")
 
-// Where the first fish drops into an empty tank.
-fn first_fish_at() -> Vec2 {
-  var same = Tank(Layout.bare(), fish: 0)
-  same.add_fish()
-  same.school.members[0].at
+  tab.click(each("Pump", "Tank sitter", "Add a fish"))
+  wait(300ms)
+  expect is_on(tab, "Play") and not is_on(tab, "Fast")
 }
+
+test "the right button alone neither feeds a paused tank nor starts it" {
+  set_time_limit(8m)
+  tab = open_empty_tank(device: laptop)
+  tab.click("Pause")
+  tab.right_click(css("canvas"))
+  expect fed_after(tab, 300ms) == 0 and is_on(tab, "Pause") and chosen_tools(tab) == ["Feed"]
+}
+
+test "the net starts a paused tank again only if it catches a fish" {
+  set_time_limit(8m)
+  tab = open_empty_tank(fish: 1)
+  tab.click("Pause")
+  use_tool(tab, "Net", 5, 30)
+  wait(300ms)
+  expect is_on(tab, "Pause") and census(tab) == Census { living: 1 }
+
+  at = first_fish_at()
+  use_tool(tab, "Net", at.x, at.y)
+  wait(300ms)
+  expect is_on(tab, "Play") and census(tab) == Census { living: 0 }
+}
+
+// ## The fish
 
 test "Add a fish is disabled once there are 18, until the tank is emptied of them" {
   set_time_limit(8m)
@@ -577,20 +705,6 @@ test "Add a fish is disabled once there are 18, until the tank is emptied of the
   tab.click("Start again")
   wait(300ms)
   expect not tab.is_disabled("Add a fish") and census(tab) == Census { living: 0 }
-}
-
-test "the net starts a paused tank again only if it catches a fish" {
-  set_time_limit(8m)
-  tab = open_empty_tank(fish: 1)
-  tab.click("Pause")
-  use_tool(tab, "Net", 5, 30)
-  wait(300ms)
-  expect is_on(tab, "Pause") and census(tab) == Census { living: 1 }
-
-  at = first_fish_at()
-  use_tool(tab, "Net", at.x, at.y)
-  wait(300ms)
-  expect is_on(tab, "Play") and census(tab) == Census { living: 0 }
 }
 
 test "the panel counts fish as they weaken and die, until the tank is emptied" {
@@ -741,20 +855,6 @@ test "the keys aim, tap, hold and drag a tool, as the pointer does" {
   expect colors_around(tab, 35, 34, 0.6).count(is_green) >= 5
   expect colors_around(tab, 55, 28, 2).count(is_sponge) >= 5
   expect colors_around(tab, 55, 10, 2).count(is_clear_water) >= 5
-}
-
-test "a held key feeds one pinch and then sprinkles, until the focus leaves the tank" {
-  set_time_limit(8m)
-  tab = open_empty_tank()
-  tab_to(tab, css("canvas"))
-  tab.key_down("space")
-  for _ in 0..5 { tab.key_repeat("space") }
-  wait(1s)
-  tab.press("tab")
-  wait(300ms)
-  fed = figures(tab).fed
-  wait(1s)
-  expect 336 < fed < 2 * 336 and figures(tab).fed == fed
 }
 
 test "Tab reaches every control, and shows every tip that the pointer can" {

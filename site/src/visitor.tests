@@ -133,6 +133,12 @@ pub fn figures(tab: BrowserTab) -> Figures {
   Figures { food, ammonia, nitrite, nitrate, leaves, drained, pruned, fed }
 }
 
+// Lets this much time pass, and reads "All that was fed". The panel catches up within 300 ms.
+pub fn fed_after(tab: BrowserTab, time: Duration) -> Int {
+  wait(time)
+  figures(tab).fed
+}
+
 pub fn census(tab: BrowserTab) -> Census {
   shown = tab.texts(css(".fishes dd")).map(number_in)
   [living, weak, hungry, died] = shown else panic("{shown}")
