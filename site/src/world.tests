@@ -1,14 +1,15 @@
 import random
 import shading { vec2 }
 import ./keeper/reading { Reading, Verdict }
+import ./rules/biofilm { Eaters }
 import ./rules/grid
-import ./rules/ledger { Ledger }
-import ./rules/patch { Kind, Surface }
+import ./rules/patch { Surface }
+import ./rules/tally { peak }
 import ./rules/unit { Form, Unit }
 import ./tank/fish { Fish }
 import ./tank/gravel { Gravel }
 import ./tank/school { Census }
-import ./tank/tank { expect_real_surfaces, with_ailing }
+import ./tank/tank { bacteria_in, bacteria_on, expect_real_surfaces, grow_plants, with_ailing }
 
 // Runs the world, reads it at every step, and lists the verdicts in the order that they come up.
 fn verdicts_over(edit world: World, seconds: Int) -> List<Verdict> {
@@ -20,13 +21,6 @@ fn verdicts_over(edit world: World, seconds: Int) -> List<Verdict> {
   }
 
   seen
-}
-
-// The second of the history at which there was most of a form, and how much that was.
-fn peak(world: World, form: Form) -> (Int, Int) {
-  counts = world.history.map(tally => tally.of(form))
-  most = counts.max() else panic("there's no history")
-  (counts.find(most) else panic("the most is one of them"), most)
 }
 
 test "left to the sitter, the tank stays healthy and planted for five minutes" {
@@ -46,24 +40,19 @@ test "overfeeding or scrubbing sends a wave of ammonia through the tank, and the
   world.obey(order)
   expect verdicts_over(edit world, 180).has(:ammonia_wave)
 
-  ((ammonia_time, ammonia), (nitrite_time, nitrite)) =
-    (peak(world, :ammonia), peak(world, :nitrite))
-  expect ammonia > least_ammonia and nitrite > 1000
-  expect ammonia_time + 10 < nitrite_time < 170
+  (ammonia, nitrite) = (peak(world.history, :ammonia), peak(world.history, :nitrite))
+  expect ammonia.units > least_ammonia and nitrite.units > 1000
+  expect ammonia.time + 10 < nitrite.time < 170
 }
 
 test "without the sitter nothing is fed or removed, and the bacteria starve" {
   set_time_limit(120s)
   var world = World.established()
-  (fed, before) = (world.tank.ledger.fed, bacteria(world, :ammonia_eaters))
+  (fed, before) = (world.tank.ledger.fed, bacteria_in(world.tank).ammonia)
   world.obey(:hire_sitter(false))
   world.advance(180, 1)
   expect world.tank.ledger.fed == fed and world.tank.ledger.units.size == fed
-  expect bacteria(world, :ammonia_eaters) < before / 2
-}
-
-fn bacteria(world: World, kind: Kind) -> Int {
-  world.tank.biofilm.patches.sum(colony => colony.population(kind))
+  expect bacteria_in(world.tank).ammonia < before / 2
 }
 
 test "a paused tank stands still, and a fast one runs four times as far" {
@@ -190,13 +179,8 @@ fn orders_for(move: Move) -> List<Order> {
 
 // This is much quicker to make than the opening tank. It has gravel, grown plants and nitrate.
 fn small_world() -> World {
-  var layout = Layout { ..Layout.bare(), gravel: Gravel.banked() }, nitrogen = Ledger()
-  for plot, x in [F32(1), 30, 32, 63] {
-    expect layout.garden.plant(x, layout.gravel)
-    for _ in 0..6 { established.add_nitrate(edit nitrogen, vec2(x, 20)) }
-    layout.garden.take_up_all(plot, edit nitrogen)
-  }
-
+  var layout = Layout { ..Layout.bare(), gravel: Gravel.banked() }
+  var nitrogen = grow_plants(edit layout, [1, 30, 32, 63], flakes: 6)
   for k in 0..16 {
     established.add_nitrate(edit nitrogen, vec2(F32(k * 4), F32(k * 2)))
   }
@@ -290,8 +274,8 @@ test "a scrubbed tank that isn't fed has too few bacteria, though its ammonia ea
   world.obey(:hire_sitter(false))
   world.obey(:scrub_everything)
   expect verdicts_over(edit world, 60).map(verdict => verdict.advice) == [too_few]
-  expect bacteria(world, :ammonia_eaters) > 1500 and bacteria(world, :nitrite_eaters) < 1000
-  expect bacteria(world, :ammonia_eaters) > bacteria(world, :nitrite_eaters)
+  expect bacteria_in(world.tank).ammonia > 1500 and bacteria_in(world.tank).nitrite < 1000
+  expect bacteria_in(world.tank).ammonia > bacteria_in(world.tank).nitrite
   expect verdicts_over(edit world, 240).map(verdict => verdict.advice) == [too_few]
 }
 
@@ -313,7 +297,7 @@ test "an empty tank that's fed once a minute grows enough bacteria, after a wave
     if second % 60 == 0 { feed_pinch(edit world) }
     world.advance(10, 1)
     said[second + 10] = advice(world)
-    most_nitrite = max(most_nitrite, peak(world, :nitrite).1)
+    most_nitrite = max(most_nitrite, peak(world.history, :nitrite).units)
   }
 
   expect said.get(200) == too_few
@@ -771,7 +755,7 @@ test "the sitter gets an empty tank ready within ten minutes, and three fish the
   set_time_limit(240s)
   var world = emptied(fish: 0)
   world.obey(:hire_sitter(true))
-  expect Kind.all.all(kind => bacteria(world, kind) == 0)
+  expect bacteria_in(world.tank) == Eaters { ammonia: 0, nitrite: 0 }
   expect not verdicts_over(edit world, 60).has(:ready_for_fish) and advice(world) == too_few
   while advice(world) != ready and world.tank.time() < 600 { world.step() }
   expect 120 < world.tank.time() < 600 and world.tank.school.arrived == 0
@@ -941,14 +925,6 @@ test "health goes by the tank's time, so it stands still while that's paused" {
 
 // ## A new sponge
 
-// The ammonia eaters and the nitrite eaters in the sponge alone.
-fn in_sponge(world: World) -> List<Int> {
-  sponge = world.tank.biofilm.patches.filter(colony => colony.surface == :sponge)
-  Kind.all.map(kind => sponge.sum(colony => colony.population(kind)))
-}
-
-fn in_tank(world: World) -> List<Int> { Kind.all.map(kind => bacteria(world, kind)) }
-
 fn unattended_for(seconds: F32) -> World {
   var world = World.established()
   world.obey(:hire_sitter(false))
@@ -959,9 +935,10 @@ fn unattended_for(seconds: F32) -> World {
 test "a new sponge costs the opening tank most of its bacteria, and its fish nothing as yet" {
   var world = World.established()
   school = copy world.tank.school
-  expect in_tank(world) == [37_323, 36_448]
+  expect bacteria_in(world.tank) == Eaters { ammonia: 37_323, nitrite: 36_448 }
   world.obey(:swap_sponge)
-  expect in_tank(world) == [7854, 7444] and in_sponge(world) == [0, 0]
+  expect bacteria_in(world.tank) == Eaters { ammonia: 7854, nitrite: 7444 }
+    and bacteria_on(:sponge, world.tank) == Eaters { ammonia: 0, nitrite: 0 }
   expect world.tank.school == school and school.living() == 6
 }
 
@@ -970,9 +947,9 @@ test "a new sponge brings a wave of ammonia that kills no fish, and is settled i
   var world = World.established()
   world.obey(:swap_sponge)
   world.advance(120, 1)
-  expect peak(world, :ammonia).1 > 700
+  expect peak(world.history, :ammonia).units > 700
   world.advance(180, 1)
-  expect world.tank.school.died == 0 and in_sponge(world).all(count => count > 5000)
+  expect world.tank.school.died == 0 and bacteria_on(:sponge, world.tank).are_both_over(5000)
 }
 
 test "a swap by the wall spares the glass, plants and gravel, and a second one changes nothing" {
@@ -981,14 +958,15 @@ test "a swap by the wall spares the glass, plants and gravel, and a second one c
   (height, hidden) = each((F32(0), Surface.glass), (F32(36), Surface.leaf))
   tap(edit world, :filter, vec2(64, height))
   before = copy world.tank
-  expect before.layout.filter.left == 57 and in_sponge(world).all(count => count > 0)
+  expect before.layout.filter.left == 57 and bacteria_on(:sponge, world.tank).are_both_over(0)
 
   // There's something to lose behind the sponge.
   behind = List.filled_by(84, k => before.biofilm.patches[before.layout.filter.sponge_cell(k)])
   expect behind.any(colony => colony.surface == hidden and colony.population(:ammonia_eaters) > 0)
 
   world.obey(:swap_sponge)
-  expect in_sponge(world) == [0, 0] and world.tank.layout == before.layout
+  expect bacteria_on(:sponge, world.tank) == Eaters { ammonia: 0, nitrite: 0 }
+    and world.tank.layout == before.layout
   is_spared =
     world.tank.biofilm.patches[..grid.cell_count] == before.biofilm.patches[..grid.cell_count]
   expect is_spared
@@ -1006,7 +984,8 @@ test "a swap during a water change lets that run to its end, and leaves the pump
   world.obey(:change_water)
   world.advance(1, 1)
   world.obey(:swap_sponge)
-  expect in_sponge(world) == [0, 0] and advice(world).starts_with("Changing the water.")
+  expect bacteria_on(:sponge, world.tank) == Eaters { ammonia: 0, nitrite: 0 }
+    and advice(world).starts_with("Changing the water.")
   world.advance(3, 1)
   expect world.tank.siphon.level > 11.5
   world.advance(4.5, 1)
@@ -1026,8 +1005,11 @@ test "a tank that was ready for fish has too few bacteria after a swap, until th
   expect advice(world) == too_few
 
   deadline = world.tank.time() + 7 * 60
-  while in_tank(world).any(count => count <= 5000) and world.tank.time() < deadline { world.step() }
-  expect in_tank(world).all(count => count > 5000)
+  while not bacteria_in(world.tank).are_both_over(5000) and world.tank.time() < deadline {
+    world.step()
+  }
+
+  expect bacteria_in(world.tank).are_both_over(5000)
 }
 
 test "bacteria settle on a new sponge just as they do on a scrubbed one" {
@@ -1043,7 +1025,7 @@ test "bacteria settle on a new sponge just as they do on a scrubbed one" {
   swapped.advance(60, 1)
   scrubbed.advance(60, 1)
   is_same = swapped == scrubbed
-  expect is_same and in_sponge(swapped).all(count => count > 0)
+  expect is_same and bacteria_on(:sponge, swapped.tank).are_both_over(0)
 }
 
 fn is_stuck(unit: Unit, world: World) -> Bool {

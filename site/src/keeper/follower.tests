@@ -1,5 +1,5 @@
 import shading { vec2 }
-import ../rules/ledger { Ledger }
+import ../rules/ledger { Ledger, hurry_to }
 import ../tank/established
 import ../tank/gravel { Gravel }
 import ../tank/layout { Layout }
@@ -63,10 +63,7 @@ test "the story says where the bacteria ate" {
   (at, where_eaten) = each((vec2(6.5, 12), "in the sponge"), (vec2(60, 33), "in the gravel"))
   var nitrogen = Ledger()
   nitrogen.add_flake(at)
-  for index in 0..nitrogen.units.size {
-    if nitrogen.units[index].state == :flake { nitrogen.change(index, :ammonia) }
-  }
-
+  hurry_to(:ammonia, edit nitrogen)
   var tank =
     Tank(Layout { ..Layout.bare(), gravel: Gravel.banked() }, percent: 100, nitrogen: nitrogen)
   tank.run_pump(false)

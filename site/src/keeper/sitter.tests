@@ -1,9 +1,6 @@
-import shading { vec2 }
-import ../rules/ledger { Ledger }
 import ../rules/tally { tally_of }
-import ../tank/established
 import ../tank/layout { Layout }
-import ../tank/tank { with_ailing, with_gasping }
+import ../tank/tank { grow_plants, with_ailing, with_gasping }
 
 const pinch = 14 * 24
 
@@ -57,11 +54,8 @@ test "a fish that gasps only between meals doesn't put the next one off" {
 }
 
 test "the sitter still prunes and changes the water while fish gasp" {
-  var layout = Layout.bare(), nitrogen = Ledger(), sitter = Sitter(true)
-  expect layout.garden.plant(30, layout.gravel)
-  for _ in 0..7 { established.add_nitrate(edit nitrogen, vec2(30, 30)) }
-  layout.garden.take_up_all(0, edit nitrogen)
-
+  var layout = Layout.bare(), sitter = Sitter(true)
+  nitrogen = grow_plants(edit layout, [30], flakes: 7)
   var tank = with_gasping(Tank(layout, nitrogen: nitrogen), [0, 1, 2, 3, 4, 5])
   tend_for(edit sitter, 45, edit tank, tally: tally_of(0, 0, 2201))
   expect tank.ledger.fed == 7 * 24 and tank.ledger.pruned == (17 - 8) * 12
@@ -78,12 +72,9 @@ test "the sitter changes the water only when nitrate has built up" {
 }
 
 test "the sitter leaves a cutting to grow, and cuts a fully grown plant back by half" {
-  var layout = Layout.bare(), nitrogen = Ledger(), sitter = Sitter(true)
-  expect layout.garden.plant(30, layout.gravel)
+  var layout = Layout.bare(), sitter = Sitter(true)
   (flakes, height) = each((1, F32(6)), (7, F32(8)))
-  for _ in 0..flakes { established.add_nitrate(edit nitrogen, vec2(30, 30)) }
-  layout.garden.take_up_all(0, edit nitrogen)
-
+  nitrogen = grow_plants(edit layout, [30], flakes)
   var tank = Tank(layout, nitrogen: nitrogen)
   tend_for(edit sitter, 14, edit tank)
   expect tank.layout.garden.plots[0]?.height() == height

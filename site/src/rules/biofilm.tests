@@ -1,7 +1,17 @@
 import shading { vec2 }
+import ./ledger { hurry_to }
 
 // How many bacteria there are that eat each form.
 pub data Eaters { ammonia: Int, nitrite: Int }
+
+pub fn Eaters.among(colonies: [Patch]) -> Eaters {
+  Eaters {
+    ammonia: colonies.sum(colony => colony.population(:ammonia_eaters)),
+    nitrite: colonies.sum(colony => colony.population(:nitrite_eaters)),
+  }
+}
+
+pub fn Eaters.are_both_over(self, count: Int) -> Bool { @ammonia > count and @nitrite > count }
 
 // The same surfaces with exactly this many bacteria, shared out by how much room each has.
 pub fn restocked(film: Biofilm, ammonia_eaters: Int, nitrite_eaters: Int) -> Biofilm {
@@ -26,10 +36,7 @@ type Dish { biofilm: Biofilm, ledger: Ledger, oxygen: [Oxygen; cell_count], dice
 fn Dish.new(surface: Surface, percent: u8) -> Dish {
   var ledger = Ledger()
   ledger.add_flake(vec2(0.5, 0.5))
-  for index in 0..ledger.units.size {
-    if ledger.units[index].state == :flake { ledger.change(index, :ammonia) }
-  }
-
+  hurry_to(:ammonia, edit ledger)
   Dish {
     biofilm: Biofilm([surface; cell_count], percent, percent),
     ledger,

@@ -1,10 +1,14 @@
 import shading { vec2 }
 
-// Makes the first `count` units nitrate.
-fn make_nitrate(edit ledger: Ledger, count: Size) {
+// Takes the first `count` units from flakes through each form in turn, as far as this one.
+pub fn hurry_to(form: Form, edit ledger: Ledger, count: Size = capacity) {
+  require form is :ammonia | :nitrite | :nitrate
+
   for index in 0..min(count, ledger.units.size) {
     if ledger.units[index].state == :flake { ledger.change(index, :ammonia) }
+    if form == :ammonia { continue }
     if ledger.units[index].state == :ammonia { ledger.change(index, :nitrite) }
+    if form == :nitrite { continue }
     if ledger.units[index].state == :nitrite { ledger.change(index, :nitrate) }
   }
 }
@@ -42,7 +46,7 @@ test "draining takes what's dissolved above the level, and nothing else" {
   var ledger = Ledger()
   ledger.add_flake(vec2(3, 20))
   ledger.add_flake(vec2(3, 5))
-  make_nitrate(edit ledger, 34)
+  hurry_to(:nitrate, edit ledger, count: 34)
   ledger.drain(12)
   expect ledger.drained == 10 and ledger.units.size == 38
   expect ledger.find(23)?.id == 23 and ledger.find(24) is none and ledger.find(34)?.id == 34
@@ -51,7 +55,7 @@ test "draining takes what's dissolved above the level, and nothing else" {
 test "pruning takes the top of one plant" {
   var ledger = Ledger()
   ledger.add_flake(vec2(3, 20))
-  make_nitrate(edit ledger, 20)
+  hurry_to(:nitrate, edit ledger, count: 20)
   for index in 0..20 {
     if ledger.units[index].state == :nitrate { ledger.change(index, :leaf(index % 2, index / 2)) }
   }

@@ -1,5 +1,7 @@
+import ../rules/biofilm { Eaters }
+import ../rules/ledger { hurry_to }
 import ../rules/patch { Surface }
-import ../rules/tally { Tally }
+import ../rules/tally { Tally, peak }
 import ../rules/unit { Form }
 import ./established
 import ./fish { Fish }
@@ -12,7 +14,82 @@ pub fn run_for(edit tank: Tank, seconds: Int) {
 // A new tank with gravel and a filter, but no plants or bacteria.
 fn graveled() -> Tank { Tank(Layout { ..Layout.bare(), gravel: Gravel.banked() }) }
 
+// Plants a cutting at each of these places, and offers each this many flakes' worth of nitrate.
+// Returns all of that nitrogen. The species take turns.
+pub fn grow_plants(edit layout: Layout, places: [F32], flakes: Int) -> Ledger {
+  var nitrogen = Ledger()
+  for plot, x in places {
+    expect layout.garden.plant(x, layout.gravel)
+    for _ in 0..flakes { established.add_nitrate(edit nitrogen, vec2(x, 20)) }
+    layout.garden.take_up_all(plot, edit nitrogen)
+  }
+
+  nitrogen
+}
+
+// A fully grown plant at each of these places.
+pub fn planted_at(places: [F32], filter: Filter) -> Tank {
+  var layout = Layout { gravel: Gravel.banked(), filter }
+  nitrogen = grow_plants(edit layout, places, flakes: 12)
+  Tank(layout, percent: 100, nitrogen: nitrogen)
+}
+
+pub fn with_bacteria(tank: Tank, ammonia_eaters: Int, nitrite_eaters: Int) -> Tank {
+  Tank { ..tank, biofilm: biofilm.restocked(tank.biofilm, ammonia_eaters, nitrite_eaters) }
+}
+
+pub fn with_gasping(tank: Tank, numbers: [Int]) -> Tank {
+  Tank { ..tank, school: school.gasping_only(tank.school, numbers) }
+}
+
+// In clean water, a fish goes on gasping for some ten seconds, so one with 1 health left dies.
+pub fn with_ailing(tank: Tank, number: Size, health: Int) -> Tank {
+  Tank { ..tank, school: school.ailing(tank.school, number, health) }
+}
+
 fn count(tank: Tank, form: Form) -> Int { Tally(tank.ledger.units).of(form) }
+
+pub fn bacteria_in(tank: Tank) -> Eaters { Eaters.among(tank.biofilm.patches) }
+
+pub fn bacteria_on(surface: Surface, tank: Tank) -> Eaters {
+  Eaters.among(tank.biofilm.patches.filter(colony => colony.surface == surface))
+}
+
+// What the water in a cell touches, worked out afresh from where everything stands.
+fn touched_in(layout: Layout, column: Int, row: Int) -> Surface {
+  (across, down) = (column - layout.filter.left, row - layout.filter.top)
+  if 0 <= across < 7 and 4 <= down < 16 { return :sponge }
+  if row + layout.gravel.heights[column] >= 36 { return :gravel }
+  for plot in layout.garden.plots {
+    stem = plot else continue
+    (root, half_width) = (stem.root(), stem.species.leaf_length * 0.6)
+    is_beside = F32(column + 1) > root.x - half_width and F32(column) <= root.x + half_width
+    if is_beside and F32(row + 1) > root.y - stem.height() { return :leaf }
+  }
+
+  if column is 0 | 63 or row == 35 { :glass } else { :open_water }
+}
+
+fn recorded_in(tank: Tank, cell: Int) -> Surface {
+  tank.biofilm.patches[tank.contacts[cell]].surface
+}
+
+// The cells in which the bacteria's record of the surfaces differs from what's there.
+fn stale_cells(tank: Tank) -> List<Int> {
+  List.filled_by(cell_count, cell => cell).filter(cell => {
+    recorded_in(tank, cell) != touched_in(tank.layout, cell % 64, cell / 64)
+  })
+}
+
+// The record may lack a plant's newest growth, and nothing else.
+pub fn expect_real_surfaces(tank: Tank) {
+  for cell in stale_cells(tank) {
+    expect touched_in(tank.layout, cell % 64, cell / 64) == :leaf
+    expect recorded_in(tank, cell) == if cell % 64 is 0 | 63 { :glass } else { :open_water }
+  }
+}
+
+// ## Food and waste
 
 test "a flake falls in one piece, and comes to rest on the gravel" {
   var tank = graveled()
@@ -60,21 +137,16 @@ test "every flake starts to rot, wherever it falls and however the tank is arran
 
 test "in a new tank, ammonia peaks first, then nitrite, and then nitrate is left" {
   set_time_limit(120s)
-  var tank = graveled(), ammonia = List<Int>(), nitrite = List<Int>()
+  var tank = graveled(), history = List<Tally>()
   tank.sprinkle(30, 50, 10)
   for _ in 0..20 {
     run_for(edit tank, 18)
-    ammonia.push(count(tank, :ammonia))
-    nitrite.push(count(tank, :nitrite))
+    history.push(Tally(tank.ledger.units))
   }
 
-  expect peak_of(ammonia) + 2 <= peak_of(nitrite) < 19
+  expect peak(history, :ammonia).time + 2 <= peak(history, :nitrite).time < 19
   expect count(tank, :nitrate) > 700
   expect tank.ledger.units.size == 1200
-}
-
-fn peak_of(counts: [Int]) -> Int {
-  counts.find(counts.max() else 0) else panic("there are no counts")
 }
 
 test "the fish eat a small pinch, and turn it into ammonia" {
@@ -130,20 +202,12 @@ test "ammonia and nitrite make a fish gasp, and nitrate doesn't" {
   (form, gasps) = each((Form.ammonia, true), (Form.nitrite, true), (Form.nitrate, false))
   var nitrogen = Ledger(), fish = Fish(0, vec2(30, 18), 5)
   for _ in 0..14 { nitrogen.add_flake(vec2(33, 18)) }
-  for index in 0..nitrogen.units.size {
-    if nitrogen.units[index].state == :flake { nitrogen.change(index, :ammonia) }
-    if nitrogen.units[index].state == :ammonia and form != :ammonia {
-      nitrogen.change(index, :nitrite)
-    }
-
-    if nitrogen.units[index].state == :nitrite and form != :nitrite {
-      nitrogen.change(index, :nitrate)
-    }
-  }
-
+  hurry_to(form, edit nitrogen)
   for _ in 0..10 { fish.look_around(nitrogen.units, Layout.bare()) }
   expect fish.is_gasping() == gasps
 }
+
+// ## Plants
 
 test "each unit in a plant settles at a place of its own, in the lowest leaves first" {
   tank = established.tank()
@@ -159,18 +223,6 @@ test "each unit in a plant settles at a place of its own, in the lowest leaves f
     expect (at - leaf.base).length() < leaf.span.length()
     expect places.count((_, other) => other == at) == 1
   }
-}
-
-// A fully grown plant at each of these places. The species take turns.
-pub fn planted_at(places: [F32], filter: Filter) -> Tank {
-  var layout = Layout { gravel: Gravel.banked(), filter }, nitrogen = Ledger()
-  for plot, x in places {
-    expect layout.garden.plant(x, layout.gravel)
-    for _ in 0..12 { established.add_nitrate(edit nitrogen, vec2(x, 20)) }
-    layout.garden.take_up_all(plot, edit nitrogen)
-  }
-
-  Tank(layout, percent: 100, nitrogen: nitrogen)
 }
 
 test "a plant by the wall keeps its leaves inside the glass" {
@@ -190,6 +242,8 @@ test "a heap of gravel lifts the filter and the plants that it reaches" {
   expect stale_cells(tank).is_empty()
 }
 
+// ## Surfaces and their bacteria
+
 test "scrubbing the gravel clears it there, and nowhere else" {
   var tank = Tank(Layout { ..Layout.bare(), gravel: Gravel.banked() }, percent: 100)
   before = tank.biofilm.population(:nitrite_eaters)
@@ -198,40 +252,30 @@ test "scrubbing the gravel clears it there, and nowhere else" {
   expect tank.biofilm.population(:nitrite_eaters) == before - 4 * 50
 }
 
-fn on_leaves(tank: Tank) -> Int {
-  tank.biofilm.patches
-    .filter(colony => colony.surface == :leaf)
-    .sum(colony => colony.population(:ammonia_eaters))
-}
-
 test "scrubbing along a plant that leans in the current wipes off its bacteria" {
   var tank = planted_at([55, 22], Filter { left: 3, top: 2 })
   tank.cut(0, 0)
   run_for(edit tank, 10)
   stem = tank.layout.garden.plots[1] else panic("it's planted")
-  expect on_leaves(tank) > 500 and (stem.tip().x - stem.root().x).abs() > 4
+  expect bacteria_on(:leaf, tank).ammonia > 500 and (stem.tip().x - stem.root().x).abs() > 4
 
-  before = on_leaves(tank)
+  before = bacteria_on(:leaf, tank).ammonia
   tank.scrub_near(stem.tip(), 3)
-  expect before * 3 / 4 < on_leaves(tank) < before
+  expect before * 3 / 4 < bacteria_on(:leaf, tank).ammonia < before
 
   for joint in copy stem.joints { tank.scrub_near(joint, 3) }
-  expect on_leaves(tank) == 0
-}
-
-fn in_sponge(tank: Tank) -> Int {
-  tank.biofilm.patches[cell_count..].sum(colony => colony.population(:ammonia_eaters))
+  expect bacteria_on(:leaf, tank).ammonia == 0
 }
 
 test "the filter keeps its bacteria when it's moved, and loses them where it's scrubbed" {
   var tank = Tank(Layout.bare(), percent: 10)
   tank.move_filter(vec2(40, 15))
   tank.scrub_near(vec2(6, 12), 8)
-  expect in_sponge(tank) == 84 * 60
+  expect bacteria_on(:sponge, tank).ammonia == 84 * 60
 
   // This reaches the four cells around one corner.
   tank.scrub_near(vec2(40, 15), 1)
-  expect in_sponge(tank) == 80 * 60
+  expect bacteria_on(:sponge, tank).ammonia == 80 * 60
 }
 
 test "gravel is a surface from when it's poured until it's dug up" {
@@ -241,40 +285,6 @@ test "gravel is a surface from when it's poured until it's dug up" {
 
   tank.dig_gravel(30)
   expect tank.biofilm.patches[grid.cell(30, 34)].surface == :open_water
-}
-
-// What the water in a cell touches, worked out afresh from where everything stands.
-fn touched_in(layout: Layout, column: Int, row: Int) -> Surface {
-  (across, down) = (column - layout.filter.left, row - layout.filter.top)
-  if 0 <= across < 7 and 4 <= down < 16 { return :sponge }
-  if row + layout.gravel.heights[column] >= 36 { return :gravel }
-  for plot in layout.garden.plots {
-    stem = plot else continue
-    (root, half_width) = (stem.root(), stem.species.leaf_length * 0.6)
-    is_beside = F32(column + 1) > root.x - half_width and F32(column) <= root.x + half_width
-    if is_beside and F32(row + 1) > root.y - stem.height() { return :leaf }
-  }
-
-  if column is 0 | 63 or row == 35 { :glass } else { :open_water }
-}
-
-fn recorded_in(tank: Tank, cell: Int) -> Surface {
-  tank.biofilm.patches[tank.contacts[cell]].surface
-}
-
-// The cells in which the bacteria's record of the surfaces differs from what's there.
-fn stale_cells(tank: Tank) -> List<Int> {
-  List.filled_by(cell_count, cell => cell).filter(cell => {
-    recorded_in(tank, cell) != touched_in(tank.layout, cell % 64, cell / 64)
-  })
-}
-
-// The record may lack a plant's newest growth, and nothing else.
-pub fn expect_real_surfaces(tank: Tank) {
-  for cell in stale_cells(tank) {
-    expect touched_in(tank.layout, cell % 64, cell / 64) == :leaf
-    expect recorded_in(tank, cell) == if cell % 64 is 0 | 63 { :glass } else { :open_water }
-  }
 }
 
 test "pruning takes away a plant's surface and its bacteria at once" {
@@ -313,17 +323,4 @@ test "a plant's new growth becomes a surface within a second" {
   }
 
   expect grown.size > 0
-}
-
-pub fn with_bacteria(tank: Tank, ammonia_eaters: Int, nitrite_eaters: Int) -> Tank {
-  Tank { ..tank, biofilm: biofilm.restocked(tank.biofilm, ammonia_eaters, nitrite_eaters) }
-}
-
-pub fn with_gasping(tank: Tank, numbers: [Int]) -> Tank {
-  Tank { ..tank, school: school.gasping_only(tank.school, numbers) }
-}
-
-// In clean water, a fish goes on gasping for some ten seconds, so one with 1 health left dies.
-pub fn with_ailing(tank: Tank, number: Size, health: Int) -> Tank {
-  Tank { ..tank, school: school.ailing(tank.school, number, health) }
 }
