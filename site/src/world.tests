@@ -11,17 +11,144 @@ import ./tank/gravel { Gravel }
 import ./tank/school { Census }
 import ./tank/tank { bacteria_in, bacteria_on, expect_real_surfaces, grow_plants, with_ailing }
 
+// ## Worlds to start from
+
+// This is much quicker to make than the opening tank. It has gravel, grown plants and nitrate.
+pub fn small_world() -> World {
+  var layout = Layout { ..Layout.bare(), gravel: Gravel.banked() }
+  var nitrogen = grow_plants(edit layout, [1, 30, 32, 63], flakes: 6)
+  for k in 0..16 {
+    established.add_nitrate(edit nitrogen, vec2(F32(k * 4), F32(k * 2)))
+  }
+
+  World { tank: Tank(layout, percent: 100, nitrogen: nitrogen), sitter: Sitter(is_on_duty: false) }
+}
+
+pub fn emptied(fish: Int) -> World {
+  var world = World.established()
+  world.obey(:start_empty)
+  for _ in 0..fish { world.obey(:add_fish) }
+  world
+}
+
+pub fn unattended_for(seconds: F32) -> World {
+  var world = World.established()
+  world.obey(:hire_sitter(false))
+  world.advance(seconds, 1)
+  world
+}
+
+// ## Doing things to a world
+
+pub fn tap(edit world: World, tool: Tool, at: Vec2) {
+  for order in [Order.pick_up(tool), :press(at), :release] { world.obey(order) }
+}
+
+pub fn tap_unit(edit world: World, unit: Unit) {
+  tap(edit world, :follow, follower.drawn_at(unit, world.lag()))
+}
+
+pub fn feed_pinch(edit world: World, column: F32 = 30) {
+  world.obey(:press(vec2(column, 10)))
+  world.obey(:release)
+}
+
+pub fn net_every_fish(edit world: World) {
+  for fish in copy world.tank.school.members { tap(edit world, :net, fish.at) }
+}
+
+// The next three set up what no order can, such as one flake at just one place.
+pub fn reach_into(edit world: World) -> edit Tank { world.tank }
+
+pub fn ring_newest(edit world: World) { world.follower = follower.newest(world.tank) }
+
+pub fn make_ail(edit world: World, number: Size, health: Int) {
+  world.tank = with_ailing(world.tank, number, health)
+}
+
+// ## Letting time pass
+
+pub fn run_step(edit world: World) { world.step() }
+
 // Runs the world, reads it at every step, and lists the verdicts in the order that they come up.
-fn verdicts_over(edit world: World, seconds: Int) -> List<Verdict> {
+pub fn verdicts_over(edit world: World, seconds: Int) -> List<Verdict> {
   var seen = List<Verdict>()
   for _ in 0..seconds * steps_per_second {
-    world.step()
+    run_step(edit world)
     verdict = Reading(world.tank).verdict
     if not seen.has(verdict) { seen.push(verdict) }
   }
 
   seen
 }
+
+// Runs up to the step in which the sitter feeds, and returns the world as it was just before that.
+pub fn run_through_meal(edit world: World) -> World {
+  for _ in 0..120 * steps_per_second {
+    before = copy world
+    run_step(edit world)
+    if world.tank.ledger.fed > before.tank.ledger.fed { return before }
+  }
+
+  panic("the sitter has stopped feeding")
+}
+
+// ## Reading a world
+
+pub const too_few = "There are too few bacteria. Feed lightly while they grow."
+pub const gathered = "Waste has gathered in one place. Stir it, or change the water."
+pub const ready = "The tank is ready for fish. Add a few at a time."
+pub const keeping_up = "The bacteria are keeping up."
+
+pub fn advice(world: World) -> Text { Reading(world.tank).verdict.advice }
+
+pub fn is_any_gasping(world: World) -> Bool { world.tank.school.gasping() > 0 }
+
+pub fn ringed(world: World) -> Follower { world.follower else panic("nothing has the ring") }
+
+pub fn story(world: World) -> List<Text> { ringed(world).story.map(chapter => chapter.text) }
+
+pub fn without_hand(world: World) -> World { World { ..world, hand: Hand() } }
+
+// The tank has no lid.
+fn is_within_glass(at: Vec2) -> Bool { 0 <= at.x <= grid.width and at.y <= grid.depth }
+
+pub fn expect_in_order(tank: Tank) {
+  for unit in tank.ledger.units {
+    expect unit.cell == grid.cell_at(unit.at) and is_within_glass(unit.at)
+    if unit.is_dissolved() { expect unit.at.y >= tank.siphon.level }
+    if unit.state is :swallowed(id) {
+      expect tank.school.members.any(
+        fish => fish.id == id and fish.is_living() and (unit.at - fish.at).length() < 3
+      )
+    }
+  }
+
+  for plot in tank.layout.garden.plots {
+    stem = plot else continue
+    expect stem.joints[1..].all(is_within_glass)
+    expect stem.leaves.all(leaf => is_within_glass(leaf.base + leaf.span))
+  }
+
+  // Each plant is exactly as large as the units that it holds.
+  for plot, stem in tank.layout.garden.plots {
+    ranks = tank.ledger.units.filter_map(unit => match unit.state {
+      :leaf(holder, rank) if holder == plot => rank
+      else => none
+    })
+
+    expect ranks.sorted() == List.filled_by(stem?.units else 0, rank => rank)
+  }
+
+  expect_real_surfaces(tank)
+  for fish in tank.school.members {
+    expect 0 < fish.at.x < grid.width and 0 < fish.at.y < grid.depth
+  }
+
+  expect tank.current.velocity_at(vec2(32, 12)).length() < 100
+}
+
+// ## The cycle
 
 test "left to the sitter, the tank stays healthy and planted for five minutes" {
   set_time_limit(240s)
@@ -101,44 +228,6 @@ fn random_order(edit rng: random.Rng) -> Order {
   }
 }
 
-// The tank has no lid.
-fn is_within_glass(at: Vec2) -> Bool { 0 <= at.x <= grid.width and at.y <= grid.depth }
-
-fn expect_in_order(tank: Tank) {
-  for unit in tank.ledger.units {
-    expect unit.cell == grid.cell_at(unit.at) and is_within_glass(unit.at)
-    if unit.is_dissolved() { expect unit.at.y >= tank.siphon.level }
-    if unit.state is :swallowed(id) {
-      expect tank.school.members.any(
-        fish => fish.id == id and fish.is_living() and (unit.at - fish.at).length() < 3
-      )
-    }
-  }
-
-  for plot in tank.layout.garden.plots {
-    stem = plot else continue
-    expect stem.joints[1..].all(is_within_glass)
-    expect stem.leaves.all(leaf => is_within_glass(leaf.base + leaf.span))
-  }
-
-  // Each plant is exactly as large as the units that it holds.
-  for plot, stem in tank.layout.garden.plots {
-    ranks = tank.ledger.units.filter_map(unit => match unit.state {
-      :leaf(holder, rank) if holder == plot => rank
-      else => none
-    })
-
-    expect ranks.sorted() == List.filled_by(stem?.units else 0, rank => rank)
-  }
-
-  expect_real_surfaces(tank)
-  for fish in tank.school.members {
-    expect 0 < fish.at.x < grid.width and 0 < fish.at.y < grid.depth
-  }
-
-  expect tank.current.velocity_at(vec2(32, 12)).length() < 100
-}
-
 test "whatever the keeper does, everything stays in the water, and each plant matches its units" {
   set_time_limit(8m)
   var world = World.established(), rng = random.new(each(0..4))
@@ -175,17 +264,6 @@ fn orders_for(move: Move) -> List<Order> {
     :start_empty => [:start_empty]
     :hire_sitter => [:hire_sitter(true)]
   }
-}
-
-// This is much quicker to make than the opening tank. It has gravel, grown plants and nitrate.
-fn small_world() -> World {
-  var layout = Layout { ..Layout.bare(), gravel: Gravel.banked() }
-  var nitrogen = grow_plants(edit layout, [1, 30, 32, 63], flakes: 6)
-  for k in 0..16 {
-    established.add_nitrate(edit nitrogen, vec2(F32(k * 4), F32(k * 2)))
-  }
-
-  World { tank: Tank(layout, percent: 100, nitrogen: nitrogen), sitter: Sitter(is_on_duty: false) }
 }
 
 test "everything is in order after any drag or button, and in the time that follows" (
@@ -240,22 +318,11 @@ test "nothing that was done to the old tank shows in an empty one" (moves: Moves
 
   var fresh = World { tank: Tank(Layout.bare(), fish: 0), sitter: Sitter(is_on_duty: false) }
   fresh.advance(2, 1)
-  is_fresh = World { ..world, hand: Hand() } == fresh
+  is_fresh = without_hand(world) == fresh
   expect is_fresh
 }
 
 // ## The advice
-
-const too_few = "There are too few bacteria. Feed lightly while they grow."
-const gathered = "Waste has gathered in one place. Stir it, or change the water."
-const keeping_up = "The bacteria are keeping up."
-
-fn advice(world: World) -> Text { Reading(world.tank).verdict.advice }
-
-fn feed_pinch(edit world: World, column: F32 = 30) {
-  world.obey(:press(vec2(column, 10)))
-  world.obey(:release)
-}
 
 test "a scrubbed tank has too few bacteria, until its ammonia is high" {
   set_time_limit(120s)
@@ -340,15 +407,13 @@ test "too few bacteria, or a stopped pump, are mentioned before gathered waste i
 
 // ## The sitter's meals
 
-fn is_any_gasping(world: World) -> Bool { world.tank.school.gasping() > 0 }
-
 test "after overfeeding, the sitter feeds nothing while fish gasp, and feeds again once they stop" {
   set_time_limit(240s)
   var world = World.established(), has_gasped = false, later_meals = 0
   world.obey(:overfeed)
   for _ in 0..180 * steps_per_second {
     (fed, was_gasping) = (world.tank.ledger.fed, is_any_gasping(world))
-    world.step()
+    run_step(edit world)
     if was_gasping or is_any_gasping(world) {
       expect world.tank.ledger.fed == fed
       (has_gasped, later_meals) = (true, 0)
@@ -408,7 +473,7 @@ test "however long Feed is held, the sitter's meal comes in the 16th second afte
   }
 
   // With no fish to gasp, the meal isn't skipped.
-  for fish in copy world.tank.school.members { tap(edit world, :net, fish.at) }
+  net_every_fish(edit world)
   waited = run_through_meal(edit world).tank.steps - last_flake
   expect 15 * steps_per_second <= waited < 16 * steps_per_second
 }
@@ -417,13 +482,13 @@ test "however long Feed is held, the sitter's meal comes in the 16th second afte
 test "the sitter gives no meal while Feed is held over a full tank, even once there's room" {
   var world = small_world()
   for _ in 0..4 { world.obey(:overfeed) }
-  for fish in copy world.tank.school.members { tap(edit world, :net, fish.at) }
+  net_every_fish(edit world)
   for order in [Order.hire_sitter(true), :pick_up(:feed), :press(vec2(30, 10))] {
     world.obey(order)
   }
 
   fed = world.tank.ledger.fed
-  world.tank.cut(0, 0)
+  reach_into(edit world).cut(0, 0)
   world.advance(0.1, 1)
   expect world.tank.ledger.has_room_for_flake() and world.tank.ledger.fed == fed
 }
@@ -432,7 +497,7 @@ test "the keeper can feed and overfeed while fish gasp" {
   set_time_limit(120s)
   var world = World.established()
   world.obey(:overfeed)
-  while not is_any_gasping(world) and world.tank.time() < 120 { world.step() }
+  while not is_any_gasping(world) and world.tank.time() < 120 { run_step(edit world) }
   expect is_any_gasping(world)
 
   fed = world.tank.ledger.fed
@@ -451,18 +516,6 @@ test "under the sitter, a scrubbed tank is still said to have high ammonia, and 
 }
 
 // ## The ring
-
-fn tap(edit world: World, tool: Tool, at: Vec2) {
-  for order in [Order.pick_up(tool), :press(at), :release] { world.obey(order) }
-}
-
-fn tap_unit(edit world: World, unit: Unit) {
-  tap(edit world, :follow, follower.drawn_at(unit, world.lag()))
-}
-
-fn ringed(world: World) -> Follower { world.follower else panic("nothing has the ring") }
-
-fn story(world: World) -> List<Text> { ringed(world).story.map(chapter => chapter.text) }
 
 fn without_plants() -> World {
   var world = World.established()
@@ -490,24 +543,13 @@ fn expect_ring_to_stay(edit world: World, seconds: Int) -> Int {
   for _ in 0..seconds * steps_per_second {
     told = story(world)
     if told.last() is "Built into a leaf" | "Gone with the old water" { break }
-    world.step()
+    run_step(edit world)
     expect ringed(world).latest.id == id and story(world)[..told.size] == told
     quiet_steps = if story(world) == told { quiet_steps + 1 } else { 0 }
     longest = max(longest, quiet_steps)
   }
 
   longest / steps_per_second
-}
-
-// Runs up to the step in which the sitter feeds, and returns the world as it was just before that.
-fn run_through_meal(edit world: World) -> World {
-  for _ in 0..120 * steps_per_second {
-    before = copy world
-    world.step()
-    if world.tank.ledger.fed > before.tank.ledger.fed { return before }
-  }
-
-  panic("the sitter has stopped feeding")
 }
 
 fn is_on_newest_meal(world: World) -> Bool {
@@ -537,7 +579,7 @@ test "a chosen leaf is said to be pruned away for 12 seconds, and then a meal st
   pick(edit world, :leaf)
   tap(edit world, :prune, ringed(world).latest.at)
   for _ in 0..12 * steps_per_second + 1 {
-    world.step()
+    run_step(edit world)
     expect story(world) == ["In a leaf", "Pruned away"]
   }
 
@@ -555,7 +597,7 @@ test "a chosen leaf gets those 12 seconds even if it's pruned just as a meal wou
 
   tap(edit world, :prune, ringed(world).latest.at)
   for _ in 0..12 * steps_per_second + 1 {
-    world.step()
+    run_step(edit world)
     expect story(world) == ["In a leaf", "Pruned away"]
   }
 }
@@ -578,7 +620,7 @@ test "a unit that the sitter ringed is given up after two minutes with no news, 
     pick(edit world, :nitrate)
     while not ringed(world).has_left and world.tank.time() < 600 {
       world.obey(:change_water)
-      world.step()
+      run_step(edit world)
     }
 
     world.advance(13, 1)
@@ -588,7 +630,7 @@ test "a unit that the sitter ringed is given up after two minutes with no news, 
   expect is_on_newest_meal(world)
   for _ in 0..600 * steps_per_second {
     (fed, before) = (world.tank.ledger.fed, ringed(world))
-    world.step()
+    run_step(edit world)
 
     // A story keeps time in whole seconds.
     if world.tank.ledger.fed > fed and quiet_steps >= 121 * steps_per_second {
@@ -634,13 +676,6 @@ test "in a paused tank, a tap in the middle of a speck rings it, whenever in a s
 
 // ## Stocking
 
-fn emptied(fish: Int) -> World {
-  var world = World.established()
-  world.obey(:start_empty)
-  for _ in 0..fish { world.obey(:add_fish) }
-  world
-}
-
 test "the opening tank has six fish and an empty one has none, and neither takes more than 18" {
   (start, count) = each((World.established(), 6), (emptied(0), 0))
   var world = copy start
@@ -680,7 +715,7 @@ fn meal_of(world: World, fish: Fish) -> List<Unit> {
 // Runs until three fish hold food, and rings a unit in the one that came first, which it returns.
 fn ring_a_meal(edit world: World) -> Fish {
   for _ in 0..60 * steps_per_second {
-    world.step()
+    run_step(edit world)
     holders = world.tank.school.members.filter(fish => meal_of(world, fish).size > 5)
     if holders.size < 3 { continue }
     tap_unit(edit world, meal_of(world, holders[0])[0])
@@ -712,7 +747,7 @@ test "a netted fish leaves its meal where it was, with the ring, and the others 
   world.advance(1, 1)
   expect_in_order(world.tank)
 
-  for fish in copy world.tank.school.members { tap(edit world, :net, fish.at) }
+  net_every_fish(edit world)
   expect world.tank.school.members.is_empty()
   world.advance(60, 1)
   expect_in_order(world.tank)
@@ -720,9 +755,9 @@ test "a netted fish leaves its meal where it was, with the ring, and the others 
 
 test "a dropped meal sinks and rots, unless another fish eats it" {
   var world = emptied(fish: 1)
-  world.tank.sprinkle(world.tank.school.members[0].at.x, 1, 0)
-  world.follower = follower.newest(world.tank)
-  while story(world).size == 1 and world.tank.time() < 20 { world.step() }
+  reach_into(edit world).sprinkle(world.tank.school.members[0].at.x, 1, 0)
+  ring_newest(edit world)
+  while story(world).size == 1 and world.tank.time() < 20 { run_step(edit world) }
   world.obey(:run_pump(false))
   dropped_at = world.tank.school.members[0].at
   tap(edit world, :net, dropped_at)
@@ -745,11 +780,9 @@ test "a press of the net with no fish in reach changes nothing" {
   _ = ring_a_meal(edit world)
   before = copy world
   tap(edit world, :net, vec2(1, 35))
-  is_same = World { ..world, hand: before.hand } == before
+  is_same = without_hand(world) == without_hand(before)
   expect is_same
 }
-
-const ready = "The tank is ready for fish. Add a few at a time."
 
 test "the sitter gets an empty tank ready within ten minutes, and three fish then live in it" {
   set_time_limit(240s)
@@ -757,7 +790,7 @@ test "the sitter gets an empty tank ready within ten minutes, and three fish the
   world.obey(:hire_sitter(true))
   expect bacteria_in(world.tank) == Eaters { ammonia: 0, nitrite: 0 }
   expect not verdicts_over(edit world, 60).has(:ready_for_fish) and advice(world) == too_few
-  while advice(world) != ready and world.tank.time() < 600 { world.step() }
+  while advice(world) != ready and world.tank.time() < 600 { run_step(edit world) }
   expect 120 < world.tank.time() < 600 and world.tank.school.arrived == 0
 
   for _ in 0..3 { world.obey(:add_fish) }
@@ -770,7 +803,7 @@ test "a sound tank whose only fish is dead is ready for more" {
   var world = World.established()
   for fish in copy world.tank.school.members[1..] { tap(edit world, :net, fish.at) }
   expect advice(world) == keeping_up
-  world.tank = with_ailing(world.tank, 0, 1)
+  make_ail(edit world, 0, health: 1)
   expect advice(world) == gathered
   world.advance(2, 1)
   expect world.tank.school.members.size == 1 and advice(world) == ready
@@ -787,7 +820,7 @@ fn census(world: World) -> Census {
 fn least_health_over(edit world: World, seconds: Int) -> Int {
   var least = 100
   for _ in 0..seconds * steps_per_second {
-    world.step()
+    run_step(edit world)
     for fish in world.tank.school.members { least = min(least, fish.health.points / 60) }
   }
 
@@ -799,7 +832,7 @@ test "a fish that dies drops its meal, floats up, and never eats, gasps or hunge
   var world = World.established()
   doomed = ring_a_meal(edit world)
   world.obey(:hire_sitter(false))
-  world.tank = with_ailing(world.tank, doomed.id, 1)
+  make_ail(edit world, doomed.id, health: 1)
   world.advance(1.05, 1)
   expect census(world) == Census { living: 5, died: 1 } and meal_of(world, doomed).is_empty()
   expect story(world) == ["Inside a fish", "Dropped by a fish"]
@@ -823,7 +856,7 @@ test "a fish that dies drops its meal, floats up, and never eats, gasps or hunge
 
 test "a dead fish takes up room until it's netted, and is still counted as having died" {
   var world = emptied(fish: 18)
-  world.tank = with_ailing(world.tank, 4, 1)
+  make_ail(edit world, 4, health: 1)
   world.advance(2, 1)
   world.obey(:add_fish)
   expect census(world) == Census { living: 17, died: 1 }
@@ -884,7 +917,7 @@ test "left to the sitter for ten minutes, no fish is ever weak or hungry" {
   set_time_limit(240s)
   var world = World.established()
   for _ in 0..600 * steps_per_second {
-    world.step()
+    run_step(edit world)
     expect census(world) == Census { living: 6 }
   }
 }
@@ -904,7 +937,7 @@ test "unfed fish grow hungry but keep their health, and each is hungry until it 
   feed_pinch(edit world)
   var eaters = Set<Int>()
   for _ in 0..30 * steps_per_second {
-    world.step()
+    run_step(edit world)
     for fish in world.tank.school.members {
       if not meal_of(world, fish).is_empty() { _ = eaters.add(fish.id) }
       expect fish.health.is_hungry() == not eaters.has(fish.id)
@@ -916,7 +949,7 @@ test "unfed fish grow hungry but keep their health, and each is hungry until it 
 
 test "health goes by the tank's time, so it stands still while that's paused" {
   var world = emptied(fish: 1)
-  world.tank = with_ailing(world.tank, 0, 80)
+  make_ail(edit world, 0, health: 80)
   world.advance(30, 0)
   expect is_any_gasping(world) and world.tank.school.members[0].health.points == 80 * 60
   world.advance(1.005, 4)
@@ -924,13 +957,6 @@ test "health goes by the tank's time, so it stands still while that's paused" {
 }
 
 // ## A new sponge
-
-fn unattended_for(seconds: F32) -> World {
-  var world = World.established()
-  world.obey(:hire_sitter(false))
-  world.advance(seconds, 1)
-  world
-}
 
 test "a new sponge costs the opening tank most of its bacteria, and its fish nothing as yet" {
   var world = World.established()
@@ -999,14 +1025,14 @@ test "a tank that was ready for fish has too few bacteria after a swap, until th
   expect advice(world).starts_with("There's no nitrogen here yet.")
 
   world.obey(:hire_sitter(true))
-  while advice(world) != ready and world.tank.time() < 600 { world.step() }
+  while advice(world) != ready and world.tank.time() < 600 { run_step(edit world) }
   expect advice(world) == ready
   world.obey(:swap_sponge)
   expect advice(world) == too_few
 
   deadline = world.tank.time() + 7 * 60
   while not bacteria_in(world.tank).are_both_over(5000) and world.tank.time() < deadline {
-    world.step()
+    run_step(edit world)
   }
 
   expect bacteria_in(world.tank).are_both_over(5000)
@@ -1019,7 +1045,8 @@ test "bacteria settle on a new sponge just as they do on a scrubbed one" {
   var scrubbed = copy swapped
   swapped.obey(:swap_sponge)
   for k in 0..84 {
-    scrubbed.tank.scrub_near(grid.center_of(scrubbed.tank.layout.filter.sponge_cell(k)), 0.1)
+    reach_into(edit scrubbed)
+      .scrub_near(grid.center_of(scrubbed.tank.layout.filter.sponge_cell(k)), 0.1)
   }
 
   swapped.advance(60, 1)
@@ -1037,10 +1064,10 @@ fn with_a_dirty_filter(column: F32, row: F32) -> World {
   var world = emptied(fish: 0)
   tap(edit world, :filter, vec2(column, row + 2))
   world.obey(:run_pump(false))
-  world.tank.sprinkle(column, 40, 6)
+  reach_into(edit world).sprinkle(column, 40, 6)
   world.advance(6, 1)
   tap(edit world, :filter, vec2(column, row))
-  world.tank.sprinkle(column, 40, 6)
+  reach_into(edit world).sprinkle(column, 40, 6)
   world.advance(6, 1)
   world
 }
@@ -1086,7 +1113,7 @@ test "the ring stays on a flake that's shaken out of the filter, and its story g
     world.tank.ledger.units.first_where(unit => is_stuck(unit, world)) else panic("it's clean")
   tap_unit(edit world, flake)
   world.obey(:swap_sponge)
-  world.step()
+  run_step(edit world)
   expect ringed(world).latest.id == flake.id and story(world) == ["In a flake of food"]
   expect not is_stuck(ringed(world).latest, world)
 
