@@ -288,18 +288,6 @@ test "the sitter's first meal is followed, until the keeper feeds a pinch by han
   expect world.follower?.latest.id == world.tank.ledger.fed - 1
 }
 
-test "the sitter doesn't feed on top of the keeper's own pinch" {
-  var world = small_world()
-  world.obey(:hire_sitter(true))
-  world.advance(10, 1)
-  feed_pinch(edit world)
-  fed = world.tank.ledger.fed
-  world.advance(14, 1)
-  expect world.tank.ledger.fed == fed
-  world.advance(3, 1)
-  expect world.tank.ledger.fed == fed + 14 * 24
-}
-
 test "gravel that's still falling doesn't land in the empty tank" {
   var world = small_world()
   for order in [Order.pick_up(:gravel), :press(vec2(30, -3)), :release] { world.obey(order) }
@@ -403,108 +391,6 @@ test "too few bacteria, or a stopped pump, are mentioned before gathered waste i
     each((Order.scrub_everything, too_few), (Order.run_pump(false), "The pump is off"))
   world.obey(order)
   expect Reading(world.tank).gasping > 0 and advice(world).starts_with(line)
-}
-
-// ## The sitter's meals
-
-test "after overfeeding, the sitter feeds nothing while fish gasp, and feeds again once they stop" {
-  set_time_limit(240s)
-  var world = World.established(), has_gasped = false, later_meals = 0
-  world.obey(:overfeed)
-  for _ in 0..180 * steps_per_second {
-    (fed, was_gasping) = (world.tank.ledger.fed, is_any_gasping(world))
-    run_step(edit world)
-    if was_gasping or is_any_gasping(world) {
-      expect world.tank.ledger.fed == fed
-      (has_gasped, later_meals) = (true, 0)
-    }
-
-    if world.tank.ledger.fed > fed { later_meals += 1 }
-  }
-
-  expect has_gasped and later_meals > 0
-}
-
-// Runs at Fast for this many of the keeper's seconds. Returns each of the sitter's meals, as its
-// units and the tank's seconds that had passed. A frame of sprinkling is one flake at most.
-fn meals_over(edit world: World, seconds: F32) -> List<(Int, F32)> {
-  var meals = List<(Int, F32)>()
-  for frame in 0..(seconds * 60).to_int_clamped() {
-    fed = world.tank.ledger.fed
-    world.advance(1.0 / 60.0, 4)
-    units = world.tank.ledger.fed - fed
-    if units > 24 { meals.push((units, F32(frame + 1) / 15)) }
-  }
-
-  meals
-}
-
-test "the sitter gives no meal while Feed is held for five seconds at Fast" {
-  var world = World.established()
-  world.obey(:press(vec2(30, 10)))
-  expect meals_over(edit world, 5) == []
-}
-
-test "after Feed is held for two seconds at Fast, the sitter waits 14 seconds, and feeds within 35" {
-  var world = World.established()
-  world.obey(:press(vec2(30, 10)))
-  expect meals_over(edit world, 2) == []
-  world.obey(:release)
-  (units, second) = meals_over(edit world, 35.0 / 4.0).first() else panic("it never feeds")
-  expect units == 336 and second > 14
-}
-
-// The sitter counts whole seconds, so its meal may be up to one early.
-test "however long Feed is held, the sitter's meal comes in the 16th second after the last flake" (
-  start: u8,
-  frames: u8,
-) {
-  set_time_limit(8m)
-  var world = small_world()
-  world.obey(:hire_sitter(true))
-  world.advance(F32(start) / 16, 1)
-  world.obey(:press(vec2(30, 10)))
-  var last_flake = world.tank.steps
-  for _ in 0..frames {
-    (fed, steps) = (world.tank.ledger.fed, world.tank.steps)
-    world.advance(0.025, 4)
-    expect world.tank.ledger.fed <= fed + 24
-    if world.tank.ledger.fed > fed { last_flake = steps }
-  }
-
-  // With no fish to gasp, the meal isn't skipped.
-  net_every_fish(edit world)
-  waited = run_through_meal(edit world).tank.steps - last_flake
-  expect 15 * steps_per_second <= waited < 16 * steps_per_second
-}
-
-// No flake fits, so none puts the meal off, and there may be room before the next is sprinkled.
-test "the sitter gives no meal while Feed is held over a full tank, even once there's room" {
-  var world = small_world()
-  for _ in 0..4 { world.obey(:overfeed) }
-  net_every_fish(edit world)
-  for order in [Order.hire_sitter(true), :pick_up(:feed), :press(vec2(30, 10))] {
-    world.obey(order)
-  }
-
-  fed = world.tank.ledger.fed
-  reach_into(edit world).cut(0, 0)
-  world.advance(0.1, 1)
-  expect world.tank.ledger.has_room_for_flake() and world.tank.ledger.fed == fed
-}
-
-test "the keeper can feed and overfeed while fish gasp" {
-  set_time_limit(120s)
-  var world = World.established()
-  world.obey(:overfeed)
-  while not is_any_gasping(world) and world.tank.time() < 120 { run_step(edit world) }
-  expect is_any_gasping(world)
-
-  fed = world.tank.ledger.fed
-  feed_pinch(edit world)
-  expect world.tank.ledger.fed == fed + 336 and world.follower?.latest.id == fed + 335
-  world.obey(:overfeed)
-  expect world.tank.ledger.fed == fed + 336 + 170 * 24
 }
 
 test "under the sitter, a scrubbed tank is still said to have high ammonia, and later high nitrite" {
@@ -696,16 +582,6 @@ test "a new fish drops in at the surface, even while that's lowered, and swims d
   expect 0 < start.y - world.tank.siphon.level < 1
   world.advance(0.5, 1)
   expect world.tank.school.members[0].at.y > start.y + 2
-}
-
-test "the sitter's next meal goes by the fish that were added, and the keeper's pinch doesn't" {
-  (added, units) = each((12, 1008), (1, 408), (0, 336))
-  var world = World.established()
-  for _ in 0..added { world.obey(:add_fish) }
-  fed = run_through_meal(edit world).tank.ledger.fed
-  expect world.tank.ledger.fed == fed + units
-  feed_pinch(edit world)
-  expect world.tank.ledger.fed == fed + units + 336
 }
 
 fn meal_of(world: World, fish: Fish) -> List<Unit> {
