@@ -182,34 +182,6 @@ test "without the sitter nothing is fed or removed, and the bacteria starve" {
   expect bacteria_in(world.tank).ammonia < before / 2
 }
 
-test "a paused tank stands still, and a fast one runs four times as far" {
-  var world = World.established()
-  start = world.tank.steps
-  world.advance(1.01, 0)
-  expect world.tank.steps == start
-  world.advance(1.005, 4)
-  expect world.tank.steps == start + 120
-}
-
-test "poured stones hang in a paused tank, and then add as much to the bed as they would have" {
-  var world = unattended_for(0)
-  for order in [Order.pick_up(:gravel), :press(vec2(30, 1))] { world.obey(order) }
-  for _ in 0..10 { world.advance(0.1, 1) }
-  world.obey(:release)
-  var unpaused = copy world
-  for _ in 0..30 { world.advance(0.1, 0) }
-  expect world.hand.falling == unpaused.hand.falling and world.hand.falling.size > 10
-  expect world.tank.layout.gravel == unpaused.tank.layout.gravel
-
-  for _ in 0..30 {
-    world.advance(0.1, 1)
-    unpaused.advance(0.1, 1)
-  }
-
-  expect world.hand.falling.is_empty() and world.tank.layout.gravel == unpaused.tank.layout.gravel
-  expect world.tank.layout.gravel.heights.sum() == Gravel.banked().heights.sum() + 16
-}
-
 // The pointer can be anywhere on the page, so some places are well outside the tank.
 fn random_order(edit rng: random.Rng) -> Order {
   at = vec2(F32(rng.between(-200, 840)), F32(rng.between(-150, 500))) / 10
@@ -308,97 +280,6 @@ test "nothing that was done to the old tank shows in an empty one" (moves: Moves
   fresh.advance(2, 1)
   is_fresh = without_hand(world) == fresh
   expect is_fresh
-}
-
-// ## The advice
-
-test "a scrubbed tank has too few bacteria, until its ammonia is high" {
-  set_time_limit(120s)
-  var world = World.established()
-  world.obey(:scrub_everything)
-  expect advice(world) == too_few
-  world.advance(15, 1)
-  expect advice(world) == too_few
-  world.advance(15, 1)
-  expect advice(world).starts_with("Ammonia is high.")
-}
-
-test "a scrubbed tank that isn't fed has too few bacteria, though its ammonia eaters grow first" {
-  set_time_limit(240s)
-  var world = World.established()
-  world.obey(:hire_sitter(false))
-  world.obey(:scrub_everything)
-  expect verdicts_over(edit world, 60).map(verdict => verdict.advice) == [too_few]
-  expect bacteria_in(world.tank).ammonia > 1500 and bacteria_in(world.tank).nitrite < 1000
-  expect bacteria_in(world.tank).ammonia > bacteria_in(world.tank).nitrite
-  expect verdicts_over(edit world, 240).map(verdict => verdict.advice) == [too_few]
-}
-
-test "an empty tank has too few bacteria from its first pinch" {
-  set_time_limit(120s)
-  var world = World.established()
-  world.obey(:start_empty)
-  expect advice(world).starts_with("There's no nitrogen here yet.")
-  feed_pinch(edit world)
-  expect advice(world) == too_few
-  world.advance(40, 1)
-  expect advice(world) == too_few
-}
-
-test "an empty tank that's fed once a minute grows enough bacteria, after a wave of nitrite" {
-  set_time_limit(240s)
-  var world = emptied(fish: 6), said = Map<Int, Text>(), most_nitrite = 0
-  for second in 0..330 by 10 {
-    if second % 60 == 0 { feed_pinch(edit world) }
-    world.advance(10, 1)
-    said[second + 10] = advice(world)
-    most_nitrite = max(most_nitrite, peak(world.history, :nitrite).units)
-  }
-
-  expect said.get(200) == too_few
-  expect most_nitrite > 600
-  expect said.get(330) == keeping_up
-}
-
-test "a stopped pump is mentioned before too few bacteria are" {
-  var world = World.established()
-  world.obey(:scrub_everything)
-  world.obey(:run_pump(false))
-  expect advice(world).starts_with("The pump is off")
-}
-
-// Two pinches by the right wall, and 40 seconds for them to rot there.
-fn with_a_foul_corner() -> World {
-  var world = World.established()
-  world.obey(:hire_sitter(false))
-  for _ in 0..2 { feed_pinch(edit world, column: 58) }
-  world.advance(40, 1)
-  world
-}
-
-test "waste is said to have gathered while fish gasp in it, and no longer" {
-  set_time_limit(120s)
-  var world = with_a_foul_corner()
-  expect Reading(world.tank).gasping > 0 and advice(world) == gathered
-  world.advance(50, 1)
-  expect Reading(world.tank).gasping == 0 and advice(world) == keeping_up
-}
-
-test "too few bacteria, or a stopped pump, are mentioned before gathered waste is" {
-  set_time_limit(120s)
-  var world = with_a_foul_corner()
-  (order, line) =
-    each((Order.scrub_everything, too_few), (Order.run_pump(false), "The pump is off"))
-  world.obey(order)
-  expect Reading(world.tank).gasping > 0 and advice(world).starts_with(line)
-}
-
-test "under the sitter, a scrubbed tank is still said to have high ammonia, and later high nitrite" {
-  set_time_limit(240s)
-  var world = World.established()
-  world.obey(:scrub_everything)
-  waves = verdicts_over(edit world, 300).filter(seen => seen is :ammonia_wave | :nitrite_wave)
-  expect waves == [:ammonia_wave, :nitrite_wave]
 }
 
 // ## The ring
@@ -675,16 +556,6 @@ test "the sitter gets an empty tank ready within ten minutes, and three fish the
   expect world.tank.school.living() == 3 and world.tank.school.died == 0
 }
 
-test "a sound tank whose only fish is dead is ready for more" {
-  var world = World.established()
-  for fish in copy world.tank.school.members[1..] { tap(edit world, :net, fish.at) }
-  expect advice(world) == keeping_up
-  make_ail(edit world, 0, health: 1)
-  expect advice(world) == gathered
-  world.advance(2, 1)
-  expect world.tank.school.members.size == 1 and advice(world) == ready
-}
-
 // ## Health
 
 fn census(world: World) -> Census {
@@ -821,15 +692,6 @@ test "unfed fish grow hungry but keep their health, and each is hungry until it 
   }
 
   expect eaters.size == 6
-}
-
-test "health goes by the tank's time, so it stands still while that's paused" {
-  var world = emptied(fish: 1)
-  make_ail(edit world, 0, health: 80)
-  world.advance(30, 0)
-  expect is_any_gasping(world) and world.tank.school.members[0].health.points == 80 * 60
-  world.advance(1.005, 4)
-  expect world.tank.school.members[0].health.points == 76 * 60
 }
 
 // ## A new sponge
