@@ -206,7 +206,7 @@ fn World.press(edit self, at: Vec2) {
   if @hand.tool == :follow { @follower = follower.nearest_to(at, @tank, @lag()) }
   if @tank.ledger.fed > fed_before {
     @follower = follower.newest(@tank, is_chosen: true)
-    @sitter.skip_meal()
+    @sitter.put_off_meal()
   }
 }
 
@@ -232,7 +232,7 @@ pub fn World.advance(edit self, seconds: F32, speed: F32) {
   if speed == 0 { return }
   fed_before = @tank.ledger.fed
   @hand.work(seconds, edit @tank)
-  if @tank.ledger.fed > fed_before { @sitter.skip_meal() }
+  if @tank.ledger.fed > fed_before { @sitter.put_off_meal() }
   @unspent += seconds * speed
   while @unspent >= step_seconds {
     invariant if (old self).is_left_alone() { @is_left_alone() and @has_same_count_as(old self) }

@@ -1,5 +1,6 @@
 // Someone who looks after the tank, so that it stays lively for a person who only watches.
 import shading { random }
+import ../rules/stated
 import ../rules/tally { Tally }
 import ../tank/garden
 import ../tank/tank { Tank }
@@ -19,73 +20,82 @@ pub type Sitter {
   pub readonly clock: Size = 0,
   pub readonly next_meal: Size = 1,
 }
-  claim @next_meal <= @clock + 16
+  claim @next_meal <= @clock + stated.seconds_between_meals
 
 pub fn Sitter.new(is_on_duty: Bool) -> Sitter { Sitter { is_on_duty } }
 
-// The sitter doesn't feed on top of the keeper's own meal.
-pub fn Sitter.skip_meal(edit self) { @next_meal = @clock + feeding_gap }
+// The wait for the next meal starts again from now.
+pub fn Sitter.put_off_meal(edit self) { @next_meal = @clock + feeding_gap }
 
 // Does one second's work.
 pub fn Sitter.tend(edit self, edit tank: Tank, tally: Tally, is_keeper_feeding: Bool) {
   claim tank.continues(old tank) and tank.steps == old tank.steps
   claim @is_on_duty == old @is_on_duty
-  claim @is_on_duty or identical(tank, old tank)
+  claim @clock == old @clock + if @is_on_duty { 1 } else { 0 }
 
-  // The sitter never pulls up a plant.
-  claim tank.layout.garden.has_plants_of(old tank.layout.garden)
-
-  // The sitter never harms the sponge's bacteria.
-  claim tank.biofilm.has_sponge_of(old tank.biofilm)
-
-  // A meal is 7 flakes for every 3 living fish, rounded up, or 5 for none, as far as there's room.
-  spec living = old tank.school.members.count(fish => fish.is_living())
-  spec flakes = if living == 0 { 5 } else { (7 * living + 2) / 3 }
-  claim tank.ledger.fed == old tank.ledger.fed
-    or tank.ledger.fed
-      == old tank.ledger.fed + 24 * min(flakes, (14_000 - old tank.ledger.units.size) / 24)
-
-  // The sitter nets just the fish that have been dead for ten seconds, and adds none.
-  claim tank.school.has_stock_of(old tank.school)
-  claim if @is_on_duty {
-    identical(
-      tank.school.members,
-      (old tank.school.members).filter(
-        fish => fish.is_living() or fish.health.dead_steps < 10 * 30
-      ),
-    )
-  }
-
-  // The sitter never feeds while a fish gasps.
-  spec is_any_gasping = any fish in old tank.school.members { fish.is_gasping() }
-  claim if is_any_gasping { tank.ledger.fed == old tank.ledger.fed }
-
-  // Otherwise a meal is given just when it's due, unless the keeper is feeding, the water is foul
-  // or the tank is full. One that's skipped isn't made up.
+  // Rule: The sitter feeds just when it's due and safe.
   spec is_due = old @is_on_duty and old @clock + 1 >= old @next_meal
   claim (tank.ledger.fed > old tank.ledger.fed)
-    == (is_due
-      and not is_any_gasping
-      and not is_keeper_feeding
-      and tally.of(:ammonia) + tally.of(:nitrite) < 2850
-      and old tank.ledger.has_room_for_flake())
-  claim @clock == old @clock + if @is_on_duty { 1 } else { 0 }
-  claim @next_meal == if is_due { @clock + 16 } else { old @next_meal }
+    == (is_due and not is_keeper_feeding and can_take_a_meal(old tank, tally))
+  claim @next_meal == if is_due { @clock + stated.seconds_between_meals } else { old @next_meal }
+
+  // Rule: A meal fits the fish.
+  claim tank.ledger.fed == old tank.ledger.fed
+    or tank.ledger.fed == old tank.ledger.fed + units_in_a_meal(old tank)
+
+  // Rule: The sitter nets only the dead.
+  claim tank.school.has_stock_of(old tank.school)
+  claim if @is_on_duty { has_netted_the_dead(old tank, tank) }
+
+  // Rule: The sitter never pulls up a plant.
+  claim tank.layout.garden.has_plants_of(old tank.layout.garden)
+
+  // Rule: Only you swap the sponge.
+  claim tank.biofilm.has_sponge_of(old tank.biofilm)
+
+  // Rule: A sitter that's off does nothing.
+  claim @is_on_duty or identical(tank, old tank)
 
   if not @is_on_duty { return }
   @clock += 1
   if @clock >= @next_meal {
-    @skip_meal()
-    is_safe =
-      tally.of(:ammonia) + tally.of(:nitrite) < high_poison * 3 and tank.school.gasping() == 0
-    if is_safe and not is_keeper_feeding {
-      tank.sprinkle(14 + random(@clock) * 38, meal_for(tank.school.living()), 6)
-    }
+    if not is_keeper_feeding { feed_if_safe(edit tank, tally, random(@clock)) }
+    @next_meal = @clock + feeding_gap
   }
 
   tank.net_dead(netting_delay)
   if @clock % pruning_gap == 0 { prune_one(edit tank, random(@clock)) }
-  if @clock % water_gap == 0 and tally.of(:nitrate) > high_nitrate { tank.change_water() }
+  if @clock % water_gap == 0 { change_stale_water(edit tank, tally) }
+}
+
+spec fn can_take_a_meal(tank: Tank, tally: Tally) -> Bool {
+  tally.of(:ammonia) + tally.of(:nitrite) < stated.foul_water
+    and tank.ledger.has_room_for_flake()
+    and every fish in tank.school.members { not fish.is_gasping() }
+}
+
+// README.md's 7 flakes for every 3 living fish, rounded up, or 5 for none. This restates `meal_for`
+// on purpose.
+spec fn units_in_a_meal(tank: Tank) -> Int {
+  living = tank.school.members.count(fish => fish.is_living())
+  tank.units_that_fit(if living == 0 { 5 } else { (7 * living + 2) / 3 })
+}
+
+spec fn has_netted_the_dead(before: Tank, after: Tank) -> Bool {
+  delay = stated.seconds_until_netted * stated.steps_per_second
+  identical(
+    after.school.members,
+    before.school.members.filter(fish => fish.is_living() or fish.health.dead_steps < delay),
+  )
+}
+
+// ## Its jobs
+
+// `choice` runs from 0.0 to 1.0, and picks the place.
+fn feed_if_safe(edit tank: Tank, tally: Tally, choice: F32) {
+  if tally.of(:ammonia) + tally.of(:nitrite) < high_poison * 3 and tank.school.gasping() == 0 {
+    tank.sprinkle(14 + choice * 38, meal_for(tank.school.living()), 6)
+  }
 }
 
 // How many flakes this many living fish get. A tank that has none still has bacteria to feed.
@@ -114,4 +124,8 @@ fn prune_one(edit tank: Tank, choice: F32) {
   if grown.size * 3 <= tank.layout.garden.plots.count(plot => plot is not none) { return }
   (plot, joint) = grown[(choice * F32(grown.size)).to_int_clamped(0, grown.size - 1)]
   tank.cut(plot, joint)
+}
+
+fn change_stale_water(edit tank: Tank, tally: Tally) {
+  if tally.of(:nitrate) > high_nitrate { tank.change_water() }
 }

@@ -45,7 +45,7 @@ test "the sitter feeds a pinch every 16 seconds, counting from the keeper's own"
   expect tank.ledger.fed == 2 * pinch
 
   tend_for(edit sitter, 10, edit tank)
-  sitter.skip_meal()
+  sitter.put_off_meal()
   tend_for(edit sitter, 15, edit tank)
   expect tank.ledger.fed == 2 * pinch
   tend_for(edit sitter, 1, edit tank)

@@ -7,6 +7,7 @@ import ../rules/ledger {
   Ledger, changes_no_form, follows_in_order, loses_no_leaves, loses_only_leaves,
 }
 import ../rules/patch { Kind }
+import ../rules/stated
 import ./current { Current, Pull }
 import ./decay
 import ./drift { step_seconds, steps_per_second }
@@ -90,6 +91,12 @@ pub spec fn Tank.continues(self, before: Tank) -> Bool {
     and @school.continues(before.school, @steps - before.steps)
     and (@steps > before.steps
       or (has_not_grown(before.biofilm, @biofilm) and @ledger.drained == before.ledger.drained))
+}
+
+// How many units it takes when it's offered this many flakes.
+pub spec fn Tank.units_that_fit(self, flakes: Int) -> Int {
+  room = (stated.most_units - @ledger.units.size) / stated.units_per_flake
+  min(flakes, room) * stated.units_per_flake
 }
 
 spec fn conditions_in(tank: Tank) -> Conditions {
@@ -248,7 +255,7 @@ fn survey(edit layout: Layout, edit film: Biofilm) {
 // Drops flakes from above the water, scattered up to `spread` cells to each side of x.
 pub fn Tank.sprinkle(edit self, x: F32, flakes: Size, spread: F32) {
   // Every flake that there's room for is counted.
-  claim @ledger.fed == old @ledger.fed + 24 * min(flakes, (14_000 - old @ledger.units.size) / 24)
+  claim @ledger.fed == old @ledger.fed + (old self).units_that_fit(flakes)
 
   for _ in 0..flakes {
     offset = (@dice.between(-1, 1) + @dice.between(-1, 1)) * spread / 2
