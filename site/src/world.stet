@@ -4,11 +4,14 @@ import ./keeper/follower { Follower }
 import ./keeper/hand { Hand, Tool }
 import ./keeper/sitter { Sitter }
 import ./rules/biofilm { Biofilm }
+import ./rules/stated
 import ./rules/tally { Tally }
 import ./tank/drift { step_seconds, steps_per_second }
 import ./tank/established
 import ./tank/layout { Layout }
 import ./tank/tank { Tank }
+
+part order_rules
 
 pub type Order =
   | pick_up(Tool)
@@ -81,93 +84,27 @@ pub fn World.established() -> World {
   World { tank: established.tank(), sitter: Sitter(is_on_duty: true) }
 }
 
+fn World.empty(tool: Tool) -> World {
+  World { tank: Tank(Layout.bare(), fish: 0), hand: Hand(tool), sitter: Sitter(is_on_duty: false) }
+}
+
+// order_rules.stet spells out each of these rules.
 pub fn World.obey(edit self, order: Order) {
-  // Only Empty tank restarts the count. No other order changes a unit's form or adds bacteria.
-  claim if order != :start_empty {
-    @tank.continues(old @tank) and @tank.steps == old @tank.steps
-  }
+  spec is_same_tank = order != :start_empty
+  claim if not is_same_tank { empty_tank_starts_afresh(self) }
+  claim if is_same_tank { the_count_goes_on(old self, self) }
+  claim if is_same_tank { each_tool_keeps_to_its_job(order, old self, self) }
+  claim if is_same_tank { only_you_stock_the_tank(order, old self, self) }
+  claim if is_same_tank { your_feeding_puts_off_the_sitter(order, old self, self) }
+  claim if is_same_tank { what_you_ring_is_chosen(order, old self, self) }
+  claim fish_come_and_go_without_nitrogen(order, old self, self)
+  claim what_leaves_it_paused_leaves_it_alone(order, old self, self)
 
-  claim if order == :start_empty { @tank.ledger.fed == 0 }
-  claim if order is :start_empty | :scrub_everything { @tank.biofilm.is_bare() }
-
-  // New sponge always swaps the sponge, and no other order does.
+  // Rule: Only you swap the sponge.
   claim if order == :swap_sponge {
     @tank.is_swapped_from(old @tank)
   } else {
     Biofilm.swap_sponge never called
-  }
-
-  // No order does another's job.
-  spec tool = if order is :press(_) | :move_to(_) { some(old @hand.tool) } else { none }
-  claim if order != :start_empty {
-    (@tank.ledger.fed == old @tank.ledger.fed or tool == :feed or order == :overfeed)
-      and (@tank.ledger.pruned == old @tank.ledger.pruned or tool == :prune)
-      and (identical(@tank.siphon, old @tank.siphon) or order == :change_water)
-  }
-
-  // Add a fish adds one if there's room, and a press of the Net takes one at most. Neither adds,
-  // removes or changes any nitrogen, and no other order but Empty tank touches a fish.
-  spec stock = old @tank.school.members.size
-  claim if order == :add_fish {
-    @tank.school.members.size == min(stock + 1, 18)
-      and @tank.school.living() == old @tank.school.living() + @tank.school.members.size - stock
-      and identical(@tank.ledger, old @tank.ledger)
-  } else if order is :press(_) and tool == :net {
-    @tank.school.arrived == old @tank.school.arrived
-      and @tank.school.members.size >= stock - 1
-      and @tank.ledger.keeps_forms_of(old @tank.ledger)
-  } else if order == :start_empty {
-    @tank.school.members.is_empty() and @tank.school.died == 0
-  } else {
-    identical(@tank.school, old @tank.school)
-  }
-
-  // Once the hand has let go, no order that leaves a tank paused changes it or sets a tool to work.
-  // The exception is a catch, which starts the tank.
-  claim if order is :release | :leave { not @hand.is_at_work() }
-  claim if order.is_idle(old @hand.tool) and not old @hand.is_at_work() {
-    not @hand.is_at_work()
-      and identical(@hand.falling, old @hand.falling)
-      and (identical(@tank, old @tank) or @tank.school.members.size < stock)
-  }
-
-  // The keeper can feed whenever there's room, whether or not fish gasp.
-  spec is_pinch = order is :press(_) and tool == :feed
-  claim if order == :overfeed or is_pinch {
-    @tank.ledger.fed > old @tank.ledger.fed or not old @tank.ledger.has_room_for_flake()
-  }
-
-  // Any food that the keeper gives but Overfeed's puts the sitter's meal off for 16 seconds, and
-  // nothing else does.
-  claim if order != :start_empty {
-    @sitter.clock == old @sitter.clock
-      and @sitter.next_meal
-        == if @tank.ledger.fed > old @tank.ledger.fed and order != :overfeed {
-          @sitter.clock + 16
-        } else {
-          old @sitter.next_meal
-        }
-  }
-
-  // Only Follow, a pinch or Empty tank moves the ring, and whatever they ring is chosen. A catch
-  // may add to the story.
-  claim if order == :start_empty {
-    @follower is none
-  } else if order is :press(_) and tool == :follow {
-    @follower?.is_chosen != false
-  } else if is_pinch and @tank.ledger.fed > old @tank.ledger.fed {
-    @follower?.is_chosen == true
-  } else if @tank.school.members.size < old @tank.school.members.size
-      and old @follower is some(earlier) {
-    @follower is some(followed) and followed.continues(earlier)
-  } else {
-    identical(@follower, old @follower)
-  }
-
-  claim @sitter.is_on_duty == match order {
-    :hire_sitter(is_on_duty) => is_on_duty
-    :start_empty => false
-    else => old @sitter.is_on_duty
   }
 
   match order {
@@ -183,11 +120,7 @@ pub fn World.obey(edit self, order: Order) {
     :change_water => @tank.change_water()
     :run_pump(is_running) => @tank.run_pump(is_running)
     :hire_sitter(is_on_duty) => @sitter.is_on_duty = is_on_duty
-    :start_empty => self = World {
-      tank: Tank(Layout.bare(), fish: 0),
-      hand: Hand(@hand.tool),
-      sitter: Sitter(is_on_duty: false),
-    }
+    :start_empty => self = World.empty(@hand.tool)
   }
 }
 
@@ -223,7 +156,7 @@ pub fn World.advance(edit self, seconds: F32, speed: F32) {
   claim if old @hand.is_pressed
       and old @hand.tool == :feed
       and @tank.ledger.fed > old @tank.ledger.fed {
-    @sitter.next_meal >= old @sitter.clock + 16
+    @sitter.next_meal >= old @sitter.clock + stated.seconds_between_meals
   }
 
   // Only the keeper swaps the sponge.
