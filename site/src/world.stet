@@ -1,7 +1,7 @@
 // The tank and whoever looks after it. The page gives it orders and time, and then draws it.
 import shading { Vec2 }
 import ./keeper/follower { Follower }
-import ./keeper/hand { Hand, Tool }
+import ./keeper/hand { Hand, Outcome, Tool }
 import ./keeper/sitter { Sitter }
 import ./rules/biofilm { Biofilm }
 import ./rules/stated
@@ -88,8 +88,11 @@ fn World.empty(tool: Tool) -> World {
   World { tank: Tank(Layout.bare(), fish: 0), hand: Hand(tool), sitter: Sitter(is_on_duty: false) }
 }
 
-// order_rules.stet spells out each of these rules.
-pub fn World.obey(edit self, order: Order) {
+// Returns what came of a press. Any other order gives `:other`.
+pub fn World.obey(edit self, order: Order) -> ignorable Outcome {
+  claim (result == :caught_fish) == (order is :press(_) and lost_a_fish(old self, self))
+
+  // order_rules.stet spells out each of these rules.
   spec is_same_tank = order != :start_empty
   claim if not is_same_tank { empty_tank_starts_afresh(self) }
   claim if is_same_tank { the_count_goes_on(old self, self) }
@@ -109,7 +112,7 @@ pub fn World.obey(edit self, order: Order) {
 
   match order {
     :pick_up(tool) => @hand.pick_up(tool)
-    :press(at) => @press(at)
+    :press(at) => return @press(at)
     :move_to(at) => @hand.move_to(at, edit @tank)
     :release => @hand.release()
     :leave => @hand.leave()
@@ -122,24 +125,29 @@ pub fn World.obey(edit self, order: Order) {
     :hire_sitter(is_on_duty) => @sitter.is_on_duty = is_on_duty
     :start_empty => self = World.empty(@hand.tool)
   }
+
+  :other
 }
 
-// A pinch from the keeper's own hand is the one that gets followed.
-fn World.press(edit self, at: Vec2) {
+// Presses the tool in hand. Follow rings the unit that's there, and Feed rings one of its pinch.
+fn World.press(edit self, at: Vec2) -> Outcome {
   claim @tank.steps == old @tank.steps
 
-  (fed_before, fish_before) = (@tank.ledger.fed, @tank.school.members.size)
-  @hand.press(at, edit @tank)
-
-  // What a netted fish drops may rot or be swallowed again in the very next step.
-  if @tank.school.members.size < fish_before and edit @follower is some(followed) {
-    followed.watch(@tank)
-  }
-
+  outcome = @hand.press(at, edit @tank)
+  @spread_news(outcome)
   if @hand.tool == :follow { @follower = follower.nearest_to(at, @tank, @lag()) }
-  if @tank.ledger.fed > fed_before {
-    @follower = follower.newest(@tank, is_chosen: true)
-    @sitter.put_off_meal()
+  if outcome == :fed { @follower = follower.newest(@tank, is_chosen: true) }
+  outcome
+}
+
+// Tells the sitter and the ring what the hand has just done.
+fn World.spread_news(edit self, outcome: Outcome) {
+  match outcome {
+    // The sitter doesn't feed on top of the keeper's own food.
+    :fed => @sitter.put_off_meal()
+    // What a netted fish drops may rot or be swallowed again in the very next step.
+    :caught_fish => if edit @follower is some(followed) { followed.watch(@tank) }
+    :other => ()
   }
 }
 
@@ -163,9 +171,8 @@ pub fn World.advance(edit self, seconds: F32, speed: F32) {
   claim Biofilm.swap_sponge never called
 
   if speed == 0 { return }
-  fed_before = @tank.ledger.fed
-  @hand.work(seconds, edit @tank)
-  if @tank.ledger.fed > fed_before { @sitter.put_off_meal() }
+  outcome = @hand.work(seconds, edit @tank)
+  @spread_news(outcome)
   @unspent += seconds * speed
   while @unspent >= step_seconds {
     invariant if (old self).is_left_alone() { @is_left_alone() and @has_same_count_as(old self) }
@@ -196,13 +203,11 @@ fn World.step(edit self) {
 
 // This is done once a second. When one unit's story is over, the sitter's next meal starts another.
 fn World.do_rounds(edit self) {
-  (tally, fed_before) = (Tally(@tank.ledger.units), @tank.ledger.fed)
+  tally = Tally(@tank.ledger.units)
   if @history.size > history_seconds { _ = @history.remove(0) }
   @history.push(tally)
-  @sitter.tend(edit @tank, tally, @hand.is_sprinkling())
-  if @tank.ledger.fed > fed_before and @follower?.is_finished(@tank) != false {
-    @follower = follower.newest(@tank)
-  }
+  has_fed = @sitter.tend(edit @tank, tally, @hand.is_sprinkling())
+  if has_fed and @follower?.is_finished(@tank) != false { @follower = follower.newest(@tank) }
 }
 
 // Drawing things this many seconds behind the last step makes them move smoothly between steps.

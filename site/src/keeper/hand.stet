@@ -36,6 +36,9 @@ pub type Hand {
 
 pub data Pebble { at: Vec2, seed: u32 }
 
+// What came of using a tool, as far as that matters to the sitter, the ring or a pause.
+pub type Outcome = fed | caught_fish | other
+
 // No time has passed in the tank. Only the Feed tool adds nitrogen, and only Prune takes any out.
 spec fn is_use_of(tool: Tool, before: Tank, after: Tank) -> Bool {
   after.continues(before)
@@ -54,7 +57,7 @@ pub fn Hand.new(tool: Tool = :feed) -> Hand { Hand { tool } }
 
 pub fn Hand.pick_up(edit self, tool: Tool) { (@tool, @is_pressed) = (tool, false) }
 
-pub fn Hand.press(edit self, at: Vec2, edit tank: Tank) {
+pub fn Hand.press(edit self, at: Vec2, edit tank: Tank) -> ignorable Outcome {
   claim is_use_of(old @tool, old tank, tank)
   claim if @tool == :net {
     tank.school.arrived == old tank.school.arrived
@@ -69,11 +72,13 @@ pub fn Hand.press(edit self, at: Vec2, edit tank: Tank) {
 
   (@at, @is_pressed, @due) = (at, true, 0.3)
   match @tool {
-    :feed => tank.sprinkle(at.x, flakes_per_pinch, 5)
-    :net => tank.net_near(at, @tool.reach)
+    :feed => if tank.sprinkle(at.x, flakes_per_pinch, 5) { return :fed }
+    :net => if tank.net_near(at, @tool.reach) { return :caught_fish }
     :gravel | :dig => for _ in 0..4 { @repeat(at, edit tank) }
     else => @sweep(at, vec2(0, 3), edit tank)
   }
+
+  :other
 }
 
 // A quick drag arrives as one long jump, so the tool is used all along the way.
@@ -108,11 +113,11 @@ fn Hand.sweep(self, at: Vec2, motion: Vec2, edit tank: Tank) {
   }
 }
 
-fn Hand.repeat(edit self, at: Vec2, edit tank: Tank) {
+fn Hand.repeat(edit self, at: Vec2, edit tank: Tank) -> ignorable Outcome {
   claim is_use_of(old @tool, old tank, tank) and identical(tank.school, old tank.school)
 
   match @tool {
-    :feed => tank.sprinkle(at.x, 1, 4)
+    :feed => if tank.sprinkle(at.x, 1, 4) { return :fed }
     :dig => tank.dig_gravel(at.x)
     :gravel => {
       @poured = @poured +% 2
@@ -120,21 +125,24 @@ fn Hand.repeat(edit self, at: Vec2, edit tank: Tank) {
       x = shading.clamp(at.x + scatter.x, 0.5, grid.width - 0.5)
       @falling.push(Pebble { at: vec2(x, at.y + scatter.y), seed: @poured })
     }
-    else => return
+    else => ()
   }
+
+  :other
 }
 
 // The hand works in real time, however fast the tank is running.
-pub fn Hand.work(edit self, seconds: F32, edit tank: Tank) {
+pub fn Hand.work(edit self, seconds: F32, edit tank: Tank) -> ignorable Outcome {
   claim is_use_of(old @tool, old tank, tank)
   claim identical(tank.school, old tank.school)
   claim old @is_pressed
     or (tank.ledger.fed == old tank.ledger.fed and tank.ledger.pruned == old tank.ledger.pruned)
 
+  var outcome = Outcome.other
   if @is_pressed and @at is some(at) {
     @due -= seconds
     while @due <= 0 {
-      @repeat(at, edit tank)
+      if @repeat(at, edit tank) == :fed { outcome = :fed }
       @due += repeat_time
     }
   }
@@ -143,6 +151,8 @@ pub fn Hand.work(edit self, seconds: F32, edit tank: Tank) {
   while @falling.find_where(pebble => pebble.has_landed(tank)) is some(landed) {
     tank.pour_gravel(@falling.remove(landed).at.x)
   }
+
+  outcome
 }
 
 fn Pebble.has_landed(self, tank: Tank) -> Bool { @at.y >= tank.layout.gravel.floor_at(@at.x) }

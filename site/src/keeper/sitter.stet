@@ -27,9 +27,15 @@ pub fn Sitter.new(is_on_duty: Bool) -> Sitter { Sitter { is_on_duty } }
 // The wait for the next meal starts again from now.
 pub fn Sitter.put_off_meal(edit self) { @next_meal = @clock + feeding_gap }
 
-// Does one second's work.
-pub fn Sitter.tend(edit self, edit tank: Tank, tally: Tally, is_keeper_feeding: Bool) {
+// Does one second's work, and returns whether it gave a meal.
+pub fn Sitter.tend(
+  edit self,
+  edit tank: Tank,
+  tally: Tally,
+  is_keeper_feeding: Bool,
+) -> ignorable Bool {
   claim tank.continues(old tank) and tank.steps == old tank.steps
+  claim result == (tank.ledger.fed > old tank.ledger.fed)
   claim @is_on_duty == old @is_on_duty
   claim @clock == old @clock + if @is_on_duty { 1 } else { 0 }
 
@@ -56,16 +62,18 @@ pub fn Sitter.tend(edit self, edit tank: Tank, tally: Tally, is_keeper_feeding: 
   // Rule: A sitter that's off does nothing.
   claim @is_on_duty or identical(tank, old tank)
 
-  if not @is_on_duty { return }
+  if not @is_on_duty { return false }
   @clock += 1
+  var has_fed = false
   if @clock >= @next_meal {
-    if not is_keeper_feeding { feed_if_safe(edit tank, tally, random(@clock)) }
+    if not is_keeper_feeding { has_fed = feed_if_safe(edit tank, tally, random(@clock)) }
     @next_meal = @clock + feeding_gap
   }
 
   tank.net_dead(netting_delay)
   if @clock % pruning_gap == 0 { prune_one(edit tank, random(@clock)) }
   if @clock % water_gap == 0 { change_stale_water(edit tank, tally) }
+  has_fed
 }
 
 spec fn can_take_a_meal(tank: Tank, tally: Tally) -> Bool {
@@ -91,11 +99,11 @@ spec fn has_netted_the_dead(before: Tank, after: Tank) -> Bool {
 
 // ## Its jobs
 
-// `choice` runs from 0.0 to 1.0, and picks the place.
-fn feed_if_safe(edit tank: Tank, tally: Tally, choice: F32) {
-  if tally.of(:ammonia) + tally.of(:nitrite) < high_poison * 3 and tank.school.gasping() == 0 {
-    tank.sprinkle(14 + choice * 38, meal_for(tank.school.living()), 6)
-  }
+// `choice` runs from 0.0 to 1.0, and picks the place. Returns whether any food went in.
+fn feed_if_safe(edit tank: Tank, tally: Tally, choice: F32) -> Bool {
+  poison = tally.of(:ammonia) + tally.of(:nitrite)
+  if poison >= high_poison * 3 or tank.school.gasping() > 0 { return false }
+  tank.sprinkle(14 + choice * 38, meal_for(tank.school.living()), 6)
 }
 
 // How many flakes this many living fish get. A tank that has none still has bacteria to feed.

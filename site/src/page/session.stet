@@ -57,9 +57,7 @@ pub fn send(order: Order) {
 
 // A press of the Net may miss, so it starts a paused tank only once it has caught something.
 fn carry_out(order: Order, edit world: World) {
-  fish_before = world.tank.school.members.size
-  world.obey(order)
-  has_caught = order is :press(_) and world.tank.school.members.size < fish_before
+  has_caught = world.obey(order) == :caught_fish
   if @speed == :paused and has_caught { @speed = :normal }
 }
 

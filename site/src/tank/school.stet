@@ -110,18 +110,20 @@ pub fn School.add(edit self, level: F32) {
   @arrived += 1
 }
 
-// Takes out the fish that's nearest to a place, if it's within reach.
-pub fn School.net_near(edit self, at: Vec2, reach: F32, edit nitrogen: Ledger) {
+// Takes out the fish that's nearest to a place, if it's within reach. Returns whether one was.
+pub fn School.net_near(edit self, at: Vec2, reach: F32, edit nitrogen: Ledger) -> Bool {
   proved require @holds_meals_in(nitrogen)
   claim @holds_meals_in(nitrogen) and @has_dropped_meals(old nitrogen, nitrogen)
   claim nitrogen.keeps_forms_of(old nitrogen) and nitrogen.keeps_leaves_of(old nitrogen)
   claim @continues(old self, 0)
     and @arrived == old @arrived
-    and @members.size >= old @members.size - 1
+    and @members.size == old @members.size - (if result { 1 } else { 0 })
 
   distances = @members.map(member => (member.at - at).length())
-  nearest = distances.find(distances.min() else return) else return
-  if distances[nearest] <= reach { @members.remove(nearest).drop_meal(edit nitrogen) }
+  nearest = distances.find(distances.min() else return false) else return false
+  is_in_reach = distances[nearest] <= reach
+  if is_in_reach { @members.remove(nearest).drop_meal(edit nitrogen) }
+  is_in_reach
 }
 
 // Takes out each fish that has been dead for this many steps. A dead fish has no meal to drop.

@@ -252,21 +252,27 @@ fn survey(edit layout: Layout, edit film: Biofilm) {
 
 // ## What the keeper can do
 
-// Drops flakes from above the water, scattered up to `spread` cells to each side of x.
-pub fn Tank.sprinkle(edit self, x: F32, flakes: Size, spread: F32) {
+// Drops flakes from above the water, scattered up to `spread` cells to each side of x. Returns
+// whether there was room for any.
+pub fn Tank.sprinkle(edit self, x: F32, flakes: Size, spread: F32) -> ignorable Bool {
   // Every flake that there's room for is counted.
   claim @ledger.fed == old @ledger.fed + (old self).units_that_fit(flakes)
+  claim result == (@ledger.fed > old @ledger.fed)
 
+  fed_before = @ledger.fed
   for _ in 0..flakes {
     offset = (@dice.between(-1, 1) + @dice.between(-1, 1)) * spread / 2
     @ledger.add_flake(vec2(clamp(x + offset, 0.5, grid.width - 0.5), @dice.between(-3.5, -1)))
   }
+
+  @ledger.fed > fed_before
 }
 
 // This does nothing if the tank has all the fish that it holds.
 pub fn Tank.add_fish(edit self) { @school.add(@siphon.level) }
 
-pub fn Tank.net_near(edit self, at: Vec2, reach: F32) {
+// Returns whether it caught a fish.
+pub fn Tank.net_near(edit self, at: Vec2, reach: F32) -> Bool {
   claim @ledger.keeps_forms_of(old @ledger) and @school.has_dropped_meals(old @ledger, @ledger)
 
   @school.net_near(at, reach, edit @ledger)
