@@ -92,7 +92,7 @@ spec fn fish_come_and_go_without_nitrogen(order: Order, before: World, after: Wo
 // catch, which starts the tank.
 spec fn what_leaves_it_paused_leaves_it_alone(order: Order, before: World, after: World) -> Bool {
   if order is :release | :leave and after.hand.is_at_work() { return false }
-  if order.is_idle(before.hand.tool) and not before.hand.is_at_work() {
+  if not Deed.ordered(order, before.hand.tool).ends_a_pause() and not before.hand.is_at_work() {
     not after.hand.is_at_work()
       and identical(after.hand.falling, before.hand.falling)
       and (identical(after.tank, before.tank) or lost_a_fish(before, after))

@@ -2,6 +2,8 @@
 import shading { Vec2 }
 import ./keeper/follower { Follower }
 import ./keeper/hand { Hand, Outcome, Tool }
+import ./keeper/order { Order }
+import ./keeper/pausing { Deed }
 import ./keeper/sitter { Sitter }
 import ./rules/biofilm { Biofilm }
 import ./rules/stated
@@ -12,28 +14,6 @@ import ./tank/layout { Layout }
 import ./tank/tank { Tank }
 
 part order_rules
-
-pub type Order =
-  | pick_up(Tool)
-  | press(Vec2)
-  | move_to(Vec2)
-  | release
-  | leave
-  | add_fish
-  | overfeed
-  | scrub_everything
-  | swap_sponge
-  | change_water
-  | run_pump(Bool)
-  | hire_sitter(Bool)
-  | start_empty
-
-// Whether a paused tank stays paused for this order, with this tool in hand. The Net is among them
-// because it may miss.
-pub fn Order.is_idle(self, tool: Tool) -> Bool {
-  self is :pick_up(_) | :move_to(_) | :release | :leave
-    or (self is :press(_) and tool is :follow | :net)
-}
 
 const history_seconds = 180
 

@@ -1,7 +1,7 @@
-// A paused world. The Pause button, and what starts the tank again, are tested in app.tests.
+// The Pause button itself is tested in app.tests.
 import shading { vec2 }
 import ../tank/gravel { Gravel }
-import ../world { Order, World, emptied, is_any_gasping, make_ail, unattended_for }
+import ../world { World, emptied, is_any_gasping, make_ail, unattended_for }
 
 test "a paused tank stands still, and a fast one runs four times as far" {
   var world = World.established()
@@ -38,4 +38,27 @@ test "health goes by the tank's time, so it stands still while that's paused" {
   expect is_any_gasping(world) and world.tank.school.members[0].health.points == 80 * 60
   world.advance(1.005, 4)
   expect world.tank.school.members[0].health.points == 76 * 60
+}
+
+test "a chore, a switch, a new fish or a catch starts a paused tank, and leaves a fast one fast" {
+  orders = [
+    Order.overfeed, :scrub_everything, :swap_sponge, :change_water, :start_empty, :run_pump(false),
+    :hire_sitter(true), :add_fish,
+  ]
+
+  for deed in orders.map(given => Deed.ordered(given, :follow)) + [Deed.caught_fish] {
+    expect Speed.paused.after(deed) == :normal and Speed.fast.after(deed) == :fast
+  }
+}
+
+test "of all that the hand does, only a press starts a paused tank, and not of Follow or the Net" {
+  for tool in Tool.all {
+    for given in [Order.pick_up(tool), :move_to(vec2(30, 10)), :release, :leave] {
+      expect Speed.paused.after(:ordered(given, tool)) == :paused
+    }
+  }
+
+  idle =
+    Tool.all.filter(tool => Speed.paused.after(:ordered(:press(vec2(30, 10)), tool)) == :paused)
+  expect idle == [:follow, :net]
 }

@@ -4,9 +4,10 @@ import ../rules/unit { State, Unit }
 import ../tank/established
 import ../tank/tank { bacteria_in, with_bacteria }
 import ../world {
-  Order, World, advice, emptied, feed_pinch, gathered, keeping_up, make_ail, ready, tap, too_few,
+  World, advice, emptied, feed_pinch, gathered, keeping_up, make_ail, ready, tap, too_few,
   verdicts_over,
 }
+import ./order { Order }
 
 // The verdict on a tank, if it held just these units.
 fn verdict_with(tank: Tank, ammonia: Size, nitrite: Size, nitrate: Size) -> Verdict {

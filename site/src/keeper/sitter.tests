@@ -4,9 +4,10 @@ import ../tank/drift { steps_per_second }
 import ../tank/layout { Layout }
 import ../tank/tank { grow_plants, with_ailing, with_gasping }
 import ../world {
-  Order, World, feed_pinch, is_any_gasping, net_every_fish, reach_into, run_step, run_through_meal,
+  World, feed_pinch, is_any_gasping, net_every_fish, reach_into, run_step, run_through_meal,
   small_world,
 }
+import ./order { Order }
 
 const pinch = 14 * 24
 

@@ -7,10 +7,11 @@ import ../tank/fish { Fish }
 import ../tank/school { Census }
 import ../tank/tank { bacteria_in }
 import ../world {
-  Order, World, advice, emptied, expect_in_order, feed_pinch, is_any_gasping, keeping_up, make_ail,
+  World, advice, emptied, expect_in_order, feed_pinch, is_any_gasping, keeping_up, make_ail,
   net_every_fish, reach_into, ready, ring_newest, ringed, run_step, story, tap, tap_unit, too_few,
   verdicts_over, without_hand,
 }
+import ./order { Order }
 import ./reading { Reading }
 
 fn census(world: World) -> Census {

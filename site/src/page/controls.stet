@@ -3,7 +3,8 @@ import icons { Icon }
 import widgets/dialog
 import ../draw/stage { Lens }
 import ../keeper/hand { Tool }
-import ./session { Speed }
+import ../keeper/pausing { Speed }
+import ./session
 
 table icon_of(tool: Tool) -> icons.Drawing {
   :feed   => icons.sparkles

@@ -6,15 +6,11 @@ import ../draw/scene
 import ../draw/stage { Lens }
 import ../keeper/follower { Chapter }
 import ../keeper/hand { Tool }
+import ../keeper/order { Order }
+import ../keeper/pausing { Speed }
 import ../keeper/reading { Reading }
 import ../rules/tally { Tally }
-import ../world { Order, World }
-
-pub table Speed | label: Str | rate: F32 {
-  paused        | "Pause"    | 0
-  normal        | "Play"     | 1
-  fast          | "Fast"     | 4
-}
+import ../world { World }
 
 pub var has_gpu: Bool? = none
 pub var tool = Tool.feed
@@ -41,7 +37,6 @@ pub fn set_speed(chosen: Speed) {
 
 pub fn look_through(chosen: Lens) { @lens = chosen }
 
-// Doing anything to a paused tank starts it again, or nothing would seem to happen.
 pub fn send(order: Order) {
   match order {
     :pick_up(chosen) => @tool = chosen
@@ -51,14 +46,8 @@ pub fn send(order: Order) {
     else => ()
   }
 
-  if @speed == :paused and not order.is_idle(@tool) { @speed = :normal }
+  @speed = @speed.after(:ordered(order, @tool))
   @orders.push(order)
-}
-
-// A press of the Net may miss, so it starts a paused tank only once it has caught something.
-fn carry_out(order: Order, edit world: World) {
-  has_caught = world.obey(order) == :caught_fish
-  if @speed == :paused and has_caught { @speed = :normal }
 }
 
 // A browser may take its GPU away, as after a long sleep, and then have none for a while.
@@ -99,7 +88,10 @@ task play {
     // A hidden tab gets no frames, so the gap is limited.
     seconds = F32(min(now - last_frame, 100.0) / 1000.0)
     last_frame = now
-    for order in replace(edit @orders, []) { carry_out(order, edit world) }
+    for order in replace(edit @orders, []) {
+      if world.obey(order) == :caught_fish { @speed = @speed.after(:caught_fish) }
+    }
+
     world.advance(seconds, @speed.rate)
 
     // The figures catch up as the tank is paused, and not a moment later.
