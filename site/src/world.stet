@@ -4,6 +4,7 @@ import ./keeper/follower { Follower }
 import ./keeper/hand { Hand, Outcome, Tool }
 import ./keeper/order { Order }
 import ./keeper/pausing { Deed }
+import ./keeper/settings { Settings }
 import ./keeper/sitter { Sitter }
 import ./rules/biofilm { Biofilm }
 import ./rules/stated
@@ -64,13 +65,26 @@ pub fn World.established() -> World {
   World { tank: established.tank(), sitter: Sitter(is_on_duty: true) }
 }
 
-fn World.empty(tool: Tool) -> World {
-  World { tank: Tank(Layout.bare(), fish: 0), hand: Hand(tool), sitter: Sitter(is_on_duty: false) }
+fn World.empty(chosen: Settings) -> World {
+  var bare = Tank(Layout.bare(), fish: 0)
+  bare.run_pump(chosen.is_pump_on)
+  World { tank: bare, hand: Hand(chosen.tool), sitter: Sitter(is_on_duty: chosen.has_sitter) }
+}
+
+fn World.settings(self) -> Settings {
+  Settings {
+    tool: @hand.tool,
+    is_pump_on: @tank.layout.filter.is_running,
+    has_sitter: @sitter.is_on_duty,
+  }
 }
 
 // Returns what came of a press. Any other order gives `:other`.
 pub fn World.obey(edit self, order: Order) -> ignorable Outcome {
   claim (result == :caught_fish) == (order is :press(_) and lost_a_fish(old self, self))
+
+  // The page works out the settings ahead of the world, and the two never differ.
+  claim @settings() == (old self).settings().after(order)
 
   // order_rules.stet spells out each of these rules.
   spec is_same_tank = order != :start_empty
@@ -103,7 +117,7 @@ pub fn World.obey(edit self, order: Order) -> ignorable Outcome {
     :change_water => @tank.change_water()
     :run_pump(is_running) => @tank.run_pump(is_running)
     :hire_sitter(is_on_duty) => @sitter.is_on_duty = is_on_duty
-    :start_empty => self = World.empty(@hand.tool)
+    :start_empty => self = World.empty(@settings().after(order))
   }
 
   :other

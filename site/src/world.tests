@@ -251,7 +251,11 @@ test "everything is in order after any drag or button, and in the time that foll
   }
 }
 
-// ## Empty tank
+// ## The opening tank, and an empty one
+
+test "the opening tank has the settings that the page starts by showing" {
+  expect World.established().settings() == Settings.opening()
+}
 
 test "gravel that's still falling doesn't land in the empty tank" {
   var world = small_world()

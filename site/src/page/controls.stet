@@ -32,7 +32,7 @@ pub view Tools() {
     for tool in Tool.all {
       <button
         class="ghost"
-        aria-pressed={session.tool == tool}
+        aria-pressed={session.settings.tool == tool}
         data-tip={tool.label}
         data-tip-keys={key_of(tool)}
         data-tip-side="top"
@@ -43,7 +43,7 @@ pub view Tools() {
       </button>
     }
   </div>
-  <p class="hint muted">{session.tool.hint}</p>
+  <p class="hint muted">{session.settings.tool.hint}</p>
 }
 
 pub view Lenses() {
@@ -103,7 +103,7 @@ pub view Chores() {
         <input
           type="checkbox"
           role="switch"
-          checked={session.is_pump_on}
+          checked={session.settings.is_pump_on}
           on.change={session.send(:run_pump(checked))}
         />
         "Pump"
@@ -115,7 +115,7 @@ pub view Chores() {
           role="switch"
           data-tip={sitter_tip}
           data-tip-side="top"
-          checked={session.has_sitter}
+          checked={session.settings.has_sitter}
           on.change={session.send(:hire_sitter(checked))}
         />
         "Tank sitter"

@@ -5,19 +5,16 @@ import graphics
 import ../draw/scene
 import ../draw/stage { Lens }
 import ../keeper/follower { Chapter }
-import ../keeper/hand { Tool }
 import ../keeper/order { Order }
 import ../keeper/pausing { Speed }
 import ../keeper/reading { Reading }
+import ../keeper/settings { Settings }
 import ../rules/tally { Tally }
 import ../world { World }
 
 pub var has_gpu: Bool? = none
-pub var tool = Tool.feed
 pub var speed = Speed.normal
 pub var lens = Lens.nitrogen
-pub var is_pump_on = true
-pub var has_sitter = true
 pub var latest: Reading? = none
 pub var history: List<Tally> = []
 pub var story: List<Chapter> = []
@@ -26,6 +23,9 @@ var screen: HTMLCanvasElement? = none
 
 // Orders wait here for the next frame, so that even the quickest tap is obeyed.
 var orders: List<Order> = []
+
+// The controls can't wait for that frame, so they show the settings that the world will have then.
+pub var settings = Settings.opening()
 
 pub fn draw_on(canvas: HTMLCanvasElement) { @screen = canvas }
 
@@ -38,15 +38,8 @@ pub fn set_speed(chosen: Speed) {
 pub fn look_through(chosen: Lens) { @lens = chosen }
 
 pub fn send(order: Order) {
-  match order {
-    :pick_up(chosen) => @tool = chosen
-    :run_pump(is_running) => @is_pump_on = is_running
-    :hire_sitter(is_on_duty) => @has_sitter = is_on_duty
-    :start_empty => (@is_pump_on, @has_sitter) = (true, false)
-    else => ()
-  }
-
-  @speed = @speed.after(:ordered(order, @tool))
+  @settings = @settings.after(order)
+  @speed = @speed.after(:ordered(order, @settings.tool))
   @orders.push(order)
 }
 
