@@ -1,8 +1,9 @@
-// The canvas, which turns the pointer and the keys into orders for the hand.
+// The canvas, which turns the browser's events into signals. hold.stet says what each one does.
 import browser
 import shading { Vec2, vec2 }
 import ../draw/stage
 import ../rules/grid
+import ./hold { Hold, Input, Signal }
 import ./session
 
 fn place_of(event: PointerEvent) -> Vec2 {
@@ -23,70 +24,55 @@ table step_of(key: Str) -> Vec2? {
 // Its bit among the buttons that are down. A finger or a pen's tip counts as this one too.
 const left_button = 1
 
-fn is_left_down(event: PointerEvent) -> Bool {
-  browser.event_of(event.handle)?.as<MouseEvent>() is some(mouse)
-    and mouse.buttons & left_button != 0
+fn is_left_down(event: browser.Event?) -> Bool {
+  event?.as<MouseEvent>() is some(mouse) and mouse.buttons & left_button != 0
 }
 
-type Input = pointer(id: Int) | keyboard
-
 pub view Glass() {
-  // The keeper has one hand, so while one input presses, any other is ignored.
-  var pressing: Input? = none
-  var aim: Vec2 = vec2(32, 16)
+  var hold = Hold()
 
-  fn is_the_hand(input: Input) -> Bool { @pressing is none or @pressing == input }
-
-  fn press(input: Input, at: Vec2) {
-    if not is_the_hand(input) { return }
-    (@pressing, @aim) = (input, at)
-    session.send(:press(at))
+  fn hear(input: Input, signal: Signal) {
+    if @hold.hear(input, signal) is some(order) { session.send(order) }
   }
 
-  fn move(input: Input, to: Vec2) {
-    if not is_the_hand(input) { return }
-    @aim = to
-    session.send(:move_to(to))
+  fn press_pointer(event: PointerEvent) {
+    if event.button == 0 { hear(:pointer(event.id), :pressed(place_of(event))) }
   }
 
-  fn release(input: Input, is_leaving: Bool) {
-    if not is_the_hand(input) { return }
-    @pressing = none
-    session.send(if is_leaving { :leave } else { :release })
+  // While another button is down, a press of the left one comes as a move.
+  fn move_pointer(event: PointerEvent) {
+    if @hold.is_free() and event.button == 0 and is_left_down(browser.event_of(event.handle)) {
+      press_pointer(event)
+    } else {
+      hear(:pointer(event.id), :moved(place_of(event)))
+    }
+  }
+
+  fn lift_pointer(event: PointerEvent) {
+    hear(:pointer(event.id), if event.touch { :withdrawn } else { :let_go })
+  }
+
+  fn lose_pointer(event: PointerEvent) {
+    hear(:pointer(event.id), :strayed)
+    check_button(event.id, browser.event_of(event.handle))
   }
 
   // The browser sends no pointerup while another button is down, and may lose one or send it
   // elsewhere. So the left button is checked wherever the pointer goes, before a move can use the
   // tool.
-  fn watch_left_button(canvas: HTMLCanvasElement) {
-    window.on_pointermove(event => leave_if_up(event), capture: true)
-    window.on_pointerup(event => leave_if_up(event))
-    canvas.on_pointerleave(event => leave_if_up(event))
-  }
-
-  fn leave_if_up(event: browser.PointerEvent) {
-    input = Input.pointer(event.pointer_id)
-    if @pressing == input and event.buttons & left_button == 0 { release(input, true) }
-  }
-
-  // While another button is down, a press of the left one comes as a move.
-  fn move_pointer(event: PointerEvent) {
-    (input, at) = (Input.pointer(event.id), place_of(event))
-    if @pressing is none and event.button == 0 and is_left_down(event) {
-      press(input, at)
-    } else {
-      move(input, at)
-    }
+  fn check_button(id: Int, event: browser.Event?) {
+    if not is_left_down(event) { hear(:pointer(id), :found_up) }
   }
 
   fn press_key(event: KeyEvent) {
     if event.ctrl or event.alt or event.meta { return }
     if step_of(event.key) is some(step) {
       event.prevent_default()
-      move(:keyboard, (@aim + step).max(Vec2.zero()).min(vec2(grid.width, grid.depth)))
+      to = (@hold.aim + step).max(Vec2.zero()).min(vec2(grid.width, grid.depth))
+      hear(:keyboard, :moved(to))
     } else if event.key == " " {
       event.prevent_default()
-      if not event.repeat { press(:keyboard, @aim) }
+      if not event.repeat { hear(:keyboard, :pressed(@hold.aim)) }
     }
   }
 
@@ -98,16 +84,19 @@ pub view Glass() {
       aria-describedby="keys"
       on.mount={
         session.draw_on(element)
-        watch_left_button(element)
+
+        // No attribute can listen to the window.
+        window.on_pointermove(event => check_button(event.pointer_id, event), capture: true)
+        window.on_pointerup(event => check_button(event.pointer_id, event))
       }
-      on.pointerdown={if event.button == 0 { press(:pointer(event.id), place_of(event)) }}
+      on.pointerdown={press_pointer(event)}
       on.pointermove={move_pointer(event)}
-      on.pointerup={release(:pointer(event.id), event.touch)}
-      on.pointercancel={release(:pointer(event.id), event.touch)}
-      on.pointerleave={if @pressing is none { session.send(:leave) }}
+      on.pointerup={lift_pointer(event)}
+      on.pointercancel={lift_pointer(event)}
+      on.pointerleave={lose_pointer(event)}
       on.keydown={press_key(event)}
-      on.keyup={if event.key == " " { release(:keyboard, false) }}
-      on.blur={release(:keyboard, true)}
+      on.keyup={if event.key == " " { hear(:keyboard, :let_go) }}
+      on.blur={hear(:keyboard, :withdrawn)}
     ></canvas>
     <p id="keys" class="keys muted">"The arrow keys move your hand, and Space uses the tool."</p>
     if session.has_gpu == false {
