@@ -5,9 +5,10 @@ import assert from "node:assert";
 import { readFileSync } from "node:fs";
 import { inChromium } from "./chromium.mjs";
 
+// The lines of advice are the rows of the Verdict table.
 const source = readFileSync(new URL("../site/src/keeper/reading.stet", import.meta.url), "utf8");
 const advice = [...source.matchAll(/^  \w+ +\| "(.*)"$/gm)].map((row) => row[1]);
-assert.equal(advice.length, 12);
+assert.equal(advice.length, 12, "the Verdict table in reading.stet has changed its size or its layout");
 
 const screens = [
   { width: 1280, height: 800 },

@@ -1,5 +1,6 @@
 // What the keeper's test kit says of the tank.
 import ../rules/patch { Kind }
+import ../rules/stated
 import ../rules/tally { Tally }
 import ../rules/unit { Form }
 import ../tank/tank { Tank }
@@ -11,13 +12,15 @@ pub const high_nitrate = 2200
 // As a rule of thumb, a tank needs this many of each kind of bacteria.
 pub const enough_bacteria = 5000
 
+// The rows are in README.md's order. test/layout.mjs reads them out of this file by a regular
+// expression, and counts them, so keep each on one line, and change that script if you add one.
 pub table Verdict | advice: Str {
   changing_water  | "Changing the water. Whatever is dissolved in it goes too."
   full            | "The tank can't take any more food. Change the water, or prune."
   unfed           | "There's no nitrogen here yet. Add gravel and plants, and then some food."
   pump_off        | "The pump is off, so little food or oxygen reaches the sponge."
-  ammonia_wave    | "Ammonia is high. There's more waste than the bacteria can eat."
   nitrite_wave    | "Nitrite is high. The bacteria that eat it are the slower to catch up."
+  ammonia_wave    | "Ammonia is high. There's more waste than the bacteria can eat."
   much_nitrate    | "Nitrate is building up. Change the water, or prune so the plants can grow."
   few_bacteria    | "There are too few bacteria. Feed lightly while they grow."
   gathered_waste  | "Waste has gathered in one place. Stir it, or change the water."
@@ -43,10 +46,11 @@ pub type Reading {
 }
   // The figures always add up.
   claim @tally.total() + @drained + @pruned == @fed
-  // The keeper is never reassured while a fish gasps.
+  // Rule: The advice never falsely reassures. This is the half about gasping.
   claim if @verdict is :ready_for_fish | :hungry_fish | :healthy { @gasping == 0 }
 
 pub fn Reading.new(tank: Tank) -> Reading {
+  // Rule: The figures are the tank's own.
   claim result.fed == tank.ledger.fed
   claim result.drained == tank.ledger.drained and result.pruned == tank.ledger.pruned
   claim result.gasping == tank.school.members.count(member => member.is_gasping())
@@ -54,7 +58,7 @@ pub fn Reading.new(tank: Tank) -> Reading {
   claim result.weak == tank.school.members.count(fish => fish.health.is_weak())
   claim result.hungry == tank.school.members.count(fish => fish.health.is_hungry())
   claim result.died == tank.school.died
-  claim result.has_room_for_fish == (tank.school.members.size < 18)
+  claim result.has_room_for_fish == (tank.school.members.size < stated.most_fish)
   claim result.ammonia_eaters
     == tank.biofilm.patches.sum(colony => colony.population(:ammonia_eaters))
   claim result.nitrite_eaters
@@ -63,35 +67,13 @@ pub fn Reading.new(tank: Tank) -> Reading {
     result.tally.of(form) == tank.ledger.units.count(unit => unit.form() == form)
   }
 
-  // The keeper is never reassured while either kind of bacteria is scarce, nor given a false alarm.
+  // Rule: The advice follows its table.
+  claim result.verdict == first_row_that_applies(tank, result.tally)
+
+  // Rule: The advice never falsely reassures. This has to hold however the table is changed.
   claim if result.verdict is :gathered_waste | :ready_for_fish | :hungry_fish | :healthy {
     has_enough_bacteria(tank)
   }
-
-  claim if result.verdict == :few_bacteria { not has_enough_bacteria(tank) }
-  claim if result.verdict == :gathered_waste { result.gasping > 0 }
-
-  // Where all is well, the line goes by whether any fish is living, and whether any is hungry.
-  spec is_stocked = any fish in tank.school.members { fish.is_living() }
-  spec is_any_hungry = any fish in tank.school.members { fish.health.is_hungry() }
-  claim if result.verdict == :ready_for_fish { not is_stocked }
-  claim if result.verdict == :hungry_fish { is_stocked and is_any_hungry }
-  claim if result.verdict == :healthy { is_stocked and not is_any_hungry }
-
-  // One of those five lines is shown just when there's nothing else to say.
-  claim (result.verdict is :few_bacteria | :gathered_waste | :ready_for_fish | :hungry_fish
-      | :healthy)
-    == is_otherwise_well(tank, result.tally)
-
-  // The keeper is never told of a wave that isn't there, nor that a tank with nitrogen has none.
-  claim if result.verdict == :ammonia_wave {
-    result.tally.of(:ammonia) >= max(result.tally.of(:nitrite), 1)
-  }
-
-  claim if result.verdict == :unfed { tank.ledger.units.is_empty() }
-
-  // Each of the other lines is shown just when it's the first that applies.
-  claim if first_warning(tank, result.tally) is some(line) { result.verdict == line }
 
   tally = Tally(tank.ledger.units)
   Reading {
@@ -113,28 +95,24 @@ pub fn Reading.new(tank: Tank) -> Reading {
 
 spec fn has_enough_bacteria(tank: Tank) -> Bool {
   every kind: Kind {
-    tank.biofilm.patches.sum(colony => colony.population(kind)) >= 5000
+    tank.biofilm.patches.sum(colony => colony.population(kind)) >= stated.enough_bacteria
   }
 }
 
-spec fn is_otherwise_well(tank: Tank, tally: Tally) -> Bool {
-  tank.siphon.phase == :idle
-    and tank.layout.filter.is_running
-    and tank.ledger.fed > 0
-    and tank.ledger.has_room_for_flake()
-    and max(tally.of(:ammonia), tally.of(:nitrite)) <= 950
-    and tally.of(:nitrate) <= 2200
-}
-
-// The first seven rows of README.md's table.
-spec fn first_warning(tank: Tank, tally: Tally) -> Verdict? {
+// README.md's table. It restates `verdict_on` on purpose, so keep the two apart.
+spec fn first_row_that_applies(tank: Tank, tally: Tally) -> Verdict {
   if tank.siphon.phase is :draining | :filling { return :changing_water }
-  if tank.ledger.units.size + 24 > 14_000 { return :full }
+  if tank.ledger.units.size + stated.units_per_flake > stated.most_units { return :full }
   if tank.ledger.fed == 0 { return :unfed }
   if not tank.layout.filter.is_running { return :pump_off }
-  if tally.of(:nitrite) > max(tally.of(:ammonia), 950) { return :nitrite_wave }
-  if tally.of(:ammonia) > 950 { return :ammonia_wave }
-  if tally.of(:nitrate) > 2200 { :much_nitrate } else { none }
+  if tally.of(:nitrite) > max(tally.of(:ammonia), stated.high_poison) { return :nitrite_wave }
+  if tally.of(:ammonia) > stated.high_poison { return :ammonia_wave }
+  if tally.of(:nitrate) > stated.high_nitrate { return :much_nitrate }
+  if not has_enough_bacteria(tank) { return :few_bacteria }
+  if tank.school.members.any(fish => fish.is_gasping()) { return :gathered_waste }
+  if not tank.school.members.any(fish => fish.is_living()) { return :ready_for_fish }
+  if tank.school.members.any(fish => fish.health.is_hungry()) { return :hungry_fish }
+  :healthy
 }
 
 fn verdict_on(tank: Tank, tally: Tally) -> Verdict {
