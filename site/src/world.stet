@@ -9,7 +9,7 @@ import ./keeper/sitter { Sitter }
 import ./rules/biofilm { Biofilm }
 import ./rules/stated
 import ./rules/tally { Tally }
-import ./tank/drift { step_seconds, steps_per_second }
+import ./tank/clock { step_seconds, steps_per_second }
 import ./tank/established
 import ./tank/layout { Layout }
 import ./tank/tank { Tank }

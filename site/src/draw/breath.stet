@@ -4,7 +4,7 @@ import graphics { Frame, RenderPass, Texture }
 import shading { Rgb, Vec2, fract, rgb, smoothstep, srgb, transparent, vec2 }
 import ../rules/grid { columns, depth, rows, width }
 import ../rules/patch { least_oxygen, saturated }
-import ../tank/oxygen { Levels }
+import ../tank/oxygen { Amounts }
 import ./screen
 import ./stage { Stage }
 
@@ -28,8 +28,8 @@ pub const bands: [Band; _] = [
 ]
 
 // A texture with a pixel for each cell, whose red is the share of saturation there.
-pub fn render(edit frame: Frame, levels: Levels) -> Texture {
-  shares = gpu.Buffer.of(levels.map(level => F32(level) / saturated))
+pub fn render(edit frame: Frame, amounts: Amounts) -> Texture {
+  shares = gpu.Buffer.of(amounts.map(level => F32(level) / saturated))
   frame.render_to_texture(columns, rows, transparent, (edit pass) => pass.fill(pixel => {
     // This doesn't use cell_at, whose claims about floats wouldn't count if a shader called it.
     (column, row) = (pixel.x.to_int_clamped(0, columns - 1), pixel.y.to_int_clamped(0, rows - 1))

@@ -3,7 +3,7 @@ import shading { Vec2 }
 import ../draw/crumbs { crumb_of }
 import ../rules/patch { Surface }
 import ../rules/unit { Form, State, Unit }
-import ../tank/drift
+import ../tank/clock { steps_per_second }
 import ../tank/tank { Tank }
 
 // The most steps of its path that are remembered.
@@ -91,7 +91,7 @@ pub fn Follower.is_finished(self, tank: Tank) -> Bool {
   @second(tank) > last.second + patience
 }
 
-fn Follower.second(self, tank: Tank) -> Size { (tank.steps - @start) / drift.steps_per_second }
+fn Follower.second(self, tank: Tank) -> Size { (tank.steps - @start) / steps_per_second }
 
 // Catches up with the unit. Call this after every step, and after a fish is netted, so that nothing
 // is missed.

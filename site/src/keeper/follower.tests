@@ -1,6 +1,6 @@
 import shading { vec2 }
 import ../rules/ledger { Ledger, hurry_to }
-import ../tank/drift { step_seconds, steps_per_second }
+import ../tank/clock { step_seconds }
 import ../tank/established
 import ../tank/gravel { Gravel }
 import ../tank/layout { Layout }
@@ -9,7 +9,7 @@ import ../world {
 }
 
 fn follow_for(edit follower: Follower, edit tank: Tank, seconds: Int) {
-  for _ in 0..seconds * drift.steps_per_second {
+  for _ in 0..seconds * steps_per_second {
     tank.step()
     follower.watch(tank)
   }

@@ -1,6 +1,6 @@
 import shading { vec2 }
 import ../rules/tally { tally_of }
-import ../tank/drift { steps_per_second }
+import ../tank/clock { steps_per_second }
 import ../tank/layout { Layout }
 import ../tank/tank { grow_plants, with_ailing, with_gasping }
 import ../world {

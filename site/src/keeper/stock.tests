@@ -2,7 +2,7 @@
 import shading { vec2 }
 import ../rules/biofilm { Eaters }
 import ../rules/unit { Unit }
-import ../tank/drift { steps_per_second }
+import ../tank/clock { steps_per_second }
 import ../tank/fish { Fish }
 import ../tank/school { Census }
 import ../tank/tank { bacteria_in }

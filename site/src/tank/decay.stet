@@ -2,7 +2,8 @@
 import ../rules/dice { Dice }
 import ../rules/ledger { Ledger }
 import ../rules/unit { Unit }
-import ./drift { step_seconds }
+import ./clock { step_seconds }
+import ./drift
 import ./layout { Layout }
 
 // `level` is how far down the surface is.

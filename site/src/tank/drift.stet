@@ -3,11 +3,9 @@ import shading { Vec2, clamp, random, sin, vec2 }
 import ../rules/grid
 import ../rules/ledger { units_per_flake }
 import ../rules/unit { Unit }
+import ./clock { step_seconds }
 import ./current { Current }
 import ./layout { Layout }
-
-pub const steps_per_second = 30
-pub const step_seconds: F32 = 1.0 / 30.0
 
 // How near to the glass anything can come.
 pub const margin: F32 = 0.15

@@ -4,7 +4,7 @@
 import shading { Vec2, vec2 }
 import ../rules/dice { Dice }
 import ../rules/ledger { Ledger }
-import ./drift { steps_per_second }
+import ./clock { steps_per_second }
 import ./gravel { Gravel }
 import ./layout { Layout }
 import ./tank { Tank }

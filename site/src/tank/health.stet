@@ -1,5 +1,5 @@
 // How well a fish is, which changes a step at a time.
-import ./drift { steps_per_second }
+import ./clock { steps_per_second }
 
 // Health is kept in points, so that a step's gain or loss is a whole number of them.
 const points_per_health = 2 * steps_per_second

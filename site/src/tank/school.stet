@@ -3,8 +3,8 @@ import shading { Vec2, random, vec2 }
 import ../rules/dice { Dice }
 import ../rules/ledger { Ledger }
 import ../rules/unit { Unit }
+import ./clock { step_seconds }
 import ./current { Current }
-import ./drift { step_seconds }
 import ./fish { Fish }
 import ./layout { Layout }
 

@@ -8,9 +8,10 @@ import ../rules/ledger {
 }
 import ../rules/patch { Kind }
 import ../rules/stated
+import ./clock { step_seconds, steps_per_second }
 import ./current { Current, Pull }
 import ./decay
-import ./drift { step_seconds, steps_per_second }
+import ./drift
 import ./filter { Filter }
 import ./garden { Plot }
 import ./layout { Layout, surface_when_bare }
@@ -29,7 +30,7 @@ pub type Tank {
   pub readonly contacts: Contacts,
   pub readonly ledger: Ledger,
   pub readonly school: School,
-  pub readonly oxygen: oxygen.Levels = [8000; cell_count],
+  pub readonly oxygen: oxygen.Amounts = [8000; cell_count],
   pub readonly current: Current = Current(),
   pub readonly siphon: Siphon = Siphon(),
   pub readonly steps: Size = 0,
@@ -148,7 +149,8 @@ pub fn Tank.filter(self) -> Filter {
 pub fn Tank.step(edit self) {
   claim old @siphon.phase == :draining or @ledger.keeps_all_of(old @ledger)
 
-  // New growth is a surface within a second.
+  // New growth is a surface within a second. The survey's turn is 3, and by now that step has been
+  // counted.
   claim if @steps % steps_per_second == 4 { is_up_to_date(@biofilm, @layout) }
   claim @steps == old @steps + 1
 
@@ -158,7 +160,9 @@ pub fn Tank.step(edit self) {
   @react()
   @move_things()
 
-  // These change slowly, so they're done less often.
+  // These change slowly, so they're done less often, and take turns so that no step does them all.
+  // The current has the even steps. The others have odd ones, and any odd numbers would do that
+  // keep the survey and the dying apart.
   if @steps % 2 == 0 { @move_water(2 * step_seconds) }
   if @steps % 4 == 1 {
     @oxygen = oxygen.circulate(@oxygen, @current, @biofilm, @siphon.level, 4 * step_seconds)
