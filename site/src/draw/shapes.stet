@@ -1,5 +1,6 @@
 // Shapes and patterns that several shaders use.
-import shading { Vec2, random, saturate, vec2 }
+import shading { Vec2, random, saturate }
+import ../rules/dice { random_pair }
 
 // The distance to the straight line between two places.
 pub fn stroke_distance(at: Vec2, from: Vec2, to: Vec2) -> F32 {
@@ -12,9 +13,6 @@ pub fn box_distance(at: Vec2, top_left: Vec2, size: Vec2, rounding: F32) -> F32 
   beyond = (at - top_left - size / 2).abs() - size / 2 + rounding
   beyond.max(Vec2.zero()).length() + min(max(beyond.x, beyond.y), 0) - rounding
 }
-
-// Two random numbers from 0.0 to 1.0, which are always the same for the same seed.
-pub fn random_pair(seed: u32) -> Vec2 { vec2(random(seed *% 2), random(seed *% 2 +% 1)) }
 
 // One dot in each square of a grid.
 pub data Dot { distance: F32, rank: F32 }

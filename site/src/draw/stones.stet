@@ -3,10 +3,10 @@ import gpu
 import graphics { Fragment, RenderPass }
 import shading { Quad, Rgb, Rgba, Vec2, noise, random, rgb, saturate, sqrt, vec2 }
 import ../keeper/hand { Pebble }
+import ../rules/dice { random_pair }
 import ../rules/grid { columns, rows }
 import ../tank/tank { Tank }
 import ./colonies { Density }
-import ./shapes { random_pair }
 import ./stage { Stage }
 
 // `buried` is how many cells of gravel lie on top of it.

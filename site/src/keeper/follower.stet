@@ -1,9 +1,9 @@
 // Follows one unit of nitrogen, and keeps the story of where it has been.
 import shading { Vec2 }
-import ../draw/crumbs { crumb_of }
 import ../rules/patch { Surface }
 import ../rules/unit { Form, State, Unit }
 import ../tank/clock { steps_per_second }
+import ../tank/crumb { crumb_of }
 import ../tank/tank { Tank }
 
 // The most steps of its path that are remembered.

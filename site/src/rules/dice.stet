@@ -1,6 +1,9 @@
 // Random numbers that are the same on every run. std's generator works in 64 bits, which is slow in
 // a browser, and the tank rolls for most units in each step.
-import shading { random }
+import shading { Vec2, random, vec2 }
+
+// Two random numbers from 0.0 to 1.0, which are always the same for the same seed.
+pub fn random_pair(seed: u32) -> Vec2 { vec2(random(seed *% 2), random(seed *% 2 +% 1)) }
 
 pub type Dice { rolls: u32 = 0 }
 
