@@ -29,7 +29,7 @@ pub const bands: [Band; _] = [
 
 // A texture with a pixel for each cell, whose red is the share of saturation there.
 pub fn render(edit frame: Frame, amounts: Amounts) -> Texture {
-  shares = gpu.Buffer.of(amounts.map(level => F32(level) / saturated))
+  shares = gpu.Buffer.of(amounts.map(amount => F32(amount) / saturated))
   frame.render_to_texture(columns, rows, transparent, (edit pass) => pass.fill(pixel => {
     // This doesn't use cell_at, whose claims about floats wouldn't count if a shader called it.
     (column, row) = (pixel.x.to_int_clamped(0, columns - 1), pixel.y.to_int_clamped(0, rows - 1))
