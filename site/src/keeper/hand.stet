@@ -135,6 +135,7 @@ fn Hand.repeat(edit self, at: Vec2, edit tank: Tank) -> ignorable Outcome {
 pub fn Hand.work(edit self, seconds: F32, edit tank: Tank) -> ignorable Outcome {
   claim is_use_of(old @tool, old tank, tank)
   claim identical(tank.school, old tank.school)
+  claim result == if tank.ledger.fed > old tank.ledger.fed { :fed } else { :other }
   claim old @is_pressed
     or (tank.ledger.fed == old tank.ledger.fed and tank.ledger.pruned == old tank.ledger.pruned)
 
