@@ -12,7 +12,7 @@ import ./page/session
 import ./page/stock { Bacteria, Fishes }
 import ./page/story { Story }
 
-// The count is restarted only once the keeper has agreed to it.
+// Rule: The count goes on. It's restarted only once the keeper has agreed to that.
 claim before session.send(order) { order != :start_empty or dialog.confirm returned true }
 
 fn tool_keys() -> List<shortcuts.Command<Tool>> {

@@ -31,14 +31,15 @@ pub type World {
   pub readonly follower: Follower? = none,
   unspent: F32 = 0,
 }
-  // The count goes on, however much time passes. `obey` has the one exception, for an empty tank.
+  // Rule: The count goes on. `obey` has the one exception, for an empty tank.
   claim every method except [obey] { @tank.continues(old @tank) }
-  // Only the keeper adds a fish or takes out a living one.
+  // Rule: Only you stock the tank.
   claim every method except [obey, press] { @tank.school.has_stock_of(old @tank.school) }
   // The sitter comes and goes only by an order.
   claim every method except [obey] { @sitter.is_on_duty == old @sitter.is_on_duty }
-  // Its next meal is never brought forward.
+  // Rule: Your feeding puts off the sitter. Its next meal is never brought forward.
   claim every method except [obey] { @sitter.next_meal >= old @sitter.next_meal }
+  // Rule: Your choice keeps the ring.
   // The sitter never takes the ring from a unit that the keeper chose, until that unit is in a leaf
   // or has left the tank.
   claim every method except [obey, press] { @keeps_choice_of(old self) }
@@ -148,20 +149,21 @@ fn World.spread_news(edit self, outcome: Outcome) {
 // Lets this many seconds pass, in which the tank runs at `speed` times its usual rate. Steps are
 // all the same length, however long a frame takes. A speed of 0 stops the hand's work too.
 pub fn World.advance(edit self, seconds: F32, speed: F32) {
-  // Nothing at all changes while the tank is paused.
+  // Rule: A paused tank stands still.
   claim if speed == 0 { identical(self, old self) }
 
+  // Rule: Units leave only by pruning or a water change.
   // No nitrogen comes or goes while nobody tends the tank.
   claim if (old self).is_left_alone() { @has_same_count_as(old self) }
 
-  // Each flake that's sprinkled puts the sitter's meal off for 16 seconds.
+  // Rule: Your feeding puts off the sitter. That goes for each flake that's sprinkled.
   claim if old @hand.is_pressed
       and old @hand.tool == :feed
       and @tank.ledger.fed > old @tank.ledger.fed {
     @sitter.next_meal >= old @sitter.clock + stated.seconds_between_meals
   }
 
-  // Only the keeper swaps the sponge.
+  // Rule: Only you swap the sponge.
   claim Biofilm.swap_sponge never called
 
   if speed == 0 { return }
@@ -180,6 +182,7 @@ fn World.step(edit self) {
   claim @tank.steps == old @tank.steps + 1
   claim if (old self).is_left_alone() { @is_left_alone() and @has_same_count_as(old self) }
 
+  // Rule: The sitter feeds just when it's due and safe.
   // No food is added in a step that begins with a fish gasping.
   claim if old @tank.school.gasping() > 0 { @tank.ledger.fed == old @tank.ledger.fed }
 

@@ -170,6 +170,24 @@ test "overfeeding or scrubbing sends a wave of ammonia through the tank, and the
   expect ammonia.time + 10 < nitrite.time < 170
 }
 
+test "README.md's first visit goes as it says, however long the visitor waits to begin" {
+  set_time_limit(8m)
+  var world = World.established()
+  world.advance(each(F32(2), 9, 25), 1)
+  feed_pinch(edit world, column: 32)
+  expect story(world) == ["In a flake of food"]
+
+  // This is a minute at Fast.
+  deadline = world.tank.time() + 240
+  while ringed(world).latest.form() != :nitrate and world.tank.time() < deadline { world.step() }
+  expect ringed(world).latest.form() == :nitrate
+
+  world.obey(:overfeed)
+  waves = verdicts_over(edit world, 240).filter(seen => seen is :ammonia_wave | :nitrite_wave)
+  expect waves == [:ammonia_wave, :nitrite_wave] and not waves.has(Reading(world.tank).verdict)
+  expect world.tank.school.living() == 6
+}
+
 test "without the sitter nothing is fed or removed, and the bacteria starve" {
   set_time_limit(120s)
   var world = World.established()

@@ -28,6 +28,7 @@ pub type Follower {
   pub readonly is_chosen: Bool,
   start: Size,
 }
+  // Rule: No story ends as food.
   // The story is up to date, and never has a unit leave the tank as food.
   claim @story.size > 0
     and @story[@story.size - 1].form == if @has_left { none } else { some(@latest.form()) }

@@ -46,7 +46,7 @@ pub type Reading {
 }
   // The figures always add up.
   claim @tally.total() + @drained + @pruned == @fed
-  // Rule: The advice never falsely reassures. This is the half about gasping.
+  // Rule: Reassurance has to be earned. This is the half about gasping.
   claim if @verdict is :ready_for_fish | :hungry_fish | :healthy { @gasping == 0 }
 
 pub fn Reading.new(tank: Tank) -> Reading {
@@ -70,7 +70,7 @@ pub fn Reading.new(tank: Tank) -> Reading {
   // Rule: The advice follows its table.
   claim result.verdict == first_row_that_applies(tank, result.tally)
 
-  // Rule: The advice never falsely reassures. This has to hold however the table is changed.
+  // Rule: Reassurance has to be earned. This has to hold however the table is changed.
   claim if result.verdict is :gathered_waste | :ready_for_fish | :hungry_fish | :healthy {
     has_enough_bacteria(tank)
   }

@@ -67,7 +67,7 @@ fn report_on(world: World) {
 
 // The world keeps nothing on the GPU, so it outlasts the loss of one.
 task play {
-  // There's one world for as long as the page is open.
+  // Rule: The count goes on. There's one world for as long as the page is open.
   claim before World.established() { not World.established called }
 
   // The figures are there from the first frame, or they'd push the buttons down as they came.

@@ -14,6 +14,7 @@ pub type Ledger {
   pub readonly drained: Size = 0,
   pub readonly pruned: Size = 0,
 }
+  // Rule: Every unit stays counted.
   // Each unit that was ever fed is in the tank, or was drained, or was pruned.
   claim @fed == @units.size + @drained + @pruned
   claim @units.size <= capacity
@@ -21,8 +22,10 @@ pub type Ledger {
   claim every later in 0..@units.size {
     @units[later].id < @fed and every earlier in 0..later { @units[earlier].id < @units[later].id }
   }
+  // Rule: A unit is counted where it is.
   // The bacteria and the plants find a unit in the cell where it is.
   claim every unit in @units { grid.holds(unit.cell, unit.at) }
+  // Rule: The forms follow in order.
   // Whatever is done, a unit has just arrived as food, or has kept its form, or has the next one.
   claim every method { follows_in_order(old self, self) }
   claim every method {
@@ -161,6 +164,7 @@ pub fn Ledger.change(edit self, index: Size, state: State) {
   proved require index < @units.size
   proved require Unit { ..@units[index], state }.follows(@units[index])
 
+  // Rule: A meal belongs to its fish.
   // Only a flake can be swallowed, so no meal passes from one fish to another.
   proved require state is not :swallowed(_) or @units[index].state == :flake
   claim state is :swallowed(_) or @feeds_no_fish_since(old self)

@@ -31,6 +31,7 @@ pub type Patch {
   ammonia_eaters: Population = 0,
   nitrite_eaters: Population = 0,
 }
+  // Rule: Bacteria need a surface, food and oxygen.
   // Bacteria never outgrow their surface, so there are none in open water.
   claim @ammonia_eaters <= @surface.room and @nitrite_eaters <= @surface.room
 

@@ -185,6 +185,7 @@ pub fn Garden.cut(edit self, plot: Plot, joint: Size, edit nitrogen: Ledger) {
   claim loses_only_leaves(old nitrogen, nitrogen) and changes_no_form(old nitrogen, nitrogen)
   claim nitrogen.pruned >= old nitrogen.pruned
 
+  // Rule: A plant is as large as its units.
   // A cut takes what's above it, and nothing of any other plant. Only one at the root pulls it up.
   claim @size_of(plot) == min((old self).size_of(plot), max(joint - 4, 0) * 12)
   claim (@plots[plot] is none) == (joint == 0 or old @plots[plot] is none)

@@ -35,6 +35,7 @@ pub fn Health.is_hungry(self) -> Bool {
 pub fn Health.eat(edit self) { @unfed_steps = 0 }
 
 pub fn Health.step(edit self, is_gasping: Bool) {
+  // Rule: Only gasping costs health.
   // A second is 30 steps, and 1 health is 60 points.
   claim @points
     == if old @points == 0 {

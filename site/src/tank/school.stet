@@ -2,6 +2,7 @@
 import shading { Vec2, random, vec2 }
 import ../rules/dice { Dice }
 import ../rules/ledger { Ledger }
+import ../rules/stated
 import ../rules/unit { Unit }
 import ./clock { step_seconds }
 import ./current { Current }
@@ -19,7 +20,7 @@ pub type School {
   pub readonly arrived: Size,
   pub readonly died: Size = 0,
 }
-  claim @members.size <= 18
+  claim @members.size <= stated.most_fish
   // No two fish share an id.
   claim every later in 0..@members.size {
     @members[later].id < @arrived
@@ -99,9 +100,11 @@ pub fn School.has_room(self) -> Bool { @members.size < capacity }
 
 // Drops a fish in, unless the tank is full. `level` is how far down the surface is.
 pub fn School.add(edit self, level: F32) {
-  claim @members.size == min(old @members.size + 1, 18)
+  claim @members.size == min(old @members.size + 1, stated.most_fish)
   claim every i, earlier in old @members { identical(@members[i], earlier) }
-  claim if old @members.size < 18 { @members[@members.size - 1].health.points == 100 * 60 }
+  claim if old @members.size < stated.most_fish {
+    @members[@members.size - 1].health.points == 100 * 60
+  }
 
   if not @has_room() { return }
   var added = newcomer(@arrived)

@@ -36,6 +36,7 @@ pub type Tank {
   pub readonly steps: Size = 0,
   dice: Dice = Dice(),
 }
+  // Rule: Units leave only by pruning or a water change.
   // Nitrogen comes in only as food, and goes out only by pruning or during a water change.
   claim every method except [sprinkle] { @ledger.fed == old @ledger.fed }
   claim every method except [prune_near, cut] { @ledger.pruned == old @ledger.pruned }
@@ -45,26 +46,30 @@ pub type Tank {
   // Pruning takes nothing but leaves, and nothing else takes a leaf.
   claim every method except [step, move_surface] { loses_only_leaves(old @ledger, @ledger) }
   claim every method except [prune_near, cut] { loses_no_leaves(old @ledger, @ledger) }
+  // Rule: The forms follow in order.
   // A step moves a unit on by one form at most, even while water drains.
   claim every method { follows_in_order(old @ledger, @ledger) }
   // Nothing that the keeper does changes a unit's form.
   claim every method except [step, react] { changes_no_form(old @ledger, @ledger) }
-  // The count goes on, and time passes only in a step.
+  // Rule: The count goes on. Time passes only in a step.
   claim every pub method { @continues(old self) }
   claim every method except [step] { @steps == old @steps }
   // Water drains only once someone has begun a water change.
   claim every method except [change_water] {
     old @siphon.phase == :draining or @siphon.phase != :draining
   }
+  // Rule: Only you stock the tank.
   // Fish come and go only by these methods, and otherwise only a step changes them.
   claim every method except [add_fish, net_near] { @school.has_stock_of(old @school) }
   claim every method except [add_fish, net_near, net_dead, step, move_things] {
     identical(@school, old @school)
   }
+  // Rule: A meal belongs to its fish.
   // Swallowed food is always in a living fish.
   claim @school.holds_meals_in(@ledger)
-  // Each plant is exactly as large as the units that it holds.
+  // Rule: A plant is as large as its units.
   claim @layout.garden.is_built_from(@ledger)
+  // Rule: Surfaces are up to date.
   // The bacteria's record of the surfaces has what's really there, short of a plant's newest
   // growth.
   claim @layout.filter.is_touched_as(@contacts)
@@ -79,7 +84,7 @@ pub type Tank {
       every kind: Kind { @biofilm.patches[@contacts[cell]].population(kind) == 0 }
     }
   }
-  // Bacteria multiply only where they have a surface, food and oxygen.
+  // Rule: Bacteria need a surface, food and oxygen.
   claim every method { conditions_in(old self).allow_growth(@biofilm.patches) }
   // Nothing that the keeper does adds any bacteria.
   claim every method except [step, react] { has_not_grown(old @biofilm, @biofilm) }
@@ -149,12 +154,13 @@ pub fn Tank.filter(self) -> Filter {
 pub fn Tank.step(edit self) {
   claim old @siphon.phase == :draining or @ledger.keeps_all_of(old @ledger)
 
+  // Rule: Surfaces are up to date.
   // New growth is a surface within a second. The survey's turn is 3, and by now that step has been
   // counted.
   claim if @steps % steps_per_second == 4 { is_up_to_date(@biofilm, @layout) }
   claim @steps == old @steps + 1
 
-  // A fish loses health only while it gasps, and never comes back to life.
+  // Rule: Only gasping costs health.
   claim @school.is_a_step_after(old @school)
 
   @react()
@@ -223,6 +229,7 @@ fn Tank.move_water(edit self, seconds: F32) {
 fn Tank.move_surface(edit self) {
   claim old @siphon.phase == :draining or identical(@ledger, old @ledger)
 
+  // Rule: Units leave only by pruning or a water change.
   // A water change takes all that's dissolved above the surface, and nothing else.
   claim if old @siphon.phase == :draining {
     every unit in @ledger.units { not (unit.is_dissolved() and unit.at.y < @siphon.level) }
@@ -259,6 +266,7 @@ fn survey(edit layout: Layout, edit film: Biofilm) {
 // Drops flakes from above the water, scattered up to `spread` cells to each side of x. Returns
 // whether there was room for any.
 pub fn Tank.sprinkle(edit self, x: F32, flakes: Size, spread: F32) -> ignorable Bool {
+  // Rule: Every unit stays counted.
   // Every flake that there's room for is counted.
   claim @ledger.fed == old @ledger.fed + (old self).units_that_fit(flakes)
   claim result == (@ledger.fed > old @ledger.fed)
@@ -277,6 +285,7 @@ pub fn Tank.add_fish(edit self) { @school.add(@siphon.level) }
 
 // Returns whether it caught a fish.
 pub fn Tank.net_near(edit self, at: Vec2, reach: F32) -> Bool {
+  // Rule: Fish come and go without nitrogen.
   claim @ledger.keeps_forms_of(old @ledger) and @school.has_dropped_meals(old @ledger, @ledger)
 
   @school.net_near(at, reach, edit @ledger)
@@ -348,6 +357,7 @@ pub fn Tank.scrub_everything(edit self) {
 // The old sponge takes its bacteria with it. The filter's food is counted nitrogen, which leaves
 // only by a water change or pruning, so that falls back into the tank.
 pub fn Tank.swap_sponge(edit self) {
+  // Rule: A swap bares only the sponge.
   claim @is_swapped_from(old self)
 
   @biofilm.swap_sponge()
